@@ -1,0 +1,81 @@
+// A group of options, such as "choose two sides", and what a choice from it costs.
+import ./money { Cents }
+
+// `position` is where the option was typed in its group, counted from 0.
+pub data Option { name: Text, cents: Cents, position: Size }
+
+pub type Charge =
+  | sum(free: Size)  // Each choice is paid for, apart from this many of the cheapest.
+  | dearest          // Only the dearest choice is paid for.
+  | average          // The choices' average is paid, rounded up to a whole cent.
+
+pub data Terms { least: Size, most: Size, charge: Charge } where least <= most
+
+// A choice from a group: indexes of its options, in rising order, and so with the cheapest first.
+pub type Picks = List<Size>
+
+pub type Group {
+  pub readonly name: Text,
+  pub readonly options: List<Option>,
+  pub readonly least: Size,
+  pub readonly most: Size,
+  pub readonly charge: Charge,
+}
+  // No group demands more choices than it offers.
+  claim @least <= @most <= @options.size
+  // The options are kept with the cheapest first.
+  claim every i in 0..@options.size, j in i..@options.size {
+    @options[i].cents <= @options[j].cents
+  }
+
+// Returns none if the terms demand more choices than there are options.
+pub fn Group.of(name: Str, terms: Terms, options: [Option]) -> Group? {
+  claim (result is none) == (terms.least > options.size)
+  claim if result is some(group) {
+    is_permutation(group.options, options)
+      and group.least == terms.least
+      and group.most == min(terms.most, options.size)
+      and group.charge == terms.charge
+  }
+
+  if terms.least > options.size { return none }
+  Group {
+    name,
+    options: options.sorted_by(option => option.cents),
+    least: terms.least,
+    most: min(terms.most, options.size),
+    charge: terms.charge,
+  }
+}
+
+// Returns whether a customer may make this choice: enough options, not too many, and none twice.
+pub fn Group.allows(self, picks: [Size]) -> Bool {
+  @least <= picks.size <= @most
+    and picks.all(pick => pick < @options.size)
+    and every i in 1..picks.size { picks[i - 1] < picks[i] }
+}
+
+pub fn Group.price(self, picks: [Size]) -> Int {
+  require @allows(picks)
+
+  if picks.is_empty() { return 0 }
+  prices = picks.map(pick => Int(@options[pick].cents))
+  match @charge {
+    :sum(free) => prices[min(free, prices.size)..].sum()
+    :dearest => prices[prices.size - 1]
+    :average => prices.sum().ceil_div(prices.size)
+  }
+}
+
+pub fn Group.cheapest(self) -> Picks { List.filled_by(@least, i => i) }
+
+pub fn Group.dearest(self) -> Picks {
+  // Each further choice is a cheaper one, and so brings an average down.
+  count = if @charge is :average { min(max(@least, 1), @most) } else { @most }
+  List.filled_by(count, i => @options.size - count + i)
+}
+
+// Returns the indexes of the options, in the order that they were typed.
+pub fn Group.as_typed(self) -> List<Size> {
+  List.filled_by(@options.size, i => Size(i)).sorted_by(i => @options[i].position)
+}
