@@ -1,5 +1,5 @@
 // A dish with its groups of options, and what an order of it costs.
-import ./group { Group, Picks }
+import ./group { Group, Picks, cost }
 import ./money { Cents }
 
 pub data Dish { name: Text, description: Text = "", base: Cents, groups: List<Group> }
@@ -12,18 +12,83 @@ pub fn Dish.allows(self, order: [Picks]) -> Bool {
   order.size == @groups.size and every i in 0..order.size { @groups[i].allows(order[i]) }
 }
 
+// What an order costs, for claims.
+pub spec fn order_cost(dish: Dish, order: [Picks]) -> Int {
+  dish.base + groups_cost(dish.groups, order)
+}
+
+spec fn groups_cost(groups: [Group], order: [Picks]) -> Int {
+  if groups.size == 0 or order.size != groups.size { return 0 }
+  last = groups.size - 1
+  groups_cost(groups[..last], order[..last]) + cost(groups[last], order[last])
+}
+
+proof fn costs_add_up(groups: [Group], low: [Picks], high: [Picks]) {
+  require low.size == groups.size, high.size == groups.size
+  require every i in 0..groups.size { cost(groups[i], low[i]) <= cost(groups[i], high[i]) }
+  claim groups_cost(groups, low) <= groups_cost(groups, high)
+
+  if groups.size > 0 {
+    last = groups.size - 1
+    costs_add_up(groups[..last], low[..last], high[..last])
+  }
+}
+
 pub fn Dish.price(self, order: [Picks]) -> Int {
   require @allows(order)
+  claim result == order_cost(self, order)
 
   var total = Int(@base)
-  for i, group in @groups { total += group.price(order[i]) }
+  for i, group in @groups {
+    invariant total == @base + groups_cost(@groups[..i], order[..i])
+
+    total += group.price(order[i])
+  }
+
   total
 }
 
-pub fn Dish.cheapest_order(self) -> Order { @groups.map(group => group.cheapest()) }
+pub fn Dish.cheapest_order(self) -> Order {
+  claim @allows(result)
+  claim every order: Order {
+    if @allows(order) { order_cost(self, result) <= order_cost(self, order) }
+  } by {
+    costs_add_up(@groups, result, order)
+  }
 
-pub fn Dish.dearest_order(self) -> Order { @groups.map(group => group.dearest()) }
+  @groups.map(group => group.cheapest())
+}
 
-pub fn Dish.lowest_price(self) -> Int { @price(@cheapest_order()) }
+pub fn Dish.dearest_order(self) -> Order {
+  claim @allows(result)
+  claim every order: Order {
+    if @allows(order) { order_cost(self, order) <= order_cost(self, result) }
+  } by {
+    costs_add_up(@groups, order, result)
+  }
 
-pub fn Dish.highest_price(self) -> Int { @price(@dearest_order()) }
+  @groups.map(group => group.dearest())
+}
+
+pub fn Dish.lowest_price(self) -> Int {
+  // Some order that can be placed costs this, and none costs less.
+  claim any order: Order { @allows(order) and order_cost(self, order) == result }
+  claim every order: Order {
+    if @allows(order) { result <= order_cost(self, order) }
+  }
+
+  // Whatever is free, the restaurant gets the dish's own price.
+  claim result >= @base
+
+  @price(@cheapest_order())
+}
+
+pub fn Dish.highest_price(self) -> Int {
+  // Some order that can be placed costs this, and none costs more.
+  claim any order: Order { @allows(order) and order_cost(self, order) == result }
+  claim every order: Order {
+    if @allows(order) { order_cost(self, order) <= result }
+  }
+
+  @price(@dearest_order())
+}

@@ -1,4 +1,6 @@
 // A group of options, such as "choose two sides", and what a choice from it costs.
+part group_proofs
+
 import ./money { Cents }
 
 // `position` is where the option was typed in its group, counted from 0.
@@ -57,6 +59,7 @@ pub fn Group.allows(self, picks: [Size]) -> Bool {
 
 pub fn Group.price(self, picks: [Size]) -> Int {
   require @allows(picks)
+  claim result == cost(self, picks)
 
   if picks.is_empty() { return 0 }
   prices = picks.map(pick => Int(@options[pick].cents))
@@ -67,9 +70,25 @@ pub fn Group.price(self, picks: [Size]) -> Int {
   }
 }
 
-pub fn Group.cheapest(self) -> Picks { List.filled_by(@least, i => i) }
+pub fn Group.cheapest(self) -> Picks {
+  claim @allows(result)
+  claim every picks: Picks {
+    if @allows(picks) { cost(self, result) <= cost(self, picks) }
+  } by {
+    none_is_cheaper(self, result, picks)
+  }
+
+  List.filled_by(@least, i => i)
+}
 
 pub fn Group.dearest(self) -> Picks {
+  claim @allows(result)
+  claim every picks: Picks {
+    if @allows(picks) { cost(self, picks) <= cost(self, result) }
+  } by {
+    none_is_dearer(self, result, picks)
+  }
+
   // Each further choice is a cheaper one, and so brings an average down.
   count = if @charge is :average { min(max(@least, 1), @most) } else { @most }
   List.filled_by(count, i => @options.size - count + i)
