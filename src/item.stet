@@ -1,0 +1,123 @@
+// Reads a name and a price, which is how both a dish and an option are typed.
+import ./money { Cents }
+import ./problem { Problem, Query }
+import ./tokens { Token }
+
+pub data Item { name: Text, cents: Cents? }
+
+type Role = price | name | unclear
+
+// Units that may be given to two places, as a price is.
+const large_units: List<Str> = [
+  "l", "lt", "lts", "litro", "litros", "litre", "litres", "liter", "liters",
+  "kg", "quilo", "quilos", "kilo", "kilos",
+]
+
+const small_units: List<Str> = [
+  "ml", "oz", "g", "gr", "grs", "grama", "cm", "inch", "un", "und", "unid", "unidade", "pc", "pcs",
+]
+
+// Words that make the number before them a price.
+const price_words: List<Str> = ["reais", "real", "each", "cada"]
+
+// What people type between a name and its price.
+const leaders = "-–—.…:=_|,;+(\t"
+
+pub fn read(line: [Token]) -> Item {
+  var price_at: Size? = none
+  for at, token in line {
+    if token.kind is :currency and line.get(at + 1)?.kind != :number { fail Problem.no_amount }
+    if token.kind is not :number { continue }
+    match role(line, at) {
+      :name => {}
+      :unclear =>
+        fail Problem.size_or_price(Query { number: token.text, start: token.start, end: token.end })
+      :price => {
+        if price_at is not none { fail Problem.several_prices }
+        price_at = at
+      }
+    }
+  }
+
+  at = price_at else return Item { name: name_of(line), cents: none }
+  if not line[at + 1..].all(token => token.kind is :mark or token.is_word(price_words)) {
+    fail Problem.words_after_price
+  }
+
+  start = if at > 0 and line[at - 1].kind is :currency { at - 1 } else { at }
+  if is_minus(line, start - 1) { fail Problem.negative_price }
+  cents = money.read(line[at].text) else fail Problem.bad_price(line[at].text)
+  name = name_of(line[..start])
+  if says_from(name) { fail Problem.typed_starting_price }
+  Item { name, cents }
+}
+
+// Returns whether the line has something that can only be a price.
+pub fn has_price(line: [Token]) -> Bool {
+  any at in 0..line.size { is_price(line, at) }
+}
+
+// A number is a price or a part of the name only when something around it says so. Its size never
+// does: 35 is a fair price for a pizza, and a usual width.
+fn role(line: [Token], at: Size) -> Role {
+  if is_price(line, at) { return :price }
+
+  // "1,50 L" is a size, but "89,90 kg" with no price after it may be the price of a kilo.
+  if has_cents(line[at]) {
+    return if has_price(line[at + 1..]) { :name } else { :unclear }
+  }
+
+  if counts_something(line, at) or is_label(line, at) { :name } else { :unclear }
+}
+
+fn is_price(line: [Token], at: Size) -> Bool {
+  if line[at].kind is not :number { return false }
+  before = line.get(at - 1)
+  after = line.get(at + 1)
+  if before?.kind == :currency or after?.is_word(price_words) == true { return true }
+  if has_cents(line[at]) { return after?.is_word(large_units) != true }
+
+  // "Bacon +3" has a price, but "Burger + 2 sucos" doesn't.
+  before?.is_mark("+") == true and after?.kind != :word
+}
+
+fn has_cents(number: Token) -> Bool { number.text.get(number.text.size - 3) is some(',' | '.') }
+
+// As in "600 ml", "7Up", "70%", "4 queijos" or "1 ovo".
+fn counts_something(line: [Token], at: Size) -> Bool {
+  after = line.get(at + 1) else return false
+  is_joined = after.start == line[at].end
+  if after.kind is not :word { return is_joined and after.is_mark(`%"°`) }
+  is_plural = after.key.size > 3 and after.key.ends_with("s")
+
+  // A capital G may be the size "grande", as in "P 30 G 50".
+  is_unit = after.is_word(large_units) or (after.is_word(small_units) and after.text != "G")
+  is_joined or is_unit or is_plural or line[at].text == "1"
+}
+
+// As in "Combo nº 2", or "12. Calabresa" at the start of a line.
+fn is_label(line: [Token], at: Size) -> Bool {
+  if at == 0 {
+    return line.size > 2 and line[1].is_mark(".)-–") and line[2].kind is :word
+  }
+
+  line[at - 1].is_mark("#°") or line[at - 1].is_word(["nº", "no", "numero", "number"])
+}
+
+// A dash is a minus if it touches the price, and isn't the end of a row of dashes.
+fn is_minus(line: [Token], at: Int) -> Bool {
+  dash = line.get(at) else return false
+  dash.is_mark("-−") and dash.end == line[at + 1].start and line.get(at - 1)?.is_mark("-") != true
+}
+
+fn says_from(name: Str) -> Bool {
+  words = tokens.split(name).map(token => token.key).join(" ")
+  ["a partir de", "from", "starting at"].any(ending => " {words}".ends_with(" {ending}"))
+}
+
+fn name_of(line: [Token]) -> Text {
+  last = line.find_last_where(token => not token.is_mark(leaders)) else fail Problem.no_name
+  name = tokens.join(line[..last + 1])
+  if name.is_blank() or line.all(token => token.kind is :mark) { fail Problem.no_name }
+  name
+}

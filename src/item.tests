@@ -1,0 +1,61 @@
+fn item(line: Str) -> (Text, Cents?) {
+  found = read(tokens.split(line))
+  (found.name, found.cents)
+}
+
+fn queried(line: Str) -> Text? {
+  _ = item(line) catch problem {
+    if problem is :size_or_price(query) { return copy line[query.start..query.end] }
+  }
+
+  none
+}
+
+test "a price is marked by its cents, R$, + or a word" {
+  price = each("25,00", "25.00", "R$ 25", "r$25", "+25", "(+ R$ 25,00)", "25 reais", "25 cada")
+  expect item("X-Burger{each(" ", " - ", "..... ", ": ", " ---")}{price}") == ("X-Burger", 2500)
+}
+
+test "a number that counts or measures something stays in the name" {
+  name = each(
+    "Coca 600 ml",
+    "Coca 1,5L",
+    "Coca 1,50 L",
+    "7Up",
+    "Pizza 4 queijos",
+    "1/2 frango",
+    `Pizza 12"`,
+    "Cacau 70%",
+    "Burger + 2 sucos",
+    "Pão com 1 ovo",
+    "Combo nº 2",
+    "12. Calabresa",
+    "Suco (300 ml)",
+  )
+  expect item("{name} 9,90") == (name, 990)
+}
+
+test "a name may have no price" {
+  expect item("4 queijos") == ("4 queijos", none) and item("Lata 350ml") == ("Lata 350ml", none)
+}
+
+test "a number that could be a size or a price is queried" {
+  expect queried("Coca-Cola 600") == "600" and queried("Coca 1,5") == "1,5"
+  expect queried(each("Pizza 35", "Pizza 35 49,90", "Pizza (35)", "Pizza P 35 G 49,90")) == "35"
+  expect queried("Picanha 89,90 kg") == "89,90" and queried("Pizza 30/40/50") == "30"
+  expect item(`Coca "600" 8,00`) == ("Coca 600", 800)
+}
+
+test "no bare number at the end of a line is guessed at" (number: u32) {
+  expect queried("Açaí {number}") == "{number}"
+}
+
+test "a price that isn't plain is refused" {
+  expect item("Pizza P 30,00 G 50,00") fails :several_prices
+  expect item(each("Sem queijo -2,00", "Sem queijo -R$ 2")) fails :negative_price
+  expect item(each("Picanha 8,90/100g", "Pizza 40,00 escolha 2 sabores")) fails :words_after_price
+  expect item("Pizza a partir de R$ 30") fails :typed_starting_price
+  expect item("Bala R$ 0,125") fails :bad_price("0,125")
+  expect item("Bala R$") fails :no_amount
+  expect item(each("R$ 5", "... 5,00", `"" 5,00`, "***")) fails :no_name
+}

@@ -1,0 +1,31 @@
+// Whatever stops a line from being read. Any one of these blocks the export.
+
+// A number that could be a size or a price, and the bytes of the line that it's at.
+pub data Query { number: Text, start: Size, end: Size }
+
+pub type Problem =
+  | size_or_price(Query)
+  | bad_price(Text)
+  | no_amount
+  | negative_price
+  | typed_starting_price
+  | several_prices
+  | words_after_price
+  | no_name
+
+// Says what's wrong, and then how to mend it.
+pub fn Problem.message(self) -> Text {
+  match self {
+    :size_or_price(query) => "Is {query.number} a size or a price?"
+    :bad_price(digits) =>
+      "{digits} isn't a price. Write whole cents, under a billion reais, as in 1.250,90."
+    :no_amount => "R$ needs an amount after it."
+    :negative_price => "A price can't be negative. If the dash isn't a minus, put a space after it."
+    :typed_starting_price =>
+      "Don't type a starting price. Give the real prices, and it's worked out."
+    :several_prices =>
+      "More than one price. For sizes, put 'choose one size' under the dish, and list them."
+    :words_after_price => "The price has to come last. A description goes on its own line, after >."
+    :no_name => "This needs a name."
+  }
+}
