@@ -1,0 +1,256 @@
+// Finds the phrases that a rule is made of, such as "up to three", in English or Portuguese.
+import ./group { Charge }
+import ./tokens { Token }
+
+pub type Phrase =
+  | choose
+  | exactly(Size)
+  | at_least(Size)
+  | up_to(Size)
+  | optional
+  | required
+  | halves
+  | charge(Charge)
+  | name(Text)
+  | pause          // Punctuation.
+  | stray(Text)    // Words that make no sense in a rule, though they may in a dish's name.
+  | unknown(Text)  // Words about choosing or paying that can't be acted on.
+
+// What a word, or a fixed group of words, means.
+type Term =
+  | choose
+  | count(Size)
+  | up_to
+  | at_least
+  | or_more
+  | to
+  | either
+  | dash
+  | first
+  | later
+  | free
+  | halves
+  | charged
+  | optional
+  | required
+  | filler
+  | pause
+  | word
+  | other
+
+// A term, and the tokens that it stands for.
+data Span { term: Term, start: Size, end: Size }
+
+const idioms: List<(List<Str>, Term)> = [
+  (["half", "and", "half"], :halves),
+  (["half", "&", "half"], :halves),
+  (["meio", "a", "meio"], :halves),
+  (["meia", "a", "meia"], :halves),
+  (["up", "to"], :up_to),
+  (["at", "most"], :up_to),
+  (["no", "maximo"], :up_to),
+  (["at", "least"], :at_least),
+  (["no", "minimo"], :at_least),
+  (["pelo", "menos"], :at_least),
+  (["ao", "menos"], :at_least),
+  (["or", "more"], :or_more),
+  (["ou", "mais"], :or_more),
+  (["1", "º"], :first),
+  (["1", "ª"], :first),
+  (["1", "st"], :first),
+]
+
+fn word_term(key: Str) -> Term {
+  match key {
+    "choose" | "pick" | "select" | "escolha" | "escolher" | "selecione" => :choose
+    "one" | "um" | "uma" => :count(1)
+    "two" | "dois" | "duas" => :count(2)
+    "three" | "tres" => :count(3)
+    "four" | "quatro" => :count(4)
+    "five" | "cinco" => :count(5)
+    "six" | "seis" => :count(6)
+    "seven" | "sete" => :count(7)
+    "eight" | "oito" => :count(8)
+    "nine" | "nove" => :count(9)
+    "ten" | "dez" => :count(10)
+    "ate" | "max" | "maximo" | "maximum" => :up_to
+    "min" | "minimo" | "minimum" => :at_least
+    "to" | "a" | "and" | "e" => :to
+    "or" | "ou" => :either
+    "first" | "primeiro" | "primeira" | "primeiros" | "primeiras" => :first
+    "second" | "third" | "last" | "segundo" | "segunda" | "terceiro" | "terceira" => :later
+    "free" | "gratis" | "gratuito" | "gratuita" | "gratuitos" | "gratuitas" => :free
+    "included" | "incluso" | "inclusa" | "inclusos" | "inclusas" => :free
+    "half-and-half" | "meio-a-meio" => :halves
+    "charged" | "priced" | "cobra" | "cobra-se" | "cobrado" | "cobrada" | "cobramos" => :charged
+    "optional" | "opcional" => :optional
+    "required" | "obrigatorio" | "obrigatoria" => :required
+    "the" | "an" | "your" | "of" | "from" | "between" | "at" | "by" | "is" | "are" => :filler
+    "exactly" | "only" | "following" | "exatamente" | "apenas" | "somente" => :filler
+    "o" | "os" | "as" | "seu" | "sua" | "seus" | "suas" | "sao" | "entre" => :filler
+    "de" | "do" | "da" | "dos" | "das" | "pelo" | "pela" => :filler
+    // In a group's name, these would hide a rule that isn't being followed.
+    "repeat" | "repeats" | "repetir" | "twice" | "same" | "mesmo" | "not" | "no" | "nao" => :other
+    "each" | "cada" | "per" | "unless" | "except" | "exceto" => :other
+    else => :word
+  }
+}
+
+const dearer_words: List<Str> = [
+  "dearer", "dearest", "higher", "highest", "expensive", "caro", "cara", "maior",
+]
+
+const average_words: List<Str> = ["average", "mean", "media", "medio"]
+const paying_words: List<Str> = ["price", "pay", "preco", "valor", "vale", "paga", "prevalece"]
+
+const portion_words: List<Str> = [
+  "half", "halves", "flavour", "flavours", "flavor", "flavors", "more", "most", "one", "two",
+  "metade", "metades", "sabor", "sabores", "mais", "dois", "duas",
+]
+
+fn span_at(line: [Token], start: Size) -> Span {
+  rest = line[start..]
+  for (words, term) in idioms {
+    if words.size <= rest.size
+        and every i in 0..words.size { rest[i].kind is not :quoted and rest[i].key == words[i] } {
+      return Span { term, start, end: start + words.size }
+    }
+  }
+
+  token = rest[0]
+  if token.kind is :number
+      and rest.get(1) is some(suffix)
+      and suffix.is_word(["º", "ª", "nd", "rd", "th"]) {
+    return Span { term: :later, start, end: start + 2 }
+  }
+
+  term: Term = match token.kind {
+    :word => word_term(token.key)
+    :quoted => :word
+    :currency => :other
+    :number => if token.text.to_int() is some(n) and Size.of(n) is some(count) {
+      :count(count)
+    } else {
+      :other
+    }
+    :mark if token.is_mark("-–—") => :dash
+    :mark if token.is_mark(",;:()[]/|") => :pause
+    :mark => :filler
+  }
+
+  Span { term, start, end: start + 1 }
+}
+
+pub fn find(line: [Token]) -> List<Phrase> {
+  var spans = List<Span>(), start = 0
+  while start < line.size {
+    span = span_at(line, start)
+    start = span.end
+    spans.push(span)
+  }
+
+  terms = spans.map(span => span.term)
+  var found = List<Phrase>(), at = 0
+  while at < spans.size { at += add_next(edit found, line, spans[at..], terms[at..]) }
+  found
+}
+
+// Adds the phrase that the terms begin with, and returns how many of them it took.
+fn add_next(edit found: List<Phrase>, line: [Token], spans: [Span], terms: [Term]) -> Size {
+  previous = found.last() else :pause
+  clause = terms.find_where(term => term is :pause | :dash) else terms.size
+  if clause > 0 and charge_in(line[spans[0].start..spans[clause - 1].end], found) is some(charge) {
+    found.push(:charge(charge))
+    return clause
+  }
+
+  if offer_in(terms, previous) is some((free, noun_at, size)) {
+    noun = spans[noun_at..size].filter(span => span.term is :word)
+    if noun.first() is some(first) { found.push(:name(words(line, first, noun[noun.size - 1]))) }
+    found.push(
+      if free is some(count) {
+        :charge(:sum(count))
+      } else {
+        :unknown(words(line, spans[0], spans[size - 1]))
+      }
+    )
+    return size
+  }
+
+  (phrases, size): (List<Phrase>, Size) = match terms {
+    [:count(low), :to | :dash | :up_to, :count(high), ..] if previous is :choose | :pause =>
+      ([:at_least(low), :up_to(high)], 3)
+    [:count(low), :either, :count(high), ..] if high - low == 1 and previous is :choose | :pause =>
+      ([:at_least(low), :up_to(high)], 3)
+    [:count(low), :or_more, ..] | [:at_least, :count(low), ..] => ([:at_least(low)], 2)
+    [:up_to, :count(high), ..] if not counts_people(line, spans[1]) => ([:up_to(high)], 2)
+    [:count(count), ..] if previous is :choose => ([:exactly(count)], 1)
+    [:choose, ..] => ([:choose], 1)
+    [:optional, ..] => ([:optional], 1)
+    [:required, ..] => ([:required], 1)
+    [:halves, ..] => ([:halves], 1)
+    [:pause | :dash, ..] => ([:pause], 1)
+    [:filler | :to | :either, ..] => ([], 1)
+    [:charged, ..] => ([:unknown(words(line, spans[0], spans[clause - 1]))], clause)
+    [:word, ..] => {
+      run = terms.find_where(term => term is not :word | :filler | :to | :either) else terms.size
+      last = terms[..run].find_last_where(term => term is :word) else panic("the first is a word")
+      ([:name(words(line, spans[0], spans[last]))], run)
+    }
+    else => ([:stray(words(line, spans[0], spans[0]))], 1)
+  }
+
+  found.append(phrases)
+  size
+}
+
+fn words(line: [Token], first: Span, last: Span) -> Text {
+  tokens.join(line[first.start..last.end])
+}
+
+// "Serves up to 2 people" describes a dish.
+fn counts_people(line: [Token], count: Span) -> Bool {
+  line.get(count.end)?.is_word(["people", "pessoas"]) == true
+}
+
+// Reads a clause such as "charged at the dearer half". "Média" and "maior" are sizes too, so they
+// count only beside a word about paying, or after the start of a rule.
+fn charge_in(clause: [Token], before: [Phrase]) -> Charge? {
+  var is_dearer = false, is_average = false, is_about_paying = false
+  for token in clause {
+    if token.is_word(dearer_words) {
+      is_dearer = true
+    } else if token.is_word(average_words) {
+      is_average = true
+    } else if token.is_word(paying_words) or word_term(token.key) is :charged {
+      is_about_paying = true
+    } else if not (token.is_word(portion_words)
+        or token.is_mark(".!")
+        or word_term(token.key) is :filler | :to) {
+      return none
+    }
+  }
+
+  if is_dearer == is_average { return none }
+  if not (is_about_paying or before.any(phrase => phrase is :halves | :exactly(_) | :up_to(_))) {
+    return none
+  }
+
+  if is_dearer { :dearest } else { :average }
+}
+
+// Reads "first topping free" or "2 primeiros grátis". Returns how many are free, or none for an
+// offer such as "third one free", with where its noun starts and how many terms it has.
+fn offer_in(terms: [Term], previous: Phrase) -> (Size?, Size, Size)? {
+  (free, noun_at): (Size?, Size) = match terms {
+    [:first, :count(count), ..] | [:count(count), :first, ..] => (count, 2)
+    [:first, ..] => (1, 1)
+    [:count(count), ..] if previous is :pause => (count, 1)
+    [:later, :count(1), ..] => (none, 2)
+    [:later, ..] => (none, 1)
+    else => return none
+  }
+
+  end = noun_at + try terms[noun_at..].find_where(term => term is not :word | :filler | :to)
+  if terms[end] is :free { (free, noun_at, end + 1) } else { none }
+}
