@@ -12,6 +12,11 @@ pub type Problem =
   | several_prices
   | words_after_price
   | no_name
+  | unknown_words(Text)
+  | priced_rule
+  | how_many
+  | halves_not_charged
+  | contradiction
 
 // Says what's wrong, and then how to mend it.
 pub fn Problem.message(self) -> Text {
@@ -27,5 +32,13 @@ pub fn Problem.message(self) -> Text {
       "More than one price. For sizes, put 'choose one size' under the dish, and list them."
     :words_after_price => "The price has to come last. A description goes on its own line, after >."
     :no_name => "This needs a name."
+    :unknown_words(words) =>
+      "Can't follow '{words}' in a rule. If it's part of a name, put that in double quotes."
+    :priced_rule =>
+      "A rule can't have a price. Give each its own line, or put a name like this in double quotes."
+    :how_many => "How many may be chosen? Add 'choose 2', 'up to 3' or 'optional'."
+    :halves_not_charged =>
+      "How are halves charged? Add 'charged at the dearer half' or 'charged at the average'."
+    :contradiction => "This rule contradicts itself, or leaves nothing to choose."
   }
 }

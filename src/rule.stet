@@ -1,0 +1,171 @@
+// Reads the lines that say how a group's options are chosen and charged.
+import text_search
+import unicode
+import ./group { Charge, Terms }
+import ./item
+import ./phrases { Phrase }
+import ./problem { Problem }
+import ./tokens { Token }
+
+// What has been said about a group, on one line or on several.
+pub type Rule {
+  pub readonly noun: Text? = none,
+  least: Size? = none,
+  most: Size? = none,
+  charge: Charge? = none,
+  says_choose: Bool = false,
+  is_optional: Bool = false,
+  is_required: Bool = false,
+  is_halves: Bool = false,
+}
+
+// A group with one of these names is optional and unlimited, unless it says otherwise.
+const extras: List<Str> = ["extras", "add-ons", "toppings", "adicionais", "opcionais", "acrescimos"]
+
+// Nouns that say nothing about which group is meant.
+const vague_nouns: List<Str> = ["option", "options", "item", "items", "opcao", "opcoes", "itens"]
+
+// Returns whether a line is a rule, and not a dish or an option. After a dash it takes more to be
+// one, so that "- Cebola (opcional)" stays an option.
+pub fn is_rule(line: [Token], has_dash: Bool) -> Bool {
+  found = phrases.find(line)
+  if any at in 0..found.size { gives_instruction(found, at) } { return true }
+  if has_dash or item.has_price(line) { return false }
+
+  is_title = line.last()?.is_mark(":") == true or (line.size == 1 and line[0].is_word(extras))
+  is_title or any at in 0..found.size {
+    found[at] is :optional | :required or is_halves_clause(found, at)
+  }
+}
+
+fn gives_instruction(found: [Phrase], at: Size) -> Bool {
+  match found[at] {
+    :choose => starts_clause(found, at)
+    :exactly(_) | :at_least(_) | :up_to(_) | :charge(_) | :unknown(_) => true
+    else => false
+  }
+}
+
+// "Pizza meio a meio" is a dish's name.
+fn is_halves_clause(found: [Phrase], at: Size) -> Bool {
+  found[at] is :halves and starts_clause(found, at) and found.get(at + 1) is none | some(:pause)
+}
+
+fn starts_clause(found: [Phrase], at: Size) -> Bool { at == 0 or found[at - 1] is :pause }
+
+// Every word has to be understood, since one that was skipped could change the price.
+pub fn read(line: [Token]) -> Rule {
+  if item.has_price(line) { fail Problem.priced_rule }
+  found = phrases.find(line)
+  var rule = Rule {}, has_title = false
+  for at, phrase in found {
+    said = match phrase {
+      :choose => Rule { says_choose: true }
+      :exactly(count) => Rule { least: count, most: count }
+      :at_least(count) => Rule { least: count }
+      :up_to(count) => Rule { most: count }
+      :optional => Rule { is_optional: true }
+      :required => Rule { is_required: true }
+      :halves => Rule { is_halves: true }
+      :charge(charge) => Rule { charge }
+      :pause => continue
+      :stray(words) | :unknown(words) => fail Problem.unknown_words(words)
+      :name(name) => {
+        if vague_nouns.has(text_search.fold(name)) { continue }
+        if rule.noun is some(noun) and not is_same_thing(noun, name) {
+          // In "Borda: escolha 1 sabor", the title names the group and "sabor" is only counted.
+          is_counted = not starts_clause(found, at) or found.get(at + 1) is some(:charge(_))
+          if not (has_title and is_counted) { fail Problem.unknown_words(name) }
+        }
+
+        if at == 0 and found.get(1) is some(:pause) { has_title = true }
+        Rule { noun: name }
+      }
+    }
+
+    rule = rule.joined(said) else fail Problem.contradiction
+  }
+
+  rule
+}
+
+// Compares the starts of two nouns, so that a plural matches its singular in either language.
+fn is_same_thing(a: Str, b: Str) -> Bool { stem_of(a) == stem_of(b) }
+
+fn stem_of(noun: Str) -> Text { text_search.fold(noun).trim_suffix("s").first_bytes(4) }
+
+// Returns all that two rules say, or none if they disagree.
+fn Rule.joined(self, other: Rule) -> Rule? {
+  if clash(@least, other.least) or clash(@most, other.most) or clash(@charge, other.charge) {
+    return none
+  }
+
+  Rule {
+    noun: @noun else other.noun,
+    least: @least else other.least,
+    most: @most else other.most,
+    charge: @charge else other.charge,
+    says_choose: @says_choose or other.says_choose,
+    is_optional: @is_optional or other.is_optional,
+    is_required: @is_required or other.is_required,
+    is_halves: @is_halves or other.is_halves,
+  }
+}
+
+fn clash<T: Equal>(a: T?, b: T?) -> Bool { a is not none and b is not none and a != b }
+
+// Returns this rule with a later line's added, or none if that line starts another group. Once a
+// group has options, only a line about its charge can add to it.
+pub fn Rule.continued_by(self, next: Rule, has_options: Bool) -> Rule? {
+  if has_options and next != Rule { noun: next.noun, charge: try next.charge } { return none }
+  is_title = not has_options and self == Rule { noun: @noun }
+  if not is_title
+      and @noun is some(noun)
+      and next.noun is some(other)
+      and not is_same_thing(noun, other) {
+    return none
+  }
+
+  @joined(next)
+}
+
+pub fn Rule.name(self) -> Text {
+  noun = @noun else return if @is_halves { "Flavours" } else { "Options" }
+  first = unicode.first_graphemes(noun, 1)
+  unicode.upper(first) + noun[first.size..]
+}
+
+pub fn Rule.terms(self) -> Terms {
+  (least, most) = @counts()
+  if least > most or most == 0 or (@is_required and least == 0) or (@is_optional and least > 0) {
+    fail Problem.contradiction
+  }
+
+  if @is_halves and most != 2 { fail Problem.contradiction }
+  if @is_halves and @charge is not some(:dearest | :average) { fail Problem.halves_not_charged }
+  Terms { least, most, charge: @charge else :sum(0) }
+}
+
+fn Rule.counts(self) -> (Size, Size) {
+  (least, most) = @counts_if_wanted()
+  (if @is_optional and least == most { 0 } else { least }, most)
+}
+
+fn Rule.counts_if_wanted(self) -> (Size, Size) {
+  if @least is not none or @most is not none {
+    needs_one = @is_required or (@is_halves and not @is_optional)
+    return (@least else if needs_one { 1 } else { 0 }, @most else Size.largest())
+  }
+
+  if @is_halves { return (2, 2) }
+  noun = text_search.fold(@noun else "")
+  is_singular = noun.words().first() is some(word) and not word.ends_with("s")
+  has_free = @charge is some(:sum(_))
+  if is_singular and not has_free and (@says_choose or @is_required or @is_optional) {
+    return (1, 1)
+  }
+
+  if @is_required or not (@is_optional or has_free or extras.has(noun)) { fail Problem.how_many }
+  if @says_choose and not (@is_optional or extras.has(noun)) { fail Problem.how_many }
+  (0, Size.largest())
+}
