@@ -4,7 +4,7 @@ part group_proofs
 import ./money { Cents }
 
 // `position` is where the option was typed in its group, counted from 0.
-pub data Option { name: Text, cents: Cents, position: Size }
+pub data Option { name: Text, description: Text = "", cents: Cents, position: Size }
 
 pub type Charge =
   | sum(free: Size)  // Each choice is paid for, apart from this many of the cheapest.

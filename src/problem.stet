@@ -17,6 +17,14 @@ pub type Problem =
   | how_many
   | halves_not_charged
   | contradiction
+  | too_few_options(demanded: Size, offered: Size)
+  | no_options
+  | repeated_option(Text)
+  | mixed_options
+  | option_without_rule
+  | no_dish_above
+  | no_price
+  | free_order
 
 // Says what's wrong, and then how to mend it.
 pub fn Problem.message(self) -> Text {
@@ -40,5 +48,16 @@ pub fn Problem.message(self) -> Text {
     :halves_not_charged =>
       "How are halves charged? Add 'charged at the dearer half' or 'charged at the average'."
     :contradiction => "This rule contradicts itself, or leaves nothing to choose."
+    :too_few_options(demanded, offered) =>
+      "Demands {demanded} but offers {offered}. List more options, or ask for fewer."
+    :no_options => "This group has no options. List them directly below it."
+    :repeated_option(name) => "{name} is listed twice in this group."
+    :mixed_options =>
+      "An option above has no dash. Give all of a group's options one, or none of them."
+    :option_without_rule => "This option needs a rule above it, such as 'choose one' or 'extras'."
+    :no_dish_above => "This belongs under a dish, with no blank line between them."
+    :no_price => "No price. If this is a heading, start it with #. If it's a description, with >."
+    :free_order =>
+      "This could be ordered for nothing. Give it a price, or require a choice that has one."
   }
 }

@@ -1,0 +1,190 @@
+// Goes down the lines, keeping the dish and the group that are still being typed.
+part of reading
+
+const dashes = "-–—*•·+"
+
+// How a group's options are set off from dishes. Its first option decides.
+type Style = dashed | indented(Size)
+
+type DraftGroup {
+  rule: Rule?,  // This is none if its line couldn't be read.
+  rows: List<Size>,
+  options: List<Option> = [],
+  names: Set<Text> = Set(),
+  style: Style? = none,
+  offered: Size = 0,  // This includes options that couldn't be read.
+  is_closed: Bool = false,
+}
+
+type DraftDish { row: Size, item: Item?, description: Text = "", groups: List<DraftGroup> = [] }
+
+type Reader { reading: Reading = Reading {}, dish: DraftDish? = none }
+
+fn Reader.add_line(edit self, text: Str) {
+  meaning = @read_line(text, @reading.lines.size) catch problem { :problem(problem) }
+  entry: Size? = if @dish is not none {
+    @reading.entries.size
+  } else if meaning is :blank {
+    @reading.lines.last()?.entry
+  } else {
+    none
+  }
+
+  @reading.lines.push(Line { text, meaning, entry })
+}
+
+fn Reader.read_line(edit self, text: Str, row: Size) -> Meaning {
+  line = tokens.split(text)
+  is_divider = line.size >= 3 and line.all(token => token.is_mark("-–—=_*"))
+  if line.is_empty() or is_divider {
+    @end_dish()
+    return :blank
+  }
+
+  first = line[0]
+  rest = text[first.end..]
+
+  // "#1 Combo" is a dish.
+  if first.is_mark("#") and rest.get(0)?.is_digit() != true {
+    return @start_section(unicode.trim(rest.trim_chars("#")))
+  }
+
+  if first.is_mark(">") { return @describe(unicode.trim(rest)) }
+
+  has_dash = first.is_mark(dashes)
+  content = if has_dash { line[1..] } else { line[..] }
+  if rule.is_rule(content, has_dash) { return @add_rule(content, row) }
+
+  style: Style = if has_dash { :dashed } else { :indented(first.start) }
+  if edit @dish is some(draft) and edit draft.groups.last() is some(group) and group.takes(style) {
+    return group.add_option(content, style)
+  }
+
+  if has_dash { fail Problem.option_without_rule }
+  @start_dish(content, row)
+}
+
+fn Reader.start_section(edit self, name: Str) -> Meaning {
+  @end_dish()
+  if name.is_empty() { fail Problem.no_name }
+  @reading.sections.push(Section { name, first_entry: @reading.entries.size })
+  :section(name)
+}
+
+fn Reader.start_dish(edit self, line: [Token], row: Size) -> Meaning {
+  @end_dish()
+
+  // The lines below belong to this dish even if it can't be read.
+  @dish = DraftDish { row, item: none }
+  found = item.read(line)
+  @dish = DraftDish { row, item: found }
+  :dish(found.name, none)
+}
+
+// A description is of the option above it, or else of the dish.
+fn Reader.describe(edit self, words: Str) -> Meaning {
+  edit draft = @dish else fail Problem.no_dish_above
+  if edit draft.groups.last() is some(group) and edit group.options.last() is some(option) {
+    option.description = "{option.description} {words}".trim()
+    return :description(option.name)
+  }
+
+  draft.description = "{draft.description} {words}".trim()
+  :description(draft.item?.name else "the dish")
+}
+
+// The line's meaning is filled in when its group ends, since a later line may add to the rule.
+fn Reader.add_rule(edit self, line: [Token], row: Size) -> Meaning {
+  edit draft = @dish else fail Problem.no_dish_above
+  said = rule.read(line) catch problem {
+    draft.groups.push(DraftGroup { rule: none, rows: [] })
+    fail problem
+  }
+
+  if edit draft.groups.last() is some(group)
+      and group.rule is some(so_far)
+      and so_far.continued_by(said, has_options: group.offered > 0) is some(whole) {
+    group.rule = whole
+    group.rows.push(row)
+    group.is_closed = group.offered > 0
+  } else {
+    draft.groups.push(DraftGroup { rule: said, rows: [row] })
+  }
+
+  :blank
+}
+
+fn DraftGroup.takes(self, style: Style) -> Bool {
+  if @is_closed { return false }
+  match (@style, style) {
+    (none, _) | (_, :dashed) => true
+    (some(:dashed), :indented(_)) => false
+    (some(:indented(first)), :indented(indent)) => indent >= first
+  }
+}
+
+fn DraftGroup.add_option(edit self, line: [Token], style: Style) -> Meaning {
+  @offered += 1
+
+  // What came before the dashes was probably meant as a rule, and mustn't pass for a free option.
+  if style is :dashed and @style is some(:indented(_)) { fail Problem.mixed_options }
+  @style = @style else style
+
+  found = item.read(line)
+  key = text_search.fold(found.name)
+  if @names.has(key) { fail Problem.repeated_option(found.name) }
+  @names.add(key)
+
+  cents = found.cents else 0
+  @options.push(Option { name: found.name, cents, position: @options.size })
+  :option(found.name, cents)
+}
+
+// Settles the meaning of the group's rule lines, and returns none if any of its lines has a
+// problem.
+fn DraftGroup.finish(self, edit lines: List<Line>) -> Group? {
+  said = try @rule
+  terms = terms_of(said, @offered) catch problem {
+    for row in @rows { lines[row].meaning = :problem(problem) }
+    return none
+  }
+
+  for row in @rows { lines[row].meaning = :rule(said.name(), terms, @offered) }
+  Group.of(said.name(), terms, @options)
+}
+
+fn terms_of(said: Rule, offered: Size) -> Terms {
+  terms = said.terms()
+  if terms.least > offered { fail Problem.too_few_options(terms.least, offered) }
+  if offered == 0 { fail Problem.no_options }
+  terms
+}
+
+fn Reader.end_dish(edit self) {
+  draft = @dish.take() else return
+  entry = draft.finish(edit @reading.lines)
+  @reading.entries.push(entry)
+}
+
+fn DraftDish.finish(self, edit lines: List<Line>) -> Entry {
+  var groups = List<Group>()
+  for draft in @groups {
+    if draft.finish(edit lines) is some(group) { groups.push(group) }
+  }
+
+  if lines[@row..].find_where(line => line.meaning is :problem(_)) is some(offset) {
+    return :held_up(@row + offset)
+  }
+
+  if groups.size != @groups.size { panic("a group is dropped only for a problem on its lines") }
+  found = @item else panic("a dish that can't be read has a problem")
+  dish = Dish { name: found.name, description: @description, base: found.cents else 0, groups }
+  lowest = dish.lowest_price()
+  if found.cents is none and lowest == 0 {
+    lines[@row].meaning = :problem(if groups.is_empty() { :no_price } else { :free_order })
+    return :held_up(@row)
+  }
+
+  lines[@row].meaning = :dish(dish.name, (lowest, dish.highest_price()))
+  :ready(dish)
+}

@@ -1,0 +1,101 @@
+// Returns each dish's name, lowest price and highest price.
+fn prices(text: Str) -> List<(Text, Int, Int)> {
+  expect problems(text).is_empty()
+  read(text).lines.filter_map(line => {
+    :dish(name, some((lowest, highest))) = line.meaning else return none
+    (name, lowest, highest)
+  })
+}
+
+// Returns each problem, with its line counted from 1.
+fn problems(text: Str) -> List<(Int, Problem)> {
+  var found = List<(Int, Problem)>()
+  for row, line in read(text).lines {
+    if line.meaning is :problem(problem) { found.push((row + 1, problem)) }
+  }
+
+  found
+}
+
+test "a menu with the spec's three rules is priced" {
+  menu = """
+    # Almoço
+    Prato feito 25,00
+    > Com arroz e feijão
+    choose two sides
+    - Farofa
+    - Fritas 4,00
+    - Salada 2,50
+    Açaí 500 ml 18,00
+    choose up to 3 toppings
+    first topping free
+    - Granola 2,00
+    - Morango 4,00
+    - Nutella 6,00
+    - Paçoca 3,00
+
+    # Pizzas
+    Pizza meio a meio
+    half and half, charged at the dearer half
+    - Mussarela 40,00
+    - Camarão 62,00
+    - Calabresa 45,00
+    """
+  expect prices(menu)
+    == [("Prato feito", 2750, 3150), ("Açaí 500 ml", 1800, 2800), ("Pizza meio a meio", 4500, 6200)]
+  expect read(menu).sections
+    == [Section { name: "Almoço", first_entry: 0 }, Section { name: "Pizzas", first_entry: 2 }]
+}
+
+test "options end at a blank line, or where their dashes or indent do" {
+  options = each(
+    "A 1,00\nB 2,00\n\n",
+    "A 1,00\nB 2,00\n---\n",
+    "  A 1,00\n  B 2,00\n",
+    "* A 1,00\n* B 2,00\n",
+  )
+  expect prices("Suco 5,00\nchoose one\n{options}#1 Combo 9,00")
+    == [("Suco", 600, 700), ("#1 Combo", 900, 900)]
+}
+
+test "a line about the charge may follow the options" {
+  menu = "Açaí 10,00\nchoose 2 toppings\n- A 1,00\n- B 2,00\nfirst topping free"
+  expect prices(menu) == [("Açaí", 1200, 1200)]
+  expect problems("{menu}\n- C") == [(6, :option_without_rule)]
+}
+
+test "a group that demands more than it offers holds up its dish, and no other" {
+  menu = "Prato 25,00\nchoose three sides\n- Arroz\n- Feijão\n\nSuco 8,00"
+  expect problems(menu) == [(2, :too_few_options(3, 2))]
+  expect read(menu).entries is [:held_up(1), :ready(_)]
+    and read(menu).lines[0].meaning == :dish("Prato", none)
+  expect problems("Pizza\nmeio a meio, pela média\n- Atum 40,00") == [(2, :too_few_options(2, 1))]
+  expect problems("Prato 25,00\nchoose two sides\nfirst topping free\n- A\n- B")
+    == [(2, :too_few_options(2, 0))]
+}
+
+test "an option typed twice doesn't count as two" {
+  expect problems("Prato 25,00\nchoose two\n- Feijão\n- FEIJAO")
+    == [(4, :repeated_option("FEIJAO"))]
+}
+
+test "a dish costs nothing only if it says so" {
+  expect problems("PIZZAS\nAtum 40,00") == [(1, :no_price)]
+  expect problems("Pizza\nup to 2 flavours\n- Atum 40,00") == [(1, :free_order)]
+  expect prices("Ketchup 0,00") == [("Ketchup", 0, 0)]
+}
+
+test "a line that's out of place is reported" {
+  expect problems("Suco 5,00\n- Gelo 1,00") == [(2, :option_without_rule)]
+  expect problems("Suco 5,00\n\n{each("choose one", "> Natural")}") == [(3, :no_dish_above)]
+  expect problems("Suco 5,00\nExtras") == [(2, :no_options)]
+  expect problems("Sorvete 9,00\nchoose 1\nany way you like\n- Uva 2,00") == [(4, :mixed_options)]
+}
+
+test "a line that can't be read is one problem, and doesn't spoil those below" {
+  expect problems("Pizza 35\nchoose one\n- A") is [(1, :size_or_price(_))]
+  expect problems("Pizza 35,00\nchoose two\n- A 3\n- B") is [(3, :size_or_price(_))]
+  expect problems("Pizza 35,00\nchoose 1 or 3\n- A\n- B") == [(2, :unknown_words("3"))]
+}
+
+test "any text can be read" (text: Text) { expect read(text).lines.size == text.count("\n") + 1 }
