@@ -53,6 +53,10 @@ fn Reader.read_line(edit self, text: Str, row: Size) -> Meaning {
 
   has_dash = first.is_mark(dashes)
   content = if has_dash { line[1..] } else { line[..] }
+  if split_at_list(content, has_dash) is some((head, listed)) {
+    return @add_listed_group(head, listed, row)
+  }
+
   if rule.is_rule(content, has_dash) { return @add_rule(content, row) }
 
   style: Style = if has_dash { :dashed } else { :indented(first.start) }
@@ -114,6 +118,45 @@ fn Reader.add_rule(edit self, line: [Token], row: Size) -> Meaning {
   :blank
 }
 
+// Splits "choose two sides: rice, beans, fries" at its colon. "Sides: choose two" is all rule.
+fn split_at_list(line: [Token], has_dash: Bool) -> ([Token], [Token])? {
+  for at, token in line {
+    if not token.is_mark(":") or at + 1 == line.size { continue }
+    (head, listed) = (line[..at], line[at + 1..])
+    if rule.is_rule(head, has_dash) and not rule.is_rule(listed, has_dash: false) {
+      return (head, listed)
+    }
+  }
+
+  none
+}
+
+fn Reader.add_listed_group(edit self, head: [Token], listed: [Token], row: Size) -> Meaning {
+  meaning = @add_rule(head, row)
+  edit draft = @dish else panic("a rule was just added to it")
+  edit group = draft.groups.last() else panic("a rule was just added to it")
+  group.is_closed = true
+  for option in split_list(listed) { _ = group.add_option(option, group.style else :dashed) }
+  meaning
+}
+
+// Splits at commas, semicolons, "or" and slashes, apart from those in brackets or in "c/ queijo".
+fn split_list(listed: [Token]) -> List<[Token]> {
+  var options = List<[Token]>(), start = 0, depth = 0
+  for at, token in listed {
+    if token.is_mark("(") { depth += 1 }
+    if token.is_mark(")") and depth > 0 { depth -= 1 }
+    is_slash = token.is_mark("/") and not (at > 0 and ["c", "s", "w"].has(listed[at - 1].text[..]))
+    if depth == 0 and (token.is_mark(",;|") or token.is_word(["or", "ou"]) or is_slash) {
+      options.push(listed[start..at])
+      start = at + 1
+    }
+  }
+
+  options.push(listed[start..])
+  options.filter(option => not option.is_empty())
+}
+
 fn DraftGroup.takes(self, style: Style) -> Bool {
   if @is_closed { return false }
   match (@style, style) {
@@ -144,12 +187,15 @@ fn DraftGroup.add_option(edit self, line: [Token], style: Style) -> Meaning {
 // problem.
 fn DraftGroup.finish(self, edit lines: List<Line>) -> Group? {
   said = try @rule
+
+  // A line keeps the problem of an option that's listed on it.
+  rows = @rows.filter(row => lines[row].meaning is not :problem(_))
   terms = terms_of(said, @offered) catch problem {
-    for row in @rows { lines[row].meaning = :problem(problem) }
+    for row in rows { lines[row].meaning = :problem(problem) }
     return none
   }
 
-  for row in @rows { lines[row].meaning = :rule(said.name(), terms, @offered) }
+  for row in rows { lines[row].meaning = :rule(said.name(), terms, @offered) }
   Group.of(said.name(), terms, @options)
 }
 

@@ -99,3 +99,22 @@ test "a line that can't be read is one problem, and doesn't spoil those below" {
 }
 
 test "any text can be read" (text: Text) { expect read(text).lines.size == text.count("\n") + 1 }
+
+test "options may be listed on the rule's line" {
+  listed = each(
+    "P 30,00, M 40,00 ou G 50,00",
+    "P 30,00 / M 40,00 / G 50,00",
+    "P c/ sal 30,00; G (8 fatias, borda) 50,00;",
+  )
+  rule_text = each("choose one size", "Tamanho: escolha 1")
+  expect prices("Pizza\n{rule_text}: {listed}\nSuco 8,00")
+    == [("Pizza", 3000, 5000), ("Suco", 800, 800)]
+  expect prices("Burger 20,00\nExtras: bacon +4, egg +2") == [("Burger", 2000, 2600)]
+}
+
+test "options on the rule's line are checked as any others are" {
+  expect problems("Prato 25,00\nchoose three: rice, beans") == [(2, :too_few_options(3, 2))]
+  expect problems("Prato 25,00\nchoose two: rice, fries 4, egg") is [(2, :size_or_price(_))]
+  expect problems("Prato 25,00\nchoose two: rice, rice") == [(2, :repeated_option("rice"))]
+  expect problems("Prato 25,00\nchoose one: rice\n- beans") == [(3, :option_without_rule)]
+}
