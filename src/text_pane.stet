@@ -1,8 +1,10 @@
-// The part of the screen that shows the typed lines.
+// The part of the screen that shows the typed lines, each beside how it was read.
 import bytes { Bytes, encode_to, try_decode }
 import extra/term_ui as ui
 import extra/tui { Frame, Style }
 import ./app { App }
+import ./reading { Meaning }
+import ./wording
 
 // The first line in sight.
 type Scroll { top: Size = 0 }
@@ -28,14 +30,56 @@ pub fn show(edit app: App) {
 }
 
 fn draw(edit frame: Frame, app: App, top: Size) {
-  text = app.buffer.text()
+  lines = app.reading.lines[..]
   caret_row = app.buffer.row()
+  digits = max("{lines.size}".size, 2)
+  gutter = digits + 2
+
+  // The text has frames of its own, so that a long line can't run into its reading.
+  text_width = max(min((frame.columns - gutter) / 2, 64), 1)
+  reading_at = gutter + text_width + 2
+  var typed = Frame.new((text_width, frame.rows))
 
   // Only the caret's line scrolls sideways.
-  shift = max(app.buffer.column() + 1 - frame.columns, 0)
-  for row, line in text.split('\n').list()[top..].first_items(frame.rows) {
-    frame.put(if top + row == caret_row { -shift } else { 0 }, row, line, Style {})
+  shift = max(app.buffer.column() + 1 - text_width, 0)
+
+  for row in 0..frame.rows { frame.put(reading_at - 2, row, "│", Style { dim: true }) }
+  for row, line in lines[top..].first_items(frame.rows) {
+    is_current = top + row == caret_row
+    style = style_of(line.meaning)
+    frame.put(0, row, "{top + row + 1}".pad_start(digits), Style { dim: not is_current })
+    frame.put(digits, row, flag(line.meaning), style)
+    if is_current {
+      typed.put(-shift, row, line.text, Style {})
+    } else {
+      typed.put(0, row, tui.truncate(line.text, text_width), Style {})
+    }
+
+    room = max(frame.columns - reading_at, 0)
+    frame.put(reading_at, row, tui.truncate(wording.describe(line.meaning), room), style)
   }
 
-  frame.cursor = (app.buffer.column() - shift, caret_row - top)
+  frame.put_frame(gutter, 0, typed)
+  frame.cursor = (gutter + app.buffer.column() - shift, caret_row - top)
+}
+
+// Marks a problem for those who have no colours.
+fn flag(meaning: Meaning) -> Str {
+  match meaning {
+    :problem(:size_or_price(_)) => "?"
+    :problem(_) => "!"
+    else => ""
+  }
+}
+
+pub fn style_of(meaning: Meaning) -> Style {
+  match meaning {
+    :blank | :option(..) => Style {}
+    :section(_) => Style { color: :magenta, bold: true }
+    :dish(_, some(_)) => Style { color: :green, bold: true }
+    :dish(_, none) | :description(_) => Style { dim: true }
+    :rule(..) => Style { color: :cyan }
+    :problem(:size_or_price(_)) => Style { color: :yellow, bold: true }
+    :problem(_) => Style { color: :red, bold: true }
+  }
 }

@@ -27,3 +27,47 @@ test "the text scrolls to keep the caret in sight" {
   expect screen.contains("Dish_99_") and not screen.contains("Dish_0_")
   expect screen_after("", "x".repeat(200) + "end").contains("xend")
 }
+
+const lunch = """
+  # Almoço
+  Prato feito 25,00
+  choose two sides
+  - Fritas 4,00
+  - Farofa
+  - Salada 2,50
+
+  Suco 8,00
+  """
+
+// Returns what's shown beside the line that has this text.
+fn reading_beside(screen: Str, typed: Str) -> Text {
+  row = screen.lines().first_where(line => line.contains(typed)) else panic("{typed} isn't shown")
+  (row.cut_text("│").1 else "").trim()
+}
+
+test "each line is shown beside how it was read" {
+  screen = screen_after(lunch, "")
+  expect reading_beside(screen, "# Almoço") == "Section: Almoço"
+  expect reading_beside(screen, "Prato feito 25,00") == "R$ 27,50 to R$ 31,50 · Prato feito"
+  expect reading_beside(screen, "choose two") == "pick 2 of 3 · Sides"
+  expect reading_beside(screen, "- Fritas") == "+R$ 4,00 · Fritas"
+  expect reading_beside(screen, "- Farofa") == "no charge · Farofa"
+}
+
+test "the reading follows each key, and undo" {
+  expect reading_beside(screen_after("", "Suco 8"), "Suco") == "Is 8 a size or a price?"
+  expect reading_beside(screen_after("", "Suco 8,50"), "Suco") == "R$ 8,50 · Suco"
+  expect reading_beside(screen_after("Suco 8,50", "\x05\x7f\x1a"), "Suco") == "R$ 8,50 · Suco"
+}
+
+test "the problem at the caret is given in full" {
+  screen = screen_after("Prato 25,00\nchoose two: rice", "\x1b[B")
+  expect screen.contains("Demands 2 but offers 1. List more options, or ask for fewer.")
+  expect reading_beside(screen, "Prato 25,00") == "No price yet · Prato"
+}
+
+test "a screen of any size can be drawn" (columns: u8, rows: u8) {
+  var state = App.new(lunch), session = ui.Session.new((Int(columns), Int(rows)))
+  session.send_keys("\x1b[B\x05")
+  _ = render(edit session, edit state)
+}
