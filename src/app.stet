@@ -1,12 +1,15 @@
 // The state of the editor, and what the user can do to it. This knows nothing about the screen.
 import extra/tui
 import ./buffer { Buffer }
+import ./problem { Answer }
 import ./reading { Line, Reading }
 
 pub type App {
   pub readonly buffer: Buffer,
   // This is frozen because the state is copied at every key.
   pub readonly reading: Frozen<Reading>,
+  // What came of the last command. It's shown until the next key.
+  pub notice: Text = "",
 }
 
 pub fn App.new(text: Str) -> App {
@@ -24,3 +27,26 @@ pub fn App.type_in(edit self, event: tui.Event, page_rows: Size) -> Bool {
 }
 
 fn App.reread(edit self) { @reading = Frozen.of(reading.read(@buffer.text())) }
+
+// Answers the query on the caret's line.
+pub fn App.answer(edit self, answer: Answer) {
+  :problem(:size_or_price(query)) = @caret_line().meaning else {
+    @notice = "No number on this line is being queried."
+    return
+  }
+
+  @buffer.replace_in_line(query.start, query.end, query.settled(answer))
+  @reread()
+}
+
+// Goes to the end of the next line that has a problem, starting again from the top if it has to.
+pub fn App.go_to_next_problem(edit self) {
+  rows = @reading.problem_rows()
+  caret = @buffer.row()
+  next = rows.first_where(row => row > caret) else rows.first()
+  if next is some(row) {
+    @buffer.go_to(row, Size.largest())
+  } else {
+    @notice = "There's nothing to settle."
+  }
+}

@@ -40,6 +40,15 @@ pub fn Buffer.go_to(edit self, row: Int, column: Size) {
 
 pub fn Buffer.move_by(edit self, rows: Int) { @go_to(@row() + rows, @goal_column else @column()) }
 
+// Replaces bytes of the caret's line, as one step for undo, and moves to the end of that line.
+pub fn Buffer.replace_in_line(edit self, start: Size, end: Size, replacement: Str) {
+  offset = @line_start()
+  @editor.end_undo_step()
+  _ = @editor.replace(offset + start, offset + end, replacement)
+  @editor.end_undo_step()
+  _ = @edit_text(:key(:end, :plain))
+}
+
 fn offset_of_column(line: Str, column: Size) -> Size {
   var offset = 0, width = 0
   for grapheme in unicode.graphemes(line) {

@@ -3,6 +3,17 @@
 // A number that could be a size or a price, and the bytes of the line that it's at.
 pub data Query { number: Text, start: Size, end: Size }
 
+pub type Answer = size | price
+
+// Returns what to write in the number's place. The answer is kept in the text, and so is saved with
+// it and is never asked for again.
+pub fn Query.settled(self, answer: Answer) -> Text {
+  match answer {
+    :size => "\"{@number}\""
+    :price => "R$ {@number}"
+  }
+}
+
 pub type Problem =
   | size_or_price(Query)
   | bad_price(Text)

@@ -2,6 +2,10 @@
 import extra/tui { Frame }
 
 const page_down = "\x1b[6~"
+const next_problem = "\x0e"
+const as_price = "\x12"
+const as_size = "\x14"
+const undo = "\x1a"
 
 fn render(edit session: ui.Session, edit state: App) -> Frame {
   session.render((edit provider) => with ui.View = edit provider { show(edit state) })
@@ -70,4 +74,33 @@ test "a screen of any size can be drawn" (columns: u8, rows: u8) {
   var state = App.new(lunch), session = ui.Session.new((Int(columns), Int(rows)))
   session.send_keys("\x1b[B\x05")
   _ = render(edit session, edit state)
+}
+
+fn app_after(menu: Str, keys: [Str]) -> App {
+  var state = App.new(menu), session = ui.Session.new((80, 24))
+  session.send_keys(keys.join(""))
+  _ = render(edit session, edit state)
+  state
+}
+
+test "one key answers a query, in the text, and typing carries on at the end of the line" {
+  expect screen_after("", "Pizza 35").contains(`^R a price: R$ 35   ^T a size: "35"`)
+  expect app_after("", ["Pão 3", as_price, "\rSuco"]).buffer.text() == "Pão R$ 3\nSuco"
+  expect app_after("", ["Açaí 500 18", as_size, as_price]).buffer.text() == `Açaí "500" R$ 18`
+  expect app_after("", ["Pão 3", as_price, undo]).buffer.text() == "Pão 3"
+  expect app_after("Pão 3,00", [as_size]).notice == "No number on this line is being queried."
+}
+
+test "a query is answered in a list of options, and not in its rule" {
+  state = app_after("Prato 9,00\nchoose 1: ovo 1, bacon 4", [next_problem, as_price, as_price])
+  expect state.buffer.text() == "Prato 9,00\nchoose 1: ovo R$ 1, bacon R$ 4"
+  expect state.reading.problem_rows().is_empty()
+}
+
+test "the problems are counted, and visited in turn" {
+  menu = "A 1,00\nB 2\nC 3,00\nD"
+  expect screen_after(menu, "").contains("4 dishes · 2 lines to settle")
+  rows = [1, 2, 3].map(times => app_after(menu, [next_problem.repeat(times)]).buffer.row())
+  expect rows == [1, 3, 1]
+  expect screen_after(lunch, next_problem).contains("nothing to settle")
 }
