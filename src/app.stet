@@ -2,31 +2,59 @@
 import extra/tui
 import ./buffer { Buffer }
 import ./problem { Answer }
-import ./reading { Line, Reading }
+import ./reading { Entry, Line, Reading }
+import ./trial { Trial }
 
 pub type App {
   pub readonly buffer: Buffer,
   // This is frozen because the state is copied at every key.
   pub readonly reading: Frozen<Reading>,
+  // An order of the dish at the caret, if that dish can be priced.
+  pub trial: Trial? = none,
+  // Whether keys go to the trial order, and not to the text.
+  pub readonly is_ordering: Bool = false,
   // What came of the last command. It's shown until the next key.
   pub notice: Text = "",
 }
 
 pub fn App.new(text: Str) -> App {
-  App { buffer: Buffer.new(text), reading: Frozen.of(reading.read(text)) }
+  var app = App { buffer: Buffer.new(text), reading: Frozen.of(reading.read(text)) }
+  app.follow_caret()
+  app
 }
 
 pub fn App.caret_line(self) -> read Line { @reading.lines[@buffer.row()] }
+
+pub fn App.caret_entry(self) -> read Entry? { @reading.entries[try @caret_line().entry] }
 
 // Applies a key or a paste to the text, and returns false if it means nothing there.
 pub fn App.type_in(edit self, event: tui.Event, page_rows: Size) -> Bool {
   before = @buffer.text()
   is_handled = @buffer.handle(event, page_rows)
-  if @buffer.text() != before { @reread() }
+  if @buffer.text() != before { @reread() } else { @follow_caret() }
   is_handled
 }
 
-fn App.reread(edit self) { @reading = Frozen.of(reading.read(@buffer.text())) }
+fn App.reread(edit self) {
+  @reading = Frozen.of(reading.read(@buffer.text()))
+  @follow_caret()
+}
+
+// Keeps the trial order for as long as the dish at the caret is the same, and no longer.
+fn App.follow_caret(edit self) {
+  if @caret_entry() is some(:ready(dish)) {
+    if not (@trial is some(trial) and trial.dish == dish) { @trial = Trial.new(dish) }
+  } else {
+    (@trial, @is_ordering) = (none, false)
+  }
+}
+
+pub fn App.start_ordering(edit self) {
+  @is_ordering = @trial is some(trial) and not trial.dish.groups.is_empty()
+  if not @is_ordering { @notice = "There are no options to try here." }
+}
+
+pub fn App.stop_ordering(edit self) { @is_ordering = false }
 
 // Answers the query on the caret's line.
 pub fn App.answer(edit self, answer: Answer) {
@@ -46,6 +74,7 @@ pub fn App.go_to_next_problem(edit self) {
   next = rows.first_where(row => row > caret) else rows.first()
   if next is some(row) {
     @buffer.go_to(row, Size.largest())
+    @follow_caret()
   } else {
     @notice = "There's nothing to settle."
   }

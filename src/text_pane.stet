@@ -13,7 +13,7 @@ Scroll is Bytes
 
 pub fn show(edit app: App) {
   ui.with_size((_, rows) => {
-    ui.on_event(event => app.type_in(event, rows))
+    if not app.is_ordering { ui.on_event(event => app.type_in(event, rows)) }
     ui.with_state(
       "scroll",
       "text",
@@ -60,7 +60,9 @@ fn draw(edit frame: Frame, app: App, top: Size) {
   }
 
   frame.put_frame(gutter, 0, typed)
-  frame.cursor = (gutter + app.buffer.column() - shift, caret_row - top)
+  if not app.is_ordering {
+    frame.cursor = (gutter + app.buffer.column() - shift, caret_row - top)
+  }
 }
 
 // Marks a problem for those who have no colours.

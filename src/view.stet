@@ -3,28 +3,36 @@ import extra/term_ui as ui
 import extra/tui { Style }
 import ./app { App }
 import ./text_pane
+import ./trial_pane
 import ./wording
+
+const typing_keys = "Tab trial order  ^N next problem  ^Q quit"
+const ordering_keys = "Arrows move  Space choose  L lowest  H highest  Tab back to the text"
 
 // This runs again after every key or timer, so change the state only inside a handler, such as
 // `if ui.is_pressed(…)` or `if ui.every(…)`.
 pub fn show(edit app: App) {
   ui.intercept_keys(event => handle_command(edit app, event))
-  show_summary(app)
-  text_pane.show(edit app)
-  ui.separator()
-  show_caret_line(app)
-  ui.label("^N next problem  ^Q quit", style: ui.theme().muted)
+  ui.with_size((_, rows) => {
+    show_summary(app)
+    text_pane.show(edit app)
+    ui.separator()
+    show_caret_line(app)
+    trial_pane.show(edit app, height: (rows / 3).clamp(4, 14))
+    ui.label(if app.is_ordering { ordering_keys } else { typing_keys }, style: ui.theme().muted)
+  })
 }
 
 // Handles the keys that work everywhere, and returns false for any other.
 fn handle_command(edit app: App, event: tui.Event) -> Bool {
   app.notice = ""
-  :key(:char(letter), :ctrl) = event else return false
-  match letter {
-    'n' => app.go_to_next_problem()
-    'r' => app.answer(:price)
-    't' => app.answer(:size)
-    'q' => ui.quit()
+  match event {
+    :key(:tab | :escape, _) if app.is_ordering => app.stop_ordering()
+    :key(:tab, _) => app.start_ordering()
+    :key(:char('n'), :ctrl) => app.go_to_next_problem()
+    :key(:char('r'), :ctrl) => app.answer(:price)
+    :key(:char('t'), :ctrl) => app.answer(:size)
+    :key(:char('q'), :ctrl) => ui.quit()
     else => return false
   }
 

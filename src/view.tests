@@ -1,6 +1,8 @@
 // A Session runs the view with no terminal.
 import extra/tui { Frame }
 
+const down = "\x1b[B"
+const right = "\x1b[C"
 const page_down = "\x1b[6~"
 const next_problem = "\x0e"
 const as_price = "\x12"
@@ -103,4 +105,32 @@ test "the problems are counted, and visited in turn" {
   rows = [1, 2, 3].map(times => app_after(menu, [next_problem.repeat(times)]).buffer.row())
   expect rows == [1, 3, 1]
   expect screen_after(lunch, next_problem).contains("nothing to settle")
+}
+
+test "the trial order is of the dish at the caret" {
+  expect screen_after(lunch, "").contains("Put the caret on a dish")
+  screen = screen_after(lunch, down.repeat(each(1, 4, 6)))
+  expect screen.contains("Trial order: Prato feito") and screen.contains("[x] Salada +R$ 2,50")
+  expect screen.contains("Total R$ 27,50   lowest R$ 27,50   highest R$ 31,50")
+  expect screen_after(lunch, down.repeat(7)).contains("Total R$ 8,00")
+  expect screen_after("Suco 8,00\nchoose one", "").contains("until line 2 is settled")
+}
+
+test "keys in the trial order change it, and leave the text alone" {
+  expect screen_after(lunch, "{down}\t ").contains("Can't be ordered")
+  expect screen_after(lunch, "{down}\t ").contains("1 too many")
+  expect screen_after(lunch, "{down}\t {right} ").contains("Total R$ 31,50")
+  expect screen_after(lunch, "{down}\th\t{down}").contains("Total R$ 31,50")
+  expect app_after(lunch, [down, "\t hlx\r\x7f"]).buffer.text() == lunch
+}
+
+test "a trial order is never of a dish as it used to be" {
+  screen = screen_after(lunch, "{down}\th\t\x05\x7f5")
+  expect screen.contains("Total R$ 27,55")
+}
+
+test "a long group scrolls to the cursor" {
+  menu = "Açaí 9,00\nextras\n" + List.filled_by(60, n => "- Fruta_{n}x 1,00").join("\n")
+  screen = screen_after(menu, "\t{right.repeat(59)} ")
+  expect screen.contains("[x] Fruta_59x") and screen.contains("Total R$ 10,00")
 }
