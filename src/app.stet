@@ -5,6 +5,18 @@ import ./problem { Answer }
 import ./reading { Entry, Line, Reading }
 import ./trial { Trial }
 
+// Work that needs a file, which main carries out.
+pub type Request = save | overwrite
+
+pub type SaveFailure = changed_elsewhere | disk(Text)
+
+pub fn SaveFailure.reason(self) -> Text {
+  match self {
+    :changed_elsewhere => "something else has changed the file"
+    :disk(reason) => reason
+  }
+}
+
 pub type App {
   pub readonly buffer: Buffer,
   // This is frozen because the state is copied at every key.
@@ -15,6 +27,8 @@ pub type App {
   pub readonly is_ordering: Bool = false,
   // What came of the last command. It's shown until the next key.
   pub notice: Text = "",
+  pub request: Request? = none,
+  pub save_failure: SaveFailure? = none,
 }
 
 pub fn App.new(text: Str) -> App {

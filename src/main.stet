@@ -1,4 +1,4 @@
-// menus
+// menus MENU
 //
 // A full-screen editor for a restaurant's menu, typed as text.
 import cli
@@ -7,22 +7,54 @@ import screen_io { ScreenIo }
 import terminal
 import extra/term_ui as ui
 import ./app { App }
+import ./menu_file { ChangedElsewhere, MenuFile }
 import ./view
 
-// Edits a typed menu.
-data Options is cli.Cli {}
+// Edits a typed menu. MENU is saved as you type, and is created if it's missing.
+data Options { menu: cli.File }
+
+Options is cli.Cli { menu as "MENU" }
 
 // How long the program has to finish after a signal such as SIGTERM.
 const time_to_stop = 5s
+const save_interval = 1s
+
+type State { app: App, file: MenuFile }
+
+// Typing goes on after a failure, and the save is tried again.
+fn save(edit state: State, path: Path, overwrites: Bool) {
+  state.app.save_failure = none
+  state.file.save(path, state.app.buffer.text(), overwrites) catch e {
+    state.app.save_failure = match e {
+      ChangedElsewhere(_) => :changed_elsewhere
+      io.Error(error) => :disk(error.unquoted())
+    }
+  }
+}
+
+// Does what the view has asked for, and saves from time to time.
+fn use_files(edit state: State, options: Options) {
+  if ui.every("save", save_interval) { save(edit state, options.menu.path(), overwrites: false) }
+  request = state.app.request.take() else return
+  match request {
+    :save | :overwrite => {
+      save(edit state, options.menu.path(), overwrites: request is :overwrite)
+      if state.app.save_failure is none { state.app.notice = "Saved." }
+    }
+  }
+}
 
 // Takes over the terminal, runs the view until it ends, and then puts the terminal back.
-fn run_on_screen(edit app: App) -> ui.Ending {
+fn run_on_screen(edit state: State, options: Options) -> ui.Ending {
   (ending, received) = terminal.full_screen(time_to_stop, screen => with ScreenIo = screen.io() {
     // The mouse is left to the terminal, for selecting and pasting.
     ui.run(
-      edit app,
+      edit state,
       ui.Options { uses_mouse: false },
-      (edit draft, edit provider) => with ui.View = edit provider { view.show(edit draft) },
+      (edit draft, edit provider) => with ui.View = edit provider {
+        view.show(edit draft.app)
+        use_files(edit draft, options)
+      },
     )
   })
 
@@ -32,15 +64,24 @@ fn run_on_screen(edit app: App) -> ui.Ending {
 }
 
 fn main() -> u8 {
-  _ = cli.read<Options>("menus") catch e { return cli.report(e) }
-  var app = App.new("")
-  ending = run_on_screen(edit app) catch e {
-    return io.report(1, "menus: can't use the terminal: {e}")
+  options = cli.read<Options>("menus") catch e { return cli.report(e) }
+  file = menu_file.open(options.menu.path()) catch e { return io.report(1, "menus: {e}") }
+  var state = State { app: App.new(file.text), file }
+  ending = run_on_screen(edit state, options) catch e {
+    _ = io.report(1, "menus: can't use the terminal: {e}")
+    none
   }
 
-  // Save the user's work however it ended, but act on what they chose only after a quit.
+  // The user's work is saved however it ended.
+  save(edit state, options.menu.path(), overwrites: false)
+  if state.app.save_failure is some(failure) {
+    Console.print(state.app.buffer.text())
+    return io.report(1, "menus: the menu wasn't saved, so it's printed above: {failure.reason()}")
+  }
+
   match ending {
-    :quit => 0
-    :interrupted => 130  // as a shell reports Ctrl-C
+    some(:quit) => 0
+    some(:interrupted) => 130  // as a shell reports Ctrl-C
+    none => 1
   }
 }

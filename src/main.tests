@@ -1,35 +1,88 @@
 // These tests run the real main on a fake terminal. Time is simulated, so waiting takes no time.
 import sockets { FakeSignals }
-import system { FakeEnv, FakeLog, FakeStdin, FakeStdout }
+import system { FakeDisk, FakeEnv, FakeLog, FakeStdin, FakeStdout }
+import tasks
 import unix { FakeTerminal }
 
-with Env = FakeEnv.new(),
+const quit = "\x11"
+const overwrite = "\x0f"
+
+with Env = FakeEnv { vars: Map(), arguments: ["menu.txt"] },
+  Fs, Disk, FileInfo, FileControl = FakeDisk.new(),
   Log = FakeLog.new(),
   Signals = FakeSignals.new(),
   Stdin = FakeStdin { input: [], stays_open: true },
   Stdout, Console = FakeStdout.new(),
   Terminal = FakeTerminal.new()
 
-test "Ctrl-Q quits, and the terminal is put back" {
+test "Ctrl-Q saves and quits, and the terminal is put back" {
   // If the key were lost, the program would rightly keep running.
   run_as_written()
+  io.save("menu.txt", " 8,00")
   Stdin.after(1s, "Pastel")
-  Stdin.after(2s, "\x11")
+  Stdin.after(1100ms, quit)
   expect main() == 0 and Terminal.mode is :normal
-  expect Stdout.out.contains("Pastel")
+  expect Stdout.out.contains("Pastel") and io.read("menu.txt") == "Pastel 8,00"
 }
 
-test "Ctrl-C isn't a success" {
+test "Ctrl-C isn't a success, but saves" {
   run_as_written()
-  Stdin.after(1s, "\x03")
-  expect main() == 130
+  Stdin.after(1500ms, "Pastel\x03")
+  expect main() == 130 and io.read("menu.txt") == "Pastel"
 }
 
-test "the terminal is put back after SIGTERM" {
+test "after SIGTERM the menu is saved, and the terminal is put back" {
   run_as_written()  // If the signal were lost, the program would rightly keep running.
-  Signals.after(1s, :term)
+  Stdin.after(1100ms, "Pastel")
+  Signals.after(1200ms, :term)
   _ = main()
   expect Terminal.mode is :normal and Signals.exit_signal == :term
+  expect io.read("menu.txt") == "Pastel"
+}
+
+// Runs main, and does something else once it has been running for two and a half seconds.
+fn main_with_meanwhile(meanwhile: concurrent fn() fails io.Error) -> u8 {
+  (code, _) = tasks.all(
+    () => main(),
+    () => {
+      _ = tasks.sleep(2500ms)
+      meanwhile()
+    },
+  )
+
+  code
+}
+
+test "the menu is saved while the editor is still open" {
+  run_as_written()
+  Stdin.after(1100ms, "Pastel")
+  Stdin.after(5s, quit)
+  expect main_with_meanwhile(() => io.copy_file("menu.txt", "copy.txt")) == 0
+  expect io.read("copy.txt") == "Pastel"
+}
+
+test "a change from elsewhere is kept, unless Ctrl-O is pressed" {
+  run_as_written()
+  insists = each(false, true)
+  Stdin.after(3s, "Mine")
+  Stdin.after(6s, if insists { overwrite + quit } else { quit })
+  code = main_with_meanwhile(() => io.save("menu.txt", "Theirs"))
+  expect Stdout.out.contains("overwrites")
+  expect (code, io.read_text("menu.txt")) == if insists { (0, "Mine") } else { (1, "Theirs") }
+}
+
+test "a menu that can't be saved is printed at the end" {
+  run_as_written()
+  Fs.free_bytes = 0
+  Stdin.after(1s, "Pastel\rSuco")
+  Stdin.after(3s, quit)
+  expect main() == 1 and Stdout.out.contains("Not saved") and Stdout.out.ends_with("Pastel\nSuco\n")
+}
+
+test "a file that isn't UTF-8 is left alone" {
+  run_as_written()
+  Fs.files["menu.txt"] = ['P', 0xe3, 'o']
+  expect main() == 1 and Fs.files["menu.txt"] == ['P', 0xe3, 'o']
 }
 
 test "it says so if there's no terminal" {

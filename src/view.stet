@@ -1,7 +1,7 @@
 // What the screen shows, and what each key does.
 import extra/term_ui as ui
 import extra/tui { Style }
-import ./app { App }
+import ./app { App, SaveFailure }
 import ./text_pane
 import ./trial_pane
 import ./wording
@@ -15,6 +15,7 @@ pub fn show(edit app: App) {
   ui.intercept_keys(event => handle_command(edit app, event))
   ui.with_size((_, rows) => {
     show_summary(app)
+    if app.save_failure is some(failure) { show_save_failure(failure) }
     text_pane.show(edit app)
     ui.separator()
     show_caret_line(app)
@@ -32,6 +33,9 @@ fn handle_command(edit app: App, event: tui.Event) -> Bool {
     :key(:char('n'), :ctrl) => app.go_to_next_problem()
     :key(:char('r'), :ctrl) => app.answer(:price)
     :key(:char('t'), :ctrl) => app.answer(:size)
+    :key(:char('s'), :ctrl) => app.request = :save
+    :key(:char('o'), :ctrl) if app.save_failure is some(:changed_elsewhere) =>
+      app.request = :overwrite
     :key(:char('q'), :ctrl) => ui.quit()
     else => return false
   }
@@ -47,6 +51,11 @@ fn show_summary(app: App) {
       dishes + if problems > 0 { " · {problems.with_noun("line", "lines")} to settle" } else { "" }
     )
   })
+}
+
+fn show_save_failure(failure: SaveFailure) {
+  advice = if failure is :changed_elsewhere { " ^O overwrites it." } else { "" }
+  ui.text("Not saved: {failure.reason()}.{advice}", style: Style { color: :red, bold: true })
 }
 
 // Gives the reading of the caret's line in full. Its height is fixed, so that the text doesn't
