@@ -1,12 +1,14 @@
 // The state of the editor, and what the user can do to it. This knows nothing about the screen.
 import extra/tui
 import ./buffer { Buffer }
+import ./export
 import ./problem { Answer }
 import ./reading { Entry, Line, Reading }
 import ./trial { Trial }
+import ./wording
 
 // Work that needs a file, which main carries out.
-pub type Request = save | overwrite
+pub type Request = save | overwrite | export(Text)
 
 pub type SaveFailure = changed_elsewhere | disk(Text)
 
@@ -86,10 +88,27 @@ pub fn App.go_to_next_problem(edit self) {
   rows = @reading.problem_rows()
   caret = @buffer.row()
   next = rows.first_where(row => row > caret) else rows.first()
-  if next is some(row) {
-    @buffer.go_to(row, Size.largest())
-    @follow_caret()
-  } else {
-    @notice = "There's nothing to settle."
+  if next is some(row) { @go_to_end_of(row) } else { @notice = "There's nothing to settle." }
+}
+
+fn App.go_to_end_of(edit self, row: Size) {
+  @buffer.go_to(row, Size.largest())
+  @follow_caret()
+}
+
+// Asks for the menu to be exported, or goes to the line that blocks it.
+pub fn App.export(edit self) {
+  menu = export.menu_of(@reading.value) catch refusal {
+    match refusal {
+      :no_dishes => @notice = "Not exported: there are no dishes yet."
+      :unsettled(row) => {
+        @go_to_end_of(row)
+        @notice = "Not exported. Line {row + 1}: {wording.describe(@caret_line().meaning)}"
+      }
+    }
+
+    return
   }
+
+  @request = :export(menu.to_json())
 }

@@ -1,4 +1,4 @@
-// menus MENU
+// menus MENU EXPORT
 //
 // A full-screen editor for a restaurant's menu, typed as text.
 import cli
@@ -10,10 +10,10 @@ import ./app { App }
 import ./menu_file { ChangedElsewhere, MenuFile }
 import ./view
 
-// Edits a typed menu. MENU is saved as you type, and is created if it's missing.
-data Options { menu: cli.File }
+// Edits a typed menu. MENU is saved as you type, and Ctrl-E writes it to EXPORT as JSON.
+data Options { menu: cli.File, export: cli.File }
 
-Options is cli.Cli { menu as "MENU" }
+Options is cli.Cli { menu as "MENU", export as "EXPORT" }
 
 // How long the program has to finish after a signal such as SIGTERM.
 const time_to_stop = 5s
@@ -32,6 +32,16 @@ fn save(edit state: State, path: Path, overwrites: Bool) {
   }
 }
 
+// Returns what to tell the user.
+fn write_export(json: Str, options: Options) -> Text {
+  if io.is_same_file(options.menu.path(), options.export.path()) {
+    return "Not exported: it would replace the typed menu. Start again with another name for EXPORT."
+  }
+
+  io.save(options.export.path(), json)
+  "Exported to {options.export.path().display()}."
+}
+
 // Does what the view has asked for, and saves from time to time.
 fn use_files(edit state: State, options: Options) {
   if ui.every("save", save_interval) { save(edit state, options.menu.path(), overwrites: false) }
@@ -40,6 +50,10 @@ fn use_files(edit state: State, options: Options) {
     :save | :overwrite => {
       save(edit state, options.menu.path(), overwrites: request is :overwrite)
       if state.app.save_failure is none { state.app.notice = "Saved." }
+    }
+    :export(json) => {
+      save(edit state, options.menu.path(), overwrites: false)
+      state.app.notice = write_export(json, options) catch e { "Not exported: {e.unquoted()}" }
     }
   }
 }

@@ -5,9 +5,10 @@ import tasks
 import unix { FakeTerminal }
 
 const quit = "\x11"
+const export = "\x05"
 const overwrite = "\x0f"
 
-with Env = FakeEnv { vars: Map(), arguments: ["menu.txt"] },
+with Env = FakeEnv { vars: Map(), arguments: ["menu.txt", "menu.json"] },
   Fs, Disk, FileInfo, FileControl = FakeDisk.new(),
   Log = FakeLog.new(),
   Signals = FakeSignals.new(),
@@ -88,4 +89,34 @@ test "a file that isn't UTF-8 is left alone" {
 test "it says so if there's no terminal" {
   Terminal.attached = false
   expect main() == 1 and Log.lines.any(line => line.contains("can't use the terminal"))
+}
+
+test "Ctrl-E exports what has just been typed" {
+  run_as_written()
+  Stdin.after(1s, "Pastel 8,00{export}{quit}")
+  expect main() == 0 and io.read("menu.json").contains(`"starting_cents": 800`)
+}
+
+test "a blocked export leaves the last one as it was" {
+  run_as_written()
+  io.save("menu.json", "earlier")
+  Stdin.after(1s, "Prato 25,00\rchoose two: rice\r\r{export}")
+  Stdin.after(2s, quit)
+  expect main() == 0 and io.read("menu.json") == "earlier"
+  expect Stdout.out.contains("Not exported. Line 2: Demands 2 but offers 1.")
+}
+
+test "the export never replaces the typed menu" {
+  run_as_written()
+  Env.arguments = ["menu.txt", "./menu.txt"]
+  Stdin.after(1s, "Pastel 8,00{export}{quit}")
+  expect main() == 0 and io.read("menu.txt") == "Pastel 8,00"
+}
+
+test "an export that can't be written says so" {
+  run_as_written()
+  io.make_folders("menu.json")
+  Stdin.after(1s, "Pastel 8,00{export}")
+  Stdin.after(2s, quit)
+  expect main() == 0 and Stdout.out.contains("Not exported: ")
 }

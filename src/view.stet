@@ -6,7 +6,7 @@ import ./text_pane
 import ./trial_pane
 import ./wording
 
-const typing_keys = "Tab trial order  ^N next problem  ^Q quit"
+const typing_keys = "Tab trial order  ^N next problem  ^E export  ^Q quit"
 const ordering_keys = "Arrows move  Space choose  L lowest  H highest  Tab back to the text"
 
 // This runs again after every key or timer, so change the state only inside a handler, such as
@@ -33,6 +33,7 @@ fn handle_command(edit app: App, event: tui.Event) -> Bool {
     :key(:char('n'), :ctrl) => app.go_to_next_problem()
     :key(:char('r'), :ctrl) => app.answer(:price)
     :key(:char('t'), :ctrl) => app.answer(:size)
+    :key(:char('e'), :ctrl) => app.export()
     :key(:char('s'), :ctrl) => app.request = :save
     :key(:char('o'), :ctrl) if app.save_failure is some(:changed_elsewhere) =>
       app.request = :overwrite

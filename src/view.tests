@@ -1,6 +1,7 @@
 // A Session runs the view with no terminal.
 import extra/tui { Frame }
 
+const end = "\x1b[F"
 const down = "\x1b[B"
 const right = "\x1b[C"
 const page_down = "\x1b[6~"
@@ -63,7 +64,7 @@ test "each line is shown beside how it was read" {
 test "the reading follows each key, and undo" {
   expect reading_beside(screen_after("", "Suco 8"), "Suco") == "Is 8 a size or a price?"
   expect reading_beside(screen_after("", "Suco 8,50"), "Suco") == "R$ 8,50 · Suco"
-  expect reading_beside(screen_after("Suco 8,50", "\x05\x7f\x1a"), "Suco") == "R$ 8,50 · Suco"
+  expect reading_beside(screen_after("Suco 8,50", "{end}\x7f\x1a"), "Suco") == "R$ 8,50 · Suco"
 }
 
 test "the problem at the caret is given in full" {
@@ -74,7 +75,7 @@ test "the problem at the caret is given in full" {
 
 test "a screen of any size can be drawn" (columns: u8, rows: u8) {
   var state = App.new(lunch), session = ui.Session.new((Int(columns), Int(rows)))
-  session.send_keys("\x1b[B\x05")
+  session.send_keys("\x1b[B{end}")
   _ = render(edit session, edit state)
 }
 
@@ -125,7 +126,7 @@ test "keys in the trial order change it, and leave the text alone" {
 }
 
 test "a trial order is never of a dish as it used to be" {
-  screen = screen_after(lunch, "{down}\th\t\x05\x7f5")
+  screen = screen_after(lunch, "{down}\th\t{end}\x7f5")
   expect screen.contains("Total R$ 27,55")
 }
 

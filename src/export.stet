@@ -1,0 +1,128 @@
+// The structured menu that's exported, as JSON.
+import json { Json }
+import ./dish { Dish, Order, order_cost }
+import ./group { Group, Picks }
+import ./reading { Entry, Reading }
+
+pub data Menu { currency: Text, sections: List<Section> }
+
+// Dishes above the first heading are in a section that has no name.
+pub data Section { name: Text?, dishes: List<PricedDish> }
+
+pub data PricedDish {
+  name: Text,
+  description: Text?,
+  base_cents: Int,
+  starting_cents: Int,
+  highest_cents: Int,
+  // The names of the options to choose from each group, to pay the starting price.
+  starting_order: List<List<Text>>,
+  groups: List<OptionGroup>,
+}
+
+pub type Charging = sum | dearest | average
+
+pub data OptionGroup {
+  name: Text,
+  min: Int,
+  max: Int,
+  charge: Charging,
+  free: Int,
+  options: List<PricedOption>,
+}
+
+pub data PricedOption { name: Text, description: Text?, cents: Int }
+
+Menu is Json
+
+// `row` is the first line that has a problem.
+pub type Refusal = unsettled(row: Size) | no_dishes
+
+pub fn menu_of(reading: Reading) -> Menu {
+  // It's refused if any line has a problem, and otherwise only if there are no dishes.
+  claim fails
+    == (reading.entries.is_empty() or reading.lines.any(line => line.meaning is :problem(_)))
+
+  if reading.lines.find_where(line => line.meaning is :problem(_)) is some(row) {
+    fail Refusal.unsettled(row)
+  }
+
+  if reading.entries.is_empty() { fail Refusal.no_dishes }
+
+  var sections = List<Section>()
+  unheaded = reading.sections.first()?.first_entry else reading.entries.size
+  if unheaded > 0 { sections.push(section_of(none, reading.entries[..unheaded])) }
+  for at, section in reading.sections {
+    end = reading.sections.get(at + 1)?.first_entry else reading.entries.size
+    sections.push(section_of(section.name, reading.entries[section.first_entry..end]))
+  }
+
+  Menu { currency: "BRL", sections }
+}
+
+pub fn Menu.to_json(self) -> Text { json.pretty(json.encode(self)) + "\n" }
+
+fn section_of(take name: Text?, entries: [Entry]) -> Section {
+  dishes = entries.map(entry => {
+    :ready(dish) = entry else panic("a dish is held up only by a line that has a problem")
+    priced(dish)
+  })
+
+  Section { name, dishes }
+}
+
+fn priced(dish: Dish) -> PricedDish {
+  // Some order that can be placed costs each of the two prices, and none is outside them.
+  claim any order: Order {
+    dish.allows(order) and order_cost(dish, order) == result.starting_cents
+  }
+
+  claim any order: Order {
+    dish.allows(order) and order_cost(dish, order) == result.highest_cents
+  }
+
+  claim every order: Order {
+    if dish.allows(order) {
+      result.starting_cents <= order_cost(dish, order) <= result.highest_cents
+    }
+  }
+
+  claim every group in result.groups { group.min <= group.max <= group.options.size }
+
+  PricedDish {
+    name: dish.name,
+    description: unless_empty(dish.description),
+    base_cents: dish.base,
+    starting_cents: dish.lowest_price(),
+    highest_cents: dish.highest_price(),
+    starting_order: names_in(dish, dish.cheapest_order()),
+    groups: dish.groups.map(group => option_group(group)),
+  }
+}
+
+fn names_in(dish: Dish, order: [Picks]) -> List<List<Text>> {
+  List.filled_by(order.size, at => order[at].map(pick => copy dish.groups[at].options[pick].name))
+}
+
+fn option_group(group: Group) -> OptionGroup {
+  (charge, free): (Charging, Int) = match group.charge {
+    :sum(count) => (:sum, count)
+    :dearest => (:dearest, 0)
+    :average => (:average, 0)
+  }
+
+  options = group.as_typed().map(at => {
+    option = group.options[at]
+    PricedOption {
+      name: option.name,
+      description: unless_empty(option.description),
+      cents: option.cents,
+    }
+  })
+
+  OptionGroup { name: group.name, min: group.least, max: group.most, charge, free, options }
+}
+
+fn unless_empty(text: Str) -> Text? {
+  if text.is_empty() { none } else { text }
+}

@@ -1,0 +1,72 @@
+fn exported(text: Str) -> Menu { menu_of(reading.read(text)) }
+
+test "a dish is exported with its groups as typed, and the order that its price is for" {
+  menu = """
+    # Pratos
+    Prato feito 25,00
+    > Com arroz
+    choose two sides, first free
+    - Fritas 4,00
+    > Crocantes
+    - Salada 2,50
+    - Farofa
+    """
+  expect json.encode(exported(menu))
+    == [
+      `{"currency":"BRL","sections":[{"name":"Pratos","dishes":[{"name":"Prato feito",`,
+      `"description":"Com arroz","base_cents":2500,"starting_cents":2750,"highest_cents":2900,`,
+      `"starting_order":[["Farofa","Salada"]],"groups":[{"name":"Sides","min":2,"max":2,`,
+      `"charge":"sum","free":1,"options":[{"name":"Fritas","description":"Crocantes","cents":400},`,
+      `{"name":"Salada","cents":250},{"name":"Farofa","cents":0}]}]}]}]}`,
+    ].join("")
+}
+
+test "every dish is in the section that it was typed in" {
+  menu = exported("A 1,00\n# Empty\n# Drinks\nB 2,00\nC 3,00")
+  sections = menu.sections.map(
+    section => "{section.name else "-"}:{section.dishes.map(dish => dish.name).join("")}"
+  )
+  expect sections == ["-:A", "Empty:", "Drinks:BC"]
+}
+
+test "a short group, a query, a stray line or an empty menu blocks the export" {
+  expect exported("Suco 8,00\nPrato 25,00\nchoose two: rice") fails :unsettled(2)
+  expect exported("Suco 8,00\nCoca 600") fails :unsettled(1)
+  expect exported("> Open late\nSuco 8,00") fails :unsettled(0)
+  expect exported(each("", "# Drinks")) fails :no_dishes
+}
+
+// Lines to shuffle into menus. Each `_` becomes a word that's on no other line.
+const shapes: List<Str> = [
+  "",
+  "# _",
+  "_ 9,00",
+  "_ 9,00",
+  "_",
+  "> _",
+  "- _",
+  "- _ 2,00",
+  "  _ 3,00",
+  "choose one",
+  "choose two",
+  "extras",
+  "first free",
+  "up to 2: _ 1,00",
+  "half and half, charged at the average",
+  "_ 35",
+]
+
+test "in any order of lines, the export is refused or has them all" (choices: List<u8>) {
+  var lines: List<Text> = ["Prato 20,00"], words = List<Text>()
+  for at, choice in choices {
+    shape = shapes[choice % shapes.size]
+    word = "Nome{at}x"
+    lines.push(shape.replace("_", word))
+    if shape.contains("_") { words.push(word) }
+
+    // Most long shuffles are refused, so this tries each line as it's added.
+    menu = exported(lines.join("\n")) catch _ { continue }
+    written = json.encode(menu)
+    expect words.all(typed => written.contains(typed))
+  }
+}
