@@ -29,6 +29,7 @@ pub type App {
   pub readonly is_ordering: Bool = false,
   // What came of the last command. It's shown until the next key.
   pub notice: Text = "",
+  pub shows_help: Bool = false,
   pub request: Request? = none,
   pub save_failure: SaveFailure? = none,
 }

@@ -2,17 +2,20 @@
 import extra/term_ui as ui
 import extra/tui { Style }
 import ./app { App, SaveFailure }
+import ./help
 import ./text_pane
 import ./trial_pane
 import ./wording
 
-const typing_keys = "Tab trial order  ^N next problem  ^E export  ^Q quit"
+const typing_keys = "F1 help  Tab trial order  ^N next problem  ^E export  ^Q quit"
 const ordering_keys = "Arrows move  Space choose  L lowest  H highest  Tab back to the text"
 
 // This runs again after every key or timer, so change the state only inside a handler, such as
 // `if ui.is_pressed(…)` or `if ui.every(…)`.
 pub fn show(edit app: App) {
   ui.intercept_keys(event => handle_command(edit app, event))
+  if app.shows_help { return help.show() }
+
   ui.with_size((_, rows) => {
     show_summary(app)
     if app.save_failure is some(failure) { show_save_failure(failure) }
@@ -28,6 +31,10 @@ pub fn show(edit app: App) {
 fn handle_command(edit app: App, event: tui.Event) -> Bool {
   app.notice = ""
   match event {
+    :key(:function(1), _) => app.shows_help = not app.shows_help
+    :key(:char('q'), :ctrl) => ui.quit()
+    :key(:escape, _) if app.shows_help => app.shows_help = false
+    _ if app.shows_help => return false
     :key(:tab | :escape, _) if app.is_ordering => app.stop_ordering()
     :key(:tab, _) => app.start_ordering()
     :key(:char('n'), :ctrl) => app.go_to_next_problem()
@@ -37,7 +44,6 @@ fn handle_command(edit app: App, event: tui.Event) -> Bool {
     :key(:char('s'), :ctrl) => app.request = :save
     :key(:char('o'), :ctrl) if app.save_failure is some(:changed_elsewhere) =>
       app.request = :overwrite
-    :key(:char('q'), :ctrl) => ui.quit()
     else => return false
   }
 

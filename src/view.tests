@@ -135,3 +135,10 @@ test "a long group scrolls to the cursor" {
   screen = screen_after(menu, "\t{right.repeat(59)} ")
   expect screen.contains("[x] Fruta_59x") and screen.contains("Total R$ 10,00")
 }
+
+test "F1 shows the help, where keys leave the text alone" {
+  f1 = "\x1bOP"
+  expect screen_after(lunch, f1).contains("How to type a menu")
+  expect app_after("Suco 8", [f1, "x", as_price, f1]).buffer.text() == "Suco 8"
+  expect screen_after(lunch, f1 + f1).contains("Section: Almoço")
+}
