@@ -40,6 +40,7 @@ pub fn read(line: [Token]) -> Item {
   }
 
   at = price_at else return Item { name: name_of(line), cents: none }
+  if line.get(at + 1)?.is_mark("%") == true { fail Problem.percentage }
   if not line[at + 1..].all(token => token.kind is :mark or token.is_word(price_words)) {
     fail Problem.words_after_price
   }
@@ -107,7 +108,7 @@ fn is_label(line: [Token], at: Size) -> Bool {
 // A dash is a minus if it touches the price, and isn't the end of a row of dashes.
 fn is_minus(line: [Token], at: Int) -> Bool {
   dash = line.get(at) else return false
-  dash.is_mark("-−") and dash.end == line[at + 1].start and line.get(at - 1)?.is_mark("-") != true
+  dash.is_mark("-−–") and dash.end == line[at + 1].start and line.get(at - 1)?.is_mark("-") != true
 }
 
 fn says_from(name: Str) -> Bool {

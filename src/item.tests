@@ -59,3 +59,8 @@ test "a price that isn't plain is refused" {
   expect item("Bala R$") fails :no_amount
   expect item(each("R$ 5", "... 5,00", `"" 5,00`, "***")) fails :no_name
 }
+
+test "a percentage or a discount isn't taken for a price" {
+  expect item(each("Grande +50%", "Grande +12,50 %")) fails :percentage
+  expect item("Sem queijo –2,00") fails :negative_price
+}

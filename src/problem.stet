@@ -19,6 +19,7 @@ pub type Problem =
   | bad_price(Text)
   | no_amount
   | negative_price
+  | percentage
   | typed_starting_price
   | several_prices
   | words_after_price
@@ -44,6 +45,7 @@ pub fn Problem.message(self) -> Text {
     :bad_price(digits) =>
       "{digits} isn't a price. Write whole cents, under a billion reais, as in 1.250,90."
     :no_amount => "R$ needs an amount after it."
+    :percentage => "A price can't be a percentage. Give it in reais."
     :negative_price => "A price can't be negative. If the dash isn't a minus, put a space after it."
     :typed_starting_price =>
       "Don't type a starting price. Give the real prices, and it's worked out."

@@ -57,7 +57,7 @@ fn Reader.read_line(edit self, text: Str, row: Size) -> Meaning {
     return @add_listed_group(head, listed, row)
   }
 
-  if rule.is_rule(content, has_dash) { return @add_rule(content, row) }
+  if rule.is_rule(content, has_dash) { return @add_rule(content, row, lists_options: false) }
 
   style: Style = if has_dash { :dashed } else { :indented(first.start) }
   if edit @dish is some(draft) and edit draft.groups.last() is some(group) and group.takes(style) {
@@ -98,7 +98,7 @@ fn Reader.describe(edit self, words: Str) -> Meaning {
 }
 
 // The line's meaning is filled in when its group ends, since a later line may add to the rule.
-fn Reader.add_rule(edit self, line: [Token], row: Size) -> Meaning {
+fn Reader.add_rule(edit self, line: [Token], row: Size, lists_options: Bool) -> Meaning {
   edit draft = @dish else fail Problem.no_dish_above
   said = rule.read(line) catch problem {
     draft.groups.push(DraftGroup { rule: none, rows: [] })
@@ -106,6 +106,7 @@ fn Reader.add_rule(edit self, line: [Token], row: Size) -> Meaning {
   }
 
   if edit draft.groups.last() is some(group)
+      and not (lists_options and group.offered > 0)
       and group.rule is some(so_far)
       and so_far.continued_by(said, has_options: group.offered > 0) is some(whole) {
     group.rule = whole
@@ -132,7 +133,7 @@ fn split_at_list(line: [Token], has_dash: Bool) -> ([Token], [Token])? {
 }
 
 fn Reader.add_listed_group(edit self, head: [Token], listed: [Token], row: Size) -> Meaning {
-  meaning = @add_rule(head, row)
+  meaning = @add_rule(head, row, lists_options: true)
   edit draft = @dish else panic("a rule was just added to it")
   edit group = draft.groups.last() else panic("a rule was just added to it")
   group.is_closed = true

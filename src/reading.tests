@@ -118,3 +118,18 @@ test "options on the rule's line are checked as any others are" {
   expect problems("Prato 25,00\nchoose two: rice, rice") == [(2, :repeated_option("rice"))]
   expect problems("Prato 25,00\nchoose one: rice\n- beans") == [(3, :option_without_rule)]
 }
+
+test "a rule that lists its own options doesn't add them to the group above" {
+  menu = "Açaí 10,00\nchoose 1: small, large 5,00\nfirst free: granola 2,00, honey 3,00"
+  expect prices(menu) == [("Açaí", 1000, 1800)]
+}
+
+test "two demands in a row aren't taken for one" {
+  menu = "Prato 25,00\nescolha 1 molho quente\nescolha 1 molho frio\n- Vinagrete"
+  expect problems(menu) == [(2, :too_few_options(1, 0))]
+}
+
+test "a topping is an extra" {
+  expect prices("Açaí 10,00\nup to 2 extras\nfirst topping free\n- A 1,00\n- B 2,00")
+    == [("Açaí", 1000, 1200)]
+}

@@ -90,7 +90,11 @@ pub fn read(line: [Token]) -> Rule {
 }
 
 // Compares the starts of two nouns, so that a plural matches its singular in either language.
-fn is_same_thing(a: Str, b: Str) -> Bool { stem_of(a) == stem_of(b) }
+fn is_same_thing(a: Str, b: Str) -> Bool {
+  stem_of(a) == stem_of(b) or (is_extra(a) and is_extra(b))
+}
+
+fn is_extra(noun: Str) -> Bool { extras.any(name => stem_of(name) == stem_of(noun)) }
 
 fn stem_of(noun: Str) -> Text { text_search.fold(noun).trim_suffix("s").first_bytes(4) }
 
@@ -118,6 +122,7 @@ fn clash<T: Equal>(a: T?, b: T?) -> Bool { a is not none and b is not none and a
 // group has options, only a line about its charge can add to it.
 pub fn Rule.continued_by(self, next: Rule, has_options: Bool) -> Rule? {
   if has_options and next != Rule { noun: next.noun, charge: try next.charge } { return none }
+  if @says_choose and next.says_choose { return none }
   is_title = not has_options and self == Rule { noun: @noun }
   if not is_title
       and @noun is some(noun)
