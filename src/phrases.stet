@@ -150,15 +150,29 @@ pub fn find(line: [Token]) -> List<Phrase> {
   }
 
   terms = spans.map(span => span.term)
-  var found = List<Phrase>(), at = 0
-  while at < spans.size { at += add_next(edit found, line, spans[at..], terms[at..]) }
+  var found = List<Phrase>(), at = 0, clause_end = 0
+  while at < spans.size {
+    if clause_end <= at {
+      clause_end =
+        at + (terms[at..].find_where(term => term is :pause | :dash) else terms.size - at)
+    }
+
+    at += add_next(edit found, line, spans[at..], terms[at..], clause: clause_end - at)
+  }
+
   found
 }
 
-// Adds the phrase that the terms begin with, and returns how many of them it took.
-fn add_next(edit found: List<Phrase>, line: [Token], spans: [Span], terms: [Term]) -> Size {
+// Adds the phrase that the terms begin with, and returns how many of them it took. `clause` is
+// how many come before the next punctuation.
+fn add_next(
+  edit found: List<Phrase>,
+  line: [Token],
+  spans: [Span],
+  terms: [Term],
+  clause: Size,
+) -> Size {
   previous = found.last() else :pause
-  clause = terms.find_where(term => term is :pause | :dash) else terms.size
   if clause > 0 and charge_in(line[spans[0].start..spans[clause - 1].end], found) is some(charge) {
     found.push(:charge(charge))
     return clause

@@ -121,8 +121,13 @@ fn Reader.add_rule(edit self, line: [Token], row: Size, lists_options: Bool) -> 
 
 // Splits "choose two sides: rice, beans, fries" at its colon. "Sides: choose two" is all rule.
 fn split_at_list(line: [Token], has_dash: Bool) -> ([Token], [Token])? {
+  var colons = 0
   for at, token in line {
     if not token.is_mark(":") or at + 1 == line.size { continue }
+
+    // The list comes after a rule, or after a title and a rule.
+    colons += 1
+    if colons > 2 { break }
     (head, listed) = (line[..at], line[at + 1..])
     if rule.is_rule(head, has_dash) and not rule.is_rule(listed, has_dash: false) {
       return (head, listed)

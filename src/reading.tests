@@ -133,3 +133,7 @@ test "a topping is an extra" {
   expect prices("Açaí 10,00\nup to 2 extras\nfirst topping free\n- A 1,00\n- B 2,00")
     == [("Açaí", 1000, 1200)]
 }
+
+test "a very long line, as in a file that isn't a menu, is read in good time" {
+  expect problems(each(`"a":1,`, "a b 3 ").repeat(20_000)).size == 1
+}
