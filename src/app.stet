@@ -21,6 +21,8 @@ pub fn SaveFailure.reason(self) -> Text {
 
 pub type App {
   pub readonly buffer: Buffer,
+  // The first line in sight.
+  pub readonly top: Size = 0,
   // This is frozen because the state is copied at every key.
   pub readonly reading: Frozen<Reading>,
   // An order of the dish at the caret, if that dish can be priced.
@@ -43,6 +45,12 @@ pub fn App.new(text: Str) -> App {
 pub fn App.caret_line(self) -> read Line { @reading.lines[@buffer.row()] }
 
 pub fn App.caret_entry(self) -> read Entry? { @reading.entries[try @caret_line().entry] }
+
+// Scrolls as little as it has to. Doing it again changes nothing, so the view may call it freely.
+pub fn App.scroll_to_caret(edit self, rows: Size) {
+  caret = @buffer.row()
+  @top = min(max(@top, caret + 1 - rows), caret)
+}
 
 // Applies a key or a paste to the text, and returns false if it means nothing there.
 pub fn App.type_in(edit self, event: tui.Event, page_rows: Size) -> Bool {

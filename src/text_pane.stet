@@ -1,35 +1,20 @@
 // The part of the screen that shows the typed lines, each beside how it was read.
-import bytes { Bytes, encode_to, try_decode }
 import extra/term_ui as ui
 import extra/tui { Frame, Style }
 import ./app { App }
 import ./reading { Meaning }
 import ./wording
 
-// The first line in sight.
-type Scroll { top: Size = 0 }
-
-Scroll is Bytes
-
 pub fn show(edit app: App) {
   ui.with_size((_, rows) => {
     if not app.is_ordering { ui.on_event(event => app.type_in(event, rows)) }
-    ui.with_state(
-      "scroll",
-      "text",
-      Scroll {},
-      try_decode<Scroll>,
-      encode_to<Scroll>,
-      (edit scroll) => {
-        caret = app.buffer.row()
-        scroll.top = min(max(scroll.top, caret + 1 - rows), caret)
-        ui.canvas((edit frame) => draw(edit frame, app, scroll.top))
-      },
-    )
+    app.scroll_to_caret(rows)
+    ui.canvas((edit frame) => draw(edit frame, app))
   })
 }
 
-fn draw(edit frame: Frame, app: App, top: Size) {
+fn draw(edit frame: Frame, app: App) {
+  top = app.top
   lines = app.reading.lines[..]
   caret_row = app.buffer.row()
   digits = max("{lines.size}".size, 2)

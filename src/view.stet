@@ -34,6 +34,8 @@ fn handle_command(edit app: App, event: tui.Event) -> Bool {
     :key(:function(1), _) => app.shows_help = not app.shows_help
     :key(:char('q'), :ctrl) => ui.quit()
     :key(:escape, _) if app.shows_help => app.shows_help = false
+    // This is undo in the text, so it mustn't suspend the program anywhere else.
+    :key(:char('z'), :ctrl) if app.shows_help or app.is_ordering => {}
     _ if app.shows_help => return false
     :key(:tab | :escape, _) if app.is_ordering => app.stop_ordering()
     :key(:tab, _) => app.start_ordering()
@@ -77,9 +79,8 @@ fn show_caret_line(app: App) {
     }
 
     if meaning is :problem(:size_or_price(query)) {
-      ui.label(
-        "^R a price: {query.settled(:price)}   ^T a size: {query.settled(:size)}   or type its unit, such as ml"
-      )
+      (price, size) = (query.settled(:price), query.settled(:size))
+      ui.label("^R a price: {price}   ^T a size: {size}   or type its unit, such as ml")
     }
   })
 }

@@ -142,3 +142,9 @@ test "F1 shows the help, where keys leave the text alone" {
   expect app_after("Suco 8", [f1, "x", as_price, f1]).buffer.text() == "Suco 8"
   expect screen_after(lunch, f1 + f1).contains("Section: Almoço")
 }
+
+test "the text is scrolled as it was after the help" {
+  keys = down.repeat(30) + "\x1b[A".repeat(3)
+  menu = lunch.repeat(5)
+  expect screen_after(menu, keys + "\x1bOP\x1bOP") == screen_after(menu, keys)
+}
