@@ -17,3 +17,21 @@ The spec is silent on these. Each has been decided as below, and each changes a 
 5. No line that I typed is silently left out of the export. If it can't be read, I'm told, and nothing is exported.
 6. My trial order is priced by the same rules as the export, and has no total unless it can be placed.
 7. What I typed isn't lost when I leave.
+
+## Other rules
+- A number's size never decides what it is, so `X-Burger 25` is queried just as `Pizza 35` is.
+- A number with two decimal places is a price, unless litres or kilos follow it. `Picanha 89,90 kg`, with no other price, is queried.
+- An item number (`12. Calabresa`, `nº 2`, `#1`), a number joined to letters (`7Up`), `1/2`, and `1` before a word are parts of a name. A separate capital G isn't grams, since it may be "grande".
+- The answer to a query is written into the text, as `R$ 35` or `"35"`.
+- A price is under a billion reais. `R$ 1.250` is 1250 reais. Discounts, percentages, prices by weight, two prices on a line and "a partir de" prices are refused.
+- An option with no price costs nothing. A dish with no price is refused if it could be ordered for nothing. To give one away, type `0,00`.
+- Options need no dash. Without dashes they run to the next blank line, rule or heading, or until their indent ends. With dashes, a line that has none is the next dish.
+- A group with no options, or with the same option twice (ignoring case and accents), is refused. One that allows more than it offers is exported with the lower `max`.
+- A rule with a word that isn't understood, or with a price, is refused. So a dish whose name reads as a rule, such as `Escolha do chef`, goes in quotes.
+- With no count, "choose", "required" or "optional" on a singular noun means one at most. "Optional" on a plural means any number, and "choose your sides" is refused. "Choose 2, optional" means up to two.
+- "First topping free" by itself starts an optional, unlimited group. Before or after the options of a group with the same noun, or if either has no noun, it adds to that group.
+- "Half and half" has to say how it's charged.
+- A description after an option describes that option.
+- The menu is saved every second and on leaving, as UTF-8 with LF line ends. A file that isn't UTF-8 isn't opened.
+- If something else changes the menu's file, saving stops until Ctrl-O overwrites it. A menu that can't be saved on leaving is printed instead, and the exit code is 1.
+- A blocked export leaves the earlier export as it was, and an export never replaces the typed menu.

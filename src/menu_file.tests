@@ -1,3 +1,4 @@
+import sim
 import system { FakeDisk, FakeLog }
 import tasks
 
@@ -34,4 +35,16 @@ test "when two editors save at once, one is kept and the other is told" {
 
   expect kept.count(is_kept => is_kept) == 1
   expect io.read_text("menu.txt") == texts[if kept[0] { 0 } else { 1 }]
+}
+
+test "a crash or a failing disk leaves the old menu or the new, and a save that succeeds is kept" {
+  io.save("menu.txt", "before")
+  simulate(() => sim.with_crashes(() => {
+    var file = open("menu.txt") catch _ { return }
+    file.save("menu.txt", "after", overwrites: false) catch _ { return }
+    Log.line("saved")
+  }))
+
+  kept = io.read_text("menu.txt")
+  expect kept == "after" or (kept == "before" and not Log.lines.any(line => line == "saved"))
 }

@@ -137,3 +137,23 @@ test "a topping is an extra" {
 test "a very long line, as in a file that isn't a menu, is read in good time" {
   expect problems(each(`"a":1,`, "a b 3 ").repeat(20_000)).size == 1
 }
+
+test "the menu in README.md costs what it says" {
+  menu = """
+    # Almoço
+    Prato feito 25,00
+    > Com arroz e feijão
+    choose two sides
+    - Farofa
+    - Batata frita 4,00
+    - Salada 2,50
+    extras: ovo 2,00, bacon 5,00
+
+    Pizza grande
+    half and half, charged at the dearer half
+    - Mussarela 40,00
+    - Calabresa 45,00
+    - Camarão 62,00
+    """
+  expect prices(menu) == [("Prato feito", 2750, 3850), ("Pizza grande", 4500, 6200)]
+}

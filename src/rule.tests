@@ -71,3 +71,19 @@ test "a later line adds to a rule only if it's about the same group" {
   expect continues("Acompanhamentos:", "escolha 2 guarnições", has_options: false)
   expect not continues("choose two", "choose two", has_options: true)
 }
+
+test "each rule in README.md reads the same in Portuguese" {
+  (english, portuguese) = each(
+    ("choose two sides", "escolha 2 acompanhamentos"),
+    ("choose 1 to 3", "escolha de 1 a 3"),
+    ("up to 3 toppings", "até 3 coberturas"),
+    ("at least 1", "pelo menos 1"),
+    ("sauce (required)", "molho (obrigatório)"),
+    ("extras", "adicionais"),
+    ("first topping free", "primeira cobertura grátis"),
+    ("half and half, charged at the dearer half", "meio a meio, cobra-se a metade mais cara"),
+    ("half and half, charged at the average", "meio a meio, pela média"),
+  )
+  expect reading(english) is (_, least, most, charge)
+    and reading(portuguese) == (rule_of(portuguese).name(), least, most, charge)
+}

@@ -1,5 +1,6 @@
 // A Session runs the view with no terminal.
 import extra/tui { Frame }
+import ./reading
 
 const end = "\x1b[F"
 const down = "\x1b[B"
@@ -147,4 +148,45 @@ test "the text is scrolled as it was after the help" {
   keys = down.repeat(30) + "\x1b[A".repeat(3)
   menu = lunch.repeat(5)
   expect screen_after(menu, keys + "\x1bOP\x1bOP") == screen_after(menu, keys)
+}
+
+const any_keys: List<Str> = [
+  down,
+  right,
+  end,
+  page_down,
+  "\x1b[A",
+  "\x1b[D",
+  "\x1b[3~",
+  "\x7f",
+  "\r",
+  "\t",
+  " ",
+  "h",
+  "3",
+  ",",
+  "ç",
+  next_problem,
+  as_price,
+  as_size,
+  undo,
+  "\x19",
+  "\x0b",
+  "\x15",
+  "\x17",
+  "\x10",
+  "\x05",
+]
+
+test "whatever is pressed, the reading and the trial are of the text as it stands" (
+  choices: List<u8>,
+) {
+  var state = App.new(lunch), session = ui.Session.new((80, 24))
+  for choice in choices {
+    session.send_keys(any_keys[choice % any_keys.size])
+    _ = render(edit session, edit state)
+    expect state.reading.lines == reading.read(state.buffer.text()).lines
+    if state.trial is some(trial) { expect state.caret_entry() == :ready(trial.dish) }
+    if state.trial is none { expect state.caret_entry() is not some(:ready(_)) }
+  }
 }
