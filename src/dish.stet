@@ -23,17 +23,6 @@ spec fn groups_cost(groups: [Group], order: [Picks]) -> Int {
   groups_cost(groups[..last], order[..last]) + cost(groups[last], order[last])
 }
 
-proof fn costs_add_up(groups: [Group], low: [Picks], high: [Picks]) {
-  require low.size == groups.size, high.size == groups.size
-  require every i in 0..groups.size { cost(groups[i], low[i]) <= cost(groups[i], high[i]) }
-  claim groups_cost(groups, low) <= groups_cost(groups, high)
-
-  if groups.size > 0 {
-    last = groups.size - 1
-    costs_add_up(groups[..last], low[..last], high[..last])
-  }
-}
-
 pub fn Dish.price(self, order: [Picks]) -> Int {
   require @allows(order)
   claim result == order_cost(self, order)
@@ -52,8 +41,6 @@ pub fn Dish.cheapest_order(self) -> Order {
   claim @allows(result)
   claim every order: Order {
     if @allows(order) { order_cost(self, result) <= order_cost(self, order) }
-  } by {
-    costs_add_up(@groups, result, order)
   }
 
   @groups.map(group => group.cheapest())
@@ -63,8 +50,6 @@ pub fn Dish.dearest_order(self) -> Order {
   claim @allows(result)
   claim every order: Order {
     if @allows(order) { order_cost(self, order) <= order_cost(self, result) }
-  } by {
-    costs_add_up(@groups, order, result)
   }
 
   @groups.map(group => group.dearest())

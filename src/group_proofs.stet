@@ -51,12 +51,8 @@ proof fn rounding_keeps_order(a: Int, count_a: Int, b: Int, count_b: Int) {
   require count_a > 0, count_b > 0, a * count_b <= b * count_a
   claim a.ceil_div(count_a) <= b.ceil_div(count_b)
 
-  low = a.ceil_div(count_a)
   high = b.ceil_div(count_b)
-  prove b <= high * count_b
   prove b * count_a <= high * count_b * count_a
-  prove a <= high * count_a
-  prove (low - 1) * count_a < a
 }
 
 // The cheaper part of a list has an average no higher than the whole, and the rest no lower.
@@ -72,29 +68,17 @@ proof fn average_of_parts(prices: [Int], at: Int) {
     sum_bounds(prices[..at], price => price, 0, prices[at])
     sum_bounds(prices[at..], price => price, prices[at], prices[prices.size - 1])
     prove prices.sum() == cheap + dear
+    // The price at the split is at least the cheap part's average, and at most the dear part's.
     prove cheap * rest <= dear * at
-    rounding_keeps_order(cheap, at, cheap + dear, prices.size)
     rounding_keeps_order(cheap + dear, prices.size, dear, rest)
   }
 }
 
 // Picks rise by at least one each time, so they can't crowd at either end.
-proof fn picks_spread(picks: [Size]) {
-  require every i in 1..picks.size { picks[i - 1] < picks[i] }
-  claim every i in 0..picks.size, j in i..picks.size { picks[j] - picks[i] >= j - i }
-
-  if picks.size > 0 { picks_spread(picks[..picks.size - 1]) }
-}
-
 proof fn picks_in_bounds(group: Group, picks: Picks) {
   require group.allows(picks)
   claim every i in 0..picks.size { i <= picks[i] <= group.options.size - picks.size + i }
   claim is_rising(prices_of(group, picks))
-
-  picks_spread(picks)
-  if picks.size > 0 {
-    prove picks[0] >= 0 and picks[picks.size - 1] < group.options.size
-  }
 }
 
 proof fn none_is_cheaper(group: Group, first: Picks, picks: Picks) {
@@ -122,7 +106,6 @@ proof fn none_is_dearer(group: Group, last: Picks, picks: Picks) {
 
   high = prices_of(group, last)
   prices = prices_of(group, picks)
-  picks_in_bounds(group, picks)
   if group.charge is :average and prices.size > 0 {
     charged_under(:average, prices[prices.size - high.size..], high)
     average_of_parts(prices, prices.size - high.size)
