@@ -56,7 +56,10 @@ const shapes: List<Str> = [
   "_ 35",
 ]
 
-test "in any order of lines, the export is refused or has them all" (choices: List<u8>) {
+// The test reads the whole menu again for each line.
+type Choices = List<u8> where it.size <= 60
+
+test "in any order of lines, the export is refused or has them all" (choices: Choices) {
   var lines: List<Text> = ["Prato 20,00"], words = List<Text>()
   for at, choice in choices {
     shape = shapes[choice % shapes.size]

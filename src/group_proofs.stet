@@ -68,6 +68,7 @@ proof fn average_of_parts(prices: [Int], at: Int) {
     sum_bounds(prices[..at], price => price, 0, prices[at])
     sum_bounds(prices[at..], price => price, prices[at], prices[prices.size - 1])
     prove prices.sum() == cheap + dear
+
     // The price at the split is at least the cheap part's average, and at most the dear part's.
     prove cheap * rest <= dear * at
     rounding_keeps_order(cheap + dear, prices.size, dear, rest)

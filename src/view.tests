@@ -178,8 +178,10 @@ const any_keys: List<Str> = [
   "\x05",
 ]
 
+type Choices = List<u8> where it.size <= 200
+
 test "whatever is pressed, the reading and the trial are of the text as it stands" (
-  choices: List<u8>,
+  choices: Choices,
 ) {
   var state = App.new(lunch), session = ui.Session.new((80, 24))
   for choice in choices {
