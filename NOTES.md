@@ -27,8 +27,9 @@ The spec is silent on these. Each has been decided as below, and each changes a 
 - An option with no price costs nothing. A dish with no price is refused if it could be ordered for nothing. To give one away, type `0,00`.
 - Options need no dash. Without dashes they run to the next blank line, rule or heading, or until their indent ends. With dashes, a line that has none is the next dish.
 - A group with no options, or with the same option twice (ignoring case and accents), is refused. One that allows more than it offers is exported with the lower `max`.
+- Counts above ten are written in digits.
 - A rule with a word that isn't understood, or with a price, is refused. So a dish whose name reads as a rule, such as `Escolha do chef`, goes in quotes.
-- With no count, "choose", "required" or "optional" on a singular noun means one at most. "Optional" on a plural means any number, and "choose your sides" is refused. "Choose 2, optional" means up to two.
+- With no count, "choose", "required" or "optional" on a singular noun means one, or for "optional" none or one. "Optional" on a plural means any number, and "choose your sides" is refused. "Choose 2, optional" means up to two.
 - "First topping free" by itself starts an optional, unlimited group. Before or after the options of a group with the same noun, or if either has no noun, it adds to that group.
 - "Half and half" has to say how it's charged.
 - A description after an option describes that option.

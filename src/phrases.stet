@@ -86,12 +86,13 @@ fn word_term(key: Str) -> Term {
     "optional" | "opcional" => :optional
     "required" | "obrigatorio" | "obrigatoria" => :required
     "the" | "an" | "your" | "of" | "from" | "between" | "at" | "by" | "is" | "are" => :filler
-    "exactly" | "only" | "following" | "exatamente" | "apenas" | "somente" => :filler
+    "any" | "exactly" | "only" | "following" | "exatamente" | "apenas" | "somente" => :filler
     "o" | "os" | "as" | "seu" | "sua" | "seus" | "suas" | "sao" | "entre" => :filler
     "de" | "do" | "da" | "dos" | "das" | "pelo" | "pela" => :filler
     // In a group's name, these would hide a rule that isn't being followed.
     "repeat" | "repeats" | "repetir" | "twice" | "same" | "mesmo" | "not" | "no" | "nao" => :other
     "each" | "cada" | "per" | "unless" | "except" | "exceto" => :other
+    "all" | "both" | "dozen" | "todo" | "toda" | "duzia" => :other
     else => :word
   }
 }
@@ -173,7 +174,11 @@ fn add_next(
   clause: Size,
 ) -> Size {
   previous = found.last() else :pause
-  if clause > 0 and charge_in(line[spans[0].start..spans[clause - 1].end], found) is some(charge) {
+
+  // A charge may mention "half" or "two", but mustn't swallow "half and half" or a count before it.
+  if terms[0] is :charged | :word
+      and charge_in(line[spans[0].start..spans[clause - 1].end], found) is some(charge)
+      and not terms[..clause].has(:halves) {
     found.push(:charge(charge))
     return clause
   }

@@ -164,7 +164,7 @@ fn Rule.counts_if_wanted(self) -> (Size, Size) {
 
   if @is_halves { return (2, 2) }
   noun = text_search.fold(@noun else "")
-  is_singular = noun.words().first() is some(word) and not word.ends_with("s")
+  is_singular = not noun.is_empty() and not noun.words().any(word => word.ends_with("s"))
   has_free = @charge is some(:sum(_))
   if is_singular and not has_free and (@says_choose or @is_required or @is_optional) {
     return (1, 1)

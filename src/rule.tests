@@ -87,3 +87,14 @@ test "each rule in README.md reads the same in Portuguese" {
   expect reading(english) is (_, least, most, charge)
     and reading(portuguese) == (rule_of(portuguese).name(), least, most, charge)
 }
+
+test "a charge needs no comma before it" {
+  start = each("half and half", "flavours half and half", "choose two flavours")
+  expect reading("{start} charged at the dearer half") is (_, 2, 2, :dearest)
+}
+
+test "a count that isn't understood is never taken for one" {
+  expect reading(each("choose eleven wings", "escolha onze coxinhas", "choose any")) fails :how_many
+  expect reading(each("choose a dozen", "choose both sauces")) fails :unknown_words(_)
+  expect reading("choose any two sides") == ("Sides", 2, 2, :sum(0))
+}
