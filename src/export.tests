@@ -73,3 +73,37 @@ test "in any order of lines, the export is refused or has them all" (choices: Ch
     expect words.all(typed => written.contains(typed))
   }
 }
+
+fn only_dish(text: Str) -> PricedDish {
+  [section] = exported(text).sections else panic("the menu has one section")
+  [dish] = section.dishes else panic("the menu has one dish")
+  dish
+}
+
+// Returns the starting and highest prices of a menu's only dish.
+fn price_range(text: Str) -> (Int, Int) {
+  dish = only_dish(text)
+  (dish.starting_cents, dish.highest_cents)
+}
+
+fn option_prices(text: Str) -> List<Int> {
+  only_dish(text).groups.flat_map(group => group.options.map(option => option.cents))
+}
+
+test "a price with cada is also that of the options listed before it" {
+  burger = "X-Burger 20,00\nescolha 1 queijo: cheddar, prato, mussarela R$ 3,00 cada"
+  expect option_prices(burger) == [300, 300, 300] and price_range(burger) == (2300, 2300)
+  expect price_range("Pastel\nescolha 1 sabor: carne, queijo, frango 8,00 cada") == (800, 800)
+}
+
+test "cada reaches back to the previous price, and never forward" {
+  listed = "ovo, alface 1,00 cada, picles 0,50, bacon, queijo 3,00 each, cebola"
+  burger = "X-Burger 20,00\nadicionais: {listed}"
+  expect option_prices(burger) == [100, 100, 50, 300, 300, 0]
+  expect price_range(burger) == (2000, 2850)
+}
+
+test "a price without cada, or on an option's own line, is of one option" {
+  options = each("\n- Arroz\n- Feijão\n- Farofa 3,00 cada", ": arroz, feijão, farofa 3,00")
+  expect price_range("Marmita 20,00\nescolha 2 acompanhamentos{options}") == (2000, 2300)
+}
