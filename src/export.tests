@@ -107,3 +107,47 @@ test "a price without cada, or on an option's own line, is of one option" {
   options = each("\n- Arroz\n- Feijão\n- Farofa 3,00 cada", ": arroz, feijão, farofa 3,00")
   expect price_range("Marmita 20,00\nescolha 2 acompanhamentos{options}") == (2000, 2300)
 }
+
+type Pricing = unpriced | own(cents: u16) | shared(cents: u16)
+data Listed { pricing: Pricing, spelling: u8, separator: u8 }
+type ListedOptions = List<Listed> where 1 <= it.size <= 8
+
+const separators: List<Str> = [", ", "; ", " / ", " ou ", " or ", " | "]
+const own_prices: List<Str> = ["_", "R$ _", "+_", "(_ reais)"]
+
+const shared_prices: List<Str> = [
+  "_ cada", "R$ _ each", "+_ CADA", "_ reais cada", "(R$ _ cada)", "_ (cada)", "_/cada", "_, each",
+]
+
+fn in_reais(cents: Int) -> Text { "{cents / 100},{(cents % 100).zero_pad(2)}" }
+
+fn Listed.typed_price(self) -> Text {
+  (spellings, cents) = match @pricing {
+    :unpriced => return ""
+    :own(amount) => (own_prices[..], amount)
+    :shared(amount) => (shared_prices[..], amount)
+  }
+
+  spellings[@spelling % spellings.size].replace("_", in_reais(cents))
+}
+
+// What a customer would expect to pay for the first of these options, reading on to the next price.
+fn price_of_first(options: [Listed]) -> Int {
+  if options[0].pricing is :own(cents) { return cents }
+  next = options.first_where(option => option.pricing is not :unpriced)
+  if next?.pricing is some(:shared(cents)) { cents } else { 0 }
+}
+
+test "any list exports as it would with each option's price on a line of its own" (
+  options: ListedOptions,
+) {
+  head = "Prato 20,00\n{each("escolha 1 molho", "adicionais", "at least 1 side, first free")}"
+  var listed = "{head}: ", spelled_out = copy head
+  for at, option in options {
+    if at > 0 { listed.add(separators[option.separator % separators.size]) }
+    listed.add("Nome{at}x {option.typed_price()}")
+    spelled_out.add("\n- Nome{at}x {in_reais(price_of_first(options[at..]))}")
+  }
+
+  expect exported(listed) == exported(spelled_out)
+}
