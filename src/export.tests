@@ -103,6 +103,11 @@ test "cada reaches back to the previous price, and never forward" {
   expect price_range(burger) == (2000, 2850)
 }
 
+test "cada after a slash or a comma is part of the price, unless it starts a name" {
+  expect option_prices("Suco 8,00\nextras: mel, leite 2,00/cada ou gelo") == [200, 200, 0]
+  expect option_prices("Suco 8,00\nextras: mel, leite 2,00, Cada Dia 3,00") == [0, 200, 300]
+}
+
 test "a price without cada, or on an option's own line, is of one option" {
   options = each("\n- Arroz\n- Feijão\n- Farofa 3,00 cada", ": arroz, feijão, farofa 3,00")
   expect price_range("Marmita 20,00\nescolha 2 acompanhamentos{options}") == (2000, 2300)

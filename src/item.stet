@@ -3,7 +3,11 @@ import ./money { Cents }
 import ./problem { Problem, Query }
 import ./tokens { Token }
 
-pub data Item { name: Text, cents: Cents? }
+pub data Item {
+  name: Text,
+  cents: Cents?,
+  says_each: Bool = false,  // As in "3,00 cada".
+}
 
 type Role = price | name | unclear
 
@@ -17,8 +21,10 @@ const small_units: List<Str> = [
   "ml", "oz", "g", "gr", "grs", "grama", "cm", "inch", "un", "und", "unid", "unidade", "pc", "pcs",
 ]
 
+pub const each_words: List<Str> = ["each", "cada"]
+
 // Words that make the number before them a price.
-const price_words: List<Str> = ["reais", "real", "each", "cada"]
+const price_words: List<Str> = each_words + ["reais", "real"]
 
 // What people type between a name and its price.
 const leaders = "-–—.…:=_|,;+(\t"
@@ -50,7 +56,7 @@ pub fn read(line: [Token]) -> Item {
   cents = money.read(line[at].text) else fail Problem.bad_price(line[at].text)
   name = name_of(line[..start])
   if says_from(name) { fail Problem.typed_starting_price }
-  Item { name, cents }
+  Item { name, cents, says_each: line[at + 1..].any(token => token.is_word(each_words)) }
 }
 
 // Returns whether the line has something that can only be a price.

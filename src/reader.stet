@@ -2,6 +2,7 @@
 part of reading
 
 const dashes = "-–—*•·+"
+const or_words: List<Str> = ["or", "ou"]
 
 // How a group's options are set off from dishes. Its first option decides.
 type Style = dashed | indented(Size)
@@ -61,7 +62,8 @@ fn Reader.read_line(edit self, text: Str, row: Size) -> Meaning {
 
   style: Style = if has_dash { :dashed } else { :indented(first.start) }
   if edit @dish is some(draft) and edit draft.groups.last() is some(group) and group.takes(style) {
-    return group.add_option(content, style)
+    found = group.add_option(content, style)
+    return :option(found.name, found.cents else 0)
   }
 
   if has_dash { fail Problem.option_without_rule }
@@ -142,8 +144,22 @@ fn Reader.add_listed_group(edit self, head: [Token], listed: [Token], row: Size)
   edit draft = @dish else panic("a rule was just added to it")
   edit group = draft.groups.last() else panic("a rule was just added to it")
   group.is_closed = true
-  for option in split_list(listed) { _ = group.add_option(option, group.style else :dashed) }
+  group.add_list(split_list(listed))
   meaning
+}
+
+// A price with "cada" is also that of the unpriced options just before it.
+fn DraftGroup.add_list(edit self, listed: [[Token]]) {
+  var first_unpriced = @options.size
+  for line in listed {
+    found = @add_option(line, :dashed)
+    cents = found.cents else continue
+    if found.says_each {
+      for edit option in @options[first_unpriced..] { option.cents = cents }
+    }
+
+    first_unpriced = @options.size
+  }
 }
 
 // Splits at commas, semicolons, "or" and slashes, apart from those in brackets or in "c/ queijo".
@@ -153,7 +169,8 @@ fn split_list(listed: [Token]) -> List<[Token]> {
     if token.is_mark("(") { depth += 1 }
     if token.is_mark(")") and depth > 0 { depth -= 1 }
     is_slash = token.is_mark("/") and not (at > 0 and ["c", "s", "w"].has(listed[at - 1].text[..]))
-    if depth == 0 and (token.is_mark(",;|") or token.is_word(["or", "ou"]) or is_slash) {
+    is_separator = token.is_mark(",;|") or token.is_word(or_words) or is_slash
+    if depth == 0 and is_separator and not is_inside_price(listed[start..at], listed[at + 1..]) {
       options.push(listed[start..at])
       start = at + 1
     }
@@ -161,6 +178,13 @@ fn split_list(listed: [Token]) -> List<[Token]> {
 
   options.push(listed[start..])
   options.filter(option => not option.is_empty())
+}
+
+// The slash in "3,00/cada" doesn't start an option called "cada".
+fn is_inside_price(before: [Token], after: [Token]) -> Bool {
+  after.first()?.is_word(item.each_words) == true
+    and (after.size == 1 or after[1].kind is :mark or after[1].is_word(or_words))
+    and item.has_price(before)
 }
 
 fn DraftGroup.takes(self, style: Style) -> Bool {
@@ -172,7 +196,7 @@ fn DraftGroup.takes(self, style: Style) -> Bool {
   }
 }
 
-fn DraftGroup.add_option(edit self, line: [Token], style: Style) -> Meaning {
+fn DraftGroup.add_option(edit self, line: [Token], style: Style) -> Item {
   @offered += 1
 
   // What came before the dashes was probably meant as a rule, and mustn't pass for a free option.
@@ -184,9 +208,8 @@ fn DraftGroup.add_option(edit self, line: [Token], style: Style) -> Meaning {
   if @names.has(key) { fail Problem.repeated_option(found.name) }
   @names.add(key)
 
-  cents = found.cents else 0
-  @options.push(Option { name: found.name, cents, position: @options.size })
-  :option(found.name, cents)
+  @options.push(Option { name: found.name, cents: found.cents else 0, position: @options.size })
+  found
 }
 
 // Settles the meaning of the group's rule lines, and returns none if any of its lines has a
