@@ -156,3 +156,33 @@ test "any list exports as it would with each option's price on a line of its own
 
   expect exported(listed) == exported(spelled_out)
 }
+
+test "a pizza of up to two flavours starts with one" {
+  pizza = """
+    Pizza grande
+    escolha até 2 sabores, cobra-se o mais caro
+    - Mussarela 40,00
+    - Calabresa 45,00
+    - Camarão 62,00
+    escolha 1 borda: simples 2,00, catupiry 8,00
+    """
+  dish = only_dish(pizza)
+  expect price_range(pizza) == (4200, 7000) and (dish.groups[0].min, dish.groups[0].max) == (1, 2)
+  expect dish.starting_order == [["Mussarela"], ["simples"]]
+}
+
+test "a charge after the flavours still makes one of them required" {
+  pizza = "Pizza grande\naté 2 sabores\n- Mussarela 40,00\n- Calabresa 45,00\ncobrado pela média"
+  expect price_range(pizza) == (4000, 4500) and only_dish(pizza).groups[0].min == 1
+}
+
+fn priced_pizza(rule: Str) -> (Int, Int) {
+  price_range("Pizza 30,00\n{rule}\n- Atum 4,00\n- Palmito 5,00")
+}
+
+test "a pizza with a price of its own needs a flavour too, unless its rule lets it go without" {
+  expect priced_pizza("até 2 sabores, cobra-se o mais caro") == (3400, 3500)
+  may_be_empty = each("até 2 sabores, opcional", "escolha de 0 a 2 sabores", "até 2 adicionais")
+  expect priced_pizza("{may_be_empty}, cobra-se o mais caro") == (3000, 3500)
+  expect priced_pizza("até 2 sabores") == (3000, 3900)
+}

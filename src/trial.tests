@@ -50,3 +50,19 @@ test "an order with too few choices or too many has no total" {
 test "any total is within the dish's range" (steps: List<Step>) {
   if after(steps).total() is some(cents) { expect 2100 <= cents <= 2800 }
 }
+
+test "a pizza whose only flavour is dropped has no total" {
+  menu = """
+    Pizza grande
+    escolha até 2 sabores, cobra-se o mais caro
+    - Mussarela 40,00
+    - Calabresa 45,00
+    - Camarão 62,00
+    escolha 1 borda: simples 2,00, catupiry 8,00
+    """
+  [:ready(dish)] = reading.read(menu).entries else panic("the pizza has no problems")
+  var trial = Trial.new(dish)
+  expect trial.total() == 4200
+  trial.toggle()
+  expect trial.total() is none
+}
