@@ -186,3 +186,33 @@ test "a pizza with a price of its own needs a flavour too, unless its rule lets 
   expect priced_pizza("{may_be_empty}, cobra-se o mais caro") == (3000, 3500)
   expect priced_pizza("até 2 sabores") == (3000, 3900)
 }
+
+test "wherever its charge is given, a group is empty only if its rule allows that" {
+  (count, least) = each(
+    ("até 2 sabores", 1),
+    ("choose up to 3 flavours", 1),
+    ("no máximo 1", 1),
+    ("até 2 extratos", 1),
+    ("até 2 sabores da extra grande", 1),
+    ("até 2 adicionais, obrigatório", 1),
+    ("escolha 2 sabores", 2),
+    ("Sabores (opcional)\naté 2", 0),
+    ("escolha 0 a 2", 0),
+    ("ACRÉSCIMOS\naté 2", 0),
+    ("up to 1 topping", 0),
+    ("até 2 adicionais de queijo", 0),
+    ("até 2 sabores extras", 0),
+  )
+  charge = each("cobra-se o mais caro", "charged at the average")
+  group = each(
+    "{count}, {charge}\n- A 40,00\n- B 40,00",
+    "{count}\n{charge}: A 40,00, B 40,00",
+    "{charge}\n{count}\n- A 40,00\n- B 40,00",
+    "{count}\n- A 40,00\n- B 40,00\n{charge}",
+    "{count}: A, B 40,00 cada\n{charge}",
+  )
+  (name, base) = each(("Pizza", 0), ("Pizza 30,00", 3000))
+  dish = only_dish("{name}\n{group}\nescolha 1 borda: simples 2,00")
+  expect dish.groups[0].min == least
+  expect dish.starting_cents == base + 200 + if least == 0 { 0 } else { 4000 }
+}

@@ -22,6 +22,8 @@ pub type Rule {
 // A group with one of these names is optional and unlimited, unless it says otherwise.
 const extras: List<Str> = ["extras", "add-ons", "toppings", "adicionais", "opcionais", "acrescimos"]
 
+const one_extra: List<Str> = ["extra", "add-on", "topping", "adicional", "acrescimo"]
+
 // Nouns that say nothing about which group is meant.
 const vague_nouns: List<Str> = ["option", "options", "item", "items", "opcao", "opcoes", "itens"]
 
@@ -98,6 +100,15 @@ fn is_extra(noun: Str) -> Bool { extras.any(name => stem_of(name) == stem_of(nou
 
 fn stem_of(noun: Str) -> Text { text_search.fold(noun).trim_suffix("s").first_bytes(4) }
 
+// As in "adicionais", "adicional de queijo" or "sabores extras". A word in the middle doesn't
+// count, since it may be a size, as in "sabores da extra grande".
+fn names_extras(noun: Str) -> Bool {
+  name = text_search.fold(noun)
+  [name.cut(' ').0, name.cut_last(' ').1 else name[..]].any(word => is_extras_word(word))
+}
+
+fn is_extras_word(word: Str) -> Bool { extras.has(word) or one_extra.has(word) }
+
 // Returns all that two rules say, or none if they disagree.
 fn Rule.joined(self, other: Rule) -> Rule? {
   if clash(@least, other.least) or clash(@most, other.most) or clash(@charge, other.charge) {
@@ -141,6 +152,23 @@ pub fn Rule.name(self) -> Text {
 }
 
 pub fn Rule.terms(self) -> Terms {
+  // No pizza is sold without a flavour, unless the menu says that it may be.
+  claim if succeeds {
+    if result.charge is :dearest | :average and result.least == 0 {
+      @is_optional or @least == 0 or names_extras(@noun else "")
+    }
+  }
+
+  // The charge is the one that was typed.
+  claim if succeeds { result.charge == (@charge else :sum(0)) }
+
+  // Nobody has to take something from a plain "up to" whose choices are added up.
+  claim if @least is none and @most is some(count) and count > 0 {
+    if @charge is none | some(:sum(_)) and not (@is_required or @is_halves) {
+      succeeds and result.least == 0 and result.most == count
+    }
+  }
+
   (least, most) = @counts()
   if least > most or most == 0 or (@is_required and least == 0) or (@is_optional and least > 0) {
     fail Problem.contradiction
