@@ -186,8 +186,7 @@ fn Rule.counts(self) -> (Size, Size) {
 
 fn Rule.counts_if_wanted(self) -> (Size, Size) {
   if @least is not none or @most is not none {
-    needs_one = @is_required or (@is_halves and not @is_optional)
-    return (@least else if needs_one { 1 } else { 0 }, @most else Size.largest())
+    return (@least else if @needs_one() { 1 } else { 0 }, @most else Size.largest())
   }
 
   if @is_halves { return (2, 2) }
@@ -201,4 +200,12 @@ fn Rule.counts_if_wanted(self) -> (Size, Size) {
   if @is_required or not (@is_optional or has_free or extras.has(noun)) { fail Problem.how_many }
   if @says_choose and not (@is_optional or extras.has(noun)) { fail Problem.how_many }
   (0, Size.largest())
+}
+
+// Returns whether a group that gives only an upper count takes at least one choice. One that's
+// charged at the dearest or the average is what the dish is made of, as a pizza's flavours are.
+fn Rule.needs_one(self) -> Bool {
+  makes_the_dish =
+    @is_halves or (@charge is some(:dearest | :average) and not names_extras(@noun else ""))
+  @is_required or (makes_the_dish and not @is_optional)
 }

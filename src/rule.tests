@@ -77,6 +77,7 @@ test "each rule in README.md reads the same in Portuguese" {
     ("choose two sides", "escolha 2 acompanhamentos"),
     ("choose 1 to 3", "escolha de 1 a 3"),
     ("up to 3 toppings", "até 3 coberturas"),
+    ("up to 2 flavours, charged at the dearer", "até 2 sabores, cobra-se o mais caro"),
     ("at least 1", "pelo menos 1"),
     ("sauce (required)", "molho (obrigatório)"),
     ("extras", "adicionais"),

@@ -33,6 +33,8 @@ def make_group():
         (f"at least {count} toppings\nfirst two free", count, len(prices), "sum", 2),
         ("half and half, charged at the dearer half", 2, 2, "dearest", 0),
         (f"escolha de 1 a {count} sabores, cobrado pela média", 1, count, "average", 0),
+        (f"até {count} sabores, cobra-se o mais caro", 1, count, "dearest", 0),
+        (f"até {count} adicionais\ncobrado pela média", 0, count, "average", 0),
     ])
     options = [{"name": f"Opção {'ABCDEF'[at]}", "cents": cents} for at, cents in enumerate(prices)]
     lines = [line] + [f"- {option['name']} {reais(option['cents'])}" for option in options]
@@ -88,9 +90,13 @@ for number in range(DISHES):
     base = rng.randint(1, 9999)
     groups = [make_group() for _ in range(rng.randint(0, 1))]
     if groups:
-        groups.append((["Bebida (obrigatório): Suco 5,00 ou Chá 3,00"], {
+        groups.append((["Bebida (obrigatório): Suco 5,00, Café ou Chá 3,00 cada"], {
             "min": 1, "max": 1, "charge": "sum", "free": 0,
-            "options": [{"name": "Suco", "cents": 500}, {"name": "Chá", "cents": 300}],
+            "options": [
+                {"name": "Suco", "cents": 500},
+                {"name": "Café", "cents": 300},
+                {"name": "Chá", "cents": 300},
+            ],
         }))
     lines += [f"Prato nº {number} R$ {reais(base)}"] + [l for ls, _ in groups for l in ls] + [""]
     typed.append((base, [group for _, group in groups]))
