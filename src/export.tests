@@ -216,3 +216,14 @@ test "wherever its charge is given, a group is empty only if its rule allows tha
   expect dish.groups[0].min == least
   expect dish.starting_cents == base + 200 + if least == 0 { 0 } else { 4000 }
 }
+
+test "a surcharge isn't exported as a dish" {
+  menu = "Suco 8,00\nCom leite +2,00"
+  expect exported(menu) fails :unsettled(1)
+  expect reading.read(menu).problem_rows() == [1]
+}
+
+test "a surcharge may be an option, and a dish may have a plus in its name" {
+  expect price_range("Suco 8,00\nadicionais\nCom leite +2,00") == (800, 1000)
+  expect price_range("Burger + suco 25,00") == (2500, 2500)
+}
