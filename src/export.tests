@@ -227,3 +227,22 @@ test "a surcharge may be an option, and a dish may have a plus in its name" {
   expect price_range("Suco 8,00\nadicionais\nCom leite +2,00") == (800, 1000)
   expect price_range("Burger + suco 25,00") == (2500, 2500)
 }
+
+const surcharges: List<Str> = [
+  " +2", " +2,00", " + R$ 2,00", " (+R$ 2)", "+2,00", " + 2 reais", " ... +2,00 cada", " + (R$ 2)",
+  " [+ 2,00]",
+]
+
+test "wherever a surcharge is typed, it's an option's price or it blocks the export" {
+  added = "{each("", "  ", "- ")}Leite{each(surcharges)}"
+  for first in shapes {
+    for second in shapes {
+      lines = ["Prato 20,00", first.replace("_", "Um"), second.replace("_", "Outro"), added]
+      menu = exported(lines.join("\n")) catch _ { continue }
+      dishes = menu.sections.flat_map(section => copy section.dishes)
+      expect dishes.all(dish => not dish.name.starts_with("Leite"))
+      option = dishes.last()?.groups.last()?.options.last() else panic("it's in no group")
+      expect option.name.starts_with("Leite") and option.cents == 200
+    }
+  }
+}
