@@ -6,7 +6,8 @@ import ./tokens { Token }
 pub data Item {
   name: Text,
   cents: Cents?,
-  says_each: Bool = false,  // As in "3,00 cada".
+  says_each: Bool = false,     // As in "3,00 cada".
+  is_surcharge: Bool = false,  // As in "+2,00".
 }
 
 type Role = price | name | unclear
@@ -56,7 +57,12 @@ pub fn read(line: [Token]) -> Item {
   cents = money.read(line[at].text) else fail Problem.bad_price(line[at].text)
   name = name_of(line[..start])
   if says_from(name) { fail Problem.typed_starting_price }
-  Item { name, cents, says_each: line[at + 1..].any(token => token.is_word(each_words)) }
+  Item {
+    name,
+    cents,
+    says_each: line[at + 1..].any(token => token.is_word(each_words)),
+    is_surcharge: ends_in_plus(line[..start]),
+  }
 }
 
 // Returns whether the line has something that can only be a price.
@@ -115,6 +121,11 @@ fn is_label(line: [Token], at: Size) -> Bool {
 fn is_minus(line: [Token], at: Int) -> Bool {
   dash = line.get(at) else return false
   dash.is_mark("-−–") and dash.end == line[at + 1].start and line.get(at - 1)?.is_mark("-") != true
+}
+
+// A bracket may come between the plus and the price, as in "+ (R$ 2)".
+fn ends_in_plus(line: [Token]) -> Bool {
+  line.last_where(token => not token.is_mark("(["))?.is_mark("+") == true
 }
 
 fn says_from(name: Str) -> Bool {

@@ -34,6 +34,7 @@ pub type Problem =
   | repeated_option(Text)
   | mixed_options
   | option_without_rule
+  | surcharge_without_rule
   | no_dish_above
   | no_price
   | free_order
@@ -68,6 +69,8 @@ pub fn Problem.message(self) -> Text {
     :mixed_options =>
       "An option above has no dash. Give all of a group's options one, or none of them."
     :option_without_rule => "This option needs a rule above it, such as 'choose one' or 'extras'."
+    :surcharge_without_rule =>
+      "A price with a plus is an option's. Put a rule such as 'extras' above it, or drop the plus."
     :no_dish_above => "This belongs under a dish, with no blank line between them."
     :no_price => "No price. If this is a heading, start it with #. If it's a description, with >."
     :free_order =>

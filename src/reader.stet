@@ -83,6 +83,7 @@ fn Reader.start_dish(edit self, line: [Token], row: Size) -> Meaning {
   // The lines below belong to this dish even if it can't be read.
   @dish = DraftDish { row, item: none }
   found = item.read(line)
+  if found.is_surcharge { fail Problem.surcharge_without_rule }
   @dish = DraftDish { row, item: found }
   :dish(found.name, none)
 }

@@ -92,6 +92,17 @@ test "a line that's out of place is reported" {
   expect problems("Sorvete 9,00\nchoose 1\nany way you like\n- Uva 2,00") == [(4, :mixed_options)]
 }
 
+test "a surcharge that's in no group is reported" {
+  above = each("", "Suco 8,00", "Suco 8,00\nextras\n- Gelo", "Suco 8,00\nextras: gelo")
+  expect problems("{above}\nCom leite +2,00") is [(_, :surcharge_without_rule)]
+}
+
+test "a plus that isn't just before the price is no surcharge" {
+  dish =
+    each("Burger + 2 sucos 25,00", "Burger + suco R$ 25", "Combo+ ... 25,00", `"Combo +" 25,00`)
+  expect prices(dish) is [(_, 2500, 2500)]
+}
+
 test "a line that can't be read is one problem, and doesn't spoil those below" {
   expect problems("Pizza 35\nchoose one\n- A") is [(1, :size_or_price(_))]
   expect problems("Pizza 35,00\nchoose two\n- A 3\n- B") is [(3, :size_or_price(_))]
