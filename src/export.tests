@@ -246,3 +246,16 @@ test "wherever a surcharge is typed, it's an option's price or it blocks the exp
     }
   }
 }
+
+const marmita = "Marmita 20,00\nescolha 2 acompanhamentos: arroz 1,00, feijão 2,00"
+
+test "a list that ends in 'this e that' isn't exported" {
+  expect exported("{marmita}, farofa e salada") fails :unsettled(1)
+  expect reading.read("{marmita}, farofa e salada").problem_rows() == [1]
+}
+
+test "a comma makes two options, and quotes or an earlier place in the list make one" {
+  expect price_range("{marmita}, farofa, salada") == (2000, 2300)
+  expect price_range("{marmita}, \"farofa e salada\"") == (2100, 2300)
+  expect price_range("Pastel\nescolha 1 sabor: Romeu e Julieta 9,00, carne 8,00") == (800, 900)
+}
