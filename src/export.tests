@@ -259,3 +259,20 @@ test "a comma makes two options, and quotes or an earlier place in the list make
   expect price_range("{marmita}, \"farofa e salada\"") == (2100, 2300)
   expect price_range("Pastel\nescolha 1 sabor: Romeu e Julieta 9,00, carne 8,00") == (800, 900)
 }
+
+test "any list that ends as a sentence does is refused, and exports whole once it's mended" (
+  options: ListedOptions,
+  last: Listed,
+) {
+  var listed = "Prato 20,00\n{each("escolha 1", "Molhos: até 2", "escolha 2\nfirst free")}: "
+  for at, option in options {
+    if at > 0 { listed.add(separators[option.separator % separators.size]) }
+    listed.add("Nome{at}x {option.typed_price()}")
+  }
+
+  ending = "{each("Outro", `"Outro"`, "Outro (com sal)")} {last.typed_price()}{each("", ";")}"
+  run_together = "{listed} {each("e", "and", "E")} {ending}"
+  expect exported(run_together) fails :unsettled(_)
+  expect reading.read(run_together).problem_rows() == [listed.count("\n")]
+  expect option_prices("{listed}, {ending}").size == options.size + 1
+}
