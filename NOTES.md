@@ -28,6 +28,7 @@ The spec is silent on these. Each has been decided as below, and each changes a 
 - `3,00/cada`, `3,00, cada` and `3,00 (cada)` are read as `3,00 cada`. A "cada" before the price is only part of the name.
 - A plus is just before a price if only spaces or opening brackets come between them. So a dish whose name ends in a plus goes in quotes, as in `"Combo +" 25,00`.
 - Options need no dash. Without dashes they run to the next blank line, rule or heading, or until their indent ends. With dashes, a line that has none is the next dish.
+- Only "e" and "and" put a list's last option in doubt, and "é" and "&" don't. Round and square brackets both hide them. In `rice, beans, and salad`, the last option is called "and salad".
 - A group with no options, or with the same option twice (ignoring case and accents), is refused. One that allows more than it offers is exported with the lower `max`.
 - Counts above ten are written in digits.
 - A rule with a word that isn't understood, or with a price, is refused. So a dish whose name reads as a rule, such as `Escolha do chef`, goes in quotes.

@@ -70,6 +70,27 @@ pub fn has_price(line: [Token]) -> Bool {
   any at in 0..line.size { is_price(line, at) }
 }
 
+// Returns whether "e" or "and" stands between other words, outside quotes and brackets.
+pub fn joins_two_names(line: [Token]) -> Bool {
+  first = line.find_where(token => is_name_word(token)) else return false
+  last = line.find_last_where(token => is_name_word(token)) else panic("there's a first")
+  var depth = 0
+  for at, token in line {
+    if token.is_mark("([") { depth += 1 }
+    if token.is_mark(")]") and depth > 0 { depth -= 1 }
+
+    // This isn't by key, since "é" is another word.
+    is_and = token.kind is :word and token.text.lower_ascii() is "e" | "and"
+    if is_and and depth == 0 and first < at < last { return true }
+  }
+
+  false
+}
+
+fn is_name_word(token: Token) -> Bool {
+  token.kind is :word | :quoted and not token.is_word(price_words)
+}
+
 // A number is a price or a part of the name only when something around it says so. Its size never
 // does: 35 is a fair price for a pizza, and a usual width.
 fn role(line: [Token], at: Size) -> Role {

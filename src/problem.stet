@@ -32,6 +32,7 @@ pub type Problem =
   | too_few_options(demanded: Size, offered: Size)
   | no_options
   | repeated_option(Text)
+  | one_option_or_two
   | mixed_options
   | option_without_rule
   | surcharge_without_rule
@@ -66,6 +67,8 @@ pub fn Problem.message(self) -> Text {
       "Demands {demanded} but offers {offered}. List more options, or ask for fewer."
     :no_options => "This group has no options. List them directly below it."
     :repeated_option(name) => "{name} is listed twice in this group."
+    :one_option_or_two =>
+      "Does the list end in one option or two? Use a comma for two, or double quotes for one."
     :mixed_options =>
       "An option above has no dash. Give all of a group's options one, or none of them."
     :option_without_rule => "This option needs a rule above it, such as 'choose one' or 'extras'."

@@ -2,7 +2,9 @@
 part of reading
 
 const dashes = "-–—*•·+"
-const or_words: List<Str> = ["or", "ou"]
+
+// Words after "cada" or "each" which show that it doesn't start a name.
+const after_each: List<Str> = ["or", "ou", "and", "e", "one", "um", "uma"]
 
 // How a group's options are set off from dishes. Its first option decides.
 type Style = dashed | indented(Size)
@@ -152,7 +154,13 @@ fn Reader.add_listed_group(edit self, head: [Token], listed: [Token], row: Size)
 // A price with "cada" is also that of the unpriced options just before it.
 fn DraftGroup.add_list(edit self, listed: [[Token]]) {
   var first_unpriced = @options.size
-  for line in listed {
+  for at, line in listed {
+    // "Farofa e salada" is two options and "Romeu e Julieta" is one, but they look alike.
+    if at + 1 == listed.size and item.joins_two_names(line) {
+      @offered += 2  // The group isn't called short for what may be two.
+      fail Problem.one_option_or_two
+    }
+
     found = @add_option(line, :dashed)
     cents = found.cents else continue
     if found.says_each {
@@ -170,7 +178,7 @@ fn split_list(listed: [Token]) -> List<[Token]> {
     if token.is_mark("(") { depth += 1 }
     if token.is_mark(")") and depth > 0 { depth -= 1 }
     is_slash = token.is_mark("/") and not (at > 0 and ["c", "s", "w"].has(listed[at - 1].text[..]))
-    is_separator = token.is_mark(",;|") or token.is_word(or_words) or is_slash
+    is_separator = token.is_mark(",;|") or token.is_word(["or", "ou"]) or is_slash
     if depth == 0 and is_separator and not is_inside_price(listed[start..at], listed[at + 1..]) {
       options.push(listed[start..at])
       start = at + 1
@@ -184,7 +192,7 @@ fn split_list(listed: [Token]) -> List<[Token]> {
 // The slash in "3,00/cada" doesn't start an option called "cada".
 fn is_inside_price(before: [Token], after: [Token]) -> Bool {
   after.first()?.is_word(item.each_words) == true
-    and (after.size == 1 or after[1].kind is :mark or after[1].is_word(or_words))
+    and (after.size == 1 or after[1].kind is :mark or after[1].is_word(after_each))
     and item.has_price(before)
 }
 

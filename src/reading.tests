@@ -126,8 +126,36 @@ test "options may be listed on the rule's line" {
 test "options on the rule's line are checked as any others are" {
   expect problems("Prato 25,00\nchoose three: rice, beans") == [(2, :too_few_options(3, 2))]
   expect problems("Prato 25,00\nchoose two: rice, fries 4, egg") is [(2, :size_or_price(_))]
+  expect problems("Prato 25,00\nchoose one: a, b 3,00{each(" ", "/")}cada um")
+    == [(2, :words_after_price)]
   expect problems("Prato 25,00\nchoose two: rice, rice") == [(2, :repeated_option("rice"))]
   expect problems("Prato 25,00\nchoose one: rice\n- beans") == [(3, :option_without_rule)]
+}
+
+test "a list's last option is refused if 'e' or 'and' may make it two" {
+  listed = each(
+    "arroz e feijão",
+    "rice, beans AND salad 2,00",
+    "arroz, farofa 1,00 e salada 2,00",
+    "farofa 1,00/cada e salada",
+    "arroz, farofa (caseira) e salada,",
+    `"arroz" e "feijão"`,
+  )
+  expect problems("Prato 25,00\nescolha 1: {listed}") == [(2, :one_option_or_two)]
+}
+
+test "any other 'e' or 'and' is part of a name" {
+  options = each(
+    ": arroz, salada (alface e tomate)",
+    ": arroz, salada [alface e tomate]",
+    ": arroz, “Romeu e Julieta”",
+    ": arroz, Romeu-e-Julieta",
+    ": arroz, pão que é bom",
+    ": arroz, vitamina E 0 reais",
+    ": fish and chips, rice",
+    "\n- Arroz\n- Romeu e Julieta",
+  )
+  expect prices("Prato 25,00\nescolha 2{options}") == [("Prato", 2500, 2500)]
 }
 
 test "a rule that lists its own options doesn't add them to the group above" {
