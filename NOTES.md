@@ -1,24 +1,22 @@
 # Notes
 
 ## Open questions
-The spec is silent on these. Each has been decided as below, and each changes a price.
-
-- **Which topping is "the first"?** The cheapest one chosen is the free one, so a price never depends on the order of picking.
-- **May both halves be the same flavour?** No. "Half and half" takes two different flavours, so charged at the dearer half it starts at the second cheapest. A restaurant that also sells them whole writes "choose 1 or 2 flavours".
-- **May an option be chosen twice?** No, so "choose two sides" has to offer two different ones.
-- **Is an option's price added to the dish's, or does it replace it?** It's always added. A dish that's priced by size or flavour is typed with no price of its own.
-- **Does an unanswered query block the export?** Yes, since either guess could be a wrong price.
+- **Are "coberturas" and "complementos" named as extras are?** Not for now, though "toppings" is. So `até 2 coberturas, cobra-se a mais cara` takes at least one unless it says `opcional`, which keeps its starting price one that can be paid.
 
 ## Rules that must always hold
-1. The starting price is what I'd pay, in whole cents, for an order that I can really place, required extras included.
+1. The starting price is what I'd pay, in whole cents, for an order that the restaurant would really take, required extras included.
 2. No order that I can place costs less than the lowest price shown, or more than the highest, and some order costs the highest.
 3. A menu with a group that demands more choices than it offers is never exported.
-4. A number that could be a size or a price is never guessed at. I'm asked.
+4. A number that could be a size or a price is never guessed at. I'm asked, and nothing is exported until I answer.
 5. No line that I typed is silently left out of the export. If it can't be read, I'm told, and nothing is exported.
-6. My trial order is priced by the same rules as the export, and has no total unless it can be placed.
+6. The reading, my trial order and the export agree on every price, and a trial order has no total unless it can be placed.
 7. What I typed isn't lost when I leave.
 
 ## Other rules
+- The free "first" topping is the cheapest one chosen, so a price never depends on the order of picking.
+- Plain "half and half" takes two different flavours, so charged at the dearer half it starts at the second cheapest.
+- No option is chosen twice, so "choose two sides" has to offer two different ones.
+- An option's price is always added to the dish's, and never replaces it.
 - A number's size never decides what it is, so `X-Burger 25` is queried just as `Pizza 35` is.
 - A number with two decimal places is a price, unless litres or kilos follow it. `Picanha 89,90 kg`, with no other price, is queried.
 - An item number (`12. Calabresa`, `nº 2`, `#1`), a number joined to letters (`7Up`), `1/2`, and `1` before a word are parts of a name. A separate capital G isn't grams, since it may be "grande".
