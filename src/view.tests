@@ -74,6 +74,23 @@ test "the problem at the caret is given in full" {
   expect reading_beside(screen, "Prato 25,00") == "No price yet · Prato"
 }
 
+// Returns the screen's words, however they were wrapped.
+fn words_after(menu: Str, keys: Str) -> Text { screen_after(menu, keys).words().list().join(" ") }
+
+test "an export that a surcharge or a doubtful list blocks says how to mend it" {
+  expect words_after("Suco 8,00\nCom leite +2,00", "\x05")
+    .contains("Put a rule such as 'extras' above it, or drop the plus.")
+  expect words_after("Prato 9,00\nescolha 1: farofa e salada", "\x05")
+    .contains("Use a comma for two, or double quotes for one.")
+}
+
+test "the reading and the trial order show a shared price and a required flavour" {
+  screen = screen_after("Pizza\naté 2, pela média: A, B 40,00 cada", "")
+  expect reading_beside(screen, "até 2").starts_with("pick 1 to 2 of 2")
+  expect screen.contains("R$ 40,00 · Pizza") and screen.contains("[x] A +R$ 40,00")
+  expect screen.contains("Total R$ 40,00   lowest R$ 40,00   highest R$ 40,00")
+}
+
 test "a screen of any size can be drawn" (columns: u8, rows: u8) {
   var state = App.new(lunch), session = ui.Session.new((Int(columns), Int(rows)))
   session.send_keys("\x1b[B{end}")
