@@ -29,9 +29,12 @@ pub type Group {
   claim every i in 0..@options.size, j in i..@options.size {
     @options[i].cents <= @options[j].cents
   }
+  // A name stands for one option, so an order can be given by its names.
+  claim @options.all_distinct(option => option.name)
 
 // Returns none if the terms demand more choices than there are options.
 pub fn Group.of(name: Str, terms: Terms, options: [Option]) -> Group? {
+  proved require options.all_distinct(option => option.name)
   claim (result is none) == (terms.least > options.size)
   claim if result is some(group) {
     is_permutation(group.options, options)

@@ -18,6 +18,8 @@ type DraftGroup {
   offered: Size = 0,  // This includes options that couldn't be read.
   is_closed: Bool = false,
 }
+  claim @options.all_distinct(option => option.name)
+  claim every option in @options { @names.has(text_search.fold(option.name)) }
 
 type DraftDish { row: Size, item: Item?, description: Text = "", groups: List<DraftGroup> = [] }
 
