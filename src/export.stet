@@ -1,7 +1,9 @@
 // The structured menu that's exported, as JSON.
+part export_orders, export_proofs
+
 import json { Json }
-import ./dish { Dish, Order, order_cost }
-import ./group { Group, Picks }
+import ./dish { Dish, Order, groups_cost, order_cost }
+import ./group { Group, Option, Picks, cost, picks_in_bounds, prices_of }
 import ./reading { Entry, Reading }
 
 pub data Menu { currency: Text, sections: List<Section> }
@@ -88,8 +90,9 @@ fn priced(dish: Dish) -> PricedDish {
   }
 
   claim every group in result.groups { group.min <= group.max <= group.options.size }
+  claim is_export_of(result, dish) and is_honest(result)
 
-  PricedDish {
+  written = PricedDish {
     name: dish.name,
     description: unless_empty(dish.description),
     base_cents: dish.base,
@@ -98,13 +101,27 @@ fn priced(dish: Dish) -> PricedDish {
     starting_order: names_in(dish, dish.cheapest_order()),
     groups: dish.groups.map(group => option_group(group)),
   }
+
+  proof order_by_names(written, dish, dish.cheapest_order(), written.starting_order)
+  proof order_has_names(written, dish, dish.dearest_order())
+  prove every order: NamedOrder {
+    if can_order(written, order) {
+      written.starting_cents <= bill(written, order) <= written.highest_cents
+    }
+  } by {
+    order_by_picks(written, dish, order)
+  }
+
+  written
 }
 
-fn names_in(dish: Dish, order: [Picks]) -> List<List<Text>> {
+fn names_in(dish: Dish, order: [Picks]) -> NamedOrder {
   List.filled_by(order.size, at => order[at].map(pick => copy dish.groups[at].options[pick].name))
 }
 
 fn option_group(group: Group) -> OptionGroup {
+  claim is_export_of_group(result, group)
+
   (charge, free): (Charging, Int) = match group.charge {
     :sum(count) => (:sum, count)
     :dearest => (:dearest, 0)

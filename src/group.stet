@@ -99,5 +99,9 @@ pub fn Group.dearest(self) -> Picks {
 
 // Returns the indexes of the options, in the order that they were typed.
 pub fn Group.as_typed(self) -> List<Size> {
+  claim result.size == @options.size and result.all_distinct(i => i)
+  claim every i in result { i < @options.size }
+  claim every i in 0..@options.size { result.has(i) }
+
   List.filled_by(@options.size, i => Size(i)).sorted_by(i => @options[i].position)
 }

@@ -5,7 +5,7 @@ pub spec fn cost(group: Group, picks: [Size]) -> Int {
   charged(group.charge, prices_of(group, picks))
 }
 
-spec fn prices_of(group: Group, picks: [Size]) -> [Int] {
+pub spec fn prices_of(group: Group, picks: [Size]) -> [Int] {
   picks.map(pick => if pick < group.options.size { Int(group.options[pick].cents) } else { 0 })
 }
 
@@ -76,7 +76,7 @@ proof fn average_of_parts(prices: [Int], at: Int) {
 }
 
 // Picks rise by at least one each time, so they can't crowd at either end.
-proof fn picks_in_bounds(group: Group, picks: Picks) {
+pub proof fn picks_in_bounds(group: Group, picks: Picks) {
   require group.allows(picks)
   claim every i in 0..picks.size { i <= picks[i] <= group.options.size - picks.size + i }
   claim is_rising(prices_of(group, picks))
