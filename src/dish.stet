@@ -23,6 +23,15 @@ pub spec fn groups_cost(groups: [Group], order: [Picks]) -> Int {
   groups_cost(groups[..last], order[..last]) + cost(groups[last], order[last])
 }
 
+// Some order that can be placed costs each of the two prices, and none is outside them.
+pub spec fn Dish.has_prices(self, lowest: Int, highest: Int) -> Bool {
+  reaches_lowest = any order: Order { @allows(order) and order_cost(self, order) == lowest }
+  reaches_highest = any order: Order { @allows(order) and order_cost(self, order) == highest }
+  reaches_lowest and reaches_highest and every order: Order {
+    if @allows(order) { lowest <= order_cost(self, order) <= highest }
+  }
+}
+
 pub fn Dish.price(self, order: [Picks]) -> Int {
   require @allows(order)
   claim result == order_cost(self, order)

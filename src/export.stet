@@ -45,6 +45,12 @@ pub fn menu_of(reading: Reading) -> Menu {
   claim fails
     == (reading.entries.is_empty() or reading.lines.any(line => line.meaning is :problem(_)))
 
+  // Each dish that was read is written once, in order, and nothing else is.
+  claim if succeeds { are_exports_of(dishes_in(result.sections), reading.entries) }
+
+  // Each heading starts a section, which has the dishes that were read under it.
+  claim if succeeds { has_sections_of(result.sections, reading) }
+
   if reading.lines.find_where(line => line.meaning is :problem(_)) is some(row) {
     fail Refusal.unsettled(row)
   }
@@ -55,6 +61,11 @@ pub fn menu_of(reading: Reading) -> Menu {
   unheaded = reading.sections.first()?.first_entry else reading.entries.size
   if unheaded > 0 { sections.push(section_of(none, reading.entries[..unheaded])) }
   for at, section in reading.sections {
+    invariant are_exports_of(
+      dishes_in(sections),
+      reading.entries[..reading.sections.get(at)?.first_entry else reading.entries.size],
+    )
+
     end = reading.sections.get(at + 1)?.first_entry else reading.entries.size
     sections.push(section_of(section.name, reading.entries[section.first_entry..end]))
   }
@@ -62,9 +73,15 @@ pub fn menu_of(reading: Reading) -> Menu {
   Menu { currency: "BRL", sections }
 }
 
-pub fn Menu.to_json(self) -> Text { json.pretty(json.encode(self)) + "\n" }
+pub fn Menu.to_json(self) -> Text {
+  claim json.means(result, self)
+
+  json.pretty(json.encode(self)) + "\n"
+}
 
 fn section_of(take name: Text?, entries: [Entry]) -> Section {
+  claim result.name == name and are_exports_of(result.dishes, entries)
+
   dishes = entries.map(entry => {
     :ready(dish) = entry else panic("a dish is held up only by a line that has a problem")
     priced(dish)
@@ -74,21 +91,7 @@ fn section_of(take name: Text?, entries: [Entry]) -> Section {
 }
 
 fn priced(dish: Dish) -> PricedDish {
-  // Some order that can be placed costs each of the two prices, and none is outside them.
-  claim any order: Order {
-    dish.allows(order) and order_cost(dish, order) == result.starting_cents
-  }
-
-  claim any order: Order {
-    dish.allows(order) and order_cost(dish, order) == result.highest_cents
-  }
-
-  claim every order: Order {
-    if dish.allows(order) {
-      result.starting_cents <= order_cost(dish, order) <= result.highest_cents
-    }
-  }
-
+  claim dish.has_prices(result.starting_cents, result.highest_cents)
   claim every group in result.groups { group.min <= group.max <= group.options.size }
   claim is_export_of(result, dish) and is_honest(result)
 

@@ -63,6 +63,29 @@ spec fn listed_price(group: OptionGroup, name: Text) -> Int {
   group.options.first_where(option => option.name == name)?.cents else 0
 }
 
+spec fn dishes_in(sections: [Section]) -> [PricedDish] {
+  sections.flat_map(section => section.dishes)
+}
+
+spec fn are_exports_of(written: [PricedDish], entries: [Entry]) -> Bool {
+  written.size == entries.size and every i in 0..entries.size {
+    entries[i] is :ready(dish)
+      and is_export_of(written[i], dish)
+      and is_honest(written[i])
+      and dish.has_prices(written[i].starting_cents, written[i].highest_cents)
+  }
+}
+
+// The headed sections come last, and before them there's at most one, which has no name.
+spec fn has_sections_of(written: [Section], reading: Reading) -> Bool {
+  unheaded = written.size - reading.sections.size
+  (unheaded == 0 or (unheaded == 1 and written[0].name is none))
+    and every i, heading in reading.sections {
+      written[unheaded + i].name == heading.name
+        and dishes_in(written[..unheaded + i]).size == heading.first_entry
+    }
+}
+
 // Nothing is added, dropped or changed. This doesn't say what order a group's options are in.
 spec fn is_export_of(written: PricedDish, dish: Dish) -> Bool {
   written.name == dish.name
