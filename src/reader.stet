@@ -23,22 +23,35 @@ type DraftGroup {
 
 type DraftDish { row: Size, item: Item?, description: Text = "", groups: List<DraftGroup> = [] }
 
-type Reader { reading: Reading = Reading {}, dish: DraftDish? = none }
+// It isn't a Reading until its last dish has ended.
+type Reader {
+  lines: List<Line> = [],
+  entries: List<Entry> = [],
+  sections: List<Section> = [],
+  dish: DraftDish? = none,
+}
 
 fn Reader.add_line(edit self, text: Str) {
-  meaning = @read_line(text, @reading.lines.size) catch problem { :problem(problem) }
+  proved require @is_sound()
+  claim @is_sound() and @texts() == (old self).texts() + [text]
+
+  meaning = @read_line(text, @lines.size) catch problem { :problem(problem) }
   entry: Size? = if @dish is not none {
-    @reading.entries.size
+    @entries.size
   } else if meaning is :blank {
-    @reading.lines.last()?.entry
+    @lines.last()?.entry
   } else {
     none
   }
 
-  @reading.lines.push(Line { text, meaning, entry })
+  @lines.push(Line { text, meaning, entry })
 }
 
 fn Reader.read_line(edit self, text: Str, row: Size) -> Meaning {
+  proved require @is_sound() and row == @lines.size
+  claim @is_ready_for_line() and @texts() == (old self).texts()
+  claim if succeeds { @may_add(text, result) }
+
   line = tokens.split(text)
   is_divider = line.size >= 3 and line.all(token => token.is_mark("-–—=_*"))
   if line.is_empty() or is_divider {
@@ -75,13 +88,23 @@ fn Reader.read_line(edit self, text: Str, row: Size) -> Meaning {
 }
 
 fn Reader.start_section(edit self, name: Str) -> Meaning {
+  proved require @is_sound()
+  claim @is_sound() and @dish is none and @texts() == (old self).texts()
+  claim if succeeds { result is :section(_) }
+
   @end_dish()
   if name.is_empty() { fail Problem.no_name }
-  @reading.sections.push(Section { name, first_entry: @reading.entries.size })
+  @sections.push(Section { name, first_entry: @entries.size })
   :section(name)
 }
 
 fn Reader.start_dish(edit self, line: [Token], row: Size) -> Meaning {
+  proved require @is_sound() and row == @lines.size
+  claim @is_ready_for_line() and @texts() == (old self).texts()
+  claim if succeeds {
+    @dish is some(draft) and draft.has_line(row, result) and draft.is_whole()
+  }
+
   @end_dish()
 
   // The lines below belong to this dish even if it can't be read.
@@ -106,6 +129,15 @@ fn Reader.describe(edit self, words: Str) -> Meaning {
 
 // The line's meaning is filled in when its group ends, since a later line may add to the rule.
 fn Reader.add_rule(edit self, line: [Token], row: Size, lists_options: Bool) -> Meaning {
+  proved require @is_sound() and row == @lines.size
+  claim @is_ready_for_line() and @lines == old @lines
+  claim if succeeds {
+    result is :blank
+      and @dish is some(draft)
+      and draft.has_rule_at(row)
+      and draft.is_whole_or_marked(@lines)
+  }
+
   edit draft = @dish else fail Problem.no_dish_above
   said = rule.read(line) catch problem {
     draft.groups.push(DraftGroup { rule: none, rows: [] })
@@ -145,6 +177,15 @@ fn split_at_list(line: [Token], has_dash: Bool) -> ([Token], [Token])? {
 }
 
 fn Reader.add_listed_group(edit self, head: [Token], listed: [Token], row: Size) -> Meaning {
+  proved require @is_sound() and row == @lines.size
+  claim @is_ready_for_line() and @lines == old @lines
+  claim if succeeds {
+    result is :blank
+      and @dish is some(draft)
+      and draft.has_rule_at(row)
+      and draft.is_whole_or_marked(@lines)
+  }
+
   meaning = @add_rule(head, row, lists_options: true)
   edit draft = @dish else panic("a rule was just added to it")
   edit group = draft.groups.last() else panic("a rule was just added to it")
@@ -155,6 +196,9 @@ fn Reader.add_listed_group(edit self, head: [Token], listed: [Token], row: Size)
 
 // A price with "cada" is also that of the unpriced options just before it.
 fn DraftGroup.add_list(edit self, listed: [[Token]]) {
+  claim @rule == old @rule and @rows == old @rows
+  claim if succeeds { @unread() == (old self).unread() }
+
   var first_unpriced = @options.size
   for at, line in listed {
     // "Farofa e salada" is two options and "Romeu e Julieta" is one, but they look alike.
@@ -208,6 +252,9 @@ fn DraftGroup.takes(self, style: Style) -> Bool {
 }
 
 fn DraftGroup.add_option(edit self, line: [Token], style: Style) -> Item {
+  claim @rule == old @rule and @rows == old @rows
+  claim if succeeds { @unread() == (old self).unread() }
+
   @offered += 1
 
   // What came before the dashes was probably meant as a rule, and mustn't pass for a free option.
@@ -226,6 +273,25 @@ fn DraftGroup.add_option(edit self, line: [Token], style: Style) -> Item {
 // Settles the meaning of the group's rule lines, and returns none if any of its lines has a
 // problem.
 fn DraftGroup.finish(self, edit lines: List<Line>) -> Group? {
+  proved require every row in @rows { row < lines.size }
+  claim has_same_lines(lines, old lines, 0)
+
+  // A short group is marked on each of its rule's lines, and one that offers enough is accepted.
+  claim every row, line in lines {
+    if @rule is some(said) and @rows.has(row) and old lines[row].meaning is not :problem(_) {
+      is_verdict(line.meaning, said, @offered)
+    } else {
+      line.meaning == old lines[row].meaning
+    }
+  }
+
+  claim if @rule is some(said)
+      and said.terms() returns terms
+      and 0 < @options.size == @offered
+      and terms.least <= @offered {
+    result is some(group) and is_group_of(group, terms, @offered)
+  }
+
   said = try @rule
 
   // A line keeps the problem of an option that's listed on it.
@@ -247,14 +313,42 @@ fn terms_of(said: Rule, offered: Size) -> Terms {
 }
 
 fn Reader.end_dish(edit self) {
+  proved require @is_sound()
+  claim @is_sound() and @dish is none and @texts() == (old self).texts()
+
   draft = @dish.take() else return
-  entry = draft.finish(edit @reading.lines)
-  @reading.entries.push(entry)
+  entry = draft.finish(edit @lines)
+  @entries.push(entry)
 }
 
 fn DraftDish.finish(self, edit lines: List<Line>) -> Entry {
+  proved require @row < lines.size
+    and @is_draft_of(lines)
+    and @has_rows_below(lines.size)
+    and @is_whole_or_marked(lines)
+  claim has_same_lines(lines, old lines, @row)
+  claim is_explained(result, lines) and if result is :held_up(row) { row >= @row }
+  claim every row in @row..lines.size { is_true_of(lines[row].meaning, result) }
+
   var groups = List<Group>()
-  for draft in @groups {
+  for at, draft in @groups {
+    invariant has_same_lines(lines, old lines, @row)
+    invariant every row in @row..lines.size {
+      if old lines[row].meaning is :problem(_) { lines[row].meaning is :problem(_) }
+    }
+
+    invariant every row in @row..lines.size {
+      match lines[row].meaning {
+        :blank => any i in at..@groups.size { @groups[i].is_rule_at(row) }
+        :section(_) => false
+        :rule(_, terms, offered) => terms.least <= offered
+          and (not @is_whole() or groups.any(group => is_group_of(group, terms, offered)))
+        else => true
+      }
+    }
+
+    invariant has_problem_from(lines, @row) or (@is_whole() and groups.size == at)
+
     if draft.finish(edit lines) is some(group) { groups.push(group) }
   }
 
@@ -262,6 +356,8 @@ fn DraftDish.finish(self, edit lines: List<Line>) -> Entry {
     return :held_up(@row + offset)
   }
 
+  // So neither of these panics can happen.
+  prove groups.size == @groups.size and @item is not none
   if groups.size != @groups.size { panic("a group is dropped only for a problem on its lines") }
   found = @item else panic("a dish that can't be read has a problem")
   dish = Dish { name: found.name, description: @description, base: found.cents else 0, groups }

@@ -1,5 +1,5 @@
 // Reads a whole menu: what each line means, and the dishes that the lines add up to.
-part reader
+part reader, reader_proofs
 
 import text_search
 import unicode
@@ -30,16 +30,59 @@ pub type Entry = ready(Dish) | held_up(row: Size)
 pub data Section { name: Text, first_entry: Size }
 
 pub type Reading {
-  pub readonly lines: List<Line> = [],
-  pub readonly entries: List<Entry> = [],
-  pub readonly sections: List<Section> = [],
+  pub readonly lines: List<Line>,
+  pub readonly entries: List<Entry>,
+  pub readonly sections: List<Section>,
+}
+  // Each line is marked, or was read as something. No rule that's read demands more than it offers.
+  claim every line in @lines { is_accounted_for(line, @entries) }
+  // A dish is held up only by a line that's marked.
+  claim every entry in @entries { is_explained(entry, @lines) }
+
+spec fn is_accounted_for(line: Line, entries: [Entry]) -> Bool {
+  match line.meaning {
+    :blank => is_blank(line.text)
+    :section(_) | :problem(_) => true
+    else => line.entry is some(at) and at < entries.size and is_true_of(line.meaning, entries[at])
+  }
+}
+
+// What's shown beside a line is true of the dish that it belongs to, unless that's held up.
+spec fn is_true_of(meaning: Meaning, entry: Entry) -> Bool {
+  match meaning {
+    :blank | :section(_) => false
+    :rule(_, terms, offered) => terms.least <= offered
+      and if entry is :ready(dish) { dish.groups.any(group => is_group_of(group, terms, offered)) }
+    else => true
+  }
+}
+
+spec fn is_blank(text: Str) -> Bool { tokens.split(text).all(token => token.is_mark("-–—=_*")) }
+
+spec fn is_group_of(group: Group, terms: Terms, offered: Size) -> Bool {
+  group.options.size == offered
+    and group.least == terms.least
+    and group.most == min(terms.most, offered)
+    and group.charge == terms.charge
+}
+
+spec fn is_explained(entry: Entry, lines: [Line]) -> Bool {
+  if entry is :held_up(row) { row < lines.size and lines[row].meaning is :problem(_) }
 }
 
 pub fn read(text: Str) -> Reading {
+  claim result.lines.map(line => line.text) == text.parts('\n')
+
   var reader = Reader {}
-  for line in text.split('\n') { reader.add_line(line) }
+  for line in text.split('\n') {
+    invariant reader.is_sound()
+    invariant reader.texts() + _rest.remaining() == text.parts('\n')
+
+    reader.add_line(line)
+  }
+
   reader.end_dish()
-  take reader.reading
+  Reading { lines: take reader.lines, entries: take reader.entries, sections: take reader.sections }
 }
 
 pub fn Reading.problem_rows(self) -> List<Size> {
