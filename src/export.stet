@@ -80,6 +80,7 @@ pub fn Menu.to_json(self) -> Text {
 }
 
 fn section_of(take name: Text?, entries: [Entry]) -> Section {
+  proved require every entry in entries { entry is :ready(_) }
   claim result.name == name and are_exports_of(result.dishes, entries)
 
   dishes = entries.map(entry => {

@@ -197,6 +197,7 @@ fn Reader.add_listed_group(edit self, head: [Token], listed: [Token], row: Size)
 // A price with "cada" is also that of the unpriced options just before it.
 fn DraftGroup.add_list(edit self, listed: [[Token]]) {
   claim @rule == old @rule and @rows == old @rows
+  claim @options.size >= old @options.size and @options[..old @options.size] == old @options
   claim if succeeds { @unread() == (old self).unread() }
 
   var first_unpriced = @options.size
@@ -253,7 +254,10 @@ fn DraftGroup.takes(self, style: Style) -> Bool {
 
 fn DraftGroup.add_option(edit self, line: [Token], style: Style) -> Item {
   claim @rule == old @rule and @rows == old @rows
-  claim if succeeds { @unread() == (old self).unread() }
+  claim @options.size >= old @options.size and @options[..old @options.size] == old @options
+  claim if succeeds {
+    @unread() == (old self).unread() and lists(@options, result.name, result.cents else 0)
+  }
 
   @offered += 1
 
@@ -289,7 +293,9 @@ fn DraftGroup.finish(self, edit lines: List<Line>) -> Group? {
       and said.terms() returns terms
       and 0 < @options.size == @offered
       and terms.least <= @offered {
-    result is some(group) and is_group_of(group, terms, @offered)
+    result is some(group)
+      and is_group_of(group, terms, @offered)
+      and is_permutation(group.options, @options)
   }
 
   said = try @rule
@@ -341,13 +347,18 @@ fn DraftDish.finish(self, edit lines: List<Line>) -> Entry {
       match lines[row].meaning {
         :blank => any i in at..@groups.size { @groups[i].is_rule_at(row) }
         :section(_) => false
+        :dish(_, prices) => row == @row and prices is none
+        :option(..) => lines[row].meaning == old lines[row].meaning
         :rule(_, terms, offered) => terms.least <= offered
           and (not @is_whole() or groups.any(group => is_group_of(group, terms, offered)))
         else => true
       }
     }
 
-    invariant has_problem_from(lines, @row) or (@is_whole() and groups.size == at)
+    invariant has_problem_from(lines, @row)
+      or (@is_whole()
+        and groups.size == at
+        and every i in 0..at { is_permutation(groups[i].options, @groups[i].options) })
 
     if draft.finish(edit lines) is some(group) { groups.push(group) }
   }

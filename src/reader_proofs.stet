@@ -44,7 +44,9 @@ spec fn DraftDish.has_line(self, row: Int, meaning: Meaning) -> Bool {
   match meaning {
     :blank => @has_rule_at(row)
     :section(_) | :rule(..) => false
-    else => true
+    :dish(_, prices) => row == @row and prices is none
+    :option(name, cents) => any i in 0..@groups.size { lists(@groups[i].options, name, cents) }
+    :description(_) | :problem(_) => true
   }
 }
 

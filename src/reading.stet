@@ -51,10 +51,20 @@ spec fn is_accounted_for(line: Line, entries: [Entry]) -> Bool {
 spec fn is_true_of(meaning: Meaning, entry: Entry) -> Bool {
   match meaning {
     :blank | :section(_) => false
+    :dish(name, some((lowest, highest))) =>
+      entry is :ready(dish) and dish.name == name and dish.has_prices(lowest, highest)
+    :dish(_, none) => entry is :held_up(_)
+    :option(name, cents) => if entry is :ready(dish) {
+      dish.groups.any(group => lists(group.options, name, cents))
+    }
     :rule(_, terms, offered) => terms.least <= offered
       and if entry is :ready(dish) { dish.groups.any(group => is_group_of(group, terms, offered)) }
-    else => true
+    :description(_) | :problem(_) => true
   }
+}
+
+spec fn lists(options: [Option], name: Text, cents: Cents) -> Bool {
+  options.any(option => option.name == name and option.cents == cents)
 }
 
 spec fn is_blank(text: Str) -> Bool { tokens.split(text).all(token => token.is_mark("-–—=_*")) }
@@ -71,6 +81,7 @@ spec fn is_explained(entry: Entry, lines: [Line]) -> Bool {
 }
 
 pub fn read(text: Str) -> Reading {
+  // Every typed line is there, in its place.
   claim result.lines.map(line => line.text) == text.parts('\n')
 
   var reader = Reader {}
