@@ -20,6 +20,7 @@
 - A number's size never decides what it is, so `X-Burger 25` is queried just as `Pizza 35` is.
 - A number with two decimal places is a price, unless litres or kilos follow it. `Picanha 89,90 kg`, with no other price, is queried.
 - An item number (`12. Calabresa`, `nº 2`, `#1`), a number joined to letters (`7Up`), `1/2`, and `1` before a word are parts of a name. A separate capital G isn't grams, since it may be "grande".
+- A price that runs into the next option's number, as in `lata 5,00,600 ml`, is refused until there's a space after the comma.
 - The answer to a query is written into the text, as `R$ 35` or `"35"`.
 - A price is under a billion reais. `R$ 1.250` is 1250 reais. Discounts, percentages, prices by weight, two prices on a line and "a partir de" prices are refused.
 - An option with no price costs nothing. A dish with no price is refused if it could be ordered for nothing. To give one away, type `0,00`.

@@ -276,3 +276,13 @@ test "any list that ends as a sentence does is refused, and exports whole once i
   expect reading.read(run_together).problem_rows() == [listed.count("\n")]
   expect option_prices("{listed}, {ending}").size == options.size + 1
 }
+
+test "a price that runs into the next option's number isn't exported as part of a name" (
+  cents: u16,
+) {
+  price = each(in_reais(cents), in_reais(cents).replace(",", "."))
+  next = each("600 ml", "4 queijos", "7Up", "1,5 L", "1 ovo")
+  ending = each("", " 8,00")
+  expect exported("Combo 20,00\nescolha 1: lata {price},{next}{ending}") fails :unsettled(1)
+  expect option_prices("Combo 20,00\nescolha 1: lata {price}, {next} 8,00") == [cents, 800]
+}

@@ -36,7 +36,7 @@ pub fn read(line: [Token]) -> Item {
     if token.kind is :currency and line.get(at + 1)?.kind != :number { fail Problem.no_amount }
     if token.kind is not :number { continue }
     match role(line, at) {
-      :name => {}
+      :name => if is_two_numbers(token.text) { fail Problem.run_together(token.text) }
       :unclear =>
         fail Problem.size_or_price(Query { number: token.text, start: token.start, end: token.end })
       :price => {
@@ -116,6 +116,13 @@ fn is_price(line: [Token], at: Size) -> Bool {
 }
 
 fn has_cents(number: Token) -> Bool { number.text.get(number.text.size - 3) is some(',' | '.') }
+
+// In "lata 5,00,600 ml", a price has run into the size of the next option.
+fn is_two_numbers(digits: Str) -> Bool {
+  digits.has(',')
+    and digits.bytes.count(byte => not byte.is_digit()) > 1
+    and money.read(digits) is none
+}
 
 // As in "600 ml", "7Up", "70%", "4 queijos" or "1 ovo".
 fn counts_something(line: [Token], at: Size) -> Bool {

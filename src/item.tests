@@ -64,3 +64,10 @@ test "a percentage or a discount isn't taken for a price" {
   expect item(each("Grande +50%", "Grande +12,50 %")) fails :percentage
   expect item("Sem queijo –2,00") fails :negative_price
 }
+
+test "two numbers with only a comma between them aren't a size" {
+  expect item("lata 5,00,600 ml 8,00") fails :run_together("5,00,600")
+  expect item("calabresa 45.00,4 queijos") fails :run_together("45.00,4")
+  name = each("Coca 0,750 L", "Picanha 1.250,5 g", "1.2.3. Calabresa")
+  expect item("{name} 9,90") == (name, 990)
+}

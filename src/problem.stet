@@ -17,6 +17,7 @@ pub fn Query.settled(self, answer: Answer) -> Text {
 pub type Problem =
   | size_or_price(Query)
   | bad_price(Text)
+  | run_together(Text)
   | no_amount
   | negative_price
   | percentage
@@ -46,6 +47,8 @@ pub fn Problem.message(self) -> Text {
     :size_or_price(query) => "Is {query.number} a size or a price?"
     :bad_price(digits) =>
       "{digits} isn't a price. Write whole cents, under a billion reais, as in 1.250,90."
+    :run_together(digits) =>
+      "{digits} isn't one number. Put a space after the comma that ends a price."
     :no_amount => "R$ needs an amount after it."
     :percentage => "A price can't be a percentage. Give it in reais."
     :negative_price => "A price can't be negative. If the dash isn't a minus, put a space after it."
