@@ -19,7 +19,8 @@
 - An option's price is always added to the dish's, and never replaces it.
 - A number's size never decides what it is, so `X-Burger 25` is queried just as `Pizza 35` is.
 - A number with two decimal places is a price, unless litres or kilos follow it. `Picanha 89,90 kg`, with no other price, is queried.
-- An item number (`12. Calabresa`, `nº 2`, `#1`), a number joined to letters (`7Up`), `1/2`, and `1` before a word are parts of a name. A separate capital G isn't grams, since it may be "grande".
+- A plural is a word of four letters or more that ends in s, apart from "apenas", "grátis", "mais", "menos", "simples", "plus" and "less". So `Bacon +3 apenas` is queried.
+- An item number (`12. Calabresa`, `12 - Calabresa`, `nº 2`, `#1`), a number joined to letters (`7Up`), `1/2`, and `1` before a word are parts of a name. `3,5 - Bacon` is queried. A separate capital G isn't grams, since it may be "grande".
 - A price that runs into the next option's number, as in `lata 5,00,600 ml`, is refused until there's a space after the comma.
 - The answer to a query is written into the text, as `R$ 35` or `"35"`.
 - A price is under a billion reais. `R$ 1.250` is 1250 reais. Discounts, percentages, prices by weight, two prices on a line and "a partir de" prices are refused.

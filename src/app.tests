@@ -48,6 +48,7 @@ const ending_in_number: List<Str> = [
 
 const with_number_inside: List<Str> = [
   "Coca _ zero", "Coca _ G", "Coca _ com gelo", "Coca (_) zero", "Coca _ (zero)", "Coca _ - zero",
+  "Coca _ mais gelo", "Coca _ simples", "Coca _ apenas", "Coca _ plus",
   "Coca _ \"gelos\"", "Coca _ gás", "Coca _ 2 gelos", "_ Coca",
 ]
 

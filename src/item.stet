@@ -22,6 +22,9 @@ const small_units: List<Str> = [
   "ml", "oz", "g", "gr", "grs", "grama", "cm", "inch", "un", "und", "unid", "unidade", "pc", "pcs",
 ]
 
+// These end in s, but they follow a price as readily as a count, as in "Bacon +3 apenas".
+const not_plurals: List<Str> = ["apenas", "gratis", "mais", "menos", "simples", "plus", "less"]
+
 pub const each_words: List<Str> = ["each", "cada"]
 
 // Words that make the number before them a price.
@@ -129,7 +132,7 @@ fn counts_something(line: [Token], at: Size) -> Bool {
   after = line.get(at + 1) else return false
   is_joined = after.start == line[at].end
   if after.kind is not :word { return is_joined and after.is_mark(`%"°`) }
-  is_plural = after.key.size > 3 and after.key.ends_with("s")
+  is_plural = after.key.size > 3 and after.key.ends_with("s") and not after.is_word(not_plurals)
 
   // A capital G may be the size "grande", as in "P 30 G 50".
   is_unit = after.is_word(large_units) or (after.is_word(small_units) and after.text != "G")
@@ -139,7 +142,10 @@ fn counts_something(line: [Token], at: Size) -> Bool {
 // As in "Combo nº 2", or "12. Calabresa" at the start of a line.
 fn is_label(line: [Token], at: Size) -> Bool {
   if at == 0 {
-    return line.size > 2 and line[1].is_mark(".)-–") and line[2].kind is :word
+    return not line[0].text.has(',')
+      and line.size > 2
+      and line[1].is_mark(".)-–")
+      and line[2].kind is :word
   }
 
   line[at - 1].is_mark("#°") or line[at - 1].is_word(["nº", "no", "numero", "number"])

@@ -71,3 +71,12 @@ test "two numbers with only a comma between them aren't a size" {
   name = each("Coca 0,750 L", "Picanha 1.250,5 g", "1.2.3. Calabresa")
   expect item("{name} 9,90") == (name, 990)
 }
+
+test "a word that only looks plural doesn't make a size of the number before it" {
+  expect queried(each("Bacon 3 mais", "Bacon +3 apenas", "Borda 3 SIMPLES", "Bacon 3 grátis"))
+    == "3"
+}
+
+test "an item number has no decimal comma" {
+  expect queried("3,5 - Bacon") == "3,5" and item("3 - Bacon") == ("3 - Bacon", none)
+}
