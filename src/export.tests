@@ -286,3 +286,11 @@ test "a price that runs into the next option's number isn't exported as part of 
   expect exported("Combo 20,00\nescolha 1: lata {price},{next}{ending}") fails :unsettled(1)
   expect option_prices("Combo 20,00\nescolha 1: lata {price}, {next} 8,00") == [cents, 800]
 }
+
+test "a price in centavos isn't exported as a free option" {
+  price =
+    each("50 centavos", "+50 CENTAVOS", "(50 cents)", "1 centavo", "R$ 50 centavos", "50centavos")
+  menu = "Pastel 8,00\nescolha 1 molho{each(": ", "\n- ")}Alho {price}"
+  expect exported(menu) fails :unsettled(_)
+  expect reading.read(menu).lines.last()?.meaning == :problem(:price_in_centavos)
+}

@@ -30,6 +30,8 @@ pub const each_words: List<Str> = ["each", "cada"]
 // Words that make the number before them a price.
 const price_words: List<Str> = each_words + ["reais", "real"]
 
+const cents_words: List<Str> = ["centavo", "centavos", "cents"]
+
 // What people type between a name and its price.
 const leaders = "-–—.…:=_|,;+(\t"
 
@@ -38,6 +40,7 @@ pub fn read(line: [Token]) -> Item {
   for at, token in line {
     if token.kind is :currency and line.get(at + 1)?.kind != :number { fail Problem.no_amount }
     if token.kind is not :number { continue }
+    if line.get(at + 1)?.is_word(cents_words) == true { fail Problem.price_in_centavos }
     match role(line, at) {
       :name => if is_two_numbers(token.text) { fail Problem.run_together(token.text) }
       :unclear =>

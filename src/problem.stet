@@ -21,6 +21,7 @@ pub type Problem =
   | no_amount
   | negative_price
   | percentage
+  | price_in_centavos
   | typed_starting_price
   | several_prices
   | words_after_price
@@ -51,6 +52,7 @@ pub fn Problem.message(self) -> Text {
       "{digits} isn't one number. Put a space after the comma that ends a price."
     :no_amount => "R$ needs an amount after it."
     :percentage => "A price can't be a percentage. Give it in reais."
+    :price_in_centavos => "Give the price in reais, as in 0,50."
     :negative_price => "A price can't be negative. If the dash isn't a minus, put a space after it."
     :typed_starting_price =>
       "Don't type a starting price. Give the real prices, and it's worked out."
