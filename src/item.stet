@@ -1,4 +1,6 @@
 // Reads a name and a price, which is how both a dish and an option are typed.
+part item_terms
+
 import ./money { Cents }
 import ./problem { Problem, Query }
 import ./tokens { Token }
@@ -36,8 +38,38 @@ const cents_words: List<Str> = ["centavo", "centavos", "cents"]
 const leaders = "-–—.…:=_|,;+(\t"
 
 pub fn read(line: [Token]) -> Item {
+  // A number is never guessed at, wherever it is in the line.
+  claim if any at in 0..line.size { is_bare_number(line, at) } { fails }
+
+  // A price is one that was typed as a price, and no such price is passed over.
+  claim if succeeds {
+    every at in 0..line.size {
+      if is_typed_price(line, at) {
+        result.cents is some(cents) and money.read(line[at].text) == cents
+      }
+    }
+  }
+
+  claim if succeeds and result.cents is not none {
+    any at in 0..line.size { is_typed_price(line, at) }
+  }
+
+  // Only a number that isn't plainly a price is queried, and the answer goes in its place.
+  claim if fails :size_or_price(query) {
+    any at, token in line {
+      token.kind is :number
+        and not is_typed_price(line, at)
+        and query.number == token.text
+        and query.start == token.start
+        and query.end == token.end
+    }
+  }
+
   var price_at: Size? = none
   for at, token in line {
+    invariant every i in 0..at { is_typed_price(line, i) == (price_at == i) }
+    invariant if price_at is some(i) { i < at }
+
     if token.kind is :currency and line.get(at + 1)?.kind != :number { fail Problem.no_amount }
     if token.kind is not :number { continue }
     if line.get(at + 1)?.is_word(cents_words) == true { fail Problem.price_in_centavos }
@@ -100,6 +132,10 @@ fn is_name_word(token: Token) -> Bool {
 // A number is a price or a part of the name only when something around it says so. Its size never
 // does: 35 is a fair price for a pizza, and a usual width.
 fn role(line: [Token], at: Size) -> Role {
+  require at < line.size and line[at].kind is :number
+  claim (result is :price) == is_typed_price(line, at)
+  claim if is_bare_number(line, at) { result is :unclear }
+
   if is_price(line, at) { return :price }
 
   // "1,50 L" is a size, but "89,90 kg" with no price after it may be the price of a kilo.
