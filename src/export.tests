@@ -294,3 +294,16 @@ test "a price in centavos isn't exported as a free option" {
   expect exported(menu) fails :unsettled(_)
   expect reading.read(menu).lines.last()?.meaning == :problem(:price_in_centavos)
 }
+
+test "a rule between a title and its list isn't part of the first option" {
+  listed = "ovo 2,00, bacon 3,00"
+  expect price_range("Burger 20,00\nAdicionais: obrigatório, até 2: {listed}") == (2200, 2500)
+  expect price_range("Burger 20,00\naté 2\nAdicionais: obrigatório: {listed}") == (2200, 2500)
+  expect price_range("Pizza\ncobra-se o mais caro\nToppings: meio a meio: {listed}") == (300, 300)
+  expect exported("Burger 20,00\nAdicionais: obrigatório: {listed}") fails :unsettled(1)
+}
+
+test "a colon before an option's price doesn't start the list" {
+  expect option_prices("Burger 20,00\n{each("extras", "até 2")}: ovo: 2,00, bacon: 3,00")
+    == [200, 300]
+}

@@ -160,7 +160,7 @@ fn Reader.add_rule(edit self, line: [Token], row: Size, lists_options: Bool) -> 
 
 // Splits "choose two sides: rice, beans, fries" at its colon. "Sides: choose two" is all rule.
 fn split_at_list(line: [Token], has_dash: Bool) -> ([Token], [Token])? {
-  var colons = 0
+  var colons = 0, list_at: Size? = none
   for at, token in line {
     if not token.is_mark(":") or at + 1 == line.size { continue }
 
@@ -168,12 +168,15 @@ fn split_at_list(line: [Token], has_dash: Bool) -> ([Token], [Token])? {
     colons += 1
     if colons > 2 { break }
     (head, listed) = (line[..at], line[at + 1..])
-    if rule.is_rule(head, has_dash) and not rule.is_rule(listed, has_dash: false) {
-      return (head, listed)
-    }
+    if not rule.is_rule(head, has_dash) or rule.is_rule(listed, has_dash: false) { continue }
+
+    // A title may be a rule by itself, as in "Extras: required: egg 2,00".
+    if list_at is some(first) and not rule.is_rule(line[first + 1..at], has_dash: false) { break }
+    list_at = at
   }
 
-  none
+  colon = try list_at
+  (line[..colon], line[colon + 1..])
 }
 
 fn Reader.add_listed_group(edit self, head: [Token], listed: [Token], row: Size) -> Meaning {
