@@ -1,0 +1,143 @@
+// Draws a rule, and one of the ways to type it. What it means is taken from README.md and NOTES.md,
+// and not from the code that reads it.
+import sim
+import ./export { Charging }
+
+// `charge_clause` is empty if the choices are just added up, and `most` is none if there's no
+// limit.
+pub data DrawnRule {
+  count_clause: Text,
+  charge_clause: Text,
+  is_only_a_name: Bool,
+  least: Int,
+  most: Int?,
+  charge: Charging,
+  free: Int,
+}
+
+pub fn one_of(choices: [Str]) -> Text { copy choices[Sim.below(choices.size)] }
+
+type Kind =
+  | exactly
+  | range
+  | at_least
+  | up_to
+  | up_to_required
+  | up_to_optional
+  | one_required
+  | one_optional
+  | optional_plural
+  | named_extras
+  | halves
+
+// <L> and <H> stand for the low and high counts, and <N> for the group's name.
+table spellings(kind: Kind) -> List<Str> {
+  :exactly         => ["choose <L> <N>", "escolha <L> <N>", "pick any <L>", "<N>: selecione <L> opções", "<N> (choose exactly <L>)", "<N>:\nescolha <L>"]
+  :range           => ["choose <L> to <H> <N>", "escolha de <L> a <H> <N>", "escolha entre <L> e <H>", "<N> (<L> - <H>)", "at least <L> <N>, at most <H>", "<N>: mínimo <L>\nmáximo <H>"]
+  :at_least        => ["at least <L> <N>", "pelo menos <L> <N>", "choose <L> or more <N>", "<N> - no mínimo <L>"]
+  :up_to           => ["up to <H> <N>", "até <H> <N>", "escolha até <H> <N>", "<N> (max <H>)", "<N>:\nno máximo <H>"]
+  :up_to_required  => ["up to <H> <N>, required", "<N> (obrigatório)\naté <H>"]
+  :up_to_optional  => ["<N> (optional), up to <H>", "escolha <H> <N>, opcional", "até <H> <N>\nopcional"]
+  :one_required    => ["sauce (required)", "molho (obrigatório)", "choose a size", "escolha o pão"]
+  :one_optional    => ["borda opcional", "sauce (optional)"]
+  :optional_plural => ["optional <N>", "<N> (opcional)"]
+  :named_extras    => ["extras", "adicionais", "acréscimos", "add-ons"]
+  :halves          => ["half and half", "meio a meio", "half & half", "<N>: meio-a-meio"]
+}
+
+const plain_names: List<Str> = ["sides", "acompanhamentos", "sabores", "flavours", "coberturas"]
+const extras_names: List<Str> = ["toppings", "adicionais", "sabores extras"]
+
+fn typed_count(count: Int) -> Text {
+  words: List<List<Str>> = [
+    [],
+    ["one", "um", "uma"],
+    ["two", "dois", "duas"],
+    ["three", "três"],
+    ["four", "quatro"],
+    ["five", "cinco"],
+    ["six", "seis"],
+  ]
+  if words.get(count) is some(spelled) and count > 0 and Sim.below(2) == 0 {
+    one_of(spelled)
+  } else {
+    "{count}"
+  }
+}
+
+fn typed_charge(charge: Charging, free: Int) -> Text {
+  match charge {
+    :dearest => one_of([
+      "charged at the dearer half",
+      "cobra-se o mais caro",
+      "priced at the most expensive",
+      "vale o maior preço",
+    ])
+    :average => one_of(["charged at the average", "cobrado pela média", "preço médio"])
+    :sum if free == 0 => ""
+    :sum if free == 1 =>
+      one_of(["first free", "primeiro grátis", "1º grátis", "first one included"])
+    :sum => one_of(["first _ free", "_ primeiros grátis", "primeiras _ inclusas"])
+      .replace("_", typed_count(free))
+  }
+}
+
+pub fn draw_rule() -> DrawnRule {
+  kind = sim.one_of(Kind.all)
+  charge: Charging = if kind is :halves {
+    sim.one_of([Charging.dearest, :average])
+  } else {
+    sim.one_of([Charging.sum, :sum, :dearest, :average])
+  }
+
+  // With no count, something free makes a group unlimited.
+  free = if charge is :sum and kind is not :one_required | :one_optional { Sim.below(4) } else { 0 }
+  is_extras = Sim.below(3) == 0
+  low = Sim.below(4) + if kind is :range { 0 } else { 1 }
+  high = max(low, 1) + Sim.below(3)
+  (least, most): (Int, Int?) = match kind {
+    :exactly => (low, low)
+    :range => (low, high)
+    :at_least => (low, none)
+    :up_to => (if charge is :sum or is_extras { 0 } else { 1 }, high)
+    :up_to_required => (1, high)
+    :up_to_optional => (0, high)
+    :one_required => (1, 1)
+    :one_optional => (0, 1)
+    :optional_plural | :named_extras => (0, none)
+    :halves => (2, 2)
+  }
+
+  count_clause = one_of(spellings(kind))
+    .replace("<L>", typed_count(low))
+    .replace("<H>", typed_count(high))
+    .replace("<N>", one_of(if is_extras { extras_names[..] } else { plain_names[..] }))
+  DrawnRule {
+    count_clause,
+    charge_clause: typed_charge(charge, free),
+    is_only_a_name: kind is :named_extras,
+    least,
+    most,
+    charge,
+    free,
+  }
+}
+
+// This needs no count. After another group it might add to that one, so it has to come first.
+pub fn draw_free_toppings() -> DrawnRule {
+  (line, free) = sim.one_of([
+    ("first topping free", 1),
+    ("primeira cobertura grátis", 1),
+    ("first two toppings free", 2),
+    ("3 adicionais grátis", 3),
+  ])
+  DrawnRule {
+    count_clause: line,
+    charge_clause: "",
+    is_only_a_name: false,
+    least: 0,
+    most: none,
+    charge: :sum,
+    free,
+  }
+}
