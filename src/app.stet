@@ -1,4 +1,5 @@
 // The state of the editor, and what the user can do to it. This knows nothing about the screen.
+import json
 import extra/tui
 import ./buffer { Buffer }
 import ./export
@@ -35,6 +36,8 @@ pub type App {
   pub request: Request? = none,
   pub save_failure: SaveFailure? = none,
 }
+  // What's shown and exported is never a reading of the text as it used to be.
+  claim @reading.value == reading.read(@buffer.text())
 
 pub fn App.new(text: Str) -> App {
   var app = App { buffer: Buffer.new(text), reading: Frozen.of(reading.read(text)) }
@@ -56,14 +59,12 @@ pub fn App.scroll_to_caret(edit self, rows: Size) {
 pub fn App.type_in(edit self, event: tui.Event, page_rows: Size) -> Bool {
   before = @buffer.text()
   is_handled = @buffer.handle(event, page_rows)
-  if @buffer.text() != before { @reread() } else { @follow_caret() }
+  if @buffer.text() != before { @reading = reading_of(@buffer) }
+  @follow_caret()
   is_handled
 }
 
-fn App.reread(edit self) {
-  @reading = Frozen.of(reading.read(@buffer.text()))
-  @follow_caret()
-}
+fn reading_of(buffer: Buffer) -> Frozen<Reading> { Frozen.of(reading.read(buffer.text())) }
 
 // Keeps the trial order for as long as the dish at the caret is the same, and no longer.
 fn App.follow_caret(edit self) {
@@ -89,7 +90,8 @@ pub fn App.answer(edit self, answer: Answer) {
   }
 
   @buffer.replace_in_line(query.start, query.end, query.settled(answer))
-  @reread()
+  @reading = reading_of(@buffer)
+  @follow_caret()
 }
 
 // Goes to the end of the next line that has a problem, starting again from the top if it has to.
@@ -107,6 +109,12 @@ fn App.go_to_end_of(edit self, row: Size) {
 
 // Asks for the menu to be exported, or goes to the line that blocks it.
 pub fn App.export(edit self) {
+  claim if export.menu_of(old @reading.value) returns menu {
+    @request is some(:export(written)) and json.means(written, menu)
+  } else {
+    @request == old @request
+  }
+
   menu = export.menu_of(@reading.value) catch refusal {
     match refusal {
       :no_dishes => @notice = "Not exported: there are no dishes yet."
