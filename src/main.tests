@@ -120,3 +120,20 @@ test "an export that can't be written says so" {
   Stdin.after(2s, quit)
   expect main() == 0 and Stdout.out.contains("Not exported: ")
 }
+
+test "however the disk fails, the menu as it was left is saved or printed" {
+  io.save("menu.txt", "Pastel")
+
+  // The menu is saved between the two keys, and the second may take back the first.
+  (last_key, left) = each(("2", "12Pastel"), ("\x7f", "Pastel"))
+  Stdin.after(1500ms, "1")
+  Stdin.after(2500ms, last_key + quit)
+  code = simulate(only: [:error], () => main())
+  if not Stdout.out.contains("quit") { return }  // It couldn't open the menu.
+
+  if code == 0 {
+    expect io.read_text("menu.txt") == left
+  } else {
+    expect code == 1 and Stdout.out.ends_with("{left}\n")
+  }
+}

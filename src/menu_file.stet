@@ -6,6 +6,8 @@ pub type MenuFile {
   seen: Text?,
   // The same, as the editor holds it.
   pub readonly text: Text,
+  // A save that was reported as failed may still have been written, so the file may hold this.
+  unconfirmed: Text? = none,
 }
 
 pub type ChangedElsewhere {}
@@ -29,19 +31,27 @@ pub fn open(path: Path) -> MenuFile {
 pub fn MenuFile.save(edit self, path: Path, text: Str, overwrites: Bool) {
   claim if succeeds { @text == text } else { @text == old @text }
 
-  if text == @text { return }
+  // The disk is skipped only if the file is known to have been left with this text.
+  claim if succeeds and not (text == old @text and old @unconfirmed is none) {
+    io.update returned _
+  }
+
+  if text == @text and @unconfirmed is none { return }
   io.update(path, wait: lock_wait, had => {
-    // A save that was reported as failed may still have been written.
     if had is some(found) and not overwrites and found != text.bytes and not @has_seen(found) {
       fail ChangedElsewhere {}
     }
 
     copy text.bytes
-  })
+  }) catch io.Error(error) {
+    @unconfirmed = text
+    fail error
+  }
 
-  (@seen, @text) = (text, text)
+  (@seen, @text, @unconfirmed) = (text, text, none)
 }
 
 fn MenuFile.has_seen(self, contents: [u8]) -> Bool {
-  @seen is some(seen) and seen.bytes == contents
+  (@seen is some(seen) and seen.bytes == contents)
+    or (@unconfirmed is some(tried) and tried.bytes == contents)
 }

@@ -48,3 +48,12 @@ test "a crash or a failing disk leaves the old menu or the new, and a save that 
   kept = io.read_text("menu.txt")
   expect kept == "after" or (kept == "before" and not Log.lines.any(line => line == "saved"))
 }
+
+test "after a save that failed but was written, the next one replaces it" {
+  io.save("menu.txt", "before")
+  var file = open("menu.txt")
+  simulate(only: [:error], () => file.save("menu.txt", "draft", overwrites: false) catch _ {})
+  next = each("before", "after")
+  file.save("menu.txt", next, overwrites: false)
+  expect io.read_text("menu.txt") == next
+}
