@@ -17,7 +17,7 @@ pub spec fn order_cost(dish: Dish, order: [Picks]) -> Int {
   dish.base + groups_cost(dish.groups, order)
 }
 
-pub spec fn groups_cost(groups: [Group], order: [Picks]) -> Int {
+spec fn groups_cost(groups: [Group], order: [Picks]) -> Int {
   if groups.size == 0 or order.size != groups.size { return 0 }
   last = groups.size - 1
   groups_cost(groups[..last], order[..last]) + cost(groups[last], order[last])

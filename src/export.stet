@@ -2,7 +2,7 @@
 part export_orders, export_proofs
 
 import json { Json }
-import ./dish { Dish, Order, groups_cost, order_cost }
+import ./dish { Dish, Order, order_cost }
 import ./group { Group, Option, Picks, cost, picks_in_bounds, prices_of }
 import ./reading { Entry, Reading }
 

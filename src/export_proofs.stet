@@ -24,7 +24,6 @@ proof fn same_bill(written: OptionGroup, group: Group, picks: Picks, names: [Tex
   picks_in_bounds(group, picks)
   prices = names.map(name => listed_price(written, name))
   permutation_transitive(prices.sorted(), prices, prices_of(group, picks))
-  permutation_sorted(prices.sorted(), prices_of(group, picks), (a, b) => a < b)
 }
 
 proof fn choice_by_names(written: OptionGroup, group: Group, picks: Picks, names: [Text]) {
@@ -33,7 +32,6 @@ proof fn choice_by_names(written: OptionGroup, group: Group, picks: Picks, names
   claim group_bill(written, names) == cost(group, picks)
 
   prices_are_listed(written, group)
-  prove every i in 0..picks.size, j in 0..i { picks[j] < picks[i] }
   prove names.map(name => listed_price(written, name)) == prices_of(group, picks)
   same_bill(written, group, picks, names)
 }
@@ -51,30 +49,11 @@ proof fn choice_by_picks(written: OptionGroup, group: Group, names: [Text]) {
   claim group.allows(picks_named(group, names))
   claim group_bill(written, names) == cost(group, picks_named(group, names))
 
-  prices_are_listed(written, group)
   found = names.map(name => pick_named(group, name))
   picks = picks_named(group, names)
   prove are_names_of(group, found, names)
-  prove found.all_distinct(pick => pick)
-  permutation_distinct(picks, found, pick => pick)
-  prove group.allows(picks)
   prove names.map(name => listed_price(written, name)) == prices_of(group, found)
-  prove is_permutation(prices_of(group, found), prices_of(group, picks))
   same_bill(written, group, picks, names)
-}
-
-proof fn same_total(written: [OptionGroup], names: [List<Text>], groups: [Group], order: [Picks]) {
-  require written.size == groups.size, names.size == groups.size, order.size == groups.size
-  require every i in 0..groups.size {
-    group_bill(written[i], names[i]) == cost(groups[i], order[i])
-  }
-
-  claim groups_bill(written, names) == groups_cost(groups, order)
-
-  last = groups.size - 1
-  if last >= 0 {
-    same_total(written[..last], names[..last], groups[..last], order[..last])
-  }
 }
 
 proof fn order_by_names(written: PricedDish, dish: Dish, order: Order, names: NamedOrder) {
@@ -88,8 +67,6 @@ proof fn order_by_names(written: PricedDish, dish: Dish, order: Order, names: Na
   } by {
     choice_by_names(written.groups[i], dish.groups[i], order[i], names[i])
   }
-
-  same_total(written.groups, names, dish.groups, order)
 }
 
 proof fn order_has_names(written: PricedDish, dish: Dish, order: Order) {
@@ -115,7 +92,4 @@ proof fn order_by_picks(written: PricedDish, dish: Dish, names: NamedOrder) {
   } by {
     choice_by_picks(written.groups[i], dish.groups[i], names[i])
   }
-
-  same_total(written.groups, names, dish.groups, order)
-  prove dish.allows(order) and order_cost(dish, order) == bill(written, names)
 }

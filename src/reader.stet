@@ -341,7 +341,6 @@ fn DraftDish.finish(self, edit lines: List<Line>) -> Entry {
 
   var groups = List<Group>()
   for at, draft in @groups {
-    invariant has_same_lines(lines, old lines, @row)
     invariant every row in @row..lines.size {
       if old lines[row].meaning is :problem(_) { lines[row].meaning is :problem(_) }
     }

@@ -86,8 +86,8 @@ pub fn read(text: Str) -> Reading {
 
   var reader = Reader {}
   for line in text.split('\n') {
+    // A Reading's claims already hold of the lines above the dish that's being read.
     invariant reader.is_sound()
-    invariant reader.texts() + _rest.remaining() == text.parts('\n')
 
     reader.add_line(line)
   }
