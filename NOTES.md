@@ -2,6 +2,8 @@
 
 ## Open questions
 - **Are "coberturas" and "complementos" named as extras are?** Not for now, though "toppings" is. So `até 2 coberturas, cobra-se a mais cara` takes at least one unless it says `opcional`, which keeps its starting price one that can be paid.
+- **Should an option with no price be queried if its name has a number that might be one?** Not for now. `- Ovo 1 a mais`, `- Bacon 3rs` and `- 5 - Bacon` follow the rules for names below, so they're free, and are shown as "no charge".
+- **Does `adicionais, primeiro grátis` start a new group after one that has no noun?** Not for now: like "first topping free", it adds to the group above. Dashed options below it are then refused, but options without dashes are read as dishes.
 
 ## Rules that must always hold
 1. The starting price is what I'd pay, in whole cents, for an order that the restaurant would really take, required extras included.
@@ -28,6 +30,7 @@
 - `3,00/cada`, `3,00, cada` and `3,00 (cada)` are read as `3,00 cada`. A "cada" before the price is only part of the name.
 - A plus is just before a price if only spaces or opening brackets come between them. So a dish whose name ends in a plus goes in quotes, as in `"Combo +" 25,00`.
 - Options need no dash. Without dashes they run to the next blank line, rule or heading, or until their indent ends. With dashes, a line that has none is the next dish.
+- A list may follow a title and a rule, as in `Adicionais: escolha 1: ovo, bacon`, even if the title is a rule by itself.
 - Only "e" and "and" put a list's last option in doubt, and "é" and "&" don't. Round and square brackets both hide them. In `rice, beans, and salad`, the last option is called "and salad".
 - A group with no options, or with the same option twice (ignoring case and accents), is refused. One that allows more than it offers is exported with the lower `max`.
 - Counts above ten are written in digits.
