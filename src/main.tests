@@ -7,6 +7,7 @@ import unix { FakeTerminal }
 const quit = "\x11"
 const export = "\x05"
 const overwrite = "\x0f"
+const save_now = "\x13"
 
 with Env = FakeEnv { vars: Map(), arguments: ["menu.txt", "menu.json"] },
   Fs, Disk, FileInfo, FileControl = FakeDisk.new(),
@@ -136,4 +137,32 @@ test "however the disk fails, the menu as it was left is saved or printed" {
   } else {
     expect code == 1 and Stdout.out.ends_with("{left}\n")
   }
+}
+
+test "a menu whose file is removed after it was saved is saved again on leaving" {
+  run_as_written()
+  Stdin.after(500ms, "Pastel")
+  Stdin.after(4s, quit)
+  expect main_with_meanwhile(() => io.remove("menu.txt")) == 0
+  expect Fs.files.has("menu.txt") and io.read("menu.txt") == "Pastel"
+}
+
+test "Ctrl-S doesn't say that it saved a menu whose file has been replaced" {
+  run_as_written()
+  Stdin.after(500ms, "Pastel")
+  Stdin.after(3s, save_now)
+  Stdin.after(6s, quit)
+  code = main_with_meanwhile(() => io.save("menu.txt", "Theirs"))
+  expect not Stdout.out.contains("Saved.")
+  expect code == 1 and Stdout.out.ends_with("Pastel\n") and io.read("menu.txt") == "Theirs"
+}
+
+test "Ctrl-O overwrites even if the text is back as it was" {
+  run_as_written()
+  io.save("menu.txt", "Pastel")
+  Stdin.after(3s, "x")
+  Stdin.after(5500ms, "\x7f{overwrite}")
+  Stdin.after(7s, quit)
+  expect main_with_meanwhile(() => io.save("menu.txt", "Theirs")) == 0
+  expect io.read("menu.txt") == "Pastel"
 }
