@@ -166,3 +166,45 @@ test "Ctrl-O overwrites even if the text is back as it was" {
   expect main_with_meanwhile(() => io.save("menu.txt", "Theirs")) == 0
   expect io.read("menu.txt") == "Pastel"
 }
+
+type Step = type_a_letter | take_it_back | ask_to_save | replace_file | remove_file
+
+test "whatever happens to the file, the menu as it was left is saved or printed" {
+  run_as_written()
+  io.save("menu.txt", "Pastel")
+  steps = [Step.type_a_letter, each(Step.all), each(Step.all), each(Step.all)]
+  var left = "Pastel"
+  for at, step in steps {
+    match step {
+      :type_a_letter => left = "x{left}"
+      :take_it_back => left = copy left.trim_prefix("x")
+      else => {}
+    }
+
+    Stdin.after(500ms + 2s * at, keys_of(step))
+  }
+
+  Stdin.after(10s, quit)
+  (code, _) = tasks.all(() => main(), () => change_file(steps))
+  if code == 0 {
+    expect Fs.files.has("menu.txt") and io.read_text("menu.txt") == left
+  } else {
+    expect code == 1 and Stdout.out.ends_with("{left}\n") and io.read("menu.txt") == "Theirs"
+  }
+}
+
+table keys_of(step: Step) -> Str {
+  :type_a_letter => "x"
+  :take_it_back  => "\x7f"
+  :ask_to_save   => save_now
+  else           => ""
+}
+
+// The steps are two seconds apart, so the menu is saved between each and the next.
+fn change_file(steps: [Step]) {
+  for at, step in steps {
+    _ = tasks.sleep(if at == 0 { 500ms } else { 2s })
+    if step is :replace_file { io.save("menu.txt", "Theirs") }
+    if step is :remove_file { io.remove("menu.txt") }
+  }
+}
