@@ -42,5 +42,6 @@
 - A description after an option describes that option.
 - The menu is saved every second and on leaving, as UTF-8 with LF line ends. A file that isn't UTF-8 isn't opened.
 - If something else changes the menu's file, saving stops until Ctrl-O overwrites it. A menu that can't be saved on leaving is printed instead, and the exit code is 1.
+- The file is checked on Ctrl-S and Ctrl-E, and on leaving if anything was typed, even if it was saved before. One that has been removed is written again.
 - After a disk error the menu is saved again, even if it has been undone to what was last saved.
 - A blocked export leaves the earlier export as it was, and an export never replaces the typed menu.

@@ -21,6 +21,10 @@ const save_interval = 1s
 
 type State { app: App, file: MenuFile }
 
+fn State.is_unsaved(self) -> Bool {
+  @app.save_failure is not none or @app.buffer.text() != @file.text
+}
+
 // Typing goes on after a failure, and the save is tried again.
 fn save(edit state: State, path: Path, overwrites: Bool) {
   state.app.save_failure = none
@@ -44,7 +48,10 @@ fn write_export(json: Str, options: Options) -> Text {
 
 // Does what the view has asked for, and saves from time to time.
 fn use_files(edit state: State, options: Options) {
-  if ui.every("save", save_interval) { save(edit state, options.menu.path(), overwrites: false) }
+  if ui.every("save", save_interval) and state.is_unsaved() {
+    save(edit state, options.menu.path(), overwrites: false)
+  }
+
   request = state.app.request.take() else return
   match request {
     :save | :overwrite => {
@@ -86,8 +93,11 @@ fn main() -> u8 {
     none
   }
 
-  // The user's work is saved however it ended.
-  save(edit state, options.menu.path(), overwrites: false)
+  // The user's work is saved however it ended. What was saved earlier may have been replaced since.
+  if state.is_unsaved() or state.file.has_edits {
+    save(edit state, options.menu.path(), overwrites: false)
+  }
+
   if state.app.save_failure is some(failure) {
     Console.print(state.app.buffer.text())
     return io.report(1, "menus: the menu wasn't saved, so it's printed above: {failure.reason()}")

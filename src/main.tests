@@ -208,3 +208,11 @@ fn change_file(steps: [Step]) {
     if step is :remove_file { io.remove("menu.txt") }
   }
 }
+
+test "a menu that was only looked at may be changed elsewhere" {
+  run_as_written()
+  io.save("menu.txt", "Pastel")
+  Stdin.after(5s, quit)
+  expect main_with_meanwhile(() => io.save("menu.txt", "Theirs")) == 0
+  expect io.read("menu.txt") == "Theirs"
+}

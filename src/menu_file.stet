@@ -8,6 +8,8 @@ pub type MenuFile {
   pub readonly text: Text,
   // A save that was reported as failed may still have been written, so the file may hold this.
   unconfirmed: Text? = none,
+  // Whether this editor has written to the file.
+  pub readonly has_edits: Bool = false,
 }
 
 pub type ChangedElsewhere {}
@@ -27,16 +29,16 @@ pub fn open(path: Path) -> MenuFile {
   }
 }
 
-// Saves the text if it has changed. It won't replace someone else's changes unless it's told to.
+// Sees that the file holds the text. It won't replace someone else's changes unless it's told to.
 pub fn MenuFile.save(edit self, path: Path, text: Str, overwrites: Bool) {
   claim if succeeds { @text == text } else { @text == old @text }
 
-  // The disk is skipped only if the file is known to have been left with this text.
-  claim if succeeds and not (text == old @text and old @unconfirmed is none) {
-    io.update returned _
+  // The file is written, unless it has just been read and found to have this text.
+  claim if succeeds {
+    io.update returned _ or (text == old @text and MenuFile.is_intact returned true)
   }
 
-  if text == @text and @unconfirmed is none { return }
+  if text == @text and @is_intact(path) { return }
   io.update(path, wait: lock_wait, had => {
     if had is some(found) and not overwrites and found != text.bytes and not @has_seen(found) {
       fail ChangedElsewhere {}
@@ -48,7 +50,16 @@ pub fn MenuFile.save(edit self, path: Path, text: Str, overwrites: Bool) {
     fail error
   }
 
-  (@seen, @text, @unconfirmed) = (text, text, none)
+  (@seen, @text, @unconfirmed, @has_edits) = (text, text, none, true)
+}
+
+// Returns whether the file is as this editor last read it or wrote it.
+fn MenuFile.is_intact(self, path: Path) -> Bool {
+  found = io.read(path) catch io.Error { reason: :missing, .. } {
+    return @seen is none and @unconfirmed is none
+  }
+
+  @unconfirmed is none and @seen is some(seen) and seen.bytes == found
 }
 
 fn MenuFile.has_seen(self, contents: [u8]) -> Bool {
