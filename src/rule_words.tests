@@ -1,0 +1,78 @@
+// Adds to a rule the things that a menu might say about it. Each has to be followed or refused.
+import ./group { Charge, Terms }
+import ./reading
+
+// Returns none if the menu is refused.
+fn terms_of(rule: Str) -> Terms? {
+  Log.line("{rule}")
+  found = reading.read("Prato 10,00\n{rule}\n- A 1,00\n- B 2,00\n- C 3,00")
+  if not found.problem_rows().is_empty() { return none }
+  :rule(_, terms, _) = found.lines[1].meaning else panic("it wasn't read as a rule")
+  terms
+}
+
+const nouns: List<Str> = ["", " sabores", " recheios", " sabores de pizza", " toppings"]
+const joins: List<Str> = [" _", ", _", ". _.", " (_)", " - _"]
+
+// `meant` is none where the export has no way to say it.
+fn expect_followed_or_refused(count: Str, remarks: [Str], meant: Terms?) {
+  for noun in nouns {
+    expect terms_of("{count}{noun}") is not none
+    for join in joins {
+      for remark in remarks {
+        terms = terms_of("{count}{noun}{join.replace("_", remark)}")
+        expect terms is none or terms == meant
+      }
+    }
+  }
+}
+
+fn two_at(charge: Charge) -> Terms { Terms { least: 2, most: 2, charge } }
+
+test "whatever a rule says about paying is followed or refused" {
+  dearest: List<Str> = [
+    "vale o maior valor",
+    "vale o recheio mais caro",
+    "prevalece o maior",
+    "paga o mais caro",
+    "pelo maior",
+    "pay the dearer",
+    "at the higher price",
+    "most expensive one counts",
+    "cobrança pelo maior",
+  ]
+  average: List<Str> = ["pela média", "valor médio", "average price", "média dos preços"]
+  free: List<Str> = ["sem custo", "por conta da casa", "cortesia", "at no charge", "complimentary"]
+  others: List<Str> = [
+    "vale o menor valor", "o mais barato", "pay the cheaper", "half price", "com desconto",
+  ]
+
+  expect_followed_or_refused("escolha 2", dearest, two_at(:dearest))
+  expect_followed_or_refused("escolha 2", average, two_at(:average))
+  expect_followed_or_refused("escolha 2", free, two_at(:sum(2)))
+  expect_followed_or_refused("escolha 2", others, none)
+}
+
+test "whatever a rule says about how many is followed or refused" {
+  required: List<Str> = [
+    "obrigatório", "obrigatórios", "obrigatórias", "obrig.", "obrigatoriamente", "mandatory",
+  ]
+  optional: List<Str> = [
+    "opcional", "opcionais", "se quiser", "caso deseje", "ou nenhum", "ou menos", "or none",
+    "or fewer", "if you like", "optionally",
+  ]
+
+  expect_followed_or_refused("até 2", required, Terms { least: 1, most: 2, charge: :sum(0) })
+  expect_followed_or_refused("escolha 2", optional, Terms { least: 0, most: 2, charge: :sum(0) })
+  expect_followed_or_refused("escolha 2", ["pode repetir", "com repetição"], none)
+}
+
+test "a count that isn't understood is refused" {
+  count = each("onze", "twelve", "a couple", "um par", "à vontade", "2+", "<3", "≤2", ">1")
+  expect terms_of("choose {count}{each(nouns)}") is none
+}
+
+test "a group may have any name that's in quotes" {
+  name = each("preço bom", "par perfeito")
+  expect terms_of("escolha 2 \"{name}\"") == two_at(:sum(0))
+}
