@@ -35,6 +35,7 @@
 - A group with no options, or with the same option twice (ignoring case and accents), is refused. One that allows more than it offers is exported with the lower `max`.
 - Counts above ten are written in digits.
 - A rule with a word that isn't understood, or with a price, is refused. So a dish whose name reads as a rule, such as `Escolha do chef`, goes in quotes.
+- A group's name is refused if it has a known word about paying or about how many, as in `vale o menor valor` or `ou nenhum`, unless it's in quotes. So is `choose 2+`. A name with "opcionais" in it makes its group optional.
 - With no count, "choose", "required" or "optional" on a singular noun means one, or for "optional" none or one. "Optional" on a plural means any number, and "choose your sides" is refused. "Choose 2, optional" means up to two.
 - "First topping free" by itself starts an optional, unlimited group. Before or after the options of a group with the same noun, or if either has no noun, it adds to that group.
 - A group is named as extras are if its name's first or last word is "extras", "add-ons", "toppings", "adicionais", "opcionais" or "acréscimos", or the singular. So `até 2 sabores extras, cobra-se o mais caro` may be left empty.

@@ -84,7 +84,7 @@ fn word_term(key: Str) -> Term {
     "half-and-half" | "meio-a-meio" => :halves
     "charged" | "priced" | "cobra" | "cobra-se" | "cobrado" | "cobrada" | "cobramos" => :charged
     "optional" | "opcional" => :optional
-    "required" | "obrigatorio" | "obrigatoria" => :required
+    "required" | "obrigatorio" | "obrigatoria" | "obrigatorios" | "obrigatorias" => :required
     "the" | "an" | "your" | "of" | "from" | "between" | "at" | "by" | "is" | "are" => :filler
     "any" | "exactly" | "only" | "following" | "exatamente" | "apenas" | "somente" => :filler
     "o" | "os" | "as" | "seu" | "sua" | "seus" | "suas" | "sao" | "entre" => :filler
@@ -107,6 +107,21 @@ const paying_words: List<Str> = ["price", "pay", "preco", "valor", "vale", "paga
 const portion_words: List<Str> = [
   "half", "halves", "flavour", "flavours", "flavor", "flavors", "more", "most", "one", "two",
   "metade", "metades", "sabor", "sabores", "mais", "dois", "duas",
+]
+
+// A dish's name may have these, but in a group's they'd hide a rule that isn't being followed.
+const price_talk: List<Str> = paying_words + [
+  "prices", "precos", "valores", "pague", "pagar", "cost", "custo", "charge", "cobrar", "cobranca",
+  "dearer", "dearest", "higher", "highest", "expensive", "caro", "cara", "average", "pela", "pelo",
+  "cheaper", "cheapest", "lower", "lowest", "barato", "barata", "discount", "desconto",
+  "complimentary", "cortesia", "conta",
+]
+
+const count_talk: List<Str> = [
+  "none", "nenhum", "nenhuma", "fewer", "less", "menos", "if", "se", "caso", "may", "pode",
+  "optionally", "opcionalmente", "mandatory", "obrig", "obrigatoriamente", "repeticao",
+  "couple", "pair", "par", "vontade", "unlimited", "ilimitado",
+  "eleven", "twelve", "fifteen", "twenty", "onze", "doze", "quinze", "vinte",
 ]
 
 fn span_at(line: [Token], start: Size) -> Span {
@@ -185,7 +200,10 @@ fn add_next(
 
   if offer_in(terms, previous) is some((free, noun_at, size)) {
     noun = spans[noun_at..size].filter(span => span.term is :word)
-    if noun.first() is some(first) { found.push(:name(words(line, first, noun[noun.size - 1]))) }
+    if noun.first() is some(first) {
+      found.push(name_from(line[first.start..noun[noun.size - 1].end]))
+    }
+
     found.push(
       if free is some(count) {
         :charge(:sum(count))
@@ -209,18 +227,27 @@ fn add_next(
     [:required, ..] => ([:required], 1)
     [:halves, ..] => ([:halves], 1)
     [:pause | :dash, ..] => ([:pause], 1)
+    [:filler, ..]
+      if previous is :choose | :exactly(_) | :up_to(_) and line[spans[0].start].is_mark("+<>≤≥") =>
+        ([:stray(words(line, spans[0], spans[0]))], 1)
     [:filler | :to | :either, ..] => ([], 1)
     [:charged, ..] => ([:unknown(words(line, spans[0], spans[clause - 1]))], clause)
     [:word, ..] => {
       run = terms.find_where(term => term is not :word | :filler | :to | :either) else terms.size
       last = terms[..run].find_last_where(term => term is :word) else panic("the first is a word")
-      ([:name(words(line, spans[0], spans[last]))], run)
+      ([name_from(line[spans[0].start..spans[last].end])], run)
     }
     else => ([:stray(words(line, spans[0], spans[0]))], 1)
   }
 
   found.append(phrases)
   size
+}
+
+fn name_from(typed: [Token]) -> Phrase {
+  name = tokens.join(typed)
+  hides_rule = typed.any(token => token.is_word(price_talk) or token.is_word(count_talk))
+  if hides_rule { :stray(name) } else { :name(name) }
 }
 
 fn words(line: [Token], first: Span, last: Span) -> Text {

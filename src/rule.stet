@@ -81,7 +81,7 @@ pub fn read(line: [Token]) -> Rule {
         }
 
         if at == 0 and found.get(1) is some(:pause) { has_title = true }
-        Rule { noun: name }
+        named(name)
       }
     }
 
@@ -89,6 +89,11 @@ pub fn read(line: [Token]) -> Rule {
   }
 
   rule
+}
+
+// "Opcionais" is a name by itself, and says that the group is optional too.
+fn named(noun: Str) -> Rule {
+  Rule { noun, is_optional: text_search.fold(noun).words().has("opcionais") }
 }
 
 // Compares the starts of two nouns, so that a plural matches its singular in either language.
@@ -134,7 +139,7 @@ fn clash<T: Equal>(a: T?, b: T?) -> Bool { a is not none and b is not none and a
 pub fn Rule.continued_by(self, next: Rule, has_options: Bool) -> Rule? {
   if has_options and next != Rule { noun: next.noun, charge: try next.charge } { return none }
   if @says_choose and next.says_choose { return none }
-  is_title = not has_options and self == Rule { noun: @noun }
+  is_title = not has_options and @noun is some(title) and self == named(title)
   if not is_title
       and @noun is some(noun)
       and next.noun is some(other)

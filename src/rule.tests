@@ -95,7 +95,10 @@ test "a charge needs no comma before it" {
 }
 
 test "a count that isn't understood is never taken for one" {
-  expect reading(each("choose eleven wings", "escolha onze coxinhas", "choose any")) fails :how_many
+  expect reading(
+    each("choose thirty wings", "escolha trinta coxinhas", "choose any")
+  ) fails :how_many
+  expect reading(each("choose eleven wings", "escolha onze coxinhas")) fails :unknown_words(_)
   expect reading(each("choose a dozen", "choose both sauces")) fails :unknown_words(_)
   expect reading("choose any two sides") == ("Sides", 2, 2, :sum(0))
 }
