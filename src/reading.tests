@@ -216,3 +216,12 @@ test "obrigatório and opcional may be plural" {
   expect prices("Prato 10,00\nescolha 2 molhos opcionais: A 3,00, B 4,00")
     == [("Prato", 1000, 1700)]
 }
+
+test "the size média doesn't halve a price" {
+  said = each("escolha 2 batatas (média)", "escolha 2 sabores da média")
+  expect problems("Combo 10,00\n{said}\n- A 4,00\n- B 6,00") is [(2, :unknown_words(_))]
+}
+
+test "pela média may have a line of its own" {
+  expect prices("Pizza\nescolha 2 sabores\npela média\nA 40,00\nB 50,00") == [("Pizza", 4500, 4500)]
+}
