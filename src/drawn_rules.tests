@@ -72,8 +72,10 @@ fn typed_charge(charge: Charging, free: Int) -> Text {
       "cobra-se o mais caro",
       "priced at the most expensive",
       "vale o maior preço",
+      "pelo mais caro",
     ])
-    :average => one_of(["charged at the average", "cobrado pela média", "preço médio"])
+    :average =>
+      one_of(["charged at the average", "cobrado pela média", "preço médio", "pela média"])
     :sum if free == 0 => ""
     :sum if free == 1 =>
       one_of(["first free", "primeiro grátis", "1º grátis", "first one included"])

@@ -67,6 +67,11 @@ test "whatever a rule says about how many is followed or refused" {
   expect_followed_or_refused("escolha 2", ["pode repetir", "com repetição"], none)
 }
 
+test "a size never changes how a group is charged" {
+  sizes: List<Str> = ["média", "médio", "da média", "a maior", "maior", "MÉDIA"]
+  expect_followed_or_refused("escolha 2", sizes, two_at(:sum(0)))
+}
+
 test "a count that isn't understood is refused" {
   count = each("onze", "twelve", "a couple", "um par", "à vontade", "2+", "<3", "≤2", ">1")
   expect terms_of("choose {count}{each(nouns)}") is none
