@@ -39,6 +39,7 @@
 - With no count, "choose", "required" or "optional" on a singular noun means one, or for "optional" none or one. "Optional" on a plural means any number, and "choose your sides" is refused. "Choose 2, optional" means up to two.
 - "First topping free" by itself starts an optional, unlimited group. Before or after the options of a group with the same noun, or if either has no noun, it adds to that group.
 - A group is named as extras are if its name's first or last word is "extras", "add-ons", "toppings", "adicionais", "opcionais" or "acréscimos", or the singular. So `até 2 sabores extras, cobra-se o mais caro` may be left empty.
+- "Média", "médio" and "maior" are sizes too. At the end of a clause they're a charge only after "pela", "pelo" or a word about paying, so `escolha 2 batatas (média)` is refused.
 - "Half and half" has to say how it's charged.
 - A description after an option describes that option.
 - The menu is saved every second and on leaving, as UTF-8 with LF line ends. A file that isn't UTF-8 isn't opened.

@@ -102,7 +102,11 @@ const dearer_words: List<Str> = [
 ]
 
 const average_words: List<Str> = ["average", "mean", "media", "medio"]
-const paying_words: List<Str> = ["price", "pay", "preco", "valor", "vale", "paga", "prevalece"]
+const sizes: List<Str> = ["media", "medio", "maior"]
+
+const paying_words: List<Str> = [
+  "price", "pay", "preco", "valor", "vale", "paga", "prevalece", "pela", "pelo",
+]
 
 const portion_words: List<Str> = [
   "half", "halves", "flavour", "flavours", "flavor", "flavors", "more", "most", "one", "two",
@@ -112,7 +116,7 @@ const portion_words: List<Str> = [
 // A dish's name may have these, but in a group's they'd hide a rule that isn't being followed.
 const price_talk: List<Str> = paying_words + [
   "prices", "precos", "valores", "pague", "pagar", "cost", "custo", "charge", "cobrar", "cobranca",
-  "dearer", "dearest", "higher", "highest", "expensive", "caro", "cara", "average", "pela", "pelo",
+  "dearer", "dearest", "higher", "highest", "expensive", "caro", "cara", "average",
   "cheaper", "cheapest", "lower", "lowest", "barato", "barata", "discount", "desconto",
   "complimentary", "cortesia", "conta",
 ]
@@ -191,10 +195,10 @@ fn add_next(
   previous = found.last() else :pause
 
   // A charge may mention "half" or "two", but mustn't swallow "half and half" or a count before it.
-  if terms[0] is :charged | :word
-      and charge_in(line[spans[0].start..spans[clause - 1].end], found) is some(charge)
+  if (terms[0] is :charged | :word or line[spans[0].start].is_word(paying_words))
+      and charge_in(line[spans[0].start..spans[clause - 1].end], found) is some(phrase)
       and not terms[..clause].has(:halves) {
-    found.push(:charge(charge))
+    found.push(phrase)
     return clause
   }
 
@@ -259,9 +263,9 @@ fn counts_people(line: [Token], count: Span) -> Bool {
   line.get(count.end)?.is_word(["people", "pessoas"]) == true
 }
 
-// Reads a clause such as "charged at the dearer half". "Média" and "maior" are sizes too, so they
-// count only beside a word about paying, or after the start of a rule.
-fn charge_in(clause: [Token], before: [Phrase]) -> Charge? {
+// Reads a clause such as "charged at the dearer half". It needs a word about paying, or the start
+// of a rule before it.
+fn charge_in(clause: [Token], before: [Phrase]) -> Phrase? {
   var is_dearer = false, is_average = false, is_about_paying = false
   for token in clause {
     if token.is_word(dearer_words) {
@@ -282,7 +286,13 @@ fn charge_in(clause: [Token], before: [Phrase]) -> Charge? {
     return none
   }
 
-  if is_dearer { :dearest } else { :average }
+  // In "escolha 2 batatas (média)", it may as well be a size.
+  if not is_about_paying
+      and clause.last_where(token => token.kind is :word)?.is_word(sizes) == true {
+    return :stray(tokens.join(clause))
+  }
+
+  :charge(if is_dearer { :dearest } else { :average })
 }
 
 // Reads "first topping free" or "2 primeiros grátis". Returns how many are free, or none for an
