@@ -35,6 +35,7 @@ pub type Problem =
   | no_options
   | repeated_option(Text)
   | one_option_or_two
+  | rule_or_option
   | mixed_options
   | option_without_rule
   | surcharge_without_rule
@@ -74,6 +75,8 @@ pub fn Problem.message(self) -> Text {
     :repeated_option(name) => "{name} is listed twice in this group."
     :one_option_or_two =>
       "Does the list end in one option or two? Use a comma for two, or double quotes for one."
+    :rule_or_option =>
+      "A rule or an option? Put a name in double quotes. Type a rule as in F1, with no dash."
     :mixed_options =>
       "An option above has no dash. Give all of a group's options one, or none of them."
     :option_without_rule => "This option needs a rule above it, such as 'choose one' or 'extras'."

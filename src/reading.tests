@@ -225,3 +225,17 @@ test "the size média doesn't halve a price" {
 test "pela média may have a line of its own" {
   expect prices("Pizza\nescolha 2 sabores\npela média\nA 40,00\nB 50,00") == [("Pizza", 4500, 4500)]
 }
+
+test "a rule isn't taken for a free option" {
+  expect problems("Prato 20,00\naté 2 molhos: alho 2,00, mel 3,00, obrigatório")
+    == [(2, :rule_or_option)]
+  note = each("* you pay for the dearer half", "- Borda (obrigatório)", "- Adicionais:")
+  expect problems("Pizza\nescolha 2 sabores\n- A 40,00\n- B 50,00\n{note}")
+    == [(5, :rule_or_option)]
+}
+
+test "an option isn't taken for a rule" {
+  option = each("Pepsi Max 600", "Até 500 ml", "Escolha do chef", "1 molho grátis")
+  expect problems("Combo 20,00\nescolha 1\n- Coca 2,00\n- {option}\n- Fanta 3,00")
+    == [(4, :rule_or_option)]
+}
