@@ -1,0 +1,75 @@
+// Types a line among a group's options, where it could be taken for the wrong thing.
+import ./drawn_rules { draw_rule }
+import ./group { Group }
+import ./reading
+
+const margins: List<Str> = ["- ", "* ", "  • ", "  ", "\t"]
+
+// Returns none if the menu is refused.
+fn groups_with(line: Str, margin: Str, place: Int) -> List<Group>? {
+  var options: List<Text> = ["A 1,00", "B 2,00"]
+  options.insert(place, line)
+  text = "Prato 10,00\nescolha 1\n" + options.map(option => margin + option).join("\n")
+  Log.line("{text}")
+  found = reading.read(text)
+  if not found.problem_rows().is_empty() { return none }
+  [:ready(dish)] = found.entries else panic("it isn't one dish")
+  dish.groups
+}
+
+fn expect_one_group_of_three(groups: [Group]) {
+  expect groups is [group]
+    and group.options.size == 3
+    and (group.least, group.most, group.charge) == (1, 1, :sum(0))
+}
+
+// An indented line straight after a rule may well be more of that rule.
+fn places_for(margin: Str) -> List<Int> {
+  if margin.is_blank() { [1, 2] } else { [0, 1, 2] }
+}
+
+test "a line that's set out as the options are never splits their group or changes its rule" (
+  _seed: u64,
+) {
+  drawn = draw_rule()
+  for line in "{drawn.count_clause}\n{drawn.charge_clause}".trim().lines() {
+    for margin in margins {
+      for place in places_for(margin) {
+        if groups_with(line, margin, place) is some(groups) { expect_one_group_of_three(groups) }
+        expect_one_group_of_three(groups_with("\"{line}\"", margin, place) else [])
+      }
+    }
+  }
+}
+
+test "what can only be meant as a rule is never a free option" {
+  line = each(
+    "obrigatório",
+    "(opcional)",
+    "Borda (required)",
+    "Bebidas:",
+    "Adicionais: ovo",
+    "vale o recheio mais caro",
+    "a metade mais cara",
+    "vale o menor valor",
+    "you pay for the dearer half",
+    "the cheaper one counts",
+  )
+  for margin in margins { expect groups_with(line, margin, each(1, 2)) is none }
+  listed = "Prato 10,00\nescolha 1: A 1,00, {line}, B 2,00"
+  expect reading.read(listed).problem_rows() == [1]
+}
+
+test "a rule that's set off from the options may have a dash" {
+  menu = each(
+    "- escolha 2\n  - A 1,00\n  - B 2,00\n- escolha 1\n  - C 4,00\n- pela média",
+    "escolha 2\n- A 1,00\n- B 2,00\n* escolha 1\n- C 4,00\n* pela média",
+    "- escolha 2\n- A 1,00\n- B 2,00\n- escolha 1\n- C 4,00\n- pela média",
+  )
+  expect reading.read("Prato 10,00\n{menu}").lines[0].meaning == :dish("Prato", (1700, 1700))
+}
+
+test "an option may say that it's optional, or that it's free" {
+  line = each("Cebola (opcional)", "Água (cortesia)", "Cará", "Meio a meio", "Ovo: 2,00")
+  expect_one_group_of_three(groups_with(line, "- ", 1) else [])
+}
