@@ -113,11 +113,14 @@ const portion_words: List<Str> = [
   "metade", "metades", "sabor", "sabores", "mais", "dois", "duas",
 ]
 
+const comparing_words: List<Str> = [
+  "dearer", "dearest", "expensive", "caro", "cheaper", "cheapest", "barato", "average",
+]
+
 // A dish's name may have these, but in a group's they'd hide a rule that isn't being followed.
-const price_talk: List<Str> = paying_words + [
+const price_talk: List<Str> = paying_words + comparing_words + [
   "prices", "precos", "valores", "pague", "pagar", "cost", "custo", "charge", "cobrar", "cobranca",
-  "dearer", "dearest", "higher", "highest", "expensive", "caro", "cara", "average",
-  "cheaper", "cheapest", "lower", "lowest", "barato", "barata", "discount", "desconto",
+  "higher", "highest", "cara", "lower", "lowest", "barata", "discount", "desconto",
   "complimentary", "cortesia", "conta",
 ]
 
@@ -293,6 +296,16 @@ fn charge_in(clause: [Token], before: [Phrase]) -> Phrase? {
   }
 
   :charge(if is_dearer { :dearest } else { :average })
+}
+
+// As in "you pay for the dearer half". "Cara" needs its "mais", since cará is a vegetable.
+pub fn compares_prices(line: [Token]) -> Bool {
+  any at, token in line {
+    token.is_word(comparing_words)
+      or (token.is_word(["cara", "barata"]) and line.get(at - 1)?.is_word(["mais"]) == true)
+      or (token.is_word(["valor", "preco"])
+        and line.get(at - 1)?.is_word(["maior", "menor"]) == true)
+  }
 }
 
 // Reads "first topping free" or "2 primeiros grátis". Returns how many are free, or none for an

@@ -15,6 +15,9 @@ type DraftGroup {
   options: List<Option> = [],
   names: Set<Text> = Set(),
   style: Style? = none,
+  // The indent and the dash of its rule's latest line, and of its latest option's.
+  rule_margin: Text,
+  option_margin: Text? = none,
   offered: Size = 0,  // This includes options that couldn't be read.
   is_closed: Bool = false,
 }
@@ -71,14 +74,20 @@ fn Reader.read_line(edit self, text: Str, row: Size) -> Meaning {
 
   has_dash = first.is_mark(dashes)
   content = if has_dash { line[1..] } else { line[..] }
-  if split_at_list(content, has_dash) is some((head, listed)) {
-    return @add_listed_group(head, listed, row)
-  }
+  margin = text[..if has_dash { first.end } else { first.start }]
+  if @dish?.groups.last()?.sets_out_as_option(margin, has_dash) != true {
+    if split_at_list(content, has_dash) is some((head, listed)) {
+      return @add_listed_group(head, listed, row, margin)
+    }
 
-  if rule.is_rule(content, has_dash) { return @add_rule(content, row, lists_options: false) }
+    if rule.is_rule(content, has_dash) {
+      return @add_rule(content, row, margin, lists_options: false)
+    }
+  }
 
   style: Style = if has_dash { :dashed } else { :indented(first.start) }
   if edit @dish is some(draft) and edit draft.groups.last() is some(group) and group.takes(style) {
+    group.option_margin = margin
     found = group.add_option(content, style)
     return :option(found.name, found.cents else 0)
   }
@@ -128,7 +137,13 @@ fn Reader.describe(edit self, words: Str) -> Meaning {
 }
 
 // The line's meaning is filled in when its group ends, since a later line may add to the rule.
-fn Reader.add_rule(edit self, line: [Token], row: Size, lists_options: Bool) -> Meaning {
+fn Reader.add_rule(
+  edit self,
+  line: [Token],
+  row: Size,
+  margin: Str,
+  lists_options: Bool,
+) -> Meaning {
   proved require @is_sound() and row == @lines.size
   claim @is_ready_for_line() and @lines == old @lines
   claim if succeeds {
@@ -140,7 +155,7 @@ fn Reader.add_rule(edit self, line: [Token], row: Size, lists_options: Bool) -> 
 
   edit draft = @dish else fail Problem.no_dish_above
   said = rule.read(line) catch problem {
-    draft.groups.push(DraftGroup { rule: none, rows: [] })
+    draft.groups.push(DraftGroup { rule: none, rows: [], rule_margin: margin })
     fail problem
   }
 
@@ -150,9 +165,10 @@ fn Reader.add_rule(edit self, line: [Token], row: Size, lists_options: Bool) -> 
       and so_far.continued_by(said, has_options: group.offered > 0) is some(whole) {
     group.rule = whole
     group.rows.push(row)
+    group.rule_margin = margin
     group.is_closed = group.offered > 0
   } else {
-    draft.groups.push(DraftGroup { rule: said, rows: [row] })
+    draft.groups.push(DraftGroup { rule: said, rows: [row], rule_margin: margin })
   }
 
   :blank
@@ -179,7 +195,13 @@ fn split_at_list(line: [Token], has_dash: Bool) -> ([Token], [Token])? {
   (line[..colon], line[colon + 1..])
 }
 
-fn Reader.add_listed_group(edit self, head: [Token], listed: [Token], row: Size) -> Meaning {
+fn Reader.add_listed_group(
+  edit self,
+  head: [Token],
+  listed: [Token],
+  row: Size,
+  margin: Str,
+) -> Meaning {
   proved require @is_sound() and row == @lines.size
   claim @is_ready_for_line() and @lines == old @lines
   claim if succeeds {
@@ -189,7 +211,7 @@ fn Reader.add_listed_group(edit self, head: [Token], listed: [Token], row: Size)
       and draft.is_whole_or_marked(@lines)
   }
 
-  meaning = @add_rule(head, row, lists_options: true)
+  meaning = @add_rule(head, row, margin, lists_options: true)
   edit draft = @dish else panic("a rule was just added to it")
   edit group = draft.groups.last() else panic("a rule was just added to it")
   group.is_closed = true
@@ -246,6 +268,12 @@ fn is_inside_price(before: [Token], after: [Token]) -> Bool {
     and item.has_price(before)
 }
 
+// Returns whether a line starts as the group's options do, and not as its rule does.
+fn DraftGroup.sets_out_as_option(self, margin: Str, has_dash: Bool) -> Bool {
+  if @is_closed or margin.is_empty() or margin == @rule_margin { return false }
+  if @option_margin is some(usual) { margin == usual } else { has_dash }
+}
+
 fn DraftGroup.takes(self, style: Style) -> Bool {
   if @is_closed { return false }
   match (@style, style) {
@@ -267,6 +295,11 @@ fn DraftGroup.add_option(edit self, line: [Token], style: Style) -> Item {
   // What came before the dashes was probably meant as a rule, and mustn't pass for a free option.
   if style is :dashed and @style is some(:indented(_)) { fail Problem.mixed_options }
   @style = @style else style
+
+  if rule.may_be_rule(line, has_dash: style is :dashed)
+      or split_at_list(line, has_dash: false) is not none {
+    fail Problem.rule_or_option
+  }
 
   found = item.read(line)
   key = text_search.fold(found.name)

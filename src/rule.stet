@@ -40,6 +40,18 @@ pub fn is_rule(line: [Token], has_dash: Bool) -> Bool {
   }
 }
 
+// Returns whether a line that stands where an option would may have been meant as a rule.
+pub fn may_be_rule(line: [Token], has_dash: Bool) -> Bool {
+  if is_rule(line, has_dash) { return true }
+  if item.has_price(line) { return false }
+
+  said = phrases.find(line).filter(phrase => phrase is not :pause)
+  said is [:optional]
+    or said.has(:required)
+    or line.last()?.is_mark(":") == true
+    or phrases.compares_prices(line)
+}
+
 fn gives_instruction(found: [Phrase], at: Size) -> Bool {
   match found[at] {
     :choose => starts_clause(found, at)
