@@ -36,6 +36,8 @@ pub type Problem =
   | repeated_option(Text)
   | one_option_or_two
   | rule_or_option
+  | charge_of_other_group
+  | after_unclear_offer
   | mixed_options
   | option_without_rule
   | surcharge_without_rule
@@ -77,6 +79,10 @@ pub fn Problem.message(self) -> Text {
       "Does the list end in one option or two? Use a comma for two, or double quotes for one."
     :rule_or_option =>
       "A rule or an option? Put a name in double quotes. Type a rule as in F1, with no dash."
+    :charge_of_other_group =>
+      "This is about the flavours, but follows another group. Put it under the flavours' rule."
+    :after_unclear_offer =>
+      "Does the offer above start a group? If so, give it a count. If not, move it up to its rule."
     :mixed_options =>
       "An option above has no dash. Give all of a group's options one, or none of them."
     :option_without_rule => "This option needs a rule above it, such as 'choose one' or 'extras'."

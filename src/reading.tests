@@ -239,3 +239,13 @@ test "an option isn't taken for a rule" {
   expect problems("Combo 20,00\nescolha 1\n- Coca 2,00\n- {option}\n- Fanta 3,00")
     == [(4, :rule_or_option)]
 }
+
+test "a charge for the flavours isn't given to the crust" {
+  pizza = "Pizza\nescolha 2 sabores: A 40,00, B 50,00\nescolha 1 borda: C 2,00, D 3,00"
+  expect problems("{pizza}\ncobra-se o sabor mais caro") == [(4, :charge_of_other_group)]
+}
+
+test "an offer that starts a group doesn't make the group above free" {
+  menu = "Açaí 10,00\nescolha 1: P 3,00, G 4,00\nadicionais, primeiro grátis\nMel 2,00\nUva 1,00"
+  expect problems(menu) == [(4, :after_unclear_offer)]
+}
