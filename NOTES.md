@@ -3,7 +3,6 @@
 ## Open questions
 - **Are "coberturas" and "complementos" named as extras are?** Not for now, though "toppings" is. So `até 2 coberturas, cobra-se a mais cara` takes at least one unless it says `opcional`, which keeps its starting price one that can be paid.
 - **Should an option with no price be queried if its name has a number that might be one?** Not for now. `- Ovo 1 a mais`, `- Bacon 3rs` and `- 5 - Bacon` follow the rules for names below, so they're free, and are shown as "no charge".
-- **Does `adicionais, primeiro grátis` start a new group after one that has no noun?** Not for now: like "first topping free", it adds to the group above. Dashed options below it are then refused, but options without dashes are read as dishes.
 
 ## Rules that must always hold
 1. The starting price is what I'd pay, in whole cents, for an order that the restaurant would really take, required extras included.
@@ -39,7 +38,8 @@
 - A rule with a word that isn't understood, or with a price, is refused. So a dish whose name reads as a rule, such as `Escolha do chef`, goes in quotes.
 - A group's name is refused if it has a known word about paying or about how many, as in `vale o menor valor` or `ou nenhum`, unless it's in quotes. So is `choose 2+`. A name with "opcionais" in it makes its group optional.
 - With no count, "choose", "required" or "optional" on a singular noun means one, or for "optional" none or one. "Optional" on a plural means any number, and "choose your sides" is refused. "Choose 2, optional" means up to two.
-- "First topping free" by itself starts an optional, unlimited group. Before or after the options of a group with the same noun, or if either has no noun, it adds to that group.
+- "First topping free" by itself starts an optional, unlimited group. Before or after the options of a group with the same noun, or if either has no noun, it adds to that group. If it has a noun and follows the options of a group that doesn't plainly have the same one, it has to end the dish, and a line straight below it is refused.
+- A charge that says "sabor" or "flavour" is refused if it follows another group's options, in a dish that has flavours.
 - A group is named as extras are if its name's first or last word is "extras", "add-ons", "toppings", "adicionais", "opcionais" or "acréscimos", or the singular. So `até 2 sabores extras, cobra-se o mais caro` may be left empty.
 - "Média", "médio" and "maior" are sizes too. At the end of a clause they're a charge only after "pela", "pelo" or a word about paying, so `escolha 2 batatas (média)` is refused.
 - "Half and half" has to say how it's charged.

@@ -108,10 +108,10 @@ const paying_words: List<Str> = [
   "price", "pay", "preco", "valor", "vale", "paga", "prevalece", "pela", "pelo",
 ]
 
-const portion_words: List<Str> = [
-  "half", "halves", "flavour", "flavours", "flavor", "flavors", "more", "most", "one", "two",
-  "metade", "metades", "sabor", "sabores", "mais", "dois", "duas",
-]
+const flavour_words: List<Str> = ["flavour", "flavours", "flavor", "flavors", "sabor", "sabores"]
+
+const portion_words: List<Str> = flavour_words
+  + ["half", "halves", "more", "most", "one", "two", "metade", "metades", "mais", "dois", "duas"]
 
 const comparing_words: List<Str> = [
   "dearer", "dearest", "expensive", "caro", "cheaper", "cheapest", "barato", "average",
@@ -297,6 +297,8 @@ fn charge_in(clause: [Token], before: [Phrase]) -> Phrase? {
 
   :charge(if is_dearer { :dearest } else { :average })
 }
+
+pub fn mentions_flavours(line: [Token]) -> Bool { line.any(token => token.is_word(flavour_words)) }
 
 // As in "you pay for the dearer half". "Cara" needs its "mais", since cará is a vegetable.
 pub fn compares_prices(line: [Token]) -> Bool {

@@ -20,6 +20,8 @@ type DraftGroup {
   option_margin: Text? = none,
   offered: Size = 0,  // This includes options that couldn't be read.
   is_closed: Bool = false,
+  // Whether it was closed by an offer that may have been meant to start the next group.
+  is_in_doubt: Bool = false,
 }
   claim @options.all_distinct(option => option.name)
   claim every option in @options { @names.has(text_search.fold(option.name)) }
@@ -71,6 +73,11 @@ fn Reader.read_line(edit self, text: Str, row: Size) -> Meaning {
   }
 
   if first.is_mark(">") { return @describe(unicode.trim(rest)) }
+
+  if edit @dish is some(draft) and edit draft.groups.last() is some(group) and group.is_in_doubt {
+    group.is_in_doubt = false
+    fail Problem.after_unclear_offer
+  }
 
   has_dash = first.is_mark(dashes)
   content = if has_dash { line[1..] } else { line[..] }
@@ -159,14 +166,21 @@ fn Reader.add_rule(
     fail problem
   }
 
+  is_about_flavours = phrases.mentions_flavours(line)
+    and draft.groups.any(group => group.rule?.is_of_flavours() == true)
   if edit draft.groups.last() is some(group)
       and not (lists_options and group.offered > 0)
       and group.rule is some(so_far)
       and so_far.continued_by(said, has_options: group.offered > 0) is some(whole) {
+    if group.offered > 0 {
+      if is_about_flavours and not so_far.is_of_flavours() { fail Problem.charge_of_other_group }
+      group.is_in_doubt = so_far.is_in_doubt_with(said)
+      group.is_closed = true
+    }
+
     group.rule = whole
     group.rows.push(row)
     group.rule_margin = margin
-    group.is_closed = group.offered > 0
   } else {
     draft.groups.push(DraftGroup { rule: said, rows: [row], rule_margin: margin })
   }

@@ -7,6 +7,7 @@ import ./dish { Dish }
 import ./group { Group, Option, Terms }
 import ./item { Item }
 import ./money { Cents }
+import ./phrases
 import ./problem { Problem }
 import ./rule { Rule }
 import ./tokens { Token }

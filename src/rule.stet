@@ -162,6 +162,20 @@ pub fn Rule.continued_by(self, next: Rule, has_options: Bool) -> Rule? {
   @joined(next)
 }
 
+// Returns whether an offer that could start a group isn't plainly about this one. Nouns that only
+// start alike, as "salada" and "salame" do, may be different things.
+pub fn Rule.is_in_doubt_with(self, offer: Rule) -> Bool {
+  offered = offer.noun else return false
+  if offer.charge is not some(:sum(_)) { return false }
+  own = @noun else return true
+  (a, b) = (text_search.fold(own), text_search.fold(offered))
+  not (a.starts_with(b) or b.starts_with(a) or (is_extra(a) and is_extra(b)))
+}
+
+pub fn Rule.is_of_flavours(self) -> Bool {
+  @is_halves or phrases.mentions_flavours(tokens.split(@noun else ""))
+}
+
 pub fn Rule.name(self) -> Text {
   noun = @noun else return if @is_halves { "Flavours" } else { "Options" }
   first = unicode.first_graphemes(noun, 1)
