@@ -249,3 +249,8 @@ test "an offer that starts a group doesn't make the group above free" {
   menu = "Açaí 10,00\nescolha 1: P 3,00, G 4,00\nadicionais, primeiro grátis\nMel 2,00\nUva 1,00"
   expect problems(menu) == [(4, :after_unclear_offer)]
 }
+
+test "an option that's still indented isn't a dish" {
+  options = each("  Alho 2,00\n\tMel 1,00", "   Alho 2,00\n  Mel 1,00")
+  expect prices("Burger 20,00\nescolha 1 molho\n{options}") == [("Burger", 2100, 2200)]
+}
