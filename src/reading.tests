@@ -254,3 +254,11 @@ test "an option that's still indented isn't a dish" {
   options = each("  Alho 2,00\n\tMel 1,00", "   Alho 2,00\n  Mel 1,00")
   expect prices("Burger 20,00\nescolha 1 molho\n{options}") == [("Burger", 2100, 2200)]
 }
+
+test "however options are indented, they run until a line is level with their rule" {
+  level = each("", "  ", "\u{a0}\u{a0}")
+  deeper: List<Str> = ["   ", "    ", "\t", " \t", "\t\t", "\u{a0}\u{a0}\u{a0}\u{a0}"]
+  options = "{each(deeper)}A 3,00\n{each(deeper)}B 2,00\n{each(deeper)}C 1,00"
+  expect prices("{level}Prato 20,00\n{level}escolha 1\n{options}\n{level}Suco 8,00")
+    == [("Prato", 2100, 2300), ("Suco", 800, 800)]
+}
