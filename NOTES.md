@@ -28,7 +28,7 @@
 - An option with no price costs nothing. A dish with no price is refused if it could be ordered for nothing. To give one away, type `0,00`.
 - `3,00/cada`, `3,00, cada` and `3,00 (cada)` are read as `3,00 cada`. A "cada" before the price is only part of the name.
 - A plus is just before a price if only spaces or opening brackets come between them. So a dish whose name ends in a plus goes in quotes, as in `"Combo +" 25,00`.
-- Options need no dash. Without dashes they run to the next blank line, rule or heading, or until their indent ends. With dashes, a line that has none is the next dish.
+- Options need no dash. Without dashes they run to the next blank line, rule or heading, or until a line is indented less than the first of them and no more than their rule. A tab counts as it looks on the screen. With dashes, a line that has none is the next dish.
 - A line that has the dash or the indent of a group's options, and not its rule's, is never a rule. If it reads as one, as `- Escolha do chef` does, it's refused until it's in quotes. A dashed line straight after a rule with no dash counts as an option.
 - An option with no price is refused if it says "required", says only "optional", ends in a colon or compares prices, as `* you pay for the dearer half` does. So is one that's a rule and its list.
 - A list may follow a title and a rule, as in `Adicionais: escolha 1: ovo, bacon`, even if the title is a rule by itself.

@@ -6,7 +6,7 @@ const dashes = "-–—*•·+"
 // Words after "cada" or "each" which show that it doesn't start a name.
 const after_each: List<Str> = ["or", "ou", "and", "e", "one", "um", "uma"]
 
-// How a group's options are set off from dishes. Its first option decides.
+// How a group's options are set off from dishes. Its first option decides. An indent is in columns.
 type Style = dashed | indented(Size)
 
 type DraftGroup {
@@ -92,7 +92,7 @@ fn Reader.read_line(edit self, text: Str, row: Size) -> Meaning {
     }
   }
 
-  style: Style = if has_dash { :dashed } else { :indented(first.start) }
+  style: Style = if has_dash { :dashed } else { :indented(tui.display_width(margin)) }
   if edit @dish is some(draft) and edit draft.groups.last() is some(group) and group.takes(style) {
     group.option_margin = margin
     found = group.add_option(content, style)
@@ -293,7 +293,8 @@ fn DraftGroup.takes(self, style: Style) -> Bool {
   match (@style, style) {
     (none, _) | (_, :dashed) => true
     (some(:dashed), :indented(_)) => false
-    (some(:indented(first)), :indented(indent)) => indent >= first
+    (some(:indented(first)), :indented(indent)) =>
+      indent >= first or indent > tui.display_width(@rule_margin)
   }
 }
 

@@ -3,6 +3,7 @@ part reader, reader_proofs
 
 import text_search
 import unicode
+import extra/tui
 import ./dish { Dish }
 import ./group { Group, Option, Terms }
 import ./item { Item }
