@@ -262,3 +262,13 @@ test "however options are indented, they run until a line is level with their ru
   expect prices("{level}Prato 20,00\n{level}escolha 1\n{options}\n{level}Suco 8,00")
     == [("Prato", 2100, 2300), ("Suco", 800, 800)]
 }
+
+test "a list isn't split inside an option" {
+  option = each("Salada [alface, tomate]", "FRANGO C/ CATUPIRY", "Molho p/ salada")
+  expect prices("Prato 20,00\nescolha 1: {option} 2,00, Fritas 3,00") == [("Prato", 2200, 2300)]
+}
+
+test "a price's unit isn't a free option, and an open bracket doesn't swallow a list" {
+  listed = each("Suco 7,00, Coca 5,00/un", "Suco 7,00, Picanha 9,00/100g", "Ovo (frito, Bacon 2,00")
+  expect problems("Prato 20,00\nescolha 1: {listed}") is [(2, _)]
+}
