@@ -307,3 +307,20 @@ test "a colon before an option's price doesn't start the list" {
   expect option_prices("Burger 20,00\n{each("extras", "até 2")}: ovo: 2,00, bacon: 3,00")
     == [200, 300]
 }
+
+test "an option in a list is read as it is on a line of its own, or is refused" {
+  name = each(
+    "Frango {each("c/ ", "C/ ", "C/", "s/ ", "S/", "W/ ", "p/ ", "p/", "P/ ")}sal",
+    "Salada {each("(", "[")}alface{each(", ", " ou ", "/")}tomate{each(")", "]", "")}",
+    "Pizza p/ 2 pessoas",
+  )
+  option = "{name} 2,00{each("", "/un", " / kg", "/100g", "/pessoa", " /fatia")}"
+  listed = exported("Prato 20,00\nescolha 1: A 3,00, {option}, B 4,00") catch _ { return }
+  expect exported("Prato 20,00\nescolha 1\n- A 3,00\n- {option}\n- B 4,00") == listed
+}
+
+test "a slash between sizes, or after a price, still starts an option" {
+  expect option_prices("Suco 8,00\nescolha 1: {each("P/M/G", "p/m/g", "S/M/L", "P / M / G")}")
+    == [0, 0, 0]
+  expect option_prices("Suco 8,00\nescolha 1: P 1,00/M 2,00/600 ml 3,00 / G") == [100, 200, 300, 0]
+}
