@@ -108,6 +108,11 @@ pub fn has_price(line: [Token]) -> Bool {
   any at in 0..line.size { is_price(line, at) }
 }
 
+// A single letter is left out, since it may be a size.
+pub fn is_unit(token: Token) -> Bool {
+  token.key.size > 1 and (token.is_word(large_units) or token.is_word(small_units))
+}
+
 // Returns whether "e" or "and" stands between other words, outside quotes and brackets.
 pub fn joins_two_names(line: [Token]) -> Bool {
   first = line.find_where(token => is_name_word(token)) else return false
@@ -174,8 +179,8 @@ fn counts_something(line: [Token], at: Size) -> Bool {
   is_plural = after.key.size > 3 and after.key.ends_with("s") and not after.is_word(not_plurals)
 
   // A capital G may be the size "grande", as in "P 30 G 50".
-  is_unit = after.is_word(large_units) or (after.is_word(small_units) and after.text != "G")
-  is_joined or is_unit or is_plural or line[at].text == "1"
+  is_measure = after.is_word(large_units) or (after.is_word(small_units) and after.text != "G")
+  is_joined or is_measure or is_plural or line[at].text == "1"
 }
 
 // As in "Combo nº 2", or "12. Calabresa" at the start of a line.

@@ -35,6 +35,8 @@ pub type Problem =
   | no_options
   | repeated_option(Text)
   | one_option_or_two
+  | unclear_slash
+  | open_bracket
   | rule_or_option
   | charge_of_other_group
   | after_unclear_offer
@@ -77,6 +79,9 @@ pub fn Problem.message(self) -> Text {
     :repeated_option(name) => "{name} is listed twice in this group."
     :one_option_or_two =>
       "Does the list end in one option or two? Use a comma for two, or double quotes for one."
+    :unclear_slash =>
+      "Does the slash start another option? If so, use a comma. A price can't have a unit."
+    :open_bracket => "A bracket in this list isn't closed."
     :rule_or_option =>
       "A rule or an option? Put a name in double quotes. Type a rule as in F1, with no dash."
     :charge_of_other_group =>

@@ -261,18 +261,42 @@ fn DraftGroup.add_list(edit self, listed: [[Token]]) {
 fn split_list(listed: [Token]) -> List<[Token]> {
   var options = List<[Token]>(), start = 0, depth = 0
   for at, token in listed {
-    if token.is_mark("(") { depth += 1 }
-    if token.is_mark(")") and depth > 0 { depth -= 1 }
-    is_slash = token.is_mark("/") and not (at > 0 and ["c", "s", "w"].has(listed[at - 1].text[..]))
-    is_separator = token.is_mark(",;|") or token.is_word(["or", "ou"]) or is_slash
-    if depth == 0 and is_separator and not is_inside_price(listed[start..at], listed[at + 1..]) {
-      options.push(listed[start..at])
-      start = at + 1
-    }
+    if token.is_mark("([") { depth += 1 }
+    if token.is_mark(")]") and depth > 0 { depth -= 1 }
+    (before, after) = (listed[start..at], listed[at + 1..])
+    if depth > 0 or not is_separator(token) or is_inside_price(before, after) { continue }
+    if token.is_mark("/") and not slash_separates(before, token, after) { continue }
+    options.push(before)
+    start = at + 1
   }
 
+  if depth > 0 { fail Problem.open_bracket }
   options.push(listed[start..])
   options.filter(option => not option.is_empty())
+}
+
+fn is_separator(token: Token) -> Bool { token.is_mark(",;|/") or token.is_word(["or", "ou"]) }
+
+fn slash_separates(before: [Token], slash: Token, after: [Token]) -> Bool {
+  last = before.last() else return true
+  next = after.first() else return true
+
+  // "C/ queijo" and "p/ salada" are short for words, but "P/M/G" are sizes.
+  is_short = last.is_word(["c", "s", "w", "p"])
+    and (last.end == slash.start or last.text[..] is "c" | "s" | "w")
+  if is_short and not next.is_word(["m", "g"]) {
+    if last.text == "P" { fail Problem.unclear_slash }
+    return false
+  }
+
+  // "5,00/un" and "5,00 / kg" aren't followed by a free option.
+  following = after[..after.find_where(token => is_separator(token)) else after.size]
+  may_be_unit = slash.end == next.start or item.is_unit(next)
+  if may_be_unit and item.has_price(before) and not item.has_price(following) {
+    fail Problem.unclear_slash
+  }
+
+  true
 }
 
 // The slash in "3,00/cada" doesn't start an option called "cada".
