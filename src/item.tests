@@ -80,3 +80,9 @@ test "a word that only looks plural doesn't make a size of the number before it"
 test "an item number has no decimal comma" {
   expect queried("3,5 - Bacon") == "3,5" and item("3 - Bacon") == ("3 - Bacon", none)
 }
+
+test "an amount in other words isn't part of a free option's name" {
+  expect queried(each("Ovo 1 a mais", "Ovo +1 extra", "Ovo 1rs", "Ovo 1 conto")) == "1"
+  expect queried(each("Bacon 3rs", "Bacon 3 contos")) == "3"
+  expect item(each("Grande (50% a mais)", "Pequena -10%")) fails :percentage
+}
