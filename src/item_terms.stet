@@ -39,7 +39,16 @@ spec fn is_bare_number(line: [Token], at: Int) -> Bool {
       next.start == token.end and is_sign(next, `%"°`)
     }
 
-  token.kind is :number and not (is_typed_price(line, at) or is_item_number or is_counted)
+  token.kind is :number
+    and not (is_typed_price(line, at) or is_item_number)
+    and (not is_counted or speaks_of_money(after, line.get(at + 2)))
+}
+
+// As in "3rs", "2 contos", "1 extra" or "1 a mais". These count nothing.
+spec fn speaks_of_money(first: Token?, second: Token?) -> Bool {
+  is_among(first, ["r", "rs", "brl", "conto", "contos", "pila", "pilas"])
+    or is_among(first, ["extra", "adicional", "more", "mais", "apenas"])
+    or (is_among(first, ["a"]) and is_among(second, ["mais"]))
 }
 
 spec fn has_two_places(digits: Str) -> Bool {
