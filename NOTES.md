@@ -2,7 +2,7 @@
 
 ## Open questions
 - **Are "coberturas" and "complementos" named as extras are?** Not for now, though "toppings" is. So `até 2 coberturas, cobra-se a mais cara` takes at least one unless it says `opcional`, which keeps its starting price one that can be paid.
-- **Should an option with no price be queried if its name has a number that might be one?** Not for now. `- Ovo 1 a mais`, `- Bacon 3rs` and `- 5 - Bacon` follow the rules for names below, so they're free, and are shown as "no charge".
+- **Is the number in `- 5 - Bacon` or `+5 - Bacon` a price?** Not for now: it's an item number, so the option is free, and is shown as "no charge". Querying it would query every numbered list of free options. `- Coxinha 5 un`, `- Bacon RS3` and `- Ovo dois reais` are free too.
 
 ## Rules that must always hold
 1. The starting price is what I'd pay, in whole cents, for an order that the restaurant would really take, required extras included.
@@ -22,6 +22,7 @@
 - A number with two decimal places is a price, unless litres or kilos follow it. `Picanha 89,90 kg`, with no other price, is queried.
 - A plural is a word of four letters or more that ends in s, apart from "apenas", "grátis", "mais", "menos", "simples", "plus" and "less". So `Bacon +3 apenas` is queried.
 - An item number (`12. Calabresa`, `12 - Calabresa`, `nº 2`, `#1`), a number joined to letters (`7Up`), `1/2`, and `1` before a word are parts of a name. `3,5 - Bacon` is queried. A separate capital G isn't grams, since it may be "grande".
+- A number is queried before a word that may be about money, as in `3rs`, `2 contos`, `1 extra` or `1 a mais`. With no price beside them, `50% a mais` and `-10%` are refused, but `cacau 70%` is a name.
 - A price that runs into the next option's number, as in `lata 5,00,600 ml`, is refused until there's a space after the comma.
 - The answer to a query is written into the text, as `R$ 35` or `"35"`.
 - A price is under a billion reais. `R$ 1.250` is 1250 reais. Discounts, percentages, prices by weight, prices given as `50 centavos`, two prices on a line and "a partir de" prices are refused.

@@ -24,13 +24,19 @@ const small_units: List<Str> = [
   "ml", "oz", "g", "gr", "grs", "grama", "cm", "inch", "un", "und", "unid", "unidade", "pc", "pcs",
 ]
 
-// These end in s, but they follow a price as readily as a count, as in "Bacon +3 apenas".
-const not_plurals: List<Str> = ["apenas", "gratis", "mais", "menos", "simples", "plus", "less"]
+// These end in s, but they follow a price as readily as a count, as in "Borda 3 simples".
+const not_plurals: List<Str> = ["gratis", "menos", "simples", "plus", "less"]
 
 pub const each_words: List<Str> = ["each", "cada"]
 
 // Words that make the number before them a price.
 const price_words: List<Str> = each_words + ["reais", "real"]
+
+// After these, a number may be a price however it's typed, as in "3rs" or "1 extra".
+const amount_words: List<Str> = [
+  "r", "rs", "brl", "conto", "contos", "pila", "pilas", "extra", "adicional", "more", "mais",
+  "apenas",
+]
 
 const cents_words: List<Str> = ["centavo", "centavos", "cents"]
 
@@ -84,7 +90,11 @@ pub fn read(line: [Token]) -> Item {
     }
   }
 
-  at = price_at else return Item { name: name_of(line), cents: none }
+  at = price_at else {
+    if any i in 0..line.size { is_rate(line, i) } { fail Problem.percentage }
+    return Item { name: name_of(line), cents: none }
+  }
+
   if line.get(at + 1)?.is_mark("%") == true { fail Problem.percentage }
   if not line[at + 1..].all(token => token.kind is :mark or token.is_word(price_words)) {
     fail Problem.words_after_price
@@ -176,11 +186,27 @@ fn counts_something(line: [Token], at: Size) -> Bool {
   after = line.get(at + 1) else return false
   is_joined = after.start == line[at].end
   if after.kind is not :word { return is_joined and after.is_mark(`%"°`) }
+  if suggests_amount(line, at + 1) { return false }
   is_plural = after.key.size > 3 and after.key.ends_with("s") and not after.is_word(not_plurals)
 
   // A capital G may be the size "grande", as in "P 30 G 50".
   is_measure = after.is_word(large_units) or (after.is_word(small_units) and after.text != "G")
   is_joined or is_measure or is_plural or line[at].text == "1"
+}
+
+fn suggests_amount(line: [Token], at: Int) -> Bool {
+  first = line.get(at) else return false
+  first.is_word(amount_words)
+    or (first.is_word(["a"]) and line.get(at + 1)?.is_word(["mais"]) == true)
+}
+
+// As in "50% a mais" or "-10%", but not "cacau 70%".
+fn is_rate(line: [Token], at: Size) -> Bool {
+  line[at].kind is :number
+    and line.get(at + 1)?.is_mark("%") == true
+    and (is_minus(line, at - 1)
+      or suggests_amount(line, at + 2)
+      or line[at + 2..].first_items(2).any(token => token.is_word(["off", "desconto", "menos"])))
 }
 
 // As in "Combo nº 2", or "12. Calabresa" at the start of a line.

@@ -86,3 +86,9 @@ test "an amount in other words isn't part of a free option's name" {
   expect queried(each("Bacon 3rs", "Bacon 3 contos")) == "3"
   expect item(each("Grande (50% a mais)", "Pequena -10%")) fails :percentage
 }
+
+test "a percentage that changes the price is refused, and one that describes is a name" {
+  rate = each("-10%", "10% off", "10% de desconto", "10% a menos", "50% extra", "(50% more)")
+  expect item("Pizza {rate}") fails :percentage
+  expect item("Chocolate - 70% cacau") == ("Chocolate - 70% cacau", none)
+}
