@@ -92,3 +92,11 @@ test "a percentage that changes the price is refused, and one that describes is 
   expect item("Pizza {rate}") fails :percentage
   expect item("Chocolate - 70% cacau") == ("Chocolate - 70% cacau", none)
 }
+
+test "a discount, a starting price or a price by weight isn't taken for a plain price" {
+  expect item(each("Sem queijo (- R$ 2,00)", "Sem queijo desconto de R$ 2")) fails :negative_price
+  expect item(
+    each("Pizza (a partir de) R$ 30", "Pizza desde 30,00", "Pizza R$ 30+")
+  ) fails :typed_starting_price
+  expect item(each("Picanha (kg) 89,90", "Picanha por quilo R$ 89,90")) fails :price_by_weight
+}

@@ -21,6 +21,7 @@ pub type Problem =
   | no_amount
   | negative_price
   | percentage
+  | price_by_weight
   | price_in_centavos
   | typed_starting_price
   | several_prices
@@ -57,6 +58,7 @@ pub fn Problem.message(self) -> Text {
       "{digits} isn't one number. Put a space after the comma that ends a price."
     :no_amount => "R$ needs an amount after it."
     :percentage => "A price can't be a percentage. Give it in reais."
+    :price_by_weight => "A price can't be by weight. Say how much is sold, as in 1 kg."
     :price_in_centavos => "Give the price in reais, as in 0,50."
     :negative_price => "A price can't be negative. If the dash isn't a minus, put a space after it."
     :typed_starting_price =>
