@@ -100,3 +100,37 @@ test "a discount, a starting price or a price by weight isn't taken for a plain 
   ) fails :typed_starting_price
   expect item(each("Picanha (kg) 89,90", "Picanha por quilo R$ 89,90")) fails :price_by_weight
 }
+
+const plain_prices: List<Str> = ["2,00", "R$ 2", "2 reais"]
+
+test "words that qualify a price are refused, however they're set off from it" {
+  (words, problem): (Str, Problem) = each(
+    (each("desconto de", "menos", "minus", "discount of"), :negative_price),
+    (
+      each("a partir de", "apartir de", "A PARTIR", "desde", "from", "starts at"),
+      :typed_starting_price,
+    ),
+    (each("kg", "por kg", "o quilo", "per kilo"), :price_by_weight),
+  )
+  layout = each("<1> <2>", "(<1>) <2>", "(<1> <2>)", "- <1>: <2>", "[<1>] ... <2>", "<1> (<2>)")
+  typed = layout.replace("<1>", words).replace("<2>", each(plain_prices))
+  expect item("Picanha {typed}") fails found and found == problem
+}
+
+test "a minus is refused, with or without brackets" {
+  layout = each("-_", "(-_)", "(- _)", "-(_)", "[– _]", "− _", "‑_")
+  expect item("Sem queijo {layout.replace("_", each(plain_prices))}") fails :negative_price
+}
+
+test "a name may end in an amount that's sold, or in any words that are in quotes" {
+  name = each(
+    "Bolo 1 kg",
+    "Bolo meio quilo",
+    "Bolo 1/2 kg",
+    `Bolo "2" kg`,
+    "Combo com desconto",
+    `"Pague menos"`,
+    `"Costela no quilo"`,
+  )
+  expect item("{name} - {each(plain_prices)}") == (name.replace(`"`, ""), 200)
+}
