@@ -26,6 +26,7 @@
 - A price that runs into the next option's number, as in `lata 5,00,600 ml`, is refused until there's a space after the comma.
 - The answer to a query is written into the text, as `R$ 35` or `"35"`.
 - A price is under a billion reais. `R$ 1.250` is 1250 reais. Discounts, percentages, prices by weight, prices given as `50 centavos`, two prices on a line and "a partir de" prices are refused.
+- So a price is refused just after a minus, or after words such as "desconto de", "menos", "desde" or a "kg" with no amount, unless they're in quotes. So is `30,00+`.
 - An option with no price costs nothing. A dish with no price is refused if it could be ordered for nothing. To give one away, type `0,00`.
 - `3,00/cada`, `3,00, cada` and `3,00 (cada)` are read as `3,00 cada`. A "cada" before the price is only part of the name.
 - A plus is just before a price if only spaces or opening brackets come between them. So a dish whose name ends in a plus goes in quotes, as in `"Combo +" 25,00`.

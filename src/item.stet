@@ -40,6 +40,9 @@ const amount_words: List<Str> = [
 
 const cents_words: List<Str> = ["centavo", "centavos", "cents"]
 
+// As in "bolo meio quilo".
+const amounts: List<Str> = ["meio", "um", "half", "one"]
+
 // What people type between a name and its price.
 const leaders = "-–—.…:=_|,;+(\t"
 
@@ -101,10 +104,12 @@ pub fn read(line: [Token]) -> Item {
   }
 
   start = if at > 0 and line[at - 1].kind is :currency { at - 1 } else { at }
-  if is_minus(line, start - 1) { fail Problem.negative_price }
+  sign_at = line[..start].find_last_where(token => not token.is_mark("([")) else -1
+  if is_minus(line, sign_at) { fail Problem.negative_price }
   cents = money.read(line[at].text) else fail Problem.bad_price(line[at].text)
   name = name_of(line[..start])
-  if says_from(name) { fail Problem.typed_starting_price }
+  if qualifier_in(line[..start]) is some(problem) { fail problem }
+  if line.get(at + 1)?.is_mark("+") == true { fail Problem.typed_starting_price }
   Item {
     name,
     cents,
@@ -221,10 +226,13 @@ fn is_label(line: [Token], at: Size) -> Bool {
   line[at - 1].is_mark("#°") or line[at - 1].is_word(["nº", "no", "numero", "number"])
 }
 
-// A dash is a minus if it touches the price, and isn't the end of a row of dashes.
+// A dash is a minus if it touches what follows or opens a bracket, and isn't the end of a row of
+// dashes.
 fn is_minus(line: [Token], at: Int) -> Bool {
   dash = line.get(at) else return false
-  dash.is_mark("-−–") and dash.end == line[at + 1].start and line.get(at - 1)?.is_mark("-") != true
+  before = line.get(at - 1)
+  is_attached = dash.end == line[at + 1].start or before?.is_mark("([") == true
+  dash.is_mark("−") or (dash.is_mark("-–‑") and is_attached and before?.is_mark("-") != true)
 }
 
 // A bracket may come between the plus and the price, as in "+ (R$ 2)".
@@ -232,9 +240,24 @@ fn ends_in_plus(line: [Token]) -> Bool {
   line.last_where(token => not token.is_mark("(["))?.is_mark("+") == true
 }
 
-fn says_from(name: Str) -> Bool {
-  words = tokens.split(name).map(token => token.key).join(" ")
-  ["a partir de", "from", "starting at"].any(ending => " {words}".ends_with(" {ending}"))
+// Returns what's wrong with a price that comes after these words.
+fn qualifier_in(line: [Token]) -> Problem? {
+  words = line.filter(token => token.kind is not :mark)
+  if ends_in(words, ["desconto de", "menos", "minus", "discount of"]) { return :negative_price }
+  if ends_in(words, [
+    "partir de", "apartir de", "partir", "desde", "from", "starting at", "starts at",
+  ]) {
+    return :typed_starting_price
+  }
+
+  [.., amount, unit] = words[..] else return none
+  is_amount = amount.is_word(amounts) or amount.text.bytes.any(byte => byte.is_digit())
+  if unit.is_word(["kg", "quilo", "kilo"]) and not is_amount { :price_by_weight } else { none }
+}
+
+fn ends_in(words: [Token], endings: [Str]) -> Bool {
+  last = words.last_items(2).map(word => if word.kind is :word { copy word.key } else { "_" })
+  endings.any(ending => " {last.join(" ")}".ends_with(" {ending}"))
 }
 
 fn name_of(line: [Token]) -> Text {
