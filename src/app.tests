@@ -124,3 +124,14 @@ test "several numbers on a line are each asked about in turn" {
   expect dish.groups[0].options.map(option => "{option.name}={option.cents}")
     == ["Coca 600 zero=800", "Chá 300=500", "Café=400"]
 }
+
+test "a price that touches its name isn't exported as its cents" {
+  var app = App.new(each("Burger20,00", "Burger20,50"))
+  app.answer(:price)
+  expect app.exported_dishes() is none
+}
+
+test "a query about a keycap number can be answered" {
+  var app = App.new("1\u{fe0f}\u{20e3} Coca 8,00")
+  expect answered(app, :size) == ("1 Coca", 800)
+}
