@@ -135,3 +135,21 @@ test "a query about a keycap number can be answered" {
   var app = App.new("1\u{fe0f}\u{20e3} Coca 8,00")
   expect answered(app, :size) == ("1 Coca", 800)
 }
+
+test "whatever touches a number, answering takes the whole of it or the line is refused" {
+  before = each("Coca ", "Coca", "Coca-Cola", "Coca Zé")
+  (number, cents): (Str, Int) =
+    each(("3,5", 350), ("20,00", 2000), ("2.50", 250), ("1.250,00", 125_000))
+  after = each("", "\u{301}", "\u{fe0f}", "\u{fe0f}\u{20e3}")
+  for place in places {
+    var app = App.new(place.replace("@", "{before}{number}{after}"))
+    app.go_to_next_problem()
+    app.answer(:price)
+    expect app.caret_line().meaning is not :problem(:size_or_price(_))
+    if app.exported_dishes() is some(dishes) {
+      expect coca_in(dishes).1 == cents
+    } else {
+      expect before != "Coca " or after != ""
+    }
+  }
+}
