@@ -24,6 +24,7 @@
 - An item number (`12. Calabresa`, `12 - Calabresa`, `nº 2`, `#1`), a number joined to letters (`7Up`), `1/2`, and `1` before a word are parts of a name. `3,5 - Bacon` is queried. A separate capital G isn't grams, since it may be "grande".
 - A number is queried before a word that may be about money, as in `3rs`, `2 contos`, `1 extra` or `1 a mais`. With no price beside them, `50% a mais` and `-10%` are refused, but `cacau 70%` is a name.
 - A price that runs into the next option's number, as in `lata 5,00,600 ml`, is refused until there's a space after the comma.
+- A number with a comma or a point is refused if it touches the word before it, as in `Burger20,00`.
 - The answer to a query is written into the text, as `R$ 35` or `"35"`.
 - A price is under a billion reais. `R$ 1.250` is 1250 reais. Discounts, percentages, prices by weight, prices given as `50 centavos`, two prices on a line and "a partir de" prices are refused.
 - So a price is refused just after a minus, or after words such as "desconto de", "menos", "desde" or a "kg" with no amount, unless they're in quotes. So is `30,00+`.

@@ -40,13 +40,26 @@ pub fn Buffer.go_to(edit self, row: Int, column: Size) {
 
 pub fn Buffer.move_by(edit self, rows: Int) { @go_to(@row() + rows, @goal_column else @column()) }
 
-// Replaces bytes of the caret's line, as one step for undo, and moves to the end of that line.
+// Replaces bytes of the caret's line, and any accent on the last of them, as one step for undo.
+// Moves to the end of that line.
 pub fn Buffer.replace_in_line(edit self, start: Size, end: Size, replacement: Str) {
   offset = @line_start()
+  whole_end = grapheme_end(@text()[offset..], end)
   @editor.end_undo_step()
-  _ = @editor.replace(offset + start, offset + end, replacement)
+  _ = @editor.replace(offset + start, offset + whole_end, replacement)
   @editor.end_undo_step()
   _ = @edit_text(:key(:end, :plain))
+}
+
+// Rounds an offset up to the end of a character as a person sees it.
+fn grapheme_end(text: Str, at: Size) -> Size {
+  var end = 0
+  for grapheme in unicode.graphemes(text) {
+    if end >= at { break }
+    end += grapheme.size
+  }
+
+  end
 }
 
 fn offset_of_column(line: Str, column: Size) -> Size {

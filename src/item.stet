@@ -82,6 +82,10 @@ pub fn read(line: [Token]) -> Item {
     if token.kind is :currency and line.get(at + 1)?.kind != :number { fail Problem.no_amount }
     if token.kind is not :number { continue }
     if line.get(at + 1)?.is_word(cents_words) == true { fail Problem.price_in_centavos }
+    if line.get(at - 1) is some(word) and word.kind is :word and word.end == token.start {
+      fail Problem.joined_to_name(token.text)
+    }
+
     match role(line, at) {
       :name => if is_two_numbers(token.text) { fail Problem.run_together(token.text) }
       :unclear =>

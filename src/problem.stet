@@ -18,6 +18,7 @@ pub type Problem =
   | size_or_price(Query)
   | bad_price(Text)
   | run_together(Text)
+  | joined_to_name(Text)
   | no_amount
   | negative_price
   | percentage
@@ -56,6 +57,7 @@ pub fn Problem.message(self) -> Text {
       "{digits} isn't a price. Write whole cents, under a billion reais, as in 1.250,90."
     :run_together(digits) =>
       "{digits} isn't one number. Put a space after the comma that ends a price."
+    :joined_to_name(digits) => "{digits} touches the name. Put a space where the name ends."
     :no_amount => "R$ needs an amount after it."
     :percentage => "A price can't be a percentage. Give it in reais."
     :price_by_weight => "A price can't be by weight. Say how much is sold, as in 1 kg."

@@ -12,6 +12,8 @@ pub type Kind =
 // `key` is the text in lower case and without accents. `start` and `end` are bytes of the line.
 pub data Token { kind: Kind, text: Text, key: Text, start: Size, end: Size }
 
+const digits = ascii_set("0123456789")
+
 pub fn split(line: Str) -> List<Token> {
   var found = List<Token>(), start = 0
   while char_at(line, start) is some(first) {
@@ -64,6 +66,7 @@ fn scan_number(line: Str, start: Size) -> (Kind, Size) {
 fn word_end(line: Str, from: Size) -> Size {
   var end = from
   while char_at(line, end) is some(c) and not starts_currency(line, end) {
+    if starts_decimal(line, end) { break }
     next = end + c.utf8_size()
     joins = c is '-' | '\'' | '’'
       and char_at(line, next) is some(after)
@@ -75,6 +78,13 @@ fn word_end(line: Str, from: Size) -> Size {
   }
 
   end
+}
+
+// In "Burger20,00" the word ends before the 20, though "B12" is one word.
+fn starts_decimal(line: Str, at: Size) -> Bool {
+  if is_digit_at(line, at - 1) or not is_digit_at(line, at) { return false }
+  end = line.bytes.skip(at, digits)
+  line.get(end) is some('.' | ',') and is_digit_at(line, end + 1)
 }
 
 fn char_at(line: Str, at: Size) -> Char? { line.bytes.decode_char(at).map(found => found.0) }
