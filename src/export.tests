@@ -324,3 +324,9 @@ test "a slash between sizes, or after a price, still starts an option" {
     == [0, 0, 0]
   expect option_prices("Suco 8,00\nescolha 1: P 1,00/M 2,00/600 ml 3,00 / G") == [100, 200, 300, 0]
 }
+
+test "two options aren't joined because the first ends in a letter" {
+  listed = each("Vitamina C/Vitamina D", "Suco p/Suco g", "S/L", "Suco P/ Suco G")
+  menu = "Prato 20,00\nescolha 1: {listed} 3,00"
+  expect reading.read(menu).lines[1].meaning == :problem(:unclear_slash)
+}
