@@ -36,7 +36,7 @@
 - An option with no price is refused if it says "required", says only "optional", ends in a colon or compares prices, as `* you pay for the dearer half` does. So is one that's a rule and its list.
 - A list may follow a title and a rule, as in `Adicionais: escolha 1: ovo, bacon`, even if the title is a rule by itself.
 - Only "e" and "and" put a list's last option in doubt, and "é" and "&" don't. Round and square brackets both hide them. In `rice, beans, and salad`, the last option is called "and salad".
-- A list isn't split inside brackets, or at `c/`, `s/`, `w/` or `p/` unless the size M or G follows. It's refused for an open bracket, for `P/` before anything else, and for a slash that joins a price to something unpriced, as in `5,00/un`.
+- A list isn't split inside brackets, or at `c/`, `s/` or `w/` unless the size M or G follows. `C/`, `S/`, `W/` and `p/` are the same, but are refused with no space after them, and `P/` is refused unless M or G follows. So is an open bracket, and a slash that joins a price to something unpriced, as in `5,00/un`.
 - A group with no options, or with the same option twice (ignoring case and accents), is refused. One that allows more than it offers is exported with the lower `max`.
 - Counts above ten are written in digits.
 - A rule with a word that isn't understood, or with a price, is refused. So a dish whose name reads as a rule, such as `Escolha do chef`, goes in quotes.

@@ -282,11 +282,13 @@ fn slash_separates(before: [Token], slash: Token, after: [Token]) -> Bool {
   next = after.first() else return true
 
   // "C/ queijo" and "p/ salada" are short for words, but "P/M/G" are sizes.
-  is_short = last.is_word(["c", "s", "w", "p"])
-    and (last.end == slash.start or last.text[..] is "c" | "s" | "w")
-  if is_short and not next.is_word(["m", "g"]) {
-    if last.text == "P" { fail Problem.unclear_slash }
-    return false
+  if last.is_word(["c", "s", "w", "p"]) and not next.is_word(["m", "g"]) {
+    if last.text[..] is "c" | "s" | "w" { return false }
+    if last.end == slash.start {
+      // The others may end a name too, as in "Vitamina C/Vitamina D".
+      if last.text == "P" or slash.end == next.start { fail Problem.unclear_slash }
+      return false
+    }
   }
 
   // "5,00/un" and "5,00 / kg" aren't followed by a free option.
