@@ -54,6 +54,10 @@ test "what can only be meant as a rule is never a free option" {
     "vale o menor valor",
     "you pay for the dearer half",
     "the cheaper one counts",
+    "média dos sabores",
+    "the higher one",
+    "Adicionais",
+    "Molhos opcionais",
   )
   for margin in margins { expect groups_with(line, margin, each(1, 2)) is none }
   listed = "Prato 10,00\nescolha 1: A 1,00, {line}, B 2,00"
