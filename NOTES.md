@@ -33,7 +33,7 @@
 - A plus is just before a price if only spaces or opening brackets come between them. So a dish whose name ends in a plus goes in quotes, as in `"Combo +" 25,00`.
 - Options need no dash. Without dashes they run to the next blank line, rule or heading, or until a line is indented less than the first of them and no more than their rule. A tab counts as it looks on the screen. With dashes, a line that has none is the next dish.
 - A line that has the dash or the indent of a group's options, and not its rule's, is never a rule. If it reads as one, as `- Escolha do chef` does, it's refused until it's in quotes. A dashed line straight after a rule with no dash counts as an option.
-- An option with no price is refused if it says "required", says only "optional", ends in a colon or compares prices, as `* you pay for the dearer half` does. So is one that's a rule and its list.
+- An option with no price is refused if it says "required", says only "optional", is a title such as `Bebidas:`, `Adicionais` or `Molhos opcionais`, or compares prices, as `* you pay for the dearer half` does. So is one that's a rule and its list.
 - A list may follow a title and a rule, as in `Adicionais: escolha 1: ovo, bacon`, even if the title is a rule by itself.
 - Only "e" and "and" put a list's last option in doubt, and "é" and "&" don't. Round and square brackets both hide them. In `rice, beans, and salad`, the last option is called "and salad".
 - A list isn't split inside brackets, or at `c/`, `s/` or `w/` unless the size M or G follows. `C/`, `S/`, `W/` and `p/` are the same, but are refused with no space after them, and `P/` is refused unless M or G follows. So is an open bracket, and a slash that joins a price to something unpriced, as in `5,00/un`.

@@ -302,6 +302,8 @@ pub fn mentions_flavours(line: [Token]) -> Bool { line.any(token => token.is_wor
 
 // As in "you pay for the dearer half". "Cara" needs its "mais", since cará is a vegetable.
 pub fn compares_prices(line: [Token]) -> Bool {
+  // Some charges are known for what they are only after the start of a rule.
+  if line.size > 1 and charge_in(line, before: [:halves]) is some(:charge(_)) { return true }
   any at, token in line {
     token.is_word(comparing_words)
       or (token.is_word(["cara", "barata"]) and line.get(at - 1)?.is_word(["mais"]) == true)

@@ -34,8 +34,7 @@ pub fn is_rule(line: [Token], has_dash: Bool) -> Bool {
   if any at in 0..found.size { gives_instruction(found, at) } { return true }
   if has_dash or item.has_price(line) { return false }
 
-  is_title = line.last()?.is_mark(":") == true or (line.size == 1 and line[0].is_word(extras))
-  is_title or any at in 0..found.size {
+  is_title(line) or any at in 0..found.size {
     found[at] is :optional | :required or is_halves_clause(found, at)
   }
 }
@@ -48,8 +47,13 @@ pub fn may_be_rule(line: [Token], has_dash: Bool) -> Bool {
   said = phrases.find(line).filter(phrase => phrase is not :pause)
   said is [:optional]
     or said.has(:required)
-    or line.last()?.is_mark(":") == true
+    or is_title(line)
+    or line.last()?.is_word(["opcionais"]) == true
     or phrases.compares_prices(line)
+}
+
+fn is_title(line: [Token]) -> Bool {
+  line.last()?.is_mark(":") == true or (line.size == 1 and line[0].is_word(extras))
 }
 
 fn gives_instruction(found: [Phrase], at: Size) -> Bool {
@@ -151,8 +155,8 @@ fn clash<T: Equal>(a: T?, b: T?) -> Bool { a is not none and b is not none and a
 pub fn Rule.continued_by(self, next: Rule, has_options: Bool) -> Rule? {
   if has_options and next != Rule { noun: next.noun, charge: try next.charge } { return none }
   if @says_choose and next.says_choose { return none }
-  is_title = not has_options and @noun is some(title) and self == named(title)
-  if not is_title
+  is_only_title = not has_options and @noun is some(title) and self == named(title)
+  if not is_only_title
       and @noun is some(noun)
       and next.noun is some(other)
       and not is_same_thing(noun, other) {
