@@ -194,6 +194,14 @@ pub fn Rule.terms(self) -> Terms {
     }
   }
 
+  // What's required can't be left out, and what's optional can.
+  claim if succeeds and @is_required { result.least >= 1 }
+  claim if succeeds and @is_optional { result.least == 0 }
+
+  // The counts are the ones that were typed, though "choose 2, optional" may be left empty.
+  claim if succeeds and @most is some(most) { result.most == most }
+  claim if succeeds and @least is some(least) and not @is_optional { result.least == least }
+
   // The charge is the one that was typed.
   claim if succeeds { result.charge == (@charge else :sum(0)) }
 
