@@ -3,6 +3,13 @@
 ## Open questions
 - **Are "coberturas" and "complementos" named as extras are?** Not for now, though "toppings" is. So `até 2 coberturas, cobra-se a mais cara` takes at least one unless it says `opcional`, which keeps its starting price one that can be paid.
 - **Is the number in `- 5 - Bacon` or `+5 - Bacon` a price?** Not for now: it's an item number, so the option is free, and is shown as "no charge". Querying it would query every numbered list of free options. `- Coxinha 5 un`, `- Bacon RS3` and `- Ovo dois reais` are free too.
+- **May the editor write a rescue file beside the menu?** Not for now, since its limits allow only the two files that it's given. So if the terminal is closed while "Not saved" is shown, the menu is printed where nobody sees it, and rule 7 is broken.
+- **Is `Pizza grande (até 2 sabores)` a dish or a group, straight below another dish?** A group of that dish, for now, as `Molhos (até 2)` is. After a blank line it's refused. The alternative is to require a blank line before every dish.
+- **Are `Adicional: bacon 3,00`, `Bebida: coca, suco 3,00` and `Borda opcional 8,00` dishes?** For now they are, since they have a price and no rule. The alternative is to refuse them, and with them `Pizza com borda opcional 40,00`.
+- **Which group is `charged at the dearer half` about, at the foot of a dish with several?** The last, for now, even if an earlier one is the flavours. The alternative is to refuse it, as one that says "flavour" is.
+- **Is `Molho das batatas (opcional)` one sauce or any number?** Any number, for now, since a word in it is plural. Going by its first word would make `Opção de molhos` one.
+- **Is `lata 5,600 ml` in a list a price and a size?** Not for now: it's one size, as `Coca 0,750 L` is. With a space after the comma, 5 is queried.
+- **Should a group's name be limited to known words?** Not for now. Words about paying or counting are refused from a list, so one that isn't on it, as in `escolha 2 sabores em promoção`, is shown as part of the name and changes no price. A note that's set out as an option, such as `* primeira sem custo`, is likewise a free option.
 
 ## Rules that must always hold
 1. The starting price is what I'd pay, in whole cents, for an order that the restaurant would really take, required extras included.
@@ -27,7 +34,7 @@
 - A number with a comma or a point is refused if it touches the word before it, as in `Burger20,00`.
 - The answer to a query is written into the text, as `R$ 35` or `"35"`.
 - A price is under a billion reais. `R$ 1.250` is 1250 reais. Discounts, percentages, prices by weight, prices given as `50 centavos`, two prices on a line and "a partir de" prices are refused.
-- So a price is refused just after a minus, or after words such as "desconto de", "menos", "desde" or a "kg" with no amount, unless they're in quotes. So is `30,00+`.
+- A price is refused just after a minus, or after words such as "desconto de", "menos", "desde" or a "kg" with no amount, unless they're in quotes. `30,00+` is refused too.
 - An option with no price costs nothing. A dish with no price is refused if it could be ordered for nothing. To give one away, type `0,00`.
 - `3,00/cada`, `3,00, cada` and `3,00 (cada)` are read as `3,00 cada`. A "cada" before the price is only part of the name.
 - A plus is just before a price if only spaces or opening brackets come between them. So a dish whose name ends in a plus goes in quotes, as in `"Combo +" 25,00`.
@@ -36,7 +43,7 @@
 - An option with no price is refused if it says "required", says only "optional", is a title such as `Bebidas:`, `Adicionais` or `Molhos opcionais`, or compares prices, as `* you pay for the dearer half` does. So is one that's a rule and its list.
 - A list may follow a title and a rule, as in `Adicionais: escolha 1: ovo, bacon`, even if the title is a rule by itself.
 - Only "e" and "and" put a list's last option in doubt, and "é" and "&" don't. Round and square brackets both hide them. In `rice, beans, and salad`, the last option is called "and salad".
-- A list isn't split inside brackets, or at `c/`, `s/` or `w/` unless the size M or G follows. `C/`, `S/`, `W/` and `p/` are the same, but are refused with no space after them, and `P/` is refused unless M or G follows. So is an open bracket, and a slash that joins a price to something unpriced, as in `5,00/un`.
+- A list isn't split inside brackets, or at `c/`, `s/` or `w/` unless the size M or G follows. `C/`, `S/`, `W/` and `p/` are the same, but are refused with no space after them, and `P/` is refused unless M or G follows. A list is also refused for an open bracket, or a slash that joins a price to something unpriced, as in `5,00/un`.
 - A group with no options, or with the same option twice (ignoring case and accents), is refused. One that allows more than it offers is exported with the lower `max`.
 - Counts above ten are written in digits.
 - A rule with a word that isn't understood, or with a price, is refused. So a dish whose name reads as a rule, such as `Escolha do chef`, goes in quotes.
