@@ -216,3 +216,25 @@ test "a menu that was only looked at may be changed elsewhere" {
   expect main_with_meanwhile(() => io.save("menu.txt", "Theirs")) == 0
   expect io.read("menu.txt") == "Theirs"
 }
+
+test "a menu that can't be saved is in a new file after the terminal is closed" {
+  run_as_written()
+  io.save("menu.txt", "Suco 8,00")
+  Stdin.after(3s, "Pastel 9,00\r")
+  Signals.after(5s, :hup)
+  _ = main_with_meanwhile(() => io.save("menu.txt", "Cafe 5,00"))
+  expect io.read("menu.txt") == "Cafe 5,00" and Fs.files.has("unsaved-menu-1.txt")
+  expect io.read("unsaved-menu-1.txt") == "Pastel 9,00\nSuco 8,00"
+}
+
+test "a menu that can't be saved goes in the first file that's free, which the message names" {
+  run_as_written()
+  io.save("menu.txt", "Suco 8,00")
+  for number in [1, 3] { io.save("unsaved-menu-{number}.txt", "Earlier") }
+  Stdin.after(3s, "Pastel 9,00\r{quit}")
+  expect main_with_meanwhile(() => io.save("menu.txt", "Cafe 5,00")) == 1
+  expect Stdout.out.ends_with("Pastel 9,00\nSuco 8,00\n")
+  expect Log.lines.any(line => line.contains("unsaved-menu-2.txt"))
+  expect io.read("unsaved-menu-2.txt") == "Pastel 9,00\nSuco 8,00"
+  expect [1, 3].all(number => io.read("unsaved-menu-{number}.txt") == "Earlier")
+}
