@@ -2,7 +2,7 @@
 import sockets { FakeSignals }
 import system { FakeDisk, FakeEnv, FakeLog, FakeStdin, FakeStdout }
 import tasks
-import unix { FakeTerminal }
+import unix { FakeTerminal, SignalKind }
 
 const quit = "\x11"
 const export = "\x05"
@@ -136,6 +136,11 @@ test "however the disk fails, the menu as it was left is saved or printed" {
     expect io.read_text("menu.txt") == left
   } else {
     expect code == 1 and Stdout.out.ends_with("{left}\n")
+    if Log.lines.any(line => line.contains("unsaved-menu-1.txt")) {
+      expect io.read_text("unsaved-menu-1.txt") == left
+    } else {
+      expect Log.lines.any(line => line.contains("couldn't be written either"))
+    }
   }
 }
 
@@ -190,6 +195,7 @@ test "whatever happens to the file, the menu as it was left is saved or printed"
     expect Fs.files.has("menu.txt") and io.read_text("menu.txt") == left
   } else {
     expect code == 1 and Stdout.out.ends_with("{left}\n") and io.read("menu.txt") == "Theirs"
+    expect Fs.files.has("unsaved-menu-1.txt") and io.read_text("unsaved-menu-1.txt") == left
   }
 }
 
@@ -237,4 +243,44 @@ test "a menu that can't be saved goes in the first file that's free, which the m
   expect Log.lines.any(line => line.contains("unsaved-menu-2.txt"))
   expect io.read("unsaved-menu-2.txt") == "Pastel 9,00\nSuco 8,00"
   expect [1, 3].all(number => io.read("unsaved-menu-{number}.txt") == "Earlier")
+}
+
+type Trouble = no_trouble | replaced | removed | made_a_folder | denied
+
+fn cause(trouble: Trouble) {
+  match trouble {
+    :no_trouble => {}
+    :replaced => io.save("menu.txt", "Theirs")
+    :removed => io.remove("menu.txt")
+    :made_a_folder => {
+      io.remove("menu.txt")
+      io.make_folders("menu.txt")
+    }
+    :denied => Fs.denied.push("menu.txt")
+  }
+}
+
+type Exit = keys(Text) | signal(SignalKind) | end_of_input
+
+test "however I leave, and whatever has become of the file, just one file has what I typed" {
+  run_as_written()
+  io.save("menu.txt", "Suco")
+
+  // It's typed before the trouble, or after it, or too late for any save but the last.
+  Stdin.after(each(500ms, 3s, 5400ms), "Pastel\r")
+  exit: Exit =
+    each(:keys(quit), :keys("\x03"), :signal(each(:hup, :term, :int, :quit)), :end_of_input)
+  match exit {
+    :keys(keys) => Stdin.after(5500ms, keys)
+    :signal(signal) => Signals.after(5500ms, signal)
+    :end_of_input => {
+      Stdin.after(5500ms, "\x0e")
+      Stdin.stays_open = false
+    }
+  }
+
+  trouble = each(Trouble.all)
+  _ = main_with_meanwhile(() => cause(trouble))
+  expect Fs.files.count((_, contents) => contents == "Pastel\nSuco") == 1
+  expect Fs.files.has("unsaved-menu-1.txt") == (trouble is not :no_trouble | :removed)
 }
