@@ -3,7 +3,6 @@
 ## Open questions
 - **Are "coberturas" and "complementos" named as extras are?** Not for now, though "toppings" is. So `até 2 coberturas, cobra-se a mais cara` takes at least one unless it says `opcional`, which keeps its starting price one that can be paid.
 - **Is the number in `- 5 - Bacon` or `+5 - Bacon` a price?** Not for now: it's an item number, so the option is free, and is shown as "no charge". Querying it would query every numbered list of free options. `- Coxinha 5 un`, `- Bacon RS3` and `- Ovo dois reais` are free too.
-- **May the editor write a rescue file beside the menu?** Not for now, since its limits allow only the two files that it's given. So if the terminal is closed while "Not saved" is shown, the menu is printed where nobody sees it, and rule 7 is broken.
 - **Is `Pizza grande (até 2 sabores)` a dish or a group, straight below another dish?** A group of that dish, for now, as `Molhos (até 2)` is. After a blank line it's refused. The alternative is to require a blank line before every dish.
 - **Are `Adicional: bacon 3,00`, `Bebida: coca, suco 3,00` and `Borda opcional 8,00` dishes?** For now they are, since they have a price and no rule. The alternative is to refuse them, and with them `Pizza com borda opcional 40,00`.
 - **Which group is `charged at the dearer half` about, at the foot of a dish with several?** The last, for now, even if an earlier one is the flavours. The alternative is to refuse it, as one that says "flavour" is.
@@ -18,7 +17,7 @@
 4. A number that could be a size or a price is never guessed at. I'm asked, and nothing is exported until I answer.
 5. No line that I typed is silently left out of the export. If it can't be read, I'm told, and nothing is exported.
 6. The reading, my trial order and the export agree on every price, and a trial order has no total unless it can be placed.
-7. What I typed isn't lost when I leave.
+7. What I typed is in a file when I leave, however I leave, if the editor can write either the menu's file or a new one.
 
 ## Other rules
 - The free "first" topping is the cheapest one chosen, so a price never depends on the order of picking.
@@ -56,7 +55,8 @@
 - "Half and half" has to say how it's charged.
 - A description after an option describes that option.
 - The menu is saved every second and on leaving, as UTF-8 with LF line ends. A file that isn't UTF-8 isn't opened.
-- If something else changes the menu's file, saving stops until Ctrl-O overwrites it. A menu that can't be saved on leaving is printed instead, and the exit code is 1.
+- If something else changes the menu's file, saving stops until Ctrl-O overwrites it. A menu that can't be saved on leaving is written to a new file and printed, and the exit code is 1 unless a signal ended the editor.
+- A folder or a link called `unsaved-menu-1.txt` takes that number, as a file does. Ctrl-C and other signals to stop are ignored once the last save has begun.
 - The file is checked on Ctrl-S and Ctrl-E, and on leaving if anything was typed, even if it was saved before. One that has been removed is written again.
 - After a disk error the menu is saved again, even if it has been undone to what was last saved.
 - A blocked export leaves the earlier export as it was, and an export never replaces the typed menu.

@@ -4,6 +4,8 @@
 import cli
 import io
 import screen_io { ScreenIo }
+import sockets
+import system
 import terminal
 import extra/term_ui as ui
 import ./app { App }
@@ -84,6 +86,24 @@ fn run_on_screen(edit state: State, options: Options) -> ui.Ending {
   ending
 }
 
+// Returns whether the menu is in its own file. If it isn't, it goes in a new one, and is printed.
+fn save_on_leaving(edit state: State, path: Path) -> Bool {
+  // What was saved earlier may have been replaced since.
+  if state.is_unsaved() or state.file.has_edits { save(edit state, path, overwrites: false) }
+  failure = state.app.save_failure else return true
+
+  // The file comes first, since the terminal may be gone or stuck.
+  text = state.app.buffer.text()
+  outcome = ("it's also in {menu_file.rescue(text).display()}") catch e {
+    "a new file couldn't be written either: {e.unquoted()}"
+  }
+
+  Console.print(text)
+  Log.line("menus: the menu wasn't saved, so it's printed above: {failure.reason()}")
+  Log.line("menus: {system.unquoted_line(outcome)}")
+  false
+}
+
 fn main() -> u8 {
   options = cli.read<Options>("menus") catch e { return cli.report(e) }
   file = menu_file.open(options.menu.path()) catch e { return io.report(1, "menus: {e}") }
@@ -93,15 +113,12 @@ fn main() -> u8 {
     none
   }
 
-  // The user's work is saved however it ended. What was saved earlier may have been replaced since.
-  if state.is_unsaved() or state.file.has_edits {
-    save(edit state, options.menu.path(), overwrites: false)
-  }
+  // The user's work is saved however it ended, even if Ctrl-C or a hangup comes straight after.
+  is_saved = sockets.ignore_signals([:int, :quit, :hup, :term], () => {
+    save_on_leaving(edit state, options.menu.path())
+  })
 
-  if state.app.save_failure is some(failure) {
-    Console.print(state.app.buffer.text())
-    return io.report(1, "menus: the menu wasn't saved, so it's printed above: {failure.reason()}")
-  }
+  if not is_saved { return 1 }
 
   match ending {
     some(:quit) => 0

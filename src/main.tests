@@ -79,6 +79,7 @@ test "a menu that can't be saved is printed at the end" {
   Stdin.after(1s, "Pastel\rSuco")
   Stdin.after(3s, quit)
   expect main() == 1 and Stdout.out.contains("Not saved") and Stdout.out.ends_with("Pastel\nSuco\n")
+  expect Log.lines.any(line => line.contains("couldn't be written either"))
 }
 
 test "a file that isn't UTF-8 is left alone" {
@@ -136,10 +137,9 @@ test "however the disk fails, the menu as it was left is saved or printed" {
     expect io.read_text("menu.txt") == left
   } else {
     expect code == 1 and Stdout.out.ends_with("{left}\n")
-    if Log.lines.any(line => line.contains("unsaved-menu-1.txt")) {
+    if not Log.lines.any(line => line.contains("couldn't be written either")) {
+      expect Log.lines.any(line => line.contains("unsaved-menu-1.txt"))
       expect io.read_text("unsaved-menu-1.txt") == left
-    } else {
-      expect Log.lines.any(line => line.contains("couldn't be written either"))
     }
   }
 }
@@ -262,7 +262,7 @@ fn cause(trouble: Trouble) {
 
 type Exit = keys(Text) | signal(SignalKind) | end_of_input
 
-test "however I leave, and whatever has become of the file, just one file has what I typed" {
+test "however I leave, and whatever has become of the file, a file has what I typed" {
   run_as_written()
   io.save("menu.txt", "Suco")
 
@@ -281,6 +281,7 @@ test "however I leave, and whatever has become of the file, just one file has wh
 
   trouble = each(Trouble.all)
   _ = main_with_meanwhile(() => cause(trouble))
-  expect Fs.files.count((_, contents) => contents == "Pastel\nSuco") == 1
-  expect Fs.files.has("unsaved-menu-1.txt") == (trouble is not :no_trouble | :removed)
+  can_save = trouble is :no_trouble | :removed
+  expect Fs.files.has("unsaved-menu-1.txt") == not can_save
+  expect io.read(if can_save { "menu.txt" } else { "unsaved-menu-1.txt" }) == "Pastel\nSuco"
 }

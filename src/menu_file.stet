@@ -66,3 +66,21 @@ fn MenuFile.has_seen(self, contents: [u8]) -> Bool {
   (@seen is some(seen) and seen.bytes == contents)
     or (@unconfirmed is some(tried) and tried.bytes == contents)
 }
+
+// Writes a menu that can't be saved to a new file in the working folder, and returns its path.
+pub fn rescue(text: Str) -> Path {
+  claim if succeeds {
+    any io.save_new(_, written) returned _ { written == text.bytes }
+  }
+
+  // No file is ever replaced.
+  claim never uses files except [io.save_new]
+
+  var number = 0
+  loop {
+    number += 1
+    path: Path = "unsaved-menu-{number}.txt"
+    io.save_new(path, text) catch io.Error { reason: :exists, .. } { continue }
+    return path
+  }
+}

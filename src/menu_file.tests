@@ -57,3 +57,10 @@ test "after a save that failed but was written, the next one replaces it" {
   file.save("menu.txt", next, overwrites: false)
   expect io.read_text("menu.txt") == next
 }
+
+test "when several editors can't save at once, each gets a file of its own" {
+  texts: List<Text> = ["Ana's", "Bia's", "Caio's"]
+  paths = tasks.map(texts, text => rescue(text))
+  for at, path in paths { expect io.read_text(path) == texts[at] }
+  expect [1, 2, 3].all(number => Fs.files.has("unsaved-menu-{number}.txt"))
+}
