@@ -272,3 +272,18 @@ test "a price's unit isn't a free option, and an open bracket doesn't swallow a 
   listed = each("Suco 7,00, Coca 5,00/un", "Suco 7,00, Picanha 9,00/100g", "Ovo (frito, Bacon 2,00")
   expect problems("Prato 20,00\nescolha 1: {listed}") is [(2, _)]
 }
+
+const flavours = "escolha 2 sabores\n- Mussarela 40,00\n- Calabresa 45,00"
+const crust = "escolha 1 borda: fina 2,00, catupiry 8,00"
+
+test "a charge at the foot of a dish isn't given to the crust or the extras" {
+  last_group = each(crust, "adicionais: ovo 2,00, bacon 8,00")
+  charge = each("cobra-se o mais caro", "cobrado pela média")
+  expect problems("Pizza\n{flavours}\n{last_group}\n{charge}") is [(6, _)]
+}
+
+test "a charge may follow the flavours, wherever they are in the dish" {
+  charged = "{flavours}\ncobra-se o mais caro"
+  expect prices("Pizza\n{each("{charged}\n{crust}", "{crust}\n{charged}")}")
+    == [("Pizza", 4700, 5300)]
+}
