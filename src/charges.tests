@@ -1,4 +1,7 @@
 // Types a charge between two groups or after both, where it could be given to the wrong one.
+import sim
+import ./drawn_rules { one_of, typed_charge }
+import ./export { Charging }
 import ./group { Charge }
 import ./reading
 
@@ -43,4 +46,43 @@ test "an offer may end a dish, and more may follow one that names its group" {
   expect charges_of(["choose two{options}", "first topping free"]) is some([:sum(1)])
   expect charges_of(["choose two toppings{options}", "first topping free", "extras: C 1,00"])
     is some([:sum(1), :sum(0)])
+}
+
+const flavour_rules: List<Str> = ["escolha 2 sabores", "Flavours (up to 2)", "Sabor: escolha 1"]
+const other_rules: List<Str> = ["escolha 1 borda", "adicionais", "até 2", "Molho (obrigatório)"]
+
+test "a charge below options is their group's if that's the first or the flavours, or is refused" (
+  _seed: u64,
+) {
+  are_flavours = List.filled_by(1 + Sim.below(4), _ => Sim.below(3) == 0)
+  var lines = are_flavours.map(is_flavours => {
+    one_of(if is_flavours { flavour_rules[..] } else { other_rules[..] }) + one_of(upper_options)
+  })
+
+  above = Sim.below(lines.size)
+  (charging, meant) = sim.one_of([(Charging.dearest, Charge.dearest), (:average, :average)])
+  lines.insert(above + 1, typed_charge(charging, free: 0))
+  text = "Prato 10,00\n{lines.join("\n")}"
+  charges = charges_of([lines.join("\n")])
+  if above == 0 or are_flavours[above] {
+    expect charges
+      == List.filled_by(are_flavours.size, at => if at == above { meant } else { :sum(0) })
+  } else {
+    expect reading.read(text).problem_rows() == [lines[..=above].join("\n").lines().size + 1]
+  }
+}
+
+test "a charge is refused below a later group that has one of its own" {
+  own = each("primeiro grátis", "pela média", "cobra-se o mais caro")
+  below = each("", "\nescolha 2\n- E 1,00\n- F 2,00")
+  groups = "escolha 2 sabores: A 3,00, B 4,00\naté 2 molhos, {own}: C 1,00, D 2,00"
+  expect reading.read("Prato 10,00\n{groups}\ncobra-se o mais caro{below}").problem_rows() == [3]
+}
+
+test "an offer, or a charge with a count or a group of its own, may follow any group" {
+  groups = "escolha 1 tamanho: A 3,00, B 4,00\naté 2 molhos: C 1,00, D 2,00"
+  expect charges_of([groups, each("primeiro molho grátis", "primeiro grátis")])
+    is some([:sum(0), :sum(1)])
+  next = each("escolha 2, pela média", "Sabores, pela média\nescolha 2", "adicionais, pela média")
+  expect charges_of([groups, next + each(upper_options)]) is some([:sum(0), :sum(0), :average])
 }

@@ -65,7 +65,7 @@ fn typed_count(count: Int) -> Text {
   }
 }
 
-fn typed_charge(charge: Charging, free: Int) -> Text {
+pub fn typed_charge(charge: Charging, free: Int) -> Text {
   match charge {
     :dearest => one_of([
       "charged at the dearer half",
