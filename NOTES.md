@@ -1,11 +1,12 @@
 # Notes
 
 ## Open questions
+- **Is `primeiro grátis` a charge, at the foot of a dish with several groups?** Not for now: it's an offer, and goes to the group just above it, even if it was meant for an earlier one.
+- **Should a charge below a dish's first group be refused if another rule follows it?** Not for now. So `cobra-se o mais caro`, typed below the crust's options and above `escolha 2 sabores`, goes to the crust.
 - **Are "coberturas" and "complementos" named as extras are?** Not for now, though "toppings" is. So `até 2 coberturas, cobra-se a mais cara` takes at least one unless it says `opcional`, which keeps its starting price one that can be paid.
 - **Is the number in `- 5 - Bacon` or `+5 - Bacon` a price?** Not for now: it's an item number, so the option is free, and is shown as "no charge". Querying it would query every numbered list of free options. `- Coxinha 5 un`, `- Bacon RS3` and `- Ovo dois reais` are free too.
 - **Is `Pizza grande (até 2 sabores)` a dish or a group, straight below another dish?** A group of that dish, for now, as `Molhos (até 2)` is. After a blank line it's refused. The alternative is to require a blank line before every dish.
 - **Are `Adicional: bacon 3,00`, `Bebida: coca, suco 3,00` and `Borda opcional 8,00` dishes?** For now they are, since they have a price and no rule. The alternative is to refuse them, and with them `Pizza com borda opcional 40,00`.
-- **Which group is `charged at the dearer half` about, at the foot of a dish with several?** The last, for now, even if an earlier one is the flavours. The alternative is to refuse it, as one that says "flavour" is.
 - **Is `Molho das batatas (opcional)` one sauce or any number?** Any number, for now, since a word in it is plural. Going by its first word would make `Opção de molhos` one.
 - **Is `lata 5,600 ml` in a list a price and a size?** Not for now: it's one size, as `Coca 0,750 L` is. With a space after the comma, 5 is queried.
 - **Should a group's name be limited to known words?** Not for now. Words about paying or counting are refused from a list, so one that isn't on it, as in `escolha 2 sabores em promoção`, is shown as part of the name and changes no price. A note that's set out as an option, such as `* primeira sem custo`, is likewise a free option.
@@ -49,7 +50,8 @@
 - A group's name is refused if it has a known word about paying or about how many, as in `vale o menor valor` or `ou nenhum`, unless it's in quotes. So is `choose 2+`. A name with "opcionais" in it makes its group optional.
 - With no count, "choose", "required" or "optional" on a singular noun means one, or for "optional" none or one. "Optional" on a plural means any number, and "choose your sides" is refused. "Choose 2, optional" means up to two.
 - "First topping free" by itself starts an optional, unlimited group. Before or after the options of a group with the same noun, or if either has no noun, it adds to that group. If it has a noun and follows the options of a group that doesn't plainly have the same one, it has to end the dish, and a line straight below it is refused.
-- A charge that says "sabor" or "flavour" is refused if it follows another group's options, in a dish that has flavours.
+- A line that only charges the dearest or the average is refused below a group's options, unless that's the dish's first group or the flavours. A line that names a new group, as `adicionais, pela média` may, starts it. An offer that says "sabor" or "flavour" is refused if it would add to another group after its options, in a dish that has flavours.
+- A group is the flavours if it's half and half, or its name has "sabor" or "flavour", singular or plural.
 - A group is named as extras are if its name's first or last word is "extras", "add-ons", "toppings", "adicionais", "opcionais" or "acréscimos", or the singular. So `até 2 sabores extras, cobra-se o mais caro` may be left empty.
 - "Média", "médio" and "maior" are sizes too. At the end of a clause they're a charge only after "pela", "pelo" or a word about paying, so `escolha 2 batatas (média)` is refused.
 - "Half and half" has to say how it's charged.

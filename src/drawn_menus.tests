@@ -121,10 +121,12 @@ fn typed_group(rule: DrawnRule, offered: Int, is_first: Bool) -> TypedGroup {
   }
 
   // Straight after a group, a line with only a charge, or a name and a charge, may add to that one.
+  // Below a later group's options, the dearest or the average is refused unless they're flavours.
   place = sim.one_of(ChargePlace.all.filter(each => match each {
     :line_above => is_first
     :same_line => is_first or not rule.is_only_a_name
-    :line_below | :after_options => true
+    :line_below => true
+    :after_options => is_first or rule.charge is :sum or rule.is_of_flavours
   }))
 
   (count, charge) = (rule.count_clause, rule.charge_clause)

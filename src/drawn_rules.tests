@@ -9,6 +9,7 @@ pub data DrawnRule {
   count_clause: Text,
   charge_clause: Text,
   is_only_a_name: Bool,
+  is_of_flavours: Bool,
   least: Int,
   most: Int?,
   charge: Charging,
@@ -118,6 +119,9 @@ pub fn draw_rule() -> DrawnRule {
     count_clause,
     charge_clause: typed_charge(charge, free),
     is_only_a_name: kind is :named_extras,
+    is_of_flavours: kind is :halves
+      or count_clause.contains("sabor")
+      or count_clause.contains("flavour"),
     least,
     most,
     charge,
@@ -137,6 +141,7 @@ pub fn draw_free_toppings() -> DrawnRule {
     count_clause: line,
     charge_clause: "",
     is_only_a_name: false,
+    is_of_flavours: false,
     least: 0,
     most: none,
     charge: :sum,

@@ -89,7 +89,7 @@ pub fn Problem.message(self) -> Text {
     :rule_or_option =>
       "A rule or an option? Put a name in double quotes. Type a rule as in F1, with no dash."
     :charge_of_other_group =>
-      "This is about the flavours, but follows another group. Put it under the flavours' rule."
+      "This may be about an earlier group. Put it directly under the rule that it belongs to."
     :after_unclear_offer =>
       "Does the offer above start a group? If so, give it a count. If not, move it up to its rule."
     :mixed_options =>

@@ -166,6 +166,7 @@ fn Reader.add_rule(
     fail problem
   }
 
+  if not lists_options and draft.may_misplace(said) { fail Problem.charge_of_other_group }
   is_about_flavours = phrases.mentions_flavours(line)
     and draft.groups.any(group => group.rule?.is_of_flavours() == true)
   if edit draft.groups.last() is some(group)
@@ -186,6 +187,14 @@ fn Reader.add_rule(
   }
 
   :blank
+}
+
+// Returns whether a rule is a charge that follows the last group's options, but may be meant for an
+// earlier group.
+fn DraftDish.may_misplace(self, said: Rule) -> Bool {
+  [.., _, last] = @groups[..] else return false
+  above = last.rule else return false
+  last.offered > 0 and said.is_charge_below(above) and not above.is_of_flavours()
 }
 
 // Splits "choose two sides: rice, beans, fries" at its colon. "Sides: choose two" is all rule.

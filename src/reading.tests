@@ -279,7 +279,7 @@ const crust = "escolha 1 borda: fina 2,00, catupiry 8,00"
 test "a charge at the foot of a dish isn't given to the crust or the extras" {
   last_group = each(crust, "adicionais: ovo 2,00, bacon 8,00")
   charge = each("cobra-se o mais caro", "cobrado pela média")
-  expect problems("Pizza\n{flavours}\n{last_group}\n{charge}") is [(6, _)]
+  expect problems("Pizza\n{flavours}\n{last_group}\n{charge}") == [(6, :charge_of_other_group)]
 }
 
 test "a charge may follow the flavours, wherever they are in the dish" {

@@ -176,6 +176,14 @@ pub fn Rule.is_in_doubt_with(self, offer: Rule) -> Bool {
   not (a.starts_with(b) or b.starts_with(a) or (is_extra(a) and is_extra(b)))
 }
 
+// Returns whether this gives the dearest or the average with no count, and doesn't start a group of
+// another name.
+pub fn Rule.is_charge_below(self, above: Rule) -> Bool {
+  @charge is some(:dearest | :average)
+    and (self == Rule { charge: @charge }
+      or above.continued_by(self, has_options: true) is not none)
+}
+
 pub fn Rule.is_of_flavours(self) -> Bool {
   @is_halves or phrases.mentions_flavours(tokens.split(@noun else ""))
 }

@@ -66,9 +66,9 @@ test "what can only be meant as a rule is never a free option" {
 
 test "a rule that's set off from the options may have a dash" {
   menu = each(
-    "- escolha 2\n  - A 1,00\n  - B 2,00\n- escolha 1\n  - C 4,00\n- pela média",
-    "escolha 2\n- A 1,00\n- B 2,00\n* escolha 1\n- C 4,00\n* pela média",
-    "- escolha 2\n- A 1,00\n- B 2,00\n- escolha 1\n- C 4,00\n- pela média",
+    "- escolha 2\n  - A 1,00\n  - B 2,00\n- escolha 1 sabor\n  - C 4,00\n- pela média",
+    "escolha 2\n- A 1,00\n- B 2,00\n* escolha 1 sabor\n- C 4,00\n* pela média",
+    "- escolha 2\n- A 1,00\n- B 2,00\n- escolha 1 sabor\n- C 4,00\n- pela média",
   )
   expect reading.read("Prato 10,00\n{menu}").lines[0].meaning == :dish("Prato", (1700, 1700))
 }
