@@ -287,3 +287,31 @@ test "a charge may follow the flavours, wherever they are in the dish" {
   expect prices("Pizza\n{each("{charged}\n{crust}", "{crust}\n{charged}")}")
     == [("Pizza", 4700, 5300)]
 }
+
+const meats = "- Frango 18,00\n- Bife 22,00"
+
+test "a dish with its rule on the same line isn't a group of the dish above" {
+  line = each(
+    "Marmita (escolha 1 carne)",
+    "Pizza grande: escolha 1 sabor",
+    "Pizza grande - até 2 sabores, cobra-se o mais caro",
+    "Pizza grande (meio a meio, pela média)",
+  )
+  expect problems("Suco 8,00\n{line}\n{meats}") is [(2, _)]
+}
+
+test "a dish's rule goes on the line below it" {
+  expect prices("Suco 8,00\nMarmita\nescolha 1 carne\n{meats}")
+    == [("Suco", 800, 800), ("Marmita", 1800, 2200)]
+}
+
+test "a title is a group's if nothing else is counted, or if it's a rule by itself" {
+  (group, lowest, highest) = each(
+    ("Molhos (até 2): alho 1,00, bbq 2,00", 2000, 2300),
+    ("Molhos (escolha 1 molho): alho 1,00, bbq 2,00", 2100, 2200),
+    ("Acompanhamentos (escolha 2 opções): arroz, feijão, ovo 2,00", 2000, 2200),
+    ("Adicionais: escolha 1 queijo: prato, cheddar 2,00", 2000, 2200),
+    ("Marmita (escolha 1)\n{meats}", 3800, 4200),
+  )
+  expect prices("Prato 20,00\n{group}") == [("Prato", lowest, highest)]
+}
