@@ -1,0 +1,112 @@
+// Types a title and a rule on one line, straight below a dish. The title may be the next dish's
+// name.
+import ./reading
+
+// <T> stands for the title, and <R> for the rule.
+const layouts: List<Str> = ["<T> (<R>)", "<T>: <R>", "<T> - <R>", "<T>, <R>", "<T> [<R>]:"]
+
+// <N> stands for what's counted.
+const in_portuguese: List<Str> = [
+  "escolha 1 <N>",
+  "até 2 <N>, cobra-se o mais caro",
+  "obrigatório, escolha de 1 a 2 <N>",
+  "pelo menos 1 <N>",
+  "até 2, primeiro <N> grátis",
+]
+
+const in_english: List<Str> = ["choose 1 <N>", "up to 2 <N>", "at least 1 <N>", "first <N> free"]
+const halves: List<Str> = ["meio a meio, pela média", "half and half, charged at the dearer half"]
+
+fn expect_line(line: Str, is_group: Bool) {
+  for options in ["\n- A 1,00\n- B 2,00", ": A 1,00, B 2,00"] {
+    text = "Suco 8,00\n{line.trim_suffix(":")}{options}"
+    Log.line("{text}")
+    found = reading.read(text)
+    if is_group {
+      expect found.entries is [:ready(dish)] and dish.groups.size == 1
+    } else {
+      expect found.problem_rows() == [1]
+    }
+  }
+}
+
+fn expect_titled(title: Str, rules: [Str], counted: Str, is_group: Bool) {
+  for layout in layouts {
+    for rule in rules {
+      expect_line(
+        layout.replace("<T>", title).replace("<R>", rule.replace("<N>", counted)),
+        is_group,
+      )
+    }
+  }
+}
+
+// Each is a singular and its plural. Some start alike.
+const nouns: List<(Str, Str)> = [
+  ("salada", "saladas"),
+  ("salame", "salames"),
+  ("sabor", "sabores"),
+  ("pão", "pães"),
+  ("porção", "porções"),
+  ("pastel", "pastéis"),
+  ("pasta", "pastas"),
+  ("refil", "refis"),
+  ("pudim", "pudins"),
+  ("berry", "berries"),
+  ("loaf", "loaves"),
+]
+
+test "a title is a group's if it has the noun that's counted, and is refused if it has another" {
+  (own, counted) = (each(nouns), each(nouns))
+  for title in [own.0, "Nossos {own.1} da casa"] {
+    for noun in [counted.0, counted.1] {
+      expect_titled(title, in_portuguese[..1], noun, is_group: own == counted)
+    }
+  }
+}
+
+test "the noun that's counted isn't a word that describes it" {
+  (title, counted, is_group) = each(
+    ("Pizza grande", "sabores de pizza", false),
+    ("Pizza grande", "borda grande", false),
+    ("Marmita", "opção de carne", false),
+    ("Carnes", "tipo de carne", true),
+    ("MOLHOS", "molho especial", true),
+    ("Molhos", "opções diferentes", true),
+    ("Molhos", "por pedido", true),
+  )
+  expect_titled(title, in_portuguese, counted, is_group)
+}
+
+test "in English, the noun that's counted comes after the words that describe it" {
+  (title, counted, is_group) = each(
+    ("Pizza", "pizza toppings", false),
+    ("Fries", "sauce for fries", false),
+    ("Sauces", "dipping sauce", true),
+    ("Sauces", "sauce for fries", true),
+  )
+  expect_titled(title, in_english, counted, is_group)
+}
+
+test "half and half counts flavours" {
+  (title, is_group) =
+    each(("Pizza grande", false), ("Sabores da pizza", true), ("Flavor", true), ("Extras", true))
+  expect_titled(title, halves, "", is_group)
+  expect_line("{title} {each(halves)}", is_group)
+}
+
+test "any title may count options or items" {
+  counted = each("opção", "opções", "item", "itens", "items", "option", "options")
+  expect_titled("Marmita", in_portuguese + in_english, counted, is_group: true)
+}
+
+test "a title that's a rule by itself may count anything" {
+  expect_titled(
+    each("Adicionais", "TOPPINGS"),
+    in_portuguese + in_english,
+    "queijo",
+    is_group: true,
+  )
+  expect_titled("Borda ({each("opcional", "obrigatória")})", ["até 1 <N>"], "sabor", is_group: true)
+  expect_line("Acompanhamentos:\nescolha 2 guarnições", is_group: true)
+}
