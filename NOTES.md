@@ -1,11 +1,11 @@
 # Notes
 
 ## Open questions
+- **Is `Marmita:` a dish, on a line of its own above `escolha 1 carne`?** Not for now: with its colon it's a rule by itself, so it's a group of the dish above, as `Acompanhamentos:` above `escolha 2 guarnições` is. The alternative is to refuse both.
 - **Is `primeiro grátis` a charge, at the foot of a dish with several groups?** Not for now: it's an offer, and goes to the group just above it, even if it was meant for an earlier one.
 - **Should a charge below a dish's first group be refused if another rule follows it?** Not for now. So `cobra-se o mais caro`, typed below the crust's options and above `escolha 2 sabores`, goes to the crust.
 - **Are "coberturas" and "complementos" named as extras are?** Not for now, though "toppings" is. So `até 2 coberturas, cobra-se a mais cara` takes at least one unless it says `opcional`, which keeps its starting price one that can be paid.
 - **Is the number in `- 5 - Bacon` or `+5 - Bacon` a price?** Not for now: it's an item number, so the option is free, and is shown as "no charge". Querying it would query every numbered list of free options. `- Coxinha 5 un`, `- Bacon RS3` and `- Ovo dois reais` are free too.
-- **Is `Pizza grande (até 2 sabores)` a dish or a group, straight below another dish?** A group of that dish, for now, as `Molhos (até 2)` is. After a blank line it's refused. The alternative is to require a blank line before every dish.
 - **Are `Adicional: bacon 3,00`, `Bebida: coca, suco 3,00` and `Borda opcional 8,00` dishes?** For now they are, since they have a price and no rule. The alternative is to refuse them, and with them `Pizza com borda opcional 40,00`.
 - **Is `Molho das batatas (opcional)` one sauce or any number?** Any number, for now, since a word in it is plural. Going by its first word would make `Opção de molhos` one.
 - **Is `lata 5,600 ml` in a list a price and a size?** Not for now: it's one size, as `Coca 0,750 L` is. With a space after the comma, 5 is queried.
@@ -41,6 +41,8 @@
 - Options need no dash. Without dashes they run to the next blank line, rule or heading, or until a line is indented less than the first of them and no more than their rule. A tab counts as it looks on the screen. With dashes, a line that has none is the next dish.
 - A line that has the dash or the indent of a group's options, and not its rule's, is never a rule. If it reads as one, as `- Escolha do chef` does, it's refused until it's in quotes. A dashed line straight after a rule with no dash counts as an option.
 - An option with no price is refused if it says "required", says only "optional", is a title such as `Bebidas:`, `Adicionais` or `Molhos opcionais`, or compares prices, as `* you pay for the dearer half` does. So is one that's a rule and its list.
+- After a title, the noun that's counted is the first word of a name in Portuguese, and the last in English, leaving out what follows a word such as "de" or "for". So `Pizza (escolha 2 sabores de pizza)` counts flavours, and is refused. "Opção de carne" and "tipo de carne" count meat. An offer counts its noun too, so `Açaí (primeira cobertura grátis)` is refused.
+- A title is a rule by itself if it's one plural word for extras, or is like `Borda (opcional)`.
 - A list may follow a title and a rule, as in `Adicionais: escolha 1: ovo, bacon`, even if the title is a rule by itself.
 - Only "e" and "and" put a list's last option in doubt, and "é" and "&" don't. Round and square brackets both hide them. In `rice, beans, and salad`, the last option is called "and salad".
 - A list isn't split inside brackets, or at `c/`, `s/` or `w/` unless the size M or G follows. `C/`, `S/`, `W/` and `p/` are the same, but are refused with no space after them, and `P/` is refused unless M or G follows. A list is also refused for an open bracket, or a slash that joins a price to something unpriced, as in `5,00/un`.

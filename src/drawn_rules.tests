@@ -43,7 +43,7 @@ table spellings(kind: Kind) -> List<Str> {
   :one_optional    => ["borda opcional", "sauce (optional)"]
   :optional_plural => ["optional <N>", "<N> (opcional)"]
   :named_extras    => ["extras", "adicionais", "acréscimos", "add-ons"]
-  :halves          => ["half and half", "meio a meio", "half & half", "<N>: meio-a-meio"]
+  :halves          => ["half and half", "meio a meio", "half & half", "sabores: meio-a-meio", "adicionais: meio-a-meio"]
 }
 
 const plain_names: List<Str> = ["sides", "acompanhamentos", "sabores", "flavours", "coberturas"]

@@ -298,6 +298,10 @@ fn charge_in(clause: [Token], before: [Phrase]) -> Phrase? {
   :charge(if is_dearer { :dearest } else { :average })
 }
 
+pub fn says_optional_or_required(token: Token) -> Bool {
+  token.kind is :word and word_term(token.key) is :optional | :required
+}
+
 pub fn mentions_flavours(line: [Token]) -> Bool { line.any(token => token.is_word(flavour_words)) }
 
 // As in "you pay for the dearer half". "Cara" needs its "mais", since cará is a vegetable.

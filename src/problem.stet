@@ -40,6 +40,7 @@ pub type Problem =
   | unclear_slash
   | open_bracket
   | rule_or_option
+  | dish_or_group
   | charge_of_other_group
   | after_unclear_offer
   | mixed_options
@@ -88,6 +89,8 @@ pub fn Problem.message(self) -> Text {
     :open_bracket => "A bracket in this list isn't closed."
     :rule_or_option =>
       "A rule or an option? Put a name in double quotes. Type a rule as in F1, with no dash."
+    :dish_or_group =>
+      "Put a dish's rule on the line below it, with no colon between, or give a group one name."
     :charge_of_other_group =>
       "This may be about an earlier group. Put it directly under the rule that it belongs to."
     :after_unclear_offer =>

@@ -160,6 +160,7 @@ fn Reader.add_rule(
       and draft.is_whole_or_marked(@lines)
   }
 
+  if @dish is none and rule.may_be_dish(line) { fail Problem.dish_or_group }
   edit draft = @dish else fail Problem.no_dish_above
   said = rule.read(line) catch problem {
     draft.groups.push(DraftGroup { rule: none, rows: [], rule_margin: margin })

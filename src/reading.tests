@@ -297,7 +297,8 @@ test "a dish with its rule on the same line isn't a group of the dish above" {
     "Pizza grande - até 2 sabores, cobra-se o mais caro",
     "Pizza grande (meio a meio, pela média)",
   )
-  expect problems("Suco 8,00\n{line}\n{meats}") is [(2, _)]
+  expect problems("Suco 8,00\n{line}\n{meats}") == [(2, :dish_or_group)]
+  expect problems("{line}\n{meats}").first() == (1, :dish_or_group)
 }
 
 test "a dish's rule goes on the line below it" {

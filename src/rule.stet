@@ -1,4 +1,6 @@
 // Reads the lines that say how a group's options are chosen and charged.
+part title
+
 import text_search
 import unicode
 import ./group { Charge, Terms }
@@ -71,9 +73,14 @@ fn is_halves_clause(found: [Phrase], at: Size) -> Bool {
 
 fn starts_clause(found: [Phrase], at: Size) -> Bool { at == 0 or found[at - 1] is :pause }
 
+fn is_counted(found: [Phrase], at: Size) -> Bool {
+  not starts_clause(found, at) or found.get(at + 1) is some(:charge(_))
+}
+
 // Every word has to be understood, since one that was skipped could change the price.
 pub fn read(line: [Token]) -> Rule {
   if item.has_price(line) { fail Problem.priced_rule }
+  if may_be_dish(line) { fail Problem.dish_or_group }
   found = phrases.find(line)
   var rule = Rule {}, has_title = false
   for at, phrase in found {
@@ -91,9 +98,8 @@ pub fn read(line: [Token]) -> Rule {
       :name(name) => {
         if vague_nouns.has(text_search.fold(name)) { continue }
         if rule.noun is some(noun) and not is_same_thing(noun, name) {
-          // In "Borda: escolha 1 sabor", the title names the group and "sabor" is only counted.
-          is_counted = not starts_clause(found, at) or found.get(at + 1) is some(:charge(_))
-          if not (has_title and is_counted) { fail Problem.unknown_words(name) }
+          // In "Extras: escolha 1 queijo", the title names the group and "queijo" is only counted.
+          if not (has_title and is_counted(found, at)) { fail Problem.unknown_words(name) }
         }
 
         if at == 0 and found.get(1) is some(:pause) { has_title = true }

@@ -18,7 +18,8 @@ test "the spec's three lines are read" {
 test "a rule may have a title, and several clauses" {
   expect reading("Adicionais (até 3, primeiro grátis):") == ("Adicionais", 0, 3, :sum(1))
   expect reading("choose up to 3 toppings, first topping free") == ("Toppings", 0, 3, :sum(1))
-  expect reading("Borda: escolha 1 sabor") == ("Borda", 1, 1, :sum(0))
+  expect reading("Extras: escolha 1 sabor") == ("Extras", 1, 1, :sum(0))
+  expect reading("Borda: escolha 1 sabor") fails :dish_or_group
   expect reading("Molhos - até 2 opções, obrigatório") == ("Molhos", 1, 2, :sum(0))
   expect reading("meio a meio, até 2 sabores, pela média") == ("Sabores", 1, 2, :average)
 }
