@@ -316,3 +316,20 @@ test "a title is a group's if nothing else is counted, or if it's a rule by itse
   )
   expect prices("Prato 20,00\n{group}") == [("Prato", lowest, highest)]
 }
+
+test "an extra isn't sold as a dish" {
+  line = each(
+    "Borda recheada (opcional) 8,00",
+    "Adicional: bacon 3,00",
+    "Adicionais - 3,00 cada",
+    "Pizza com borda opcional 45,00",
+  )
+  expect problems("Pizza 40,00\n{line}") is [(2, _)]
+}
+
+test "a dish may be named after an extra, and an optional crust is still a group" {
+  dish =
+    each(`"Pizza com borda opcional" 3,00`, "Adicional de bacon 3,00", "Bebida: coca, suco 3,00")
+  expect prices("Pizza 40,00\n{dish}") is [(_, 4000, 4000), (_, 300, 300)]
+  expect prices("Pizza 40,00\nBorda recheada (opcional): catupiry 8,00") == [("Pizza", 4000, 4800)]
+}
