@@ -1,0 +1,70 @@
+// Types an extra wherever a dish could start. It mustn't be sold alone.
+import ./reading
+
+const places: List<Str> = [
+  "",
+  "# Bordas\n",
+  "Pizza 40,00\n",
+  "Pizza 40,00\n\n",
+  "Pizza 40,00\nescolha 1\n- Fina\n",
+  "Pizza 40,00\nescolha 1: fina, grossa\n",
+]
+
+const prices: List<Str> = [" 3,00", " - 3,00 cada", " R$ 3", " ... 3 reais", " (R$ 3,00)", ": 3,00"]
+
+// Tries the name in each place and with each price. It's a dish in all of them, or is refused in
+// all.
+fn expect_sold_alone(name: Str, is_sold: Bool) {
+  for above in places {
+    for price in prices {
+      text = "{above}{name}{price}"
+      Log.line("{text}")
+      found = reading.read(text)
+      if is_sold {
+        expect found.lines.last()?.meaning is some(:dish(_, some((300, 300))))
+      } else {
+        expect found.problem_rows() == [above.count("\n")]
+      }
+    }
+  }
+}
+
+test "no dish says that it's optional or required, unless that's in quotes" {
+  word = each(
+    "optional",
+    "required",
+    "opcional",
+    "OPCIONAIS",
+    "obrigatório",
+    "obrigatoria",
+    "obrigatórios",
+    "Obrigatórias",
+  )
+  name = each("Borda _", "_ borda", "Borda (_)", "Borda - _", "Pizza com borda _ de queijo")
+  expect_sold_alone(name.replace("_", word), is_sold: false)
+  expect_sold_alone(name.replace("_", "\"{word}\""), is_sold: true)
+}
+
+const one_extra: List<Str> = ["Extra", "Add-on", "Topping", "ADICIONAL", "Acréscimo"]
+const many_extras: List<Str> = ["Extras", "Add-ons", "Toppings", "Adicionais", "acrescimos"]
+
+test "no dish is called only by a word for extras, unless that's in quotes" {
+  word = each(one_extra + many_extras)
+  expect_sold_alone(each(word, "({word})"), is_sold: false)
+  expect_sold_alone(each("\"{word}\"", "\"{word}\": bacon"), is_sold: true)
+}
+
+test "no dish has only a word for extras before its colon" {
+  expect_sold_alone("{each(one_extra)}: {each("bacon", `"bacon"`, "ovo, bacon")}", is_sold: false)
+}
+
+test "a dish may have a word for extras among others" {
+  name = each("_ de bacon", "Queijo _", "_ 600 ml", "_ #1", `_ "bacon"`, "Porção: _")
+  expect_sold_alone(name.replace("_", each(one_extra + many_extras)), is_sold: true)
+}
+
+test "an option may still say that it's optional, or be called an extra" {
+  option = each("Borda (opcional) 3,00", "Adicional 3,00")
+  found = reading.read("Pizza 40,00\naté 1{each("\n- ", "\n", ": ")}{option}")
+  expect found.lines[0].meaning == :dish("Pizza", (4000, 4300))
+}
