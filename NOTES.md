@@ -6,7 +6,6 @@
 - **Should a charge below a dish's first group be refused if another rule follows it?** Not for now. So `cobra-se o mais caro`, typed below the crust's options and above `escolha 2 sabores`, goes to the crust.
 - **Are "coberturas" and "complementos" named as extras are?** Not for now, though "toppings" is. So `até 2 coberturas, cobra-se a mais cara` takes at least one unless it says `opcional`, which keeps its starting price one that can be paid.
 - **Is the number in `- 5 - Bacon` or `+5 - Bacon` a price?** Not for now: it's an item number, so the option is free, and is shown as "no charge". Querying it would query every numbered list of free options. `- Coxinha 5 un`, `- Bacon RS3` and `- Ovo dois reais` are free too.
-- **Are `Adicional: bacon 3,00`, `Bebida: coca, suco 3,00` and `Borda opcional 8,00` dishes?** For now they are, since they have a price and no rule. The alternative is to refuse them, and with them `Pizza com borda opcional 40,00`.
 - **Is `Molho das batatas (opcional)` one sauce or any number?** Any number, for now, since a word in it is plural. Going by its first word would make `Opção de molhos` one.
 - **Is `lata 5,600 ml` in a list a price and a size?** Not for now: it's one size, as `Coca 0,750 L` is. With a space after the comma, 5 is queried.
 - **Should a group's name be limited to known words?** Not for now. Words about paying or counting are refused from a list, so one that isn't on it, as in `escolha 2 sabores em promoção`, is shown as part of the name and changes no price. A note that's set out as an option, such as `* primeira sem custo`, is likewise a free option.
@@ -37,6 +36,7 @@
 - A price is refused just after a minus, or after words such as "desconto de", "menos", "desde" or a "kg" with no amount, unless they're in quotes. `30,00+` is refused too.
 - An option with no price costs nothing. A dish with no price is refused if it could be ordered for nothing. To give one away, type `0,00`.
 - `3,00/cada`, `3,00, cada` and `3,00 (cada)` are read as `3,00 cada`. A "cada" before the price is only part of the name.
+- `Adicional de bacon 3,00`, `Adicional - bacon 3,00` and `Bebida: coca, suco 3,00` are dishes. An option may say that it's optional, or be called `Adicional`.
 - A plus is just before a price if only spaces or opening brackets come between them. So a dish whose name ends in a plus goes in quotes, as in `"Combo +" 25,00`.
 - Options need no dash. Without dashes they run to the next blank line, rule or heading, or until a line is indented less than the first of them and no more than their rule. A tab counts as it looks on the screen. With dashes, a line that has none is the next dish.
 - A line that has the dash or the indent of a group's options, and not its rule's, is never a rule. If it reads as one, as `- Escolha do chef` does, it's refused until it's in quotes. A dashed line straight after a rule with no dash counts as an option.

@@ -170,7 +170,7 @@ fn role(line: [Token], at: Size) -> Role {
   if counts_something(line, at) or is_label(line, at) { :name } else { :unclear }
 }
 
-fn is_price(line: [Token], at: Size) -> Bool {
+pub fn is_price(line: [Token], at: Size) -> Bool {
   if line[at].kind is not :number { return false }
   before = line.get(at - 1)
   after = line.get(at + 1)

@@ -41,6 +41,7 @@ pub type Problem =
   | open_bracket
   | rule_or_option
   | dish_or_group
+  | dish_or_extra
   | charge_of_other_group
   | after_unclear_offer
   | mixed_options
@@ -91,6 +92,8 @@ pub fn Problem.message(self) -> Text {
       "A rule or an option? Put a name in double quotes. Type a rule as in F1, with no dash."
     :dish_or_group =>
       "Put a dish's rule on the line below it, with no colon between, or give a group one name."
+    :dish_or_extra =>
+      "An extra? List it under a rule such as 'extras'. For a dish, put the name in double quotes."
     :charge_of_other_group =>
       "This may be about an earlier group. Put it directly under the rule that it belongs to."
     :after_unclear_offer =>

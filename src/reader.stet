@@ -127,6 +127,7 @@ fn Reader.start_dish(edit self, line: [Token], row: Size) -> Meaning {
   @dish = DraftDish { row, item: none }
   found = item.read(line)
   if found.is_surcharge { fail Problem.surcharge_without_rule }
+  if rule.may_be_extra(line) { fail Problem.dish_or_extra }
   @dish = DraftDish { row, item: found }
   :dish(found.name, none)
 }

@@ -324,7 +324,7 @@ test "an extra isn't sold as a dish" {
     "Adicionais - 3,00 cada",
     "Pizza com borda opcional 45,00",
   )
-  expect problems("Pizza 40,00\n{line}") is [(2, _)]
+  expect problems("Pizza 40,00\n{line}") == [(2, :dish_or_extra)]
 }
 
 test "a dish may be named after an extra, and an optional crust is still a group" {

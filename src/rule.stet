@@ -54,6 +54,22 @@ pub fn may_be_rule(line: [Token], has_dash: Bool) -> Bool {
     or phrases.compares_prices(line)
 }
 
+// Returns whether a line that stands where a dish would may have been meant as an extra.
+pub fn may_be_extra(line: [Token]) -> Bool {
+  if line.any(token => phrases.says_optional_or_required(token) or token.is_word(["opcionais"])) {
+    return true
+  }
+
+  for at, token in line {
+    if token.is_mark(":") or item.is_price(line, at) {
+      words = line[..at].filter(before => before.kind is not :mark | :currency)
+      return words is [word] and word.kind is :word and is_extras_word(word.key)
+    }
+  }
+
+  false
+}
+
 fn is_title(line: [Token]) -> Bool {
   line.last()?.is_mark(":") == true or (line.size == 1 and line[0].is_word(extras))
 }
