@@ -333,3 +333,27 @@ test "a dish may be named after an extra, and an optional crust is still a group
   expect prices("Pizza 40,00\n{dish}") is [(_, 4000, 4000), (_, 300, 300)]
   expect prices("Pizza 40,00\nBorda recheada (opcional): catupiry 8,00") == [("Pizza", 4000, 4800)]
 }
+
+const toppings = "- Granola 2,00\n- Paçoca 3,00"
+
+test "coberturas and complementos may be left out, as toppings may" {
+  (group, lowest, highest) = each(
+    ("até 2 coberturas, cobra-se a mais cara\n{toppings}", 1500, 1800),
+    ("Complementos: granola 2,00, paçoca 3,00", 1500, 2000),
+    ("coberturas\n{toppings}", 1500, 2000),
+    ("escolha 2 coberturas: granola 2,00, paçoca 3,00", 2000, 2000),
+  )
+  expect prices("Açaí 15,00\n{group}") == [("Açaí", lowest, highest)]
+}
+
+test "a dish may have coberturas in its name" {
+  expect prices("Bolo com coberturas 15,00") == [("Bolo com coberturas", 1500, 1500)]
+}
+
+test "one cobertura or complemento isn't an extra" {
+  word = each("cobertura", "complemento")
+  expect prices("Açaí 15,00\naté 1 {word}, pela média\n{toppings}") == [("Açaí", 1700, 1800)]
+  expect prices("{word}{each("", ": mel")} 3,00") is [(_, 300, 300)]
+  expect prices("Açaí 15,00\nadicionais: mel 1,00\nprimeiro {word} grátis\n{toppings}")
+    == [("Açaí", 1500, 1900)]
+}
