@@ -42,12 +42,12 @@ table spellings(kind: Kind) -> List<Str> {
   :one_required    => ["sauce (required)", "molho (obrigatório)", "choose a size", "escolha o pão"]
   :one_optional    => ["borda opcional", "sauce (optional)"]
   :optional_plural => ["optional <N>", "<N> (opcional)"]
-  :named_extras    => ["extras", "adicionais", "acréscimos", "add-ons"]
+  :named_extras    => ["extras", "adicionais", "acréscimos", "add-ons", "coberturas", "complementos"]
   :halves          => ["half and half", "meio a meio", "half & half", "sabores: meio-a-meio", "adicionais: meio-a-meio"]
 }
 
-const plain_names: List<Str> = ["sides", "acompanhamentos", "sabores", "flavours", "coberturas"]
-const extras_names: List<Str> = ["toppings", "adicionais", "sabores extras"]
+const plain_names: List<Str> = ["sides", "acompanhamentos", "sabores", "flavours", "molhos"]
+const extras_names: List<Str> = ["toppings", "adicionais", "sabores extras", "coberturas", "complementos"]
 
 fn typed_count(count: Int) -> Text {
   words: List<List<Str>> = [

@@ -1,5 +1,7 @@
-// Types an extra wherever a dish could start. It mustn't be sold alone.
+// Types an extra wherever a dish could start. It mustn't be sold alone. The words for extras
+// are read alike in both languages.
 import ./reading
+import ./wording
 
 const places: List<Str> = [
   "",
@@ -67,4 +69,44 @@ test "an option may still say that it's optional, or be called an extra" {
   option = each("Borda (opcional) 3,00", "Adicional 3,00")
   found = reading.read("Pizza 40,00\naté 1{each("\n- ", "\n", ": ")}{option}")
   expect found.lines[0].meaning == :dish("Pizza", (4000, 4300))
+}
+
+// Lines to pair into menus. Each `_` becomes the word for toppings.
+const shapes: List<Str> = [
+  "",
+  "Bolo com _ 9,00",
+  "_ 3,00",
+  "_",
+  "_:",
+  "- _",
+  "- Mel 2,00\n- Uva 3,00",
+  "_: mel 2,00, uva 3,00",
+  "_ (escolha 1 fruta)",
+  "escolha _",
+  "escolha 2 _",
+  "até 2 _",
+  "até 2 _ de fruta, pela média",
+  "até 2 frutas e _, cobra-se a mais cara",
+  "2 _ grátis",
+  "2 _ de fruta grátis",
+  "adicionais",
+  "até 2 extras",
+  "primeiro adicional grátis",
+  "cobra-se a mais cara",
+]
+
+// What each line is read as, with the word taken out of its names.
+fn meanings(lines: [Str], word: Str) -> List<Text> {
+  found = reading.read("Açaí 15,00\n{lines.join("\n").replace("_", word)}")
+  found.lines.map(line => wording.describe(line.meaning).lower_ascii().replace(word, "_"))
+}
+
+test "any menu is read the same with coberturas or complementos in place of toppings" {
+  (first, options) = (each(shapes), "- Kiwi 1,00\n- Coco 4,00")
+  for second in shapes {
+    for lines in [[first, second, options], [first, options, second]] {
+      expect meanings(lines, "coberturas") == meanings(lines, "toppings")
+      expect meanings(lines, "complementos") == meanings(lines, "toppings")
+    }
+  }
 }
