@@ -4,7 +4,6 @@
 - **Is `Marmita:` a dish, on a line of its own above `escolha 1 carne`?** Not for now: with its colon it's a rule by itself, so it's a group of the dish above, as `Acompanhamentos:` above `escolha 2 guarnições` is. The alternative is to refuse both.
 - **Is `primeiro grátis` a charge, at the foot of a dish with several groups?** Not for now: it's an offer, and goes to the group just above it, even if it was meant for an earlier one.
 - **Should a charge below a dish's first group be refused if another rule follows it?** Not for now. So `cobra-se o mais caro`, typed below the crust's options and above `escolha 2 sabores`, goes to the crust.
-- **Are "coberturas" and "complementos" named as extras are?** Not for now, though "toppings" is. So `até 2 coberturas, cobra-se a mais cara` takes at least one unless it says `opcional`, which keeps its starting price one that can be paid.
 - **Is the number in `- 5 - Bacon` or `+5 - Bacon` a price?** Not for now: it's an item number, so the option is free, and is shown as "no charge". Querying it would query every numbered list of free options. `- Coxinha 5 un`, `- Bacon RS3` and `- Ovo dois reais` are free too.
 - **Is `Molho das batatas (opcional)` one sauce or any number?** Any number, for now, since a word in it is plural. Going by its first word would make `Opção de molhos` one.
 - **Is `lata 5,600 ml` in a list a price and a size?** Not for now: it's one size, as `Coca 0,750 L` is. With a space after the comma, 5 is queried.
@@ -54,7 +53,7 @@
 - "First topping free" by itself starts an optional, unlimited group. Before or after the options of a group with the same noun, or if either has no noun, it adds to that group. If it has a noun and follows the options of a group that doesn't plainly have the same one, it has to end the dish, and a line straight below it is refused.
 - A line that only charges the dearest or the average is refused below a group's options, unless that's the dish's first group or the flavours. A line that names a new group, as `adicionais, pela média` may, starts it. An offer that says "sabor" or "flavour" is refused if it would add to another group after its options, in a dish that has flavours.
 - A group is the flavours if it's half and half, or its name has "sabor" or "flavour", singular or plural.
-- A group is named as extras are if its name's first or last word is "extras", "add-ons", "toppings", "adicionais", "opcionais" or "acréscimos", or the singular. So `até 2 sabores extras, cobra-se o mais caro` may be left empty.
+- A group is named as extras are if its name's first or last word is "extras", "add-ons", "toppings", "adicionais", "opcionais" or "acréscimos", or the singular. "Coberturas" and "complementos" are read as "toppings" is everywhere, but their singulars are ordinary nouns. So `até 2 sabores extras, cobra-se o mais caro` may be left empty, and `até 1 cobertura, pela média` may not.
 - "Média", "médio" and "maior" are sizes too. At the end of a clause they're a charge only after "pela", "pelo" or a word about paying, so `escolha 2 batatas (média)` is refused.
 - "Half and half" has to say how it's charged.
 - A description after an option describes that option.

@@ -47,7 +47,10 @@ table spellings(kind: Kind) -> List<Str> {
 }
 
 const plain_names: List<Str> = ["sides", "acompanhamentos", "sabores", "flavours", "molhos"]
-const extras_names: List<Str> = ["toppings", "adicionais", "sabores extras", "coberturas", "complementos"]
+
+const extras_names: List<Str> = [
+  "toppings", "adicionais", "sabores extras", "coberturas", "complementos",
+]
 
 fn typed_count(count: Int) -> Text {
   words: List<List<Str>> = [

@@ -22,7 +22,11 @@ pub type Rule {
 }
 
 // A group with one of these names is optional and unlimited, unless it says otherwise.
-const extras: List<Str> = ["extras", "add-ons", "toppings", "adicionais", "opcionais", "acrescimos"]
+const extras: List<Str> =
+  ["extras", "add-ons", "toppings", "adicionais", "opcionais", "acrescimos"] + only_in_plural
+
+// One "cobertura" or "complemento" isn't an extra.
+const only_in_plural: List<Str> = ["coberturas", "complementos"]
 
 const one_extra: List<Str> = ["extra", "add-on", "topping", "adicional", "acrescimo"]
 
@@ -139,7 +143,13 @@ fn is_same_thing(a: Str, b: Str) -> Bool {
   stem_of(a) == stem_of(b) or (is_extra(a) and is_extra(b))
 }
 
-fn is_extra(noun: Str) -> Bool { extras.any(name => stem_of(name) == stem_of(noun)) }
+fn is_extra(noun: Str) -> Bool {
+  extras.any(name => if only_in_plural.has(name) {
+    text_search.fold(noun).starts_with(name)
+  } else {
+    stem_of(name) == stem_of(noun)
+  })
+}
 
 fn stem_of(noun: Str) -> Text { text_search.fold(noun).trim_suffix("s").first_bytes(4) }
 
