@@ -4,10 +4,6 @@
 - **Is `Marmita:` a dish, on a line of its own above `escolha 1 carne`?** Not for now: with its colon it's a rule by itself, so it's a group of the dish above, as `Acompanhamentos:` above `escolha 2 guarnições` is. The alternative is to refuse both.
 - **Is `primeiro grátis` a charge, at the foot of a dish with several groups?** Not for now: it's an offer, and goes to the group just above it, even if it was meant for an earlier one.
 - **Should a charge below a dish's first group be refused if another rule follows it?** Not for now. So `cobra-se o mais caro`, typed below the crust's options and above `escolha 2 sabores`, goes to the crust.
-- **Is the number in `- 5 - Bacon` or `+5 - Bacon` a price?** Not for now: it's an item number, so the option is free, and is shown as "no charge". Querying it would query every numbered list of free options. `- Coxinha 5 un`, `- Bacon RS3` and `- Ovo dois reais` are free too.
-- **Is `Molho das batatas (opcional)` one sauce or any number?** Any number, for now, since a word in it is plural. Going by its first word would make `Opção de molhos` one.
-- **Is `lata 5,600 ml` in a list a price and a size?** Not for now: it's one size, as `Coca 0,750 L` is. With a space after the comma, 5 is queried.
-- **Should a group's name be limited to known words?** Not for now. Words about paying or counting are refused from a list, so one that isn't on it, as in `escolha 2 sabores em promoção`, is shown as part of the name and changes no price. A note that's set out as an option, such as `* primeira sem custo`, is likewise a free option.
 
 ## Rules that must always hold
 1. The starting price is what I'd pay, in whole cents, for an order that the restaurant would really take, required extras included.
@@ -27,6 +23,8 @@
 - A number with two decimal places is a price, unless litres or kilos follow it. `Picanha 89,90 kg`, with no other price, is queried.
 - A plural is a word of four letters or more that ends in s, apart from "apenas", "grátis", "mais", "menos", "simples", "plus" and "less". So `Bacon +3 apenas` is queried.
 - An item number (`12. Calabresa`, `12 - Calabresa`, `nº 2`, `#1`), a number joined to letters (`7Up`), `1/2`, and `1` before a word are parts of a name. `3,5 - Bacon` is queried. A separate capital G isn't grams, since it may be "grande".
+- `- 5 - Bacon` and `+5 - Bacon` have an item number, so the option is free, and is shown as "no charge". `- Coxinha 5 un`, `- Bacon RS3` and `- Ovo dois reais` are free too.
+- `lata 5,600 ml` in a list is one size, as `Coca 0,750 L` is. With a space after the comma, 5 is queried.
 - A number is queried before a word that may be about money, as in `3rs`, `2 contos`, `1 extra` or `1 a mais`. With no price beside them, `50% a mais` and `-10%` are refused, but `cacau 70%` is a name.
 - A price that runs into the next option's number, as in `lata 5,00,600 ml`, is refused until there's a space after the comma.
 - A number with a comma or a point is refused if it touches the word before it, as in `Burger20,00`.
@@ -49,6 +47,8 @@
 - Counts above ten are written in digits.
 - A rule with a word that isn't understood, or with a price, is refused. So a dish whose name reads as a rule, such as `Escolha do chef`, goes in quotes.
 - A group's name is refused if it has a known word about paying or about how many, as in `vale o menor valor` or `ou nenhum`, unless it's in quotes. So is `choose 2+`. A name with "opcionais" in it makes its group optional.
+- A group's name isn't limited to known words. One that isn't on those lists, as in `escolha 2 sabores em promoção`, is shown as part of the name and changes no price. A note that's set out as an option, such as `* primeira sem custo`, is likewise a free option.
+- A name with a plural in it is plural, so `Molho das batatas (opcional)` allows any number.
 - With no count, "choose", "required" or "optional" on a singular noun means one, or for "optional" none or one. "Optional" on a plural means any number, and "choose your sides" is refused. "Choose 2, optional" means up to two.
 - "First topping free" by itself starts an optional, unlimited group. Before or after the options of a group with the same noun, or if either has no noun, it adds to that group. If it has a noun and follows the options of a group that doesn't plainly have the same one, it has to end the dish, and a line straight below it is refused.
 - A line that only charges the dearest or the average is refused below a group's options, unless that's the dish's first group or the flavours. A line that names a new group, as `adicionais, pela média` may, starts it. An offer that says "sabor" or "flavour" is refused if it would add to another group after its options, in a dish that has flavours.
