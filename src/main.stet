@@ -114,10 +114,9 @@ fn main() -> u8 {
   }
 
   // The user's work is saved however it ended, even if Ctrl-C or a hangup comes straight after.
-  is_saved = sockets.ignore_signals([:int, :quit, :hup, :term], () => {
-    save_on_leaving(edit state, options.menu.path())
-  })
-
+  path = options.menu.path()
+  is_saved =
+    sockets.ignore_signals([:int, :quit, :hup, :term], () => save_on_leaving(edit state, path))
   if not is_saved { return 1 }
 
   match ending {
