@@ -48,7 +48,10 @@ test "no dish says that it's optional or required, unless that's in quotes" {
 }
 
 const one_extra: List<Str> = ["Extra", "Add-on", "Topping", "ADICIONAL", "Acréscimo"]
-const many_extras: List<Str> = ["Extras", "Add-ons", "Toppings", "Adicionais", "acrescimos"]
+
+const many_extras: List<Str> = [
+  "Extras", "Add-ons", "Toppings", "Adicionais", "acrescimos", "Coberturas", "Complementos",
+]
 
 test "no dish is called only by a word for extras, unless that's in quotes" {
   word = each(one_extra + many_extras)
