@@ -1,9 +1,8 @@
 # Notes
 
 ## Open questions
-- **Is `Marmita:` a dish, on a line of its own above `escolha 1 carne`?** Not for now: with its colon it's a rule by itself, so it's a group of the dish above, as `Acompanhamentos:` above `escolha 2 guarnições` is. The alternative is to refuse both.
-- **Is `primeiro grátis` a charge, at the foot of a dish with several groups?** Not for now: it's an offer, and goes to the group just above it, even if it was meant for an earlier one.
-- **Should a charge below a dish's first group be refused if another rule follows it?** Not for now. So `cobra-se o mais caro`, typed below the crust's options and above `escolha 2 sabores`, goes to the crust.
+- **Should `até 0 / 1 / 1` drop a group from a size that has none of its options anyway?** Not for now: `até 0` leaves nothing to choose, so it's refused in any size that's sold. `até 1` drops the group there.
+- **Is `1/2/3` a row, below a sizes line?** Not for now: `1/2` is a fraction, so the line is refused until its slashes have spaces. With two sizes, `escolha 1/2 carne` is still one choice from a group called "1/2 carne".
 
 ## Rules that must always hold
 1. The starting price is what I'd pay, in whole cents, for an order that the restaurant would really take, required extras included.
@@ -13,6 +12,8 @@
 5. No line that I typed is silently left out of the export. If it can't be read, I'm told, and nothing is exported.
 6. The reading, my trial order and the export agree on every price, and a trial order has no total unless it can be placed.
 7. What I typed is in a file when I leave, however I leave, if the editor can write either the menu's file or a new one.
+8. Each size is exported just as that dish would be if I typed it alone, with that size's prices and counts. No price or count ever comes from another size.
+9. A menu with no sizes line and no row exports just as it did before there were sizes.
 
 ## Other rules
 - The free "first" topping is the cheapest one chosen, so a price never depends on the order of picking.
@@ -29,7 +30,7 @@
 - A price that runs into the next option's number, as in `lata 5,00,600 ml`, is refused until there's a space after the comma.
 - A number with a comma or a point is refused if it touches the word before it, as in `Burger20,00`.
 - The answer to a query is written into the text, as `R$ 35` or `"35"`.
-- A price is under a billion reais. `R$ 1.250` is 1250 reais. Discounts, percentages, prices by weight, prices given as `50 centavos`, two prices on a line and "a partir de" prices are refused.
+- A price is under a billion reais. `R$ 1.250` is 1250 reais. Discounts, percentages, prices by weight, prices given as `50 centavos`, two prices on a line that aren't a row, and "a partir de" prices are refused.
 - A price is refused just after a minus, or after words such as "desconto de", "menos", "desde" or a "kg" with no amount, unless they're in quotes. `30,00+` is refused too.
 - An option with no price costs nothing. A dish with no price is refused if it could be ordered for nothing. To give one away, type `0,00`.
 - `3,00/cada`, `3,00, cada` and `3,00 (cada)` are read as `3,00 cada`. A "cada" before the price is only part of the name.
@@ -40,6 +41,7 @@
 - An option with no price is refused if it says "required", says only "optional", is a title such as `Bebidas:`, `Adicionais` or `Molhos opcionais`, or compares prices, as `* you pay for the dearer half` does. So is one that's a rule and its list.
 - After a title, the noun that's counted is the first word of a name in Portuguese, and the last in English, leaving out what follows a word such as "de" or "for". So `Pizza (escolha 2 sabores de pizza)` counts flavours, and is refused. "Opção de carne" and "tipo de carne" count meat. An offer counts its noun too, so `Açaí (primeira cobertura grátis)` is refused.
 - A title is a rule by itself if it's one plural word for extras, or is like `Borda (opcional)`.
+- `Marmita:` on a line of its own, above `escolha 1 carne`, is a group of the dish above, as `Acompanhamentos:` above `escolha 2 guarnições` is.
 - A list may follow a title and a rule, as in `Adicionais: escolha 1: ovo, bacon`, even if the title is a rule by itself.
 - Only "e" and "and" put a list's last option in doubt, and "é" and "&" don't. Round and square brackets both hide them. In `rice, beans, and salad`, the last option is called "and salad".
 - A list isn't split inside brackets, or at `c/`, `s/` or `w/` unless the size M or G follows. `C/`, `S/`, `W/` and `p/` are the same, but are refused with no space after them, and `P/` is refused unless M or G follows. A list is also refused for an open bracket, or a slash that joins a price to something unpriced, as in `5,00/un`.
@@ -52,11 +54,24 @@
 - With no count, "choose", "required" or "optional" on a singular noun means one, or for "optional" none or one. "Optional" on a plural means any number, and "choose your sides" is refused. "Choose 2, optional" means up to two.
 - "First topping free" by itself starts an optional, unlimited group. Before or after the options of a group with the same noun, or if either has no noun, it adds to that group. If it has a noun and follows the options of a group that doesn't plainly have the same one, it has to end the dish, and a line straight below it is refused.
 - A line that only charges the dearest or the average is refused below a group's options, unless that's the dish's first group or the flavours. A line that names a new group, as `adicionais, pela média` may, starts it. An offer that says "sabor" or "flavour" is refused if it would add to another group after its options, in a dish that has flavours.
+- A charge below a dish's first group goes to that group, even if another rule follows it.
+- `primeiro grátis` at the foot of a dish is an offer and not a charge, so it goes to the group just above it.
 - A group is the flavours if it's half and half, or its name has "sabor" or "flavour", singular or plural.
 - A group is named as extras are if its name's first or last word is "extras", "add-ons", "toppings", "adicionais", "opcionais" or "acréscimos", or the singular. "Coberturas" and "complementos" are read as "toppings" is everywhere, but their singulars are ordinary nouns. So `até 2 sabores extras, cobra-se o mais caro` may be left empty, and `até 1 cobertura, pela média` may not.
 - "Média", "médio" and "maior" are sizes too. At the end of a clause they're a charge only after "pela", "pelo" or a word about paying, so `escolha 2 batatas (média)` is refused.
 - "Half and half" has to say how it's charged.
 - A description after an option describes that option.
+- Under a dish, `Tamanhos:` alone or before a rule, as in `Tamanhos: escolha 1`, is a group's title and not a sizes line.
+- Sizes are checked as a list's options are: `P` and `p` are the same, `300` is queried, and `P, M e G` is refused. A sizes line isn't called unused while a dish below it has a problem.
+- A row of prices comes last on its line. An entry may have its own plus, `R$` or "reais", which marks that entry alone, apart from `R$` before the first price. Any of `-`, `–` and `—` means not sold. A dash with no slash after it, as in `Mussarela - 30,00 / 40,00`, isn't an entry.
+- Below a sizes line, a slash beside a price is refused unless it's part of a row or of `3,00/cada`, since an entry may be missing, as in `Camarão / / 75,00`.
+- A count in a row may be a word, but not a dash. Below a sizes line, `até 4 / 2 grátis` is a row, and is refused. With no sizes line its slash is a comma.
+- A bare number is queried even in a size that the dish leaves out. Nothing else in that size is checked.
+- Which group a line belongs to is the same in every size. A line that would add to a rule in one size, and contradict it in another, is refused.
+- An option may be typed twice in a group if no size has both.
+- A line with a problem in several sizes names the first. One in a group with no row names none.
+- A dish with sizes counts once in the number of dishes at the top of the screen.
+- The trial order starts as the lowest order over all sizes. Of two sizes that tie, L and H choose the first. A choice that's dropped on changing size doesn't come back, and nothing is chosen in its place.
 - The menu is saved every second and on leaving, as UTF-8 with LF line ends. A file that isn't UTF-8 isn't opened.
 - If something else changes the menu's file, saving stops until Ctrl-O overwrites it. A menu that can't be saved on leaving is written to a new file and printed, and the exit code is 1 unless a signal ended the editor.
 - A folder or a link called `unsaved-menu-1.txt` takes that number, as a file does. Ctrl-C and other signals to stop are ignored once the last save has begun.
