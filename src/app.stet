@@ -68,15 +68,15 @@ fn reading_of(buffer: Buffer) -> Frozen<Reading> { Frozen.of(reading.read(buffer
 
 // Keeps the trial order for as long as the dish at the caret is the same, and no longer.
 fn App.follow_caret(edit self) {
-  if @caret_entry() is some(:ready(dish)) {
-    if not (@trial is some(trial) and trial.dish == dish) { @trial = Trial.new(dish) }
+  if @caret_entry() is some(:ready(listing)) {
+    if not (@trial is some(trial) and trial.listing == listing) { @trial = Trial.new(listing) }
   } else {
     (@trial, @is_ordering) = (none, false)
   }
 }
 
 pub fn App.start_ordering(edit self) {
-  @is_ordering = @trial is some(trial) and not trial.dish.groups.is_empty()
+  @is_ordering = @trial is some(trial) and not trial.dish().groups.is_empty()
   if not @is_ordering { @notice = "There are no options to try here." }
 }
 

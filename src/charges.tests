@@ -11,8 +11,8 @@ fn charges_of(lines: [Str]) -> List<Charge>? {
   Log.line("{text}")
   found = reading.read(text)
   if not found.problem_rows().is_empty() { return none }
-  [:ready(dish)] = found.entries else panic("an option has become a dish")
-  dish.groups.map(group => group.charge)
+  [:ready(listing)] = found.entries else panic("an option has become a dish")
+  listing.servings[0].dish.groups.map(group => group.charge)
 }
 
 const upper_options: List<Str> = [": A 3,00, B 4,00", "\n- A 3,00\n- B 4,00", "\nA 3,00\nB 4,00"]

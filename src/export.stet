@@ -4,7 +4,8 @@ part export_orders, export_proofs
 import json { Json }
 import ./dish { Dish, Order, order_cost }
 import ./group { Group, Option, Picks, cost, picks_in_bounds, prices_of }
-import ./reading { Entry, Reading }
+import ./listing { Serving }
+import ./reading { Entry, Reading, servings_of }
 
 pub data Menu { currency: Text, sections: List<Section> }
 
@@ -45,7 +46,7 @@ pub fn menu_of(reading: Reading) -> Menu {
   claim fails
     == (reading.entries.is_empty() or reading.lines.any(line => line.meaning is :problem(_)))
 
-  // Each dish that was read is written once, in order, and nothing else is.
+  // Each size of each dish that was read is written once, in order, and nothing else is.
   claim if succeeds { are_exports_of(dishes_in(result.sections), reading.entries) }
 
   // Each heading starts a section, which has the dishes that were read under it.
@@ -83,10 +84,11 @@ fn section_of(take name: Text?, entries: [Entry]) -> Section {
   proved require every entry in entries { entry is :ready(_) }
   claim result.name == name and are_exports_of(result.dishes, entries)
 
-  dishes = entries.map(entry => {
-    :ready(dish) = entry else panic("a dish is held up only by a line that has a problem")
-    priced(dish)
-  })
+  var dishes = List<PricedDish>()
+  for entry in entries {
+    :ready(listing) = entry else panic("a dish is held up only by a line that has a problem")
+    dishes.append(listing.servings.map(serving => priced(serving.dish)))
+  }
 
   Section { name, dishes }
 }

@@ -67,12 +67,14 @@ spec fn dishes_in(sections: [Section]) -> [PricedDish] {
   sections.flat_map(section => section.dishes)
 }
 
+spec fn servings_in(entries: [Entry]) -> [Serving] { entries.flat_map(entry => servings_of(entry)) }
+
 spec fn are_exports_of(written: [PricedDish], entries: [Entry]) -> Bool {
-  written.size == entries.size and every i in 0..entries.size {
-    entries[i] is :ready(dish)
-      and is_export_of(written[i], dish)
+  servings = servings_in(entries)
+  written.size == servings.size and every i in 0..servings.size {
+    is_export_of(written[i], servings[i].dish)
       and is_honest(written[i])
-      and dish.has_prices(written[i].starting_cents, written[i].highest_cents)
+      and servings[i].dish.has_prices(written[i].starting_cents, written[i].highest_cents)
   }
 }
 
@@ -82,7 +84,9 @@ spec fn has_sections_of(written: [Section], reading: Reading) -> Bool {
   (unheaded == 0 or (unheaded == 1 and written[0].name is none))
     and every i, heading in reading.sections {
       written[unheaded + i].name == heading.name
-        and dishes_in(written[..unheaded + i]).size == heading.first_entry
+        and heading.first_entry <= reading.entries.size
+        and dishes_in(written[..unheaded + i]).size
+          == servings_in(reading.entries[..heading.first_entry]).size
     }
 }
 

@@ -459,12 +459,12 @@ fn DraftDish.finish(self, edit lines: List<Line>) -> Entry {
   if groups.size != @groups.size { panic("a group is dropped only for a problem on its lines") }
   found = @item else panic("a dish that can't be read has a problem")
   dish = Dish { name: found.name, description: @description, base: found.cents else 0, groups }
-  lowest = dish.lowest_price()
-  if found.cents is none and lowest == 0 {
+  if found.cents is none and dish.lowest_price() == 0 {
     lines[@row].meaning = :problem(if groups.is_empty() { :no_price } else { :free_order })
     return :held_up(@row)
   }
 
-  lines[@row].meaning = :dish(dish.name, (lowest, dish.highest_price()))
-  :ready(dish)
+  listing = Listing { name: found.name, servings: [Serving { dish }] }
+  lines[@row].meaning = :dish(listing.name, listing.prices())
+  :ready(listing)
 }

@@ -7,6 +7,7 @@ import extra/tui
 import ./dish { Dish }
 import ./group { Group, Option, Terms }
 import ./item { Item }
+import ./listing { Listing, Serving }
 import ./money { Cents }
 import ./phrases
 import ./problem { Problem }
@@ -26,7 +27,7 @@ pub type Meaning =
 pub data Line { text: Text, meaning: Meaning, entry: Size? }
 
 // A dish, or else the first of its lines that has a problem.
-pub type Entry = ready(Dish) | held_up(row: Size)
+pub type Entry = ready(Listing) | held_up(row: Size)
 
 // A section has the entries from `first_entry` up to the next section's.
 pub data Section { name: Text, first_entry: Size }
@@ -54,15 +55,20 @@ spec fn is_true_of(meaning: Meaning, entry: Entry) -> Bool {
   match meaning {
     :blank | :section(_) => false
     :dish(name, some((lowest, highest))) =>
-      entry is :ready(dish) and dish.name == name and dish.has_prices(lowest, highest)
+      entry is :ready(listing) and listing.name == name and listing.has_prices(lowest, highest)
     :dish(_, none) => entry is :held_up(_)
-    :option(name, cents) => if entry is :ready(dish) {
-      dish.groups.any(group => lists(group.options, name, cents))
+    :option(name, cents) => every serving in servings_of(entry) {
+      serving.dish.groups.any(group => lists(group.options, name, cents))
     }
-    :rule(_, terms, offered) => terms.least <= offered
-      and if entry is :ready(dish) { dish.groups.any(group => is_group_of(group, terms, offered)) }
+    :rule(_, terms, offered) => terms.least <= offered and every serving in servings_of(entry) {
+      serving.dish.groups.any(group => is_group_of(group, terms, offered))
+    }
     :description(_) | :problem(_) => true
   }
+}
+
+pub spec fn servings_of(entry: Entry) -> [Serving] {
+  if entry is :ready(listing) { listing.servings } else { [] }
 }
 
 spec fn lists(options: [Option], name: Text, cents: Cents) -> Bool {

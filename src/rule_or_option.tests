@@ -13,8 +13,8 @@ fn groups_with(line: Str, margin: Str, place: Int) -> List<Group>? {
   Log.line("{text}")
   found = reading.read(text)
   if not found.problem_rows().is_empty() { return none }
-  [:ready(dish)] = found.entries else panic("it isn't one dish")
-  dish.groups
+  [:ready(listing)] = found.entries else panic("it isn't one dish")
+  listing.servings[0].dish.groups
 }
 
 fn expect_one_group_of_three(groups: [Group]) {

@@ -23,7 +23,7 @@ fn expect_line(line: Str, is_group: Bool) {
     Log.line("{text}")
     found = reading.read(text)
     if is_group {
-      expect found.entries is [:ready(dish)] and dish.groups.size == 1
+      expect found.entries is [:ready(listing)] and listing.servings[0].dish.groups.size == 1
     } else {
       expect found.problem_rows() == [1]
     }

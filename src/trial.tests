@@ -6,8 +6,8 @@ fn burger() -> Trial {
     choose a bun: brioche 3,00, plain 1,00
     up to 2 toppings, first free: bacon 5,00, egg 2,00, cheese 3,00
     """
-  [:ready(dish)] = reading.read(menu).entries else panic("the burger has no problems")
-  Trial.new(dish)
+  [:ready(listing)] = reading.read(menu).entries else panic("the burger has no problems")
+  Trial.new(listing)
 }
 
 type Step = left | right | up | down | toggle | cheapest | dearest
@@ -60,8 +60,8 @@ test "a pizza whose only flavour is dropped has no total" {
     - Camarão 62,00
     escolha 1 borda: simples 2,00, catupiry 8,00
     """
-  [:ready(dish)] = reading.read(menu).entries else panic("the pizza has no problems")
-  var trial = Trial.new(dish)
+  [:ready(listing)] = reading.read(menu).entries else panic("the pizza has no problems")
+  var trial = Trial.new(listing)
   expect trial.total() == 4200
   trial.toggle()
   expect trial.total() is none

@@ -9,7 +9,7 @@ import ./wording
 
 pub fn show(edit app: App, height: Size) {
   border = if app.is_ordering { ui.theme().focus } else { ui.theme().muted }
-  title = if app.trial is some(trial) { "Trial order: {trial.dish.name}" } else { "Trial order" }
+  title = if app.trial is some(trial) { "Trial order: {trial.listing.name}" } else { "Trial order" }
   ui.panel(title, height: :fixed(height), padding: (1, 0), border_style: border, () => {
     if app.trial is some(trial) {
       ui.canvas((edit frame) => draw_groups(edit frame, trial, app.is_ordering))
@@ -49,15 +49,15 @@ fn show_total(trial: Trial) {
     Run { text: "Can't be ordered", style: Style { color: :red, bold: true } }
   }
 
-  lowest = money.format(trial.dish.lowest_price())
-  highest = money.format(trial.dish.highest_price())
-  ui.styled_text([total, Run { text: "   lowest {lowest}   highest {highest}" }], wraps: false)
+  (lowest, highest) = trial.listing.prices()
+  range = "   lowest {money.format(lowest)}   highest {money.format(highest)}"
+  ui.styled_text([total, Run { text: range }], wraps: false)
 }
 
 // Each group starts a row, and its options flow on from its heading.
 fn draw_groups(edit frame: Frame, trial: Trial, has_focus: Bool) {
   var rows = List<List<Run>>(), cursor_row = 0
-  for at, group in trial.dish.groups {
+  for at, group in trial.dish().groups {
     picks = trial.order[at][..]
     rows.push(heading(group, picks))
     for place, pick in group.as_typed() {

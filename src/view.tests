@@ -205,7 +205,7 @@ test "whatever is pressed, the reading and the trial are of the text as it stand
     session.send_keys(any_keys[choice % any_keys.size])
     _ = render(edit session, edit state)
     expect state.reading.lines == reading.read(state.buffer.text()).lines
-    if state.trial is some(trial) { expect state.caret_entry() == :ready(trial.dish) }
+    if state.trial is some(trial) { expect state.caret_entry() == :ready(trial.listing) }
     if state.trial is none { expect state.caret_entry() is not some(:ready(_)) }
   }
 }
