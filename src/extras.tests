@@ -23,7 +23,7 @@ fn expect_sold_alone(name: Str, is_sold: Bool) {
       Log.line("{text}")
       found = reading.read(text)
       if is_sold {
-        expect found.lines.last()?.meaning is some(:dish(_, some((300, 300))))
+        expect found.lines.last()?.meaning is some(:dish(_, some((300, 300)), _))
       } else {
         expect found.problem_rows() == [above.count("\n")]
       }
@@ -71,7 +71,7 @@ test "a dish may have a word for extras among others" {
 test "an option may still say that it's optional, or be called an extra" {
   option = each("Borda (opcional) 3,00", "Adicional 3,00")
   found = reading.read("Pizza 40,00\naté 1{each("\n- ", "\n", ": ")}{option}")
-  expect found.lines[0].meaning == :dish("Pizza", (4000, 4300))
+  expect found.lines[0].meaning == :dish("Pizza", (4000, 4300), :same(4000))
 }
 
 // Lines to pair into menus. Each `_` becomes the word for toppings.

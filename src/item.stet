@@ -30,7 +30,7 @@ const not_plurals: List<Str> = ["gratis", "menos", "simples", "plus", "less"]
 pub const each_words: List<Str> = ["each", "cada"]
 
 // Words that make the number before them a price.
-const price_words: List<Str> = each_words + ["reais", "real"]
+pub const price_words: List<Str> = each_words + ["reais", "real"]
 
 // After these, a number may be a price however it's typed, as in "3rs" or "1 extra".
 const amount_words: List<Str> = [
@@ -103,9 +103,7 @@ pub fn read(line: [Token]) -> Item {
   }
 
   if line.get(at + 1)?.is_mark("%") == true { fail Problem.percentage }
-  if not line[at + 1..].all(token => token.kind is :mark or token.is_word(price_words)) {
-    fail Problem.words_after_price
-  }
+  if not line[at + 1..].all(token => may_follow_price(token)) { fail Problem.words_after_price }
 
   start = if at > 0 and line[at - 1].kind is :currency { at - 1 } else { at }
   sign_at = line[..start].find_last_where(token => not token.is_mark("([")) else -1
@@ -126,6 +124,11 @@ pub fn read(line: [Token]) -> Item {
 pub fn has_price(line: [Token]) -> Bool {
   any at in 0..line.size { is_price(line, at) }
 }
+
+pub fn may_follow_price(token: Token) -> Bool { token.kind is :mark or token.is_word(price_words) }
+
+// Returns whether a number is plainly a size, a count or an item number.
+pub fn is_in_name(line: [Token], at: Size) -> Bool { role(line, at) is :name }
 
 // A single letter is left out, since it may be a size.
 pub fn is_unit(token: Token) -> Bool {

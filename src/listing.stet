@@ -20,6 +20,8 @@ spec fn can_cost(dish: Dish, cents: Int) -> Bool {
   any order: Order { dish.allows(order) and order_cost(dish, order) == cents }
 }
 
+pub fn Listing.has_sizes(self) -> Bool { @servings[0].size is not none }
+
 // Returns the index of the serving that the lowest price belongs to.
 pub fn Listing.cheapest(self) -> Size {
   @servings.find_min_by(serving => serving.dish.lowest_price()) else panic("there's a serving")

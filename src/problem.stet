@@ -50,6 +50,20 @@ pub type Problem =
   | no_dish_above
   | no_price
   | free_order
+  | too_few_sizes
+  | priced_sizes
+  | sizes_under_dish
+  | unused_sizes
+  | no_sizes_line
+  | row_length(entries: Size, sizes: Size)
+  | broken_row
+  | in_no_size
+  | in_size(size: Text, problem: Problem)
+
+// A query is left as it is, since it's about what was typed and is answered there.
+pub fn Problem.in_size_of(take self, size: Text?) -> Problem {
+  if size is some(name) and self is not :size_or_price(_) { :in_size(name, self) } else { self }
+}
 
 // Says what's wrong, and then how to mend it.
 pub fn Problem.message(self) -> Text {
@@ -68,7 +82,7 @@ pub fn Problem.message(self) -> Text {
     :typed_starting_price =>
       "Don't type a starting price. Give the real prices, and it's worked out."
     :several_prices =>
-      "More than one price. For sizes, put 'choose one size' under the dish, and list them."
+      "More than one price. Put a sizes line above, as in 'tamanhos: P, G', then type 5,00 / 8,00."
     :words_after_price => "The price has to come last. A description goes on its own line, after >."
     :no_name => "This needs a name."
     :unknown_words(words) =>
@@ -107,5 +121,15 @@ pub fn Problem.message(self) -> Text {
     :no_price => "No price. If this is a heading, start it with #. If it's a description, with >."
     :free_order =>
       "This could be ordered for nothing. Give it a price, or require a choice that has one."
+    :too_few_sizes => "A sizes line needs two or more names, as in 'tamanhos: P, M, G'."
+    :priced_sizes => "A sizes line has no prices. Give them to each dish, as in 5,00 / 8,00."
+    :sizes_under_dish => "A sizes line goes above its dishes, after a heading or a blank line."
+    :unused_sizes => "No dish below uses these sizes. Give one a row, as in 5,00 / 8,00."
+    :no_sizes_line => "A row needs a sizes line above it in its section, as in 'tamanhos: P, M, G'."
+    :row_length(entries, sizes) => "This row has {entries} entries for {sizes} sizes. Give each size one, with - for a missing price."
+    :broken_row =>
+      "A slash here has no price on one side. Give each size a price, or - if not sold."
+    :in_no_size => "This isn't sold in any size. Give it a price in one that the dish has."
+    :in_size(size, problem) => "In {size}: {problem.message()}"
   }
 }

@@ -26,13 +26,20 @@ type DraftGroup {
   claim @options.all_distinct(option => option.name)
   claim every option in @options { @names.has(text_search.fold(option.name)) }
 
-type DraftDish { row: Size, item: Item?, description: Text = "", groups: List<DraftGroup> = [] }
+type DraftDish {
+  row: Size,
+  item: BySize<Item>?,
+  columns: List<Column>,  // This is empty if there's no sizes line.
+  description: Text = "",
+  groups: List<DraftGroup> = [],
+}
 
 // It isn't a Reading until its last dish has ended.
 type Reader {
   lines: List<Line> = [],
   entries: List<Entry> = [],
   sections: List<Section> = [],
+  sizes: SizesLine? = none,
   dish: DraftDish? = none,
 }
 
@@ -73,6 +80,7 @@ fn Reader.read_line(edit self, text: Str, row: Size) -> Meaning {
   }
 
   if first.is_mark(">") { return @describe(unicode.trim(rest)) }
+  if is_sizes_line(line, is_under_dish: @dish is not none) { return @start_sizes(line[2..], row) }
 
   if edit @dish is some(draft) and edit draft.groups.last() is some(group) and group.is_in_doubt {
     group.is_in_doubt = false
@@ -108,7 +116,7 @@ fn Reader.start_section(edit self, name: Str) -> Meaning {
   claim @is_sound() and @dish is none and @texts() == (old self).texts()
   claim if succeeds { result is :section(_) }
 
-  @end_dish()
+  @end_sizes()
   if name.is_empty() { fail Problem.no_name }
   @sections.push(Section { name, first_entry: @entries.size })
   :section(name)
@@ -124,13 +132,24 @@ fn Reader.start_dish(edit self, line: [Token], row: Size) -> Meaning {
   @end_dish()
 
   // The lines below belong to this dish even if it can't be read.
-  @dish = DraftDish { row, item: none }
-  found = item.read(line)
-  if found.is_surcharge { fail Problem.surcharge_without_rule }
+  columns = @sizes?.columns else []
+  @dish = DraftDish { row, item: none, columns }
+  found = size_row.read_item(line, columns)
+  if found.any(own => own.is_surcharge) { fail Problem.surcharge_without_rule }
   if rule.may_be_extra(line) { fail Problem.dish_or_extra }
-  @dish = DraftDish { row, item: found }
-  :dish(found.name, none)
+
+  sold = List.filled_by(columns.size, at => Column {
+    size: columns[at].size,
+    is_sold: found.at(at) is not none,
+  })
+
+  @dish = DraftDish { row, item: found, columns: sold }
+  :dish(name_of(found), none, prices_of(found))
 }
+
+fn name_of(found: BySize<Item>) -> Text { found.first()?.name else panic("it's sold in some size") }
+
+fn prices_of(found: BySize<Item>) -> BySize<Cents> { found.map(own => own.cents else 0) }
 
 // A description is of the option above it, or else of the dish.
 fn Reader.describe(edit self, words: Str) -> Meaning {
@@ -141,7 +160,7 @@ fn Reader.describe(edit self, words: Str) -> Meaning {
   }
 
   draft.description = "{draft.description} {words}".trim()
-  :description(draft.item?.name else "the dish")
+  :description(if draft.item is some(found) { name_of(found) } else { "the dish" })
 }
 
 // The line's meaning is filled in when its group ends, since a later line may add to the rule.
@@ -433,8 +452,8 @@ fn DraftDish.finish(self, edit lines: List<Line>) -> Entry {
     invariant every row in @row..lines.size {
       match lines[row].meaning {
         :blank => any i in at..@groups.size { @groups[i].is_rule_at(row) }
-        :section(_) => false
-        :dish(_, prices) => row == @row and prices is none
+        :section(_) | :sizes(_) => false
+        :dish(_, prices, _) => row == @row and prices is none
         :option(..) => lines[row].meaning == old lines[row].meaning
         :rule(_, terms, offered) => terms.least <= offered
           and (not @is_whole() or groups.any(group => is_group_of(group, terms, offered)))
@@ -458,13 +477,37 @@ fn DraftDish.finish(self, edit lines: List<Line>) -> Entry {
   prove groups.size == @groups.size and @item is not none
   if groups.size != @groups.size { panic("a group is dropped only for a problem on its lines") }
   found = @item else panic("a dish that can't be read has a problem")
-  dish = Dish { name: found.name, description: @description, base: found.cents else 0, groups }
-  if found.cents is none and dish.lowest_price() == 0 {
-    lines[@row].meaning = :problem(if groups.is_empty() { :no_price } else { :free_order })
+  listing = @listing(found, groups) catch problem {
+    lines[@row].meaning = :problem(problem)
     return :held_up(@row)
   }
 
-  listing = Listing { name: found.name, servings: [Serving { dish }] }
-  lines[@row].meaning = :dish(listing.name, listing.prices())
+  lines[@row].meaning = :dish(listing.name, listing.prices(), prices_of(found))
   :ready(listing)
+}
+
+// Makes a dish of each size that's sold, or just one if no line has a row.
+fn DraftDish.listing(self, found: BySize<Item>, groups: [Group]) -> Listing {
+  has_sizes = found is :row(_)
+  name = name_of(found)
+  var servings = List<Serving>()
+  for column in 0..if has_sizes { @columns.size } else { 1 } {
+    own = found.at(column) else continue
+    size: Text? = if has_sizes { @columns[column].size } else { none }
+    dish = Dish {
+      name: if size is some(label) { "{name} ({label})" } else { name },
+      description: @description,
+      base: own.cents else 0,
+      groups,
+    }
+
+    if own.cents is none and dish.lowest_price() == 0 {
+      problem: Problem = if dish.groups.is_empty() { :no_price } else { :free_order }
+      fail problem.in_size_of(size)
+    }
+
+    servings.push(Serving { size, column, dish })
+  }
+
+  Listing { name, servings }
 }

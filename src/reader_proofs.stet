@@ -32,7 +32,7 @@ spec fn Reader.may_add(self, text: Str, meaning: Meaning) -> Bool {
   if @dish is some(draft) {
     draft.has_line(@lines.size, meaning) and draft.is_whole_or_marked(@lines)
   } else {
-    meaning is :section(_) or (meaning is :blank and is_blank(text))
+    meaning is :section(_) | :sizes(_) or (meaning is :blank and is_blank(text))
   }
 }
 
@@ -43,8 +43,8 @@ spec fn DraftDish.is_draft_of(self, lines: [Line]) -> Bool {
 spec fn DraftDish.has_line(self, row: Int, meaning: Meaning) -> Bool {
   match meaning {
     :blank => @has_rule_at(row)
-    :section(_) | :rule(..) => false
-    :dish(_, prices) => row == @row and prices is none
+    :section(_) | :sizes(_) | :rule(..) => false
+    :dish(_, prices, _) => row == @row and prices is none
     :option(name, cents) => any i in 0..@groups.size { lists(@groups[i].options, name, cents) }
     :description(_) | :problem(_) => true
   }

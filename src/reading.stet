@@ -1,9 +1,10 @@
 // Reads a whole menu: what each line means, and the dishes that the lines add up to.
-part reader, reader_proofs
+part reader, reader_proofs, sizes_line
 
 import text_search
 import unicode
 import extra/tui
+import ./by_size { BySize, Column }
 import ./dish { Dish }
 import ./group { Group, Option, Terms }
 import ./item { Item }
@@ -12,12 +13,15 @@ import ./money { Cents }
 import ./phrases
 import ./problem { Problem }
 import ./rule { Rule }
+import ./size_row
 import ./tokens { Token }
 
 pub type Meaning =
   | blank
   | section(Text)
-  | dish(name: Text, prices: (Int, Int)?)  // It has no prices while any of its lines has a problem.
+  | sizes(List<Text>)
+  // It has no lowest and highest price while any of its lines has a problem.
+  | dish(name: Text, prices: (Int, Int)?, base: BySize<Cents>)
   | description(of: Text)
   | rule(group: Text, terms: Terms, offered: Size)
   | option(name: Text, cents: Cents)
@@ -45,7 +49,7 @@ pub type Reading {
 spec fn is_accounted_for(line: Line, entries: [Entry]) -> Bool {
   match line.meaning {
     :blank => is_blank(line.text)
-    :section(_) | :problem(_) => true
+    :section(_) | :sizes(_) | :problem(_) => true
     else => line.entry is some(at) and at < entries.size and is_true_of(line.meaning, entries[at])
   }
 }
@@ -53,10 +57,10 @@ spec fn is_accounted_for(line: Line, entries: [Entry]) -> Bool {
 // What's shown beside a line is true of the dish that it belongs to, unless that's held up.
 spec fn is_true_of(meaning: Meaning, entry: Entry) -> Bool {
   match meaning {
-    :blank | :section(_) => false
-    :dish(name, some((lowest, highest))) =>
+    :blank | :section(_) | :sizes(_) => false
+    :dish(name, some((lowest, highest)), _) =>
       entry is :ready(listing) and listing.name == name and listing.has_prices(lowest, highest)
-    :dish(_, none) => entry is :held_up(_)
+    :dish(_, none, _) => entry is :held_up(_)
     :option(name, cents) => every serving in servings_of(entry) {
       serving.dish.groups.any(group => lists(group.options, name, cents))
     }
@@ -100,7 +104,7 @@ pub fn read(text: Str) -> Reading {
     reader.add_line(line)
   }
 
-  reader.end_dish()
+  reader.end_sizes()
   Reading { lines: take reader.lines, entries: take reader.entries, sections: take reader.sections }
 }
 

@@ -2,7 +2,7 @@
 fn prices(text: Str) -> List<(Text, Int, Int)> {
   expect problems(text).is_empty()
   read(text).lines.filter_map(line => {
-    :dish(name, some((lowest, highest))) = line.meaning else return none
+    :dish(name, some((lowest, highest)), _) = line.meaning else return none
     (name, lowest, highest)
   })
 }
@@ -68,7 +68,7 @@ test "a group that demands more than it offers holds up its dish, and no other" 
   menu = "Prato 25,00\nchoose three sides\n- Arroz\n- Feijão\n\nSuco 8,00"
   expect problems(menu) == [(2, :too_few_options(3, 2))]
   expect read(menu).entries is [:held_up(1), :ready(_)]
-    and read(menu).lines[0].meaning == :dish("Prato", none)
+    and read(menu).lines[0].meaning == :dish("Prato", none, :same(2500))
   expect problems("Pizza\nmeio a meio, pela média\n- Atum 40,00") == [(2, :too_few_options(2, 1))]
   expect problems("Prato 25,00\nchoose two sides\nfirst topping free\n- A\n- B")
     == [(2, :too_few_options(2, 0))]

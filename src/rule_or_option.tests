@@ -70,7 +70,8 @@ test "a rule that's set off from the options may have a dash" {
     "escolha 2\n- A 1,00\n- B 2,00\n* escolha 1 sabor\n- C 4,00\n* pela média",
     "- escolha 2\n- A 1,00\n- B 2,00\n- escolha 1 sabor\n- C 4,00\n- pela média",
   )
-  expect reading.read("Prato 10,00\n{menu}").lines[0].meaning == :dish("Prato", (1700, 1700))
+  expect reading.read("Prato 10,00\n{menu}").lines[0].meaning
+    == :dish("Prato", (1700, 1700), :same(1000))
 }
 
 test "an option may say that it's optional, or that it's free" {

@@ -63,8 +63,9 @@ pub fn style_of(meaning: Meaning) -> Style {
   match meaning {
     :blank | :option(..) => Style {}
     :section(_) => Style { color: :magenta, bold: true }
-    :dish(_, some(_)) => Style { color: :green, bold: true }
-    :dish(_, none) | :description(_) => Style { dim: true }
+    :sizes(_) => Style { color: :magenta }
+    :dish(_, some(_), _) => Style { color: :green, bold: true }
+    :dish(_, none, _) | :description(_) => Style { dim: true }
     :rule(..) => Style { color: :cyan }
     :problem(:size_or_price(_)) => Style { color: :yellow, bold: true }
     :problem(_) => Style { color: :red, bold: true }

@@ -1,4 +1,5 @@
 // Tells the user how a line was read. The numbers come first, since a narrow screen cuts the end.
+import ./by_size { Cell }
 import ./group { Charge }
 import ./money
 import ./reading { Meaning }
@@ -7,8 +8,10 @@ pub fn describe(meaning: Meaning) -> Text {
   match meaning {
     :blank => ""
     :section(name) => "Section: {name}"
-    :dish(name, some((lowest, highest))) => "{money.format_range(lowest, highest)} · {name}"
-    :dish(name, none) => "No price yet · {name}"
+    :sizes(names) => "Sizes: {names.join(" / ")}"
+    :dish(name, prices, :same(_)) => "{price_range(prices)} · {name}"
+    :dish(name, prices, :row(cells)) =>
+      "{price_range(prices)} · {name} · {each_size(cells, cents => money.format(cents))}"
     :description(name) => "  describes {name}"
     :rule(name, terms, offered) =>
       "  {count(terms.least, min(terms.most, offered))} of {offered}{charge(terms.charge)} · {name}"
@@ -16,6 +19,20 @@ pub fn describe(meaning: Meaning) -> Text {
     :option(name, cents) => "    +{money.format(cents)} · {name}"
     :problem(problem) => problem.message()
   }
+}
+
+fn price_range(prices: (Int, Int)?) -> Text {
+  if prices is some((lowest, highest)) {
+    money.format_range(lowest, highest)
+  } else {
+    "No price yet"
+  }
+}
+
+fn each_size<T>(cells: [Cell<T>], word: fn(T) -> Text) -> Text {
+  cells
+    .map(cell => "{cell.size}: {cell.value.map(value => word(value)) else "not sold"}")
+    .join(" / ")
 }
 
 pub fn count(least: Size, most: Size) -> Text {

@@ -1,0 +1,57 @@
+// Something that a line gives once for every size, or once for each.
+import ./problem { Problem }
+
+// A size of the sizes line, and whether the dish that's being read is sold in it.
+pub data Column { size: Text, is_sold: Bool = true }
+
+// `value` is none where it isn't sold.
+pub data Cell<T> { size: Text, value: T? }
+
+// A row has a cell for each column.
+pub type BySize<T> = same(T) | row(List<Cell<T>>)
+
+// Returns a row of what `value_in` gives for each column that's sold. A problem names its size.
+pub fn row_of<T>(columns: [Column], value_in: fn(Size) -> T? fails Problem) -> BySize<T> {
+  var cells = List<Cell<T>>()
+  for at, column in columns {
+    value: T? = if column.is_sold {
+      value_in(at) catch problem { fail problem.in_size_of(column.size) }
+    } else {
+      none
+    }
+
+    cells.push(Cell { size: column.size, value })
+  }
+
+  :row(cells)
+}
+
+pub fn BySize.at(self, column: Size) -> read T? {
+  match self {
+    :same(value) => value
+    :row(cells) => (try cells.get(column)).value
+  }
+}
+
+// Returns the value in the first size that has one.
+pub fn BySize.first(self) -> read T? {
+  match self {
+    :same(value) => value
+    :row(cells) => (try cells.first_where(cell => cell.value is not none)).value
+  }
+}
+
+pub fn BySize.any(self, test: fn(T) -> Bool) -> Bool {
+  match self {
+    :same(value) => test(value)
+    :row(cells) => cells.any(cell => cell.value is some(value) and test(value))
+  }
+}
+
+pub fn BySize.map<T, U>(self, convert: fn(T) -> U) -> BySize<U> {
+  match self {
+    :same(value) => :same(convert(value))
+    :row(cells) =>
+      :row(cells.map(cell => Cell { size: cell.size, value: cell.value.map(own => convert(own)) }))
+  }
+}

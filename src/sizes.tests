@@ -1,0 +1,162 @@
+// Types menus with sizes, and reads back the export. " | " stands for a new line.
+import ./export { PricedDish }
+import ./problem { Problem }
+import ./reading { Reading }
+import ./wording
+
+fn read(menu: Str) -> Reading { reading.read(menu.replace(" | ", "\n")) }
+
+fn dishes(menu: Str) -> List<PricedDish> {
+  expect problems(menu) == []
+  export.menu_of(read(menu)).sections.flat_map(section => copy section.dishes)
+}
+
+fn prices(menu: Str) -> List<(Text, Int, Int)> {
+  dishes(menu).map(dish => (copy dish.name, dish.starting_cents, dish.highest_cents))
+}
+
+// Returns each problem, with its line counted from 1.
+fn problems(menu: Str) -> List<(Int, Problem)> {
+  found = read(menu)
+  rows = found.problem_rows()
+  if not rows.is_empty() { expect export.menu_of(found) fails :unsettled(_) }
+  rows.map(row => {
+    :problem(problem) = found.lines[row].meaning else panic("it's a problem's row")
+    (row + 1, problem)
+  })
+}
+
+fn reading_of(menu: Str, line: Int) -> Text {
+  wording.describe(read(menu).lines[line - 1].meaning).trim()
+}
+
+test "each size that's sold is a dish, and a dish with no row stays one" {
+  menu = "tamanhos: P, M, G | Feijoada - / 30,00/38,00 | > Com couve | Frango 1/2 30,00"
+  expect prices(menu)
+    == [("Feijoada (M)", 3000, 3000), ("Feijoada (G)", 3800, 3800), ("Frango 1/2", 3000, 3000)]
+  expect dishes(menu).map(dish => dish.description else "") == ["Com couve", "Com couve", ""]
+  expect reading_of(menu, 1) == "Sizes: P / M / G"
+  expect reading_of(menu, 2)
+    == "R$ 30,00 to R$ 38,00 · Feijoada · P: not sold / M: R$ 30,00 / G: R$ 38,00"
+}
+
+test "single prices and counts hold for every size" {
+  expect prices("sizes: P, G | Suco 8,00 / 5,00 | escolha 1: mel 1,00, leite 2,00")
+    == [("Suco (P)", 900, 1000), ("Suco (G)", 600, 700)]
+}
+
+test "sizes are listed as options are" {
+  (listed, first, second) = each(
+    ("P/G", "P", "G"),
+    ("300 ml ou 1,5 L", "300 ml", "1,5 L"),
+    (`"30"; "35"`, "30", "35"),
+    ("Broto (4 fatias, fina), meio a meio", "Broto (4 fatias, fina)", "meio a meio"),
+  )
+  expect prices("{each("tamanhos", "SIZES", "  Tamanhos ")}: {listed} | Suco 5,00 / 8,00")
+    == [("Suco ({first})", 500, 500), ("Suco ({second})", 800, 800)]
+}
+
+test "a sizes line needs two or more different names, with no prices" {
+  (listed, problem): (Str, Problem) = each(
+    ("", :too_few_sizes),
+    ("P", :too_few_sizes),
+    ("P, p", :repeated_option("p")),
+    ("P 5,00, G 8,00", :priced_sizes),
+    ("P, M e G", :one_option_or_two),
+  )
+  expect problems("tamanhos: {listed} | Suco 5,00 / 8,00") == [(1, problem), (2, :no_sizes_line)]
+  expect problems("tamanhos: 300, 500 | Suco 5,00 / 8,00")[0] is (1, :size_or_price(_))
+}
+
+test "a sizes line comes first, or after a heading or a blank line" {
+  sized = "tamanhos: P, G | Suco 5,00 / 8,00"
+  expect problems("Pastel 9,00 | {each("", "---", "# Sucos")} | {sized}") == []
+  expect problems("Pastel 9,00 | {sized}") == [(2, :sizes_under_dish)]
+  expect problems("Pastel 9,00 | extras | {each("- Ovo", "Ovo")} | {sized}")
+    == [(4, :sizes_under_dish)]
+}
+
+test "a sizes line holds until the next one, or a heading" {
+  menu = "tamanhos: P, G | A 1,00 / 2,00 |  | B - / 3,00 |  | sizes: S, M, L | C - / - / 4,00"
+  expect prices(menu).map(dish => copy dish.0) == ["A (P)", "A (G)", "B (G)", "C (L)"]
+  expect problems("{menu} | # Doces | Banana - / - / 30,00") == [(9, :no_sizes_line)]
+}
+
+test "a sizes line that no dish uses is refused" {
+  below = each("", "Suco 8,00", "# Sucos | Suco 8,00", "sizes: S, L | Suco 5,00 / 8,00")
+  expect problems("tamanhos: P, G | {below}") == [(1, :unused_sizes)]
+}
+
+test "under a dish, tamanhos may still be a group's title" {
+  group = each(
+    "Tamanhos: escolha 1: P 5,00, G 8,00",
+    "Tamanhos: | escolha 1 | - P 5,00 | - G 8,00",
+    "Sizes: choose one | P 5,00 | G 8,00",
+    "escolha o tamanho: P 5,00 / G 8,00",
+  )
+  expect prices("Suco | {group}") == [("Suco", 500, 800)]
+}
+
+const atum = "tamanhos: P, M, G | Atum 31,00 / 41,00 / 51,00"
+
+test "a row's prices are typed as any others are, and R$ before the first marks them all" {
+  row = each(
+    "30,00/40.00/50,00",
+    "- 30,00 / 40,00 / 50,00",
+    "..... (30,00 / 40,00 / 50,00)",
+    "R$ 30 / 40 / 50",
+    "R$30/R$40/R$50",
+    "30 reais / R$ 40 / 50,00 cada",
+  )
+  expect prices("{atum} | Mussarela {row}")[3..]
+    == [("Mussarela (P)", 3000, 3000), ("Mussarela (M)", 4000, 4000), ("Mussarela (G)", 5000, 5000)]
+  expect prices("{atum} | Coco {each("- / R$ 40 / -", "R$ – / 40 / —", "- -/40,00/-")}")[3..]
+    == [("Coco (M)", 4000, 4000)]
+}
+
+test "a row that can't be given to the sizes is refused" {
+  (line, problem): (Str, Problem) = each(
+    ("Mussarela 30,00 / 40,00", :row_length(2, 3)),
+    ("Mussarela - 30,00 / 40,00", :row_length(2, 3)),
+    ("Mussarela 30,00 / 40,00 / 50,00 / 60,00", :row_length(4, 3)),
+    ("Mussarela - / - / -", :in_no_size),
+    ("Marmita P 18,00 / M 22,00 / G 26,00", :several_prices),
+    ("Mussarela 20,00 30,00 / 40,00 / 50,00", :in_size("P", :several_prices)),
+    ("Mussarela 30,00 / 40,00 / -50,00", :several_prices),
+    ("Mussarela R$ 30 / 0,125 / 50", :in_size("M", :bad_price("0,125"))),
+    ("Mussarela 30,00 / +40,00 / 50,00", :surcharge_without_rule),
+    ("Mussarela desde - / 40,00 / 50,00", :in_size("M", :typed_starting_price)),
+    ("Adicional - / 4,00 / 5,00", :dish_or_extra),
+  )
+  expect problems("{atum} | {line}") == [(3, problem)]
+}
+
+test "a price with an entry missing beside it isn't given to every size" {
+  row = each("/ / 75,00", "x / x / R$ 75", "- / - 75,00", "75,00 / /", "1/2/R$ 3")
+  expect problems("{atum} | Camarão {row}") == [(3, :broken_row)]
+  expect prices("Camarão {row}").size == 1
+}
+
+test "a bare number in a row is queried, unless R$ comes before the first price" {
+  (row, number) = each(
+    ("30 / 40 / 50", "30"),
+    ("30,00 / 40,00 / 50", "50"),
+    ("30,00 / R$ 40 / 50", "50"),
+    ("+30 / 40 / 50", "40"),
+    ("30 / 40 / 50 reais", "30"),
+    ("35 30 / 40 / 50", "35"),
+    ("35 R$ 30 / 40 / 50", "35"),
+  )
+  expect problems("{atum} | Pizza {row}") is [(3, :size_or_price(query))] and query.number == number
+}
+
+test "a slash in a name isn't a row" {
+  name = each("Frango 1/2", "Combo nº 1 / 2 sucos", "Doce -/- leite", "Açaí c/ mel")
+  expect prices("{atum} | {name} 9,00")[3..] == [(name, 900, 900)]
+  expect prices("{atum} | {name} - / 9,00 / -")[3..] == [("{name} (M)", 900, 900)]
+}
+
+test "more than one price points to the sizes line" {
+  line = each("Suco 5,00 / 8,00", "Suco P 5,00 G 8,00")
+  expect reading_of(line, 1).contains("sizes line") and reading_of(line, 1).contains("tamanhos:")
+}
