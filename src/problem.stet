@@ -57,6 +57,7 @@ pub type Problem =
   | no_sizes_line
   | row_length(entries: Size, sizes: Size)
   | broken_row
+  | row_in_list
   | in_no_size
   | in_size(size: Text, problem: Problem)
 
@@ -129,6 +130,7 @@ pub fn Problem.message(self) -> Text {
     :row_length(entries, sizes) => "This row has {entries} entries for {sizes} sizes. Give each size one, with - for a missing price."
     :broken_row =>
       "A slash here has no price on one side. Give each size a price, or - if not sold."
+    :row_in_list => "A list can't have a row of prices. Put each option on a line of its own."
     :in_no_size => "This isn't sold in any size. Give it a price in one that the dish has."
     :in_size(size, problem) => "In {size}: {problem.message()}"
   }

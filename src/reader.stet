@@ -9,10 +9,12 @@ const after_each: List<Str> = ["or", "ou", "and", "e", "one", "um", "uma"]
 // How a group's options are set off from dishes. Its first option decides. An indent is in columns.
 type Style = dashed | indented(Size)
 
+data DraftOption { name: Text, description: Text = "", prices: BySize<Cents> }
+
 type DraftGroup {
   rule: Rule?,  // This is none if its line couldn't be read.
   rows: List<Size>,
-  options: List<Option> = [],
+  options: List<DraftOption> = [],
   names: Set<Text> = Set(),
   style: Style? = none,
   // The indent and the dash of its rule's latest line, and of its latest option's.
@@ -23,7 +25,11 @@ type DraftGroup {
   // Whether it was closed by an offer that may have been meant to start the next group.
   is_in_doubt: Bool = false,
 }
-  claim @options.all_distinct(option => option.name)
+  claim every j in 0..@options.size, i in 0..j, column: Size {
+    if @options[i].prices.at(column) is not none and @options[j].prices.at(column) is not none {
+      @options[i].name != @options[j].name
+    }
+  }
   claim every option in @options { @names.has(text_search.fold(option.name)) }
 
 type DraftDish {
@@ -103,8 +109,8 @@ fn Reader.read_line(edit self, text: Str, row: Size) -> Meaning {
   style: Style = if has_dash { :dashed } else { :indented(tui.display_width(margin)) }
   if edit @dish is some(draft) and edit draft.groups.last() is some(group) and group.takes(style) {
     group.option_margin = margin
-    found = group.add_option(content, style)
-    return :option(found.name, found.cents else 0)
+    found = group.add_option(content, style, draft.columns)
+    return :option(name_of(found), prices_of(found))
   }
 
   if has_dash { fail Problem.option_without_rule }
@@ -277,10 +283,10 @@ fn DraftGroup.add_list(edit self, listed: [[Token]]) {
       fail Problem.one_option_or_two
     }
 
-    found = @add_option(line, :dashed)
+    :same(found) = @add_option(line, :dashed, columns: []) else panic("a row needs columns")
     cents = found.cents else continue
     if found.says_each {
-      for edit option in @options[first_unpriced..] { option.cents = cents }
+      for edit option in @options[first_unpriced..] { option.prices = :same(cents) }
     }
 
     first_unpriced = @options.size
@@ -302,6 +308,7 @@ fn split_list(listed: [Token]) -> List<[Token]> {
 
   if depth > 0 { fail Problem.open_bracket }
   options.push(listed[start..])
+  if options.any(option => size_row.has_prices(option)) { fail Problem.row_in_list }
   options.filter(option => not option.is_empty())
 }
 
@@ -321,8 +328,10 @@ fn slash_separates(before: [Token], slash: Token, after: [Token]) -> Bool {
     }
   }
 
-  // "5,00/un" and "5,00 / kg" aren't followed by a free option.
   following = after[..after.find_where(token => is_separator(token)) else after.size]
+  if size_row.has_prices(before + [slash] + following) { fail Problem.row_in_list }
+
+  // "5,00/un" and "5,00 / kg" aren't followed by a free option.
   may_be_unit = slash.end == next.start or item.is_unit(next)
   if may_be_unit and item.has_price(before) and not item.has_price(following) {
     fail Problem.unclear_slash
@@ -354,11 +363,16 @@ fn DraftGroup.takes(self, style: Style) -> Bool {
   }
 }
 
-fn DraftGroup.add_option(edit self, line: [Token], style: Style) -> Item {
+fn DraftGroup.add_option(
+  edit self,
+  line: [Token],
+  style: Style,
+  columns: [Column],
+) -> BySize<Item> {
   claim @rule == old @rule and @rows == old @rows
   claim @options.size >= old @options.size and @options[..old @options.size] == old @options
   claim if succeeds {
-    @unread() == (old self).unread() and lists(@options, result.name, result.cents else 0)
+    @unread() == (old self).unread() and @lists(name_of(result), prices_of(result))
   }
 
   @offered += 1
@@ -372,57 +386,97 @@ fn DraftGroup.add_option(edit self, line: [Token], style: Style) -> Item {
     fail Problem.rule_or_option
   }
 
-  found = item.read(line)
-  key = text_search.fold(found.name)
-  if @names.has(key) { fail Problem.repeated_option(found.name) }
-  @names.add(key)
+  found = size_row.read_item(line, columns)
+  option = DraftOption { name: name_of(found), prices: prices_of(found) }
+  key = text_search.fold(option.name)
+  if @names.has(key) {
+    for other in @options {
+      if text_search.fold(other.name) == key { option.check_apart_from(other) }
+    }
+  }
 
-  @options.push(Option { name: found.name, cents: found.cents else 0, position: @options.size })
+  @names.add(key)
+  @options.push(option)
   found
 }
 
-// Settles the meaning of the group's rule lines, and returns none if any of its lines has a
-// problem.
-fn DraftGroup.finish(self, edit lines: List<Line>) -> Group? {
+// Two options may have one name only if no size has both.
+fn DraftOption.check_apart_from(self, other: DraftOption) {
+  repeated = Problem.repeated_option(@name)
+  match (@prices, other.prices) {
+    (:row(cells), rest) | (rest, :row(cells)) => for column, cell in cells {
+      if cell.value is not none and rest.at(column) is not none {
+        fail repeated.in_size_of(cell.size)
+      }
+    }
+    (:same(_), :same(_)) => fail repeated
+  }
+}
+
+fn DraftGroup.has_row(self) -> Bool { @options.any(option => option.prices is :row(_)) }
+
+fn DraftGroup.options_in(self, column: Size) -> List<Option> {
+  var sold = List<Option>()
+  for position, option in @options {
+    cents = option.prices.at(column) else continue
+    sold.push(Option { name: option.name, description: option.description, cents, position })
+  }
+
+  sold
+}
+
+// Settles the meaning of the group's rule lines, and returns none if its rule has a problem.
+fn DraftGroup.finish(self, edit lines: List<Line>, columns: [Column]) -> BySize<Offer>? {
   proved require every row in @rows { row < lines.size }
   claim has_same_lines(lines, old lines, 0)
 
-  // A short group is marked on each of its rule's lines, and one that offers enough is accepted.
+  // A group that's short in a size is marked on each of its rule's lines, and one that offers
+  // enough in each is accepted.
   claim every row, line in lines {
-    if @rule is some(said) and @rows.has(row) and old lines[row].meaning is not :problem(_) {
-      is_verdict(line.meaning, said, @offered)
+    if @rule is not none and @rows.has(row) and old lines[row].meaning is not :problem(_) {
+      @is_verdict(line.meaning, columns)
     } else {
       line.meaning == old lines[row].meaning
     }
   }
 
-  claim if @rule is some(said)
-      and said.terms() returns terms
-      and 0 < @options.size == @offered
-      and terms.least <= @offered {
-    result is some(group)
-      and is_group_of(group, terms, @offered)
-      and is_permutation(group.options, @options)
-  }
+  claim if result is some(offers) { @has_offers(offers, columns) }
 
   said = try @rule
 
   // A line keeps the problem of an option that's listed on it.
   rows = @rows.filter(row => lines[row].meaning is not :problem(_))
-  terms = terms_of(said, @offered) catch problem {
+  offers = @offers(said, columns) catch problem {
     for row in rows { lines[row].meaning = :problem(problem) }
     return none
   }
 
-  for row in rows { lines[row].meaning = :rule(said.name(), terms, @offered) }
-  Group.of(said.name(), terms, @options)
+  for row in rows { lines[row].meaning = :rule(said.name(), offers) }
+  offers
 }
 
-fn terms_of(said: Rule, offered: Size) -> Terms {
+fn DraftGroup.offers(self, said: Rule, columns: [Column]) -> BySize<Offer> {
+  if not @has_row() { return :same(@offer_in(0, said)) }
+  by_size.row_of(columns, column => @offer_in(column, said))
+}
+
+fn DraftGroup.offer_in(self, column: Size, said: Rule) -> Offer {
   terms = said.terms()
+  offered = @offered - @options.count(option => option.prices.at(column) is none)
   if terms.least > offered { fail Problem.too_few_options(terms.least, offered) }
-  if offered == 0 { fail Problem.no_options }
-  terms
+  if @offered == 0 { fail Problem.no_options }
+  Offer { terms, offered }
+}
+
+// Returns none if the group is dropped from this size.
+fn DraftGroup.in_size(self, column: Size, offers: BySize<Offer>) -> Group? {
+  claim if result is some(group) { is_permutation(group.options, @options_in(column)) }
+
+  said = @rule else panic("a group that has offers has a rule")
+  offer = offers.at(column) else panic("each size that's sold has an offer")
+  if offer.offered == 0 { return none }
+  group = Group.of(said.name(), offer.terms, @options_in(column)) else panic("it isn't short")
+  group
 }
 
 fn Reader.end_dish(edit self) {
@@ -443,30 +497,9 @@ fn DraftDish.finish(self, edit lines: List<Line>) -> Entry {
   claim is_explained(result, lines) and if result is :held_up(row) { row >= @row }
   claim every row in @row..lines.size { is_true_of(lines[row].meaning, result) }
 
-  var groups = List<Group>()
-  for at, draft in @groups {
-    invariant every row in @row..lines.size {
-      if old lines[row].meaning is :problem(_) { lines[row].meaning is :problem(_) }
-    }
-
-    invariant every row in @row..lines.size {
-      match lines[row].meaning {
-        :blank => any i in at..@groups.size { @groups[i].is_rule_at(row) }
-        :section(_) | :sizes(_) => false
-        :dish(_, prices, _) => row == @row and prices is none
-        :option(..) => lines[row].meaning == old lines[row].meaning
-        :rule(_, terms, offered) => terms.least <= offered
-          and (not @is_whole() or groups.any(group => is_group_of(group, terms, offered)))
-        else => true
-      }
-    }
-
-    invariant has_problem_from(lines, @row)
-      or (@is_whole()
-        and groups.size == at
-        and every i in 0..at { is_permutation(groups[i].options, @groups[i].options) })
-
-    if draft.finish(edit lines) is some(group) { groups.push(group) }
+  var offers = List<BySize<Offer>>()
+  for draft in @groups {
+    if draft.finish(edit lines, @columns) is some(own) { offers.push(own) }
   }
 
   if lines[@row..].find_where(line => line.meaning is :problem(_)) is some(offset) {
@@ -474,10 +507,10 @@ fn DraftDish.finish(self, edit lines: List<Line>) -> Entry {
   }
 
   // So neither of these panics can happen.
-  prove groups.size == @groups.size and @item is not none
-  if groups.size != @groups.size { panic("a group is dropped only for a problem on its lines") }
+  prove offers.size == @groups.size and @item is not none
+  if offers.size != @groups.size { panic("a group with no offers has a problem on its lines") }
   found = @item else panic("a dish that can't be read has a problem")
-  listing = @listing(found, groups) catch problem {
+  listing = @listing(found, offers) catch problem {
     lines[@row].meaning = :problem(problem)
     return :held_up(@row)
   }
@@ -487,8 +520,8 @@ fn DraftDish.finish(self, edit lines: List<Line>) -> Entry {
 }
 
 // Makes a dish of each size that's sold, or just one if no line has a row.
-fn DraftDish.listing(self, found: BySize<Item>, groups: [Group]) -> Listing {
-  has_sizes = found is :row(_)
+fn DraftDish.listing(self, found: BySize<Item>, offers: [BySize<Offer>]) -> Listing {
+  has_sizes = found is :row(_) or @groups.any(group => group.has_row())
   name = name_of(found)
   var servings = List<Serving>()
   for column in 0..if has_sizes { @columns.size } else { 1 } {
@@ -498,7 +531,7 @@ fn DraftDish.listing(self, found: BySize<Item>, groups: [Group]) -> Listing {
       name: if size is some(label) { "{name} ({label})" } else { name },
       description: @description,
       base: own.cents else 0,
-      groups,
+      groups: @groups_in(column, offers),
     }
 
     if own.cents is none and dish.lowest_price() == 0 {
@@ -510,4 +543,13 @@ fn DraftDish.listing(self, found: BySize<Item>, groups: [Group]) -> Listing {
   }
 
   Listing { name, servings }
+}
+
+fn DraftDish.groups_in(self, column: Size, offers: [BySize<Offer>]) -> List<Group> {
+  var groups = List<Group>()
+  for at, draft in @groups {
+    if draft.in_size(column, offers[at]) is some(group) { groups.push(group) }
+  }
+
+  groups
 }

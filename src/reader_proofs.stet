@@ -45,13 +45,17 @@ spec fn DraftDish.has_line(self, row: Int, meaning: Meaning) -> Bool {
     :blank => @has_rule_at(row)
     :section(_) | :sizes(_) | :rule(..) => false
     :dish(_, prices, _) => row == @row and prices is none
-    :option(name, cents) => any i in 0..@groups.size { lists(@groups[i].options, name, cents) }
+    :option(name, prices) => any i in 0..@groups.size { @groups[i].lists(name, prices) }
     :description(_) | :problem(_) => true
   }
 }
 
 spec fn DraftDish.has_rule_at(self, row: Int) -> Bool {
   any i in 0..@groups.size { @groups[i].is_rule_at(row) }
+}
+
+spec fn DraftGroup.lists(self, name: Text, prices: BySize<Cents>) -> Bool {
+  @options.any(option => option.name == name and option.prices == prices)
 }
 
 spec fn DraftGroup.is_rule_at(self, row: Int) -> Bool {
@@ -90,17 +94,65 @@ spec fn has_same_lines(lines: [Line], before: [Line], first: Size) -> Bool {
   }
 }
 
+// With no sizes line, a dish is sold in column 0 alone.
+spec fn is_sold_in(columns: [Column], column: Int) -> Bool {
+  if columns.is_empty() { column == 0 } else { columns.get(column)?.is_sold == true }
+}
+
+spec fn DraftGroup.offered_in(self, column: Size) -> Int {
+  @unread() + @options.count(option => option.prices.at(column) is not none)
+}
+
 // What a rule's line is read as, once its group has ended.
-spec fn is_verdict(meaning: Meaning, said: Rule, offered: Size) -> Bool {
-  if said.terms() returns terms {
-    if terms.least > offered {
-      meaning == :problem(:too_few_options(terms.least, offered))
-    } else if offered == 0 {
-      meaning == :problem(:no_options)
-    } else {
-      meaning is :rule(_, shown, count) and shown == terms and count == offered
+spec fn DraftGroup.is_verdict(self, meaning: Meaning, columns: [Column]) -> Bool {
+  match meaning {
+    :rule(_, offers) => @has_offers(offers, columns)
+    :problem(problem) => @is_refusal(problem, columns)
+    else => false
+  }
+}
+
+spec fn DraftGroup.has_offers(self, offers: BySize<Offer>, columns: [Column]) -> Bool {
+  every column: Size {
+    if is_sold_in(columns, column) {
+      offers.at(column) is some(offer) and @is_offer_in(column, offer)
+    }
+  }
+}
+
+spec fn DraftGroup.is_offer_in(self, column: Size, offer: Offer) -> Bool {
+  @rule is some(said)
+    and said.terms() returns terms
+    and offer.terms == terms
+    and offer.offered == @offered_in(column)
+    and terms.least <= offer.offered
+    and @offered > 0
+}
+
+// The problem is true of the size that it names, or of every size if it names none.
+spec fn DraftGroup.is_refusal(self, problem: Problem, columns: [Column]) -> Bool {
+  if @has_row() {
+    any at, column in columns {
+      column.is_sold
+        and problem is :in_size(size, own)
+        and size == column.size
+        and @is_refusal_in(at, own)
     }
   } else {
-    meaning is :problem(_)
+    every column: Size { @is_refusal_in(column, problem) }
+  }
+}
+
+spec fn DraftGroup.is_refusal_in(self, column: Size, problem: Problem) -> Bool {
+  said = @rule else return false
+  offered = @offered_in(column)
+  if said.terms() returns terms {
+    if terms.least > offered {
+      problem is :too_few_options(demanded, count) and demanded == terms.least and count == offered
+    } else {
+      @offered == 0 and problem is :no_options
+    }
+  } else {
+    true
   }
 }

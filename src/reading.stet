@@ -23,9 +23,12 @@ pub type Meaning =
   // It has no lowest and highest price while any of its lines has a problem.
   | dish(name: Text, prices: (Int, Int)?, base: BySize<Cents>)
   | description(of: Text)
-  | rule(group: Text, terms: Terms, offered: Size)
-  | option(name: Text, cents: Cents)
+  | rule(group: Text, offers: BySize<Offer>)
+  | option(name: Text, prices: BySize<Cents>)
   | problem(Problem)
+
+// A group's terms, and how many options it has. It's dropped from a size in which it has none.
+pub data Offer { terms: Terms, offered: Size }
 
 // `entry` is the dish that the line belongs to. Blank lines belong to the dish above them.
 pub data Line { text: Text, meaning: Meaning, entry: Size? }
@@ -61,12 +64,16 @@ spec fn is_true_of(meaning: Meaning, entry: Entry) -> Bool {
     :dish(name, some((lowest, highest)), _) =>
       entry is :ready(listing) and listing.name == name and listing.has_prices(lowest, highest)
     :dish(_, none, _) => entry is :held_up(_)
-    :option(name, cents) => every serving in servings_of(entry) {
-      serving.dish.groups.any(group => lists(group.options, name, cents))
+    :option(name, prices) => every serving in servings_of(entry) {
+      if prices.at(serving.column) is some(cents) {
+        serving.dish.groups.any(group => lists(group.options, name, cents))
+      }
     }
-    :rule(_, terms, offered) => terms.least <= offered and every serving in servings_of(entry) {
-      serving.dish.groups.any(group => is_group_of(group, terms, offered))
-    }
+    :rule(_, offers) => not offers.any(offer => offer.terms.least > offer.offered)
+      and every serving in servings_of(entry) {
+        offers.at(serving.column) is some(offer)
+          and (offer.offered == 0 or serving.dish.groups.any(group => is_group_of(group, offer)))
+      }
     :description(_) | :problem(_) => true
   }
 }
@@ -81,11 +88,11 @@ spec fn lists(options: [Option], name: Text, cents: Cents) -> Bool {
 
 spec fn is_blank(text: Str) -> Bool { tokens.split(text).all(token => token.is_mark("-–—=_*")) }
 
-spec fn is_group_of(group: Group, terms: Terms, offered: Size) -> Bool {
-  group.options.size == offered
-    and group.least == terms.least
-    and group.most == min(terms.most, offered)
-    and group.charge == terms.charge
+spec fn is_group_of(group: Group, offer: Offer) -> Bool {
+  group.options.size == offer.offered
+    and group.least == offer.terms.least
+    and group.most == min(offer.terms.most, offer.offered)
+    and group.charge == offer.terms.charge
 }
 
 spec fn is_explained(entry: Entry, lines: [Line]) -> Bool {

@@ -7,8 +7,8 @@ fn terms_of(rule: Str) -> Terms? {
   Log.line("{rule}")
   found = reading.read("Prato 10,00\n{rule}\n- A 1,00\n- B 2,00\n- C 3,00")
   if not found.problem_rows().is_empty() { return none }
-  :rule(_, terms, _) = found.lines[1].meaning else panic("it wasn't read as a rule")
-  terms
+  :rule(_, :same(offer)) = found.lines[1].meaning else panic("it wasn't read as a rule")
+  offer.terms
 }
 
 const nouns: List<Str> = ["", " sabores", " recheios", " sabores de pizza", " toppings"]

@@ -68,6 +68,11 @@ fn read_one(line: [Token], columns: [Column]) -> Item {
   found
 }
 
+// Returns whether a line ends in a row that can only be of prices.
+pub fn has_prices(line: [Token]) -> Bool {
+  price_row(line) is some(row) and row.bare_entry(line) is none
+}
+
 // A row of prices comes last, as a price does.
 fn price_row(line: [Token]) -> Row? {
   last = line.find_last_where(token => not item.may_follow_price(token)) else -1

@@ -160,3 +160,70 @@ test "more than one price points to the sizes line" {
   line = each("Suco 5,00 / 8,00", "Suco P 5,00 G 8,00")
   expect reading_of(line, 1).contains("sizes line") and reading_of(line, 1).contains("tamanhos:")
 }
+
+const halves = "tamanhos: Broto, Grande | Pizza | meio a meio, pela média | - Mussarela - / 40,00"
+  + " | - Calabresa 35,00 / 45,01 | - Camarão 55,00 / 70,00"
+
+test "each size has its own options, and the smallest needn't be the cheapest" {
+  expect prices(halves) == [("Pizza (Broto)", 4500, 4500), ("Pizza (Grande)", 4251, 5751)]
+  expect dishes(halves).map(dish => copy dish.starting_order)
+    == [[["Calabresa", "Camarão"]], [["Mussarela", "Calabresa"]]]
+  expect reading_of(halves, 2) == "R$ 42,51 to R$ 57,51 · Pizza"
+  expect reading_of(halves, 4) == "Broto: not sold / Grande: +R$ 40,00 · Mussarela"
+}
+
+test "a group that's short in one size blocks the export, unless the dish leaves that size out" {
+  short = halves.replace("55,00", "-")
+  expect problems(short) == [(3, :in_size("Broto", :too_few_options(2, 1)))]
+  expect reading_of(short, 3).starts_with("In Broto: Demands 2 but offers 1.")
+  expect prices(short.replace("Pizza", "Pizza - / 0,00")) == [("Pizza (Grande)", 4251, 5751)]
+}
+
+test "a group with no options in a size is dropped if it may be left empty, and is short if not" {
+  menu = "tamanhos: P, G | Pizza 30,00 | borda opcional | - Catupiry - / 7,00"
+  expect dishes(menu).map(dish => dish.groups.size) == [0, 1]
+  expect reading_of(menu, 3) == "P: no options / G: up to 1 of 1 · Borda"
+  expect problems(menu.replace("opcional", "obrigatória"))
+    == [(3, :in_size("P", :too_few_options(1, 0)))]
+  expect problems("tamanhos: P, G | Pizza 30,00 / 40,00 | borda opcional") == [(3, :no_options)]
+}
+
+test "a size that could be ordered for nothing is refused" {
+  expect problems("tamanhos: P, G | Suco | escolha 1 | - Uva 5,00 / 0,00")
+    == [(2, :in_size("G", :free_order))]
+}
+
+test "an option that ends up in no size is refused" {
+  vela = each("2,00 / -", "- / -")
+  expect problems("tamanhos: P, G | Bolo - / 30,00 | adicionais | - Vela {vela} | - Calda 3,00")
+    == [(4, :in_no_size)]
+}
+
+test "an option may be typed twice only if no size has both" {
+  menu = "tamanhos: P, G | Pizza 30,00 | adicionais | - Ovo - / 3,00 | - ovo"
+  expect prices("{menu} 2,00 / -") == [("Pizza (P)", 3000, 3200), ("Pizza (G)", 3000, 3300)]
+  expect problems("{menu} {each("2,00", "2,00 / 4,00", "- / 4,00")}")
+    == [(5, :in_size("G", :repeated_option("ovo")))]
+}
+
+test "a description stays with its option, where that's sold" {
+  menu = "tamanhos: P, G | Pizza 30,00 | adicionais | - Ovo | - Mel - / 3,00 | > Puro"
+  expect dishes(menu).map(dish => dish.groups[0].options.map(option => option.description else ""))
+    == [[""], ["", "Puro"]]
+}
+
+test "a row can't stand for a price in a list" {
+  listed = each(
+    "ovo 1,00 / 2,00 / 3,00",
+    "ovo R$ 1 / 2 / 3, mel",
+    "mel, ovo - / 2,00 / 3,00",
+    "ovo 1,00/-/-",
+    "ovo (- / - / 3,00)",
+  )
+  expect problems("{atum} | adicionais: {listed}") == [(3, :row_in_list)]
+}
+
+test "a list's slashes still separate its options" {
+  expect prices("{atum} | escolha 1: lata 5,00 / 600 ml 8,00 / 12. Chá 6,00")[0]
+    == ("Atum (P)", 3600, 3900)
+}

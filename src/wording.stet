@@ -2,7 +2,7 @@
 import ./by_size { Cell }
 import ./group { Charge }
 import ./money
-import ./reading { Meaning }
+import ./reading { Meaning, Offer }
 
 pub fn describe(meaning: Meaning) -> Text {
   match meaning {
@@ -13,10 +13,10 @@ pub fn describe(meaning: Meaning) -> Text {
     :dish(name, prices, :row(cells)) =>
       "{price_range(prices)} · {name} · {each_size(cells, cents => money.format(cents))}"
     :description(name) => "  describes {name}"
-    :rule(name, terms, offered) =>
-      "  {count(terms.least, min(terms.most, offered))} of {offered}{charge(terms.charge)} · {name}"
-    :option(name, 0) => "    no charge · {name}"
-    :option(name, cents) => "    +{money.format(cents)} · {name}"
+    :rule(name, :same(offer)) => "  {offer_words(offer)} · {name}"
+    :rule(name, :row(cells)) => "  {each_size(cells, offer => offer_words(offer))} · {name}"
+    :option(name, :same(cents)) => "    {surcharge(cents)} · {name}"
+    :option(name, :row(cells)) => "    {each_size(cells, cents => surcharge(cents))} · {name}"
     :problem(problem) => problem.message()
   }
 }
@@ -27,6 +27,16 @@ fn price_range(prices: (Int, Int)?) -> Text {
   } else {
     "No price yet"
   }
+}
+
+fn offer_words(offer: Offer) -> Text {
+  (terms, offered) = (offer.terms, offer.offered)
+  if offered == 0 { return "no options" }
+  "{count(terms.least, min(terms.most, offered))} of {offered}{charge(terms.charge)}"
+}
+
+fn surcharge(cents: Int) -> Text {
+  if cents == 0 { "no charge" } else { "+{money.format(cents)}" }
 }
 
 fn each_size<T>(cells: [Cell<T>], word: fn(T) -> Text) -> Text {
