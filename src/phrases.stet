@@ -147,7 +147,11 @@ fn span_at(line: [Token], start: Size) -> Span {
     return Span { term: :later, start, end: start + 2 }
   }
 
-  term: Term = match token.kind {
+  Span { term: term_of(token), start, end: start + 1 }
+}
+
+fn term_of(token: Token) -> Term {
+  match token.kind {
     :word => word_term(token.key)
     :quoted => :word
     :currency => :other
@@ -160,8 +164,6 @@ fn span_at(line: [Token], start: Size) -> Span {
     :mark if token.is_mark(",;:()[]/|") => :pause
     :mark => :filler
   }
-
-  Span { term, start, end: start + 1 }
 }
 
 pub fn find(line: [Token]) -> List<Phrase> {
@@ -297,6 +299,9 @@ fn charge_in(clause: [Token], before: [Phrase]) -> Phrase? {
 
   :charge(if is_dearer { :dearest } else { :average })
 }
+
+// As in "2" or "dois".
+pub fn is_count(token: Token) -> Bool { term_of(token) is :count(_) }
 
 pub fn says_optional_or_required(token: Token) -> Bool {
   token.kind is :word and word_term(token.key) is :optional | :required

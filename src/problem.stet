@@ -57,6 +57,7 @@ pub type Problem =
   | no_sizes_line
   | row_length(entries: Size, sizes: Size)
   | broken_row
+  | broken_counts
   | row_in_list
   | in_no_size
   | in_size(size: Text, problem: Problem)
@@ -130,6 +131,8 @@ pub fn Problem.message(self) -> Text {
     :row_length(entries, sizes) => "This row has {entries} entries for {sizes} sizes. Give each size one, with - for a missing price."
     :broken_row =>
       "A slash here has no price on one side. Give each size a price, or - if not sold."
+    :broken_counts =>
+      "A row of counts needs a number for each size, as in 1 / 2 / 3. With no spaces, 1/2 is half."
     :row_in_list => "A list can't have a row of prices. Put each option on a line of its own."
     :in_no_size => "This isn't sold in any size. Give it a price in one that the dish has."
     :in_size(size, problem) => "In {size}: {problem.message()}"

@@ -12,7 +12,7 @@ type Style = dashed | indented(Size)
 data DraftOption { name: Text, description: Text = "", prices: BySize<Cents> }
 
 type DraftGroup {
-  rule: Rule?,  // This is none if its line couldn't be read.
+  rule: BySize<Rule>?,  // This is none if its line couldn't be read.
   rows: List<Size>,
   options: List<DraftOption> = [],
   names: Set<Text> = Set(),
@@ -188,21 +188,25 @@ fn Reader.add_rule(
 
   if @dish is none and rule.may_be_dish(line) { fail Problem.dish_or_group }
   edit draft = @dish else fail Problem.no_dish_above
-  said = rule.read(line) catch problem {
+  said = size_row.read_rule(line, draft.columns) catch problem {
     draft.groups.push(DraftGroup { rule: none, rows: [], rule_margin: margin })
     fail problem
   }
 
-  if not lists_options and draft.may_misplace(said) { fail Problem.charge_of_other_group }
+  if not lists_options and draft.may_misplace(in_any_size(said)) {
+    fail Problem.charge_of_other_group
+  }
+
   is_about_flavours = phrases.mentions_flavours(line)
-    and draft.groups.any(group => group.rule?.is_of_flavours() == true)
+    and draft.groups.any(group => group.rule is some(own) and in_any_size(own).is_of_flavours())
   if edit draft.groups.last() is some(group)
       and not (lists_options and group.offered > 0)
       and group.rule is some(so_far)
-      and so_far.continued_by(said, has_options: group.offered > 0) is some(whole) {
+      and continued(so_far, said, draft.columns, has_options: group.offered > 0) is some(whole) {
     if group.offered > 0 {
-      if is_about_flavours and not so_far.is_of_flavours() { fail Problem.charge_of_other_group }
-      group.is_in_doubt = so_far.is_in_doubt_with(said)
+      above = in_any_size(so_far)
+      if is_about_flavours and not above.is_of_flavours() { fail Problem.charge_of_other_group }
+      group.is_in_doubt = above.is_in_doubt_with(in_any_size(said))
       group.is_closed = true
     }
 
@@ -216,11 +220,44 @@ fn Reader.add_rule(
   :blank
 }
 
+// A rule's sizes differ only in their counts, so any of them will do for the rest.
+fn in_any_size(said: BySize<Rule>) -> read Rule { said.first() else panic("a size is sold") }
+
+fn rule_in(said: BySize<Rule>, column: Size) -> read Rule {
+  said.at(column) else panic("each size that's sold has a rule")
+}
+
+// Returns a rule with a later line's added, or none if that line starts another group. It has to
+// do the same in every size.
+fn continued(
+  so_far: BySize<Rule>,
+  said: BySize<Rule>,
+  columns: [Column],
+  has_options: Bool,
+) -> BySize<Rule>? {
+  if so_far is :same(above) and said is :same(next) {
+    return :same(try above.continued_by(next, has_options))
+  }
+
+  joined = by_size.row_of(
+    columns,
+    column => rule_in(so_far, column).continued_by(rule_in(said, column), has_options),
+  )
+  if joined.first() is none { return none }
+  for at, column in columns {
+    if column.is_sold and joined.at(at) is none {
+      fail Problem.in_size(column.size, :contradiction)
+    }
+  }
+
+  joined
+}
+
 // Returns whether a rule is a charge that follows the last group's options, but may be meant for an
 // earlier group.
 fn DraftDish.may_misplace(self, said: Rule) -> Bool {
   [.., _, last] = @groups[..] else return false
-  above = last.rule else return false
+  above = in_any_size(last.rule else return false)
   last.offered > 0 and said.is_charge_below(above) and not above.is_of_flavours()
 }
 
@@ -413,7 +450,9 @@ fn DraftOption.check_apart_from(self, other: DraftOption) {
   }
 }
 
-fn DraftGroup.has_row(self) -> Bool { @options.any(option => option.prices is :row(_)) }
+fn DraftGroup.has_row(self) -> Bool {
+  @rule is some(:row(_)) or @options.any(option => option.prices is :row(_))
+}
 
 fn DraftGroup.options_in(self, column: Size) -> List<Option> {
   var sold = List<Option>()
@@ -451,17 +490,17 @@ fn DraftGroup.finish(self, edit lines: List<Line>, columns: [Column]) -> BySize<
     return none
   }
 
-  for row in rows { lines[row].meaning = :rule(said.name(), offers) }
+  for row in rows { lines[row].meaning = :rule(in_any_size(said).name(), offers) }
   offers
 }
 
-fn DraftGroup.offers(self, said: Rule, columns: [Column]) -> BySize<Offer> {
+fn DraftGroup.offers(self, said: BySize<Rule>, columns: [Column]) -> BySize<Offer> {
   if not @has_row() { return :same(@offer_in(0, said)) }
   by_size.row_of(columns, column => @offer_in(column, said))
 }
 
-fn DraftGroup.offer_in(self, column: Size, said: Rule) -> Offer {
-  terms = said.terms()
+fn DraftGroup.offer_in(self, column: Size, said: BySize<Rule>) -> Offer {
+  terms = rule_in(said, column).terms()
   offered = @offered - @options.count(option => option.prices.at(column) is none)
   if terms.least > offered { fail Problem.too_few_options(terms.least, offered) }
   if @offered == 0 { fail Problem.no_options }
@@ -475,7 +514,8 @@ fn DraftGroup.in_size(self, column: Size, offers: BySize<Offer>) -> Group? {
   said = @rule else panic("a group that has offers has a rule")
   offer = offers.at(column) else panic("each size that's sold has an offer")
   if offer.offered == 0 { return none }
-  group = Group.of(said.name(), offer.terms, @options_in(column)) else panic("it isn't short")
+  group = Group.of(rule_in(said, column).name(), offer.terms, @options_in(column))
+    else panic("it isn't short")
   group
 }
 

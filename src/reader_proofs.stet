@@ -121,7 +121,8 @@ spec fn DraftGroup.has_offers(self, offers: BySize<Offer>, columns: [Column]) ->
 }
 
 spec fn DraftGroup.is_offer_in(self, column: Size, offer: Offer) -> Bool {
-  @rule is some(said)
+  @rule is some(rules)
+    and rules.at(column) is some(said)
     and said.terms() returns terms
     and offer.terms == terms
     and offer.offered == @offered_in(column)
@@ -144,7 +145,8 @@ spec fn DraftGroup.is_refusal(self, problem: Problem, columns: [Column]) -> Bool
 }
 
 spec fn DraftGroup.is_refusal_in(self, column: Size, problem: Problem) -> Bool {
-  said = @rule else return false
+  rules = @rule else return false
+  said = rules.at(column) else return false
   offered = @offered_in(column)
   if said.terms() returns terms {
     if terms.least > offered {

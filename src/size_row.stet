@@ -2,12 +2,14 @@
 // putting its entry in the row's place, and is then read as if it had been typed so.
 import ./by_size { BySize, Column }
 import ./item { Item }
+import ./phrases
 import ./problem { Problem, Query }
+import ./rule { Rule }
 import ./tokens { Token }
 
 const not_sold = "-–—"
 
-// The tokens of an entry, and which of them is its number. A dash has none.
+// The tokens of an entry, and which of them is its price or its count. A dash has neither.
 data Entry { start: Size, end: Size, number: Size? }
 
 data Row { entries: List<Entry> } where entries.size >= 2
@@ -64,7 +66,9 @@ pub fn read_item(line: [Token], columns: [Column]) -> BySize<Item> {
 
 fn read_one(line: [Token], columns: [Column]) -> Item {
   found = item.read(line)
-  if not columns.is_empty() and has_loose_slash(line) { fail Problem.broken_row }
+  if columns.is_empty() { return found }
+  if has_loose_slash(line) { fail Problem.broken_row }
+  if runs_on_from_fraction(line) { fail Problem.broken_counts }
   found
 }
 
@@ -126,4 +130,56 @@ fn has_loose_slash(line: [Token]) -> Bool {
   }
 
   false
+}
+
+// "Até 1/2/3 molhos" isn't read as a rule, and mustn't pass for a name.
+fn runs_on_from_fraction(line: [Token]) -> Bool {
+  any at in 2..line.size {
+    line[at - 2].is_fraction()
+      and line[at - 1].is_mark("/")
+      and line[at].kind is :number
+      and line[at].start == line[at - 2].end + 1
+  }
+}
+
+// Reads a rule, any of whose counts may be a row.
+pub fn read_rule(line: [Token], columns: [Column]) -> BySize<Rule> {
+  rows = rows_in(line, at => count_entry(line, at))
+  if rows.is_empty() { return :same(rule.read(line)) }
+
+  // With no sizes line, the slash in "até 4 / 2 grátis" is only punctuation.
+  if columns.is_empty() {
+    return :same(rule.read(line) catch _ { fail Problem.no_sizes_line })
+  }
+
+  for row in rows {
+    if row.entries.any(entry => entry.number is none) { fail Problem.broken_counts }
+    row.check_against(columns)
+  }
+
+  by_size.row_of(columns, column => rule.read(with_counts(line, rows, column)))
+}
+
+// A dash or a fraction is taken for an entry with no count, so that it isn't passed over.
+fn count_entry(line: [Token], start: Size) -> Entry? {
+  token = try line.get(start)
+  if phrases.is_count(token) { return Entry { start, end: start + 1, number: start } }
+  if token.is_mark(not_sold) or token.is_fraction() {
+    Entry { start, end: start + 1, number: none }
+  } else {
+    none
+  }
+}
+
+// Returns the line with one size's count in each row's place.
+fn with_counts(line: [Token], rows: [Row], column: Size) -> List<Token> {
+  var own = List<Token>(), start = 0
+  for row in rows {
+    own.extend(line[start..row.start()])
+    own.push(line[row.entries[column].start])
+    start = row.end()
+  }
+
+  own.extend(line[start..])
+  own
 }

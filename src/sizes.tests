@@ -227,3 +227,100 @@ test "a list's slashes still separate its options" {
   expect prices("{atum} | escolha 1: lata 5,00 / 600 ml 8,00 / 12. Chá 6,00")[0]
     == ("Atum (P)", 3600, 3900)
 }
+
+const pizza = """
+  tamanhos: Broto, Média, Grande
+  Pizza
+  escolha até 1 / 2 / 3 sabores, cobra-se o mais caro
+  - Mussarela 30,00 / 40,00 / 50,00
+  - Calabresa 32,00 / 42,00 / 52,00
+  - Camarão - / 62,00 / 75,00
+  borda opcional
+  - Catupiry - / 7,00 / 9,00
+  """
+
+test "a table of pizzas is typed once" {
+  expect prices(pizza) == [
+    ("Pizza (Broto)", 3000, 3200),
+    ("Pizza (Média)", 4000, 6900),
+    ("Pizza (Grande)", 5000, 8400),
+  ]
+  expect dishes(pizza)[0].groups is [flavours] and flavours.options.size == 2 and flavours.max == 1
+  expect reading_of(pizza, 2) == "R$ 30,00 to R$ 84,00 · Pizza"
+}
+
+const marmitas = "# Marmitas | tamanhos: P, M, G | Marmita R$ 18 / 22 / 26"
+  + " | escolha 1 / 2 / 2 carnes: frango, bife 3,00, peixe 5,00"
+  + " | Feijoada - / 30,00/38,00 | Frango 1/2 30,00"
+
+test "a rule with a row may list its options" {
+  expect prices(marmitas) == [
+    ("Marmita (P)", 1800, 2300),
+    ("Marmita (M)", 2500, 3000),
+    ("Marmita (G)", 2900, 3400),
+    ("Feijoada (M)", 3000, 3000),
+    ("Feijoada (G)", 3800, 3800),
+    ("Frango 1/2", 3000, 3000),
+  ]
+  expect reading_of(marmitas, 4) == "P: pick 1 of 3 / M: pick 2 of 3 / G: pick 2 of 3 · Carnes"
+}
+
+test "a size that's chosen as an option is still one dish" {
+  above = each("", "{marmitas} | ")
+  expect prices("{above}Suco | escolha o tamanho: P 5,00 / G 8,00").last() == ("Suco", 500, 800)
+}
+
+test "how many are free may be a row" {
+  menu = "sizes: 300 ml, 500 ml | Açaí 12,00 / 17,00 | > Com banana | até 4 coberturas,"
+    + " primeiras 2 / 3 grátis: granola 2,00, paçoca 3,00, morango 4,00, nutella 6,00"
+  expect prices(menu) == [("Açaí (300 ml)", 1200, 2200), ("Açaí (500 ml)", 1700, 2300)]
+  expect dishes(menu).all(dish => dish.description == "Com banana")
+}
+
+fn with_rule(rule: Str) -> Text {
+  "tamanhos: P, G | Prato 10,00 | {rule} | - A 1,00 | - B 2,00 | - C 4,00"
+}
+
+test "any of a rule's counts may be a row, on any of its lines" {
+  (rule, small, large) = each(
+    ("choose one / two sides", (1, 1, 0), (2, 2, 0)),
+    ("escolha de 0 / 2 a 1 / 3", (0, 1, 0), (2, 3, 0)),
+    ("até 2/3, primeiros 0 / 1 grátis", (0, 2, 0), (0, 3, 1)),
+    ("mínimo 1 / 2 | máximo 2", (1, 2, 0), (2, 2, 0)),
+    ("Molhos: | até 9 | 2 / 1 grátis", (0, 3, 2), (0, 3, 1)),
+  )
+  groups = dishes(with_rule(rule)).flat_map(dish => copy dish.groups)
+  expect groups.map(group => (group.min, group.max, group.free)) == [small, large]
+}
+
+test "a row of counts is refused unless it gives each size a rule that would be accepted" {
+  (rule, problem): (Str, Problem) = each(
+    ("escolha 1 / 2 / 3", :row_length(3, 2)),
+    ("escolha 1 / 4", :in_size("G", :too_few_options(4, 3))),
+    ("até 0 / 1", :in_size("P", :contradiction)),
+    ("escolha de 2 a 3 / 1", :in_size("G", :contradiction)),
+    ("até 2 / 3 molhos grátis", :in_size("P", :unknown_words("grátis"))),
+    ("escolha 1 / - molhos", :broken_counts),
+    ("até 3, - / 2 grátis", :broken_counts),
+    ("escolha 1/2/3 molhos", :broken_counts),
+    ("escolha 2/1/2 molhos", :broken_counts),
+  )
+  expect problems(with_rule(rule)) == [(3, problem)]
+  expect problems("{atum} | até 1/2/3 molhos: alho, mel 2,00") == [(3, :broken_counts)]
+}
+
+test "a count isn't checked in a size that the dish leaves out" {
+  menu = with_rule("escolha {each("0", "9")} / 2").replace("10,00", "- / 10,00")
+  expect prices(menu) == [("Prato (G)", 1300, 1600)]
+  expect reading_of(menu, 3) == "P: not sold / G: pick 2 of 3 · Options"
+}
+
+test "a line can't add to a rule in one size, and start a group in another" {
+  expect problems("{with_rule("até 3, primeiros 1 / 2 grátis")} | 2 grátis")
+    == [(7, :in_size("P", :contradiction))]
+}
+
+test "with no sizes line a row of counts is refused, but a slash may still join two clauses" {
+  expect problems("Prato 10,00 | escolha 1 / 2: A, B") == [(2, :no_sizes_line)]
+  expect prices("Prato 10,00 | até 2 / 1 grátis: A 1,00, B 2,00") == [("Prato", 1000, 1200)]
+}

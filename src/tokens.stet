@@ -104,6 +104,8 @@ pub fn Token.is_mark(self, marks: Str) -> Bool { @kind is :mark and marks.contai
 
 pub fn Token.is_word(self, keys: [Str]) -> Bool { @kind is :word and keys.has(@key) }
 
+pub fn Token.is_fraction(self) -> Bool { @kind is :word and @text.has('/') }
+
 // Returns the tokens as a name: in their own spelling, with one space for each gap.
 pub fn join(tokens: [Token]) -> Text {
   var name = ""
