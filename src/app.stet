@@ -76,7 +76,7 @@ fn App.follow_caret(edit self) {
 }
 
 pub fn App.start_ordering(edit self) {
-  @is_ordering = @trial is some(trial) and not trial.dish().groups.is_empty()
+  @is_ordering = @trial is some(trial) and trial.has_choices()
   if not @is_ordering { @notice = "There are no options to try here." }
 }
 

@@ -22,6 +22,8 @@ pub type Group {
   pub readonly least: Size,
   pub readonly most: Size,
   pub readonly charge: Charge,
+  // Where it was typed in its dish, which is the same in every size.
+  pub readonly position: Size,
 }
   // No group demands more choices than it offers.
   claim @least <= @most <= @options.size
@@ -33,7 +35,7 @@ pub type Group {
   claim @options.all_distinct(option => option.name)
 
 // Returns none if the terms demand more choices than there are options.
-pub fn Group.of(name: Str, terms: Terms, options: [Option]) -> Group? {
+pub fn Group.of(name: Str, terms: Terms, options: [Option], position: Size = 0) -> Group? {
   proved require options.all_distinct(option => option.name)
   claim (result is none) == (terms.least > options.size)
   claim if result is some(group) {
@@ -50,6 +52,7 @@ pub fn Group.of(name: Str, terms: Terms, options: [Option]) -> Group? {
     least: terms.least,
     most: min(terms.most, options.size),
     charge: terms.charge,
+    position,
   }
 }
 

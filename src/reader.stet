@@ -508,13 +508,13 @@ fn DraftGroup.offer_in(self, column: Size, said: BySize<Rule>) -> Offer {
 }
 
 // Returns none if the group is dropped from this size.
-fn DraftGroup.in_size(self, column: Size, offers: BySize<Offer>) -> Group? {
+fn DraftGroup.in_size(self, column: Size, offers: BySize<Offer>, position: Size) -> Group? {
   claim if result is some(group) { is_permutation(group.options, @options_in(column)) }
 
   said = @rule else panic("a group that has offers has a rule")
   offer = offers.at(column) else panic("each size that's sold has an offer")
   if offer.offered == 0 { return none }
-  group = Group.of(rule_in(said, column).name(), offer.terms, @options_in(column))
+  group = Group.of(rule_in(said, column).name(), offer.terms, @options_in(column), position)
     else panic("it isn't short")
   group
 }
@@ -588,7 +588,7 @@ fn DraftDish.listing(self, found: BySize<Item>, offers: [BySize<Offer>]) -> List
 fn DraftDish.groups_in(self, column: Size, offers: [BySize<Offer>]) -> List<Group> {
   var groups = List<Group>()
   for at, draft in @groups {
-    if draft.in_size(column, offers[at]) is some(group) { groups.push(group) }
+    if draft.in_size(column, offers[at], position: at) is some(group) { groups.push(group) }
   }
 
   groups

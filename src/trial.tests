@@ -12,8 +12,8 @@ fn burger() -> Trial {
 
 type Step = left | right | up | down | toggle | cheapest | dearest
 
-fn after(steps: [Step]) -> Trial {
-  var trial = burger()
+fn after(steps: [Step], take start: Trial = burger()) -> Trial {
+  var trial = start
   for step in steps {
     match step {
       :left => trial.move_left()
@@ -65,4 +65,86 @@ test "a pizza whose only flavour is dropped has no total" {
   expect trial.total() == 4200
   trial.toggle()
   expect trial.total() is none
+}
+
+fn trial_of(menu: Str) -> Trial {
+  [:ready(listing)] = reading.read(menu).entries else panic("it isn't one dish with no problems")
+  Trial.new(listing)
+}
+
+// The size, and then the names that are chosen from each group.
+fn Trial.summary(self) -> Text {
+  groups = List.filled_by(@order.size, at => {
+    @order[at].map(pick => copy @dish().groups[at].options[pick].name).sorted().join("+")
+  })
+
+  "{@listing.servings[@chosen].size else ""}: {groups.join(", ")}"
+}
+
+const pizza = """
+  tamanhos: Broto, Média, Grande
+  Pizza
+  escolha até 1 / 2 / 3 sabores, cobra-se o mais caro
+  - Mussarela 30,00 / 40,00 / 50,00
+  - Calabresa 32,00 / 42,00 / 52,00
+  - Camarão - / 62,00 / 75,00
+  borda opcional
+  - Catupiry - / 7,00 / 9,00
+  """
+
+test "changing size keeps the choices that the new size offers, and drops the others" {
+  grande = after([:dearest], trial_of(pizza))
+  expect grande.summary() == "Grande: Calabresa+Camarão+Mussarela, Catupiry"
+  expect grande.total() == 8400
+
+  media = after([:left, :toggle], grande)
+  expect media.summary() == "Média: Calabresa+Camarão+Mussarela, Catupiry" and media.total() is none
+  two_flavours = after([:down, :right, :toggle], media)
+  expect two_flavours.total() == 6900
+
+  broto = after([:up, :toggle], two_flavours)
+  expect broto.summary() == "Broto: Mussarela" and broto.total() == 3000
+  expect after([:right, :toggle], broto).summary() == "Média: Mussarela, "
+}
+
+test "L and H choose the size too, and the smallest isn't always the cheapest" {
+  trial = trial_of("""
+    tamanhos: Broto, Grande
+    Pizza
+    meio a meio, pela média
+    - Mussarela - / 40,00
+    - Calabresa 35,00 / 45,01
+    - Camarão 55,00 / 70,00
+    """)
+  expect trial.summary() == "Grande: Calabresa+Mussarela" and trial.total() == 4251
+  expect after([:toggle], trial).summary() == "Broto: Calabresa"
+  expect after([:toggle, :cheapest], trial).summary() == "Grande: Calabresa+Mussarela"
+  expect after([:toggle, :dearest], trial).total() == 5751
+}
+
+// Its groups have the same name and options, and are priced in a different order in each size.
+const twins = """
+  sizes: P, M, G
+  Prato - / 20,00 / 10,00
+  até 2
+  - Ovo - / 1,00 / -
+  até 2
+  - Ovo 1,00 / 2,00 / 9,00
+  - Mel 1,00 / 3,00 / 8,00
+  """
+
+test "a choice stays in its own group and with its own option" {
+  expect after([:toggle, :down, :toggle], trial_of(twins)).summary() == "M: Ovo, "
+  expect after([:toggle, :down, :toggle, :up, :right, :toggle], trial_of(twins)).summary() == "G: "
+  expect after([:down, :toggle, :up, :toggle], trial_of(twins)).summary() == "M: , Ovo"
+}
+
+test "whatever is pressed in a dish with sizes, a total is within its size's range" (
+  steps: List<Step>,
+) {
+  trial = after(steps, trial_of(each(pizza, twins)))
+  expect trial.order.size == trial.dish().groups.size and trial.place < trial.places()
+  if trial.total() is some(cents) {
+    expect trial.dish().lowest_price() <= cents <= trial.dish().highest_price()
+  }
 }

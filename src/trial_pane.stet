@@ -54,23 +54,51 @@ fn show_total(trial: Trial) {
   ui.styled_text([total, Run { text: range }], wraps: false)
 }
 
-// Each group starts a row, and its options flow on from its heading.
+// A size or an option, as it's offered.
+data Choice { label: Text, is_chosen: Bool }
+
+// `group` is none for the choice of size.
+data Question { group: Size?, heading: List<Run>, choices: List<Choice> }
+
+fn size_question(trial: Trial) -> Question {
+  servings = trial.listing.servings[..]
+  choices = List.filled_by(servings.size, at => {
+    size = servings[at].size else panic("each serving of a dish with sizes has one")
+    range = money.format_range(servings[at].dish.lowest_price(), servings[at].dish.highest_price())
+    Choice { label: "{size} {range}", is_chosen: at == trial.chosen }
+  })
+
+  Question { group: none, heading: [Run { text: "Size:", style: Style { color: :cyan } }], choices }
+}
+
+fn group_question(trial: Trial, at: Size) -> Question {
+  group = trial.dish().groups[at]
+  picks = trial.order[at][..]
+  choices = group.as_typed().map(pick => {
+    option = group.options[pick]
+    price = if option.cents > 0 { " +{money.format(option.cents)}" } else { "" }
+    Choice { label: "{option.name}{price}", is_chosen: picks.has(pick) }
+  })
+
+  Question { group: at, heading: heading(group, picks), choices }
+}
+
+// The sizes and each group start a row, and their choices flow on from their heading.
 fn draw_groups(edit frame: Frame, trial: Trial, has_focus: Bool) {
+  var questions = List.filled_by(trial.dish().groups.size, at => group_question(trial, at))
+  if trial.listing.has_sizes() { questions.insert(0, size_question(trial)) }
+
   var rows = List<List<Run>>(), cursor_row = 0
-  for at, group in trial.dish().groups {
-    picks = trial.order[at][..]
-    rows.push(heading(group, picks))
-    for place, pick in group.as_typed() {
-      is_at_cursor = at == trial.group and place == trial.place
-      is_chosen = picks.has(pick)
-      option = group.options[pick]
-      price = if option.cents > 0 { " +{money.format(option.cents)}" } else { "" }
-      text = "[{if is_chosen { "x" } else { " " }}] {option.name}{price}"
+  for question in questions {
+    rows.push(question.heading)
+    for place, choice in question.choices {
+      is_at_cursor = question.group == trial.group and place == trial.place
+      text = "[{if choice.is_chosen { "x" } else { " " }}] {choice.label}"
       if tui.row_width(rows[rows.size - 1]) + 2 + tui.display_width(text) > frame.columns {
         rows.push([])
       }
 
-      style = Style { bold: is_chosen, reverse: has_focus and is_at_cursor }
+      style = Style { bold: choice.is_chosen, reverse: has_focus and is_at_cursor }
       rows[rows.size - 1].append([Run { text: "  " }, Run { text, style }])
       if is_at_cursor { cursor_row = rows.size - 1 }
     }

@@ -209,3 +209,38 @@ test "whatever is pressed, the reading and the trial are of the text as it stand
     if state.trial is none { expect state.caret_entry() is not some(:ready(_)) }
   }
 }
+
+const pizzas = """
+  tamanhos: Broto, Média, Grande
+  Pizza
+  escolha até 1 / 2 / 3 sabores, cobra-se o mais caro
+  - Mussarela 30,00 / 40,00 / 50,00
+  - Calabresa 32,00 / 42,00 / 52,00
+  - Camarão - / 62,00 / 75,00
+  borda opcional
+  - Catupiry - / 7,00 / 9,00
+  """
+
+test "the trial order begins with the sizes and their prices, and offers the chosen one's options" {
+  broto = screen_after(pizzas, down)
+  expect broto.contains("Size:  [x] Broto R$ 30,00 to R$ 32,00  [ ] Média R$ 40,00 to R$ 69,00")
+  expect broto.contains("[ ] Grande R$ 50,00 to R$ 84,00") and not broto.contains("] Camarão")
+  expect broto.contains("Total R$ 30,00   lowest R$ 30,00   highest R$ 84,00")
+
+  media = screen_after(pizzas, "{down}\th\x1b[D ")
+  expect media.contains("[x] Média") and media.contains("[x] Camarão +R$ 62,00")
+  expect media.contains("(pick 1 to 2, pay the dearest): 1 too many")
+  expect media.contains("Can't be ordered")
+}
+
+test "a size can be tried even if there's nothing else to choose" {
+  screen = screen_after("sizes: P, G\nSuco 5,00 / 8,00", "{down}\t{right} {down}{right}")
+  expect screen.contains("[ ] P R$ 5,00  [x] G R$ 8,00") and screen.contains("Total R$ 8,00")
+}
+
+test "one Ctrl-R settles a row of bare numbers" {
+  state = app_after("sizes: P, M, G\nMussarela 30 / 40 / 50", [next_problem, as_price])
+  expect state.buffer.text() == "sizes: P, M, G\nMussarela R$ 30 / 40 / 50"
+  expect wording.describe(state.caret_line().meaning)
+    == "R$ 30,00 to R$ 50,00 · Mussarela · P: R$ 30,00 / M: R$ 40,00 / G: R$ 50,00"
+}
