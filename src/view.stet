@@ -1,8 +1,9 @@
 // What the screen shows, and what each key does.
 import extra/term_ui as ui
-import extra/tui { Style }
+import extra/tui { Run, Style }
 import ./app { App, SaveFailure }
 import ./help
+import ./reading { Meaning }
 import ./text_pane
 import ./trial_pane
 import ./wording
@@ -16,12 +17,12 @@ pub fn show(edit app: App) {
   ui.intercept_keys(event => handle_command(edit app, event))
   if app.shows_help { return help.show() }
 
-  ui.with_size((_, rows) => {
+  ui.with_size((columns, rows) => {
     show_summary(app)
     if app.save_failure is some(failure) { show_save_failure(failure) }
     text_pane.show(edit app)
     ui.separator()
-    show_caret_line(app)
+    show_caret_line(app, height: reading_height(app.caret_line().meaning, columns, rows))
     trial_pane.show(edit app, height: (rows / 3).clamp(4, 14))
     ui.label(if app.is_ordering { ordering_keys } else { typing_keys }, style: ui.theme().muted)
   })
@@ -67,11 +68,17 @@ fn show_save_failure(failure: SaveFailure) {
   ui.text("Not saved: {failure.reason()}.{advice}", style: Style { color: :red, bold: true })
 }
 
-// Gives the reading of the caret's line in full. Its height is fixed, so that the text doesn't
-// jump.
-fn show_caret_line(app: App) {
+// The height is fixed, so that the text doesn't jump, unless a row needs more to show its sizes.
+fn reading_height(meaning: Meaning, columns: Size, rows: Size) -> Size {
+  if meaning is not :dish(_, _, :row(_)) | :rule(_, :row(_)) | :option(_, :row(_)) { return 2 }
+  needed = tui.wrap([Run { text: wording.describe(meaning).trim() }], columns).size
+  max(min(needed, rows / 3), 2)
+}
+
+// Gives the reading of the caret's line in full.
+fn show_caret_line(app: App, height: Size) {
   meaning = app.caret_line().meaning
-  ui.column(height: :fixed(2), () => {
+  ui.column(height: :fixed(height), () => {
     if app.notice.is_empty() {
       ui.text(wording.describe(meaning).trim(), style: text_pane.style_of(meaning))
     } else {

@@ -92,8 +92,8 @@ test "the reading and the trial order show a shared price and a required flavour
 }
 
 test "a screen of any size can be drawn" (columns: u8, rows: u8) {
-  var state = App.new(lunch), session = ui.Session.new((Int(columns), Int(rows)))
-  session.send_keys("\x1b[B{end}")
+  var state = App.new(each(lunch, pizzas)), session = ui.Session.new((Int(columns), Int(rows)))
+  session.send_keys("{down.repeat(each(1, 2))}{end}")
   _ = render(edit session, edit state)
 }
 
@@ -200,7 +200,7 @@ type Choices = List<u8> where it.size <= 200
 test "whatever is pressed, the reading and the trial are of the text as it stands" (
   choices: Choices,
 ) {
-  var state = App.new(lunch), session = ui.Session.new((80, 24))
+  var state = App.new(each(lunch, pizzas)), session = ui.Session.new((80, 24))
   for choice in choices {
     session.send_keys(any_keys[choice % any_keys.size])
     _ = render(edit session, edit state)
@@ -243,4 +243,21 @@ test "one Ctrl-R settles a row of bare numbers" {
   expect state.buffer.text() == "sizes: P, M, G\nMussarela R$ 30 / 40 / 50"
   expect wording.describe(state.caret_line().meaning)
     == "R$ 30,00 to R$ 50,00 · Mussarela · P: R$ 30,00 / M: R$ 40,00 / G: R$ 50,00"
+}
+
+test "at 80 columns, the caret's line shows which entry went to which size" {
+  expect words_after(pizzas, down.repeat(2)).contains(
+    "Broto: pick 1 of 2, pay the dearest / Média: pick 1 to 2 of 3, pay the dearest"
+      + " / Grande: pick 1 to 3 of 3, pay the dearest · Sabores"
+  )
+  expect words_after(pizzas, down.repeat(5))
+    .contains("Broto: not sold / Média: +R$ 62,00 / Grande: +R$ 75,00 · Camarão")
+}
+
+test "a row of many sizes with long names is shown whole" {
+  sizes = List.filled_by(6, n => "Pizza para a família ({n + 4} fatias)")
+  row = List.filled_by(6, n => "{n + 31},00").join(" / ")
+  menu = "tamanhos: {sizes.join(", ")}\nPizza {row}\nescolha 1/ 1/ 1/ 1/ 1/ 1\n- Atum {row}"
+  (line, last) = each((1, "R$ 36,00"), (2, "pick 1 of 1"), (3, "+R$ 36,00"))
+  expect words_after(menu, down.repeat(line)).contains("(9 fatias): {last}")
 }
