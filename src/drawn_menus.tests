@@ -29,11 +29,11 @@ fn every_bill(group: OptionGroup) -> List<Int> {
 }
 
 // Ties and free options are common, and so are odd cents for an average to round.
-fn draw_cents() -> Int {
+pub fn draw_cents() -> Int {
   sim.one_of([0, 0, 150, 150, 300, 499, 4001, 125_000, Sim.below(10_000)])
 }
 
-fn typed_price(cents: Int) -> Text {
+pub fn typed_price(cents: Int) -> Text {
   (reais, fraction) = (cents / 100, (cents % 100).zero_pad(2))
   grouped = reais.with_commas()
   var ways = [
@@ -47,7 +47,7 @@ fn typed_price(cents: Int) -> Text {
 }
 
 // `serial` makes it differ from the other names.
-fn draw_name(serial: Int) -> Text {
+pub fn draw_name(serial: Int) -> Text {
   one_of([
     "Item_",
     "Pão_ de queijo",

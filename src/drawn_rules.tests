@@ -52,6 +52,8 @@ const extras_names: List<Str> = [
   "toppings", "adicionais", "sabores extras", "coberturas", "complementos",
 ]
 
+const free_spellings: List<Str> = ["first _ free", "_ primeiros grátis", "primeiras _ inclusas"]
+
 fn typed_count(count: Int) -> Text {
   words: List<List<Str>> = [
     [],
@@ -83,12 +85,16 @@ pub fn typed_charge(charge: Charging, free: Int) -> Text {
     :sum if free == 0 => ""
     :sum if free == 1 =>
       one_of(["first free", "primeiro grátis", "1º grátis", "first one included"])
-    :sum => one_of(["first _ free", "_ primeiros grátis", "primeiras _ inclusas"])
-      .replace("_", typed_count(free))
+    :sum => one_of(free_spellings).replace("_", typed_count(free))
   }
 }
 
-pub fn draw_rule() -> DrawnRule {
+// A rule apart from its counts. `clause` still has its <L> and <H>.
+data Wording { kind: Kind, charge: Charging, is_extras: Bool, clause: Text }
+
+data Counts { low: Int, high: Int, free: Int }
+
+fn draw_wording() -> Wording {
   kind = sim.one_of(Kind.all)
   charge: Charging = if kind is :halves {
     sim.one_of([Charging.dearest, :average])
@@ -96,11 +102,48 @@ pub fn draw_rule() -> DrawnRule {
     sim.one_of([Charging.sum, :sum, :dearest, :average])
   }
 
-  // With no count, something free makes a group unlimited.
-  free = if charge is :sum and kind is not :one_required | :one_optional { Sim.below(4) } else { 0 }
   is_extras = Sim.below(3) == 0
-  low = Sim.below(4) + if kind is :range { 0 } else { 1 }
-  high = max(low, 1) + Sim.below(3)
+  name = one_of(if is_extras { extras_names[..] } else { plain_names[..] })
+  Wording { kind, charge, is_extras, clause: one_of(spellings(kind)).replace("<N>", name) }
+}
+
+fn Wording.draw_counts(self) -> Counts {
+  // With no count, something free makes a group unlimited.
+  may_be_free = @charge is :sum and @kind is not :one_required | :one_optional
+  low = Sim.below(4) + if @kind is :range { 0 } else { 1 }
+  Counts { low, high: max(low, 1) + Sim.below(3), free: if may_be_free { Sim.below(4) } else { 0 } }
+}
+
+pub fn draw_rule() -> DrawnRule {
+  wording = draw_wording()
+  rule_of(wording, wording.draw_counts())
+}
+
+// Returns a rule's lines with rows for its counts, and the rule that each size would have alone.
+pub fn draw_rule_with_rows(sizes: Int) -> (Text, List<DrawnRule>) {
+  wording = draw_wording()
+  counts = List.filled_by(sizes, _ => wording.draw_counts())
+  clause = wording.clause
+    .replace("<L>", typed_row(counts.map(own => own.low)))
+    .replace("<H>", typed_row(counts.map(own => own.high)))
+  charge = if counts.any(own => own.free > 0) {
+    one_of(free_spellings).replace("_", typed_row(counts.map(own => own.free)))
+  } else {
+    typed_charge(wording.charge, free: 0)
+  }
+
+  ("{clause}\n{charge}".trim(), counts.map(own => rule_of(wording, own)))
+}
+
+// With no spaces, "1/2" would be a fraction.
+fn typed_row(counts: [Int]) -> Text {
+  slash = if counts.has(1) { " / " } else { one_of([" / ", "/", "/ "]) }
+  counts.map(count => typed_count(count)).join(slash)
+}
+
+fn rule_of(wording: Wording, counts: Counts) -> DrawnRule {
+  (kind, charge, is_extras) = (wording.kind, wording.charge, wording.is_extras)
+  (low, high, free) = (counts.low, counts.high, counts.free)
   (least, most): (Int, Int?) = match kind {
     :exactly => (low, low)
     :range => (low, high)
@@ -114,10 +157,7 @@ pub fn draw_rule() -> DrawnRule {
     :halves => (2, 2)
   }
 
-  count_clause = one_of(spellings(kind))
-    .replace("<L>", typed_count(low))
-    .replace("<H>", typed_count(high))
-    .replace("<N>", one_of(if is_extras { extras_names[..] } else { plain_names[..] }))
+  count_clause = wording.clause.replace("<L>", typed_count(low)).replace("<H>", typed_count(high))
   DrawnRule {
     count_clause,
     charge_clause: typed_charge(charge, free),
