@@ -12,6 +12,18 @@ pub type BySize<T> = same(T) | row(List<Cell<T>>)
 
 // Returns a row of what `value_in` gives for each column that's sold. A problem names its size.
 pub fn row_of<T>(columns: [Column], value_in: fn(Size) -> T? fails Problem) -> BySize<T> {
+  require not columns.is_empty()
+  claim if succeeds {
+    result is :row(cells) and cells.size == columns.size and every at, column in columns {
+      cells[at].size == column.size
+        and if column.is_sold {
+          value_in(at) returns value and cells[at].value == value
+        } else {
+          cells[at].value is none
+        }
+    }
+  }
+
   var cells = List<Cell<T>>()
   for at, column in columns {
     value: T? = if column.is_sold {

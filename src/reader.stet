@@ -25,10 +25,9 @@ type DraftGroup {
   // Whether it was closed by an offer that may have been meant to start the next group.
   is_in_doubt: Bool = false,
 }
-  claim every j in 0..@options.size, i in 0..j, column: Size {
-    if @options[i].prices.at(column) is not none and @options[j].prices.at(column) is not none {
-      @options[i].name != @options[j].name
-    }
+  // No size has two options of one name.
+  claim every j in 0..@options.size, i in 0..j {
+    @options[i].name != @options[j].name or are_apart(@options[i].prices, @options[j].prices)
   }
   claim every option in @options { @names.has(text_search.fold(option.name)) }
 
@@ -227,6 +226,10 @@ fn rule_in(said: BySize<Rule>, column: Size) -> read Rule {
   said.at(column) else panic("each size that's sold has a rule")
 }
 
+fn DraftGroup.rule_in(self, column: Size) -> read Rule {
+  rule_in(@rule else panic("its rule was read"), column)
+}
+
 // Returns a rule with a later line's added, or none if that line starts another group. It has to
 // do the same in every size.
 fn continued(
@@ -314,6 +317,10 @@ fn DraftGroup.add_list(edit self, listed: [[Token]]) {
 
   var first_unpriced = @options.size
   for at, line in listed {
+    invariant old @options.size <= first_unpriced <= @options.size
+    invariant @options[..old @options.size] == old @options
+    invariant every i in first_unpriced..@options.size { @options[i].prices is :same(_) }
+
     // "Farofa e salada" is two options and "Romeu e Julieta" is one, but they look alike.
     if at + 1 == listed.size and item.joins_two_names(line) {
       @offered += 2  // The group isn't called short for what may be two.
@@ -412,6 +419,11 @@ fn DraftGroup.add_option(
     @unread() == (old self).unread() and @lists(name_of(result), prices_of(result))
   }
 
+  claim if succeeds {
+    @options.size == old @options.size + 1
+      and @options[old @options.size].prices == prices_of(result)
+  }
+
   @offered += 1
 
   // What came before the dashes was probably meant as a rule, and mustn't pass for a free option.
@@ -439,6 +451,8 @@ fn DraftGroup.add_option(
 
 // Two options may have one name only if no size has both.
 fn DraftOption.check_apart_from(self, other: DraftOption) {
+  claim succeeds == are_apart(other.prices, @prices)
+
   repeated = Problem.repeated_option(@name)
   match (@prices, other.prices) {
     (:row(cells), rest) | (rest, :row(cells)) => for column, cell in cells {
@@ -455,8 +469,15 @@ fn DraftGroup.has_row(self) -> Bool {
 }
 
 fn DraftGroup.options_in(self, column: Size) -> List<Option> {
+  claim result.all_distinct(option => option.name)
+  claim result.size == sold_count(@options, column) and are_options_in(column, result, @options)
+
   var sold = List<Option>()
   for position, option in @options {
+    invariant sold.all_distinct(own => own.name)
+    invariant sold.size == sold_count(@options[..position], column)
+    invariant are_options_in(column, sold, @options[..position])
+
     cents = option.prices.at(column) else continue
     sold.push(Option { name: option.name, description: option.description, cents, position })
   }
@@ -480,12 +501,22 @@ fn DraftGroup.finish(self, edit lines: List<Line>, columns: [Column]) -> BySize<
   }
 
   claim if result is some(offers) { @has_offers(offers, columns) }
+  claim every row in @rows {
+    match lines[row].meaning {
+      :rule(_, shown) => @rule is none or result == shown
+      else => true
+    }
+  }
+
+  claim if @rule is not none and result is none {
+    every row in @rows { lines[row].meaning is :problem(_) }
+  }
 
   said = try @rule
 
   // A line keeps the problem of an option that's listed on it.
   rows = @rows.filter(row => lines[row].meaning is not :problem(_))
-  offers = @offers(said, columns) catch problem {
+  offers = @offers(columns) catch problem {
     for row in rows { lines[row].meaning = :problem(problem) }
     return none
   }
@@ -494,14 +525,23 @@ fn DraftGroup.finish(self, edit lines: List<Line>, columns: [Column]) -> BySize<
   offers
 }
 
-fn DraftGroup.offers(self, said: BySize<Rule>, columns: [Column]) -> BySize<Offer> {
-  if not @has_row() { return :same(@offer_in(0, said)) }
-  by_size.row_of(columns, column => @offer_in(column, said))
+fn DraftGroup.offers(self, columns: [Column]) -> BySize<Offer> {
+  claim if succeeds { @has_offers(result, columns) }
+  claim if fails problem { @is_refusal(problem, columns) }
+
+  if not @has_row() { return :same(@offer_in(0)) }
+  by_size.row_of(columns, column => @offer_in(column))
 }
 
-fn DraftGroup.offer_in(self, column: Size, said: BySize<Rule>) -> Offer {
-  terms = rule_in(said, column).terms()
-  offered = @offered - @options.count(option => option.prices.at(column) is none)
+fn DraftGroup.offer_in(self, column: Size) -> Offer {
+  claim if succeeds { @is_offer_in(column, result) }
+  claim if fails problem {
+    @is_refusal_in(column, problem) and problem is not :size_or_price(_)
+  }
+
+  terms = @rule_in(column).terms()
+  unread = @offered - @options.size
+  offered = unread + @options.count(option => option.prices.at(column) is not none)
   if terms.least > offered { fail Problem.too_few_options(terms.least, offered) }
   if @offered == 0 { fail Problem.no_options }
   Offer { terms, offered }
@@ -509,12 +549,16 @@ fn DraftGroup.offer_in(self, column: Size, said: BySize<Rule>) -> Offer {
 
 // Returns none if the group is dropped from this size.
 fn DraftGroup.in_size(self, column: Size, offers: BySize<Offer>, position: Size) -> Group? {
-  claim if result is some(group) { is_permutation(group.options, @options_in(column)) }
+  proved require @are_offers(offers) and @unread() == 0
+  claim offers.at(column) is some(offer) and (result is none) == (offer.offered == 0)
+  claim if result is some(group) { @is_built_as(group, column, offers) }
+  claim if result is none {
+    every option in @options { option.prices.at(column) is none }
+  }
 
-  said = @rule else panic("a group that has offers has a rule")
   offer = offers.at(column) else panic("each size that's sold has an offer")
   if offer.offered == 0 { return none }
-  group = Group.of(rule_in(said, column).name(), offer.terms, @options_in(column), position)
+  group = Group.of(@rule_in(column).name(), offer.terms, @options_in(column), position)
     else panic("it isn't short")
   group
 }
@@ -538,7 +582,27 @@ fn DraftDish.finish(self, edit lines: List<Line>) -> Entry {
   claim every row in @row..lines.size { is_true_of(lines[row].meaning, result) }
 
   var offers = List<BySize<Offer>>()
-  for draft in @groups {
+  for at, draft in @groups {
+    invariant every row in @row..lines.size {
+      if old lines[row].meaning is :problem(_) { lines[row].meaning is :problem(_) }
+    }
+
+    invariant every row in @row..lines.size {
+      match lines[row].meaning {
+        :blank => any i in at..@groups.size { @groups[i].is_rule_at(row) }
+        :section(_) | :sizes(_) => false
+        :dish(_, prices, _) => row == @row and prices is none
+        :option(..) => lines[row].meaning == old lines[row].meaning
+        :rule(_, shown) => is_never_short(shown) and offers.has(shown)
+        else => true
+      }
+    }
+
+    invariant has_problem_from(lines, @row)
+      or (@is_whole()
+        and offers.size == at
+        and every i in 0..at { @groups[i].are_offers(offers[i]) })
+
     if draft.finish(edit lines, @columns) is some(own) { offers.push(own) }
   }
 
@@ -555,12 +619,39 @@ fn DraftDish.finish(self, edit lines: List<Line>) -> Entry {
     return :held_up(@row)
   }
 
+  spec entry = Entry.ready(listing)
+  prove every row in @row..lines.size {
+    if lines[row].meaning is :option(..) | :rule(..) { is_true_of(lines[row].meaning, entry) }
+  } by {
+    shown_is_served(self, offers, entry, lines[row].meaning)
+  }
+
   lines[@row].meaning = :dish(listing.name, listing.prices(), prices_of(found))
   :ready(listing)
 }
 
 // Makes a dish of each size that's sold, or just one if no line has a row.
 fn DraftDish.listing(self, found: BySize<Item>, offers: [BySize<Offer>]) -> Listing {
+  proved require @is_whole() and @are_offers(offers)
+  claim if succeeds {
+    every serving in result.servings {
+      prices_of(found).at(serving.column) == serving.dish.base
+        and serving.dish.description == @description
+        and @are_groups_in(serving.column, serving.dish.groups, offers)
+    }
+  }
+
+  // Each size that's sold is there once, in order.
+  claim if succeeds and found is :row(_) {
+    every column in 0..@columns.size {
+      if found.at(column) is not none { result.servings.any(serving => serving.column == column) }
+    }
+  }
+
+  claim if succeeds {
+    every i in 1..result.servings.size { result.servings[i - 1].column < result.servings[i].column }
+  }
+
   has_sizes = found is :row(_) or @groups.any(group => group.has_row())
   name = name_of(found)
   var servings = List<Serving>()
@@ -586,6 +677,9 @@ fn DraftDish.listing(self, found: BySize<Item>, offers: [BySize<Offer>]) -> List
 }
 
 fn DraftDish.groups_in(self, column: Size, offers: [BySize<Offer>]) -> List<Group> {
+  proved require @is_whole() and @are_offers(offers)
+  claim @are_groups_in(column, result, offers)
+
   var groups = List<Group>()
   for at, draft in @groups {
     if draft.in_size(column, offers[at], position: at) is some(group) { groups.push(group) }

@@ -99,8 +99,16 @@ spec fn is_sold_in(columns: [Column], column: Int) -> Bool {
   if columns.is_empty() { column == 0 } else { columns.get(column)?.is_sold == true }
 }
 
+spec fn are_apart(a: BySize<Cents>, b: BySize<Cents>) -> Bool {
+  every column: Size { a.at(column) is none or b.at(column) is none }
+}
+
+spec fn sold_count(options: [DraftOption], column: Size) -> Int {
+  options.count(option => option.prices.at(column) is not none)
+}
+
 spec fn DraftGroup.offered_in(self, column: Size) -> Int {
-  @unread() + @options.count(option => option.prices.at(column) is not none)
+  @unread() + sold_count(@options, column)
 }
 
 // What a rule's line is read as, once its group has ended.
@@ -113,10 +121,14 @@ spec fn DraftGroup.is_verdict(self, meaning: Meaning, columns: [Column]) -> Bool
 }
 
 spec fn DraftGroup.has_offers(self, offers: BySize<Offer>, columns: [Column]) -> Bool {
+  @are_offers(offers) and every column: Size {
+    if is_sold_in(columns, column) { offers.at(column) is not none }
+  }
+}
+
+spec fn DraftGroup.are_offers(self, offers: BySize<Offer>) -> Bool {
   every column: Size {
-    if is_sold_in(columns, column) {
-      offers.at(column) is some(offer) and @is_offer_in(column, offer)
-    }
+    if offers.at(column) is some(offer) { @is_offer_in(column, offer) }
   }
 }
 
@@ -157,4 +169,73 @@ spec fn DraftGroup.is_refusal_in(self, column: Size, problem: Problem) -> Bool {
   } else {
     true
   }
+}
+
+// A size has just the options that are sold in it, each at its own price there.
+spec fn are_options_in(column: Size, options: [Option], typed: [DraftOption]) -> Bool {
+  every option in options { typed.any(own => is_option_in(column, option, own)) }
+    and every own in typed {
+      if own.prices.at(column) is not none {
+        options.any(option => is_option_in(column, option, own))
+      }
+    }
+}
+
+spec fn is_option_in(column: Size, option: Option, typed: DraftOption) -> Bool {
+  option.name == typed.name
+    and option.description == typed.description
+    and typed.prices.at(column) == option.cents
+}
+
+spec fn DraftGroup.is_built_as(self, group: Group, column: Size, offers: BySize<Offer>) -> Bool {
+  offers.at(column) is some(offer)
+    and is_group_of(group, offer)
+    and are_options_in(column, group.options, @options)
+}
+
+spec fn DraftDish.are_offers(self, offers: [BySize<Offer>]) -> Bool {
+  offers.size == @groups.size and every i in 0..offers.size { @groups[i].are_offers(offers[i]) }
+}
+
+// A size has each group that has an option in it, and no other.
+spec fn DraftDish.are_groups_in(
+  self,
+  column: Size,
+  groups: [Group],
+  offers: [BySize<Offer>],
+) -> Bool {
+  offers.size == @groups.size
+    and every group in groups {
+      any i in 0..offers.size { @groups[i].is_built_as(group, column, offers[i]) }
+    }
+    and every i in 0..offers.size { @groups[i].is_among(groups, column, offers[i]) }
+}
+
+spec fn DraftGroup.is_among(self, groups: [Group], column: Size, offers: BySize<Offer>) -> Bool {
+  offers.at(column) is some(offer)
+    and if offer.offered == 0 {
+      every option in @options { option.prices.at(column) is none }
+    } else {
+      groups.any(group => @is_built_as(group, column, offers))
+    }
+}
+
+// What's shown beside an option or a rule is true of each size that the draft is built into.
+proof fn shown_is_served(
+  draft: DraftDish,
+  offers: [BySize<Offer>],
+  entry: Entry,
+  meaning: Meaning,
+) {
+  require every serving in servings_of(entry) {
+    draft.are_groups_in(serving.column, serving.dish.groups, offers)
+  }
+
+  require match meaning {
+    :option(name, prices) => draft.groups.any(group => group.lists(name, prices))
+    :rule(_, shown) => is_never_short(shown) and offers.has(shown)
+    else => false
+  }
+
+  claim is_true_of(meaning, entry)
 }

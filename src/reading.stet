@@ -61,25 +61,32 @@ spec fn is_accounted_for(line: Line, entries: [Entry]) -> Bool {
 spec fn is_true_of(meaning: Meaning, entry: Entry) -> Bool {
   match meaning {
     :blank | :section(_) | :sizes(_) => false
-    :dish(name, some((lowest, highest)), _) =>
-      entry is :ready(listing) and listing.name == name and listing.has_prices(lowest, highest)
+    :dish(name, some((lowest, highest)), base) => entry is :ready(listing)
+      and listing.name == name
+      and listing.has_prices(lowest, highest)
+      and every serving in listing.servings { base.at(serving.column) == serving.dish.base }
     :dish(_, none, _) => entry is :held_up(_)
     :option(name, prices) => every serving in servings_of(entry) {
       if prices.at(serving.column) is some(cents) {
         serving.dish.groups.any(group => lists(group.options, name, cents))
       }
     }
-    :rule(_, offers) => not offers.any(offer => offer.terms.least > offer.offered)
-      and every serving in servings_of(entry) {
-        offers.at(serving.column) is some(offer)
-          and (offer.offered == 0 or serving.dish.groups.any(group => is_group_of(group, offer)))
-      }
+    :rule(_, offers) => is_never_short(offers) and every serving in servings_of(entry) {
+      offers.at(serving.column) is some(offer)
+        and (offer.offered == 0 or serving.dish.groups.any(group => is_group_of(group, offer)))
+    }
     :description(_) | :problem(_) => true
   }
 }
 
 pub spec fn servings_of(entry: Entry) -> [Serving] {
   if entry is :ready(listing) { listing.servings } else { [] }
+}
+
+spec fn is_never_short(offers: BySize<Offer>) -> Bool {
+  every column: Size {
+    if offers.at(column) is some(offer) { offer.terms.least <= offer.offered }
+  }
 }
 
 spec fn lists(options: [Option], name: Text, cents: Cents) -> Bool {

@@ -20,6 +20,7 @@ fn Row.end(self) -> Size { @entries[@entries.size - 1].end }
 
 // Returns each run of entries that has slashes between them.
 fn rows_in(line: [Token], entry_at: fn(Size) -> Entry?) -> List<Row> {
+  if not line.any(token => token.is_mark("/")) { return [] }
   var rows = List<Row>(), at = 0
   while at < line.size {
     first = entry_at(at) else {
