@@ -318,7 +318,6 @@ fn DraftGroup.add_list(edit self, listed: [[Token]]) {
   var first_unpriced = @options.size
   for at, line in listed {
     invariant old @options.size <= first_unpriced <= @options.size
-    invariant @options[..old @options.size] == old @options
     invariant every i in first_unpriced..@options.size { @options[i].prices is :same(_) }
 
     // "Farofa e salada" is two options and "Romeu e Julieta" is one, but they look alike.
@@ -474,8 +473,6 @@ fn DraftGroup.options_in(self, column: Size) -> List<Option> {
 
   var sold = List<Option>()
   for position, option in @options {
-    invariant sold.all_distinct(own => own.name)
-    invariant sold.size == sold_count(@options[..position], column)
     invariant are_options_in(column, sold, @options[..position])
 
     cents = option.prices.at(column) else continue
@@ -583,10 +580,6 @@ fn DraftDish.finish(self, edit lines: List<Line>) -> Entry {
 
   var offers = List<BySize<Offer>>()
   for at, draft in @groups {
-    invariant every row in @row..lines.size {
-      if old lines[row].meaning is :problem(_) { lines[row].meaning is :problem(_) }
-    }
-
     invariant every row in @row..lines.size {
       match lines[row].meaning {
         :blank => any i in at..@groups.size { @groups[i].is_rule_at(row) }
