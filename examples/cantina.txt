@@ -24,6 +24,15 @@ half and half, charged at the dearer half
 - Camarão 62,00
 Borda opcional: catupiry 8,00, cheddar 7,00
 
+tamanhos: Broto, Média, Grande
+Pizza da casa
+escolha até 1 / 2 / 3 sabores, cobra-se o mais caro
+- Mussarela 30,00 / 40,00 / 50,00
+- Calabresa 32,00 / 42,00 / 52,00
+- Camarão - / 62,00 / 75,00
+borda opcional
+- Catupiry - / 7,00 / 9,00
+
 # Bebidas
 Suco de laranja
 escolha o tamanho: 300 ml 7,00, 500 ml 10,00

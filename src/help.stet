@@ -18,6 +18,10 @@ const sample: List<(Str, Str)> = [
   ("charged at the dearer half", "Or: charged at the average"),
   ("- Calabresa 45,00", ""),
   ("- Camarão 62,00", ""),
+  ("", ""),
+  ("sizes: P, M, G", "For the dishes below. Or: tamanhos: P, M, G"),
+  ("Marmita - / 22,00 / 26,00", "A price for each size, or - if it isn't sold"),
+  ("up to 1 / 1 / 2: egg, fries", "A count may be a row too"),
 ]
 
 const keys = """
