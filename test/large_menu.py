@@ -15,6 +15,8 @@ import termios
 import threading
 
 DISHES = 2000
+TABLES = 50
+FLAVOURS = 40
 rng = random.Random(1)
 
 
@@ -100,6 +102,20 @@ for number in range(DISHES):
         }))
     lines += [f"Prato nº {number} R$ {reais(base)}"] + [l for ls, _ in groups for l in ls] + [""]
     typed.append((base, [group for _, group in groups]))
+
+# Tables of flavours. The first five aren't sold in the smallest size.
+lines.append("tamanhos: Broto, Média, Grande")
+for number in range(TABLES):
+    rows = [[rng.randint(1, 9999) for _ in range(3)] for _ in range(FLAVOURS)]
+    lines += [f"Pizza nº {number}", "até 1 / 2 / 2 sabores, pela média"]
+    for at, row in enumerate(rows):
+        entries = ["-" if at < 5 else reais(row[0]), reais(row[1]), reais(row[2])]
+        lines.append(f"- Sabor nº {at} {' / '.join(entries)}")
+    lines.append("")
+    for size, most in enumerate([1, 2, 2]):
+        options = [{"name": f"Sabor nº {at}", "cents": row[size]} for at, row in enumerate(rows)]
+        sold = options[5:] if size == 0 else options
+        typed.append((0, [{"min": 1, "max": most, "charge": "average", "free": 0, "options": sold}]))
 
 # Paste, type one more dish key by key, answer its query with Ctrl-R, export and quit.
 text = "\n".join(lines) + "\n"
