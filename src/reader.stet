@@ -635,7 +635,7 @@ fn DraftDish.listing(self, found: BySize<Item>, offers: [BySize<Offer>]) -> List
   }
 
   // Each size that's sold is there once, in order.
-  claim if succeeds and found is :row(_) {
+  claim if succeeds and (found is :row(_) or @groups.any(group => group.has_row())) {
     every column in 0..@columns.size {
       if found.at(column) is not none { result.servings.any(serving => serving.column == column) }
     }
