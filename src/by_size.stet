@@ -53,10 +53,14 @@ pub fn BySize.first(self) -> read T? {
   }
 }
 
-pub fn BySize.any(self, test: fn(T) -> Bool) -> Bool {
+// Runs a check in each size that has a value. A problem names its size.
+pub fn BySize.check(self, check_one: fn(T) fails Problem) {
   match self {
-    :same(value) => test(value)
-    :row(cells) => cells.any(cell => cell.value is some(value) and test(value))
+    :same(value) => check_one(value)
+    :row(cells) => for cell in cells {
+      value = cell.value else continue
+      check_one(value) catch problem { fail problem.in_size_of(cell.size) }
+    }
   }
 }
 

@@ -128,7 +128,8 @@ pub fn Problem.message(self) -> Text {
     :sizes_under_dish => "A sizes line goes above its dishes, after a heading or a blank line."
     :unused_sizes => "No dish below uses these sizes. Give one a row, as in 5,00 / 8,00."
     :no_sizes_line => "A row needs a sizes line above it in its section, as in 'tamanhos: P, M, G'."
-    :row_length(entries, sizes) => "This row has {entries} entries for {sizes} sizes. Give each size one, with - for a missing price."
+    :row_length(entries, sizes) =>
+      "This row has {entries} entries for {sizes} sizes. Give one for each size."
     :broken_row =>
       "A slash here has no price on one side. Give each size a price, or - if not sold."
     :broken_counts =>

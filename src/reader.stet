@@ -140,7 +140,7 @@ fn Reader.start_dish(edit self, line: [Token], row: Size) -> Meaning {
   columns = @sizes?.columns else []
   @dish = DraftDish { row, item: none, columns }
   found = size_row.read_item(line, columns)
-  if found.any(own => own.is_surcharge) { fail Problem.surcharge_without_rule }
+  found.check(own => if own.is_surcharge { fail Problem.surcharge_without_rule })
   if rule.may_be_extra(line) { fail Problem.dish_or_extra }
 
   sold = List.filled_by(columns.size, at => Column {

@@ -124,7 +124,7 @@ test "a row that can't be given to the sizes is refused" {
     ("Mussarela 20,00 30,00 / 40,00 / 50,00", :in_size("P", :several_prices)),
     ("Mussarela 30,00 / 40,00 / -50,00", :several_prices),
     ("Mussarela R$ 30 / 0,125 / 50", :in_size("M", :bad_price("0,125"))),
-    ("Mussarela 30,00 / +40,00 / 50,00", :surcharge_without_rule),
+    ("Mussarela 30,00 / +40,00 / 50,00", :in_size("M", :surcharge_without_rule)),
     ("Mussarela desde - / 40,00 / 50,00", :in_size("M", :typed_starting_price)),
     ("Adicional - / 4,00 / 5,00", :dish_or_extra),
   )
