@@ -1,4 +1,5 @@
 // Types menus with sizes, and reads back the export. " | " stands for a new line.
+import json
 import ./export { PricedDish }
 import ./problem { Problem }
 import ./reading { Reading }
@@ -323,4 +324,48 @@ test "a line can't add to a rule in one size, and start a group in another" {
 test "with no sizes line a row of counts is refused, but a slash may still join two clauses" {
   expect problems("Prato 10,00 | escolha 1 / 2: A, B") == [(2, :no_sizes_line)]
   expect prices("Prato 10,00 | até 2 / 1 grátis: A 1,00, B 2,00") == [("Prato", 1000, 1200)]
+}
+
+// Lines to shuffle into menus. Each `_` becomes a word that's on no other line.
+const shapes: List<Str> = [
+  "",
+  "# _",
+  " | tamanhos: S, L",
+  "_ 9,00",
+  "_ 9,00 / 8,00",
+  "_ - / 9,00",
+  "_",
+  "> _",
+  "- _",
+  "- _ 2,00 / -",
+  "  _ - / 3,00",
+  "choose 1 / 2",
+  "extras",
+  "first 0 / 1 free",
+  "first free",
+  "up to 2 / 1: _ 1,00",
+]
+
+type Choices = List<u8> where it.size <= 60
+
+test "in any order of lines with rows, the export is refused or has them all" (choices: Choices) {
+  var menu = "tamanhos: P, G | Prato 20,00 / 30,00", words = List<Text>()
+  for at, choice in choices {
+    shape = shapes[choice % shapes.size]
+    word = "Nome{at}x"
+    longer = "{menu} | {shape.replace("_", word)}"
+    if shape.contains("_") { words.push(word) }
+
+    // A rule or a sizes line is refused until more is typed, so only other lines are taken back.
+    exported = export.menu_of(read(longer)) catch _ { none }
+    if exported is some(whole) {
+      written = json.encode(whole)
+      expect words.all(typed => written.contains(typed))
+    } else if shape.contains("_") {
+      _ = words.pop()
+      continue
+    }
+
+    menu = longer
+  }
 }
