@@ -71,7 +71,8 @@ spec fn servings_in(entries: [Entry]) -> [Serving] { entries.flat_map(entry => s
 
 spec fn are_exports_of(written: [PricedDish], entries: [Entry]) -> Bool {
   servings = servings_in(entries)
-  written.size == servings.size and every i in 0..servings.size {
+  are_all_ready = every entry in entries { entry is :ready(_) }
+  are_all_ready and written.size == servings.size and every i in 0..servings.size {
     is_export_of(written[i], servings[i].dish)
       and is_honest(written[i])
       and servings[i].dish.has_prices(written[i].starting_cents, written[i].highest_cents)
