@@ -1,8 +1,8 @@
 # Notes
 
 ## Open questions
-- **Should `até 0 / 1 / 1` drop a group from a size that has none of its options anyway?** Not for now: `até 0` leaves nothing to choose, so it's refused in any size that's sold. `até 1` drops the group there.
-- **Is `1/2/3` a row, below a sizes line?** Not for now: `1/2` is a fraction, so the line is refused until its slashes have spaces. With two sizes, `escolha 1/2 carne` is still one choice from a group called "1/2 carne".
+- **Should a dish still be exported when too much of a required group is sold out?** Not for now: nobody could order it, so it has no starting price (rules 1 and 3). The group is short, and blocks the whole export until it asks for fewer, has another option, or the dish is deleted.
+- **Does the delivery service take a `max` of 0?** I assume so. `max` counts only what can be chosen, so an optional group whose options are all sold out is exported with them, and with a `max` of 0.
 
 ## Rules that must always hold
 1. The starting price is what I'd pay, in whole cents, for an order that the restaurant would really take, required extras included.
@@ -13,7 +13,9 @@
 6. The reading, my trial order and the export agree on every price, and a trial order has no total unless it can be placed.
 7. What I typed is in a file when I leave, however I leave, if the editor can write either the menu's file or a new one.
 8. Each size is exported just as that dish would be if I typed it alone, with that size's prices and counts. No price or count ever comes from another size.
-9. A menu with no sizes line and no row exports just as it did before there were sizes.
+9. A menu with no sizes line, no row and no word for sold out exports just as it did before there were sizes.
+10. A sold-out option is still in the export, at the price that I typed, and only the options that I marked are sold out.
+11. Apart from a fraction in a count's place below a sizes line, a menu with no word for sold out exports just as it did before there was a mark.
 
 ## Other rules
 - The free "first" topping is the cheapest one chosen, so a price never depends on the order of picking.
@@ -66,12 +68,19 @@
 - A row of prices comes last on its line. An entry may have its own plus, `R$` or "reais", which marks that entry alone, apart from `R$` before the first price. Any of `-`, `–` and `—` means not sold. A dash with no slash after it, as in `Mussarela - 30,00 / 40,00`, isn't an entry.
 - Below a sizes line, a slash beside a price is refused unless it's part of a row or of `3,00/cada`, since an entry may be missing, as in `Camarão / / 75,00`.
 - A count in a row may be a word, but not a dash. Below a sizes line, `até 4 / 2 grátis` is a row, and is refused. With no sizes line its slash is a comma.
+- `até 0` leaves nothing to choose, so `até 0 / 1 / 1` is refused even if the first size has none of the group's options. `até 1` drops the group there.
+- `1/2` is a fraction, so below a sizes line `1/2/3` is refused until its slashes have spaces.
+- Below a sizes line, a rule is refused if it has a fraction where a count would go, as in `escolha 1/2 carne` or `primeiros 1/2 grátis`, even if its dish has no row. So is a line that would be a rule with a number there, as `até 1/2 molhos` would, unless it's set out as an option. `escolha 1 porção de 1/2 kg` and `Pizza (1/2 a 1/2)` have fractions only in their names.
 - A bare number is queried even in a size that the dish leaves out. Nothing else in that size is checked.
 - Which group a line belongs to is the same in every size. A line that would add to a rule in one size, and contradict it in another, is refused.
 - An option may be typed twice in a group if no size has both.
 - A line with a problem in several sizes names the first. One in a group with no row names none.
 - A dish with sizes counts once in the number of dishes at the top of the screen.
 - The trial order starts as the lowest order over all sizes. Of two sizes that tie, L and H choose the first. A choice that's dropped on changing size doesn't come back, and nothing is chosen in its place.
+- A sold-out option isn't offered. It's in no lowest or highest price and no starting order, and doesn't count toward what its group demands or allows. It's still checked as any option is, and takes and gives a price with "cada".
+- A group that has only sold-out options in a size isn't dropped from it.
+- A mark is for one option, even in the plural or after "cada". If an option is typed twice, for different sizes, each line has its own mark.
+- A mark is refused in the middle of a name, a price or a row, after a slash, or if the option has another. So are `[esgotado]`, `(sold-out)` and `Bife-esgotado`. Other words, such as "esgotou" or "acabou", are only part of a name.
 - The menu is saved every second and on leaving, as UTF-8 with LF line ends. A file that isn't UTF-8 isn't opened.
 - If something else changes the menu's file, saving stops until Ctrl-O overwrites it. A menu that can't be saved on leaving is written to a new file and printed, and the exit code is 1 unless a signal ended the editor.
 - A folder or a link called `unsaved-menu-1.txt` takes that number, as a file does. Ctrl-C and other signals to stop are ignored once the last save has begun.
