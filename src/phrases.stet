@@ -166,7 +166,7 @@ fn term_of(token: Token) -> Term {
   }
 }
 
-pub fn find(line: [Token]) -> List<Phrase> {
+fn spans_in(line: [Token]) -> List<Span> {
   var spans = List<Span>(), start = 0
   while start < line.size {
     span = span_at(line, start)
@@ -174,6 +174,11 @@ pub fn find(line: [Token]) -> List<Phrase> {
     spans.push(span)
   }
 
+  spans
+}
+
+pub fn find(line: [Token]) -> List<Phrase> {
+  spans = spans_in(line)
   terms = spans.map(span => span.term)
   var found = List<Phrase>(), at = 0, clause_end = 0
   while at < spans.size {
@@ -302,6 +307,37 @@ fn charge_in(clause: [Token], before: [Phrase]) -> Phrase? {
 
 // As in "2" or "dois".
 pub fn is_count(token: Token) -> Bool { term_of(token) is :count(_) }
+
+// As in "escolha 1/2 carne", where two numbers in the fraction's place would make two rules.
+pub fn has_fraction_for_count(line: [Token]) -> Bool {
+  line.any(token => token.is_fraction())
+    and counts_in(with_fractions_as(line, "1")) != counts_in(with_fractions_as(line, "2"))
+}
+
+fn counts_in(line: [Token]) -> List<Phrase> {
+  find(line).filter(phrase => phrase is :exactly(_) | :at_least(_) | :up_to(_) | :charge(_))
+}
+
+// Returns the line with a number for each fraction, apart from those that go on with a name, as in
+// "porção de 1/2 kg" or "1/2 a 1/2".
+pub fn with_fractions_as(line: [Token], digits: Str) -> List<Token> {
+  var changed = copy line, name_word: read Token? = none
+  for span in spans_in(line) {
+    token = line[span.start]
+    is_in_name = name_word is some(word) and (not word.is_fraction() or word.text == token.text)
+    if token.is_fraction() and not is_in_name {
+      changed[span.start] = Token { ..token, kind: :number, text: digits, key: digits }
+    }
+
+    if span.term is :word {
+      name_word = token
+    } else if span.term is not :filler | :to | :either {
+      name_word = none
+    }
+  }
+
+  changed
+}
 
 pub fn says_optional_or_required(token: Token) -> Bool {
   token.kind is :word and word_term(token.key) is :optional | :required

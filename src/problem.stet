@@ -58,6 +58,7 @@ pub type Problem =
   | row_length(entries: Size, sizes: Size)
   | broken_row
   | broken_counts
+  | fraction_for_count
   | row_in_list
   | in_no_size
   | in_size(size: Text, problem: Problem)
@@ -134,6 +135,8 @@ pub fn Problem.message(self) -> Text {
       "A slash here has no price on one side. Give each size a price, or - if not sold."
     :broken_counts =>
       "A row of counts needs a number for each size, as in 1 / 2 / 3. With no spaces, 1/2 is half."
+    :fraction_for_count =>
+      "A fraction isn't a count. Type 1 / 2, with spaces, to give each size its own."
     :row_in_list => "A list can't have a row of prices. Put each option on a line of its own."
     :in_no_size => "This isn't sold in any size. Give it a price in one that the dish has."
     :in_size(size, problem) => "In {size}: {problem.message()}"

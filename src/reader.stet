@@ -96,6 +96,10 @@ fn Reader.read_line(edit self, text: Str, row: Size) -> Meaning {
   content = if has_dash { line[1..] } else { line[..] }
   margin = text[..if has_dash { first.end } else { first.start }]
   if @dish?.groups.last()?.sets_out_as_option(margin, has_dash) != true {
+    if @sizes is not none and rule_with_fraction(content, has_dash) is some(head) {
+      return @add_rule(head, row, margin, lists_options: false)
+    }
+
     if split_at_list(content, has_dash) is some((head, listed)) {
       return @add_listed_group(head, listed, row, margin)
     }
@@ -283,6 +287,18 @@ fn split_at_list(line: [Token], has_dash: Bool) -> ([Token], [Token])? {
 
   colon = try list_at
   (line[..colon], line[colon + 1..])
+}
+
+// "Até 1/2 molhos" isn't read as a rule, and mustn't pass for a name. If numbers in its fractions'
+// places would make a line a rule, this returns that rule as it was typed, to be refused.
+fn rule_with_fraction(line: [Token], has_dash: Bool) -> [Token]? {
+  if not line.any(token => token.is_fraction()) { return none }
+  counted = phrases.with_fractions_as(line, "2")
+  head = split_at_list(counted, has_dash)?.0 else counted[..]
+  typed = line[..head.size]
+  if not (rule.is_rule(head, has_dash) and phrases.has_fraction_for_count(typed)) { return none }
+  _ = rule.read(head) catch _ { return none }
+  typed
 }
 
 fn Reader.add_listed_group(

@@ -146,16 +146,20 @@ fn runs_on_from_fraction(line: [Token]) -> Bool {
 // Reads a rule, any of whose counts may be a row.
 pub fn read_rule(line: [Token], columns: [Column]) -> BySize<Rule> {
   rows = rows_in(line, at => count_entry(line, at))
+  if not columns.is_empty() {
+    for row in rows {
+      if row.entries.any(entry => entry.number is none) { fail Problem.broken_counts }
+      row.check_against(columns)
+    }
+
+    if phrases.has_fraction_for_count(line) { fail Problem.fraction_for_count }
+  }
+
   if rows.is_empty() { return :same(rule.read(line)) }
 
   // With no sizes line, the slash in "até 4 / 2 grátis" is only punctuation.
   if columns.is_empty() {
     return :same(rule.read(line) catch _ { fail Problem.no_sizes_line })
-  }
-
-  for row in rows {
-    if row.entries.any(entry => entry.number is none) { fail Problem.broken_counts }
-    row.check_against(columns)
   }
 
   by_size.row_of(columns, column => rule.read(with_counts(line, rows, column)))

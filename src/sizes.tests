@@ -310,6 +310,63 @@ test "a row of counts is refused unless it gives each size a rule that would be 
   expect problems("{atum} | até 1/2/3 molhos: alho, mel 2,00") == [(3, :broken_counts)]
 }
 
+test "a fraction isn't taken for one choice in every size" {
+  menu = "tamanhos: P, G | Marmita 18,00 / 22,00 | escolha 1/2 carne: frango, bife 3,00, peixe 5,00"
+  expect problems(menu) == [(3, :fraction_for_count)] and reading_of(menu, 3).contains("1 / 2")
+  expect prices(menu.replace("1/2 carne", "1 / 2 carnes"))
+    == [("Marmita (P)", 1800, 2300), ("Marmita (G)", 2500, 3000)]
+}
+
+test "below a sizes line, a fraction is refused in the place of any count" {
+  rule = each(
+    "choose 1/3 side",
+    "escolha apenas 1/1 carne",
+    "escolha 1/2",
+    "Carnes: escolha 1/2 carnes",
+    "até 1/2 molhos",
+    "até 1/2 porções de 1/2 kg",
+    "Molhos (no máximo 1/2)",
+    "Adicionais: até 1/2",
+    "molho obrigatório, pelo menos 1/2",
+    "1/2 ou mais",
+    "escolha de 1 a 1/2 carnes",
+    "escolha 1 ou 1/2 carnes",
+    "de 1/2 a 1/3 carnes",
+    "até 3, primeiros 1/2 grátis",
+    "até 2 / 3, 1/2 grátis",
+    "1/2 primeiras grátis",
+    "1/2 grátis",
+  )
+  above = each("Prato 10,00 / 12,00", "Suco 5,00 / 8,00 | Prato 10,00 | escolha 1 | Arroz")
+  menu = "tamanhos: P, G | {above} | {rule}{each(": A, B 2,00", " | - A | - B 2,00")}"
+  expect problems(menu) == [(above.count(" | ") + 3, :fraction_for_count)]
+}
+
+test "a fraction anywhere else in a rule is part of its name" {
+  (rule, name) = each(
+    ("escolha 1 porção de 1/2 kg", "Porção de 1/2 kg"),
+    ("escolha 1 / 2 1/2 frangos", "1/2 frangos"),
+    ("1/2 frango (opcional)", "1/2 frango"),
+    ("escolha 2, 1/2 a 1/2", "1/2 a 1/2"),
+    (`escolha "1/2" carne`, "1/2 carne"),
+  )
+  expect dishes(with_rule(rule).replace("10,00", "10,00 / 12,00"))[0].groups[0].name == name
+}
+
+test "a dish or an option with a fraction in its name isn't taken for a rule" {
+  name = each("1/2 frango", "Pizza (1/2 a 1/2)", "Picanha até 1/2 kg", "Costela (1/2 a 1 kg)")
+  expect prices("{atum} | {name}{each(" 9,00", " | escolha 1: A 9,00")}")[3..] == [(name, 900, 900)]
+  option = "{each(": ", " | ", " | - ")}{name}"
+  expect dishes("{atum} | escolha 1{option}")[0].groups[0].options[0].name == name
+  expect problems("{atum} | escolha 1 peso{each(": até 1/2 kg, 1 kg", " | - Até 1/2 kg")}") == []
+}
+
+test "with no sizes line, a fraction after 'escolha' is still part of a name" {
+  above = each("", "{atum} | # Pratos | ")
+  expect prices("{above}Prato 10,00 | escolha 1/2 frango: assado, frito 2,00").last()
+    == ("Prato", 1000, 1200)
+}
+
 test "a count isn't checked in a size that the dish leaves out" {
   menu = with_rule("escolha {each("0", "9")} / 2").replace("10,00", "- / 10,00")
   expect prices(menu) == [("Prato (G)", 1300, 1600)]
