@@ -34,7 +34,8 @@ pub data OptionGroup {
   options: List<PricedOption>,
 }
 
-pub data PricedOption { name: Text, description: Text?, cents: Int }
+// `sold_out` is true or is left out.
+pub data PricedOption { name: Text, description: Text?, cents: Int, sold_out: Bool? = none }
 
 Menu is Json
 
@@ -140,6 +141,7 @@ fn option_group(group: Group) -> OptionGroup {
       name: option.name,
       description: unless_empty(option.description),
       cents: option.cents,
+      sold_out: if option.is_sold_out { true } else { none },
     }
   })
 

@@ -21,6 +21,19 @@ test "a dish is exported with its groups as typed, and the order that its price 
     ].join("")
 }
 
+test "only a sold-out option has the field that says so" {
+  steak = Option { name: "Bife", cents: 300, is_sold_out: true, position: 0 }
+  terms = group.Terms { least: 1, most: 2, charge: :sum(0) }
+  meats = Group.of("Carne", terms, [steak, Option { name: "Peixe", cents: 500, position: 1 }])
+    else panic("it offers enough")
+  dishes: List<PricedDish> = [priced(Dish { name: "Prato", base: 0, groups: [meats] })]
+  written = json.encode(Menu { currency: "BRL", sections: [Section { name: none, dishes }] })
+  expect written.contains(`"starting_cents":500,"highest_cents":500,"starting_order":[["Peixe"]]`)
+  expect written.contains(
+    `{"name":"Bife","cents":300,"sold_out":true},{"name":"Peixe","cents":500}`
+  )
+}
+
 test "every dish is in the section that it was typed in" {
   menu = exported("A 1,00\n# Empty\n# Drinks\nB 2,00\nC 3,00")
   sections = menu.sections.map(

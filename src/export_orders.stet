@@ -8,7 +8,7 @@ pub type NamedOrder = List<List<Text>>
 // The dish's two prices are true to its own base price and groups.
 spec fn is_honest(dish: PricedDish) -> Bool {
   is_offered = every group in dish.groups {
-    0 <= group.min <= group.max <= group.options.size
+    0 <= group.min <= group.max <= group.options.count(option => option.sold_out is none)
       and group.options.all_distinct(option => option.name)
   }
 
@@ -35,7 +35,9 @@ spec fn can_order(dish: PricedDish, order: [List<Text>]) -> Bool {
 spec fn can_choose(group: OptionGroup, names: [Text]) -> Bool {
   group.min <= names.size <= group.max
     and names.all_distinct(name => name)
-    and every name in names { group.options.any(option => option.name == name) }
+    and every name in names {
+      group.options.any(option => option.name == name and option.sold_out is none)
+    }
 }
 
 spec fn bill(dish: PricedDish, order: [List<Text>]) -> Int {
@@ -125,4 +127,5 @@ spec fn is_export_of_option(written: PricedOption, option: Option) -> Bool {
   written.name == option.name
     and (written.description else "") == option.description
     and written.cents == option.cents
+    and written.sold_out == if option.is_sold_out { true } else { none }
 }

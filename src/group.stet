@@ -4,7 +4,13 @@ part group_proofs
 import ./money { Cents }
 
 // `position` is where the option was typed in its group, counted from 0.
-pub data Option { name: Text, description: Text = "", cents: Cents, position: Size }
+pub data Option {
+  name: Text,
+  description: Text = "",
+  cents: Cents,
+  is_sold_out: Bool = false,
+  position: Size,
+}
 
 pub type Charge =
   | sum(free: Size)  // Each choice is paid for, apart from this many of the cheapest.
@@ -19,6 +25,8 @@ pub type Picks = List<Size>
 pub type Group {
   pub readonly name: Text,
   pub readonly options: List<Option>,
+  // How many of the options can be chosen.
+  pub readonly offered: Size,
   pub readonly least: Size,
   pub readonly most: Size,
   pub readonly charge: Charge,
@@ -26,40 +34,43 @@ pub type Group {
   pub readonly position: Size,
 }
   // No group demands more choices than it offers.
-  claim @least <= @most <= @options.size
-  // The options are kept with the cheapest first.
-  claim every i in 0..@options.size, j in i..@options.size {
-    @options[i].cents <= @options[j].cents
-  }
+  claim @least <= @most <= @offered <= @options.size
+  // The options that are offered are kept with the cheapest first, and the sold-out ones last.
+  claim every i in 0..@offered, j in i..@offered { @options[i].cents <= @options[j].cents }
+  claim every i, option in @options { option.is_sold_out == (i >= @offered) }
   // A name stands for one option, so an order can be given by its names.
   claim @options.all_distinct(option => option.name)
 
-// Returns none if the terms demand more choices than there are options.
+// Returns none if the terms demand more choices than there are options that aren't sold out.
 pub fn Group.of(name: Str, terms: Terms, options: [Option], position: Size = 0) -> Group? {
   proved require options.all_distinct(option => option.name)
-  claim (result is none) == (terms.least > options.size)
+  claim (result is none) == (terms.least > options.count(option => not option.is_sold_out))
   claim if result is some(group) {
     is_permutation(group.options, options)
+      and group.offered == options.count(option => not option.is_sold_out)
       and group.least == terms.least
-      and group.most == min(terms.most, options.size)
+      and group.most == min(terms.most, group.offered)
       and group.charge == terms.charge
   }
 
-  if terms.least > options.size { return none }
+  offered = options.count(option => not option.is_sold_out)
+  if terms.least > offered { return none }
   Group {
     name,
-    options: options.sorted_by(option => option.cents),
+    options: options.sorted_by(option => (option.is_sold_out, option.cents)),
+    offered,
     least: terms.least,
-    most: min(terms.most, options.size),
+    most: min(terms.most, offered),
     charge: terms.charge,
     position,
   }
 }
 
-// Returns whether a customer may make this choice: enough options, not too many, and none twice.
+// Returns whether a customer may make this choice: enough options, not too many, none that's sold
+// out, and none twice.
 pub fn Group.allows(self, picks: [Size]) -> Bool {
   @least <= picks.size <= @most
-    and picks.all(pick => pick < @options.size)
+    and picks.all(pick => pick < @offered)
     and every i in 1..picks.size { picks[i - 1] < picks[i] }
 }
 
@@ -97,7 +108,7 @@ pub fn Group.dearest(self) -> Picks {
 
   // Each further choice is a cheaper one, and so brings an average down.
   count = if @charge is :average { min(max(@least, 1), @most) } else { @most }
-  List.filled_by(count, i => @options.size - count + i)
+  List.filled_by(count, i => @offered - count + i)
 }
 
 // Returns the indexes of the options, in the order that they were typed.

@@ -1,10 +1,29 @@
-fn group_of(least: Size, most: Size, charge: Charge, prices: [Cents]) -> Group? {
-  options = List.filled_by(prices.size, i => Option { name: "{i}", cents: prices[i], position: i })
+// `sold_out` has positions in `prices`.
+fn group_of(
+  least: Size,
+  most: Size,
+  charge: Charge,
+  prices: [Cents],
+  sold_out: [Int] = [],
+) -> Group? {
+  options = List.filled_by(prices.size, i => Option {
+    name: "{i}",
+    cents: prices[i],
+    is_sold_out: sold_out.has(i),
+    position: i,
+  })
+
   Group.of("Test", Terms { least, most: max(least, most), charge }, options)
 }
 
-fn price_range(least: Size, most: Size, charge: Charge, prices: [Cents]) -> (Int, Int)? {
-  group = try group_of(least, most, charge, prices)
+fn price_range(
+  least: Size,
+  most: Size,
+  charge: Charge,
+  prices: [Cents],
+  sold_out: [Int] = [],
+) -> (Int, Int)? {
+  group = try group_of(least, most, charge, prices, sold_out)
   (group.price(group.cheapest()), group.price(group.dearest()))
 }
 
@@ -38,6 +57,12 @@ test "a choice with too few, too many, a repeat or a stranger isn't allowed" {
   expect not group.allows([1, 1]) and not group.allows([3])
 }
 
+test "a sold-out option is in no price, and doesn't make up a group's count" {
+  expect price_range(1, 1, :sum(0), [100, 200, 300, 400], sold_out: [0, 3]) == (200, 300)
+  expect price_range(2, 2, :sum(0), [100, 200], sold_out: [1]) is none
+  expect price_range(0, 2, :sum(0), [100, 200], sold_out: [0, 1]) == (0, 0)
+}
+
 // The rules as README.md words them, for prices in any order.
 fn model_price(charge: Charge, chosen: [Int]) -> Int {
   match charge {
@@ -59,7 +84,9 @@ test "prices agree with trying every choice" (
   more: Few,
   charge: Charge,
   prices: FewPrices,
+  marked: List<Few>,
 ) {
+  sold_out = marked.first_items(each(0, 3)).map(at => Int(at))
   var totals = List<Int>()
   for mask in 0..1 << prices.size {
     is_chosen = List.filled_by(prices.size, i => ((mask >> i) & 1) == 1)
@@ -69,13 +96,19 @@ test "prices agree with trying every choice" (
     }
 
     if not least <= chosen.size <= least + more { continue }
-    totals.push(model_price(charge, chosen))
+    can_choose = not sold_out.any(at => is_chosen.get(at) == true)
+    group = group_of(least, least + more, charge, prices, sold_out) else {
+      expect not can_choose
+      continue
+    }
 
-    group = group_of(least, least + more, charge, prices) else panic("there's a way to choose")
     picks = group.as_typed().filter(pick => is_chosen[group.options[pick].position]).sorted()
+    expect group.allows(picks) == can_choose
+    if not can_choose { continue }
+    totals.push(model_price(charge, chosen))
     expect group.price(picks) == totals.last()
   }
 
-  range = price_range(least, least + more, charge, prices)
+  range = price_range(least, least + more, charge, prices, sold_out)
   expect range.map(pair => pair.0) == totals.min() and range.map(pair => pair.1) == totals.max()
 }

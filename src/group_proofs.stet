@@ -78,7 +78,7 @@ proof fn average_of_parts(prices: [Int], at: Int) {
 // Picks rise by at least one each time, so they can't crowd at either end.
 pub proof fn picks_in_bounds(group: Group, picks: Picks) {
   require group.allows(picks)
-  claim every i in 0..picks.size { i <= picks[i] <= group.options.size - picks.size + i }
+  claim every i in 0..picks.size { i <= picks[i] <= group.offered - picks.size + i }
   claim is_rising(prices_of(group, picks))
 }
 
@@ -101,7 +101,7 @@ proof fn none_is_cheaper(group: Group, first: Picks, picks: Picks) {
 proof fn none_is_dearer(group: Group, last: Picks, picks: Picks) {
   require last.size
     == if group.charge is :average { min(max(group.least, 1), group.most) } else { group.most }
-  require every i in 0..last.size { last[i] == group.options.size - last.size + i }
+  require every i in 0..last.size { last[i] == group.offered - last.size + i }
   require group.allows(picks)
   claim cost(group, picks) <= cost(group, last)
 
