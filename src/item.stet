@@ -125,6 +125,8 @@ pub fn has_price(line: [Token]) -> Bool {
   any at in 0..line.size { is_price(line, at) }
 }
 
+pub fn may_precede_price(token: Token) -> Bool { token.is_mark(leaders) or token.is_mark("[") }
+
 pub fn may_follow_price(token: Token) -> Bool { token.kind is :mark or token.is_word(price_words) }
 
 // Returns whether a number is plainly a size, a count or an item number.

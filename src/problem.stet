@@ -34,6 +34,7 @@ pub type Problem =
   | halves_not_charged
   | contradiction
   | too_few_options(demanded: Size, offered: Size)
+  | too_few_left(demanded: Size, offered: Size, sold_out: Size)
   | no_options
   | repeated_option(Text)
   | one_option_or_two
@@ -61,6 +62,7 @@ pub type Problem =
   | fraction_for_count
   | row_in_list
   | in_no_size
+  | misplaced_mark
   | in_size(size: Text, problem: Problem)
 
 // A query is left as it is, since it's about what was typed and is answered there.
@@ -98,6 +100,7 @@ pub fn Problem.message(self) -> Text {
     :contradiction => "This rule contradicts itself, or leaves nothing to choose."
     :too_few_options(demanded, offered) =>
       "Demands {demanded} but offers {offered}. List more options, or ask for fewer."
+    :too_few_left(demanded, offered, sold_out) => "Demands {demanded} but offers {offered}, with {sold_out} sold out. List more options, or ask for fewer."
     :no_options => "This group has no options. List them directly below it."
     :repeated_option(name) => "{name} is listed twice in this group."
     :one_option_or_two =>
@@ -139,6 +142,7 @@ pub fn Problem.message(self) -> Text {
       "A fraction isn't a count. Type 1 / 2, with spaces, to give each size its own."
     :row_in_list => "A list can't have a row of prices. Put each option on a line of its own."
     :in_no_size => "This isn't sold in any size. Give it a price in one that the dish has."
+    :misplaced_mark => "To mark an option sold out, put (esgotado) or (sold out) just after its name, price or row. Nothing else can be marked."
     :in_size(size, problem) => "In {size}: {problem.message()}"
   }
 }

@@ -9,7 +9,7 @@ const after_each: List<Str> = ["or", "ou", "and", "e", "one", "um", "uma"]
 // How a group's options are set off from dishes. Its first option decides. An indent is in columns.
 type Style = dashed | indented(Size)
 
-data DraftOption { name: Text, description: Text = "", prices: BySize<Cents> }
+data DraftOption { name: Text, description: Text = "", prices: BySize<Cents>, is_sold_out: Bool }
 
 type DraftGroup {
   rule: BySize<Rule>?,  // This is none if its line couldn't be read.
@@ -20,7 +20,7 @@ type DraftGroup {
   // The indent and the dash of its rule's latest line, and of its latest option's.
   rule_margin: Text,
   option_margin: Text? = none,
-  offered: Size = 0,  // This includes options that couldn't be read.
+  offered: Size = 0,  // This includes options that are sold out, or couldn't be read.
   is_closed: Bool = false,
   // Whether it was closed by an offer that may have been meant to start the next group.
   is_in_doubt: Bool = false,
@@ -112,8 +112,9 @@ fn Reader.read_line(edit self, text: Str, row: Size) -> Meaning {
   style: Style = if has_dash { :dashed } else { :indented(tui.display_width(margin)) }
   if edit @dish is some(draft) and edit draft.groups.last() is some(group) and group.takes(style) {
     group.option_margin = margin
-    found = group.add_option(content, style, draft.columns)
-    return :option(name_of(found), prices_of(found))
+    _ = group.add_option(content, style, draft.columns)
+    added = group.options.last() else panic("it was just added")
+    return :option(added.name, added.prices, added.is_sold_out)
   }
 
   if has_dash { fail Problem.option_without_rule }
@@ -143,6 +144,7 @@ fn Reader.start_dish(edit self, line: [Token], row: Size) -> Meaning {
   // The lines below belong to this dish even if it can't be read.
   columns = @sizes?.columns else []
   @dish = DraftDish { row, item: none, columns }
+  sold_out.refuse_in(line)
   found = size_row.read_item(line, columns)
   found.check(own => if own.is_surcharge { fail Problem.surcharge_without_rule })
   if rule.may_be_extra(line) { fail Problem.dish_or_extra }
@@ -191,7 +193,10 @@ fn Reader.add_rule(
 
   if @dish is none and rule.may_be_dish(line) { fail Problem.dish_or_group }
   edit draft = @dish else fail Problem.no_dish_above
-  said = size_row.read_rule(line, draft.columns) catch problem {
+  said = {
+    sold_out.refuse_in(line)
+    size_row.read_rule(line, draft.columns)
+  } catch problem {
     draft.groups.push(DraftGroup { rule: none, rows: [], rule_margin: margin })
     fail problem
   }
@@ -337,7 +342,7 @@ fn DraftGroup.add_list(edit self, listed: [[Token]]) {
     invariant every i in first_unpriced..@options.size { @options[i].prices is :same(_) }
 
     // "Farofa e salada" is two options and "Romeu e Julieta" is one, but they look alike.
-    if at + 1 == listed.size and item.joins_two_names(line) {
+    if at + 1 == listed.size and item.joins_two_names(sold_out.without_mark(line)) {
       @offered += 2  // The group isn't called short for what may be two.
       fail Problem.one_option_or_two
     }
@@ -367,8 +372,12 @@ fn split_list(listed: [Token]) -> List<[Token]> {
 
   if depth > 0 { fail Problem.open_bracket }
   options.push(listed[start..])
-  if options.any(option => size_row.has_prices(option)) { fail Problem.row_in_list }
+  if options.any(option => has_row(option)) { fail Problem.row_in_list }
   options.filter(option => not option.is_empty())
+}
+
+fn has_row(option: [Token]) -> Bool {
+  option.any(token => token.is_mark("/")) and size_row.has_prices(sold_out.without_mark(option))
 }
 
 fn is_separator(token: Token) -> Bool { token.is_mark(",;|/") or token.is_word(["or", "ou"]) }
@@ -388,7 +397,7 @@ fn slash_separates(before: [Token], slash: Token, after: [Token]) -> Bool {
   }
 
   following = after[..after.find_where(token => is_separator(token)) else after.size]
-  if size_row.has_prices(before + [slash] + following) { fail Problem.row_in_list }
+  if has_row(before + [slash] + following) { fail Problem.row_in_list }
 
   // "5,00/un" and "5,00 / kg" aren't followed by a free option.
   may_be_unit = slash.end == next.start or item.is_unit(next)
@@ -424,18 +433,16 @@ fn DraftGroup.takes(self, style: Style) -> Bool {
 
 fn DraftGroup.add_option(
   edit self,
-  line: [Token],
+  typed: [Token],
   style: Style,
   columns: [Column],
 ) -> BySize<Item> {
   claim @rule == old @rule and @rows == old @rows
   claim @options.size >= old @options.size and @options[..old @options.size] == old @options
-  claim if succeeds {
-    @unread() == (old self).unread() and @lists(name_of(result), prices_of(result))
-  }
-
+  claim if succeeds { @unread() == (old self).unread() }
   claim if succeeds {
     @options.size == old @options.size + 1
+      and @options[old @options.size].name == name_of(result)
       and @options[old @options.size].prices == prices_of(result)
   }
 
@@ -445,13 +452,16 @@ fn DraftGroup.add_option(
   if style is :dashed and @style is some(:indented(_)) { fail Problem.mixed_options }
   @style = @style else style
 
+  unmarked = sold_out.read(typed)
+  is_sold_out = unmarked is not none
+  line = if unmarked is some(rest) { rest[..] } else { typed }
   if rule.may_be_rule(line, has_dash: style is :dashed)
       or split_at_list(line, has_dash: false) is not none {
-    fail Problem.rule_or_option
+    fail if is_sold_out { Problem.misplaced_mark } else { Problem.rule_or_option }
   }
 
   found = size_row.read_item(line, columns)
-  option = DraftOption { name: name_of(found), prices: prices_of(found) }
+  option = DraftOption { name: name_of(found), prices: prices_of(found), is_sold_out }
   key = text_search.fold(option.name)
   if @names.has(key) {
     for other in @options {
@@ -486,13 +496,20 @@ fn DraftGroup.has_row(self) -> Bool {
 fn DraftGroup.options_in(self, column: Size) -> List<Option> {
   claim result.all_distinct(option => option.name)
   claim result.size == sold_count(@options, column) and are_options_in(column, result, @options)
+  claim result.count(option => option.is_sold_out) == sold_out_count(@options, column)
 
   var sold = List<Option>()
   for position, option in @options {
     invariant are_options_in(column, sold, @options[..position])
 
     cents = option.prices.at(column) else continue
-    sold.push(Option { name: option.name, description: option.description, cents, position })
+    sold.push(Option {
+      name: option.name,
+      description: option.description,
+      cents,
+      is_sold_out: option.is_sold_out,
+      position,
+    })
   }
 
   sold
@@ -554,23 +571,29 @@ fn DraftGroup.offer_in(self, column: Size) -> Offer {
 
   terms = @rule_in(column).terms()
   unread = @offered - @options.size
-  offered = unread + @options.count(option => option.prices.at(column) is not none)
-  if terms.least > offered { fail Problem.too_few_options(terms.least, offered) }
+  marked = @options.count(option => option.is_sold_out and option.prices.at(column) is not none)
+  offered = unread + @options.count(option => option.prices.at(column) is not none) - marked
+  if terms.least > offered {
+    if marked > 0 { fail Problem.too_few_left(terms.least, offered, marked) }
+    fail Problem.too_few_options(terms.least, offered)
+  }
+
   if @offered == 0 { fail Problem.no_options }
-  Offer { terms, offered }
+  Offer { terms, offered, sold_out: marked }
 }
 
 // Returns none if the group is dropped from this size.
 fn DraftGroup.in_size(self, column: Size, offers: BySize<Offer>, position: Size) -> Group? {
   proved require @are_offers(offers) and @unread() == 0
-  claim offers.at(column) is some(offer) and (result is none) == (offer.offered == 0)
+  claim offers.at(column) is some(offer)
+    and (result is none) == (offer.offered + offer.sold_out == 0)
   claim if result is some(group) { @is_built_as(group, column, offers) }
   claim if result is none {
     every option in @options { option.prices.at(column) is none }
   }
 
   offer = offers.at(column) else panic("each size that's sold has an offer")
-  if offer.offered == 0 { return none }
+  if offer.is_empty() { return none }
   group = Group.of(@rule_in(column).name(), offer.terms, @options_in(column), position)
     else panic("it isn't short")
   group

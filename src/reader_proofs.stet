@@ -45,7 +45,9 @@ spec fn DraftDish.has_line(self, row: Int, meaning: Meaning) -> Bool {
     :blank => @has_rule_at(row)
     :section(_) | :sizes(_) | :rule(..) => false
     :dish(_, prices, _) => row == @row and prices is none
-    :option(name, prices) => any i in 0..@groups.size { @groups[i].lists(name, prices) }
+    :option(name, prices, is_sold_out) => any i in 0..@groups.size {
+      @groups[i].lists(name, prices, is_sold_out)
+    }
     :description(_) | :problem(_) => true
   }
 }
@@ -54,8 +56,10 @@ spec fn DraftDish.has_rule_at(self, row: Int) -> Bool {
   any i in 0..@groups.size { @groups[i].is_rule_at(row) }
 }
 
-spec fn DraftGroup.lists(self, name: Text, prices: BySize<Cents>) -> Bool {
-  @options.any(option => option.name == name and option.prices == prices)
+spec fn DraftGroup.lists(self, name: Text, prices: BySize<Cents>, is_sold_out: Bool) -> Bool {
+  @options.any(
+    option => option.name == name and option.prices == prices and option.is_sold_out == is_sold_out
+  )
 }
 
 spec fn DraftGroup.is_rule_at(self, row: Int) -> Bool {
@@ -107,8 +111,12 @@ spec fn sold_count(options: [DraftOption], column: Size) -> Int {
   options.count(option => option.prices.at(column) is not none)
 }
 
+spec fn sold_out_count(options: [DraftOption], column: Size) -> Int {
+  options.count(option => option.is_sold_out and option.prices.at(column) is not none)
+}
+
 spec fn DraftGroup.offered_in(self, column: Size) -> Int {
-  @unread() + sold_count(@options, column)
+  @unread() + sold_count(@options, column) - sold_out_count(@options, column)
 }
 
 // What a rule's line is read as, once its group has ended.
@@ -138,6 +146,7 @@ spec fn DraftGroup.is_offer_in(self, column: Size, offer: Offer) -> Bool {
     and said.terms() returns terms
     and offer.terms == terms
     and offer.offered == @offered_in(column)
+    and offer.sold_out == sold_out_count(@options, column)
     and terms.least <= offer.offered
     and @offered > 0
 }
@@ -162,7 +171,13 @@ spec fn DraftGroup.is_refusal_in(self, column: Size, problem: Problem) -> Bool {
   offered = @offered_in(column)
   if said.terms() returns terms {
     if terms.least > offered {
-      problem is :too_few_options(demanded, count) and demanded == terms.least and count == offered
+      marked = sold_out_count(@options, column)
+      match problem {
+        :too_few_options(demanded, count) => (demanded, count, 0) == (terms.least, offered, marked)
+        :too_few_left(demanded, count, gone) =>
+          (demanded, count, gone) == (terms.least, offered, marked)
+        else => false
+      }
     } else {
       @offered == 0 and problem is :no_options
     }
@@ -184,6 +199,7 @@ spec fn are_options_in(column: Size, options: [Option], typed: [DraftOption]) ->
 spec fn is_option_in(column: Size, option: Option, typed: DraftOption) -> Bool {
   option.name == typed.name
     and option.description == typed.description
+    and option.is_sold_out == typed.is_sold_out
     and typed.prices.at(column) == option.cents
 }
 
@@ -213,7 +229,7 @@ spec fn DraftDish.are_groups_in(
 
 spec fn DraftGroup.is_among(self, groups: [Group], column: Size, offers: BySize<Offer>) -> Bool {
   offers.at(column) is some(offer)
-    and if offer.offered == 0 {
+    and if offer.offered + offer.sold_out == 0 {
       every option in @options { option.prices.at(column) is none }
     } else {
       groups.any(group => @is_built_as(group, column, offers))
@@ -232,7 +248,8 @@ proof fn shown_is_served(
   }
 
   require match meaning {
-    :option(name, prices) => draft.groups.any(group => group.lists(name, prices))
+    :option(name, prices, is_sold_out) =>
+      draft.groups.any(group => group.lists(name, prices, is_sold_out))
     :rule(_, shown) => is_never_short(shown) and offers.has(shown)
     else => false
   }

@@ -14,6 +14,7 @@ import ./phrases
 import ./problem { Problem }
 import ./rule { Rule }
 import ./size_row
+import ./sold_out
 import ./tokens { Token }
 
 pub type Meaning =
@@ -24,11 +25,14 @@ pub type Meaning =
   | dish(name: Text, prices: (Int, Int)?, base: BySize<Cents>)
   | description(of: Text)
   | rule(group: Text, offers: BySize<Offer>)
-  | option(name: Text, prices: BySize<Cents>)
+  | option(name: Text, prices: BySize<Cents>, is_sold_out: Bool)
   | problem(Problem)
 
-// A group's terms, and how many options it has. It's dropped from a size in which it has none.
-pub data Offer { terms: Terms, offered: Size }
+// A group's terms, how many of its options can be chosen, and how many more are sold out.
+pub data Offer { terms: Terms, offered: Size, sold_out: Size }
+
+// A group is dropped from a size in which it has no options at all.
+pub fn Offer.is_empty(self) -> Bool { @offered == 0 and @sold_out == 0 }
 
 // `entry` is the dish that the line belongs to. Blank lines belong to the dish above them.
 pub data Line { text: Text, meaning: Meaning, entry: Size? }
@@ -66,14 +70,15 @@ spec fn is_true_of(meaning: Meaning, entry: Entry) -> Bool {
       and listing.has_prices(lowest, highest)
       and every serving in listing.servings { base.at(serving.column) == serving.dish.base }
     :dish(_, none, _) => entry is :held_up(_)
-    :option(name, prices) => every serving in servings_of(entry) {
+    :option(name, prices, is_sold_out) => every serving in servings_of(entry) {
       if prices.at(serving.column) is some(cents) {
-        serving.dish.groups.any(group => lists(group.options, name, cents))
+        serving.dish.groups.any(group => lists(group.options, name, cents, is_sold_out))
       }
     }
     :rule(_, offers) => is_never_short(offers) and every serving in servings_of(entry) {
       offers.at(serving.column) is some(offer)
-        and (offer.offered == 0 or serving.dish.groups.any(group => is_group_of(group, offer)))
+        and (offer.offered + offer.sold_out == 0
+          or serving.dish.groups.any(group => is_group_of(group, offer)))
     }
     :description(_) | :problem(_) => true
   }
@@ -89,14 +94,17 @@ spec fn is_never_short(offers: BySize<Offer>) -> Bool {
   }
 }
 
-spec fn lists(options: [Option], name: Text, cents: Cents) -> Bool {
-  options.any(option => option.name == name and option.cents == cents)
+spec fn lists(options: [Option], name: Text, cents: Cents, is_sold_out: Bool) -> Bool {
+  options.any(
+    option => option.name == name and option.cents == cents and option.is_sold_out == is_sold_out
+  )
 }
 
 spec fn is_blank(text: Str) -> Bool { tokens.split(text).all(token => token.is_mark("-–—=_*")) }
 
 spec fn is_group_of(group: Group, offer: Offer) -> Bool {
-  group.options.size == offer.offered
+  group.options.size == offer.offered + offer.sold_out
+    and group.offered == offer.offered
     and group.least == offer.terms.least
     and group.most == min(offer.terms.most, offer.offered)
     and group.charge == offer.terms.charge

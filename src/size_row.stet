@@ -78,6 +78,23 @@ pub fn has_prices(line: [Token]) -> Bool {
   price_row(line) is some(row) and row.bare_entry(line) is none
 }
 
+// Returns where a line's row or price starts, and where its last number or dash ends. A bare number
+// counts as a price here, so that it's still queried.
+pub fn price_span(line: [Token]) -> (Size, Size)? {
+  if price_row(line) is some(row) {
+    last = row.entries[row.entries.size - 1]
+    return (row.start(), if last.number is some(at) { at + 1 } else { last.end })
+  }
+
+  for at, token in reverse line {
+    if token.kind is :number and not item.is_in_name(line, at) {
+      return (if line.get(at - 1)?.kind == :currency { at - 1 } else { at }, at + 1)
+    }
+  }
+
+  none
+}
+
 // A row of prices comes last, as a price does.
 fn price_row(line: [Token]) -> Row? {
   last = line.find_last_where(token => not item.may_follow_price(token)) else -1

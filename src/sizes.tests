@@ -5,19 +5,19 @@ import ./problem { Problem }
 import ./reading { Reading }
 import ./wording
 
-fn read(menu: Str) -> Reading { reading.read(menu.replace(" | ", "\n")) }
+pub fn read(menu: Str) -> Reading { reading.read(menu.replace(" | ", "\n")) }
 
-fn dishes(menu: Str) -> List<PricedDish> {
+pub fn dishes(menu: Str) -> List<PricedDish> {
   expect problems(menu) == []
   export.menu_of(read(menu)).sections.flat_map(section => copy section.dishes)
 }
 
-fn prices(menu: Str) -> List<(Text, Int, Int)> {
+pub fn prices(menu: Str) -> List<(Text, Int, Int)> {
   dishes(menu).map(dish => (copy dish.name, dish.starting_cents, dish.highest_cents))
 }
 
 // Returns each problem, with its line counted from 1.
-fn problems(menu: Str) -> List<(Int, Problem)> {
+pub fn problems(menu: Str) -> List<(Int, Problem)> {
   found = read(menu)
   rows = found.problem_rows()
   if not rows.is_empty() { expect export.menu_of(found) fails :unsettled(_) }
@@ -27,7 +27,7 @@ fn problems(menu: Str) -> List<(Int, Problem)> {
   })
 }
 
-fn reading_of(menu: Str, line: Int) -> Text {
+pub fn reading_of(menu: Str, line: Int) -> Text {
   wording.describe(read(menu).lines[line - 1].meaning).trim()
 }
 

@@ -29,6 +29,7 @@ fn Reader.start_sizes(edit self, listed: [Token], row: Size) -> Meaning {
 }
 
 fn size_names(listed: [Token]) -> List<Text> {
+  sold_out.refuse_in(listed)
   if item.has_price(listed) { fail Problem.priced_sizes }
   var group = DraftGroup { rule: none, rows: [], rule_margin: "" }
   group.add_list(split_list(listed))

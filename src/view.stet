@@ -70,7 +70,7 @@ fn show_save_failure(failure: SaveFailure) {
 
 // The height is fixed, so that the text doesn't jump, unless a row needs more to show its sizes.
 fn reading_height(meaning: Meaning, columns: Size, rows: Size) -> Size {
-  if meaning is not :dish(_, _, :row(_)) | :rule(_, :row(_)) | :option(_, :row(_)) { return 2 }
+  if meaning is not :dish(_, _, :row(_)) | :rule(_, :row(_)) | :option(_, :row(_), _) { return 2 }
   needed = tui.wrap([Run { text: wording.describe(meaning).trim() }], columns).size
   max(min(needed, rows / 3), 2)
 }

@@ -1,7 +1,7 @@
 // Tells the user how a line was read. The numbers come first, since a narrow screen cuts the end.
-import ./by_size { Cell }
+import ./by_size { BySize, Cell }
 import ./group { Charge }
-import ./money
+import ./money { Cents }
 import ./reading { Meaning, Offer }
 
 pub fn describe(meaning: Meaning) -> Text {
@@ -15,8 +15,8 @@ pub fn describe(meaning: Meaning) -> Text {
     :description(name) => "  describes {name}"
     :rule(name, :same(offer)) => "  {offer_words(offer)} · {name}"
     :rule(name, :row(cells)) => "  {each_size(cells, offer => offer_words(offer))} · {name}"
-    :option(name, :same(cents)) => "    {surcharge(cents)} · {name}"
-    :option(name, :row(cells)) => "    {each_size(cells, cents => surcharge(cents))} · {name}"
+    :option(name, prices, is_sold_out) =>
+      "    {if is_sold_out { "sold out · " } else { "" }}{surcharges(prices)} · {name}"
     :problem(problem) => problem.message()
   }
 }
@@ -31,8 +31,17 @@ fn price_range(prices: (Int, Int)?) -> Text {
 
 fn offer_words(offer: Offer) -> Text {
   (terms, offered) = (offer.terms, offer.offered)
-  if offered == 0 { return "no options" }
-  "{count(terms.least, min(terms.most, offered))} of {offered}{charge(terms.charge)}"
+  if offer.is_empty() { return "no options" }
+  if offered == 0 { return "all sold out" }
+  marked = if offer.sold_out > 0 { " ({offer.sold_out} more sold out)" } else { "" }
+  "{count(terms.least, min(terms.most, offered))} of {offered}{marked}{charge(terms.charge)}"
+}
+
+fn surcharges(prices: BySize<Cents>) -> Text {
+  match prices {
+    :same(cents) => surcharge(cents)
+    :row(cells) => each_size(cells, cents => surcharge(cents))
+  }
 }
 
 fn surcharge(cents: Int) -> Text {
