@@ -82,7 +82,7 @@ fn Trial.picks_kept_in(self, other: Group) -> Picks {
   names = Set.of(@order[at].map(pick => text_search.fold(@dish().groups[at].options[pick].name)))
   var picks = List<Size>()
   for pick, option in other.options {
-    if names.has(text_search.fold(option.name)) { picks.push(pick) }
+    if names.has(text_search.fold(option.name)) and not option.is_sold_out { picks.push(pick) }
   }
 
   picks
@@ -124,11 +124,13 @@ pub fn Trial.move_up(edit self) {
   @place = 0
 }
 
-// Chooses or drops the option at the cursor. Where only one may be chosen, it replaces the other.
+// Chooses or drops the option at the cursor, unless it's sold out. Where only one may be chosen, it
+// replaces the other.
 pub fn Trial.toggle(edit self) {
   at_group = @group else return @choose_size(@place)
   group = @dish().groups.get(at_group) else return
   pick = group.as_typed()[@place]
+  if group.options[pick].is_sold_out { return }
   takes_one = group.most == 1
   edit picks = @order[at_group]
   if picks.find(pick) is some(at) {

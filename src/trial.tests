@@ -139,10 +139,35 @@ test "a choice stays in its own group and with its own option" {
   expect after([:down, :toggle, :up, :toggle], trial_of(twins)).summary() == "M: , Ovo"
 }
 
+// The egg is sold out in one size, and so are the cheapest and the dearest in both.
+const sold_out = """
+  sizes: P, G
+  Prato 10,00 / 20,00
+  escolha 1 / 2
+  - Ovo 2,00 / -
+  - Ovo - / 2,00 (esgotado)
+  - Mel (esgotado)
+  - Sal 3,00
+  - Noz 4,00
+  - Uva 9,00 (esgotada)
+  """
+
+test "changing size drops a choice that's sold out there" {
+  expect trial_of(sold_out).summary() == "P: Ovo"
+  expect after([:right, :toggle], trial_of(sold_out)).summary() == "G: "
+  expect after([:dearest], trial_of(sold_out)).summary() == "G: Noz+Sal"
+}
+
+test "whatever is pressed, nothing that's sold out is chosen" (steps: List<Step>) {
+  summary = after(steps, trial_of(sold_out)).summary()
+  expect not (summary.contains("Mel") or summary.contains("Uva"))
+  expect summary.starts_with("P") or not summary.contains("Ovo")
+}
+
 test "whatever is pressed in a dish with sizes, a total is within its size's range" (
   steps: List<Step>,
 ) {
-  trial = after(steps, trial_of(each(pizza, twins)))
+  trial = after(steps, trial_of(each(pizza, twins, sold_out)))
   expect trial.order.size == trial.dish().groups.size and trial.place < trial.places()
   if trial.total() is some(cents) {
     expect trial.dish().lowest_price() <= cents <= trial.dish().highest_price()

@@ -55,7 +55,7 @@ fn show_total(trial: Trial) {
 }
 
 // A size or an option, as it's offered.
-data Choice { label: Text, is_chosen: Bool }
+data Choice { label: Text, is_chosen: Bool, is_sold_out: Bool = false }
 
 // `group` is none for the choice of size.
 data Question { group: Size?, heading: List<Run>, choices: List<Choice> }
@@ -77,7 +77,12 @@ fn group_question(trial: Trial, at: Size) -> Question {
   choices = group.as_typed().map(pick => {
     option = group.options[pick]
     price = if option.cents > 0 { " +{money.format(option.cents)}" } else { "" }
-    Choice { label: "{option.name}{price}", is_chosen: picks.has(pick) }
+    mark = if option.is_sold_out { " (sold out)" } else { "" }
+    Choice {
+      label: "{option.name}{price}{mark}",
+      is_chosen: picks.has(pick),
+      is_sold_out: option.is_sold_out,
+    }
   })
 
   Question { group: at, heading: heading(group, picks), choices }
@@ -98,7 +103,12 @@ fn draw_groups(edit frame: Frame, trial: Trial, has_focus: Bool) {
         rows.push([])
       }
 
-      style = Style { bold: choice.is_chosen, reverse: has_focus and is_at_cursor }
+      style = Style {
+        bold: choice.is_chosen,
+        dim: choice.is_sold_out,
+        reverse: has_focus and is_at_cursor,
+      }
+
       rows[rows.size - 1].append([Run { text: "  " }, Run { text, style }])
       if is_at_cursor { cursor_row = rows.size - 1 }
     }

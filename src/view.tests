@@ -263,3 +263,30 @@ test "a row of many sizes with long names is shown whole" {
   (line, last) = each((1, "R$ 36,00"), (2, "pick 1 of 1"), (3, "+R$ 36,00"))
   expect words_after(menu, down.repeat(line)).contains("(9 fatias): {last}")
 }
+
+test "a sold-out option is shown so, and can't be chosen until its mark is deleted" {
+  menu = """
+    Prato feito 20,00
+    escolha 1 carne
+    - Frango
+    - Bife 3,00 (esgotado)
+    > Acebolado
+    - Peixe 5,00
+    """
+  choose_steak = "\t{right} "
+  marked = screen_after(menu, choose_steak)
+  expect reading_beside(marked, "- Bife") == "sold out · +R$ 3,00 · Bife"
+  expect marked.contains("[x] Frango  [ ] Bife +R$ 3,00 (sold out)")
+  expect marked.contains("Total R$ 20,00   lowest R$ 20,00   highest R$ 25,00")
+
+  delete_mark = down.repeat(3) + end + "\x7f".repeat("(esgotado)".size)
+  unmarked = screen_after(menu, "{choose_steak}\t{delete_mark}{choose_steak}")
+  expect unmarked.contains("[ ] Frango  [x] Bife +R$ 3,00") and not unmarked.contains("sold out")
+  expect unmarked.contains("Total R$ 23,00")
+}
+
+test "an export that a misplaced mark blocks says how to mark an option" {
+  expect words_after("Feijoada (esgotada) 30,00", "\x05").contains(
+    "put (esgotado) or (sold out) just after its name, price or row. Nothing else can be marked."
+  )
+}
