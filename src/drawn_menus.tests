@@ -5,6 +5,7 @@ import sim
 import unicode
 import ./drawn_rules { DrawnRule, draw_free_toppings, draw_rule, one_of }
 import ./export { Menu, OptionGroup, PricedDish, PricedOption, Section }
+import ./problem { Problem }
 import ./reading
 
 // What a customer would pay for these choices.
@@ -17,9 +18,13 @@ fn model_bill(group: OptionGroup, chosen: [Int]) -> Int {
   }
 }
 
+fn on_offer(group: OptionGroup) -> List<PricedOption> {
+  group.options.filter(option => option.sold_out is none)
+}
+
 fn every_bill(group: OptionGroup) -> List<Int> {
   var choices: List<List<Int>> = [[]]
-  for option in group.options {
+  for option in on_offer(group) {
     choices.append(choices.map(chosen => chosen + [option.cents]))
   }
 
@@ -61,9 +66,17 @@ pub fn draw_name(serial: Int) -> Text {
   ]).replace("_", "{serial}x")
 }
 
-fn typed_option(name: Str, cents: Int) -> Text {
-  if cents == 0 and Sim.below(2) == 0 { return name }
-  name + one_of([" _", " - _", "..... _", " +_", " (+ _)"]).replace("_", typed_price(cents))
+// Returns an option's line. `price` is all that follows its name.
+pub fn with_mark_if(is_sold_out: Bool, name: Str, price: Str) -> Text {
+  if not is_sold_out { return name + price }
+  mark = one_of([" (esgotado)", "(Esgotada)", " (esgotados)", " (ESGOTADAS)", " (sold out)"])
+  if Sim.below(2) == 0 { name + mark + price } else { name + price + mark }
+}
+
+fn typed_option(name: Str, cents: Int, is_sold_out: Bool) -> Text {
+  if cents == 0 and Sim.below(2) == 0 { return with_mark_if(is_sold_out, name, "") }
+  price = one_of([" _", " - _", "..... _", " +_", " (+ _)"]).replace("_", typed_price(cents))
+  with_mark_if(is_sold_out, name, price)
 }
 
 fn draw_description() -> Text? {
@@ -84,6 +97,7 @@ fn TypedGroup.add_rule(edit self, text: Str) {
   }
 }
 
+// It may add some that are sold out too.
 fn TypedGroup.add_options(edit self, count: Int, layout: Layout) {
   start = match layout {
     :dashed => one_of(["- ", "* ", "• ", "  – "])
@@ -91,15 +105,18 @@ fn TypedGroup.add_options(edit self, count: Int, layout: Layout) {
     :flush | :listed => ""
   }
 
-  for at in 0..count {
+  var marks = List.filled(count, false)
+  for _ in 0..sim.one_of([0, 0, 1, 2]) { marks.insert(Sim.below(marks.size + 1), true) }
+  for at, is_sold_out in marks {
     (name, cents) = (draw_name(at), draw_cents())
     description = if layout is :listed { none } else { draw_description() }
-    @group.options.push(PricedOption { name: name.replace(`"`, ""), description, cents })
+    sold_out: Bool? = if is_sold_out { true } else { none }
+    @group.options.push(PricedOption { name: name.replace(`"`, ""), description, cents, sold_out })
     if layout is :listed {
       separator = if at == 0 { ": " } else { one_of([", ", "; ", " / ", " ou ", " or "]) }
-      @lines[@lines.size - 1].add(separator + typed_option(name, cents))
+      @lines[@lines.size - 1].add(separator + typed_option(name, cents, is_sold_out))
     } else {
-      @lines.push(start + typed_option(name, cents))
+      @lines.push(start + typed_option(name, cents, is_sold_out))
     }
 
     if description is some(words) { @lines.push("> {words}") }
@@ -144,11 +161,11 @@ fn typed_group(rule: DrawnRule, offered: Int, is_first: Bool) -> TypedGroup {
   typed
 }
 
-// `short_rules` has the row of each line whose group is short, and what that demands and offers.
+// `short_rules` has the row of each line whose group is short, and the problem to be shown there.
 data TypedMenu {
   lines: List<Text> = [],
   sections: List<Section> = [],
-  short_rules: List<(Int, Int, Int)> = [],
+  short_rules: List<(Int, Problem)> = [],
 }
 
 fn TypedMenu.add_dish(edit self, may_be_short: Bool) {
@@ -174,9 +191,16 @@ fn TypedMenu.add_dish(edit self, may_be_short: Bool) {
   if description is some(words) { @lines.push("> {words}") }
 
   for typed in groups {
-    (demanded, offered) = (typed.group.min, typed.group.options.size)
+    (demanded, offered) = (typed.group.min, on_offer(typed.group).size)
     if demanded > offered {
-      for line in typed.rule_lines { @short_rules.push((@lines.size + line, demanded, offered)) }
+      sold_out = typed.group.options.size - offered
+      problem: Problem = if sold_out == 0 {
+        :too_few_options(demanded, offered)
+      } else {
+        :too_few_left(demanded, offered, sold_out)
+      }
+
+      for line in typed.rule_lines { @short_rules.push((@lines.size + line, problem)) }
     }
 
     @lines.extend(typed.lines)
@@ -214,7 +238,7 @@ fn expect_starting_order(dish: PricedDish) {
   var total = dish.base_cents
   expect dish.starting_order.size == dish.groups.size
   for at, group in dish.groups {
-    chosen = group.options.filter(option => dish.starting_order[at].has(option.name))
+    chosen = on_offer(group).filter(option => dish.starting_order[at].has(option.name))
     expect group.min <= chosen.size <= group.max and chosen.size == dish.starting_order[at].size
     total += model_bill(group, chosen.map(option => option.cents))
   }
@@ -258,9 +282,7 @@ test "in any menu, just the groups that are short are marked, and they block the
   Log.line("{text}")
   found = reading.read(text)
   expect found.problem_rows() == typed.short_rules.map(short => short.0)
-  for (row, demanded, offered) in typed.short_rules {
-    expect found.lines[row].meaning == :problem(:too_few_options(demanded, offered))
-  }
+  for (row, problem) in typed.short_rules { expect found.lines[row].meaning == :problem(problem) }
 
   expect export.menu_of(found) fails :unsettled(row) and row == first.0
 }

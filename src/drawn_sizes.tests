@@ -1,6 +1,6 @@
 // Draws a dish with sizes, and types it twice: as a table, and one size at a time with no rows.
 import sim
-import ./drawn_menus { draw_cents, draw_name, typed_price }
+import ./drawn_menus { draw_cents, draw_name, typed_price, with_mark_if }
 import ./drawn_rules { draw_rule, draw_rule_with_rows, one_of }
 import ./export { PricedDish }
 import ./reading
@@ -57,10 +57,15 @@ fn Typed.add_group(edit self, starts_with_row: Bool) {
     name = draw_name(at)
     (row, prices) = draw_prices(sold, is_row: (starts_with_row and at == 0) or Sim.below(3) > 0)
     description = if Sim.below(4) == 0 { "\n> Opção {at}" } else { "" }
-    @table.push("{margin}{name}{one_of([" ", " - ", "... "])}{row}{description}")
+    is_sold_out = Sim.below(8) == 0
+    @table.push(
+      margin + with_mark_if(is_sold_out, name, one_of([" ", " - ", "... "]) + row) + description
+    )
     for size, price in prices {
       if price is some(cents) {
-        options[size].push("- {name} {typed_price(cents)}{description}")
+        options[size].push(
+          "- {with_mark_if(is_sold_out, name, " {typed_price(cents)}")}{description}"
+        )
       }
     }
   }
@@ -111,8 +116,8 @@ test "each size is exported as it would be if typed alone, or is named as the pr
   expect exported(typed.table) is none
   for row in found.problem_rows() {
     expect match found.lines[row].meaning {
-      :problem(:in_size(size, :too_few_options(..))) => refused.has(size)
-      :problem(:too_few_options(..)) => expected.is_empty()
+      :problem(:in_size(size, :too_few_options(..) | :too_few_left(..))) => refused.has(size)
+      :problem(:too_few_options(..) | :too_few_left(..)) => expected.is_empty()
       else => false
     }
   }

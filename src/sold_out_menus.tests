@@ -152,3 +152,41 @@ test "in quotes, a description or a heading, the words mark nothing" {
   name = each("Inesgotados", "Soldado out", "Unsold out", "Bife (esgotou)")
   expect options(lunch(name)) == ["Frango 0, {name} 0, Peixe 500"]
 }
+
+test "typed after any word of a menu, the mark is refused or marks just one option" {
+  plain = """
+    tamanhos: P, G
+    Pizza 1,00 / 2,00
+    até 1 / 2 sabores
+    - Atum ralado - / R$ 45
+    - 4 queijos + 3,00 / 4,00
+    Bebidas: até 2: Coca 600 ml ou mate c/ limão 5,00 cada
+    primeira grátis
+
+    """
+
+  bare = each("esgotado", "sold out")
+
+  // The word before each mark that's accepted, and the option that it marks.
+  var accepted = List<Text>()
+  for at, byte in plain.bytes {
+    if not byte.is_space() { continue }
+    expect problems("{plain[..at]} {bare}{plain[at..]}") != []
+    menu = "{plain[..at]} (esgotado){plain[at..]}"
+    if problems(menu) != [] { continue }
+    expect options(menu).map(dish => dish.replace("*", "")) == options(plain)
+    [marked] = options(menu)[1].split(',').filter(option => option.has('*')) else panic("one is")
+    accepted.push("{plain[..at].words().last() else ""}: {marked.trim()}")
+  }
+
+  expect accepted == [
+    "ralado: Atum ralado 4500*",
+    "45: Atum ralado 4500*",
+    "queijos: 4 queijos 400*",
+    "4,00: 4 queijos 400*",
+    "ml: Coca 600 ml 500*",
+    "limão: mate c/ limão 500*",
+    "5,00: mate c/ limão 500*",
+    "cada: mate c/ limão 500*",
+  ]
+}

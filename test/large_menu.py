@@ -39,12 +39,19 @@ def make_group():
         (f"até {count} adicionais\ncobrado pela média", 0, count, "average", 0),
     ])
     options = [{"name": f"Opção {'ABCDEF'[at]}", "cents": cents} for at, cents in enumerate(prices)]
-    lines = [line] + [f"- {option['name']} {reais(option['cents'])}" for option in options]
+    if rng.random() < 0.3:
+        sold_out = {"name": "Bife", "cents": rng.choice([0, 300, 9000]), "sold_out": True}
+        options.insert(rng.randint(0, len(options)), sold_out)
+    lines = [line] + [
+        f"- {option['name']} {reais(option['cents'])}" + " (esgotado)" * ("sold_out" in option)
+        for option in options
+    ]
     return lines, {"min": least, "max": most, "charge": charge, "free": free, "options": options}
 
 
 def price(group, chosen):
     assert group["min"] <= len(chosen) <= group["max"]
+    assert not any("sold_out" in option for option in chosen)
     prices = sorted(option["cents"] for option in chosen)
     if not prices:
         return 0
@@ -57,7 +64,8 @@ def price(group, chosen):
 
 def every_price(group):
     counts = range(group["min"], group["max"] + 1)
-    return [price(group, c) for n in counts for c in itertools.combinations(group["options"], n)]
+    offered = [option for option in group["options"] if "sold_out" not in option]
+    return [price(group, c) for n in counts for c in itertools.combinations(offered, n)]
 
 
 def run_editor(keys):
@@ -103,7 +111,7 @@ for number in range(DISHES):
     lines += [f"Prato nº {number} R$ {reais(base)}"] + [l for ls, _ in groups for l in ls] + [""]
     typed.append((base, [group for _, group in groups]))
 
-# Tables of flavours. The first five aren't sold in the smallest size.
+# Tables of flavours. The first five aren't sold in the smallest size, and the last is sold out.
 lines.append("tamanhos: Broto, Média, Grande")
 for number in range(TABLES):
     rows = [[rng.randint(1, 9999) for _ in range(3)] for _ in range(FLAVOURS)]
@@ -111,9 +119,11 @@ for number in range(TABLES):
     for at, row in enumerate(rows):
         entries = ["-" if at < 5 else reais(row[0]), reais(row[1]), reais(row[2])]
         lines.append(f"- Sabor nº {at} {' / '.join(entries)}")
+    lines[-1] += " (sold out)"
     lines.append("")
     for size, most in enumerate([1, 2, 2]):
         options = [{"name": f"Sabor nº {at}", "cents": row[size]} for at, row in enumerate(rows)]
+        options[-1]["sold_out"] = True
         sold = options[5:] if size == 0 else options
         typed.append((0, [{"min": 1, "max": most, "charge": "average", "free": 0, "options": sold}]))
 
