@@ -114,6 +114,7 @@ spec fn is_export_of_group(written: OptionGroup, group: Group) -> Bool {
     and written.min == group.least
     and written.max == group.most
     and written.options.size == group.options.size
+    and written.options.count(option => option.sold_out is none) == group.offered
     and written.options.all_distinct(option => option.name)
     and every a in written.options {
       any b in group.options { is_export_of_option(a, b) }

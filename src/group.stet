@@ -38,6 +38,7 @@ pub type Group {
   // The options that are offered are kept with the cheapest first, and the sold-out ones last.
   claim every i in 0..@offered, j in i..@offered { @options[i].cents <= @options[j].cents }
   claim every i, option in @options { option.is_sold_out == (i >= @offered) }
+  claim @offered == @options.count(option => not option.is_sold_out)
   // A name stands for one option, so an order can be given by its names.
   claim @options.all_distinct(option => option.name)
 
@@ -55,9 +56,20 @@ pub fn Group.of(name: Str, terms: Terms, options: [Option], position: Size = 0) 
 
   offered = options.count(option => not option.is_sold_out)
   if terms.least > offered { return none }
+  sorted = options.sorted_by(option => (option.is_sold_out, option.cents))
+  prove every i in 0..sorted.size, j in i..sorted.size {
+    if sorted[i].is_sold_out {
+      sorted[j].is_sold_out
+    } else {
+      sorted[j].is_sold_out or sorted[i].cents <= sorted[j].cents
+    }
+  }
+
+  proof offered_come_first(sorted)
+  prove sorted.count(option => not option.is_sold_out) == offered
   Group {
     name,
-    options: options.sorted_by(option => (option.is_sold_out, option.cents)),
+    options: sorted,
     offered,
     least: terms.least,
     most: min(terms.most, offered),
@@ -116,6 +128,9 @@ pub fn Group.as_typed(self) -> List<Size> {
   claim result.size == @options.size and result.all_distinct(i => i)
   claim every i in result { i < @options.size }
   claim every i in 0..@options.size { result.has(i) }
+  claim is_permutation(result.map(i => @options[i]), @options)
 
-  List.filled_by(@options.size, i => Size(i)).sorted_by(i => @options[i].position)
+  indexes = List.filled_by(@options.size, i => Size(i))
+  prove indexes.map(i => @options[i]) == @options
+  indexes.sorted_by(i => @options[i].position)
 }

@@ -75,6 +75,19 @@ proof fn average_of_parts(prices: [Int], at: Int) {
   }
 }
 
+// If the sold-out options are last, they start just after as many as are offered.
+proof fn offered_come_first(options: [Option]) {
+  require every i in 0..options.size, j in i..options.size {
+    if options[i].is_sold_out { options[j].is_sold_out }
+  }
+
+  claim every i, option in options {
+    option.is_sold_out == (i >= options.count(each => not each.is_sold_out))
+  }
+
+  if options.size > 0 { offered_come_first(options[..options.size - 1]) }
+}
+
 // Picks rise by at least one each time, so they can't crowd at either end.
 pub proof fn picks_in_bounds(group: Group, picks: Picks) {
   require group.allows(picks)

@@ -336,6 +336,13 @@ fn DraftGroup.add_list(edit self, listed: [[Token]]) {
   claim @options.size >= old @options.size and @options[..old @options.size] == old @options
   claim if succeeds { @unread() == (old self).unread() }
 
+  // A mark, unlike a price, is never shared.
+  claim if succeeds {
+    @options.size == old @options.size + listed.size and every i, line in listed {
+      @options[old @options.size + i].is_sold_out == sold_out.has_mark(line)
+    }
+  }
+
   var first_unpriced = @options.size
   for at, line in listed {
     invariant old @options.size <= first_unpriced <= @options.size
@@ -444,6 +451,11 @@ fn DraftGroup.add_option(
     @options.size == old @options.size + 1
       and @options[old @options.size].name == name_of(result)
       and @options[old @options.size].prices == prices_of(result)
+  }
+
+  // It's sold out exactly if it was marked.
+  claim if succeeds {
+    @options[old @options.size].is_sold_out == sold_out.has_mark(typed)
   }
 
   @offered += 1

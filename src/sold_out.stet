@@ -6,8 +6,25 @@ import ./tokens { Token }
 
 const words: List<Str> = ["esgotado", "esgotada", "esgotados", "esgotadas"]
 
+// The mark as README.md gives it, for claims. This mustn't share code with `find_mark`.
+pub spec fn has_mark(line: [Token]) -> Bool {
+  any at in 0..line.size { starts_mark(line, at) }
+}
+
+spec fn starts_mark(line: [Token], at: Int) -> Bool {
+  is_portuguese = line.get(at + 1)?.is_word(["esgotado", "esgotada", "esgotados", "esgotadas"])
+      == true
+    and line.get(at + 2)?.is_mark(")") == true
+  is_english = line.get(at + 1)?.is_word(["sold"]) == true
+    and line.get(at + 2)?.is_word(["out"]) == true
+    and line.get(at + 3)?.is_mark(")") == true
+  line.get(at)?.is_mark("(") == true and (is_portuguese or is_english)
+}
+
 // Returns an option's line without its mark, or none if it has no mark.
 pub fn read(line: [Token]) -> List<Token>? {
+  claim if succeeds { (result is not none) == has_mark(line) }
+
   (start, end) = find_mark(line) else {
     refuse_in(line)
     return none
@@ -27,7 +44,11 @@ pub fn without_mark(line: [Token]) -> List<Token> {
 
 // Returns where the first mark starts and ends.
 fn find_mark(line: [Token]) -> (Size, Size)? {
+  claim (result is not none) == has_mark(line)
+
   for at, token in line {
+    invariant every i in 0..at { not starts_mark(line, i) }
+
     if not token.is_mark("(") { continue }
     match line[at + 1..] {
       [word, close, ..] if word.is_word(words) and close.is_mark(")") => return (at, at + 3)

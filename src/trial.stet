@@ -36,6 +36,13 @@ pub fn Trial.total(self) -> Int? {
   claim (result is not none) == @dish().allows(@order)
   claim if result is some(cents) { cents == order_cost(@dish(), @order) }
 
+  // Nobody is quoted a price for something that's sold out.
+  claim if result is not none {
+    every at, group in @dish().groups {
+      @order[at].all(pick => not group.options[pick].is_sold_out)
+    }
+  }
+
   if @dish().allows(@order) { @dish().price(@order) } else { none }
 }
 
