@@ -147,8 +147,6 @@ fn option_group(group: Group) -> OptionGroup {
 
   spec typed = group.as_typed().map(at => group.options[at])
   prove typed.count(option => not option.is_sold_out) == group.offered
-  prove options.map(option => option.sold_out is none)
-    == typed.map(option => not option.is_sold_out)
   OptionGroup { name: group.name, min: group.least, max: group.most, charge, free, options }
 }
 

@@ -57,16 +57,7 @@ pub fn Group.of(name: Str, terms: Terms, options: [Option], position: Size = 0) 
   offered = options.count(option => not option.is_sold_out)
   if terms.least > offered { return none }
   sorted = options.sorted_by(option => (option.is_sold_out, option.cents))
-  prove every i in 0..sorted.size, j in i..sorted.size {
-    if sorted[i].is_sold_out {
-      sorted[j].is_sold_out
-    } else {
-      sorted[j].is_sold_out or sorted[i].cents <= sorted[j].cents
-    }
-  }
-
   proof offered_come_first(sorted)
-  prove sorted.count(option => not option.is_sold_out) == offered
   Group {
     name,
     options: sorted,

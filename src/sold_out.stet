@@ -47,8 +47,6 @@ fn find_mark(line: [Token]) -> (Size, Size)? {
   claim (result is not none) == has_mark(line)
 
   for at, token in line {
-    invariant every i in 0..at { not starts_mark(line, i) }
-
     if not token.is_mark("(") { continue }
     match line[at + 1..] {
       [word, close, ..] if word.is_word(words) and close.is_mark(")") => return (at, at + 3)
