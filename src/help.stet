@@ -10,6 +10,7 @@ const sample: List<(Str, Str)> = [
   ("choose two sides", "A rule. Or: escolha 2, até 3, choose 1 to 3"),
   ("- Farofa", "An option"),
   ("- Fries 4,00", "An option's price is added to the dish's"),
+  ("- Steak 3,00 (sold out)", "Listed, but can't be chosen. Or: (esgotado)"),
   ("extras: egg 2,00, bacon 5,00", "Options may share the rule's line"),
   ("first extra free", "The cheapest one chosen is free"),
   ("", "A blank line ends a dish"),
@@ -38,7 +39,6 @@ pub fn show() {
       })
     }
 
-    ui.label("")
     ui.text(keys)
   }))
 

@@ -159,6 +159,7 @@ test "F1 shows the help, where keys leave the text alone" {
   help_page = screen_after(lunch, f1)
   expect help_page.contains("How to type a menu")
   expect help_page.contains("tamanhos: P, M, G") and help_page.contains("^Q save and quit")
+  expect help_page.contains("(sold out)") and help_page.contains("(esgotado)")
   expect app_after("Suco 8", [f1, "x", as_price, f1]).buffer.text() == "Suco 8"
   expect screen_after(lunch, f1 + f1).contains("Section: Almoço")
 }
