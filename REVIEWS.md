@@ -78,3 +78,78 @@ Others:
 - **A dish that's typed twice is exported twice,** even in one section at two prices.
 - **Ctrl-E replaces any file but the open menu.** If the two arguments are swapped before the first export, the editor opens empty, and exporting a dish replaces the real typed menu.
 - **A paste is slow if it arrives as single keys,** as on a terminal with no bracketed paste. 500 dishes took 88 s that way, against 0.02 s.
+
+## 2027-01-07, second review, of 47e32e6
+
+The code hasn't changed since the review above, so its findings stand and aren't repeated. I looked where it didn't:
+
+- About 300 more menus in the built program: nested lists, notes about servings and times, other wordings of counts and charges, words and dashes in rows, and characters that come with pasted text.
+- The editing keys, undo and redo, Ctrl-R and Ctrl-T on 25 odd lines, tabs, and wide characters on an 80 by 24 screen.
+- Saving on signals, during steady typing and with the help open, and a pipe or a folder in a file's place.
+- NOTES.md's rules 9 and 11, by exporting 3,000 random menus with this build and with those from before sizes or before the mark. Only rows with no sizes line and fractions for counts differed, and they're refused as they should be.
+- One dish with 5,000 options, groups or lines of description, and 5,000 dishes with sizes. Each opened and exported in under half a second.
+
+I found no panic, and no bug in the keys, the trial order, the pricing or saving. The bugs are again in how lines are read.
+
+### Bugs, worst first
+
+Here " | " is a new line, and "→" is four spaces. Each of these menus exports with no problem or query.
+
+1. **A note on how many a dish serves makes the next dishes its required options.**
+   - Input: `Moqueca 90,00 | 2 a 3 pessoas | Bobó 80,00 | Vatapá 70,00`
+   - Right: three dishes, with Moqueca at R$ 90,00, or a refusal, as with `até 3 pessoas`. Nobody chooses people.
+   - Got: one dish, Moqueca, from R$ 240,00. It demands both Bobó and Vatapá, in a group called `Pessoas`.
+   - It's the same with `(2 a 3 pessoas)`, `2 ou mais pessoas` or `mínimo 2 pessoas`.
+
+2. **A list inside a list is flattened, and options change groups.**
+   - Input: `Prato 20,00 | escolha 1 carne | - Bife 8,00 | →escolha 1 ponto | →- Mal passado | →- Bem passado | - Frango 2,00`
+   - Right: a start of R$ 22,00, with Frango as a meat, or a refusal. Frango is set out just as Bife is, and the starting order has to be a real one (SPEC.md).
+   - Got: R$ 28,00 to R$ 30,00. Bife is the only meat, and Frango is a way to cook it. With indents for the dashes, Frango is sold as a dish at R$ 2,00.
+   - Without the inner rule, `Mal passado` is a free meat, and the dish starts at R$ 20,00.
+
+3. **A count after `mínimo de`, `máximo de` or `mínimo:` is ignored.** This is like the first bug of the review above, but has no abbreviation.
+   - Input: `Prato 20,00 | Acompanhamentos (mínimo de 2 opções): farofa, salada, fritas 4,00 cada`
+   - Right: R$ 28,00 to R$ 32,00, as it is without `de`, or a refusal. The starting price includes required extras (SPEC.md).
+   - Got: Prato at R$ 20,00 with no group, and the whole second line as a dish at R$ 4,00. It's the same with `(mínimo: 2 itens)`.
+   - Likewise, `Prato 20,00 | Complementos | máximo de 1 item | Granola 2,00 | Paçoca 3,00` goes up to R$ 25,00 and not R$ 23,00, and has a free option called `máximo de 1 item`. `a minimum of 2 items` is a free option too.
+
+4. **A row of dashes that ends in "grátis" is free in every size.**
+   - Input: `tamanhos: P, G | Pizza 30,00 / 40,00 | escolha 1 borda | - Catupiry 5,00 / 7,00 | - Cheddar - / grátis`
+   - Right: `Pizza (P)` at R$ 35,00 with no Cheddar, as with `- / 0,00`, or a refusal, as with `grátis / -`. A dash means not sold (README.md).
+   - Got: `Pizza (P)` from R$ 30,00. Both sizes have a free option called `Cheddar - / grátis`. It's the same with `- / - / incluso` for three sizes.
+
+5. **An option that's typed as free is charged by a later `cada`.**
+   - Input: `Pizza 40,00 | escolha 1 borda: sem borda (grátis), catupiry, cheddar 8,00 cada`
+   - Right: R$ 40,00 to R$ 48,00, as with `sem borda 0,00`, or a refusal. README.md gives that price to unpriced options, but this one says what it costs.
+   - Got: every pizza costs R$ 48,00, and customers see `sem borda (grátis)` at R$ 8,00. It's the same with `água (inclusa)` or `plain (free)`.
+
+6. **A dash in a row of counts isn't always refused.**
+   - Input: `tamanhos: P, G | Marmita 18,00 / 22,00 | até - / 2 molhos: alho, barbecue 3,00`
+   - Right: a refusal, as with `escolha - / 2 molhos`. NOTES.md says that a count can't be a dash.
+   - Got: neither size has sauces, and `até - / 2 molhos: alho, barbecue` is a dish at R$ 3,00.
+   - Below `escolha 1 carne | Frango 2,00 | Bife 3,00`, the line `até - / 2 molhos` is a free meat, so `Marmita (P)` starts at R$ 18,00 and not R$ 20,00.
+
+7. **"Two" and "half" in a charge are passed over.**
+   - Input: `Combo | choose 3 pizzas, pay the two dearest | - Cheese 40,00 | - Ham 50,00 | - Prawn 60,00`
+   - Right: R$ 110,00, or a refusal, as with `pay the 2 dearest`. NOTES.md refuses a rule that isn't understood.
+   - Got: R$ 60,00.
+   - Likewise, `Pizza 40,00 | escolha 2 adicionais, cobra-se metade do valor do mais caro | - Bacon 4,00 | - Camarão 10,00` costs R$ 50,00 and not R$ 45,00.
+
+8. **An invisible character in a name becomes a space.**
+   - Input: `Feijoada 30,00` with a soft hyphen (U+00AD) after `Fei`, as in text copied from a web page, or `Chef 👨‍🍳 20,00`
+   - Right: the name as it looks. Customers see it.
+   - Got: `Fei joada`, and `Chef 👨 🍳`, with a man and a frying pan for the cook. The prices are right.
+
+### For the owner to decide
+
+I saw each of these. None gives a warning, apart from the second.
+
+- **A tab in a paste that arrives as single keys loses text.** Tab goes to the trial order, which swallows what follows until the next tab. `Prato 20,00 | escolha 1 carne | - Frango 2,00 | - Bife 3,00 | - Peixe 5,00`, with a space and a tab before each option's price, is saved and exported with Frango at R$ 3,00, no Bife, and Peixe free. A bracketed paste is read rightly.
+- **An editor that's been left open exports its old text over a newer export.** I raised a price in a second editor and exported. Ctrl-E in the first put the old price back, and showed "Exported" along with "Not saved: something else has changed the file".
+- **Other notes below a dish take the next dishes as options.** With `1 suco incluso` between `Prato 20,00` and `Feijoada 30,00`, the feijoada is a free juice. `Até 15h` starts a group called `H`.
+- **More rules with a list are sold as dishes.** `Molho à escolha: alho, barbecue 4,00` is one. So is that list after `Escolhe 1 molho:` or `Adicionais do lanche:`, and its English after `Please choose a sauce:`. A required choice is then missing from the dish above.
+- **`cada` shares a price only in a list.** In `adicionais | - ovo | - bacon | - queijo 2,00 cada`, the egg and the bacon are free. `Cada R$ 2,00` below such options is a dish called `Cada`.
+- **A flavour whose price was forgotten is free, if any other choice has a price.** `Pizza | escolha 1 sabor | - A 40,00 | - B 50,00 | - C | escolha 1 borda: x 2,00` starts at R$ 2,00.
+- **A price in a heading or a description is only text.** `# 1 X-Burger 25,00` is a section, so that dish isn't on sale. `- Peixe | > grelhado, R$ 12,00` is a free option.
+- **A group has no description.** `> Contém nozes` just below `escolha 1 salada` describes the whole dish, and `> Serve 2 pessoas` below a list describes its last option.
+- **A word processor's marks aren't all known.** The bullets `◦` and `▪` stay in options' names, and the next dish joins their group. A soft line break (U+000B or U+2028) doesn't end a line, so `- Frango` and `- Bife 3,00` become one option.
