@@ -84,16 +84,16 @@ Others:
 The code hasn't changed since the review above, so its findings stand and aren't repeated. I looked where it didn't:
 
 - About 300 more menus in the built program: nested lists, notes about servings and times, other wordings of counts and charges, words and dashes in rows, and characters that come with pasted text.
-- The editing keys, undo and redo, Ctrl-R and Ctrl-T on 25 odd lines, tabs, and wide characters on an 80 by 24 screen.
+- The editing keys, undo and redo, Ctrl-R and Ctrl-T on 25 odd lines, tabs, wide characters on an 80 by 24 screen, and short screens.
 - Saving on signals, during steady typing and with the help open, and a pipe or a folder in a file's place.
 - NOTES.md's rules 9 and 11, by exporting 3,000 random menus with this build and with those from before sizes or before the mark. Only rows with no sizes line and fractions for counts differed, and they're refused as they should be.
 - One dish with 5,000 options, groups or lines of description, and 5,000 dishes with sizes. Each opened and exported in under half a second.
 
-I found no panic, and no bug in the keys, the trial order, the pricing or saving. The bugs are again in how lines are read.
+I found no bug in the pricing or in saving. One bug is a panic on a short screen, and the others are again in how lines are read.
 
 ### Bugs, worst first
 
-Here " | " is a new line, and "→" is four spaces. Each of these menus exports with no problem or query.
+Here " | " is a new line, and "→" is four spaces. Each misread menu exports with no problem or query.
 
 1. **A note on how many a dish serves makes the next dishes its required options.**
    - Input: `Moqueca 90,00 | 2 a 3 pessoas | Bobó 80,00 | Vatapá 70,00`
@@ -135,7 +135,12 @@ Here " | " is a new line, and "→" is four spaces. Each of these menus exports 
    - Got: R$ 60,00.
    - Likewise, `Pizza 40,00 | escolha 2 adicionais, cobra-se metade do valor do mais caro | - Bacon 4,00 | - Camarão 10,00` costs R$ 50,00 and not R$ 45,00.
 
-8. **An invisible character in a name becomes a space.**
+8. **The editor panics on a screen of seven rows or fewer.** The review above found no panic on small screens.
+   - Input: open the menu `Aa 1,00` in a terminal of 80 columns and 7 rows, such as a split pane, or shrink the window to 6 rows while editing.
+   - Right: it shows what fits, as with 8 rows, and Ctrl-Q saves and quits.
+   - Got: a blank screen with "A bug stopped the last change". Typing and Ctrl-Q do nothing until the window is taller. Ctrl-C quits, and prints `task stopped: Range at src/trial_pane.stet:124`. What was typed earlier is saved.
+
+9. **An invisible character in a name becomes a space.**
    - Input: `Feijoada 30,00` with a soft hyphen (U+00AD) after `Fei`, as in text copied from a web page, or `Chef 👨‍🍳 20,00`
    - Right: the name as it looks. Customers see it.
    - Got: `Fei joada`, and `Chef 👨 🍳`, with a man and a frying pan for the cook. The prices are right.
