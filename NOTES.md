@@ -1,8 +1,7 @@
 # Notes
 
 ## Open questions
-- **Should a dish still be exported when too much of a required group is sold out?** Not for now: nobody could order it, so it has no starting price (rules 1 and 3). The group is short, and blocks the whole export until it asks for fewer, has another option, or the dish is deleted.
-- **Does the delivery service take a `max` of 0?** I assume so. `max` counts only what can be chosen, so an optional group whose options are all sold out is exported with them, and with a `max` of 0.
+None.
 
 ## Rules that must always hold
 1. The starting price is what I'd pay, in whole cents, for an order that the restaurant would really take, required extras included.
@@ -78,6 +77,8 @@
 - A dish with sizes counts once in the number of dishes at the top of the screen.
 - The trial order starts as the lowest order over all sizes. Of two sizes that tie, L and H choose the first. A choice that's dropped on changing size doesn't come back, and nothing is chosen in its place.
 - A sold-out option isn't offered. It's in no lowest or highest price and no starting order, and doesn't count toward what its group demands or allows. It's still checked as any option is, and takes and gives a price with "cada".
+- A required group with too few options left is short, and blocks the whole export until it asks for fewer, has another option, or its dish is deleted.
+- An optional group whose options are all sold out is exported with them, and with a `max` of 0.
 - A group that has only sold-out options in a size isn't dropped from it.
 - A mark is for one option, even in the plural or after "cada". If an option is typed twice, for different sizes, each line has its own mark.
 - A mark is refused in the middle of a name, a price or a row, after a slash, or if the option has another. So are `[esgotado]`, `(sold-out)` and `Bife-esgotado`. Other words, such as "esgotou" or "acabou", are only part of a name.
