@@ -31,12 +31,23 @@ type Kind =
   | named_extras
   | halves
 
-// <L> and <H> stand for the low and high counts, and <N> for the group's name.
+pub const minimum_spellings: List<Str> = [
+  "mínimo", "mín.", "Min.", "mín:", "mín.:", "mín. de", "mínimo de", "mínimo:", "mínimo de:",
+  "no mínimo de", "no mínimo:", "no mín.", "um mínimo de", "minimum:", "minimum of", "a minimum of",
+]
+
+pub const maximum_spellings: List<Str> = [
+  "máximo", "máx.", "Max.", "max:", "máx.:", "máx. de", "máximo de", "máximo:", "máximo de:",
+  "no máximo de", "no máximo:", "no máx.", "um máximo de", "maximum:", "maximum of", "a maximum of",
+]
+
+// <L> and <H> stand for the low and high counts, <N> for the group's name, and <MIN> and <MAX> for
+// the spellings above.
 table spellings(kind: Kind) -> List<Str> {
   :exactly         => ["choose <L> <N>", "escolha <L> <N>", "pick any <L>", "<N>: selecione <L> opções", "<N> (choose exactly <L>)", "<N>:\nescolha <L>"]
-  :range           => ["choose <L> to <H> <N>", "escolha de <L> a <H> <N>", "escolha entre <L> e <H>", "<N> (<L> - <H>)", "at least <L> <N>, at most <H>", "<N>: mínimo <L>\nmáximo <H>"]
-  :at_least        => ["at least <L> <N>", "pelo menos <L> <N>", "choose <L> or more <N>", "<N> - no mínimo <L>"]
-  :up_to           => ["up to <H> <N>", "até <H> <N>", "escolha até <H> <N>", "<N> (max <H>)", "<N>:\nno máximo <H>"]
+  :range           => ["choose <L> to <H> <N>", "escolha de <L> a <H> <N>", "escolha entre <L> e <H>", "<N> (<L> - <H>)", "at least <L> <N>, at most <H>", "<N>: mínimo <L>\nmáximo <H>", "<N> (<MIN> <L>, <MAX> <H> itens)"]
+  :at_least        => ["at least <L> <N>", "pelo menos <L> <N>", "choose <L> or more <N>", "<N> - no mínimo <L>", "<MIN> <L> <N>", "<N>: <MIN> <L> opções"]
+  :up_to           => ["up to <H> <N>", "até <H> <N>", "escolha até <H> <N>", "<N> (max <H>)", "<N>:\nno máximo <H>", "escolha <MAX> <H> <N>", "<N> (<MAX> <H> itens)"]
   :up_to_required  => ["up to <H> <N>, required", "<N> (obrigatório)\naté <H>"]
   :up_to_optional  => ["<N> (optional), up to <H>", "escolha <H> <N>, opcional", "até <H> <N>\nopcional"]
   :one_required    => ["sauce (required)", "molho (obrigatório)", "choose a size", "escolha o pão"]
@@ -104,7 +115,11 @@ fn draw_wording() -> Wording {
 
   is_extras = Sim.below(3) == 0
   name = one_of(if is_extras { extras_names[..] } else { plain_names[..] })
-  Wording { kind, charge, is_extras, clause: one_of(spellings(kind)).replace("<N>", name) }
+  clause = one_of(spellings(kind))
+    .replace("<N>", name)
+    .replace("<MIN>", one_of(minimum_spellings))
+    .replace("<MAX>", one_of(maximum_spellings))
+  Wording { kind, charge, is_extras, clause }
 }
 
 fn Wording.draw_counts(self) -> Counts {

@@ -1,5 +1,7 @@
 // Types a minimum or a maximum in each of its spellings. " | " stands for a new line.
-import ./sizes { dishes, prices, problems }
+import ./drawn_rules { maximum_spellings, minimum_spellings }
+import ./export { Menu }
+import ./sizes { dishes, prices, problems, read }
 
 test "a minimum between a title and its list is in the starting price" {
   limit = each("mín. 2 opções", "mínimo de 2 opções", "mínimo: 2 itens")
@@ -28,4 +30,71 @@ test "a limit on a line of its own isn't an option" {
   menu = "Prato 20,00 | Complementos | {limit} | Granola 2,00 | Paçoca 3,00 | Morango 4,00"
   expect prices(menu) == [("Prato", lowest, highest)]
   expect dishes(menu)[0].groups[0].options.size == 3
+}
+
+// Some are followed, and some are refused.
+const shapes: List<Str> = [
+  "<MIN> 2 itens",
+  "<MAX> dois molhos",
+  "<MIN> 1, <MAX> 2 itens",
+  "escolha <MIN> 1 e <MAX> 2",
+  "escolha <MIN> 1 molho",
+  "choose <MAX> 1 sauce",
+  "- <MIN> 2 itens",
+  "Molhos (<MIN> 2 opções)",
+  "Molhos - <MAX> 2 opções",
+  "Molhos: <MIN> 1, <MAX> 2 itens, primeiro grátis",
+  "Adicionais: <MAX> 2 itens",
+  "<MAX> 2 sabores, cobra-se o mais caro",
+  "Molhos (<MIN> 1 / 2 itens, <MAX> 2 / 3)",
+  "<MIN> 1/2 molhos",
+  "<MIN> 4 itens",
+  "Marmita (<MIN> 2 carnes)",
+  "Coxinha (<MIN> 10 unidades) 1,50",
+  "Molhos (<MAX> 2 cada)",
+  "adicionais | - Ovo (<MAX> 2 unidades) 2,00",
+]
+
+// Returns the export, or else the lines that block it.
+fn outcome(shape: Str, minimum: Str, maximum: Str) -> (Menu?, List<Size>) {
+  menu = shape.replace("<MIN>", minimum).replace("<MAX>", maximum)
+  Log.line("{menu}")
+  found = read(menu)
+  (export.menu_of(found) catch _ { none }, found.problem_rows())
+}
+
+test "each spelling of a limit is followed or refused just as its plain word is" {
+  (shape, options) =
+    (each(shapes), each("", ": A 1,00, B, C 2,00 cada", ": A, B 2,00", " | A 1,00 | B 2,00 | C"))
+  for above in ["", "Complementos | ", "escolha 1 carne | Bife 3,00 | "] {
+    menu = "tamanhos: P, G | Prato 20,00 / 30,00 | {above}{shape}{options}"
+    plain = outcome(menu, "mínimo", "máximo")
+    for at, minimum in minimum_spellings {
+      expect outcome(menu, minimum, maximum_spellings[at]) == plain
+    }
+  }
+}
+
+test "a name may end in Max or Máximo, before its size or its price" {
+  dish = each(
+    "Pepsi Max de 2 litros 12,00",
+    "Pepsi Max: 600 ml 12,00",
+    "Combo Max: 2 burgers 12,00",
+    "Pepsi Max..... 12 reais",
+    "Combo Máximo: 12 reais",
+    "Combo Máximo: 12,00",
+  )
+  expect prices(dish) is [(_, 1200, 1200)]
+}
+
+test "an option may end in Max, before its size" {
+  option = "Pepsi Max{each(" de 2 litros", " de 2 L", ": 600 ml")}"
+  expect prices("Combo 20,00 | escolha 1{each(": ", " | ", " | - ")}{option}")
+    == [("Combo", 2000, 2000)]
+}
+
+test "a limit may come straight after a group's name" {
+  limit = each("máx:", "MÁX de", "max.", "Max:", "max of")
+  expect prices("Prato 20,00 | Molhos {limit} 1 molho: alho 2,00, mel 3,00")
+    == [("Prato", 2000, 2300)]
 }
