@@ -47,6 +47,8 @@ None.
 - Only "e" and "and" put a list's last option in doubt, and "é" and "&" don't. Round and square brackets both hide them. In `rice, beans, and salad`, the last option is called "and salad".
 - A list isn't split inside brackets, or at `c/`, `s/` or `w/` unless the size M or G follows. `C/`, `S/`, `W/` and `p/` are the same, but are refused with no space after them, and `P/` is refused unless M or G follows. A list is also refused for an open bracket, or a slash that joins a price to something unpriced, as in `5,00/un`.
 - A group with no options, or with the same option twice (ignoring case and accents), is refused. One that allows more than it offers is exported with the lower `max`.
+- A point, a colon, "de" or "of" may come between any word for a minimum or a maximum and its count, as in `mín: 2`, `no máx. de 3` or `um mínimo de 2`. A number before "reais" isn't such a count.
+- After a name, `Max:` or `Max de`, with no accent or point, is more of the name if its number has a unit, or a price follows with no list. So `Pepsi Max de 2 litros` and `Combo Max: 2 burgers 40,00` aren't rules.
 - Counts above ten are written in digits.
 - A rule with a word that isn't understood, or with a price, is refused. So a dish whose name reads as a rule, such as `Escolha do chef`, goes in quotes.
 - A group's name is refused if it has a known word about paying or about how many, as in `vale o menor valor` or `ou nenhum`, unless it's in quotes. So is `choose 2+`. A name with "opcionais" in it makes its group optional.

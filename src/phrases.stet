@@ -1,5 +1,6 @@
 // Finds the phrases that a rule is made of, such as "up to three", in English or Portuguese.
 import ./group { Charge }
+import ./item
 import ./tokens { Token }
 
 pub type Phrase =
@@ -132,6 +133,7 @@ const count_talk: List<Str> = [
 ]
 
 fn span_at(line: [Token], start: Size) -> Span {
+  if limit_at(line, start) is some(limit) { return limit }
   rest = line[start..]
   for (words, term) in idioms {
     if words.size <= rest.size
@@ -148,6 +150,44 @@ fn span_at(line: [Token], start: Size) -> Span {
   }
 
   Span { term: term_of(token), start, end: start + 1 }
+}
+
+// Reads a minimum or a maximum that has something before its count, as in "mín. 2", "no máximo: 2"
+// or "a minimum of 2". The span ends where the count starts.
+fn limit_at(line: [Token], start: Size) -> Span? {
+  has_article = line[start].is_word(["a", "um"])
+  at = if has_article or line[start].is_word(["no"]) { start + 1 } else { start }
+  word = try line.get(at)
+  if not word.is_word(["min", "minimo", "minimum", "max", "maximo", "maximum"]) { return none }
+
+  end = at + 1 + try line[at + 1..].find_where(token => not (token.is_mark(".:") or is_of(token)))
+  if end == at + 1 or (has_article and not is_of(line[at + 1])) { return none }
+  if not is_count(line[end]) or line.get(end + 1)?.is_word(["real", "reais"]) == true {
+    return none
+  }
+
+  if ends_name(line, at, count_at: end) { none } else { Span { term: term_of(word), start, end } }
+}
+
+fn is_of(token: Token) -> Bool { token.is_word(["de", "of"]) }
+
+// In "Pepsi Max de 2 litros" and "Combo Max: 2 burgers 40,00", Max isn't short for anything.
+fn ends_name(line: [Token], at: Size, count_at: Size) -> Bool {
+  before = line.get(at - 1) else return false
+  counted = line.get(count_at + 1) else return false
+  rest = line[count_at + 1..]
+  line[at].text.lower_ascii() == "max"
+    and term_of(before) is :word
+    and not line[at + 1].is_mark(".")
+    and (item.is_unit(counted)
+      or counted.is_word(["l", "g"])
+      or (item.has_price(rest) and not rest.any(token => token.is_mark(":"))))
+}
+
+// Returns whether a colon is part of a count, as in "mínimo: 2", and so doesn't start a list.
+pub fn is_inside_count(line: [Token], colon: Size) -> Bool {
+  word_at = line[..colon].find_last_where(token => not (token.is_mark(".") or is_of(token)))
+  word_at is some(at) and limit_at(line, at) is not none
 }
 
 fn term_of(token: Token) -> Term {

@@ -278,6 +278,7 @@ fn split_at_list(line: [Token], has_dash: Bool) -> ([Token], [Token])? {
   var colons = 0, list_at: Size? = none
   for at, token in line {
     if not token.is_mark(":") or at + 1 == line.size { continue }
+    if phrases.is_inside_count(line, at) { continue }
 
     // The list comes after a rule, or after a title and a rule.
     colons += 1
