@@ -28,3 +28,109 @@ test "portions can't be told from a choice" {
   expect prices("Moqueca 90,00 | 2 a 3 porções | Bobó 80,00 | Vatapá 70,00")
     == [("Moqueca", 24000, 24000)]
 }
+
+const measures: List<Str> = [
+  "pessoa", "PESSOAS", "person", "persons", "people", "adultos", "guests", "h", "hs", "hrs", "hora",
+  "horas", "hour", "hours", "pm", "min", "min.", "mins", "minuto", "minutos", "minute", "minutes",
+  "g", "gr", "gramas", "grams", "kg", "Kgs", "quilos", "kilograms", "oz", "ounces", "lb", "pounds",
+  "ml", "mililitros", "L", "lt", "litro", "litros", "litres", "liters", "pints", "gallons",
+]
+
+// `_` stands for what's counted.
+const counts: List<Str> = [
+  "1 a 2 _",
+  "(1-2_)",
+  "de uma a duas _ por pedido",
+  "entre 1 e 2 _",
+  "1 or 2 _",
+  "2 or more _",
+  "até 2 _",
+  "(up to 2 _)",
+  "máx. 2 _",
+  "pelo menos 1 _",
+  "mín. 1, máx. 2 _",
+  "escolha 2 _",
+  "choose 2 _ of stew",
+  "Serve: 1 a 2 _",
+  "adicionais (1 a 2 _)",
+  "1 a 2 (_)",
+  "_ (1 a 2)",
+  "2 _ grátis",
+  "first _ free",
+]
+
+const places: List<Str> = [
+  "Moqueca 90,00",
+  "Moqueca 90,00 | > Com pirão",
+  "Moqueca 90,00 | escolha 1: arroz, pirão",
+  "Moqueca 90,00 | escolha 1 | - Arroz",
+  "Moqueca 90,00 | escolha 1 | Arroz",
+]
+
+fn expect_refused_as_note(note: Str) {
+  for above in places {
+    for below in [" | Bobó 80,00 | Vatapá 70,00", " | escolha 1 molho: alho 2,00", ""] {
+      menu = "{above} | {note}{below}"
+      Log.line("{menu}")
+      expect problems(menu) is [(line, problem)]
+        and line == above.count(" | ") + 2
+        and problem.message().contains("Make it a description")
+    }
+  }
+}
+
+test "however people, time, weight or volume are counted, the line is refused as a note" {
+  measure = each(measures)
+  for count in counts { expect_refused_as_note(count.replace("_", measure)) }
+}
+
+test "a time of day, or a count of who's served, is refused as a note" {
+  expect_refused_as_note(
+    each(
+      "até 15h30",
+      "até 15:30h",
+      "até 15:00 horas",
+      "até 15:30",
+      "Número de pessoas: 2 a 3",
+      "2 to 3 hungry people",
+      "Serve até 3",
+      "Serves: 2-3",
+    )
+  )
+}
+
+test "a row of counts can't count people either" {
+  menu = "tamanhos: P, G | Moqueca 90,00 / 160,00 | {each("até", "mínimo")} 1 / 2 pessoas"
+  expect problems("{menu} | Bobó 80,00 | Vatapá 70,00") is [(3, _)]
+}
+
+test "a group's name may have a measure that isn't what's counted" {
+  rule = each(
+    "escolha 1 molho por pessoa",
+    "escolha 1 refrigerante de litro",
+    "escolha 1 porção de 1/2 kg",
+    "escolha 1 G",
+    "choose 1 pizza L",
+    "choose 1 pound cake",
+    `escolha 1 "litro"`,
+    "escolha a hora",
+    "Pessoas: escolha 1",
+    "Happy hour (mín 1 máx 1)",
+    "Hora do lanche (máx 1 mín 1)",
+  )
+  expect prices("Combo 10,00 | {rule} | - A 1,00 | - B 2,00") == [("Combo", 1100, 1200)]
+}
+
+test "an option with a dash or a price, or in a list, may serve up to so many people" {
+  options = each(
+    " | - até 2 pessoas | - até 4 pessoas 70,00",
+    " | até 2 pessoas 0,00 | até 4 pessoas 70,00",
+    ": até 2 pessoas, até 4 pessoas 70,00",
+  )
+  expect prices("Moqueca 90,00 | escolha 1 tamanho{options}") == [("Moqueca", 9000, 16000)]
+}
+
+test "a list may start with a number, straight after its colon" {
+  expect prices("Coxinha | escolha 1:10 unidades 9,00, 20 unidades 16,00")
+    == [("Coxinha", 900, 1600)]
+}
