@@ -49,6 +49,8 @@ None.
 - A group with no options, or with the same option twice (ignoring case and accents), is refused. One that allows more than it offers is exported with the lower `max`.
 - A point, a colon, "de" or "of" may come between any word for a minimum or a maximum and its count, as in `mín: 2`, `no máx. de 3` or `um mínimo de 2`. A number before "reais" isn't such a count.
 - After a name, `Max:` or `Max de`, with no accent or point, is more of the name if its number has a unit, or a price follows with no list. So `Pepsi Max de 2 litros` and `Combo Max: 2 burgers 40,00` aren't rules.
+- An offer can't count a measure either, as `2 litros grátis` does. A rule that doesn't say "choose" is refused even if the measure is apart from its count, as in `Pessoas: 2 a 3` or `Serve até 3`. A measure in double quotes is only a name. `Pessoas: escolha 1`, `escolha 1 G` and `choose 1 pound cake` are groups, and so is `2 a 3 dias`.
+- `até 3 pessoas` is refused on a line of its own, unless it has a price or is set out as an option. In a list or after a name, it's only a name.
 - Counts above ten are written in digits.
 - A rule with a word that isn't understood, or with a price, is refused. So a dish whose name reads as a rule, such as `Escolha do chef`, goes in quotes.
 - A group's name is refused if it has a known word about paying or about how many, as in `vale o menor valor` or `ou nenhum`, unless it's in quotes. So is `choose 2+`. A name with "opcionais" in it makes its group optional.

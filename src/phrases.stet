@@ -1,4 +1,6 @@
 // Finds the phrases that a rule is made of, such as "up to three", in English or Portuguese.
+part measures
+
 import ./group { Charge }
 import ./item
 import ./tokens { Token }
@@ -184,10 +186,11 @@ fn ends_name(line: [Token], at: Size, count_at: Size) -> Bool {
       or (item.has_price(rest) and not rest.any(token => token.is_mark(":"))))
 }
 
-// Returns whether a colon is part of a count, as in "mínimo: 2", and so doesn't start a list.
+// Returns whether a colon is part of a count, as in "mínimo: 2" or "até 15:30", and so doesn't
+// start a list.
 pub fn is_inside_count(line: [Token], colon: Size) -> Bool {
   word_at = line[..colon].find_last_where(token => not (token.is_mark(".") or is_of(token)))
-  word_at is some(at) and limit_at(line, at) is not none
+  (word_at is some(at) and limit_at(line, at) is not none) or is_in_time_of_day(line, colon)
 }
 
 fn term_of(token: Token) -> Term {
@@ -310,7 +313,7 @@ fn words(line: [Token], first: Span, last: Span) -> Text {
 
 // "Serves up to 2 people" describes a dish.
 fn counts_people(line: [Token], count: Span) -> Bool {
-  line.get(count.end)?.is_word(["people", "pessoas"]) == true
+  line.get(count.end)?.is_word(people) == true
 }
 
 // Reads a clause such as "charged at the dearer half". It needs a word about paying, or the start

@@ -30,6 +30,7 @@ pub type Problem =
   | no_name
   | unknown_words(Text)
   | priced_rule
+  | counts_measure
   | how_many
   | halves_not_charged
   | contradiction
@@ -94,6 +95,7 @@ pub fn Problem.message(self) -> Text {
       "Can't follow '{words}' in a rule. If it's part of a name, put that in double quotes."
     :priced_rule =>
       "A rule can't have a price. Give each its own line, or put a name like this in double quotes."
+    :counts_measure => "A rule can't count people, time, weight or volume. Make it a description: start the line with >. If it's a name, put it in double quotes."
     :how_many => "How many may be chosen? Add 'choose 2', 'up to 3' or 'optional'."
     :halves_not_charged =>
       "How are halves charged? Add 'charged at the dearer half' or 'charged at the average'."

@@ -104,7 +104,7 @@ fn Reader.read_line(edit self, text: Str, row: Size) -> Meaning {
       return @add_listed_group(head, listed, row, margin)
     }
 
-    if rule.is_rule(content, has_dash) {
+    if rule.is_rule(content, has_dash) or (not has_dash and is_note_on_servings(content)) {
       return @add_rule(content, row, margin, lists_options: false)
     }
   }
@@ -305,6 +305,11 @@ fn rule_with_fraction(line: [Token], has_dash: Bool) -> [Token]? {
   if not (rule.is_rule(head, has_dash) and phrases.has_fraction_for_count(typed)) { return none }
   _ = rule.read(head) catch _ { return none }
   typed
+}
+
+// With no price, "até 3 pessoas" mustn't pass for a dish or a free option. It's refused as a rule.
+fn is_note_on_servings(line: [Token]) -> Bool {
+  phrases.after_servings(line) is some(rest) and size_row.price_span(rest) is none
 }
 
 fn Reader.add_listed_group(

@@ -99,6 +99,7 @@ fn is_counted(found: [Phrase], at: Size) -> Bool {
 
 // Every word has to be understood, since one that was skipped could change the price.
 pub fn read(line: [Token]) -> Rule {
+  if phrases.counts_measure(line) { fail Problem.counts_measure }
   if item.has_price(line) { fail Problem.priced_rule }
   if may_be_dish(line) { fail Problem.dish_or_group }
   found = phrases.find(line)

@@ -55,8 +55,6 @@ const counts: List<Str> = [
   "adicionais (1 a 2 _)",
   "1 a 2 (_)",
   "_ (1 a 2)",
-  "2 _ grátis",
-  "first _ free",
 ]
 
 const places: List<Str> = [
@@ -82,6 +80,13 @@ fn expect_refused_as_note(note: Str) {
 test "however people, time, weight or volume are counted, the line is refused as a note" {
   measure = each(measures)
   for count in counts { expect_refused_as_note(count.replace("_", measure)) }
+}
+
+test "an offer of people, time, weight or volume is refused as a note" {
+  // "Min" is also a word for a minimum, so it never makes an offer.
+  measure = each(measures.filter(word => word is not "min" | "min."))
+  expect_refused_as_note(each("2 {measure} grátis", "first {measure} free"))
+  expect problems("Moqueca 90,00 | 2 min grátis") is [(2, :size_or_price(_))]
 }
 
 test "a time of day, or a count of who's served, is refused as a note" {
