@@ -38,3 +38,124 @@ test "an offer may have the singular, or another word for extras" {
   )
   expect prices("Prato 20,00 | {rule} | - Ovo 2,00 | - Bacon 5,00") == [("Prato", lowest, 2500)]
 }
+
+// Each is a singular and its plural. No two in a list are the same thing.
+const in_portuguese: List<(Str, Str)> = [
+  ("pizza grande", "pizzas grandes"),
+  ("pizza broto", "pizzas broto"),
+  ("salada", "saladas"),
+  ("salame", "salames"),
+  ("pastel", "pastéis"),
+  ("pasta", "pastas"),
+  ("pão de queijo", "pães de queijo"),
+  ("pão de alho", "pães de alho"),
+  ("cachorro-quente", "cachorros-quentes"),
+  ("combo A", "combos A"),
+  ("combo B", "combos B"),
+  ("extrato de café", "extratos de café"),
+  ("extrato de malte", "extratos de malte"),
+  (`"açaí 300"`, `"açaís 300"`),
+  (`"açaí 500"`, `"açaís 500"`),
+]
+
+const in_english: List<(Str, Str)> = [
+  ("large pizza", "large pizzas"),
+  ("small pizza", "small pizzas"),
+  ("large drink", "large drinks"),
+  ("cheese", "cheeses"),
+  ("cheesecake", "cheesecakes"),
+  ("berry", "berries"),
+  ("loaf", "loaves"),
+]
+
+// <R> demands two, <O> makes the first free, and <L> lists the options.
+const layouts: List<Str> = [
+  "<R> | <O> | <L>", "<O> | <R> | <L>", "<R> | <L> | <O>", "<R>, <O> | <L>", "<R> (<O>) | <L>",
+]
+
+fn expect_joined(layout: Str, rule: Str, offer: Str, is_joined: Bool) {
+  menu = "Combo 10,00 | {layout.replace("<R>", rule).replace("<O>", offer).replace("<L>", pizzas)}"
+  Log.line("{menu}")
+  if is_joined {
+    expect prices(menu) == [("Combo", 5500, 5500)]
+  } else {
+    expect problems(menu) != []
+  }
+}
+
+test "only an offer of the same thing makes a group's choice free" {
+  (things, rule, offer) =
+    each((in_portuguese, "escolha 2 _", "1 _ grátis"), (in_english, "choose 2 _", "first _ free"))
+  (own, other) = (each(things), each(things))
+  for layout in layouts {
+    expect_joined(layout, rule.replace("_", own.1), offer.replace("_", other.0), own == other)
+  }
+}
+
+test "only the options of the same thing meet a group's demand" {
+  (things, rule) = each((in_portuguese, "escolha 2 _"), (in_english, "choose 2 _"))
+  (own, other) = (each(things), each(things))
+  for next in ["_ (opcional)", "_ (required)", "first _ free", "up to 2 _"] {
+    menu = "Combo 10,00 | {rule.replace("_", own.1)} | {next.replace("_", other.0)}: A, B 2,00"
+    Log.line("{menu}")
+    expect problems(menu) == if own == other { [] } else { [(2, :too_few_options(2, 0))] }
+  }
+}
+
+test "a shorter name between two others doesn't make them the same thing" {
+  layout = each(
+    "Pizzas: | <R> | <O> | <L>",
+    "Pizzas: | <O> | <R> | <L>",
+    "Pizzas (<R>) | <L> | <O>",
+    "Pizzas da casa (<R>) | <L> | <O>",
+    "<O> | Pizzas (<R>) | <L>",
+    "Pizzas: <R>, <O> | <L>",
+    "Nossas pizzas (<O>, <R>) | <L>",
+    "pizzas (required) | <R> | <O> | <L>",
+  )
+  (rule, same, other) = each(
+    ("escolha 2 pizzas grandes", "1 pizza grande grátis", "1 pizza broto grátis"),
+    ("choose 2 large pizzas", "1 pizza free", "1 small pizza free"),
+  )
+  expect_joined(layout, rule, other, is_joined: false)
+  expect_joined(layout, rule, same, is_joined: true)
+}
+
+test "a group that's named only by its title doesn't take an offer of another kind" {
+  rule = "Pizzas grandes: escolha 2"
+  layout = each(layouts)
+  expect_joined(layout, rule, "1 pizza broto grátis", is_joined: false)
+  expect_joined(layout, rule, "1 pizza grátis", is_joined: true)
+}
+
+test "an offer may leave out any word of a name but the noun that's counted" {
+  (rule, offer, is_joined) = each(
+    ("escolha 2 sucos de laranja", "1 suco grátis", true),
+    ("escolha 2 sucos de laranja", "1 laranja grátis", false),
+    ("escolha 2 pizzas doces", "1 doce grátis", false),
+    ("escolha 2 ovos fritos", "1 ovo grátis", true),
+    ("choose 2 large pizzas", "first pizza free", true),
+    ("choose 2 sauces for fries", "first fries free", false),
+  )
+  expect_joined(each(layouts), rule, offer, is_joined)
+}
+
+test "a title, a word for extras or a rule with no noun needn't have the other's words" {
+  (rule, offer) = each(
+    ("Pizzas da casa: | escolha 2 pizzas grandes", "1 pizza da casa grátis"),
+    ("Pizzas da casa (escolha 2 pizzas grandes)", "1 pizza grátis"),
+    ("Acompanhamentos: | escolha 2 guarnições", "primeiro acompanhamento grátis"),
+    ("Adicionais: escolha 2 queijos", "primeira opção grátis"),
+    ("escolha 2 adicionais de queijo", "first topping free"),
+    ("escolha 2 adicionais doces", "primeiro adicional simples grátis"),
+    ("escolha 2", "1 pizza broto grátis"),
+    ("escolha 2 pizzas grandes", "primeira grátis"),
+  )
+  expect_joined(each("<R> | <O> | <L>", "<R> | <L> | <O>"), rule, offer, is_joined: true)
+}
+
+test "below a group's options, an offer of an extra sauce starts its own group" {
+  expect prices(
+    "Wings 20,00 | choose 1 sauce: A 2,00 | first extra sauce free | - B 1,00 | - C 3,00"
+  ) == [("Wings", 2200, 2500)]
+}
