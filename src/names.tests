@@ -148,14 +148,20 @@ test "a title, a word for extras or a rule with no noun needn't have the other's
     ("Adicionais: escolha 2 queijos", "primeira opção grátis"),
     ("escolha 2 adicionais de queijo", "first topping free"),
     ("escolha 2 adicionais doces", "primeiro adicional simples grátis"),
+    ("Adicionais | Molhos: | escolha 2 molhos", "primeiro adicional grátis"),
     ("escolha 2", "1 pizza broto grátis"),
     ("escolha 2 pizzas grandes", "primeira grátis"),
   )
   expect_joined(each("<R> | <O> | <L>", "<R> | <L> | <O>"), rule, offer, is_joined: true)
 }
 
-test "below a group's options, an offer of an extra sauce starts its own group" {
-  expect prices(
-    "Wings 20,00 | choose 1 sauce: A 2,00 | first extra sauce free | - B 1,00 | - C 3,00"
-  ) == [("Wings", 2200, 2500)]
+test "below a group's options, an offer with a longer name, or of extras, starts its own group" {
+  (rule, offer) = each(
+    ("choose 1 sauce", "first extra sauce free"),
+    ("choose 1 sauce", "first hot sauce free"),
+    ("escolha 1 pão", "1 pão de alho grátis"),
+    ("choose 1 premium topping", "first topping free"),
+  )
+  expect prices("Wings 20,00 | {rule}: A 2,00 | {offer} | - B 1,00 | - C 3,00")
+    == [("Wings", 2200, 2500)]
 }

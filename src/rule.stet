@@ -1,5 +1,5 @@
 // Reads the lines that say how a group's options are chosen and charged.
-part title
+part name, title
 
 import text_search
 import unicode
@@ -11,7 +11,7 @@ import ./tokens { Token }
 
 // What has been said about a group, on one line or on several.
 pub type Rule {
-  pub readonly noun: Text? = none,
+  names: List<Name> = [],  // The group is called by the first.
   least: Size? = none,
   most: Size? = none,
   charge: Charge? = none,
@@ -116,11 +116,18 @@ pub fn read(line: [Token]) -> Rule {
       :charge(charge) => Rule { charge }
       :pause => continue
       :stray(words) | :unknown(words) => fail Problem.unknown_words(words)
-      :name(name) => {
-        if vague_nouns.has(text_search.fold(name)) { continue }
-        if rule.noun is some(noun) and not is_same_thing(noun, name) {
+      :name(text) => {
+        if vague_nouns.has(text_search.fold(text)) { continue }
+        name = name_in(line, text)
+        if rule.names.first() is some(first) {
           // In "Extras: escolha 1 queijo", the title names the group and "queijo" is only counted.
-          if not (has_title and is_counted(found, at)) { fail Problem.unknown_words(name) }
+          // But what's offered can't contradict even the title.
+          is_only_counted = has_title and is_counted(found, at)
+          is_offered = found.get(at + 1) is some(:charge(:sum(_)))
+          others = rule.names[if is_only_counted and not is_offered { 1 } else { 0 }..]
+          if not ((is_only_counted or name.is_same_kind(first)) and name.agrees_with(others)) {
+            fail Problem.unknown_words(text)
+          }
         }
 
         if at == 0 and found.get(1) is some(:pause) { has_title = true }
@@ -135,24 +142,11 @@ pub fn read(line: [Token]) -> Rule {
 }
 
 // "Opcionais" is a name by itself, and says that the group is optional too.
-fn named(noun: Str) -> Rule {
-  Rule { noun, is_optional: text_search.fold(noun).words().has("opcionais") }
+fn named(name: Name) -> Rule {
+  Rule { names: [name], is_optional: text_search.fold(name.text).words().has("opcionais") }
 }
 
-// Compares the starts of two nouns, so that a plural matches its singular in either language.
-fn is_same_thing(a: Str, b: Str) -> Bool {
-  stem_of(a) == stem_of(b) or (is_extra(a) and is_extra(b))
-}
-
-fn is_extra(noun: Str) -> Bool {
-  extras.any(name => if only_in_plural.has(name) {
-    text_search.fold(noun).starts_with(name)
-  } else {
-    stem_of(name) == stem_of(noun)
-  })
-}
-
-fn stem_of(noun: Str) -> Text { text_search.fold(noun).trim_suffix("s").first_bytes(4) }
+fn Rule.noun(self) -> Str? { (try @names.first()).text }
 
 // As in "adicionais", "adicional de queijo" or "sabores extras". A word in the middle doesn't
 // count, since it may be a size, as in "sabores da extra grande".
@@ -164,13 +158,15 @@ fn names_extras(noun: Str) -> Bool {
 fn is_extras_word(word: Str) -> Bool { extras.has(word) or one_extra.has(word) }
 
 // Returns all that two rules say, or none if they disagree.
-fn Rule.joined(self, other: Rule) -> Rule? {
+fn Rule.joined(take self, other: Rule) -> Rule? {
   if clash(@least, other.least) or clash(@most, other.most) or clash(@charge, other.charge) {
     return none
   }
 
+  var names = take @names
+  for name in other.names { names.push_unique(name) }
   Rule {
-    noun: @noun else other.noun,
+    names,
     least: @least else other.least,
     most: @most else other.most,
     charge: @charge else other.charge,
@@ -186,27 +182,30 @@ fn clash<T: Equal>(a: T?, b: T?) -> Bool { a is not none and b is not none and a
 // Returns this rule with a later line's added, or none if that line starts another group. Once a
 // group has options, only a line about its charge can add to it.
 pub fn Rule.continued_by(self, next: Rule, has_options: Bool) -> Rule? {
-  if has_options and next != Rule { noun: next.noun, charge: try next.charge } { return none }
+  if has_options and next != Rule { names: next.names, charge: try next.charge } { return none }
   if @says_choose and next.says_choose { return none }
-  is_only_title = not has_options and @noun is some(title) and self == named(title)
-  if not is_only_title
-      and @noun is some(noun)
-      and next.noun is some(other)
-      and not is_same_thing(noun, other) {
-    return none
+  is_only_title = not has_options
+    and @names.first() is some(title)
+    and self == Rule { ..named(title), names: @names }
+  if not is_only_title and @names.first() is some(own) and next.names.first() is some(other) {
+    if not (other.is_same_kind(own) and next.names.all(name => name.agrees_with(@names))) {
+      return none
+    }
+
+    if has_options and other.starts_group_below(own) { return none }
   }
 
   @joined(next)
 }
 
-// Returns whether an offer that could start a group isn't plainly about this one. Nouns that only
-// start alike, as "salada" and "salame" do, may be different things.
+// Returns whether an offer that could start a group isn't plainly about this one, since neither
+// name starts with the whole of the other.
 pub fn Rule.is_in_doubt_with(self, offer: Rule) -> Bool {
-  offered = offer.noun else return false
+  offered = offer.names.first() else return false
   if offer.charge is not some(:sum(_)) { return false }
-  own = @noun else return true
-  (a, b) = (text_search.fold(own), text_search.fold(offered))
-  not (a.starts_with(b) or b.starts_with(a) or (is_extra(a) and is_extra(b)))
+  own = @names.first() else return true
+  (a, b) = (text_search.fold(own.text), text_search.fold(offered.text))
+  not (a.starts_with(b) or b.starts_with(a) or are_extras(own, offered))
 }
 
 // Returns whether this gives the dearest or the average with no count, and doesn't start a group of
@@ -218,11 +217,11 @@ pub fn Rule.is_charge_below(self, above: Rule) -> Bool {
 }
 
 pub fn Rule.is_of_flavours(self) -> Bool {
-  @is_halves or phrases.mentions_flavours(tokens.split(@noun else ""))
+  @is_halves or phrases.mentions_flavours(tokens.split(@noun() else ""))
 }
 
 pub fn Rule.name(self) -> Text {
-  noun = @noun else return if @is_halves { "Flavours" } else { "Options" }
+  noun = @noun() else return if @is_halves { "Flavours" } else { "Options" }
   first = unicode.first_graphemes(noun, 1)
   unicode.upper(first) + noun[first.size..]
 }
@@ -231,7 +230,7 @@ pub fn Rule.terms(self) -> Terms {
   // No pizza is sold without a flavour, unless the menu says that it may be.
   claim if succeeds {
     if result.charge is :dearest | :average and result.least == 0 {
-      @is_optional or @least == 0 or names_extras(@noun else "")
+      @is_optional or @least == 0 or names_extras(@noun() else "")
     }
   }
 
@@ -274,7 +273,7 @@ fn Rule.counts_if_wanted(self) -> (Size, Size) {
   }
 
   if @is_halves { return (2, 2) }
-  noun = text_search.fold(@noun else "")
+  noun = text_search.fold(@noun() else "")
   is_singular = not noun.is_empty() and not noun.words().any(word => word.ends_with("s"))
   has_free = @charge is some(:sum(_))
   if is_singular and not has_free and (@says_choose or @is_required or @is_optional) {
@@ -290,6 +289,6 @@ fn Rule.counts_if_wanted(self) -> (Size, Size) {
 // charged at the dearest or the average is what the dish is made of, as a pizza's flavours are.
 fn Rule.needs_one(self) -> Bool {
   makes_the_dish =
-    @is_halves or (@charge is some(:dearest | :average) and not names_extras(@noun else ""))
+    @is_halves or (@charge is some(:dearest | :average) and not names_extras(@noun() else ""))
   @is_required or (makes_the_dish and not @is_optional)
 }

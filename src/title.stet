@@ -32,7 +32,7 @@ pub fn may_be_dish(line: [Token]) -> Bool {
   if starts_with_rule(line, found) { return false }
 
   title = tokens.split(name)
-  is_english = line.any(token => token.is_word(english_words))
+  is_english = is_in_english(line)
   any at in 1..found.size {
     match found[at] {
       :halves => not phrases.mentions_flavours(title)
@@ -43,6 +43,8 @@ pub fn may_be_dish(line: [Token]) -> Bool {
     }
   }
 }
+
+fn is_in_english(line: [Token]) -> Bool { line.any(token => token.is_word(english_words)) }
 
 // As in "Adicionais", "borda opcional", "Borda (opcional)" or "first topping free".
 fn starts_with_rule(line: [Token], found: [Phrase]) -> Bool {
@@ -70,7 +72,6 @@ fn main_noun(name: Str, is_english: Bool) -> Text? {
   if vague_nouns.has(noun) { none } else { noun }
 }
 
-// This is stricter than is_same_thing, which takes "salame" for "salada".
 fn is_same_word(a: Str, b: Str) -> Bool { a == b or is_plural_of(a, b) or is_plural_of(b, a) }
 
 fn is_plural_of(plural: Str, singular: Str) -> Bool {
