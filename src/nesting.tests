@@ -21,3 +21,50 @@ test "a whole dish may be indented in steps" {
   cooking = "→escolha 1 ponto | →→- Mal passado | →→- Bem passado"
   expect prices(indented("Prato 20,00 | {meats} | {cooking}")) == [("Prato", 2200, 2800)]
 }
+
+// Each has the columns that it takes on the screen.
+const indents: List<(Str, Int)> = [
+  ("", 0),
+  (" ", 1),
+  ("  ", 2),
+  ("\u{a0}\u{a0}", 2),
+  ("   ", 3),
+  ("       ", 7),
+  ("\t", 8),
+  (" \t", 8),
+  ("\t  ", 10),
+]
+
+test "a line is refused just when it's two or more columns further in than the option above" {
+  ((outer, columns), (inner, further)) = (each(indents), each(indents))
+  dash = each("", "- ", "•   ")
+  option = "Prato 20,00 | escolha 1 carne | {outer}{dash}Bife 8,00"
+  for between in ["", " | > Acebolado | \t\t> Com alho"] {
+    for line in ["{dash}Frango 2,00", "escolha 1 ponto: mal, bem", "primeira grátis", "Suco 5,00"] {
+      menu = "{option}{between} | {inner}{line}"
+      Log.line("{menu}")
+      refused = problems(menu).map(found => found.0)
+      expect refused == if further >= columns + 2 { [menu.count(" | ") + 1] } else { [] }
+    }
+  }
+}
+
+test "an option that's sold out or has a row can't have choices either" {
+  option = each("Bife 8,00 (esgotado)", "Bife - / 8,00")
+  menu = "tamanhos: P, G | Prato 20,00 / 30,00 | adicionais | - {option} | →- Mal passado"
+  expect problems(indented(menu)) is [(5, _)]
+}
+
+test "a description, a heading or a divider may be indented, and so may what follows a list" {
+  rest = each(
+    " | - Bife 8,00 | →> Acebolado | Suco 5,00",
+    " | - Bife 8,00 | →# Bebidas | →Suco 5,00",
+    " | - Bife 8,00 | →--- | →Suco 5,00",
+    " | - Bife 8,00 | → | →Suco 5,00",
+    ": Bife 8,00 | →Suco 5,00",
+    ": Bife 8,00 | > Acebolado | →Suco 5,00",
+    " | - Bife 8,00 | escolha 1 ponto | →- Mal passado | Suco 5,00",
+  )
+  expect prices(indented("Prato 20,00 | escolha 1 carne{rest}"))
+    == [("Prato", 2800, 2800), ("Suco", 500, 500)]
+}
