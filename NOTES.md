@@ -38,6 +38,7 @@ None.
 - `Adicional de bacon 3,00`, `Adicional - bacon 3,00` and `Bebida: coca, suco 3,00` are dishes. An option may say that it's optional, or be called `Adicional`.
 - A plus is just before a price if only spaces or opening brackets come between them. So a dish whose name ends in a plus goes in quotes, as in `"Combo +" 25,00`.
 - Options need no dash. Without dashes they run to the next blank line, rule or heading, or until a line is indented less than the first of them and no more than their rule. A tab counts as it looks on the screen. With dashes, a line that has none is the next dish.
+- Whether a line is inside an option goes by where each starts, which is at its dash if it has one. Of several such lines, the first is marked.
 - A line that has the dash or the indent of a group's options, and not its rule's, is never a rule. If it reads as one, as `- Escolha do chef` does, it's refused until it's in quotes. A dashed line straight after a rule with no dash counts as an option.
 - An option with no price is refused if it says "required", says only "optional", is a title such as `Bebidas:`, `Adicionais` or `Molhos opcionais`, or compares prices, as `* you pay for the dearer half` does. So is one that's a rule and its list.
 - After a title, the noun that's counted is the first word of a name in Portuguese, and the last in English, leaving out what follows a word such as "de" or "for". So `Pizza (escolha 2 sabores de pizza)` counts flavours, and is refused. "Opção de carne" and "tipo de carne" count meat. An offer counts its noun too, so `Açaí (primeira cobertura grátis)` is refused.

@@ -35,16 +35,25 @@ const indents: List<(Str, Int)> = [
   ("\t  ", 10),
 ]
 
-test "a line is refused just when it's two or more columns further in than the option above" {
+test "a line is inside an option just when it's two or more columns further in" {
   ((outer, columns), (inner, further)) = (each(indents), each(indents))
   dash = each("", "- ", "•   ")
   option = "Prato 20,00 | escolha 1 carne | {outer}{dash}Bife 8,00"
   for between in ["", " | > Acebolado | \t\t> Com alho"] {
-    for line in ["{dash}Frango 2,00", "escolha 1 ponto: mal, bem", "primeira grátis", "Suco 5,00"] {
+    rules: List<Text> = ["escolha 1 ponto: mal, bem", "primeira grátis"]
+    for line in rules + ["{dash}Frango 2,00", "Suco 5,00"] {
       menu = "{option}{between} | {inner}{line}"
       Log.line("{menu}")
-      refused = problems(menu).map(found => found.0)
-      expect refused == if further >= columns + 2 { [menu.count(" | ") + 1] } else { [] }
+      last = menu.count(" | ") + 1
+      is_set_out_as_option = columns > 0 and "{outer}{dash}" == inner
+      expect problems(menu)
+        == if further >= columns + 2 {
+          [(last, :inside_option)]
+        } else if is_set_out_as_option and rules.has(line) {
+          [(last, :rule_or_option)]
+        } else {
+          []
+        }
     }
   }
 }

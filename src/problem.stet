@@ -47,6 +47,7 @@ pub type Problem =
   | charge_of_other_group
   | after_unclear_offer
   | mixed_options
+  | inside_option
   | option_without_rule
   | surcharge_without_rule
   | no_dish_above
@@ -122,6 +123,7 @@ pub fn Problem.message(self) -> Text {
       "Does the offer above start a group? If so, give it a count. If not, move it up to its rule."
     :mixed_options =>
       "An option above has no dash. Give all of a group's options one, or none of them."
+    :inside_option => "An option can't have choices of its own. Line this up with the option above, or start it with > to make it a description."
     :option_without_rule => "This option needs a rule above it, such as 'choose one' or 'extras'."
     :surcharge_without_rule =>
       "A price with a plus is an option's. Put a rule such as 'extras' above it, or drop the plus."

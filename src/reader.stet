@@ -86,6 +86,7 @@ fn Reader.read_line(edit self, text: Str, row: Size) -> Meaning {
 
   if first.is_mark(">") { return @describe(unicode.trim(rest)) }
   if is_sizes_line(line, is_under_dish: @dish is not none) { return @start_sizes(line[2..], row) }
+  if is_inside_option(text, above: @lines) { fail Problem.inside_option }
 
   if edit @dish is some(draft) and edit draft.groups.last() is some(group) and group.is_in_doubt {
     group.is_in_doubt = false
@@ -120,6 +121,15 @@ fn Reader.read_line(edit self, text: Str, row: Size) -> Meaning {
   if has_dash { fail Problem.option_without_rule }
   @start_dish(content, row)
 }
+
+// Returns whether a line is indented below an option, as a list inside a list is.
+fn is_inside_option(text: Str, above: [Line]) -> Bool {
+  last = above.last_where(line => line.meaning is not :description(_)) else return false
+  last.meaning is :option(..) and indent_of(text) >= indent_of(last.text) + 2
+}
+
+// Returns how many columns come before a line's first word, or its dash.
+fn indent_of(text: Str) -> Size { tui.display_width(text[..tokens.skip_space(text, 0)]) }
 
 fn Reader.start_section(edit self, name: Str) -> Meaning {
   proved require @is_sound()

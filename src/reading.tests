@@ -251,16 +251,32 @@ test "an offer that starts a group doesn't make the group above free" {
 }
 
 test "an option that's still indented isn't a dish" {
-  options = each("  Alho 2,00\n\tMel 1,00", "   Alho 2,00\n  Mel 1,00")
-  expect prices("Burger 20,00\nescolha 1 molho\n{options}") == [("Burger", 2100, 2200)]
+  burger = "Burger 20,00\nescolha 1 molho"
+  options = each("\tAlho 2,00\n  Mel 1,00", "   Alho 2,00\n  Mel 1,00")
+  expect prices("{burger}\n{options}") == [("Burger", 2100, 2200)]
+  expect problems("{burger}\n  Alho 2,00\n\tMel 1,00") == [(4, :inside_option)]
 }
 
-test "however options are indented, they run until a line is level with their rule" {
+test "unless one is inside another, options run until a line is level with their rule" {
   level = each("", "  ", "\u{a0}\u{a0}")
-  deeper: List<Str> = ["   ", "    ", "\t", " \t", "\t\t", "\u{a0}\u{a0}\u{a0}\u{a0}"]
-  options = "{each(deeper)}A 3,00\n{each(deeper)}B 2,00\n{each(deeper)}C 1,00"
-  expect prices("{level}Prato 20,00\n{level}escolha 1\n{options}\n{level}Suco 8,00")
-    == [("Prato", 2100, 2300), ("Suco", 800, 800)]
+  deeper: List<(Str, Int)> = [
+    ("   ", 3),
+    ("    ", 4),
+    ("\t", 8),
+    (" \t", 8),
+    ("\t\t", 16),
+    ("\u{a0}\u{a0}\u{a0}\u{a0}", 4),
+  ]
+  (a, b, c) = (each(deeper), each(deeper), each(deeper))
+  options = "{a.0}A 3,00\n{b.0}B 2,00\n{c.0}C 1,00"
+  menu = "{level}Prato 20,00\n{level}escolha 1\n{options}\n{level}Suco 8,00"
+  if b.1 >= a.1 + 2 {
+    expect problems(menu) == [(4, :inside_option)]
+  } else if c.1 >= b.1 + 2 {
+    expect problems(menu) == [(5, :inside_option)]
+  } else {
+    expect prices(menu) == [("Prato", 2100, 2300), ("Suco", 800, 800)]
+  }
 }
 
 test "a list isn't split inside an option" {

@@ -15,21 +15,26 @@ pub data Token { kind: Kind, text: Text, key: Text, start: Size, end: Size }
 const digits = ascii_set("0123456789")
 
 pub fn split(line: Str) -> List<Token> {
-  var found = List<Token>(), start = 0
+  var found = List<Token>(), start = skip_space(line, 0)
   while char_at(line, start) is some(first) {
-    if first.is_space() or unicode.is_default_ignorable(first) {
-      start += first.utf8_size()
-      continue
-    }
-
     (kind, end) = scan(line, start, first)
     typed = line[start..end]
     text = if kind is :quoted { without_quotes(typed) } else { typed }
     found.push(Token { kind, text, key: text_search.fold(text), start, end })
-    start = end
+    start = skip_space(line, end)
   }
 
   found
+}
+
+// Returns where the next token starts, or else where the line ends.
+pub fn skip_space(line: Str, from: Size) -> Size {
+  var at = from
+  while char_at(line, at) is some(c) and (c.is_space() or unicode.is_default_ignorable(c)) {
+    at += c.utf8_size()
+  }
+
+  at
 }
 
 // Returns the kind of the token at `start`, and where it ends.
