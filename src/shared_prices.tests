@@ -1,5 +1,8 @@
 // Types lists in which "cada" could charge the wrong options. " | " stands for a new line.
-import ./sizes { prices, problems }
+import sim
+import ./drawn_menus { with_mark_if }
+import ./drawn_rules { one_of }
+import ./sizes { dishes, prices, problems }
 
 const crusts = "Pizza 40,00 | escolha 1 borda"
 
@@ -25,4 +28,76 @@ test "cada before a price doesn't leave the other options free" {
   group = each("{cheeses}, cada 3,00", "adicionais: ovo, bacon cada 3,00")
   expect problems("Prato 20,00 | {group}") is [(2, _)]
   expect prices("Prato 20,00 | {cheeses} 3,00, cada") == [("Prato", 2300, 2300)]
+}
+
+const free_words: List<Str> = [
+  "grátis", "GRATIS", "gratuito", "gratuita", "gratuitos", "gratuitas", "incluso", "inclusa",
+  "inclusos", "inclusas", "incluído", "incluída", "incluidos", "Incluídas", "free", "included",
+]
+
+type Kind = unpriced | free | free_in_quotes | free_at_zero | own_price | shared_price
+
+fn typed_option(kind: Kind, at: Int) -> Text {
+  free = one_of([" _", " (_)", " - _!", " [já _]", "-_"]).replace("_", one_of(free_words))
+  (name, price): (Text, Text) = match kind {
+    :unpriced => (one_of(["_", "_ freezer", "_ gratinado"]), "")
+    :free => ("_{free}", "")
+    :free_in_quotes => ("\"_{free}\"", "")
+    :free_at_zero => ("_{free}", " 0,00")
+    :own_price => (one_of(["_", "_ sugar free"]), " 2,00")
+    :shared_price =>
+      (one_of(["_", "_ sugar free"]), one_of([" 8,00 cada", " R$ 8 each", " 8,00/cada"]))
+  }
+
+  with_mark_if(Sim.below(5) == 0, name.replace("_", "Nome{at}x"), price)
+}
+
+// Returns what the first of these options costs, or none if that can't be told.
+fn price_of_first(kinds: [Kind]) -> Int? {
+  next_price = kinds.first_where(kind => kind is :free_at_zero | :own_price | :shared_price)
+  match kinds[0] {
+    :own_price => 200
+    _ if next_price != :shared_price => 0
+    :free => none
+    else => 800
+  }
+}
+
+test "a list is refused just when cada reaches something free, and is otherwise priced as typed" (
+  _seed: u64,
+) {
+  kinds = List.filled_by(1 + Sim.below(5), _ => sim.one_of(Kind.all))
+  listed = List.filled_by(kinds.size, at => typed_option(kinds[at], at))
+  menu = "Prato 20,00 | adicionais: {listed.join(one_of([", ", "; ", " ou "]))}"
+  Log.line("{menu}")
+  meant = List.filled_by(kinds.size, at => price_of_first(kinds[at..]))
+  if meant.has(none) {
+    expect problems(menu) is [(2, problem)] and problem.message().contains("0,00")
+  } else {
+    expect dishes(menu)[0].groups[0].options.map(option => option.cents)
+      == meant.filter_map(cents => cents)
+  }
+}
+
+test "each word for free is kept from cada" {
+  expect problems("{crusts}: simples {each(free_words)}, cheddar 8,00 cada") is [(2, _)]
+}
+
+test "however cada is put just before a price, its list is refused" {
+  word = each("cada", "EACH", "cada um", "cada uma por", "each one", "each at")
+  start = each(" _", ", _", " - _", " (_)", " / _").replace("_", word)
+  for price in [
+    " 3,00", " R$ 3", ": 3,00", " +3", " - 3 reais", " (R$ 3,00)", " (esgotado) 3,00", " 3,00 cada",
+  ] {
+    for rest in ["", ", mel 1,00"] {
+      menu = "Prato 20,00 | adicionais: ovo, bacon{start}{price}{rest}"
+      Log.line("{menu}")
+      expect problems(menu) is [(2, problem)] and problem.message().contains("3,00 cada")
+    }
+  }
+}
+
+test "cada is part of a name in quotes, on an option's own line, or before another word" {
+  option = each(`: bacon "cada" 3,00`, " | - bacon cada 3,00", ": bacon de cada dia 3,00")
+  expect prices("Prato 20,00 | adicionais{option}") == [("Prato", 2000, 2300)]
 }
