@@ -34,7 +34,8 @@ None.
 - A price is under a billion reais. `R$ 1.250` is 1250 reais. Discounts, percentages, prices by weight, prices given as `50 centavos`, two prices on a line that aren't a row, and "a partir de" prices are refused.
 - A price is refused just after a minus, or after words such as "desconto de", "menos", "desde" or a "kg" with no amount, unless they're in quotes. `30,00+` is refused too.
 - An option with no price costs nothing. A dish with no price is refused if it could be ordered for nothing. To give one away, type `0,00`.
-- `3,00/cada`, `3,00, cada` and `3,00 (cada)` are read as `3,00 cada`. A "cada" before the price is only part of the name.
+- `3,00/cada`, `3,00, cada` and `3,00 (cada)` are read as `3,00 cada`. In a list, `cada um 3,00` and `each at 3,00` are refused as `cada 3,00` is. Outside one, a "cada" before the price is only part of the name.
+- An option says that it's free even if the word has a hyphen, as in `sugar-free`, so "cada" can't price it.
 - `Adicional de bacon 3,00`, `Adicional - bacon 3,00` and `Bebida: coca, suco 3,00` are dishes. An option may say that it's optional, or be called `Adicional`.
 - A plus is just before a price if only spaces or opening brackets come between them. So a dish whose name ends in a plus goes in quotes, as in `"Combo +" 25,00`.
 - Options need no dash. Without dashes they run to the next blank line, rule or heading, or until a line is indented less than the first of them and no more than their rule. A tab counts as it looks on the screen. With dashes, a line that has none is the next dish.

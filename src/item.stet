@@ -29,6 +29,9 @@ const not_plurals: List<Str> = ["gratis", "menos", "simples", "plus", "less"]
 
 pub const each_words: List<Str> = ["each", "cada"]
 
+// These may come between "cada" and a price.
+const after_each: List<Str> = ["um", "uma", "one", "por", "a", "at", "for"]
+
 // Words that make the number before them a price.
 pub const price_words: List<Str> = each_words + ["reais", "real"]
 
@@ -123,6 +126,18 @@ pub fn read(line: [Token]) -> Item {
 // Returns whether the line has something that can only be a price.
 pub fn has_price(line: [Token]) -> Bool {
   any at in 0..line.size { is_price(line, at) }
+}
+
+// As in "cada 3,00" or "cada um por R$ 3".
+pub fn has_each_before_price(line: [Token]) -> Bool {
+  var follows_each = false
+  for at, token in line {
+    if is_price(line, at) { return follows_each }
+    if token.kind is :mark | :currency or token.is_word(after_each) { continue }
+    follows_each = token.is_word(each_words)
+  }
+
+  false
 }
 
 pub fn may_precede_price(token: Token) -> Bool { token.is_mark(leaders) or token.is_mark("[") }

@@ -386,6 +386,15 @@ pub fn says_optional_or_required(token: Token) -> Bool {
   token.kind is :word and word_term(token.key) is :optional | :required
 }
 
+// "Sugar-free" counts, since it can't be told from "borda-grátis".
+pub fn says_free(line: [Token]) -> Bool {
+  line.any(
+    token => token.kind is :word and token.key.split('-').any(word => {
+      word_term(word) is :free or word.trim_suffix("s") is "incluido" | "incluida"
+    })
+  )
+}
+
 pub fn mentions_flavours(line: [Token]) -> Bool { line.any(token => token.is_word(flavour_words)) }
 
 // As in "you pay for the dearer half". "Cara" needs its "mais", since cará is a vegetable.

@@ -39,6 +39,8 @@ pub type Problem =
   | no_options
   | repeated_option(Text)
   | one_option_or_two
+  | each_on_free
+  | each_before_price
   | unclear_slash
   | open_bracket
   | rule_or_option
@@ -108,6 +110,8 @@ pub fn Problem.message(self) -> Text {
     :repeated_option(name) => "{name} is listed twice in this group."
     :one_option_or_two =>
       "Does the list end in one option or two? Use a comma for two, or double quotes for one."
+    :each_on_free => "'Cada' or 'each' would charge for an option that says it's free. If it is, list it first and type 0,00 after it. If not, put its name in double quotes."
+    :each_before_price => "In a list, 'cada' or 'each' goes after its price, as in 3,00 cada."
     :unclear_slash =>
       "Does the slash start another option? If so, use a comma. A price can't have a unit."
     :open_bracket => "A bracket in this list isn't closed."

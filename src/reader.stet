@@ -359,7 +359,8 @@ fn DraftGroup.add_list(edit self, listed: [[Token]]) {
     }
   }
 
-  var first_unpriced = @options.size
+  first_listed = @options.size
+  var first_unpriced = first_listed
   for at, line in listed {
     invariant old @options.size <= first_unpriced <= @options.size
     invariant every i in first_unpriced..@options.size { @options[i].prices is :same(_) }
@@ -372,7 +373,10 @@ fn DraftGroup.add_list(edit self, listed: [[Token]]) {
 
     :same(found) = @add_option(line, :dashed, columns: []) else panic("a row needs columns")
     cents = found.cents else continue
+    if item.has_each_before_price(sold_out.without_mark(line)) { fail Problem.each_before_price }
     if found.says_each {
+      unpriced = listed[first_unpriced - first_listed..at]
+      if unpriced.any(other => phrases.says_free(other)) { fail Problem.each_on_free }
       for edit option in @options[first_unpriced..] { option.prices = :same(cents) }
     }
 
