@@ -3,17 +3,18 @@ part of phrases
 
 const people: List<Str> = ["people", "pessoas"]
 const serving_words: List<Str> = ["serve", "serves"]
-const hours: List<Str> = ["h", "hs", "hr", "hrs", "hora", "horas", "hour", "hours", "am", "pm"]
+
+const hours: List<Str> = [
+  "h", "hs", "hr", "hrs", "hora", "horas", "hour", "hours", "am", "pm", "o'clock", "o’clock",
+]
 
 // Each of these may have an s after it.
 const measures: List<Str> = hours + [
-  "pessoa", "person", "people", "pax", "adulto", "adult", "crianca", "child", "children",
-  "convidado", "guest",
-  "min", "minuto", "minute",
-  "mg", "g", "gr", "grama", "gram", "kg", "quilo", "kilo", "quilograma", "kilograma", "kilogram",
-  "oz", "ounce", "onca", "lb", "pound", "libra",
-  "ml", "mililitro", "millilitre", "milliliter", "cl", "l", "lt", "litro", "litre", "liter",
-  "pint", "quart", "gallon",
+  "pessoa", "person", "people", "pess", "ppl", "pax", "adulto", "adult", "crianca", "child",
+  "children", "convidado", "guest", "min", "minuto", "minute", "mg", "g", "gr", "grama", "gram",
+  "kg", "quilo", "kilo", "quilograma", "kilograma", "kilogram", "oz", "ounce", "onca", "lb",
+  "pound", "libra", "ml", "mililitro", "millilitre", "milliliter", "cl", "l", "lt", "litro",
+  "litre", "liter", "fl", "pint", "quart", "gallon",
 ]
 
 // Returns whether a rule counts people, time, weight or volume, which nobody chooses among.
@@ -61,8 +62,14 @@ fn is_measure(line: [Token], at: Size) -> Bool {
     return false
   }
 
-  is_hour_and_minutes = token.key.starts_with("h") and token.key.get(1)?.is_digit() == true
-  is_hour_and_minutes or measures.has(token.key.trim_suffix("s"))
+  // As in "15h30", but not "1 H2O".
+  is_hour_and_minutes = line.get(at - 1)?.end == token.start
+    and token.key.starts_with("h")
+    and token.key.get(1)?.is_digit() == true
+  is_hour_and_minutes
+    or measures.has(token.key)
+    or measures.has(token.key.trim_suffix("s"))
+    or tokens.join(line[at..].first_items(3)).lower_ascii() is "a.m" | "p.m"
 }
 
 // Returns whether this is the colon of "15:30h", and not of "escolha 1:10 unidades".
@@ -74,14 +81,15 @@ fn is_in_time_of_day(line: [Token], at: Size) -> Bool {
     and minutes.kind is :number
     and minutes.text.size == 2
     and minutes.start == hour.end + 1
-    and line[at + 2..].first_items(1).all(next => next.kind is :mark or next.is_word(hours))
+    and line[at + 2..].first_where(next => next.kind is not :mark)?.is_word(hours) != false
 }
 
-// In "escolha 1 G" the G is "grande", and "choose 1 pound cake" counts cakes.
+// In "escolha 1 G" the G is "grande", and "choose 1 pound cake" counts cakes. A plural or a
+// short unit, as in "choose 1 kg rice", is still what's counted.
 fn describes_choice(line: [Token], at: Size) -> Bool {
   if line[at].text == "G" and line[at - 1].end < line[at].start { return true }
   line.any(token => token.is_word(["choose", "pick", "select"]))
-    and not line[at].key.ends_with("s")
+    and (line[at].text == "L" or (line[at].key.size > 3 and not line[at].key.ends_with("s")))
     and line.get(at + 1) is some(next)
     and term_of(next) is :word
     and not next.is_word(["for", "with", "in", "on"])

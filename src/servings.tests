@@ -33,7 +33,8 @@ const measures: List<Str> = [
   "pessoa", "PESSOAS", "person", "persons", "people", "adultos", "guests", "h", "hs", "hrs", "hora",
   "horas", "hour", "hours", "pm", "min", "min.", "mins", "minuto", "minutos", "minute", "minutes",
   "g", "gr", "gramas", "grams", "kg", "Kgs", "quilos", "kilograms", "oz", "ounces", "lb", "pounds",
-  "ml", "mililitros", "L", "lt", "litro", "litros", "litres", "liters", "pints", "gallons",
+  "ml", "mililitros", "L", "lt", "litro", "litros", "litres", "liters", "pess.", "ppl", "pints",
+  "gallons",
 ]
 
 // `_` stands for what's counted.
@@ -96,12 +97,18 @@ test "a time of day, or a count of who's served, is refused as a note" {
       "até 15:30h",
       "até 15:00 horas",
       "até 15:30",
+      "up to 3 p.m.",
+      "up to 3 o'clock",
       "Número de pessoas: 2 a 3",
       "2 to 3 hungry people",
       "Serve até 3",
       "Serves: 2-3",
     )
   )
+}
+
+test "a unit is counted even with another word after it" {
+  expect_refused_as_note(each("up to 12 fl oz", "choose 1 kg rice", "up to 1 hour wait"))
 }
 
 test "a row of counts can't count people either" {
@@ -115,6 +122,8 @@ test "a group's name may have a measure that isn't what's counted" {
     "escolha 1 refrigerante de litro",
     "escolha 1 porção de 1/2 kg",
     "escolha 1 G",
+    "escolha 1 H2O",
+    "choose 1 L pizza",
     "choose 1 pizza L",
     "choose 1 pound cake",
     `escolha 1 "litro"`,
@@ -136,6 +145,6 @@ test "an option with a dash or a price, or in a list, may serve up to so many pe
 }
 
 test "a list may start with a number, straight after its colon" {
-  expect prices("Coxinha | escolha 1:10 unidades 9,00, 20 unidades 16,00")
-    == [("Coxinha", 900, 1600)]
+  first = each("10 unidades", "12. Frango", "70% cacau")
+  expect prices("Coxinha | escolha 1:{first} 9,00, 20 unidades 16,00") == [("Coxinha", 900, 1600)]
 }
