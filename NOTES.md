@@ -60,7 +60,7 @@ None.
 - A name with a plural in it is plural, so `Molho das batatas (opcional)` allows any number.
 - With no count, "choose", "required" or "optional" on a singular noun means one, or for "optional" none or one. "Optional" on a plural means any number, and "choose your sides" is refused. "Choose 2, optional" means up to two.
 - "First topping free" by itself starts an optional, unlimited group. Before or after the options of a group whose name means the same, or if either has no noun, it adds to that group. If it has a noun and follows the options of a group that doesn't plainly have the same one, it has to end the dish, and a line straight below it is refused.
-- Besides one having all the other's words, two names that mean the same have the same first word, or count the same noun. So "pizza" is "large pizzas", but "laranja" isn't "suco de laranja". A hyphen parts words, and the A of "combo A" is one.
+- Besides one having all the other's words, two names that mean the same have the same first word, or count the same noun. So "pizza" is "large pizzas", but "laranja" isn't "suco de laranja". A hyphen parts words, and the A of "combo A" is one. Two names that start with words for extras always mean the same, but "extra large" is a size.
 - Below a group's options, an offer or a charge whose name adds words to the group's, or starts with a word for extras where the group's doesn't, starts a group unless both names have the same first four letters. So `1 pão de alho grátis` doesn't add to `escolha 1 pão` there.
 - A title doesn't make two other names the same, so `1 pizza broto grátis` doesn't add to `Pizzas (escolha 1 pizza grande)`. Nor does it add to `Pizzas grandes: escolha 1`.
 - A line that only charges the dearest or the average is refused below a group's options, unless that's the dish's first group or the flavours. A line that names a new group, as `adicionais, pela média` may, starts it. An offer that says "sabor" or "flavour" is refused if it would add to another group after its options, in a dish that has flavours.

@@ -24,6 +24,7 @@ fn Name.is_within(self, other: Name) -> Bool {
 }
 
 fn Name.is_extra(self) -> Bool {
+  if @words is ["extra", "large" | "small" | "grande", ..] { return false }
   first = if @words is ["add", "on" | "ons", ..] { "add-on" } else { @words[0][..] }
   is_extras_word(first)
 }

@@ -135,6 +135,7 @@ test "an offer may leave out any word of a name but the noun that's counted" {
     ("escolha 2 pizzas doces", "1 doce grátis", false),
     ("escolha 2 ovos fritos", "1 ovo grátis", true),
     ("choose 2 large pizzas", "first pizza free", true),
+    ("choose 2 extra large pizzas", "first large pizza free", true),
     ("choose 2 sauces for fries", "first fries free", false),
   )
   expect_joined(each(layouts), rule, offer, is_joined)
@@ -164,4 +165,9 @@ test "below a group's options, an offer with a longer name, or of extras, starts
   )
   expect prices("Wings 20,00 | {rule}: A 2,00 | {offer} | - B 1,00 | - C 3,00")
     == [("Wings", 2200, 2500)]
+}
+
+test "extra large is a size, and not a word for extras" {
+  offer = each("1 extra small pizza free", "first topping free")
+  expect_joined(each(layouts), "choose 2 extra large pizzas", offer, is_joined: false)
 }
