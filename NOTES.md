@@ -1,20 +1,22 @@
 # Notes
 
 ## Open questions
-None.
+- **Is it enough that every word of one name is in the other?** I take it as needed but not enough, or `1 laranja grátis` would give away a `suco de laranja`. The names have to share their first word or their counted noun too.
+- **Should an offer of something else take the undashed lines below it as its options?** It does, as any offer that starts a group does. So below the options of `escolha 1 pizza grande`, the lines `1 pizza broto grátis` and `Suco 5,00` make the juice a free option, and not the next dish.
 
 ## Rules that must always hold
 1. The starting price is what I'd pay, in whole cents, for an order that the restaurant would really take, required extras included.
 2. No order that I can place costs less than the lowest price shown, or more than the highest, and some order costs the highest.
-3. A menu with a group that demands more choices than it offers is never exported.
+3. A menu with a group that demands more choices than it offers is never exported, even when a rule about something else follows that group's.
 4. A number that could be a size or a price is never guessed at. I'm asked, and nothing is exported until I answer.
 5. No line that I typed is silently left out of the export. If it can't be read, I'm told, and nothing is exported.
 6. The reading, my trial order and the export agree on every price, and a trial order has no total unless it can be placed.
 7. What I typed is in a file when I leave, however I leave, if the editor can write either the menu's file or a new one.
 8. Each size is exported just as that dish would be if I typed it alone, with that size's prices and counts. No price or count ever comes from another size.
-9. A menu with no sizes line, no row and no word for sold out exports just as it did before there were sizes.
+9. Apart from the lines of rule 12, a menu with no sizes line, no row and no word for sold out exports just as it did before there were sizes.
 10. A sold-out option is still in the export, at the price that I typed, and only the options that I marked are sold out.
-11. Apart from a fraction in a count's place below a sizes line, a menu with no word for sold out exports just as it did before there was a mark.
+11. Apart from the lines of rule 12, and a fraction in a count's place below a sizes line, a menu with no word for sold out exports just as it did before there was a mark.
+12. These are followed as I typed them, or refused, and never exported at another price: a minimum or a maximum, a rule that counts people, time, weight or volume, a rule or an offer that names something else than its neighbour, a line indented below an option, and a "cada" that reaches something free or comes before its price. A menu with none of them exports just as it did before they were checked.
 
 ## Other rules
 - The free "first" topping is the cheapest one chosen, so a price never depends on the order of picking.

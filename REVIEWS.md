@@ -8,6 +8,8 @@ I found no bug in the sold-out mark, the pricing, the trial order or saving. The
 
 ### Bugs, worst first
 
+Bugs 1 to 3 have since been fixed.
+
 Here " | " is a new line. Each of these menus exports with no problem or query.
 
 1. **A count after `mín.` or `máx.` is ignored.**
@@ -92,6 +94,8 @@ The code hasn't changed since the review above, so its findings stand and aren't
 I found no bug in the pricing or in saving. One bug is a panic on a short screen, and the others are again in how lines are read.
 
 ### Bugs, worst first
+
+Bugs 1, 2, 3 and 5 have since been fixed.
 
 Here " | " is a new line, and "→" is four spaces. Each misread menu exports with no problem or query.
 
