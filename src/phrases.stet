@@ -183,7 +183,7 @@ fn ends_name(line: [Token], at: Size, count_at: Size) -> Bool {
     and not line[at + 1].is_mark(".")
     and (item.is_unit(counted)
       or counted.is_word(["l", "g"])
-      or (item.has_price(rest) and not rest.any(token => token.is_mark(":"))))
+      or (not rest.any(token => token.is_mark(":")) and item.has_price(rest)))
 }
 
 // Returns whether a colon is part of a count, as in "mínimo: 2" or "até 15:30", and so doesn't

@@ -22,12 +22,12 @@ pub type Rule {
 }
 
 // A group with one of these names is optional and unlimited, unless it says otherwise.
-const extras: List<Str> =
-  ["extras", "add-ons", "toppings", "adicionais", "opcionais", "acrescimos"] + only_in_plural
+const extras: List<Str> = [
+  "extras", "add-ons", "toppings", "adicionais", "opcionais", "acrescimos", "coberturas",
+  "complementos",
+]
 
 // One "cobertura" or "complemento" isn't an extra.
-const only_in_plural: List<Str> = ["coberturas", "complementos"]
-
 const one_extra: List<Str> = ["extra", "add-on", "topping", "adicional", "acrescimo"]
 
 // Nouns that say nothing about which group is meant.
