@@ -1,9 +1,5 @@
 # Notes
 
-## Open questions
-- **Is it enough that every word of one name is in the other?** I take it as needed but not enough, or `1 laranja grátis` would give away a `suco de laranja`. The names have to share their first word or their counted noun too.
-- **Should an offer of something else take the undashed lines below it as its options?** It does, as any offer that starts a group does. So below the options of `escolha 1 pizza grande`, the lines `1 pizza broto grátis` and `Suco 5,00` make the juice a free option, and not the next dish.
-
 ## Rules that must always hold
 1. The starting price is what I'd pay, in whole cents, for an order that the restaurant would really take, required extras included.
 2. No order that I can place costs less than the lowest price shown, or more than the highest, and some order costs the highest.
@@ -63,6 +59,7 @@
 - With no count, "choose", "required" or "optional" on a singular noun means one, or for "optional" none or one. "Optional" on a plural means any number, and "choose your sides" is refused. "Choose 2, optional" means up to two.
 - "First topping free" by itself starts an optional, unlimited group. Before or after the options of a group whose name means the same, or if either has no noun, it adds to that group. If it has a noun and follows the options of a group that doesn't plainly have the same one, it has to end the dish, and a line straight below it is refused.
 - Besides one having all the other's words, two names that mean the same have the same first word, or count the same noun. So "pizza" is "large pizzas", but "laranja" isn't "suco de laranja". A hyphen parts words, and the A of "combo A" is one. Two names that start with words for extras always mean the same, but "extra large" is a size.
+- An offer of something else starts a group, and takes the undashed lines below it as its options.
 - Below a group's options, an offer or a charge whose name adds words to the group's, or starts with a word for extras where the group's doesn't, starts a group unless both names have the same first four letters. So `1 pão de alho grátis` doesn't add to `escolha 1 pão` there.
 - A title doesn't make two other names the same, so `1 pizza broto grátis` doesn't add to `Pizzas (escolha 1 pizza grande)`. Nor does it add to `Pizzas grandes: escolha 1`.
 - A line that only charges the dearest or the average is refused below a group's options, unless that's the dish's first group or the flavours. A line that names a new group, as `adicionais, pela média` may, starts it. An offer that says "sabor" or "flavour" is refused if it would add to another group after its options, in a dish that has flavours.
