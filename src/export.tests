@@ -21,6 +21,12 @@ test "a dish is exported with its groups as typed, and the order that its price 
     ].join("")
 }
 
+test "descriptions are joined, and one below a list is of its last option" {
+  dish = only_dish("Prato 20,00\n> Com arroz\n> e feijão\nescolha 1: A, B 2,00\n> Picante")
+  expect dish.description == "Com arroz e feijão"
+  expect dish.groups[0].options.map(option => copy option.description) == [none, "Picante"]
+}
+
 test "only a sold-out option has the field that says so" {
   steak = Option { name: "Bife", cents: 300, is_sold_out: true, position: 0 }
   terms = group.Terms { least: 1, most: 2, charge: :sum(0) }

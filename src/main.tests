@@ -108,6 +108,14 @@ test "a blocked export leaves the last one as it was" {
   expect Stdout.out.contains("Not exported. Line 2: Demands 2 but offers 1.")
 }
 
+test "an empty menu isn't exported, and no file is made for it" {
+  run_as_written()
+  Stdin.after(1s, export)
+  Stdin.after(3s, quit)
+  expect main() == 0 and Stdout.out.contains("Not exported: there are no dishes yet.")
+  expect Fs.files.is_empty()
+}
+
 test "the export never replaces the typed menu" {
   run_as_written()
   Env.arguments = ["menu.txt", "./menu.txt"]

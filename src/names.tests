@@ -1,5 +1,5 @@
 // Types two rules whose names may or may not mean the same thing. " | " stands for a new line.
-import ./sizes { prices, problems }
+import ./sizes { dishes, prices, problems }
 
 const pizzas = "- Mussarela 40,00 | - Calabresa 45,00"
 
@@ -170,4 +170,30 @@ test "below a group's options, an offer with a longer name, or of extras, starts
 test "extra large is a size, and not a word for extras" {
   offer = each("1 extra small pizza free", "first topping free")
   expect_joined(each(layouts), "choose 2 extra large pizzas", offer, is_joined: false)
+}
+
+const two_options = "- A 2,00 | - B 3,00"
+
+test "an offer that isn't plainly of the group above it has to end the dish" {
+  (rule, offer) =
+    each(("escolha 2 molhos", "1 molho especial grátis"), ("escolha 2 pães", "primeiro pão grátis"))
+  menu = "Prato 20,00 | {rule} | {two_options} | {offer}"
+  expect prices(menu) == [("Prato", 2300, 2300)]
+  expect problems("{menu} | Suco 5,00") is [(6, problem)]
+    and problem.message().starts_with("Does the offer above start a group?")
+}
+
+test "a dish may follow an offer that's plainly of the group above it" {
+  expect prices(
+    "Prato 20,00 | escolha 2 molhos | {two_options} | primeiro molho grátis | Suco 5,00"
+  ) == [("Prato", 2300, 2300), ("Suco", 500, 500)]
+}
+
+test "a word for extras joins names only if it's first, but lets a group be empty if it's last" {
+  offer = "primeiro adicional grátis | {two_options}"
+  expect prices("Açaí 15,00 | escolha 2 extras de fruta | {offer}") == [("Açaí", 1800, 1800)]
+  expect problems("Açaí 15,00 | escolha 2 frutas extras | {offer}") == [(2, :too_few_options(2, 0))]
+
+  averaged = "Açaí 15,00 | até 2 frutas extras, pela média | {two_options}"
+  expect prices(averaged) == [("Açaí", 1500, 1800)] and dishes(averaged)[0].groups[0].min == 0
 }

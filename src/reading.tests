@@ -92,6 +92,10 @@ test "a line that's out of place is reported" {
   expect problems("Sorvete 9,00\nchoose 1\nany way you like\n- Uva 2,00") == [(4, :mixed_options)]
 }
 
+test "a heading needs a name" {
+  expect problems("#\nSuco 5,00") is [(1, problem)] and problem.message() == "This needs a name."
+}
+
 test "a surcharge that's in no group is reported" {
   above = each("", "Suco 8,00", "Suco 8,00\nextras\n- Gelo", "Suco 8,00\nextras: gelo")
   expect problems("{above}\nCom leite +2,00") is [(_, :surcharge_without_rule)]

@@ -148,3 +148,10 @@ test "a list may start with a number, straight after its colon" {
   first = each("10 unidades", "12. Frango", "70% cacau")
   expect prices("Coxinha | escolha 1:{first} 9,00, 20 unidades 16,00") == [("Coxinha", 900, 1600)]
 }
+
+test "a name and a rule don't know all the same units" {
+  expect prices("Pizza 35 cm 40,00") == [("Pizza 35 cm", 4000, 4000)]
+  expect problems("Chope 30 cl 9,00") is [(1, :size_or_price(query))] and query.number == "30"
+  expect problems("Chope 9,00 | até 30 cl") == [(2, :counts_measure)]
+  expect prices("Prato 20,00 | até 2 unidades: A 2,00, B 3,00") == [("Prato", 2000, 2500)]
+}

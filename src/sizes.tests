@@ -69,6 +69,15 @@ test "a sizes line needs two or more different names, with no prices" {
   expect problems("tamanhos: 300, 500 | Suco 5,00 / 8,00")[0] is (1, :size_or_price(_))
 }
 
+test "a sizes line is refused for what a list of options would be" {
+  (listed, message) = each(
+    ("P, opcional", "A rule or an option?"),
+    ("P, G (500 ml", "A bracket in this list isn't closed."),
+  )
+  expect problems("tamanhos: {listed} | Suco 5,00 / 8,00") is [(1, problem), (2, :no_sizes_line)]
+    and problem.message().starts_with(message)
+}
+
 test "a sizes line comes first, or after a heading or a blank line" {
   sized = "tamanhos: P, G | Suco 5,00 / 8,00"
   expect problems("Pastel 9,00 | {each("", "---", "# Sucos")} | {sized}") == []

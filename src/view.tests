@@ -6,6 +6,7 @@ const end = "\x1b[F"
 const down = "\x1b[B"
 const right = "\x1b[C"
 const page_down = "\x1b[6~"
+const escape = "\x1b"
 const next_problem = "\x0e"
 const as_price = "\x12"
 const as_size = "\x14"
@@ -141,6 +142,21 @@ test "keys in the trial order change it, and leave the text alone" {
   expect screen_after(lunch, "{down}\t {right} ").contains("Total R$ 31,50")
   expect screen_after(lunch, "{down}\th\t{down}").contains("Total R$ 31,50")
   expect app_after(lunch, [down, "\t hlx\r\x7f"]).buffer.text() == lunch
+}
+
+test "Enter chooses, Ctrl-Z does nothing in the trial order, and Esc goes back to the text" {
+  menu = "Prato 20,00\nescolha 1: A, B 2,00"
+  choose_b = "\t{right}\r"
+  expect screen_after(menu, choose_b).contains("Total R$ 22,00")
+  expect screen_after(menu, choose_b + undo) == screen_after(menu, choose_b)
+
+  back = app_after(menu, [choose_b, undo, escape])
+  expect not back.is_ordering and back.buffer.text() == menu
+  expect screen_after(menu, choose_b + undo + escape).contains("Total R$ 22,00")
+}
+
+test "Tab says so if a dish has no options" {
+  expect screen_after("Suco 5,00", "\t").contains("There are no options to try here.")
 }
 
 test "a trial order is never of a dish as it used to be" {
