@@ -10,6 +10,7 @@ import ./group { Group, Option, Terms }
 import ./item { Item }
 import ./listing { Listing, Serving }
 import ./money { Cents }
+import ./option_list
 import ./phrases
 import ./problem { Problem }
 import ./rule { Rule }

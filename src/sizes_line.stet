@@ -9,7 +9,8 @@ fn is_sizes_line(line: [Token], is_under_dish: Bool) -> Bool {
   [word, colon, ..] = line else return false
   if not (word.is_word(["tamanhos", "sizes"]) and colon.is_mark(":")) { return false }
   not is_under_dish
-    or (not rule.is_rule(line, has_dash: false) and split_at_list(line, has_dash: false) is none)
+    or (not rule.is_rule(line, has_dash: false)
+      and option_list.cut_from_rule(line, has_dash: false) is none)
 }
 
 fn Reader.start_sizes(edit self, listed: [Token], row: Size) -> Meaning {
@@ -32,7 +33,7 @@ fn size_names(listed: [Token]) -> List<Text> {
   sold_out.refuse_in(listed)
   if item.has_price(listed) { fail Problem.priced_sizes }
   var group = DraftGroup { rule: none, rows: [], rule_margin: "" }
-  group.add_list(split_list(listed))
+  group.add_list(option_list.split(listed))
   if group.options.size < 2 { fail Problem.too_few_sizes }
   group.options.map(option => copy option.name)
 }
