@@ -6,27 +6,18 @@ const dashes = "-–—*•·+"
 // How a group's options are set off from dishes. Its first option decides. An indent is in columns.
 type Style = dashed | indented(Size)
 
-data DraftOption { name: Text, description: Text = "", prices: BySize<Cents>, is_sold_out: Bool }
-
 type DraftGroup {
   rule: BySize<Rule>?,  // This is none if its line couldn't be read.
   rows: List<Size>,
-  options: List<DraftOption> = [],
-  names: Set<Text> = Set(),
+  options: DraftOptions = DraftOptions {},
   style: Style? = none,
   // The indent and the dash of its rule's latest line, and of its latest option's.
   rule_margin: Text,
   option_margin: Text? = none,
-  offered: Size = 0,  // This includes options that are sold out, or couldn't be read.
   is_closed: Bool = false,
   // Whether it was closed by an offer that may have been meant to start the next group.
   is_in_doubt: Bool = false,
 }
-  // No size has two options of one name.
-  claim every j in 0..@options.size, i in 0..j {
-    @options[i].name != @options[j].name or are_apart(@options[i].prices, @options[j].prices)
-  }
-  claim every option in @options { @names.has(text_search.fold(option.name)) }
 
 type DraftDish {
   row: Size,
@@ -109,10 +100,7 @@ fn Reader.read_line(edit self, text: Str, row: Size) -> Meaning {
 
   style: Style = if has_dash { :dashed } else { :indented(tui.display_width(margin)) }
   if edit @dish is some(draft) and edit draft.groups.last() is some(group) and group.takes(style) {
-    group.option_margin = margin
-    _ = group.add_option(content, style, draft.columns)
-    added = group.options.last() else panic("it was just added")
-    return :option(added.name, added.prices, added.is_sold_out)
+    return group.add_option(content, margin, style, draft.columns)
   }
 
   if has_dash { fail Problem.option_without_rule }
@@ -172,7 +160,7 @@ fn prices_of(found: BySize<Item>) -> BySize<Cents> { found.map(own => own.cents 
 // A description is of the option above it, or else of the dish.
 fn Reader.describe(edit self, words: Str) -> Meaning {
   edit draft = @dish else fail Problem.no_dish_above
-  if edit draft.groups.last() is some(group) and edit group.options.last() is some(option) {
+  if edit draft.groups.last() is some(group) and edit group.options.all.last() is some(option) {
     option.description = "{option.description} {words}".trim()
     return :description(option.name)
   }
@@ -215,10 +203,10 @@ fn Reader.add_rule(
   is_about_flavours = phrases.mentions_flavours(line)
     and draft.groups.any(group => group.rule is some(own) and in_any_size(own).is_of_flavours())
   if edit draft.groups.last() is some(group)
-      and not (lists_options and group.offered > 0)
+      and not (lists_options and group.has_options())
       and group.rule is some(so_far)
-      and continued(so_far, said, draft.columns, has_options: group.offered > 0) is some(whole) {
-    if group.offered > 0 {
+      and continued(so_far, said, draft.columns, has_options: group.has_options()) is some(whole) {
+    if group.has_options() {
       above = in_any_size(so_far)
       if is_about_flavours and not above.is_of_flavours() { fail Problem.charge_of_other_group }
       group.is_in_doubt = above.is_in_doubt_with(in_any_size(said))
@@ -277,7 +265,7 @@ fn continued(
 fn DraftDish.may_misplace(self, said: Rule) -> Bool {
   [.., _, last] = @groups[..] else return false
   above = in_any_size(last.rule else return false)
-  last.offered > 0 and said.is_charge_below(above) and not above.is_of_flavours()
+  last.has_options() and said.is_charge_below(above) and not above.is_of_flavours()
 }
 
 // "Até 1/2 molhos" isn't read as a rule, and mustn't pass for a name. If numbers in its fractions'
@@ -317,46 +305,8 @@ fn Reader.add_listed_group(
   edit draft = @dish else panic("a rule was just added to it")
   edit group = draft.groups.last() else panic("a rule was just added to it")
   group.is_closed = true
-  group.add_list(option_list.split(listed))
+  group.options.add_list(option_list.split(listed))
   meaning
-}
-
-// A price with "cada" is also that of the unpriced options just before it.
-fn DraftGroup.add_list(edit self, listed: [[Token]]) {
-  claim @rule == old @rule and @rows == old @rows
-  claim @options.size >= old @options.size and @options[..old @options.size] == old @options
-  claim if succeeds { @unread() == (old self).unread() }
-
-  // A mark, unlike a price, is never shared.
-  claim if succeeds {
-    @options.size == old @options.size + listed.size and every i, line in listed {
-      @options[old @options.size + i].is_sold_out == sold_out.has_mark(line)
-    }
-  }
-
-  first_listed = @options.size
-  var first_unpriced = first_listed
-  for at, line in listed {
-    invariant old @options.size <= first_unpriced <= @options.size
-    invariant every i in first_unpriced..@options.size { @options[i].prices is :same(_) }
-
-    // "Farofa e salada" is two options and "Romeu e Julieta" is one, but they look alike.
-    if at + 1 == listed.size and item.joins_two_names(sold_out.without_mark(line)) {
-      @offered += 2  // The group isn't called short for what may be two.
-      fail Problem.one_option_or_two
-    }
-
-    :same(found) = @add_option(line, :dashed, columns: []) else panic("a row needs columns")
-    cents = found.cents else continue
-    if item.has_each_before_price(sold_out.without_mark(line)) { fail Problem.each_before_price }
-    if found.says_each {
-      unpriced = listed[first_unpriced - first_listed..at]
-      if unpriced.any(other => phrases.says_free(other)) { fail Problem.each_on_free }
-      for edit option in @options[first_unpriced..] { option.prices = :same(cents) }
-    }
-
-    first_unpriced = @options.size
-  }
 }
 
 // Returns whether a line starts as the group's options do, and not as its rule does.
@@ -375,93 +325,42 @@ fn DraftGroup.takes(self, style: Style) -> Bool {
   }
 }
 
+// Adds an option that has a line of its own, and returns what that line means.
 fn DraftGroup.add_option(
   edit self,
-  typed: [Token],
+  line: [Token],
+  margin: Str,
   style: Style,
   columns: [Column],
-) -> BySize<Item> {
+) -> Meaning {
   claim @rule == old @rule and @rows == old @rows
-  claim @options.size >= old @options.size and @options[..old @options.size] == old @options
-  claim if succeeds { @unread() == (old self).unread() }
+  claim @options.all.size >= old @options.all.size
+    and @options.all[..old @options.all.size] == old @options.all
+  claim if succeeds { @options.unread() == (old @options).unread() }
   claim if succeeds {
-    @options.size == old @options.size + 1
-      and @options[old @options.size].name == name_of(result)
-      and @options[old @options.size].prices == prices_of(result)
+    result is :option(name, prices, is_sold_out)
+      and @lists(name, prices, is_sold_out)
+      and is_sold_out == sold_out.has_mark(line)
   }
 
-  // It's sold out exactly if it was marked.
-  claim if succeeds {
-    @options[old @options.size].is_sold_out == sold_out.has_mark(typed)
-  }
-
-  @offered += 1
+  @option_margin = margin
 
   // What came before the dashes was probably meant as a rule, and mustn't pass for a free option.
-  if style is :dashed and @style is some(:indented(_)) { fail Problem.mixed_options }
+  if style is :dashed and @style is some(:indented(_)) {
+    @options.typed_count += 1
+    fail Problem.mixed_options
+  }
+
   @style = @style else style
-
-  unmarked = sold_out.read(typed)
-  is_sold_out = unmarked is not none
-  line = if unmarked is some(rest) { rest[..] } else { typed }
-  if rule.may_be_rule(line, has_dash: style is :dashed)
-      or option_list.cut_from_rule(line, has_dash: false) is not none {
-    fail if is_sold_out { Problem.misplaced_mark } else { Problem.rule_or_option }
-  }
-
-  found = size_row.read_item(line, columns)
-  option = DraftOption { name: name_of(found), prices: prices_of(found), is_sold_out }
-  key = text_search.fold(option.name)
-  if @names.has(key) {
-    for other in @options {
-      if text_search.fold(other.name) == key { option.check_apart_from(other) }
-    }
-  }
-
-  @names.add(key)
-  @options.push(option)
-  found
+  _ = @options.add(line, has_dash: style is :dashed, columns)
+  added = @options.all.last() else panic("it was just added")
+  :option(added.name, added.prices, added.is_sold_out)
 }
 
-// Two options may have one name only if no size has both.
-fn DraftOption.check_apart_from(self, other: DraftOption) {
-  claim succeeds == are_apart(other.prices, @prices)
-
-  repeated = Problem.repeated_option(@name)
-  match (@prices, other.prices) {
-    (:row(cells), rest) | (rest, :row(cells)) => for column, cell in cells {
-      if cell.value is not none and rest.at(column) is not none {
-        fail repeated.in_size_of(cell.size)
-      }
-    }
-    (:same(_), :same(_)) => fail repeated
-  }
-}
+fn DraftGroup.has_options(self) -> Bool { @options.typed_count > 0 }
 
 fn DraftGroup.has_row(self) -> Bool {
-  @rule is some(:row(_)) or @options.any(option => option.prices is :row(_))
-}
-
-fn DraftGroup.options_in(self, column: Size) -> List<Option> {
-  claim result.all_distinct(option => option.name)
-  claim result.size == sold_count(@options, column) and are_options_in(column, result, @options)
-  claim result.count(option => option.is_sold_out) == sold_out_count(@options, column)
-
-  var sold = List<Option>()
-  for position, option in @options {
-    invariant are_options_in(column, sold, @options[..position])
-
-    cents = option.prices.at(column) else continue
-    sold.push(Option {
-      name: option.name,
-      description: option.description,
-      cents,
-      is_sold_out: option.is_sold_out,
-      position,
-    })
-  }
-
-  sold
+  @rule is some(:row(_)) or @options.all.any(option => option.prices is :row(_))
 }
 
 // Settles the meaning of the group's rule lines, and returns none if its rule has a problem.
@@ -519,31 +418,31 @@ fn DraftGroup.offer_in(self, column: Size) -> Offer {
   }
 
   terms = @rule_in(column).terms()
-  unread = @offered - @options.size
-  marked = @options.count(option => option.is_sold_out and option.prices.at(column) is not none)
-  offered = unread + @options.count(option => option.prices.at(column) is not none) - marked
+  unread = @options.typed_count - @options.all.size
+  marked = @options.all.count(option => option.is_sold_out and option.prices.at(column) is not none)
+  offered = unread + @options.all.count(option => option.prices.at(column) is not none) - marked
   if terms.least > offered {
     if marked > 0 { fail Problem.too_few_left(terms.least, offered, marked) }
     fail Problem.too_few_options(terms.least, offered)
   }
 
-  if @offered == 0 { fail Problem.no_options }
+  if not @has_options() { fail Problem.no_options }
   Offer { terms, offered, sold_out: marked }
 }
 
 // Returns none if the group is dropped from this size.
 fn DraftGroup.in_size(self, column: Size, offers: BySize<Offer>, position: Size) -> Group? {
-  proved require @are_offers(offers) and @unread() == 0
+  proved require @are_offers(offers) and @options.unread() == 0
   claim offers.at(column) is some(offer)
     and (result is none) == (offer.offered + offer.sold_out == 0)
   claim if result is some(group) { @is_built_as(group, column, offers) }
   claim if result is none {
-    every option in @options { option.prices.at(column) is none }
+    every option in @options.all { option.prices.at(column) is none }
   }
 
   offer = offers.at(column) else panic("each size that's sold has an offer")
   if offer.is_empty() { return none }
-  group = Group.of(@rule_in(column).name(), offer.terms, @options_in(column), position)
+  group = Group.of(@rule_in(column).name(), offer.terms, @options.in_size(column), position)
     else panic("it isn't short")
   group
 }

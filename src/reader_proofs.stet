@@ -57,7 +57,7 @@ spec fn DraftDish.has_rule_at(self, row: Int) -> Bool {
 }
 
 spec fn DraftGroup.lists(self, name: Text, prices: BySize<Cents>, is_sold_out: Bool) -> Bool {
-  @options.any(
+  @options.all.any(
     option => option.name == name and option.prices == prices and option.is_sold_out == is_sold_out
   )
 }
@@ -79,11 +79,11 @@ spec fn DraftDish.is_whole_or_marked(self, lines: [Line]) -> Bool {
 // Nothing that was typed is missing from the draft.
 spec fn DraftDish.is_whole(self) -> Bool {
   @item is not none and every group in @groups {
-    group.rule is not none and group.rows.size > 0 and group.unread() == 0
+    group.rule is not none and group.rows.size > 0 and group.options.unread() == 0
   }
 }
 
-spec fn DraftGroup.unread(self) -> Int { @offered - @options.size }
+spec fn DraftOptions.unread(self) -> Int { @typed_count - @all.size }
 
 spec fn has_problem_from(lines: [Line], first: Size) -> Bool {
   any row in first..lines.size { lines[row].meaning is :problem(_) }
@@ -116,7 +116,7 @@ spec fn sold_out_count(options: [DraftOption], column: Size) -> Int {
 }
 
 spec fn DraftGroup.offered_in(self, column: Size) -> Int {
-  @unread() + sold_count(@options, column) - sold_out_count(@options, column)
+  @options.unread() + sold_count(@options.all, column) - sold_out_count(@options.all, column)
 }
 
 // What a rule's line is read as, once its group has ended.
@@ -146,9 +146,9 @@ spec fn DraftGroup.is_offer_in(self, column: Size, offer: Offer) -> Bool {
     and said.terms() returns terms
     and offer.terms == terms
     and offer.offered == @offered_in(column)
-    and offer.sold_out == sold_out_count(@options, column)
+    and offer.sold_out == sold_out_count(@options.all, column)
     and terms.least <= offer.offered
-    and @offered > 0
+    and @options.typed_count > 0
 }
 
 // The problem is true of the size that it names, or of every size if it names none.
@@ -171,7 +171,7 @@ spec fn DraftGroup.is_refusal_in(self, column: Size, problem: Problem) -> Bool {
   offered = @offered_in(column)
   if said.terms() returns terms {
     if terms.least > offered {
-      marked = sold_out_count(@options, column)
+      marked = sold_out_count(@options.all, column)
       match problem {
         :too_few_options(demanded, count) => (demanded, count, 0) == (terms.least, offered, marked)
         :too_few_left(demanded, count, gone) =>
@@ -179,7 +179,7 @@ spec fn DraftGroup.is_refusal_in(self, column: Size, problem: Problem) -> Bool {
         else => false
       }
     } else {
-      @offered == 0 and problem is :no_options
+      @options.typed_count == 0 and problem is :no_options
     }
   } else {
     true
@@ -206,7 +206,7 @@ spec fn is_option_in(column: Size, option: Option, typed: DraftOption) -> Bool {
 spec fn DraftGroup.is_built_as(self, group: Group, column: Size, offers: BySize<Offer>) -> Bool {
   offers.at(column) is some(offer)
     and is_group_of(group, offer)
-    and are_options_in(column, group.options, @options)
+    and are_options_in(column, group.options, @options.all)
 }
 
 spec fn DraftDish.are_offers(self, offers: [BySize<Offer>]) -> Bool {
@@ -230,7 +230,7 @@ spec fn DraftDish.are_groups_in(
 spec fn DraftGroup.is_among(self, groups: [Group], column: Size, offers: BySize<Offer>) -> Bool {
   offers.at(column) is some(offer)
     and if offer.offered + offer.sold_out == 0 {
-      every option in @options { option.prices.at(column) is none }
+      every option in @options.all { option.prices.at(column) is none }
     } else {
       groups.any(group => @is_built_as(group, column, offers))
     }

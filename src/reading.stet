@@ -1,5 +1,5 @@
 // Reads a whole menu: what each line means, and the dishes that the lines add up to.
-part reader, reader_proofs, sizes_line
+part draft_options, reader, reader_proofs, sizes_line
 
 import text_search
 import unicode

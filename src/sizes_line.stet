@@ -32,10 +32,10 @@ fn Reader.start_sizes(edit self, listed: [Token], row: Size) -> Meaning {
 fn size_names(listed: [Token]) -> List<Text> {
   sold_out.refuse_in(listed)
   if item.has_price(listed) { fail Problem.priced_sizes }
-  var group = DraftGroup { rule: none, rows: [], rule_margin: "" }
-  group.add_list(option_list.split(listed))
-  if group.options.size < 2 { fail Problem.too_few_sizes }
-  group.options.map(option => copy option.name)
+  var sizes = DraftOptions {}
+  sizes.add_list(option_list.split(listed))
+  if sizes.all.size < 2 { fail Problem.too_few_sizes }
+  sizes.all.map(size => copy size.name)
 }
 
 // Ends the last dish too.
