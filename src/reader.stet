@@ -1,8 +1,6 @@
 // Goes down the lines, keeping the dish and the group that are still being typed.
 part of reading
 
-const dashes = "-–—*•·+"
-
 // How a group's options are set off from dishes. Its first option decides. An indent is in columns.
 type Style = dashed | indented(Size)
 
@@ -58,53 +56,49 @@ fn Reader.read_line(edit self, text: Str, row: Size) -> Meaning {
   claim if succeeds { @may_add(text, result) }
 
   line = tokens.split(text)
-  is_divider = line.size >= 3 and line.all(token => token.is_mark("-–—=_*"))
-  if line.is_empty() or is_divider {
-    @end_dish()
-    return :blank
+  match line_kind.of(text, line, is_under_dish: @dish is not none) {
+    :blank => {
+      @end_dish()
+      :blank
+    }
+    :heading(name) => @start_section(name)
+    :description(words) => @describe(words)
+    :sizes(listed) => @start_sizes(listed, row)
+    :body(body) => {
+      if is_inside_option(text, above: @lines) { fail Problem.inside_option }
+      @read_body(body, row)
+    }
   }
+}
 
-  first = line[0]
-  rest = text[first.end..]
-
-  // "#1 Combo" is a dish.
-  if first.is_mark("#") and rest.get(0)?.is_digit() != true {
-    return @start_section(unicode.trim(rest.trim_chars("#")))
+// A line is a rule if it looks like one, an option if the group above takes it, and else a dish.
+fn Reader.read_body(edit self, body: Body, row: Size) -> Meaning {
+  proved require @is_sound() and row == @lines.size
+  claim @is_ready_for_line() and @texts() == (old self).texts()
+  claim if succeeds {
+    @dish is some(draft) and draft.has_line(row, result) and draft.is_whole_or_marked(@lines)
   }
-
-  if first.is_mark(">") { return @describe(unicode.trim(rest)) }
-  if is_sizes_line(line, is_under_dish: @dish is not none) { return @start_sizes(line[2..], row) }
-  if is_inside_option(text, above: @lines) { fail Problem.inside_option }
 
   if edit @dish is some(draft) and edit draft.groups.last() is some(group) and group.is_in_doubt {
     group.is_in_doubt = false
     fail Problem.after_unclear_offer
   }
 
-  has_dash = first.is_mark(dashes)
-  content = if has_dash { line[1..] } else { line[..] }
-  margin = text[..if has_dash { first.end } else { first.start }]
-  if @dish?.groups.last()?.sets_out_as_option(margin, has_dash) != true {
-    if @sizes is not none and rule_with_fraction(content, has_dash) is some(head) {
-      return @add_rule(head, row, margin, lists_options: false)
-    }
-
-    if option_list.cut_from_rule(content, has_dash) is some((head, listed)) {
-      return @add_listed_group(head, listed, row, margin)
-    }
-
-    if rule.is_rule(content, has_dash) or (not has_dash and is_note_on_servings(content)) {
-      return @add_rule(content, row, margin, lists_options: false)
-    }
+  if @dish?.groups.last()?.sets_out_as_option(body) != true
+      and body.as_rule(has_sizes: @sizes is not none) is some(line) {
+    if @dish is none and rule.may_be_dish(line.words) { fail Problem.dish_or_group }
+    edit draft = @dish else fail Problem.no_dish_above
+    draft.add_rule_line(line, row, body.margin)
+    return :pending_rule
   }
 
-  style: Style = if has_dash { :dashed } else { :indented(tui.display_width(margin)) }
+  style: Style = if body.has_dash { :dashed } else { :indented(tui.display_width(body.margin)) }
   if edit @dish is some(draft) and edit draft.groups.last() is some(group) and group.takes(style) {
-    return group.add_option(content, margin, style, draft.columns)
+    return group.add_option(body, style, draft.columns)
   }
 
-  if has_dash { fail Problem.option_without_rule }
-  @start_dish(content, row)
+  if body.has_dash { fail Problem.option_without_rule }
+  @start_dish(body.words, row)
 }
 
 // Returns whether a line is indented below an option, as a list inside a list is.
@@ -169,58 +163,53 @@ fn Reader.describe(edit self, words: Str) -> Meaning {
   :description(if draft.item is some(found) { name_of(found) } else { "the dish" })
 }
 
-// The line's meaning is filled in when its group ends, since a later line may add to the rule.
-fn Reader.add_rule(
-  edit self,
-  line: [Token],
-  row: Size,
-  margin: Str,
-  lists_options: Bool,
-) -> Meaning {
-  proved require @is_sound() and row == @lines.size
-  claim @is_ready_for_line() and @lines == old @lines
-  claim if succeeds {
-    result is :blank
-      and @dish is some(draft)
-      and draft.has_rule_at(row)
-      and draft.is_whole_or_marked(@lines)
-  }
-
-  if @dish is none and rule.may_be_dish(line) { fail Problem.dish_or_group }
-  edit draft = @dish else fail Problem.no_dish_above
+fn DraftDish.add_rule_line(edit self, line: RuleLine, row: Size, margin: Str) {
   said = {
-    sold_out.refuse_in(line)
-    size_row.read_rule(line, draft.columns)
+    sold_out.refuse_in(line.words)
+    size_row.read_rule(line.words, @columns)
   } catch problem {
-    draft.groups.push(DraftGroup { rule: none, rows: [], rule_margin: margin })
+    // The options below still have a group, and so aren't each refused too.
+    @groups.push(DraftGroup { rule: none, rows: [], rule_margin: margin })
     fail problem
   }
 
-  if not lists_options and draft.may_misplace(in_any_size(said)) {
-    fail Problem.charge_of_other_group
+  if not @continue_last_group(said, line, row, margin) {
+    @groups.push(DraftGroup { rule: said, rows: [row], rule_margin: margin })
   }
 
-  is_about_flavours = phrases.mentions_flavours(line)
-    and draft.groups.any(group => group.rule is some(own) and in_any_size(own).is_of_flavours())
-  if edit draft.groups.last() is some(group)
-      and not (lists_options and group.has_options())
-      and group.rule is some(so_far)
-      and continued(so_far, said, draft.columns, has_options: group.has_options()) is some(whole) {
-    if group.has_options() {
-      above = in_any_size(so_far)
-      if is_about_flavours and not above.is_of_flavours() { fail Problem.charge_of_other_group }
-      group.is_in_doubt = above.is_in_doubt_with(in_any_size(said))
-      group.is_closed = true
-    }
+  listed = line.listed else return
+  edit group = @groups.last() else panic("the rule is in a group")
+  group.is_closed = true
+  group.options.add_list(option_list.split(listed))
+}
 
-    group.rule = whole
-    group.rows.push(row)
-    group.rule_margin = margin
-  } else {
-    draft.groups.push(DraftGroup { rule: said, rows: [row], rule_margin: margin })
+// Adds a rule to the last group's, or returns false if it starts another group.
+fn DraftDish.continue_last_group(
+  edit self,
+  said: BySize<Rule>,
+  line: RuleLine,
+  row: Size,
+  margin: Str,
+) -> Bool {
+  if line.listed is none and @may_misplace(in_any_size(said)) { fail Problem.charge_of_other_group }
+  is_about_flavours = phrases.mentions_flavours(line.words)
+    and @groups.any(group => group.rule is some(own) and in_any_size(own).is_of_flavours())
+
+  edit group = @groups.last() else return false
+  if line.listed is not none and group.has_options() { return false }
+  so_far = group.rule else return false
+  whole = continued(so_far, said, @columns, group.has_options()) else return false
+  if group.has_options() {
+    above = in_any_size(so_far)
+    if is_about_flavours and not above.is_of_flavours() { fail Problem.charge_of_other_group }
+    group.is_in_doubt = above.is_in_doubt_with(in_any_size(said))
+    group.is_closed = true
   }
 
-  :blank
+  group.rule = whole
+  group.rows.push(row)
+  group.rule_margin = margin
+  true
 }
 
 // A rule's sizes differ only in their counts, so any of them will do for the rest.
@@ -268,51 +257,10 @@ fn DraftDish.may_misplace(self, said: Rule) -> Bool {
   last.has_options() and said.is_charge_below(above) and not above.is_of_flavours()
 }
 
-// "Até 1/2 molhos" isn't read as a rule, and mustn't pass for a name. If numbers in its fractions'
-// places would make a line a rule, this returns that rule as it was typed, to be refused.
-fn rule_with_fraction(line: [Token], has_dash: Bool) -> [Token]? {
-  if not line.any(token => token.is_fraction()) { return none }
-  counted = phrases.with_fractions_as(line, "2")
-  head = option_list.cut_from_rule(counted, has_dash)?.0 else counted[..]
-  typed = line[..head.size]
-  if not (rule.is_rule(head, has_dash) and phrases.has_fraction_for_count(typed)) { return none }
-  _ = rule.read(head) catch _ { return none }
-  typed
-}
-
-// With no price, "até 3 pessoas" mustn't pass for a dish or a free option. It's refused as a rule.
-fn is_note_on_servings(line: [Token]) -> Bool {
-  phrases.after_servings(line) is some(rest) and size_row.price_span(rest) is none
-}
-
-fn Reader.add_listed_group(
-  edit self,
-  head: [Token],
-  listed: [Token],
-  row: Size,
-  margin: Str,
-) -> Meaning {
-  proved require @is_sound() and row == @lines.size
-  claim @is_ready_for_line() and @lines == old @lines
-  claim if succeeds {
-    result is :blank
-      and @dish is some(draft)
-      and draft.has_rule_at(row)
-      and draft.is_whole_or_marked(@lines)
-  }
-
-  meaning = @add_rule(head, row, margin, lists_options: true)
-  edit draft = @dish else panic("a rule was just added to it")
-  edit group = draft.groups.last() else panic("a rule was just added to it")
-  group.is_closed = true
-  group.options.add_list(option_list.split(listed))
-  meaning
-}
-
 // Returns whether a line starts as the group's options do, and not as its rule does.
-fn DraftGroup.sets_out_as_option(self, margin: Str, has_dash: Bool) -> Bool {
-  if @is_closed or margin.is_empty() or margin == @rule_margin { return false }
-  if @option_margin is some(usual) { margin == usual } else { has_dash }
+fn DraftGroup.sets_out_as_option(self, body: Body) -> Bool {
+  if @is_closed or body.margin.is_empty() or body.margin == @rule_margin { return false }
+  if @option_margin is some(usual) { body.margin == usual } else { body.has_dash }
 }
 
 fn DraftGroup.takes(self, style: Style) -> Bool {
@@ -326,13 +274,7 @@ fn DraftGroup.takes(self, style: Style) -> Bool {
 }
 
 // Adds an option that has a line of its own, and returns what that line means.
-fn DraftGroup.add_option(
-  edit self,
-  line: [Token],
-  margin: Str,
-  style: Style,
-  columns: [Column],
-) -> Meaning {
+fn DraftGroup.add_option(edit self, body: Body, style: Style, columns: [Column]) -> Meaning {
   claim @rule == old @rule and @rows == old @rows
   claim @options.all.size >= old @options.all.size
     and @options.all[..old @options.all.size] == old @options.all
@@ -340,10 +282,10 @@ fn DraftGroup.add_option(
   claim if succeeds {
     result is :option(name, prices, is_sold_out)
       and @lists(name, prices, is_sold_out)
-      and is_sold_out == sold_out.has_mark(line)
+      and is_sold_out == sold_out.has_mark(body.words)
   }
 
-  @option_margin = margin
+  @option_margin = body.margin
 
   // What came before the dashes was probably meant as a rule, and mustn't pass for a free option.
   if style is :dashed and @style is some(:indented(_)) {
@@ -352,7 +294,7 @@ fn DraftGroup.add_option(
   }
 
   @style = @style else style
-  _ = @options.add(line, has_dash: style is :dashed, columns)
+  _ = @options.add(body.words, body.has_dash, columns)
   added = @options.all.last() else panic("it was just added")
   :option(added.name, added.prices, added.is_sold_out)
 }
@@ -469,8 +411,8 @@ fn DraftDish.finish(self, edit lines: List<Line>) -> Entry {
   for at, draft in @groups {
     invariant every row in @row..lines.size {
       match lines[row].meaning {
-        :blank => any i in at..@groups.size { @groups[i].is_rule_at(row) }
-        :section(_) | :sizes(_) => false
+        :pending_rule => any i in at..@groups.size { @groups[i].is_rule_at(row) }
+        :blank | :section(_) | :sizes(_) => false
         :dish(_, prices, _) => row == @row and prices is none
         :option(..) => lines[row].meaning == old lines[row].meaning
         :rule(_, shown) => is_never_short(shown) and offers.has(shown)

@@ -42,8 +42,8 @@ spec fn DraftDish.is_draft_of(self, lines: [Line]) -> Bool {
 
 spec fn DraftDish.has_line(self, row: Int, meaning: Meaning) -> Bool {
   match meaning {
-    :blank => @has_rule_at(row)
-    :section(_) | :sizes(_) | :rule(..) => false
+    :pending_rule => @has_rule_at(row)
+    :blank | :section(_) | :sizes(_) | :rule(..) => false
     :dish(_, prices, _) => row == @row and prices is none
     :option(name, prices, is_sold_out) => any i in 0..@groups.size {
       @groups[i].lists(name, prices, is_sold_out)

@@ -2,12 +2,12 @@
 part draft_options, reader, reader_proofs, sizes_line
 
 import text_search
-import unicode
 import extra/tui
 import ./by_size { BySize, Column }
 import ./dish { Dish }
 import ./group { Group, Option, Terms }
 import ./item { Item }
+import ./line_kind { Body, RuleLine }
 import ./listing { Listing, Serving }
 import ./money { Cents }
 import ./option_list
@@ -25,6 +25,8 @@ pub type Meaning =
   // It has no lowest and highest price while any of its lines has a problem.
   | dish(name: Text, prices: (Int, Int)?, base: BySize<Cents>)
   | description(of: Text)
+  // A later line may add to a rule, so it's this until its dish ends. A Reading has none.
+  | pending_rule
   | rule(group: Text, offers: BySize<Offer>)
   | option(name: Text, prices: BySize<Cents>, is_sold_out: Bool)
   | problem(Problem)
@@ -65,7 +67,7 @@ spec fn is_accounted_for(line: Line, entries: [Entry]) -> Bool {
 // What's shown beside a line is true of the dish that it belongs to, unless that's held up.
 spec fn is_true_of(meaning: Meaning, entry: Entry) -> Bool {
   match meaning {
-    :blank | :section(_) | :sizes(_) => false
+    :blank | :section(_) | :sizes(_) | :pending_rule => false
     :dish(name, some((lowest, highest)), base) => entry is :ready(listing)
       and listing.name == name
       and listing.has_prices(lowest, highest)

@@ -4,15 +4,6 @@ part of reading
 // Its dishes are the entries from `first_entry` on.
 data SizesLine { row: Size, columns: List<Column>, first_entry: Size }
 
-// Under a dish, "Tamanhos: escolha 1" is a group's title and its rule.
-fn is_sizes_line(line: [Token], is_under_dish: Bool) -> Bool {
-  [word, colon, ..] = line else return false
-  if not (word.is_word(["tamanhos", "sizes"]) and colon.is_mark(":")) { return false }
-  not is_under_dish
-    or (not rule.is_rule(line, has_dash: false)
-      and option_list.cut_from_rule(line, has_dash: false) is none)
-}
-
 fn Reader.start_sizes(edit self, listed: [Token], row: Size) -> Meaning {
   proved require @is_sound() and row == @lines.size
   claim @is_ready_for_line() and @dish is none and @texts() == (old self).texts()

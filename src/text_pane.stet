@@ -66,7 +66,7 @@ pub fn style_of(meaning: Meaning) -> Style {
     :sizes(_) => Style { color: :magenta }
     :dish(_, some(_), _) => Style { color: :green, bold: true }
     :dish(_, none, _) | :description(_) => Style { dim: true }
-    :rule(..) => Style { color: :cyan }
+    :pending_rule | :rule(..) => Style { color: :cyan }
     :problem(:size_or_price(_)) => Style { color: :yellow, bold: true }
     :problem(_) => Style { color: :red, bold: true }
   }

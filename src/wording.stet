@@ -6,7 +6,7 @@ import ./reading { Meaning, Offer }
 
 pub fn describe(meaning: Meaning) -> Text {
   match meaning {
-    :blank => ""
+    :blank | :pending_rule => ""
     :section(name) => "Section: {name}"
     :sizes(names) => "Sizes: {names.join(" / ")}"
     :dish(name, prices, :same(_)) => "{price_range(prices)} · {name}"
