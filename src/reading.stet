@@ -1,5 +1,5 @@
 // Reads a whole menu: what each line means, and the dishes that the lines add up to.
-part draft_options, reader, reader_proofs, sizes_line
+part reader, sizes_line, draft_dish, draft_group, draft_options, finishing, reader_proofs
 
 import text_search
 import extra/tui
