@@ -14,6 +14,9 @@ fn name_of(found: BySize<Item>) -> Text { found.first()?.name else panic("it's s
 fn prices_of(found: BySize<Item>) -> BySize<Cents> { found.map(own => own.cents else 0) }
 
 fn DraftDish.add_rule_line(edit self, line: RuleLine, row: Size, margin: Str) {
+  claim if succeeds { @has_rule_at(row) }
+  claim if succeeds and (old self).is_whole() { @is_whole() }
+
   said = {
     sold_out.refuse_in(line.words)
     size_row.read_rule(line.words, @columns)
