@@ -1,10 +1,11 @@
 // Reads the lines that say how a group's options are chosen and charged.
-part name, title
+part title
 
 import text_search
 import unicode
 import ./group { Charge, Terms }
 import ./item
+import ./name { Name, counts_other_than, extras, is_extras_word, is_vague }
 import ./phrases { Phrase }
 import ./problem { Problem }
 import ./tokens { Token }
@@ -20,18 +21,6 @@ pub type Rule {
   is_required: Bool = false,
   is_halves: Bool = false,
 }
-
-// A group with one of these names is optional and unlimited, unless it says otherwise.
-const extras: List<Str> = [
-  "extras", "add-ons", "toppings", "adicionais", "opcionais", "acrescimos", "coberturas",
-  "complementos",
-]
-
-// One "cobertura" or "complemento" isn't an extra.
-const one_extra: List<Str> = ["extra", "add-on", "topping", "adicional", "acrescimo"]
-
-// Nouns that say nothing about which group is meant.
-const vague_nouns: List<Str> = ["option", "options", "item", "items", "opcao", "opcoes", "itens"]
 
 // Returns whether a line is a rule, and not a dish or an option. After a dash it takes more to be
 // one, so that "- Cebola (opcional)" stays an option.
@@ -117,8 +106,8 @@ pub fn read(line: [Token]) -> Rule {
       :pause => continue
       :stray(words) | :unknown(words) => fail Problem.unknown_words(words)
       :name(text) => {
-        if vague_nouns.has(text_search.fold(text)) { continue }
-        name = name_in(line, text)
+        if is_vague(text) { continue }
+        name = Name.in_line(line, text)
         if rule.names.first() is some(first) {
           // In "Extras: escolha 1 queijo", the title names the group and "queijo" is only counted.
           // But what's offered can't contradict even the title.
@@ -146,16 +135,14 @@ fn named(name: Name) -> Rule {
   Rule { names: [name], is_optional: text_search.fold(name.text).words().has("opcionais") }
 }
 
-fn Rule.noun(self) -> Str? { (try @names.first()).text }
-
-// As in "adicionais", "adicional de queijo" or "sabores extras". A word in the middle doesn't
-// count, since it may be a size, as in "sabores da extra grande".
-fn names_extras(noun: Str) -> Bool {
-  name = text_search.fold(noun)
-  [name.cut(' ').0, name.cut_last(' ').1 else name[..]].any(word => is_extras_word(word))
+// This is empty if the group has no name.
+fn Rule.typed_name(self) -> Str {
+  if @names.first() is some(name) { name.text } else { "" }
 }
 
-fn is_extras_word(word: Str) -> Bool { extras.has(word) or one_extra.has(word) }
+fn Rule.is_named_as_extras(self) -> Bool {
+  @names.first() is some(name) and name.starts_or_ends_with_extras()
+}
 
 // Returns all that two rules say, or none if they disagree.
 fn Rule.joined(take self, other: Rule) -> Rule? {
@@ -198,14 +185,12 @@ pub fn Rule.continued_by(self, next: Rule, has_options: Bool) -> Rule? {
   @joined(next)
 }
 
-// Returns whether an offer that could start a group isn't plainly about this one, since neither
-// name starts with the whole of the other.
+// Returns whether an offer that could start a group isn't plainly about this one.
 pub fn Rule.is_in_doubt_with(self, offer: Rule) -> Bool {
   offered = offer.names.first() else return false
   if offer.charge is not some(:sum(_)) { return false }
   own = @names.first() else return true
-  (a, b) = (text_search.fold(own.text), text_search.fold(offered.text))
-  not (a.starts_with(b) or b.starts_with(a) or are_extras(own, offered))
+  not offered.is_plainly(own)
 }
 
 // Returns whether this gives the dearest or the average with no count, and doesn't start a group of
@@ -217,20 +202,20 @@ pub fn Rule.is_charge_below(self, above: Rule) -> Bool {
 }
 
 pub fn Rule.is_of_flavours(self) -> Bool {
-  @is_halves or phrases.mentions_flavours(tokens.split(@noun() else ""))
+  @is_halves or phrases.mentions_flavours(tokens.split(@typed_name()))
 }
 
 pub fn Rule.name(self) -> Text {
-  noun = @noun() else return if @is_halves { "Flavours" } else { "Options" }
-  first = unicode.first_graphemes(noun, 1)
-  unicode.upper(first) + noun[first.size..]
+  name = @names.first() else return if @is_halves { "Flavours" } else { "Options" }
+  first = unicode.first_graphemes(name.text, 1)
+  unicode.upper(first) + name.text[first.size..]
 }
 
 pub fn Rule.terms(self) -> Terms {
   // No pizza is sold without a flavour, unless the menu says that it may be.
   claim if succeeds {
     if result.charge is :dearest | :average and result.least == 0 {
-      @is_optional or @least == 0 or names_extras(@noun() else "")
+      @is_optional or @least == 0 or @is_named_as_extras()
     }
   }
 
@@ -273,15 +258,15 @@ fn Rule.counts_if_wanted(self) -> (Size, Size) {
   }
 
   if @is_halves { return (2, 2) }
-  noun = text_search.fold(@noun() else "")
-  is_singular = not noun.is_empty() and not noun.words().any(word => word.ends_with("s"))
+  name = text_search.fold(@typed_name())
+  is_singular = not name.is_empty() and not name.words().any(word => word.ends_with("s"))
   has_free = @charge is some(:sum(_))
   if is_singular and not has_free and (@says_choose or @is_required or @is_optional) {
     return (1, 1)
   }
 
-  if @is_required or not (@is_optional or has_free or extras.has(noun)) { fail Problem.how_many }
-  if @says_choose and not (@is_optional or extras.has(noun)) { fail Problem.how_many }
+  if @is_required or not (@is_optional or has_free or extras.has(name)) { fail Problem.how_many }
+  if @says_choose and not (@is_optional or extras.has(name)) { fail Problem.how_many }
   (0, Size.largest())
 }
 
@@ -289,6 +274,6 @@ fn Rule.counts_if_wanted(self) -> (Size, Size) {
 // charged at the dearest or the average is what the dish is made of, as a pizza's flavours are.
 fn Rule.needs_one(self) -> Bool {
   makes_the_dish =
-    @is_halves or (@charge is some(:dearest | :average) and not names_extras(@noun() else ""))
+    @is_halves or (@charge is some(:dearest | :average) and not @is_named_as_extras())
   @is_required or (makes_the_dish and not @is_optional)
 }
