@@ -82,17 +82,13 @@ fn is_halves_clause(found: [Phrase], at: Size) -> Bool {
 
 fn starts_clause(found: [Phrase], at: Size) -> Bool { at == 0 or found[at - 1] is :pause }
 
-fn is_counted(found: [Phrase], at: Size) -> Bool {
-  not starts_clause(found, at) or found.get(at + 1) is some(:charge(_))
-}
-
 // Every word has to be understood, since one that was skipped could change the price.
 pub fn read(line: [Token]) -> Rule {
   if phrases.counts_measure(line) { fail Problem.counts_measure }
   if item.has_price(line) { fail Problem.priced_rule }
   if may_be_dish(line) { fail Problem.dish_or_group }
   found = phrases.find(line)
-  var rule = Rule {}, has_title = false
+  var rule = Rule {}
   for at, phrase in found {
     said = match phrase {
       :choose => Rule { says_choose: true }
@@ -105,21 +101,10 @@ pub fn read(line: [Token]) -> Rule {
       :charge(charge) => Rule { charge }
       :pause => continue
       :stray(words) | :unknown(words) => fail Problem.unknown_words(words)
+      :name(text) if is_vague(text) => continue
       :name(text) => {
-        if is_vague(text) { continue }
         name = Name.in_line(line, text)
-        if rule.names.first() is some(first) {
-          // In "Extras: escolha 1 queijo", the title names the group and "queijo" is only counted.
-          // But what's offered can't contradict even the title.
-          is_only_counted = has_title and is_counted(found, at)
-          is_offered = found.get(at + 1) is some(:charge(:sum(_)))
-          others = rule.names[if is_only_counted and not is_offered { 1 } else { 0 }..]
-          if not ((is_only_counted or name.is_same_kind(first)) and name.agrees_with(others)) {
-            fail Problem.unknown_words(text)
-          }
-        }
-
-        if at == 0 and found.get(1) is some(:pause) { has_title = true }
+        if not fits_names_before(name, rule.names, found, at) { fail Problem.unknown_words(text) }
         named(name)
       }
     }

@@ -30,3 +30,24 @@ fn starts_with_rule(line: [Token], found: [Phrase]) -> Bool {
     else => false
   }
 }
+
+// Returns whether the name that's `found[at]` is about the same group as those before it.
+fn fits_names_before(name: Name, before: [Name], found: [Phrase], at: Size) -> Bool {
+  first = before.first() else return true
+  if not (starts_with_title(found) and is_counted(found, at)) {
+    return name.is_same_kind(first) and name.agrees_with(before)
+  }
+
+  // In "Extras: escolha 1 queijo", the title names the group and "queijo" is only counted. But
+  // what's offered can't contradict even the title.
+  is_offered = found.get(at + 1) is some(:charge(:sum(_)))
+  name.agrees_with(if is_offered { before } else { before[1..] })
+}
+
+fn starts_with_title(found: [Phrase]) -> Bool {
+  found is [:name(text), :pause, ..] and not is_vague(text)
+}
+
+fn is_counted(found: [Phrase], at: Size) -> Bool {
+  not starts_clause(found, at) or found.get(at + 1) is some(:charge(_))
+}
