@@ -4,6 +4,7 @@ part item_terms
 import ./money { Cents }
 import ./problem { Problem, Query }
 import ./tokens { Token }
+import ./units { large_units, small_units }
 
 pub data Item {
   name: Text,
@@ -13,16 +14,6 @@ pub data Item {
 }
 
 type Role = price | name | unclear
-
-// Units that may be given to two places, as a price is.
-const large_units: List<Str> = [
-  "l", "lt", "lts", "litro", "litros", "litre", "litres", "liter", "liters",
-  "kg", "quilo", "quilos", "kilo", "kilos",
-]
-
-const small_units: List<Str> = [
-  "ml", "oz", "g", "gr", "grs", "grama", "cm", "inch", "un", "und", "unid", "unidade", "pc", "pcs",
-]
 
 // These end in s, but they follow a price as readily as a count, as in "Borda 3 simples".
 const not_plurals: List<Str> = ["gratis", "menos", "simples", "plus", "less"]
@@ -148,9 +139,7 @@ pub fn may_follow_price(token: Token) -> Bool { token.kind is :mark or token.is_
 pub fn is_in_name(line: [Token], at: Size) -> Bool { role(line, at) is :name }
 
 // A single letter is left out, since it may be a size.
-pub fn is_unit(token: Token) -> Bool {
-  token.key.size > 1 and (token.is_word(large_units) or token.is_word(small_units))
-}
+pub fn is_unit(token: Token) -> Bool { token.key.size > 1 and units.is_known_in_names(token) }
 
 // Returns whether "e" or "and" stands between other words, outside quotes and brackets.
 pub fn joins_two_names(line: [Token]) -> Bool {
@@ -276,7 +265,7 @@ fn qualifier_in(line: [Token]) -> Problem? {
 
   [.., amount, unit] = words[..] else return none
   is_amount = amount.is_word(amounts) or amount.text.bytes.any(byte => byte.is_digit())
-  if unit.is_word(["kg", "quilo", "kilo"]) and not is_amount { :price_by_weight } else { none }
+  if unit.is_word(units.kilos) and not is_amount { :price_by_weight } else { none }
 }
 
 fn ends_in(words: [Token], endings: [Str]) -> Bool {

@@ -1,21 +1,11 @@
 // Tells a note such as "2 a 3 pessoas" or "até 15h" from a rule, by what it counts.
 part of phrases
 
+// Of the words for people, only these make a note even when they're apart from its count, and keep
+// "até 2 pessoas" from being a rule inside a name.
 const people: List<Str> = ["people", "pessoas"]
+
 const serving_words: List<Str> = ["serve", "serves"]
-
-const hours: List<Str> = [
-  "h", "hs", "hr", "hrs", "hora", "horas", "hour", "hours", "am", "pm", "o'clock", "o’clock",
-]
-
-// Each of these may have an s after it.
-const measures: List<Str> = hours + [
-  "pessoa", "person", "people", "pess", "ppl", "pax", "adulto", "adult", "crianca", "child",
-  "children", "convidado", "guest", "min", "minuto", "minute", "mg", "g", "gr", "grama", "gram",
-  "kg", "quilo", "kilo", "quilograma", "kilograma", "kilogram", "oz", "ounce", "onca", "lb",
-  "pound", "libra", "ml", "mililitro", "millilitre", "milliliter", "cl", "l", "lt", "litro",
-  "litre", "liter", "fl", "pint", "quart", "gallon",
-]
 
 // Returns whether a rule counts people, time, weight or volume, which nobody chooses among.
 pub fn counts_measure(line: [Token]) -> Bool {
@@ -67,8 +57,7 @@ fn is_measure(line: [Token], at: Size) -> Bool {
     and token.key.starts_with("h")
     and token.key.get(1)?.is_digit() == true
   is_hour_and_minutes
-    or measures.has(token.key)
-    or measures.has(token.key.trim_suffix("s"))
+    or units.is_measure(token.key)
     or tokens.join(line[at..].first_items(3)).lower_ascii() is "a.m" | "p.m"
 }
 
@@ -81,7 +70,7 @@ fn is_in_time_of_day(line: [Token], at: Size) -> Bool {
     and minutes.kind is :number
     and minutes.text.size == 2
     and minutes.start == hour.end + 1
-    and line[at + 2..].first_where(next => next.kind is not :mark)?.is_word(hours) != false
+    and line[at + 2..].first_where(next => next.kind is not :mark)?.is_word(units.hours) != false
 }
 
 // In "escolha 1 G" the G is "grande", and "choose 1 pound cake" counts cakes. A plural or a

@@ -4,6 +4,7 @@ part measures
 import ./group { Charge }
 import ./item
 import ./tokens { Token }
+import ./units
 
 pub type Phrase =
   | choose
@@ -181,8 +182,7 @@ fn ends_name(line: [Token], at: Size, count_at: Size) -> Bool {
   line[at].text.lower_ascii() == "max"
     and term_of(before) is :word
     and not line[at + 1].is_mark(".")
-    and (item.is_unit(counted)
-      or counted.is_word(["l", "g"])
+    and (units.is_known_in_names(counted)
       or (not rest.any(token => token.is_mark(":")) and item.has_price(rest)))
 }
 
