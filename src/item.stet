@@ -21,7 +21,7 @@ const not_plurals: List<Str> = ["gratis", "menos", "simples", "plus", "less"]
 pub const each_words: List<Str> = ["each", "cada"]
 
 // These may come between "cada" and a price.
-const after_each: List<Str> = ["um", "uma", "one", "por", "a", "at", "for"]
+const between_each_and_price: List<Str> = ["um", "uma", "one", "por", "a", "at", "for"]
 
 // Words that make the number before them a price.
 pub const price_words: List<Str> = each_words + ["reais", "real"]
@@ -124,7 +124,7 @@ pub fn has_each_before_price(line: [Token]) -> Bool {
   var follows_each = false
   for at, token in line {
     if is_price(line, at) { return follows_each }
-    if token.kind is :mark | :currency or token.is_word(after_each) { continue }
+    if token.kind is :mark | :currency or token.is_word(between_each_and_price) { continue }
     follows_each = token.is_word(each_words)
   }
 

@@ -1,5 +1,5 @@
 // Finds the phrases that a rule is made of, such as "up to three", in English or Portuguese.
-part measures
+part phrase_words, measures
 
 import ./group { Charge }
 import ./item
@@ -20,120 +20,8 @@ pub type Phrase =
   | stray(Text)    // Words that make no sense in a rule, though they may in a dish's name.
   | unknown(Text)  // Words about choosing or paying that can't be acted on.
 
-// What a word, or a fixed group of words, means.
-type Term =
-  | choose
-  | count(Size)
-  | up_to
-  | at_least
-  | or_more
-  | to
-  | either
-  | dash
-  | first
-  | later
-  | free
-  | halves
-  | charged
-  | optional
-  | required
-  | filler
-  | pause
-  | word
-  | other
-
 // A term, and the tokens that it stands for.
 data Span { term: Term, start: Size, end: Size }
-
-const idioms: List<(List<Str>, Term)> = [
-  (["half", "and", "half"], :halves),
-  (["half", "&", "half"], :halves),
-  (["meio", "a", "meio"], :halves),
-  (["meia", "a", "meia"], :halves),
-  (["up", "to"], :up_to),
-  (["at", "most"], :up_to),
-  (["no", "maximo"], :up_to),
-  (["at", "least"], :at_least),
-  (["no", "minimo"], :at_least),
-  (["pelo", "menos"], :at_least),
-  (["ao", "menos"], :at_least),
-  (["or", "more"], :or_more),
-  (["ou", "mais"], :or_more),
-  (["1", "º"], :first),
-  (["1", "ª"], :first),
-  (["1", "st"], :first),
-]
-
-fn word_term(key: Str) -> Term {
-  match key {
-    "choose" | "pick" | "select" | "escolha" | "escolher" | "selecione" => :choose
-    "one" | "um" | "uma" => :count(1)
-    "two" | "dois" | "duas" => :count(2)
-    "three" | "tres" => :count(3)
-    "four" | "quatro" => :count(4)
-    "five" | "cinco" => :count(5)
-    "six" | "seis" => :count(6)
-    "seven" | "sete" => :count(7)
-    "eight" | "oito" => :count(8)
-    "nine" | "nove" => :count(9)
-    "ten" | "dez" => :count(10)
-    "ate" | "max" | "maximo" | "maximum" => :up_to
-    "min" | "minimo" | "minimum" => :at_least
-    "to" | "a" | "and" | "e" => :to
-    "or" | "ou" => :either
-    "first" | "primeiro" | "primeira" | "primeiros" | "primeiras" => :first
-    "second" | "third" | "last" | "segundo" | "segunda" | "terceiro" | "terceira" => :later
-    "free" | "gratis" | "gratuito" | "gratuita" | "gratuitos" | "gratuitas" => :free
-    "included" | "incluso" | "inclusa" | "inclusos" | "inclusas" => :free
-    "half-and-half" | "meio-a-meio" => :halves
-    "charged" | "priced" | "cobra" | "cobra-se" | "cobrado" | "cobrada" | "cobramos" => :charged
-    "optional" | "opcional" => :optional
-    "required" | "obrigatorio" | "obrigatoria" | "obrigatorios" | "obrigatorias" => :required
-    "the" | "an" | "your" | "of" | "from" | "between" | "at" | "by" | "is" | "are" => :filler
-    "any" | "exactly" | "only" | "following" | "exatamente" | "apenas" | "somente" => :filler
-    "o" | "os" | "as" | "seu" | "sua" | "seus" | "suas" | "sao" | "entre" => :filler
-    "de" | "do" | "da" | "dos" | "das" | "pelo" | "pela" => :filler
-    // In a group's name, these would hide a rule that isn't being followed.
-    "repeat" | "repeats" | "repetir" | "twice" | "same" | "mesmo" | "not" | "no" | "nao" => :other
-    "each" | "cada" | "per" | "unless" | "except" | "exceto" => :other
-    "all" | "both" | "dozen" | "todo" | "toda" | "duzia" => :other
-    else => :word
-  }
-}
-
-const dearer_words: List<Str> = [
-  "dearer", "dearest", "higher", "highest", "expensive", "caro", "cara", "maior",
-]
-
-const average_words: List<Str> = ["average", "mean", "media", "medio"]
-const sizes: List<Str> = ["media", "medio", "maior"]
-
-const paying_words: List<Str> = [
-  "price", "pay", "preco", "valor", "vale", "paga", "prevalece", "pela", "pelo",
-]
-
-const flavour_words: List<Str> = ["flavour", "flavours", "flavor", "flavors", "sabor", "sabores"]
-
-const portion_words: List<Str> = flavour_words
-  + ["half", "halves", "more", "most", "one", "two", "metade", "metades", "mais", "dois", "duas"]
-
-const comparing_words: List<Str> = [
-  "dearer", "dearest", "expensive", "caro", "cheaper", "cheapest", "barato", "average",
-]
-
-// A dish's name may have these, but in a group's they'd hide a rule that isn't being followed.
-const price_talk: List<Str> = paying_words + comparing_words + [
-  "prices", "precos", "valores", "pague", "pagar", "cost", "custo", "charge", "cobrar", "cobranca",
-  "higher", "highest", "cara", "lower", "lowest", "barata", "discount", "desconto",
-  "complimentary", "cortesia", "conta",
-]
-
-const count_talk: List<Str> = [
-  "none", "nenhum", "nenhuma", "fewer", "less", "menos", "if", "se", "caso", "may", "pode",
-  "optionally", "opcionalmente", "mandatory", "obrig", "obrigatoriamente", "repeticao",
-  "couple", "pair", "par", "vontade", "unlimited", "ilimitado",
-  "eleven", "twelve", "fifteen", "twenty", "onze", "doze", "quinze", "vinte",
-]
 
 fn span_at(line: [Token], start: Size) -> Span {
   if limit_at(line, start) is some(limit) { return limit }
@@ -161,7 +49,8 @@ fn limit_at(line: [Token], start: Size) -> Span? {
   has_article = line[start].is_word(["a", "um"])
   at = if has_article or line[start].is_word(["no"]) { start + 1 } else { start }
   word = try line.get(at)
-  if not word.is_word(["min", "minimo", "minimum", "max", "maximo", "maximum"]) { return none }
+  if word.kind is not :word { return none }
+  term = try limit_term(word.key)
 
   end = at + 1 + try line[at + 1..].find_where(token => not (token.is_mark(".:") or is_of(token)))
   if end == at + 1 or (has_article and not is_of(line[at + 1])) { return none }
@@ -169,7 +58,7 @@ fn limit_at(line: [Token], start: Size) -> Span? {
     return none
   }
 
-  if ends_name(line, at, count_at: end) { none } else { Span { term: term_of(word), start, end } }
+  if ends_name(line, at, count_at: end) { none } else { Span { term, start, end } }
 }
 
 fn is_of(token: Token) -> Bool { token.is_word(["de", "of"]) }
@@ -341,7 +230,7 @@ fn charge_in(clause: [Token], before: [Phrase]) -> Phrase? {
 
   // In "escolha 2 batatas (média)", it may as well be a size.
   if not is_about_paying
-      and clause.last_where(token => token.kind is :word)?.is_word(sizes) == true {
+      and clause.last_where(token => token.kind is :word)?.is_word(charge_or_size_words) == true {
     return :stray(tokens.join(clause))
   }
 
@@ -389,9 +278,8 @@ pub fn says_optional_or_required(token: Token) -> Bool {
 // "Sugar-free" counts, since it can't be told from "borda-grátis".
 pub fn says_free(line: [Token]) -> Bool {
   line.any(
-    token => token.kind is :word and token.key.split('-').any(word => {
-      word_term(word) is :free or word.trim_suffix("s") is "incluido" | "incluida"
-    })
+    token => token.kind is :word and token.key.split('-')
+      .any(word => { word_term(word) is :free or free_only_in_options.has(word) })
   )
 }
 
