@@ -79,7 +79,7 @@ fn word_term(key: Str) -> Term {
 }
 
 // Unlike "até", these may have something before their count, as in "mín. 2" or "máximo de 2".
-fn limit_term(key: Str) -> Term? {
+inline fn limit_term(key: Str) -> Term? {
   match key {
     "min" | "minimo" | "minimum" => :at_least
     "max" | "maximo" | "maximum" => :up_to

@@ -25,7 +25,10 @@ pub type Rule {
 // Returns whether a line is a rule, and not a dish or an option. After a dash it takes more to be
 // one, so that "- Cebola (opcional)" stays an option.
 pub fn is_rule(line: [Token], has_dash: Bool) -> Bool {
-  found = phrases.find(line)
+  amount_to_rule(phrases.find(line), line, has_dash)
+}
+
+fn amount_to_rule(found: [Phrase], line: [Token], has_dash: Bool) -> Bool {
   if any at in 0..found.size { gives_instruction(found, at) } { return true }
   if has_dash or item.has_price(line) { return false }
 
@@ -36,10 +39,11 @@ pub fn is_rule(line: [Token], has_dash: Bool) -> Bool {
 
 // Returns whether a line that stands where an option would may have been meant as a rule.
 pub fn may_be_rule(line: [Token], has_dash: Bool) -> Bool {
-  if is_rule(line, has_dash) { return true }
+  found = phrases.find(line)
+  if amount_to_rule(found, line, has_dash) { return true }
   if item.has_price(line) { return false }
 
-  said = phrases.find(line).filter(phrase => phrase is not :pause)
+  said = found.filter(phrase => phrase is not :pause)
   said is [:optional]
     or said.has(:required)
     or is_title(line)
@@ -86,8 +90,8 @@ fn starts_clause(found: [Phrase], at: Size) -> Bool { at == 0 or found[at - 1] i
 pub fn read(line: [Token]) -> Rule {
   if phrases.counts_measure(line) { fail Problem.counts_measure }
   if item.has_price(line) { fail Problem.priced_rule }
-  if may_be_dish(line) { fail Problem.dish_or_group }
   found = phrases.find(line)
+  if counts_other_than_title(line, found) { fail Problem.dish_or_group }
   var rule = Rule {}
   for at, phrase in found {
     said = match phrase {

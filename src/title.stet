@@ -1,9 +1,10 @@
 // Tells a group's title, as in "Molhos (escolha 1 molho)", from a dish's name with a rule after it.
 part of rule
 
-// Returns whether a rule has a title and then counts something else.
-pub fn may_be_dish(line: [Token]) -> Bool {
-  found = phrases.find(line)
+// Returns whether a line may be a dish's name and its rule, as "Marmita (escolha 1 carne)" may.
+pub fn may_be_dish(line: [Token]) -> Bool { counts_other_than_title(line, phrases.find(line)) }
+
+fn counts_other_than_title(line: [Token], found: [Phrase]) -> Bool {
   [:name(name), ..] = found else return false
   if starts_with_rule(line, found) { return false }
 
