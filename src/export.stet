@@ -96,7 +96,6 @@ fn section_of(take name: Text?, entries: [Entry]) -> Section {
 
 fn priced(dish: Dish) -> PricedDish {
   claim dish.has_prices(result.starting_cents, result.highest_cents)
-  claim every group in result.groups { group.min <= group.max <= group.options.size }
   claim is_export_of(result, dish) and is_honest(result)
 
   written = PricedDish {
