@@ -1,17 +1,17 @@
-// Types a minimum or a maximum in each of its spellings. " | " stands for a new line.
+// Types a minimum or a maximum in each of its spellings.
 import ./drawn_rules { maximum_spellings, minimum_spellings }
 import ./export { Menu }
 import ./sizes { dishes, prices, problems, read }
 
 test "a minimum between a title and its list is in the starting price" {
   limit = each("mín. 2 opções", "mínimo de 2 opções", "mínimo: 2 itens")
-  expect prices("Prato 20,00 | Acompanhamentos ({limit}): farofa, salada, fritas 4,00 cada")
+  expect prices("Prato 20,00\nAcompanhamentos ({limit}): farofa, salada, fritas 4,00 cada")
     == [("Prato", 2800, 3200)]
 }
 
 test "mín. may have a row of counts" {
   group = "Complementos (mín. 1 / 2 itens): granola 2,00, paçoca 3,00"
-  expect prices("tamanhos: P, G | Açaí 10,00 / 15,00 | {group}")
+  expect prices("tamanhos: P, G\nAçaí 10,00 / 15,00\n{group}")
     == [("Açaí (P)", 1200, 1500), ("Açaí (G)", 2000, 2000)]
 }
 
@@ -27,7 +27,7 @@ test "a limit on a line of its own isn't an option" {
     ("máximo de 1 item", 2000, 2400),
     ("mín. 1, máx. 2 itens", 2200, 2700),
   )
-  menu = "Prato 20,00 | Complementos | {limit} | Granola 2,00 | Paçoca 3,00 | Morango 4,00"
+  menu = "Prato 20,00\nComplementos\n{limit}\nGranola 2,00\nPaçoca 3,00\nMorango 4,00"
   expect prices(menu) == [("Prato", lowest, highest)]
   expect dishes(menu)[0].groups[0].options.size == 3
 }
@@ -52,7 +52,7 @@ const shapes: List<Str> = [
   "Marmita (<MIN> 2 carnes)",
   "Coxinha (<MIN> 10 unidades) 1,50",
   "Molhos (<MAX> 2 cada)",
-  "adicionais | - Ovo (<MAX> 2 unidades) 2,00",
+  "adicionais\n- Ovo (<MAX> 2 unidades) 2,00",
 ]
 
 // Returns the export, or else the lines that block it.
@@ -65,9 +65,9 @@ fn outcome(shape: Str, minimum: Str, maximum: Str) -> (Menu?, List<Size>) {
 
 test "each spelling of a limit is followed or refused just as its plain word is" {
   (shape, options) =
-    (each(shapes), each("", ": A 1,00, B, C 2,00 cada", ": A, B 2,00", " | A 1,00 | B 2,00 | C"))
-  for above in ["", "Complementos | ", "escolha 1 carne | Bife 3,00 | "] {
-    menu = "tamanhos: P, G | Prato 20,00 / 30,00 | {above}{shape}{options}"
+    (each(shapes), each("", ": A 1,00, B, C 2,00 cada", ": A, B 2,00", "\nA 1,00\nB 2,00\nC"))
+  for above in ["", "Complementos\n", "escolha 1 carne\nBife 3,00\n"] {
+    menu = "tamanhos: P, G\nPrato 20,00 / 30,00\n{above}{shape}{options}"
     plain = outcome(menu, "mínimo", "máximo")
     for at, minimum in minimum_spellings {
       expect outcome(menu, minimum, maximum_spellings[at]) == plain
@@ -89,12 +89,12 @@ test "a name may end in Max or Máximo, before its size or its price" {
 
 test "an option may end in Max, before its size" {
   option = "Pepsi Max{each(" de 2 litros", " de 2 L", ": 600 ml")}"
-  expect prices("Combo 20,00 | escolha 1{each(": ", " | ", " | - ")}{option}")
+  expect prices("Combo 20,00\nescolha 1{each(": ", "\n", "\n- ")}{option}")
     == [("Combo", 2000, 2000)]
 }
 
 test "a limit may come straight after a group's name" {
   limit = each("máx:", "MÁX de", "max.", "Max:", "max of")
-  expect prices("Prato 20,00 | Molhos {limit} 1 molho: alho 2,00, mel 3,00")
+  expect prices("Prato 20,00\nMolhos {limit} 1 molho: alho 2,00, mel 3,00")
     == [("Prato", 2000, 2300)]
 }

@@ -1,42 +1,41 @@
-// Types two rules whose names may or may not mean the same thing. " | " stands for a new line.
+// Types two rules whose names may or may not mean the same thing.
 import ./sizes { dishes, prices, problems }
 
-const pizzas = "- Mussarela 40,00 | - Calabresa 45,00"
+const pizzas = "- Mussarela 40,00\n- Calabresa 45,00"
 
 test "an offer of a small pizza doesn't give away a large one" {
   (rule, offer) = ("escolha 1 pizza grande", "1 pizza broto grátis")
-  expect problems("Combo 10,00 | {rule} | {pizzas} | {offer}") == [(5, :no_options)]
-  expect problems("Combo 10,00 | {offer} | {rule} | {pizzas}") == [(2, :no_options)]
-  expect problems("Combo 10,00 | {rule}, {offer} | {pizzas}")
-    == [(2, :unknown_words("pizza broto"))]
+  expect problems("Combo 10,00\n{rule}\n{pizzas}\n{offer}") == [(5, :no_options)]
+  expect problems("Combo 10,00\n{offer}\n{rule}\n{pizzas}") == [(2, :no_options)]
+  expect problems("Combo 10,00\n{rule}, {offer}\n{pizzas}") == [(2, :unknown_words("pizza broto"))]
 }
 
 test "an offer of salami doesn't give away a salad" {
-  menu = "Prato 20,00 | escolha 1 salada | primeiro salame grátis | - Verde 4,00 | - Caesar 6,00"
+  menu = "Prato 20,00\nescolha 1 salada\nprimeiro salame grátis\n- Verde 4,00\n- Caesar 6,00"
   expect problems(menu) == [(2, :too_few_options(1, 0))]
 }
 
 test "a group with no options is short, even above a rule whose name starts alike" {
   menu = each(
-    "Combo 10,00 | escolha 2 pizzas salgadas | pizza doce (opcional): chocolate 15,00",
-    "Prato 20,00 | escolha 2 saladas | salame (opcional): italiano 5,00",
+    "Combo 10,00\nescolha 2 pizzas salgadas\npizza doce (opcional): chocolate 15,00",
+    "Prato 20,00\nescolha 2 saladas\nsalame (opcional): italiano 5,00",
   )
   expect problems(menu) == [(2, :too_few_options(2, 0))]
 }
 
 test "an offer may leave out words of its group's name" {
   offer = each("primeira pizza grátis", "1 pizza grande grátis")
-  expect prices("Combo 10,00 | escolha 2 pizzas grandes | {pizzas} | {offer}")
+  expect prices("Combo 10,00\nescolha 2 pizzas grandes\n{pizzas}\n{offer}")
     == [("Combo", 5500, 5500)]
 }
 
 test "an offer may have the singular, or another word for extras" {
   (rule, lowest) = each(
-    ("escolha 2 porções | primeira porção grátis", 2500),
-    ("escolha 2 pastéis | primeiro pastel grátis", 2500),
-    ("adicionais | primeira cobertura grátis", 2000),
+    ("escolha 2 porções\nprimeira porção grátis", 2500),
+    ("escolha 2 pastéis\nprimeiro pastel grátis", 2500),
+    ("adicionais\nprimeira cobertura grátis", 2000),
   )
-  expect prices("Prato 20,00 | {rule} | - Ovo 2,00 | - Bacon 5,00") == [("Prato", lowest, 2500)]
+  expect prices("Prato 20,00\n{rule}\n- Ovo 2,00\n- Bacon 5,00") == [("Prato", lowest, 2500)]
 }
 
 // Each is a singular and its plural. No two in a list are the same thing.
@@ -70,11 +69,11 @@ const in_english: List<(Str, Str)> = [
 
 // <R> demands two, <O> makes the first free, and <L> lists the options.
 const layouts: List<Str> = [
-  "<R> | <O> | <L>", "<O> | <R> | <L>", "<R> | <L> | <O>", "<R>, <O> | <L>", "<R> (<O>) | <L>",
+  "<R>\n<O>\n<L>", "<O>\n<R>\n<L>", "<R>\n<L>\n<O>", "<R>, <O>\n<L>", "<R> (<O>)\n<L>",
 ]
 
 fn expect_joined(layout: Str, rule: Str, offer: Str, is_joined: Bool) {
-  menu = "Combo 10,00 | {layout.replace("<R>", rule).replace("<O>", offer).replace("<L>", pizzas)}"
+  menu = "Combo 10,00\n{layout.replace("<R>", rule).replace("<O>", offer).replace("<L>", pizzas)}"
   Log.line("{menu}")
   if is_joined {
     expect prices(menu) == [("Combo", 5500, 5500)]
@@ -96,7 +95,7 @@ test "only the options of the same thing meet a group's demand" {
   (things, rule) = each((in_portuguese, "escolha 2 _"), (in_english, "choose 2 _"))
   (own, other) = (each(things), each(things))
   for next in ["_ (opcional)", "_ (required)", "first _ free", "up to 2 _"] {
-    menu = "Combo 10,00 | {rule.replace("_", own.1)} | {next.replace("_", other.0)}: A, B 2,00"
+    menu = "Combo 10,00\n{rule.replace("_", own.1)}\n{next.replace("_", other.0)}: A, B 2,00"
     Log.line("{menu}")
     expect problems(menu) == if own == other { [] } else { [(2, :too_few_options(2, 0))] }
   }
@@ -104,14 +103,14 @@ test "only the options of the same thing meet a group's demand" {
 
 test "a shorter name between two others doesn't make them the same thing" {
   layout = each(
-    "Pizzas: | <R> | <O> | <L>",
-    "Pizzas: | <O> | <R> | <L>",
-    "Pizzas (<R>) | <L> | <O>",
-    "Pizzas da casa (<R>) | <L> | <O>",
-    "<O> | Pizzas (<R>) | <L>",
-    "Pizzas: <R>, <O> | <L>",
-    "Nossas pizzas (<O>, <R>) | <L>",
-    "pizzas (required) | <R> | <O> | <L>",
+    "Pizzas:\n<R>\n<O>\n<L>",
+    "Pizzas:\n<O>\n<R>\n<L>",
+    "Pizzas (<R>)\n<L>\n<O>",
+    "Pizzas da casa (<R>)\n<L>\n<O>",
+    "<O>\nPizzas (<R>)\n<L>",
+    "Pizzas: <R>, <O>\n<L>",
+    "Nossas pizzas (<O>, <R>)\n<L>",
+    "pizzas (required)\n<R>\n<O>\n<L>",
   )
   (rule, same, other) = each(
     ("escolha 2 pizzas grandes", "1 pizza grande grátis", "1 pizza broto grátis"),
@@ -143,17 +142,17 @@ test "an offer may leave out any word of a name but the noun that's counted" {
 
 test "a title, a word for extras or a rule with no noun needn't have the other's words" {
   (rule, offer) = each(
-    ("Pizzas da casa: | escolha 2 pizzas grandes", "1 pizza da casa grátis"),
+    ("Pizzas da casa:\nescolha 2 pizzas grandes", "1 pizza da casa grátis"),
     ("Pizzas da casa (escolha 2 pizzas grandes)", "1 pizza grátis"),
-    ("Acompanhamentos: | escolha 2 guarnições", "primeiro acompanhamento grátis"),
+    ("Acompanhamentos:\nescolha 2 guarnições", "primeiro acompanhamento grátis"),
     ("Adicionais: escolha 2 queijos", "primeira opção grátis"),
     ("escolha 2 adicionais de queijo", "first topping free"),
     ("escolha 2 adicionais doces", "primeiro adicional simples grátis"),
-    ("Adicionais | Molhos: | escolha 2 molhos", "primeiro adicional grátis"),
+    ("Adicionais\nMolhos:\nescolha 2 molhos", "primeiro adicional grátis"),
     ("escolha 2", "1 pizza broto grátis"),
     ("escolha 2 pizzas grandes", "primeira grátis"),
   )
-  expect_joined(each("<R> | <O> | <L>", "<R> | <L> | <O>"), rule, offer, is_joined: true)
+  expect_joined(each("<R>\n<O>\n<L>", "<R>\n<L>\n<O>"), rule, offer, is_joined: true)
 }
 
 test "below a group's options, an offer with a longer name, or of extras, starts its own group" {
@@ -163,7 +162,7 @@ test "below a group's options, an offer with a longer name, or of extras, starts
     ("escolha 1 pão", "1 pão de alho grátis"),
     ("choose 1 premium topping", "first topping free"),
   )
-  expect prices("Wings 20,00 | {rule}: A 2,00 | {offer} | - B 1,00 | - C 3,00")
+  expect prices("Wings 20,00\n{rule}: A 2,00\n{offer}\n- B 1,00\n- C 3,00")
     == [("Wings", 2200, 2500)]
 }
 
@@ -172,28 +171,27 @@ test "extra large is a size, and not a word for extras" {
   expect_joined(each(layouts), "choose 2 extra large pizzas", offer, is_joined: false)
 }
 
-const two_options = "- A 2,00 | - B 3,00"
+const two_options = "- A 2,00\n- B 3,00"
 
 test "an offer that isn't plainly of the group above it has to end the dish" {
   (rule, offer) =
     each(("escolha 2 molhos", "1 molho especial grátis"), ("escolha 2 pães", "primeiro pão grátis"))
-  menu = "Prato 20,00 | {rule} | {two_options} | {offer}"
+  menu = "Prato 20,00\n{rule}\n{two_options}\n{offer}"
   expect prices(menu) == [("Prato", 2300, 2300)]
-  expect problems("{menu} | Suco 5,00") is [(6, problem)]
+  expect problems("{menu}\nSuco 5,00") is [(6, problem)]
     and problem.message().starts_with("Does the offer above start a group?")
 }
 
 test "a dish may follow an offer that's plainly of the group above it" {
-  expect prices(
-    "Prato 20,00 | escolha 2 molhos | {two_options} | primeiro molho grátis | Suco 5,00"
-  ) == [("Prato", 2300, 2300), ("Suco", 500, 500)]
+  expect prices("Prato 20,00\nescolha 2 molhos\n{two_options}\nprimeiro molho grátis\nSuco 5,00")
+    == [("Prato", 2300, 2300), ("Suco", 500, 500)]
 }
 
 test "a word for extras joins names only if it's first, but lets a group be empty if it's last" {
-  offer = "primeiro adicional grátis | {two_options}"
-  expect prices("Açaí 15,00 | escolha 2 extras de fruta | {offer}") == [("Açaí", 1800, 1800)]
-  expect problems("Açaí 15,00 | escolha 2 frutas extras | {offer}") == [(2, :too_few_options(2, 0))]
+  offer = "primeiro adicional grátis\n{two_options}"
+  expect prices("Açaí 15,00\nescolha 2 extras de fruta\n{offer}") == [("Açaí", 1800, 1800)]
+  expect problems("Açaí 15,00\nescolha 2 frutas extras\n{offer}") == [(2, :too_few_options(2, 0))]
 
-  averaged = "Açaí 15,00 | até 2 frutas extras, pela média | {two_options}"
+  averaged = "Açaí 15,00\naté 2 frutas extras, pela média\n{two_options}"
   expect prices(averaged) == [("Açaí", 1500, 1800)] and dishes(averaged)[0].groups[0].min == 0
 }

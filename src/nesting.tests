@@ -1,15 +1,15 @@
-// Indents a line below an option. " | " stands for a new line, and "→" for four spaces.
+// Indents a line below an option. "→" stands for four spaces.
 import ./sizes { prices, problems }
 
 fn indented(menu: Str) -> Text { menu.replace("→", "    ") }
 
 test "a list inside a list is refused" {
-  steak = "Prato 20,00 | escolha 1 carne | - Bife 8,00"
+  steak = "Prato 20,00\nescolha 1 carne\n- Bife 8,00"
   menu = each(
-    "{steak} | →escolha 1 ponto | →- Mal passado | →- Bem passado | - Frango 2,00",
-    "{steak} | →- Mal passado | →- Bem passado | - Frango 2,00",
-    "{steak} | →com queijo 2,00",
-    "Pizza | escolha 1 sabor | Mussarela 40,00 | →molho, queijo | escolha 1 borda: simples 2,00",
+    "{steak}\n→escolha 1 ponto\n→- Mal passado\n→- Bem passado\n- Frango 2,00",
+    "{steak}\n→- Mal passado\n→- Bem passado\n- Frango 2,00",
+    "{steak}\n→com queijo 2,00",
+    "Pizza\nescolha 1 sabor\nMussarela 40,00\n→molho, queijo\nescolha 1 borda: simples 2,00",
   )
   expect problems(indented(menu)) is [(4, problem)]
     and problem.message().contains("can't have choices of its own")
@@ -17,9 +17,9 @@ test "a list inside a list is refused" {
 }
 
 test "a whole dish may be indented in steps" {
-  meats = "→escolha 1 carne | →→- Bife 8,00 | →→→> Acebolado | →→- Frango 2,00"
-  cooking = "→escolha 1 ponto | →→- Mal passado | →→- Bem passado"
-  expect prices(indented("Prato 20,00 | {meats} | {cooking}")) == [("Prato", 2200, 2800)]
+  meats = "→escolha 1 carne\n→→- Bife 8,00\n→→→> Acebolado\n→→- Frango 2,00"
+  cooking = "→escolha 1 ponto\n→→- Mal passado\n→→- Bem passado"
+  expect prices(indented("Prato 20,00\n{meats}\n{cooking}")) == [("Prato", 2200, 2800)]
 }
 
 // Each has the columns that it takes on the screen.
@@ -38,13 +38,13 @@ const indents: List<(Str, Int)> = [
 test "a line is inside an option just when it's two or more columns further in" {
   ((outer, columns), (inner, further)) = (each(indents), each(indents))
   dash = each("", "- ", "•   ")
-  option = "Prato 20,00 | escolha 1 carne | {outer}{dash}Bife 8,00"
-  for between in ["", " | > Acebolado | \t\t> Com alho"] {
+  option = "Prato 20,00\nescolha 1 carne\n{outer}{dash}Bife 8,00"
+  for between in ["", "\n> Acebolado\n\t\t> Com alho"] {
     rules: List<Text> = ["escolha 1 ponto: mal, bem", "primeira grátis"]
     for line in rules + ["{dash}Frango 2,00", "Suco 5,00"] {
-      menu = "{option}{between} | {inner}{line}"
+      menu = "{option}{between}\n{inner}{line}"
       Log.line("{menu}")
-      last = menu.count(" | ") + 1
+      last = menu.count("\n") + 1
       is_set_out_as_option = columns > 0 and "{outer}{dash}" == inner
       expect problems(menu)
         == if further >= columns + 2 {
@@ -60,20 +60,20 @@ test "a line is inside an option just when it's two or more columns further in" 
 
 test "an option that's sold out or has a row can't have choices either" {
   option = each("Bife 8,00 (esgotado)", "Bife - / 8,00")
-  menu = "tamanhos: P, G | Prato 20,00 / 30,00 | adicionais | - {option} | →- Mal passado"
+  menu = "tamanhos: P, G\nPrato 20,00 / 30,00\nadicionais\n- {option}\n→- Mal passado"
   expect problems(indented(menu)) is [(5, _)]
 }
 
 test "a description, a heading or a divider may be indented, and so may what follows a list" {
   rest = each(
-    " | - Bife 8,00 | →> Acebolado | Suco 5,00",
-    " | - Bife 8,00 | →# Bebidas | →Suco 5,00",
-    " | - Bife 8,00 | →--- | →Suco 5,00",
-    " | - Bife 8,00 | → | →Suco 5,00",
-    ": Bife 8,00 | →Suco 5,00",
-    ": Bife 8,00 | > Acebolado | →Suco 5,00",
-    " | - Bife 8,00 | escolha 1 ponto | →- Mal passado | Suco 5,00",
+    "\n- Bife 8,00\n→> Acebolado\nSuco 5,00",
+    "\n- Bife 8,00\n→# Bebidas\n→Suco 5,00",
+    "\n- Bife 8,00\n→---\n→Suco 5,00",
+    "\n- Bife 8,00\n→\n→Suco 5,00",
+    ": Bife 8,00\n→Suco 5,00",
+    ": Bife 8,00\n> Acebolado\n→Suco 5,00",
+    "\n- Bife 8,00\nescolha 1 ponto\n→- Mal passado\nSuco 5,00",
   )
-  expect prices(indented("Prato 20,00 | escolha 1 carne{rest}"))
+  expect prices(indented("Prato 20,00\nescolha 1 carne{rest}"))
     == [("Prato", 2800, 2800), ("Suco", 500, 500)]
 }

@@ -1,4 +1,4 @@
-// Types notes on servings, times and amounts, which look like rules. " | " stands for a new line.
+// Types notes on servings, times and amounts, which look like rules.
 import ./sizes { prices, problems }
 
 test "a note below a dish doesn't take the next dishes as its options" {
@@ -12,20 +12,20 @@ test "a note below a dish doesn't take the next dishes as its options" {
     "até 40 minutos",
     "1 a 2 kg",
   )
-  expect problems("Moqueca 90,00 | {note} | Bobó 80,00 | Vatapá 70,00") is [(2, problem)]
+  expect problems("Moqueca 90,00\n{note}\nBobó 80,00\nVatapá 70,00") is [(2, problem)]
     and problem.message().contains("description")
-  expect prices("Moqueca 90,00 | > {note} | Bobó 80,00 | Vatapá 70,00")
+  expect prices("Moqueca 90,00\n> {note}\nBobó 80,00\nVatapá 70,00")
     == [("Moqueca", 9000, 9000), ("Bobó", 8000, 8000), ("Vatapá", 7000, 7000)]
 }
 
 test "a dish or an option may say how many it serves" {
   expect prices("Bobó para 2 pessoas 80,00") == [("Bobó para 2 pessoas", 8000, 8000)]
-  expect prices("Moqueca | escolha 1 tamanho | - 2 pessoas 90,00 | - 4 pessoas 160,00")
+  expect prices("Moqueca\nescolha 1 tamanho\n- 2 pessoas 90,00\n- 4 pessoas 160,00")
     == [("Moqueca", 9000, 16000)]
 }
 
 test "portions can't be told from a choice" {
-  expect prices("Moqueca 90,00 | 2 a 3 porções | Bobó 80,00 | Vatapá 70,00")
+  expect prices("Moqueca 90,00\n2 a 3 porções\nBobó 80,00\nVatapá 70,00")
     == [("Moqueca", 24000, 24000)]
 }
 
@@ -60,19 +60,19 @@ const counts: List<Str> = [
 
 const places: List<Str> = [
   "Moqueca 90,00",
-  "Moqueca 90,00 | > Com pirão",
-  "Moqueca 90,00 | escolha 1: arroz, pirão",
-  "Moqueca 90,00 | escolha 1 | - Arroz",
-  "Moqueca 90,00 | escolha 1 | Arroz",
+  "Moqueca 90,00\n> Com pirão",
+  "Moqueca 90,00\nescolha 1: arroz, pirão",
+  "Moqueca 90,00\nescolha 1\n- Arroz",
+  "Moqueca 90,00\nescolha 1\nArroz",
 ]
 
 fn expect_refused_as_note(note: Str) {
   for above in places {
-    for below in [" | Bobó 80,00 | Vatapá 70,00", " | escolha 1 molho: alho 2,00", ""] {
-      menu = "{above} | {note}{below}"
+    for below in ["\nBobó 80,00\nVatapá 70,00", "\nescolha 1 molho: alho 2,00", ""] {
+      menu = "{above}\n{note}{below}"
       Log.line("{menu}")
       expect problems(menu) is [(line, problem)]
-        and line == above.count(" | ") + 2
+        and line == above.count("\n") + 2
         and problem.message().contains("Make it a description")
     }
   }
@@ -87,7 +87,7 @@ test "an offer of people, time, weight or volume is refused as a note" {
   // "Min" is also a word for a minimum, so it never makes an offer.
   measure = each(measures.filter(word => word is not "min" | "min."))
   expect_refused_as_note(each("2 {measure} grátis", "first {measure} free"))
-  expect problems("Moqueca 90,00 | 2 min grátis") is [(2, :size_or_price(_))]
+  expect problems("Moqueca 90,00\n2 min grátis") is [(2, :size_or_price(_))]
 }
 
 test "a time of day, or a count of who's served, is refused as a note" {
@@ -112,8 +112,8 @@ test "a unit is counted even with another word after it" {
 }
 
 test "a row of counts can't count people either" {
-  menu = "tamanhos: P, G | Moqueca 90,00 / 160,00 | {each("até", "mínimo")} 1 / 2 pessoas"
-  expect problems("{menu} | Bobó 80,00 | Vatapá 70,00") is [(3, _)]
+  menu = "tamanhos: P, G\nMoqueca 90,00 / 160,00\n{each("até", "mínimo")} 1 / 2 pessoas"
+  expect problems("{menu}\nBobó 80,00\nVatapá 70,00") is [(3, _)]
 }
 
 test "a group's name may have a measure that isn't what's counted" {
@@ -132,26 +132,26 @@ test "a group's name may have a measure that isn't what's counted" {
     "Happy hour (mín 1 máx 1)",
     "Hora do lanche (máx 1 mín 1)",
   )
-  expect prices("Combo 10,00 | {rule} | - A 1,00 | - B 2,00") == [("Combo", 1100, 1200)]
+  expect prices("Combo 10,00\n{rule}\n- A 1,00\n- B 2,00") == [("Combo", 1100, 1200)]
 }
 
 test "an option with a dash or a price, or in a list, may serve up to so many people" {
   options = each(
-    " | - até 2 pessoas | - até 4 pessoas 70,00",
-    " | até 2 pessoas 0,00 | até 4 pessoas 70,00",
+    "\n- até 2 pessoas\n- até 4 pessoas 70,00",
+    "\naté 2 pessoas 0,00\naté 4 pessoas 70,00",
     ": até 2 pessoas, até 4 pessoas 70,00",
   )
-  expect prices("Moqueca 90,00 | escolha 1 tamanho{options}") == [("Moqueca", 9000, 16000)]
+  expect prices("Moqueca 90,00\nescolha 1 tamanho{options}") == [("Moqueca", 9000, 16000)]
 }
 
 test "a list may start with a number, straight after its colon" {
   first = each("10 unidades", "12. Frango", "70% cacau")
-  expect prices("Coxinha | escolha 1:{first} 9,00, 20 unidades 16,00") == [("Coxinha", 900, 1600)]
+  expect prices("Coxinha\nescolha 1:{first} 9,00, 20 unidades 16,00") == [("Coxinha", 900, 1600)]
 }
 
 test "a name and a rule don't know all the same units" {
   expect prices("Pizza 35 cm 40,00") == [("Pizza 35 cm", 4000, 4000)]
   expect problems("Chope 30 cl 9,00") is [(1, :size_or_price(query))] and query.number == "30"
-  expect problems("Chope 9,00 | até 30 cl") == [(2, :counts_measure)]
-  expect prices("Prato 20,00 | até 2 unidades: A 2,00, B 3,00") == [("Prato", 2000, 2500)]
+  expect problems("Chope 9,00\naté 30 cl") == [(2, :counts_measure)]
+  expect prices("Prato 20,00\naté 2 unidades: A 2,00, B 3,00") == [("Prato", 2000, 2500)]
 }

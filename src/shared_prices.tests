@@ -1,10 +1,10 @@
-// Types lists in which "cada" could charge the wrong options. " | " stands for a new line.
+// Types lists in which "cada" could charge the wrong options.
 import sim
 import ./drawn_menus { with_mark_if }
 import ./drawn_rules { one_of }
 import ./sizes { dishes, prices, problems }
 
-const crusts = "Pizza 40,00 | escolha 1 borda"
+const crusts = "Pizza 40,00\nescolha 1 borda"
 
 test "cada doesn't charge for an option that says it's free" {
   free = each("sem borda (grátis)", "simples grátis", "simples (inclusa)", "plain (free)")
@@ -19,15 +19,15 @@ test "an option may be given as 0,00, be in a list with no cada, or have its nam
     "sem borda (grátis), catupiry 8,00, cheddar 8,00",
   )
   expect prices("{crusts}: {listed}") == [("Pizza", 4000, 4800)]
-  expect prices(`Prato 20,00 | choose 1 drink: "cola sugar free", juice 5,00 each`)
+  expect prices("Prato 20,00\nchoose 1 drink: \"cola sugar free\", juice 5,00 each")
     == [("Prato", 2500, 2500)]
 }
 
 test "cada before a price doesn't leave the other options free" {
   cheeses = "escolha 1 queijo: cheddar, prato, mussarela"
   group = each("{cheeses}, cada 3,00", "adicionais: ovo, bacon cada 3,00")
-  expect problems("Prato 20,00 | {group}") is [(2, _)]
-  expect prices("Prato 20,00 | {cheeses} 3,00, cada") == [("Prato", 2300, 2300)]
+  expect problems("Prato 20,00\n{group}") is [(2, _)]
+  expect prices("Prato 20,00\n{cheeses} 3,00, cada") == [("Prato", 2300, 2300)]
 }
 
 const free_words: List<Str> = [
@@ -68,7 +68,7 @@ test "a list is refused just when cada reaches something free, and is otherwise 
 ) {
   kinds = List.filled_by(1 + Sim.below(5), _ => sim.one_of(Kind.all))
   listed = List.filled_by(kinds.size, at => typed_option(kinds[at], at))
-  menu = "Prato 20,00 | adicionais: {listed.join(one_of([", ", "; ", " ou "]))}"
+  menu = "Prato 20,00\nadicionais: {listed.join(one_of([", ", "; ", " ou "]))}"
   Log.line("{menu}")
   meant = List.filled_by(kinds.size, at => price_of_first(kinds[at..]))
   if meant.has(none) {
@@ -90,7 +90,7 @@ test "however cada is put just before a price, its list is refused" {
     " 3,00", " R$ 3", ": 3,00", " +3", " - 3 reais", " (R$ 3,00)", " (esgotado) 3,00", " 3,00 cada",
   ] {
     for rest in ["", ", mel 1,00"] {
-      menu = "Prato 20,00 | adicionais: ovo, bacon{start}{price}{rest}"
+      menu = "Prato 20,00\nadicionais: ovo, bacon{start}{price}{rest}"
       Log.line("{menu}")
       expect problems(menu) is [(2, problem)] and problem.message().contains("3,00 cada")
     }
@@ -98,6 +98,6 @@ test "however cada is put just before a price, its list is refused" {
 }
 
 test "cada is part of a name in quotes, on an option's own line, or before another word" {
-  option = each(`: bacon "cada" 3,00`, " | - bacon cada 3,00", ": bacon de cada dia 3,00")
-  expect prices("Prato 20,00 | adicionais{option}") == [("Prato", 2000, 2300)]
+  option = each(`: bacon "cada" 3,00`, "\n- bacon cada 3,00", ": bacon de cada dia 3,00")
+  expect prices("Prato 20,00\nadicionais{option}") == [("Prato", 2000, 2300)]
 }

@@ -1,4 +1,4 @@
-// Types menus with sold-out options, and reads back the export. " | " stands for a new line.
+// Types menus with sold-out options, and reads back the export.
 import ./export { PricedOption }
 import ./sizes { dishes, prices, problems, reading_of }
 
@@ -14,7 +14,7 @@ fn options(menu: Str) -> List<Text> {
 
 // Its fourth line is the steak's.
 fn lunch(steak: Str) -> Text {
-  "Prato feito 20,00 | escolha 1 carne | - Frango | - {steak} | > Acebolado | - Peixe 5,00"
+  "Prato feito 20,00\nescolha 1 carne\n- Frango\n- {steak}\n> Acebolado\n- Peixe 5,00"
 }
 
 test "a sold-out option is exported with its name, description and price" {
@@ -42,22 +42,22 @@ test "the mark may follow the name or the price, however they're typed" {
     "Bife 3,00 _ cada",
     `"Bife" _ 3,00`,
   )
-  menu = "Prato 20,00 | até 2{each(": ", " | ", " |   ", " | - ")}{line.replace("_", mark)}"
+  menu = "Prato 20,00\naté 2{each(": ", "\n", "\n  ", "\n- ")}{line.replace("_", mark)}"
   expect options(menu) == ["Bife 300*"]
 }
 
 test "a mark in a list is for one option, which still shares a price" {
-  menu = "Açaí 12,00 | até 2 coberturas: granola (esgotada), paçoca 2,00 cada, morango 4,00,"
+  menu = "Açaí 12,00\naté 2 coberturas: granola (esgotada), paçoca 2,00 cada, morango 4,00,"
     + " nutella 6,00"
   expect prices(menu) == [("Açaí", 1200, 2200)]
   expect options(menu) == ["granola 200*, paçoca 200, morango 400, nutella 600"]
-  expect options("Suco 8,00 | extras: mel, gelo 2,00 cada (esgotados) / vitamina E (sold out)")
+  expect options("Suco 8,00\nextras: mel, gelo 2,00 cada (esgotados) / vitamina E (sold out)")
     == ["mel 200, gelo 200*, vitamina E 0*"]
 }
 
 fn pizza(tuna: Str) -> Text {
-  "tamanhos: P, M, G | Pizza | escolha 1 sabor | - Mussarela 30,00 / 40,00 / 50,00 | - {tuna}"
-    + " | - Camarão 52,00 / 62,00 / 75,00"
+  "tamanhos: P, M, G\nPizza\nescolha 1 sabor\n- Mussarela 30,00 / 40,00 / 50,00\n- {tuna}"
+    + "\n- Camarão 52,00 / 62,00 / 75,00"
 }
 
 test "the mark holds in every size that has the option" {
@@ -72,30 +72,29 @@ test "the mark holds in every size that has the option" {
 }
 
 test "an option that's typed twice has a mark for each line" {
-  expect options(
-    "tamanhos: P, G | Pizza 30,00 | extras | - Ovo - / 3,00 (esgotado) | - Ovo 2,00 / -"
-  ) == ["Ovo 200", "Ovo 300*"]
+  expect options("tamanhos: P, G\nPizza 30,00\nextras\n- Ovo - / 3,00 (esgotado)\n- Ovo 2,00 / -")
+    == ["Ovo 200", "Ovo 300*"]
   expect problems(lunch("Frango (esgotado)")) == [(4, :repeated_option("Frango"))]
 }
 
 test "neither price is of an order with a sold-out option" {
-  menu = "Pizza | meio a meio, cobra-se o mais caro | - Atum 30,00 (esgotado) | - Milho 40,00"
-    + " | - Palmito 45,00 | - Camarão 70,00 (esgotado)"
+  menu = "Pizza\nmeio a meio, cobra-se o mais caro\n- Atum 30,00 (esgotado)\n- Milho 40,00"
+    + "\n- Palmito 45,00\n- Camarão 70,00 (esgotado)"
   expect prices(menu) == [("Pizza", 4500, 4500)]
   expect dishes(menu)[0].starting_order == [["Milho", "Palmito"]]
-  expect prices("Suco | escolha 1: água (esgotada), uva 5,00") == [("Suco", 500, 500)]
+  expect prices("Suco\nescolha 1: água (esgotada), uva 5,00") == [("Suco", 500, 500)]
 }
 
 test "a group that has too few options left blocks the export" {
-  menu = "Prato 20,00 | escolha 2: arroz, feijão (esgotado)"
+  menu = "Prato 20,00\nescolha 2: arroz, feijão (esgotado)"
   expect problems(menu) == [(2, :too_few_left(2, 1, 1))]
   expect reading_of(menu, 2).starts_with("Demands 2 but offers 1, with 1 sold out.")
-  expect problems("tamanhos: P, G | Suco | escolha 1 | - Uva 5,00 (esgotada) | - Caju - / 6,00")
+  expect problems("tamanhos: P, G\nSuco\nescolha 1\n- Uva 5,00 (esgotada)\n- Caju - / 6,00")
     == [(3, :in_size("P", :too_few_left(1, 0, 1)))]
 }
 
 test "an optional group is kept when all of it is sold out" {
-  menu = "tamanhos: P, G | Pizza 30,00 | borda opcional | - Catupiry - / 7,00 (esgotado)"
+  menu = "tamanhos: P, G\nPizza 30,00\nborda opcional\n- Catupiry - / 7,00 (esgotado)"
   expect options(menu) == ["", "Catupiry 700*"] and dishes(menu)[1].groups[0].max == 0
   expect prices(menu) == [("Pizza (P)", 3000, 3000), ("Pizza (G)", 3000, 3000)]
   expect reading_of(menu, 3) == "P: no options / G: all sold out · Borda"
@@ -120,7 +119,7 @@ test "the mark's words are refused anywhere else in an option" {
     "Bife (esgotado) 3,00 (esgotado)",
   )
   expect problems(lunch(line)) == [(4, :misplaced_mark)]
-  expect problems("Prato 20,00 | escolha 1: frango, {line}, peixe") == [(2, :misplaced_mark)]
+  expect problems("Prato 20,00\nescolha 1: frango, {line}, peixe") == [(2, :misplaced_mark)]
   expect reading_of(lunch(line), 4).contains("put (esgotado) or (sold out) just after its name")
 }
 
@@ -132,23 +131,23 @@ test "a mark inside a row isn't given to every size" {
 test "a dish, a rule or a size can't be marked" {
   expect problems(lunch("Bife").replace("carne", "carne (esgotada)")) == [(2, :misplaced_mark)]
   expect problems("Feijoada {each("(esgotada) 30,00", "30,00 sold out")}") == [(1, :misplaced_mark)]
-  expect problems("tamanhos: P (esgotado), G | Suco 5,00 / 8,00")
+  expect problems("tamanhos: P (esgotado), G\nSuco 5,00 / 8,00")
     == [(1, :misplaced_mark), (2, :no_sizes_line)]
   rule = each("Adicionais (esgotados)", "até 2 (esgotados): mel", "Molhos (sold out): até 2")
-  expect problems("Prato 20,00 | escolha 1 | Arroz | {rule}") == [(4, :misplaced_mark)]
+  expect problems("Prato 20,00\nescolha 1\nArroz\n{rule}") == [(4, :misplaced_mark)]
 }
 
 test "a marked option is checked as any other is" {
   expect problems(lunch(each("Bife 3 (esgotado)", "Bife (esgotado) 3"))) is [(4, :size_or_price(_))]
   row = each("1,00 / 2,00", "(1,00 / 2,00)")
-  expect problems("tamanhos: P, G | Suco 5,00 / 8,00 | extras: mel {row} (esgotado)")
+  expect problems("tamanhos: P, G\nSuco 5,00 / 8,00\nextras: mel {row} (esgotado)")
     == [(3, :row_in_list)]
 }
 
 test "in quotes, a description or a heading, the words mark nothing" {
   expect options(lunch(`"Bife (esgotado)" 3,00`)) == ["Frango 0, Bife (esgotado) 300, Peixe 500"]
   described = lunch("Bife 3,00").replace("Acebolado", "Esgotado aos domingos")
-  expect options("# Pratos (sold out) | {described}") == ["Frango 0, Bife 300, Peixe 500"]
+  expect options("# Pratos (sold out)\n{described}") == ["Frango 0, Bife 300, Peixe 500"]
   name = each("Inesgotados", "Soldado out", "Unsold out", "Bife (esgotou)")
   expect options(lunch(name)) == ["Frango 0, {name} 0, Peixe 500"]
 }
