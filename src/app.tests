@@ -1,5 +1,6 @@
 import json
 import ./export { PricedDish }
+import ./helpers { all_dishes }
 import ./problem { Query }
 
 // Returns what Ctrl-E would write, or none if the export is blocked.
@@ -7,7 +8,7 @@ fn App.exported_dishes(edit self) -> List<PricedDish>? {
   @export()
   some(:export(written)) = @request.take() else return none
   menu = json.try_decode<export.Menu>(written) else panic("the export can't be read back")
-  menu.sections.flat_map(section => copy section.dishes)
+  all_dishes(menu)
 }
 
 // Returns the name and the price of the dish or the option that has "Coca" in its name.

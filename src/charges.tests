@@ -3,16 +3,11 @@ import sim
 import ./drawn_rules { one_of, typed_charge }
 import ./export { Charging }
 import ./group { Charge }
-import ./reading
+import ./helpers { groups_of, read }
 
 // Returns how each group is charged, or none if the menu is refused.
 fn charges_of(lines: [Str]) -> List<Charge>? {
-  text = "Prato 10,00\n{lines.join("\n")}"
-  Log.line("{text}")
-  found = reading.read(text)
-  if not found.problem_rows().is_empty() { return none }
-  [:ready(listing)] = found.entries else panic("an option has become a dish")
-  listing.servings[0].dish.groups.map(group => group.charge)
+  (try groups_of("Prato 10,00\n{lines.join("\n")}")).map(group => group.charge)
 }
 
 const upper_options: List<Str> = [": A 3,00, B 4,00", "\n- A 3,00\n- B 4,00", "\nA 3,00\nB 4,00"]
@@ -68,7 +63,7 @@ test "a charge below options is their group's if that's the first or the flavour
     expect charges
       == List.filled_by(are_flavours.size, at => if at == above { meant } else { :sum(0) })
   } else {
-    expect reading.read(text).problem_rows() == [lines[..=above].join("\n").lines().size + 1]
+    expect read(text).problem_rows() == [lines[..=above].join("\n").lines().size + 1]
   }
 }
 
@@ -76,7 +71,7 @@ test "a charge is refused below a later group that has one of its own" {
   own = each("primeiro grátis", "pela média", "cobra-se o mais caro")
   below = each("", "\nescolha 2\n- E 1,00\n- F 2,00")
   groups = "escolha 2 sabores: A 3,00, B 4,00\naté 2 molhos, {own}: C 1,00, D 2,00"
-  expect reading.read("Prato 10,00\n{groups}\ncobra-se o mais caro{below}").problem_rows() == [3]
+  expect read("Prato 10,00\n{groups}\ncobra-se o mais caro{below}").problem_rows() == [3]
 }
 
 test "an offer, or a charge with a count or a group of its own, may follow any group" {

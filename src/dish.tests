@@ -1,13 +1,8 @@
-import ./group { Charge, Option, Terms }
-
-fn group_of(least: Size, most: Size, charge: Charge, prices: [Cents]) -> Group {
-  options = List.filled_by(prices.size, i => Option { name: "{i}", cents: prices[i], position: i })
-  Group.of("Test", Terms { least, most, charge }, options) else panic("it offers too few")
-}
+import ./helpers { group_of }
 
 fn pizza() -> Dish {
-  crust = group_of(1, 1, :sum(0), [800, 300])
-  toppings = group_of(0, 2, :sum(1), [200, 500, 400])
+  crust = group_of(1, 1, :sum(0), [800, 300]) else panic("it offers enough")
+  toppings = group_of(0, 2, :sum(1), [200, 500, 400]) else panic("it offers enough")
   Dish { name: "Pizza", base: 4000, groups: [crust, toppings] }
 }
 

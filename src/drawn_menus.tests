@@ -5,8 +5,8 @@ import sim
 import unicode
 import ./drawn_rules { DrawnRule, draw_free_toppings, draw_rule, one_of }
 import ./export { Menu, OptionGroup, PricedDish, PricedOption, Section }
+import ./helpers { exported, read }
 import ./problem { Problem }
-import ./reading
 
 // What a customer would pay for these choices.
 fn model_bill(group: OptionGroup, chosen: [Int]) -> Int {
@@ -247,9 +247,7 @@ fn expect_starting_order(dish: PricedDish) {
 }
 
 fn expect_exported_as_drawn(typed: TypedMenu) {
-  text = typed.lines.join("\n")
-  Log.line("{text}")
-  written = export.menu_of(reading.read(text)).to_json()
+  written = exported(typed.lines.join("\n")).to_json()
   var menu = json.try_decode<Menu>(written) else panic("the export can't be read back")
 
   // Options may tie for the starting order, and no rule says what a group is called.
@@ -278,9 +276,7 @@ test "in any menu, just the groups that are short are marked, and they block the
   typed = draw_menu(may_be_short: true)
   first = typed.short_rules.first() else return expect_exported_as_drawn(typed)
 
-  text = typed.lines.join("\n")
-  Log.line("{text}")
-  found = reading.read(text)
+  found = read(typed.lines.join("\n"))
   expect found.problem_rows() == typed.short_rules.map(short => short.0)
   for (row, problem) in typed.short_rules { expect found.lines[row].meaning == :problem(problem) }
 

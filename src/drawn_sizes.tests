@@ -3,7 +3,7 @@ import sim
 import ./drawn_menus { draw_cents, draw_name, typed_price, with_mark_if }
 import ./drawn_rules { draw_rule, draw_rule_with_rows, one_of }
 import ./export { PricedDish }
-import ./reading
+import ./helpers { all_dishes, dishes, exported, read }
 
 const size_names: List<Str> = ["Broto", "Média", "500 ml", "G"]
 
@@ -81,13 +81,6 @@ fn Typed.add_group(edit self, starts_with_row: Bool) {
   }
 }
 
-// Returns none if it's refused.
-fn exported(lines: [Text]) -> List<PricedDish>? {
-  Log.line("{lines.join("\n")}")
-  menu = export.menu_of(reading.read(lines.join("\n"))) catch _ { return none }
-  menu.sections.flat_map(section => copy section.dishes)
-}
-
 test "each size is exported as it would be if typed alone, or is named as the problem" (
   _seed: u64,
 ) {
@@ -95,16 +88,17 @@ test "each size is exported as it would be if typed alone, or is named as the pr
   var expected = List<PricedDish>(), refused = List<Str>()
   for size, lines in typed.alone {
     own = lines else continue
-    if exported(own) is some(dishes) {
-      expected.append(dishes)
+    if (exported(own.join("\n")) catch _ { none }) is some(menu) {
+      expected.append(all_dishes(menu))
     } else {
       refused.push(size_names[size])
     }
   }
 
-  found = reading.read(typed.table.join("\n"))
+  table = typed.table.join("\n")
+  found = read(table)
   if refused.is_empty() {
-    expect exported(typed.table) == expected
+    expect dishes(table) == expected
     lowest = expected.map(dish => dish.starting_cents).min()
     highest = expected.map(dish => dish.highest_cents).max()
     expect found.lines[1].meaning is :dish(_, some((low, high)), _)
@@ -113,7 +107,7 @@ test "each size is exported as it would be if typed alone, or is named as the pr
     return
   }
 
-  expect exported(typed.table) is none
+  expect exported(table) fails _
   for row in found.problem_rows() {
     expect match found.lines[row].meaning {
       :problem(:in_size(size, :too_few_options(..) | :too_few_left(..))) => refused.has(size)

@@ -1,4 +1,5 @@
-fn exported(text: Str) -> Menu { menu_of(reading.read(text)) }
+import ./helpers { all_dishes, exported, only_dish, option_prices, price_range, read }
+import ./sample_menus { two_flavour_pizza }
 
 test "a dish is exported with its groups as typed, and the order that its price is for" {
   menu = """
@@ -93,22 +94,6 @@ test "in any order of lines, the export is refused or has them all" (choices: Ch
   }
 }
 
-fn only_dish(text: Str) -> PricedDish {
-  [section] = exported(text).sections else panic("the menu has one section")
-  [dish] = section.dishes else panic("the menu has one dish")
-  dish
-}
-
-// Returns the starting and highest prices of a menu's only dish.
-fn price_range(text: Str) -> (Int, Int) {
-  dish = only_dish(text)
-  (dish.starting_cents, dish.highest_cents)
-}
-
-fn option_prices(text: Str) -> List<Int> {
-  only_dish(text).groups.flat_map(group => group.options.map(option => option.cents))
-}
-
 test "a price with cada is also that of the options listed before it" {
   burger = "X-Burger 20,00\nescolha 1 queijo: cheddar, prato, mussarela R$ 3,00 cada"
   expect option_prices(burger) == [300, 300, 300] and price_range(burger) == (2300, 2300)
@@ -177,16 +162,9 @@ test "any list exports as it would with each option's price on a line of its own
 }
 
 test "a pizza of up to two flavours starts with one" {
-  pizza = """
-    Pizza grande
-    escolha até 2 sabores, cobra-se o mais caro
-    - Mussarela 40,00
-    - Calabresa 45,00
-    - Camarão 62,00
-    escolha 1 borda: simples 2,00, catupiry 8,00
-    """
-  dish = only_dish(pizza)
-  expect price_range(pizza) == (4200, 7000) and (dish.groups[0].min, dish.groups[0].max) == (1, 2)
+  dish = only_dish(two_flavour_pizza)
+  expect price_range(two_flavour_pizza) == (4200, 7000)
+    and (dish.groups[0].min, dish.groups[0].max) == (1, 2)
   expect dish.starting_order == [["Mussarela"], ["simples"]]
 }
 
@@ -239,7 +217,7 @@ test "wherever its charge is given, a group is empty only if its rule allows tha
 test "a surcharge isn't exported as a dish" {
   menu = "Suco 8,00\nCom leite +2,00"
   expect exported(menu) fails :unsettled(1)
-  expect reading.read(menu).problem_rows() == [1]
+  expect read(menu).problem_rows() == [1]
 }
 
 test "a surcharge may be an option, and a dish may have a plus in its name" {
@@ -258,7 +236,7 @@ test "wherever a surcharge is typed, it's an option's price or it blocks the exp
     for second in shapes {
       lines = ["Prato 20,00", first.replace("_", "Um"), second.replace("_", "Outro"), added]
       menu = exported(lines.join("\n")) catch _ { continue }
-      dishes = menu.sections.flat_map(section => copy section.dishes)
+      dishes = all_dishes(menu)
       expect dishes.all(dish => not dish.name.starts_with("Leite"))
       option = dishes.last()?.groups.last()?.options.last() else panic("it's in no group")
       expect option.name.starts_with("Leite") and option.cents == 200
@@ -270,7 +248,7 @@ const marmita = "Marmita 20,00\nescolha 2 acompanhamentos: arroz 1,00, feijão 2
 
 test "a list that ends in 'this e that' isn't exported" {
   expect exported("{marmita}, farofa e salada") fails :unsettled(1)
-  expect reading.read("{marmita}, farofa e salada").problem_rows() == [1]
+  expect read("{marmita}, farofa e salada").problem_rows() == [1]
 }
 
 test "a comma makes two options, and quotes or an earlier place in the list make one" {
@@ -292,7 +270,7 @@ test "any list that ends as a sentence does is refused, and exports whole once i
   ending = "{each("Outro", `"Outro"`, "Outro (com sal)")} {last.typed_price()}{each("", ";")}"
   run_together = "{listed} {each("e", "and", "E")} {ending}"
   expect exported(run_together) fails :unsettled(_)
-  expect reading.read(run_together).problem_rows() == [listed.count("\n")]
+  expect read(run_together).problem_rows() == [listed.count("\n")]
   expect option_prices("{listed}, {ending}").size == options.size + 1
 }
 
@@ -311,7 +289,7 @@ test "a price in centavos isn't exported as a free option" {
     each("50 centavos", "+50 CENTAVOS", "(50 cents)", "1 centavo", "R$ 50 centavos", "50centavos")
   menu = "Pastel 8,00\nescolha 1 molho{each(": ", "\n- ")}Alho {price}"
   expect exported(menu) fails :unsettled(_)
-  expect reading.read(menu).lines.last()?.meaning == :problem(:price_in_centavos)
+  expect read(menu).lines.last()?.meaning == :problem(:price_in_centavos)
 }
 
 test "a rule between a title and its list isn't part of the first option" {
@@ -347,5 +325,5 @@ test "a slash between sizes, or after a price, still starts an option" {
 test "two options aren't joined because the first ends in a letter" {
   listed = each("Vitamina C/Vitamina D", "Suco p/Suco g", "S/L", "Suco P/ Suco G")
   menu = "Prato 20,00\nescolha 1: {listed} 3,00"
-  expect reading.read(menu).lines[1].meaning == :problem(:unclear_slash)
+  expect read(menu).lines[1].meaning == :problem(:unclear_slash)
 }

@@ -1,6 +1,6 @@
 // Types an extra wherever a dish could start. It mustn't be sold alone. The words for extras
 // are read alike in both languages.
-import ./reading
+import ./helpers { read }
 import ./wording
 
 const places: List<Str> = [
@@ -20,8 +20,7 @@ fn expect_sold_alone(name: Str, is_sold: Bool) {
   for above in places {
     for price in prices {
       text = "{above}{name}{price}"
-      Log.line("{text}")
-      found = reading.read(text)
+      found = read(text)
       if is_sold {
         expect found.lines.last()?.meaning is some(:dish(_, some((300, 300)), _))
       } else {
@@ -70,7 +69,7 @@ test "a dish may have a word for extras among others" {
 
 test "an option may still say that it's optional, or be called an extra" {
   option = each("Borda (opcional) 3,00", "Adicional 3,00")
-  found = reading.read("Pizza 40,00\naté 1{each("\n- ", "\n", ": ")}{option}")
+  found = read("Pizza 40,00\naté 1{each("\n- ", "\n", ": ")}{option}")
   expect found.lines[0].meaning == :dish("Pizza", (4000, 4300), :same(4000))
 }
 
@@ -100,7 +99,7 @@ const shapes: List<Str> = [
 
 // What each line is read as, with the word taken out of its names.
 fn meanings(lines: [Str], word: Str) -> List<Text> {
-  found = reading.read("Açaí 15,00\n{lines.join("\n").replace("_", word)}")
+  found = read("Açaí 15,00\n{lines.join("\n").replace("_", word)}")
   found.lines.map(line => wording.describe(line.meaning).lower_ascii().replace(word, "_"))
 }
 

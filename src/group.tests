@@ -1,22 +1,6 @@
-// `sold_out` has positions in `prices`.
-fn group_of(
-  least: Size,
-  most: Size,
-  charge: Charge,
-  prices: [Cents],
-  sold_out: [Int] = [],
-) -> Group? {
-  options = List.filled_by(prices.size, i => Option {
-    name: "{i}",
-    cents: prices[i],
-    is_sold_out: sold_out.has(i),
-    position: i,
-  })
+import ./helpers { group_of }
 
-  Group.of("Test", Terms { least, most: max(least, most), charge }, options)
-}
-
-fn price_range(
+fn price_bounds(
   least: Size,
   most: Size,
   charge: Charge,
@@ -28,27 +12,27 @@ fn price_range(
 }
 
 test "two required sides cost at least the two cheapest" {
-  expect price_range(2, 2, :sum(0), [400, 0, 600, 150]) == (150, 1000)
+  expect price_bounds(2, 2, :sum(0), [400, 0, 600, 150]) == (150, 1000)
 }
 
 test "the free topping is the cheapest one chosen" {
-  expect price_range(0, 3, :sum(1), [500, 200, 300, 400]) == (0, 900)
-  expect price_range(2, 2, :sum(1), [500, 200, 300]) == (300, 500)
-  expect price_range(1, 2, :sum(5), [500, 200]) == (0, 0)
+  expect price_bounds(0, 3, :sum(1), [500, 200, 300, 400]) == (0, 900)
+  expect price_bounds(2, 2, :sum(1), [500, 200, 300]) == (300, 500)
+  expect price_bounds(1, 2, :sum(5), [500, 200]) == (0, 0)
 }
 
 test "two halves charged at the dearer start at the second cheapest flavour" {
-  expect price_range(2, 2, :dearest, [5200, 4000, 4500]) == (4500, 5200)
+  expect price_bounds(2, 2, :dearest, [5200, 4000, 4500]) == (4500, 5200)
 }
 
 test "an average is rounded up, and is highest with the fewest choices" {
-  expect price_range(2, 2, :average, [4000, 4001, 5000]) == (4001, 4501)
-  expect price_range(1, 3, :average, [4000, 4001, 5000]) == (4000, 5000)
+  expect price_bounds(2, 2, :average, [4000, 4001, 5000]) == (4001, 4501)
+  expect price_bounds(1, 3, :average, [4000, 4001, 5000]) == (4000, 5000)
 }
 
 test "a group can't demand more than it offers, but may allow more" {
-  expect price_range(3, 3, :sum(0), [100, 200]) is none
-  expect price_range(0, 5, :sum(0), [100, 200]) == (0, 300)
+  expect price_bounds(3, 3, :sum(0), [100, 200]) is none
+  expect price_bounds(0, 5, :sum(0), [100, 200]) == (0, 300)
 }
 
 test "a choice with too few, too many, a repeat or a stranger isn't allowed" {
@@ -58,9 +42,9 @@ test "a choice with too few, too many, a repeat or a stranger isn't allowed" {
 }
 
 test "a sold-out option is in no price, and doesn't make up a group's count" {
-  expect price_range(1, 1, :sum(0), [100, 200, 300, 400], sold_out: [0, 3]) == (200, 300)
-  expect price_range(2, 2, :sum(0), [100, 200], sold_out: [1]) is none
-  expect price_range(0, 2, :sum(0), [100, 200], sold_out: [0, 1]) == (0, 0)
+  expect price_bounds(1, 1, :sum(0), [100, 200, 300, 400], sold_out: [0, 3]) == (200, 300)
+  expect price_bounds(2, 2, :sum(0), [100, 200], sold_out: [1]) is none
+  expect price_bounds(0, 2, :sum(0), [100, 200], sold_out: [0, 1]) == (0, 0)
 }
 
 // The rules as README.md words them, for prices in any order.
@@ -109,6 +93,6 @@ test "prices agree with trying every choice" (
     expect group.price(picks) == totals.last()
   }
 
-  range = price_range(least, least + more, charge, prices, sold_out)
+  range = price_bounds(least, least + more, charge, prices, sold_out)
   expect range.map(pair => pair.0) == totals.min() and range.map(pair => pair.1) == totals.max()
 }

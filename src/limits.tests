@@ -1,7 +1,7 @@
 // Types a minimum or a maximum in each of its spellings.
 import ./drawn_rules { maximum_spellings, minimum_spellings }
 import ./export { Menu }
-import ./sizes { dishes, prices, problems, read }
+import ./helpers { dishes, prices, problems, read }
 
 test "a minimum between a title and its list is in the starting price" {
   limit = each("mín. 2 opções", "mínimo de 2 opções", "mínimo: 2 itens")
@@ -58,7 +58,6 @@ const shapes: List<Str> = [
 // Returns the export, or else the lines that block it.
 fn outcome(shape: Str, minimum: Str, maximum: Str) -> (Menu?, List<Size>) {
   menu = shape.replace("<MIN>", minimum).replace("<MAX>", maximum)
-  Log.line("{menu}")
   found = read(menu)
   (export.menu_of(found) catch _ { none }, found.problem_rows())
 }

@@ -1,5 +1,5 @@
 // Types two rules whose names may or may not mean the same thing.
-import ./sizes { dishes, prices, problems }
+import ./helpers { dishes, prices, problems }
 
 const pizzas = "- Mussarela 40,00\n- Calabresa 45,00"
 
@@ -74,7 +74,6 @@ const layouts: List<Str> = [
 
 fn expect_joined(layout: Str, rule: Str, offer: Str, is_joined: Bool) {
   menu = "Combo 10,00\n{layout.replace("<R>", rule).replace("<O>", offer).replace("<L>", pizzas)}"
-  Log.line("{menu}")
   if is_joined {
     expect prices(menu) == [("Combo", 5500, 5500)]
   } else {
@@ -96,7 +95,6 @@ test "only the options of the same thing meet a group's demand" {
   (own, other) = (each(things), each(things))
   for next in ["_ (opcional)", "_ (required)", "first _ free", "up to 2 _"] {
     menu = "Combo 10,00\n{rule.replace("_", own.1)}\n{next.replace("_", other.0)}: A, B 2,00"
-    Log.line("{menu}")
     expect problems(menu) == if own == other { [] } else { [(2, :too_few_options(2, 0))] }
   }
 }

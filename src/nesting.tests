@@ -1,5 +1,5 @@
 // Indents a line below an option. "→" stands for four spaces.
-import ./sizes { prices, problems }
+import ./helpers { prices, problems }
 
 fn indented(menu: Str) -> Text { menu.replace("→", "    ") }
 
@@ -43,7 +43,6 @@ test "a line is inside an option just when it's two or more columns further in" 
     rules: List<Text> = ["escolha 1 ponto: mal, bem", "primeira grátis"]
     for line in rules + ["{dash}Frango 2,00", "Suco 5,00"] {
       menu = "{option}{between}\n{inner}{line}"
-      Log.line("{menu}")
       last = menu.count("\n") + 1
       is_set_out_as_option = columns > 0 and "{outer}{dash}" == inner
       expect problems(menu)

@@ -1,21 +1,4 @@
-// Returns each dish's name, lowest price and highest price.
-fn prices(text: Str) -> List<(Text, Int, Int)> {
-  expect problems(text).is_empty()
-  read(text).lines.filter_map(line => {
-    :dish(name, some((lowest, highest)), _) = line.meaning else return none
-    (name, lowest, highest)
-  })
-}
-
-// Returns each problem, with its line counted from 1.
-fn problems(text: Str) -> List<(Int, Problem)> {
-  var found = List<(Int, Problem)>()
-  for row, line in read(text).lines {
-    if line.meaning is :problem(problem) { found.push((row + 1, problem)) }
-  }
-
-  found
-}
+import ./helpers { prices, problems }
 
 test "a menu with the spec's three rules is priced" {
   menu = """

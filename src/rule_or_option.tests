@@ -1,7 +1,7 @@
 // Types a line among a group's options, where it could be taken for the wrong thing.
 import ./drawn_rules { draw_rule }
 import ./group { Group }
-import ./reading
+import ./helpers { groups_of, read }
 
 const margins: List<Str> = ["- ", "* ", "  • ", "  ", "\t"]
 
@@ -9,12 +9,7 @@ const margins: List<Str> = ["- ", "* ", "  • ", "  ", "\t"]
 fn groups_with(line: Str, margin: Str, place: Int) -> List<Group>? {
   var options: List<Text> = ["A 1,00", "B 2,00"]
   options.insert(place, line)
-  text = "Prato 10,00\nescolha 1\n" + options.map(option => margin + option).join("\n")
-  Log.line("{text}")
-  found = reading.read(text)
-  if not found.problem_rows().is_empty() { return none }
-  [:ready(listing)] = found.entries else panic("it isn't one dish")
-  listing.servings[0].dish.groups
+  groups_of("Prato 10,00\nescolha 1\n" + options.map(option => margin + option).join("\n"))
 }
 
 fn expect_one_group_of_three(groups: [Group]) {
@@ -61,7 +56,7 @@ test "what can only be meant as a rule is never a free option" {
   )
   for margin in margins { expect groups_with(line, margin, each(1, 2)) is none }
   listed = "Prato 10,00\nescolha 1: A 1,00, {line}, B 2,00"
-  expect reading.read(listed).problem_rows() == [1]
+  expect read(listed).problem_rows() == [1]
 }
 
 test "a rule that's set off from the options may have a dash" {
@@ -70,8 +65,7 @@ test "a rule that's set off from the options may have a dash" {
     "escolha 2\n- A 1,00\n- B 2,00\n* escolha 1 sabor\n- C 4,00\n* pela média",
     "- escolha 2\n- A 1,00\n- B 2,00\n- escolha 1 sabor\n- C 4,00\n- pela média",
   )
-  expect reading.read("Prato 10,00\n{menu}").lines[0].meaning
-    == :dish("Prato", (1700, 1700), :same(1000))
+  expect read("Prato 10,00\n{menu}").lines[0].meaning == :dish("Prato", (1700, 1700), :same(1000))
 }
 
 test "an option may say that it's optional, or that it's free" {

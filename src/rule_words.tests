@@ -1,12 +1,10 @@
 // Adds to a rule the things that a menu might say about it. Each has to be followed or refused.
 import ./group { Charge, Terms }
-import ./reading
+import ./helpers { accepted }
 
 // Returns none if the menu is refused.
 fn terms_of(rule: Str) -> Terms? {
-  Log.line("{rule}")
-  found = reading.read("Prato 10,00\n{rule}\n- A 1,00\n- B 2,00\n- C 3,00")
-  if not found.problem_rows().is_empty() { return none }
+  found = try accepted("Prato 10,00\n{rule}\n- A 1,00\n- B 2,00\n- C 3,00")
   :rule(_, :same(offer)) = found.lines[1].meaning else panic("it wasn't read as a rule")
   offer.terms
 }

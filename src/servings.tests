@@ -1,5 +1,5 @@
 // Types notes on servings, times and amounts, which look like rules.
-import ./sizes { prices, problems }
+import ./helpers { prices, problems }
 
 test "a note below a dish doesn't take the next dishes as its options" {
   note = each(
@@ -70,7 +70,6 @@ fn expect_refused_as_note(note: Str) {
   for above in places {
     for below in ["\nBobó 80,00\nVatapá 70,00", "\nescolha 1 molho: alho 2,00", ""] {
       menu = "{above}\n{note}{below}"
-      Log.line("{menu}")
       expect problems(menu) is [(line, problem)]
         and line == above.count("\n") + 2
         and problem.message().contains("Make it a description")

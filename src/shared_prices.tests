@@ -2,7 +2,7 @@
 import sim
 import ./drawn_menus { with_mark_if }
 import ./drawn_rules { one_of }
-import ./sizes { dishes, prices, problems }
+import ./helpers { dishes, prices, problems }
 
 const crusts = "Pizza 40,00\nescolha 1 borda"
 
@@ -69,7 +69,6 @@ test "a list is refused just when cada reaches something free, and is otherwise 
   kinds = List.filled_by(1 + Sim.below(5), _ => sim.one_of(Kind.all))
   listed = List.filled_by(kinds.size, at => typed_option(kinds[at], at))
   menu = "Prato 20,00\nadicionais: {listed.join(one_of([", ", "; ", " ou "]))}"
-  Log.line("{menu}")
   meant = List.filled_by(kinds.size, at => price_of_first(kinds[at..]))
   if meant.has(none) {
     expect problems(menu) is [(2, problem)] and problem.message().contains("0,00")
@@ -91,7 +90,6 @@ test "however cada is put just before a price, its list is refused" {
   ] {
     for rest in ["", ", mel 1,00"] {
       menu = "Prato 20,00\nadicionais: ovo, bacon{start}{price}{rest}"
-      Log.line("{menu}")
       expect problems(menu) is [(2, problem)] and problem.message().contains("3,00 cada")
     }
   }

@@ -1,35 +1,8 @@
 // Types menus with sizes, and reads back the export.
 import json
-import ./export { PricedDish }
+import ./helpers { dishes, exported, prices, problems, reading_of }
 import ./problem { Problem }
-import ./reading { Reading }
-import ./wording
-
-pub fn read(menu: Str) -> Reading { reading.read(menu) }
-
-pub fn dishes(menu: Str) -> List<PricedDish> {
-  expect problems(menu) == []
-  export.menu_of(read(menu)).sections.flat_map(section => copy section.dishes)
-}
-
-pub fn prices(menu: Str) -> List<(Text, Int, Int)> {
-  dishes(menu).map(dish => (copy dish.name, dish.starting_cents, dish.highest_cents))
-}
-
-// Returns each problem, with its line counted from 1.
-pub fn problems(menu: Str) -> List<(Int, Problem)> {
-  found = read(menu)
-  rows = found.problem_rows()
-  if not rows.is_empty() { expect export.menu_of(found) fails :unsettled(_) }
-  rows.map(row => {
-    :problem(problem) = found.lines[row].meaning else panic("it's a problem's row")
-    (row + 1, problem)
-  })
-}
-
-pub fn reading_of(menu: Str, line: Int) -> Text {
-  wording.describe(read(menu).lines[line - 1].meaning).trim()
-}
+import ./sample_menus { halves_table, pizza_table }
 
 test "each size that's sold is a dish, and a dish with no row stays one" {
   menu = "tamanhos: P, M, G\nFeijoada - / 30,00/38,00\n> Com couve\nFrango 1/2 30,00"
@@ -171,19 +144,16 @@ test "more than one price points to the sizes line" {
   expect reading_of(line, 1).contains("sizes line") and reading_of(line, 1).contains("tamanhos:")
 }
 
-const halves = "tamanhos: Broto, Grande\nPizza\nmeio a meio, pela média\n- Mussarela - / 40,00"
-  + "\n- Calabresa 35,00 / 45,01\n- Camarão 55,00 / 70,00"
-
 test "each size has its own options, and the smallest needn't be the cheapest" {
-  expect prices(halves) == [("Pizza (Broto)", 4500, 4500), ("Pizza (Grande)", 4251, 5751)]
-  expect dishes(halves).map(dish => copy dish.starting_order)
+  expect prices(halves_table) == [("Pizza (Broto)", 4500, 4500), ("Pizza (Grande)", 4251, 5751)]
+  expect dishes(halves_table).map(dish => copy dish.starting_order)
     == [[["Calabresa", "Camarão"]], [["Mussarela", "Calabresa"]]]
-  expect reading_of(halves, 2) == "R$ 42,51 to R$ 57,51 · Pizza"
-  expect reading_of(halves, 4) == "Broto: not sold / Grande: +R$ 40,00 · Mussarela"
+  expect reading_of(halves_table, 2) == "R$ 42,51 to R$ 57,51 · Pizza"
+  expect reading_of(halves_table, 4) == "Broto: not sold / Grande: +R$ 40,00 · Mussarela"
 }
 
 test "a group that's short in one size blocks the export, unless the dish leaves that size out" {
-  short = halves.replace("55,00", "-")
+  short = halves_table.replace("55,00", "-")
   expect problems(short) == [(3, :in_size("Broto", :too_few_options(2, 1)))]
   expect reading_of(short, 3).starts_with("In Broto: Demands 2 but offers 1.")
   expect prices(short.replace("Pizza", "Pizza - / 0,00")) == [("Pizza (Grande)", 4251, 5751)]
@@ -238,25 +208,16 @@ test "a list's slashes still separate its options" {
     == ("Atum (P)", 3600, 3900)
 }
 
-const pizza = """
-  tamanhos: Broto, Média, Grande
-  Pizza
-  escolha até 1 / 2 / 3 sabores, cobra-se o mais caro
-  - Mussarela 30,00 / 40,00 / 50,00
-  - Calabresa 32,00 / 42,00 / 52,00
-  - Camarão - / 62,00 / 75,00
-  borda opcional
-  - Catupiry - / 7,00 / 9,00
-  """
-
 test "a table of pizzas is typed once" {
-  expect prices(pizza) == [
+  expect prices(pizza_table) == [
     ("Pizza (Broto)", 3000, 3200),
     ("Pizza (Média)", 4000, 6900),
     ("Pizza (Grande)", 5000, 8400),
   ]
-  expect dishes(pizza)[0].groups is [flavours] and flavours.options.size == 2 and flavours.max == 1
-  expect reading_of(pizza, 2) == "R$ 30,00 to R$ 84,00 · Pizza"
+  expect dishes(pizza_table)[0].groups is [flavours]
+    and flavours.options.size == 2
+    and flavours.max == 1
+  expect reading_of(pizza_table, 2) == "R$ 30,00 to R$ 84,00 · Pizza"
 }
 
 const marmitas = "# Marmitas\ntamanhos: P, M, G\nMarmita R$ 18 / 22 / 26"
@@ -423,8 +384,8 @@ test "in any order of lines with rows, the export is refused or has them all" (c
     if shape.contains("_") { words.push(word) }
 
     // A rule or a sizes line is refused until more is typed, so only other lines are taken back.
-    exported = export.menu_of(read(longer)) catch _ { none }
-    if exported is some(whole) {
+    written_menu = exported(longer) catch _ { none }
+    if written_menu is some(whole) {
       written = json.encode(whole)
       expect words.all(typed => written.contains(typed))
     } else if shape.contains("_") {

@@ -1,6 +1,6 @@
 // Types menus with sold-out options, and reads back the export.
 import ./export { PricedOption }
-import ./sizes { dishes, prices, problems, reading_of }
+import ./helpers { dishes, prices, problems, reading_of }
 
 // Each dish's options, with their prices. One that's sold out has a star.
 fn options(menu: Str) -> List<Text> {

@@ -1,6 +1,6 @@
 // Types a title and a rule on one line, straight below a dish. The title may be the next dish's
 // name.
-import ./reading
+import ./helpers { read }
 
 // <T> stands for the title, and <R> for the rule.
 const layouts: List<Str> = ["<T> (<R>)", "<T>: <R>", "<T> - <R>", "<T>, <R>", "<T> [<R>]:"]
@@ -20,8 +20,7 @@ const halves: List<Str> = ["meio a meio, pela média", "half and half, charged a
 fn expect_line(line: Str, is_group: Bool) {
   for options in ["\n- A 1,00\n- B 2,00", ": A 1,00, B 2,00"] {
     text = "Suco 8,00\n{line.trim_suffix(":")}{options}"
-    Log.line("{text}")
-    found = reading.read(text)
+    found = read(text)
     if is_group {
       expect found.entries is [:ready(listing)] and listing.servings[0].dish.groups.size == 1
     } else {

@@ -1,4 +1,8 @@
+import ./helpers { only_listing }
 import ./reading
+import ./sample_menus { halves_table, pizza_table, two_flavour_pizza }
+
+fn trial_of(menu: Str) -> Trial { Trial.new(only_listing(reading.read(menu))) }
 
 fn burger() -> Trial {
   menu = """
@@ -6,8 +10,7 @@ fn burger() -> Trial {
     choose a bun: brioche 3,00, plain 1,00
     up to 2 toppings, first free: bacon 5,00, egg 2,00, cheese 3,00
     """
-  [:ready(listing)] = reading.read(menu).entries else panic("the burger has no problems")
-  Trial.new(listing)
+  trial_of(menu)
 }
 
 type Step = left | right | up | down | toggle | cheapest | dearest
@@ -52,24 +55,10 @@ test "any total is within the dish's range" (steps: List<Step>) {
 }
 
 test "a pizza whose only flavour is dropped has no total" {
-  menu = """
-    Pizza grande
-    escolha até 2 sabores, cobra-se o mais caro
-    - Mussarela 40,00
-    - Calabresa 45,00
-    - Camarão 62,00
-    escolha 1 borda: simples 2,00, catupiry 8,00
-    """
-  [:ready(listing)] = reading.read(menu).entries else panic("the pizza has no problems")
-  var trial = Trial.new(listing)
+  var trial = trial_of(two_flavour_pizza)
   expect trial.total() == 4200
   trial.toggle()
   expect trial.total() is none
-}
-
-fn trial_of(menu: Str) -> Trial {
-  [:ready(listing)] = reading.read(menu).entries else panic("it isn't one dish with no problems")
-  Trial.new(listing)
 }
 
 // The size, and then the names that are chosen from each group.
@@ -81,19 +70,8 @@ fn Trial.summary(self) -> Text {
   "{@listing.servings[@chosen].size else ""}: {groups.join(", ")}"
 }
 
-const pizza = """
-  tamanhos: Broto, Média, Grande
-  Pizza
-  escolha até 1 / 2 / 3 sabores, cobra-se o mais caro
-  - Mussarela 30,00 / 40,00 / 50,00
-  - Calabresa 32,00 / 42,00 / 52,00
-  - Camarão - / 62,00 / 75,00
-  borda opcional
-  - Catupiry - / 7,00 / 9,00
-  """
-
 test "changing size keeps the choices that the new size offers, and drops the others" {
-  grande = after([:dearest], trial_of(pizza))
+  grande = after([:dearest], trial_of(pizza_table))
   expect grande.summary() == "Grande: Calabresa+Camarão+Mussarela, Catupiry"
   expect grande.total() == 8400
 
@@ -108,14 +86,7 @@ test "changing size keeps the choices that the new size offers, and drops the ot
 }
 
 test "L and H choose the size too, and the smallest isn't always the cheapest" {
-  trial = trial_of("""
-    tamanhos: Broto, Grande
-    Pizza
-    meio a meio, pela média
-    - Mussarela - / 40,00
-    - Calabresa 35,00 / 45,01
-    - Camarão 55,00 / 70,00
-    """)
+  trial = trial_of(halves_table)
   expect trial.summary() == "Grande: Calabresa+Mussarela" and trial.total() == 4251
   expect after([:toggle], trial).summary() == "Broto: Calabresa"
   expect after([:toggle, :cheapest], trial).summary() == "Grande: Calabresa+Mussarela"
@@ -167,7 +138,7 @@ test "whatever is pressed, nothing that's sold out is chosen" (steps: List<Step>
 test "whatever is pressed in a dish with sizes, a total is within its size's range" (
   steps: List<Step>,
 ) {
-  trial = after(steps, trial_of(each(pizza, twins, sold_out)))
+  trial = after(steps, trial_of(each(pizza_table, twins, sold_out)))
   expect trial.order.size == trial.dish().groups.size and trial.place < trial.places()
   if trial.total() is some(cents) {
     expect trial.dish().lowest_price() <= cents <= trial.dish().highest_price()

@@ -1,6 +1,7 @@
 // A Session runs the view with no terminal.
 import extra/tui { Frame }
 import ./reading
+import ./sample_menus { pizza_table }
 
 const end = "\x1b[F"
 const down = "\x1b[B"
@@ -93,7 +94,7 @@ test "the reading and the trial order show a shared price and a required flavour
 }
 
 test "a screen of any size can be drawn" (columns: u8, rows: u8) {
-  var state = App.new(each(lunch, pizzas)), session = ui.Session.new((Int(columns), Int(rows)))
+  var state = App.new(each(lunch, pizza_table)), session = ui.Session.new((Int(columns), Int(rows)))
   session.send_keys("{down.repeat(each(1, 2))}{end}")
   _ = render(edit session, edit state)
 }
@@ -219,7 +220,7 @@ type Choices = List<u8> where it.size <= 200
 test "whatever is pressed, the reading and the trial are of the text as it stands" (
   choices: Choices,
 ) {
-  var state = App.new(each(lunch, pizzas)), session = ui.Session.new((80, 24))
+  var state = App.new(each(lunch, pizza_table)), session = ui.Session.new((80, 24))
   for choice in choices {
     session.send_keys(any_keys[choice % any_keys.size])
     _ = render(edit session, edit state)
@@ -229,24 +230,13 @@ test "whatever is pressed, the reading and the trial are of the text as it stand
   }
 }
 
-const pizzas = """
-  tamanhos: Broto, Média, Grande
-  Pizza
-  escolha até 1 / 2 / 3 sabores, cobra-se o mais caro
-  - Mussarela 30,00 / 40,00 / 50,00
-  - Calabresa 32,00 / 42,00 / 52,00
-  - Camarão - / 62,00 / 75,00
-  borda opcional
-  - Catupiry - / 7,00 / 9,00
-  """
-
 test "the trial order begins with the sizes and their prices, and offers the chosen one's options" {
-  broto = screen_after(pizzas, down)
+  broto = screen_after(pizza_table, down)
   expect broto.contains("Size:  [x] Broto R$ 30,00 to R$ 32,00  [ ] Média R$ 40,00 to R$ 69,00")
   expect broto.contains("[ ] Grande R$ 50,00 to R$ 84,00") and not broto.contains("] Camarão")
   expect broto.contains("Total R$ 30,00   lowest R$ 30,00   highest R$ 84,00")
 
-  media = screen_after(pizzas, "{down}\th\x1b[D ")
+  media = screen_after(pizza_table, "{down}\th\x1b[D ")
   expect media.contains("[x] Média") and media.contains("[x] Camarão +R$ 62,00")
   expect media.contains("(pick 1 to 2, pay the dearest): 1 too many")
   expect media.contains("Can't be ordered")
@@ -265,11 +255,11 @@ test "one Ctrl-R settles a row of bare numbers" {
 }
 
 test "at 80 columns, the caret's line shows which entry went to which size" {
-  expect words_after(pizzas, down.repeat(2)).contains(
+  expect words_after(pizza_table, down.repeat(2)).contains(
     "Broto: pick 1 of 2, pay the dearest / Média: pick 1 to 2 of 3, pay the dearest"
       + " / Grande: pick 1 to 3 of 3, pay the dearest · Sabores"
   )
-  expect words_after(pizzas, down.repeat(5))
+  expect words_after(pizza_table, down.repeat(5))
     .contains("Broto: not sold / Média: +R$ 62,00 / Grande: +R$ 75,00 · Camarão")
 }
 
