@@ -1,5 +1,6 @@
 import ./helpers { all_dishes, exported, only_dish, option_prices, price_range, read }
 import ./sample_menus { two_flavour_pizza }
+import ./shuffled_lines { plain_shapes }
 
 test "a dish is exported with its groups as typed, and the order that its price is for" {
   menu = """
@@ -54,44 +55,6 @@ test "a short group, a query, a stray line or an empty menu blocks the export" {
   expect exported("Suco 8,00\nCoca 600") fails :unsettled(1)
   expect exported("> Open late\nSuco 8,00") fails :unsettled(0)
   expect exported(each("", "# Drinks")) fails :no_dishes
-}
-
-// Lines to shuffle into menus. Each `_` becomes a word that's on no other line.
-const shapes: List<Str> = [
-  "",
-  "# _",
-  "_ 9,00",
-  "_ 9,00",
-  "_",
-  "> _",
-  "- _",
-  "- _ 2,00",
-  "  _ 3,00",
-  "choose one",
-  "choose two",
-  "extras",
-  "first free",
-  "up to 2: _ 1,00",
-  "half and half, charged at the average",
-  "_ 35",
-]
-
-// The test reads the whole menu again for each line.
-type Choices = List<u8> where it.size <= 60
-
-test "in any order of lines, the export is refused or has them all" (choices: Choices) {
-  var lines: List<Text> = ["Prato 20,00"], words = List<Text>()
-  for at, choice in choices {
-    shape = shapes[choice % shapes.size]
-    word = "Nome{at}x"
-    lines.push(shape.replace("_", word))
-    if shape.contains("_") { words.push(word) }
-
-    // Most long shuffles are refused, so this tries each line as it's added.
-    menu = exported(lines.join("\n")) catch _ { continue }
-    written = json.encode(menu)
-    expect words.all(typed => written.contains(typed))
-  }
 }
 
 test "a price with cada is also that of the options listed before it" {
@@ -232,8 +195,8 @@ const surcharges: List<Str> = [
 
 test "wherever a surcharge is typed, it's an option's price or it blocks the export" {
   added = "{each("", "  ", "- ")}Leite{each(surcharges)}"
-  for first in shapes {
-    for second in shapes {
+  for first in plain_shapes {
+    for second in plain_shapes {
       lines = ["Prato 20,00", first.replace("_", "Um"), second.replace("_", "Outro"), added]
       menu = exported(lines.join("\n")) catch _ { continue }
       dishes = all_dishes(menu)

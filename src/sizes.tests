@@ -1,6 +1,5 @@
 // Types menus with sizes, and reads back the export.
-import json
-import ./helpers { dishes, exported, prices, problems, reading_of }
+import ./helpers { dishes, prices, problems, reading_of }
 import ./problem { Problem }
 import ./sample_menus { halves_table, pizza_table }
 
@@ -351,48 +350,4 @@ test "a line can't add to a rule in one size, and start a group in another" {
 test "with no sizes line a row of counts is refused, but a slash may still join two clauses" {
   expect problems("Prato 10,00\nescolha 1 / 2: A, B") == [(2, :no_sizes_line)]
   expect prices("Prato 10,00\naté 2 / 1 grátis: A 1,00, B 2,00") == [("Prato", 1000, 1200)]
-}
-
-// Lines to shuffle into menus. Each `_` becomes a word that's on no other line.
-const shapes: List<Str> = [
-  "",
-  "# _",
-  "\ntamanhos: S, L",
-  "_ 9,00",
-  "_ 9,00 / 8,00",
-  "_ - / 9,00",
-  "_",
-  "> _",
-  "- _",
-  "- _ 2,00 / -",
-  "  _ - / 3,00",
-  "choose 1 / 2",
-  "extras",
-  "first 0 / 1 free",
-  "first free",
-  "up to 2 / 1: _ 1,00",
-]
-
-type Choices = List<u8> where it.size <= 60
-
-test "in any order of lines with rows, the export is refused or has them all" (choices: Choices) {
-  var menu = "tamanhos: P, G\nPrato 20,00 / 30,00", words = List<Text>()
-  for at, choice in choices {
-    shape = shapes[choice % shapes.size]
-    word = "Nome{at}x"
-    longer = "{menu}\n{shape.replace("_", word)}"
-    if shape.contains("_") { words.push(word) }
-
-    // A rule or a sizes line is refused until more is typed, so only other lines are taken back.
-    written_menu = exported(longer) catch _ { none }
-    if written_menu is some(whole) {
-      written = json.encode(whole)
-      expect words.all(typed => written.contains(typed))
-    } else if shape.contains("_") {
-      _ = words.pop()
-      continue
-    }
-
-    menu = longer
-  }
 }
