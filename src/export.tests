@@ -1,3 +1,4 @@
+import ./drawn_lists { Listed, ListedOptions, in_reais, typed_list }
 import ./helpers { all_dishes, exported, only_dish, option_prices, price_range, read }
 import ./sample_menus { two_flavour_pizza }
 import ./shuffled_lines { plain_shapes }
@@ -55,73 +56,6 @@ test "a short group, a query, a stray line or an empty menu blocks the export" {
   expect exported("Suco 8,00\nCoca 600") fails :unsettled(1)
   expect exported("> Open late\nSuco 8,00") fails :unsettled(0)
   expect exported(each("", "# Drinks")) fails :no_dishes
-}
-
-test "a price with cada is also that of the options listed before it" {
-  burger = "X-Burger 20,00\nescolha 1 queijo: cheddar, prato, mussarela R$ 3,00 cada"
-  expect option_prices(burger) == [300, 300, 300] and price_range(burger) == (2300, 2300)
-  expect price_range("Pastel\nescolha 1 sabor: carne, queijo, frango 8,00 cada") == (800, 800)
-}
-
-test "cada reaches back to the previous price, and never forward" {
-  listed = "ovo, alface 1,00 cada, picles 0,50, bacon, queijo 3,00 each, cebola"
-  burger = "X-Burger 20,00\nadicionais: {listed}"
-  expect option_prices(burger) == [100, 100, 50, 300, 300, 0]
-  expect price_range(burger) == (2000, 2850)
-}
-
-test "cada after a slash or a comma is part of the price, unless it starts a name" {
-  expect option_prices("Suco 8,00\nextras: mel, leite 2,00/cada ou gelo") == [200, 200, 0]
-  expect option_prices("Suco 8,00\nextras: mel, leite 2,00, Cada Dia 3,00") == [0, 200, 300]
-}
-
-test "a price without cada, or on an option's own line, is of one option" {
-  options = each("\n- Arroz\n- Feijão\n- Farofa 3,00 cada", ": arroz, feijão, farofa 3,00")
-  expect price_range("Marmita 20,00\nescolha 2 acompanhamentos{options}") == (2000, 2300)
-}
-
-type Pricing = unpriced | own(cents: u16) | shared(cents: u16)
-data Listed { pricing: Pricing, spelling: u8, separator: u8 }
-type ListedOptions = List<Listed> where 1 <= it.size <= 8
-
-const separators: List<Str> = [", ", "; ", " / ", " ou ", " or ", " | "]
-const own_prices: List<Str> = ["_", "R$ _", "+_", "(_ reais)"]
-
-const shared_prices: List<Str> = [
-  "_ cada", "R$ _ each", "+_ CADA", "_ reais cada", "(R$ _ cada)", "_ (cada)", "_/cada", "_, each",
-]
-
-fn in_reais(cents: Int) -> Text { "{cents / 100},{(cents % 100).zero_pad(2)}" }
-
-fn Listed.typed_price(self) -> Text {
-  (spellings, cents) = match @pricing {
-    :unpriced => return ""
-    :own(amount) => (own_prices[..], amount)
-    :shared(amount) => (shared_prices[..], amount)
-  }
-
-  spellings[@spelling % spellings.size].replace("_", in_reais(cents))
-}
-
-// What a customer would expect to pay for the first of these options, reading on to the next price.
-fn price_of_first(options: [Listed]) -> Int {
-  if options[0].pricing is :own(cents) { return cents }
-  next = options.first_where(option => option.pricing is not :unpriced)
-  if next?.pricing is some(:shared(cents)) { cents } else { 0 }
-}
-
-test "any list exports as it would with each option's price on a line of its own" (
-  options: ListedOptions,
-) {
-  head = "Prato 20,00\n{each("escolha 1 molho", "adicionais", "at least 1 side, first free")}"
-  var listed = "{head}: ", spelled_out = copy head
-  for at, option in options {
-    if at > 0 { listed.add(separators[option.separator % separators.size]) }
-    listed.add("Nome{at}x {option.typed_price()}")
-    spelled_out.add("\n- Nome{at}x {in_reais(price_of_first(options[at..]))}")
-  }
-
-  expect exported(listed) == exported(spelled_out)
 }
 
 test "a pizza of up to two flavours starts with one" {
@@ -224,12 +158,8 @@ test "any list that ends as a sentence does is refused, and exports whole once i
   options: ListedOptions,
   last: Listed,
 ) {
-  var listed = "Prato 20,00\n{each("escolha 1", "Molhos: até 2", "escolha 2\nfirst free")}: "
-  for at, option in options {
-    if at > 0 { listed.add(separators[option.separator % separators.size]) }
-    listed.add("Nome{at}x {option.typed_price()}")
-  }
-
+  rule = each("escolha 1", "Molhos: até 2", "escolha 2\nfirst free")
+  listed = "Prato 20,00\n{rule}: {typed_list(options)}"
   ending = "{each("Outro", `"Outro"`, "Outro (com sal)")} {last.typed_price()}{each("", ";")}"
   run_together = "{listed} {each("e", "and", "E")} {ending}"
   expect exported(run_together) fails :unsettled(_)

@@ -113,8 +113,6 @@ test "options may be listed on the rule's line" {
 test "options on the rule's line are checked as any others are" {
   expect problems("Prato 25,00\nchoose three: rice, beans") == [(2, :too_few_options(3, 2))]
   expect problems("Prato 25,00\nchoose two: rice, fries 4, egg") is [(2, :size_or_price(_))]
-  expect problems("Prato 25,00\nchoose one: a, b 3,00{each(" ", "/")}cada um")
-    == [(2, :words_after_price)]
   expect problems("Prato 25,00\nchoose two: rice, rice") == [(2, :repeated_option("rice"))]
   expect problems("Prato 25,00\nchoose one: rice\n- beans") == [(3, :option_without_rule)]
 }

@@ -1,8 +1,56 @@
-// Types lists in which "cada" could charge the wrong options.
+// Types lists in which "cada" shares a price, or could charge the wrong options.
 import sim
+import ./drawn_lists { Listed, ListedOptions, in_reais, typed_list }
 import ./drawn_menus { with_mark_if }
 import ./drawn_rules { one_of }
-import ./helpers { dishes, prices, problems }
+import ./helpers { dishes, exported, option_prices, price_range, prices, problems }
+
+test "a price with cada is also that of the options listed before it" {
+  burger = "X-Burger 20,00\nescolha 1 queijo: cheddar, prato, mussarela R$ 3,00 cada"
+  expect option_prices(burger) == [300, 300, 300] and price_range(burger) == (2300, 2300)
+  expect price_range("Pastel\nescolha 1 sabor: carne, queijo, frango 8,00 cada") == (800, 800)
+}
+
+test "cada reaches back to the previous price, and never forward" {
+  listed = "ovo, alface 1,00 cada, picles 0,50, bacon, queijo 3,00 each, cebola"
+  burger = "X-Burger 20,00\nadicionais: {listed}"
+  expect option_prices(burger) == [100, 100, 50, 300, 300, 0]
+  expect price_range(burger) == (2000, 2850)
+}
+
+test "cada after a slash or a comma is part of the price, unless it starts a name" {
+  expect option_prices("Suco 8,00\nextras: mel, leite 2,00/cada ou gelo") == [200, 200, 0]
+  expect option_prices("Suco 8,00\nextras: mel, leite 2,00, Cada Dia 3,00") == [0, 200, 300]
+}
+
+test "a price without cada, or on an option's own line, is of one option" {
+  options = each("\n- Arroz\n- Feijão\n- Farofa 3,00 cada", ": arroz, feijão, farofa 3,00")
+  expect price_range("Marmita 20,00\nescolha 2 acompanhamentos{options}") == (2000, 2300)
+}
+
+test "cada um after a price is refused, and doesn't start another option" {
+  expect problems("Prato 25,00\nchoose one: a, b 3,00{each(" ", "/")}cada um")
+    == [(2, :words_after_price)]
+}
+
+// What a customer would expect to pay for the first of these options, reading on to the next price.
+fn meant_price(options: [Listed]) -> Int {
+  if options[0].pricing is :own(cents) { return cents }
+  next = options.first_where(option => option.pricing is not :unpriced)
+  if next?.pricing is some(:shared(cents)) { cents } else { 0 }
+}
+
+test "any list exports as it would with each option's price on a line of its own" (
+  options: ListedOptions,
+) {
+  head = "Prato 20,00\n{each("escolha 1 molho", "adicionais", "at least 1 side, first free")}"
+  var spelled_out = copy head
+  for at in 0..options.size {
+    spelled_out.add("\n- Nome{at}x {in_reais(meant_price(options[at..]))}")
+  }
+
+  expect exported("{head}: {typed_list(options)}") == exported(spelled_out)
+}
 
 const crusts = "Pizza 40,00\nescolha 1 borda"
 
