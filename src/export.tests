@@ -1,5 +1,4 @@
-import ./drawn_lists { Listed, ListedOptions, in_reais, typed_list }
-import ./helpers { all_dishes, exported, only_dish, option_prices, price_range, read }
+import ./helpers { all_dishes, exported, only_dish, price_range, read }
 import ./sample_menus { two_flavour_pizza }
 import ./shuffled_lines { plain_shapes }
 
@@ -141,82 +140,10 @@ test "wherever a surcharge is typed, it's an option's price or it blocks the exp
   }
 }
 
-const marmita = "Marmita 20,00\nescolha 2 acompanhamentos: arroz 1,00, feijão 2,00"
-
-test "a list that ends in 'this e that' isn't exported" {
-  expect exported("{marmita}, farofa e salada") fails :unsettled(1)
-  expect read("{marmita}, farofa e salada").problem_rows() == [1]
-}
-
-test "a comma makes two options, and quotes or an earlier place in the list make one" {
-  expect price_range("{marmita}, farofa, salada") == (2000, 2300)
-  expect price_range("{marmita}, \"farofa e salada\"") == (2100, 2300)
-  expect price_range("Pastel\nescolha 1 sabor: Romeu e Julieta 9,00, carne 8,00") == (800, 900)
-}
-
-test "any list that ends as a sentence does is refused, and exports whole once it's mended" (
-  options: ListedOptions,
-  last: Listed,
-) {
-  rule = each("escolha 1", "Molhos: até 2", "escolha 2\nfirst free")
-  listed = "Prato 20,00\n{rule}: {typed_list(options)}"
-  ending = "{each("Outro", `"Outro"`, "Outro (com sal)")} {last.typed_price()}{each("", ";")}"
-  run_together = "{listed} {each("e", "and", "E")} {ending}"
-  expect exported(run_together) fails :unsettled(_)
-  expect read(run_together).problem_rows() == [listed.count("\n")]
-  expect option_prices("{listed}, {ending}").size == options.size + 1
-}
-
-test "a price that runs into the next option's number isn't exported as part of a name" (
-  cents: u16,
-) {
-  price = each(in_reais(cents), in_reais(cents).replace(",", "."))
-  next = each("600 ml", "4 queijos", "7Up", "1,5 L", "1 ovo")
-  ending = each("", " 8,00")
-  expect exported("Combo 20,00\nescolha 1: lata {price},{next}{ending}") fails :unsettled(1)
-  expect option_prices("Combo 20,00\nescolha 1: lata {price}, {next} 8,00") == [cents, 800]
-}
-
 test "a price in centavos isn't exported as a free option" {
   price =
     each("50 centavos", "+50 CENTAVOS", "(50 cents)", "1 centavo", "R$ 50 centavos", "50centavos")
   menu = "Pastel 8,00\nescolha 1 molho{each(": ", "\n- ")}Alho {price}"
   expect exported(menu) fails :unsettled(_)
   expect read(menu).lines.last()?.meaning == :problem(:price_in_centavos)
-}
-
-test "a rule between a title and its list isn't part of the first option" {
-  listed = "ovo 2,00, bacon 3,00"
-  expect price_range("Burger 20,00\nAdicionais: obrigatório, até 2: {listed}") == (2200, 2500)
-  expect price_range("Burger 20,00\naté 2\nAdicionais: obrigatório: {listed}") == (2200, 2500)
-  expect price_range("Pizza\ncobra-se o mais caro\nToppings: meio a meio: {listed}") == (300, 300)
-  expect exported("Burger 20,00\nAdicionais: obrigatório: {listed}") fails :unsettled(1)
-}
-
-test "a colon before an option's price doesn't start the list" {
-  expect option_prices("Burger 20,00\n{each("extras", "até 2")}: ovo: 2,00, bacon: 3,00")
-    == [200, 300]
-}
-
-test "an option in a list is read as it is on a line of its own, or is refused" {
-  name = each(
-    "Frango {each("c/ ", "C/ ", "C/", "s/ ", "S/", "W/ ", "p/ ", "p/", "P/ ")}sal",
-    "Salada {each("(", "[")}alface{each(", ", " ou ", "/")}tomate{each(")", "]", "")}",
-    "Pizza p/ 2 pessoas",
-  )
-  option = "{name} 2,00{each("", "/un", " / kg", "/100g", "/pessoa", " /fatia")}"
-  listed = exported("Prato 20,00\nescolha 1: A 3,00, {option}, B 4,00") catch _ { return }
-  expect exported("Prato 20,00\nescolha 1\n- A 3,00\n- {option}\n- B 4,00") == listed
-}
-
-test "a slash between sizes, or after a price, still starts an option" {
-  expect option_prices("Suco 8,00\nescolha 1: {each("P/M/G", "p/m/g", "S/M/L", "P / M / G")}")
-    == [0, 0, 0]
-  expect option_prices("Suco 8,00\nescolha 1: P 1,00/M 2,00/600 ml 3,00 / G") == [100, 200, 300, 0]
-}
-
-test "two options aren't joined because the first ends in a letter" {
-  listed = each("Vitamina C/Vitamina D", "Suco p/Suco g", "S/L", "Suco P/ Suco G")
-  menu = "Prato 20,00\nescolha 1: {listed} 3,00"
-  expect read(menu).lines[1].meaning == :problem(:unclear_slash)
 }

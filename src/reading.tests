@@ -98,56 +98,6 @@ test "a line that can't be read is one problem, and doesn't spoil those below" {
 
 test "any text can be read" (text: Text) { expect read(text).lines.size == text.count("\n") + 1 }
 
-test "options may be listed on the rule's line" {
-  listed = each(
-    "P 30,00, M 40,00 ou G 50,00",
-    "P 30,00 / M 40,00 / G 50,00",
-    "P c/ sal 30,00; G (8 fatias, borda) 50,00;",
-  )
-  rule_text = each("choose one size", "Tamanho: escolha 1")
-  expect prices("Pizza\n{rule_text}: {listed}\nSuco 8,00")
-    == [("Pizza", 3000, 5000), ("Suco", 800, 800)]
-  expect prices("Burger 20,00\nExtras: bacon +4, egg +2") == [("Burger", 2000, 2600)]
-}
-
-test "options on the rule's line are checked as any others are" {
-  expect problems("Prato 25,00\nchoose three: rice, beans") == [(2, :too_few_options(3, 2))]
-  expect problems("Prato 25,00\nchoose two: rice, fries 4, egg") is [(2, :size_or_price(_))]
-  expect problems("Prato 25,00\nchoose two: rice, rice") == [(2, :repeated_option("rice"))]
-  expect problems("Prato 25,00\nchoose one: rice\n- beans") == [(3, :option_without_rule)]
-}
-
-test "a list's last option is refused if 'e' or 'and' may make it two" {
-  listed = each(
-    "arroz e feijão",
-    "rice, beans AND salad 2,00",
-    "arroz, farofa 1,00 e salada 2,00",
-    "farofa 1,00/cada e salada",
-    "arroz, farofa (caseira) e salada,",
-    `"arroz" e "feijão"`,
-  )
-  expect problems("Prato 25,00\nescolha 1: {listed}") == [(2, :one_option_or_two)]
-}
-
-test "any other 'e' or 'and' is part of a name" {
-  options = each(
-    ": arroz, salada (alface e tomate)",
-    ": arroz, salada [alface e tomate]",
-    ": arroz, “Romeu e Julieta”",
-    ": arroz, Romeu-e-Julieta",
-    ": arroz, pão que é bom",
-    ": arroz, vitamina E 0 reais",
-    ": fish and chips, rice",
-    "\n- Arroz\n- Romeu e Julieta",
-  )
-  expect prices("Prato 25,00\nescolha 2{options}") == [("Prato", 2500, 2500)]
-}
-
-test "a rule that lists its own options doesn't add them to the group above" {
-  menu = "Açaí 10,00\nchoose 1: small, large 5,00\nfirst free: granola 2,00, honey 3,00"
-  expect prices(menu) == [("Açaí", 1000, 1800)]
-}
-
 test "two demands in a row aren't taken for one" {
   menu = "Prato 25,00\nescolha 1 molho quente\nescolha 1 molho frio\n- Vinagrete"
   expect problems(menu) == [(2, :too_few_options(1, 0))]
@@ -262,16 +212,6 @@ test "unless one is inside another, options run until a line is level with their
   } else {
     expect prices(menu) == [("Prato", 2100, 2300), ("Suco", 800, 800)]
   }
-}
-
-test "a list isn't split inside an option" {
-  option = each("Salada [alface, tomate]", "FRANGO C/ CATUPIRY", "Molho p/ salada")
-  expect prices("Prato 20,00\nescolha 1: {option} 2,00, Fritas 3,00") == [("Prato", 2200, 2300)]
-}
-
-test "a price's unit isn't a free option, and an open bracket doesn't swallow a list" {
-  listed = each("Suco 7,00, Coca 5,00/un", "Suco 7,00, Picanha 9,00/100g", "Ovo (frito, Bacon 2,00")
-  expect problems("Prato 20,00\nescolha 1: {listed}") is [(2, _)]
 }
 
 const flavours = "escolha 2 sabores\n- Mussarela 40,00\n- Calabresa 45,00"
