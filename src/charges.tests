@@ -1,9 +1,44 @@
-// Types a charge between two groups or after both, where it could be given to the wrong one.
+// Types a charge or an offer apart from its rule, where it could be given to the wrong group.
 import sim
 import ./drawn_rules { one_of, typed_charge }
 import ./export { Charging }
 import ./group { Charge }
-import ./helpers { groups_of, read }
+import ./helpers { groups_of, prices, problems, read }
+
+test "a line about the charge may follow the options" {
+  menu = "Açaí 10,00\nchoose 2 toppings\n- A 1,00\n- B 2,00\nfirst topping free"
+  expect prices(menu) == [("Açaí", 1200, 1200)]
+  expect problems("{menu}\n- C") == [(6, :option_without_rule)]
+}
+
+test "pela média may have a line of its own" {
+  expect prices("Pizza\nescolha 2 sabores\npela média\nA 40,00\nB 50,00") == [("Pizza", 4500, 4500)]
+}
+
+test "a charge for the flavours isn't given to the crust" {
+  pizza = "Pizza\nescolha 2 sabores: A 40,00, B 50,00\nescolha 1 borda: C 2,00, D 3,00"
+  expect problems("{pizza}\ncobra-se o sabor mais caro") == [(4, :charge_of_other_group)]
+}
+
+test "an offer that starts a group doesn't make the group above free" {
+  menu = "Açaí 10,00\nescolha 1: P 3,00, G 4,00\nadicionais, primeiro grátis\nMel 2,00\nUva 1,00"
+  expect problems(menu) == [(4, :after_unclear_offer)]
+}
+
+const two_flavours = "escolha 2 sabores\n- Mussarela 40,00\n- Calabresa 45,00"
+const crust = "escolha 1 borda: fina 2,00, catupiry 8,00"
+
+test "a charge at the foot of a dish isn't given to the crust or the extras" {
+  last_group = each(crust, "adicionais: ovo 2,00, bacon 8,00")
+  charge = each("cobra-se o mais caro", "cobrado pela média")
+  expect problems("Pizza\n{two_flavours}\n{last_group}\n{charge}") == [(6, :charge_of_other_group)]
+}
+
+test "a charge may follow the flavours, wherever they are in the dish" {
+  charged = "{two_flavours}\ncobra-se o mais caro"
+  expect prices("Pizza\n{each("{charged}\n{crust}", "{crust}\n{charged}")}")
+    == [("Pizza", 4700, 5300)]
+}
 
 // Returns how each group is charged, or none if the menu is refused.
 fn charges_of(lines: [Str]) -> List<Charge>? {

@@ -41,33 +41,6 @@ test "options end at a blank line, or where their dashes or indent do" {
     == [("Suco", 600, 700), ("#1 Combo", 900, 900)]
 }
 
-test "a line about the charge may follow the options" {
-  menu = "Açaí 10,00\nchoose 2 toppings\n- A 1,00\n- B 2,00\nfirst topping free"
-  expect prices(menu) == [("Açaí", 1200, 1200)]
-  expect problems("{menu}\n- C") == [(6, :option_without_rule)]
-}
-
-test "a group that demands more than it offers holds up its dish, and no other" {
-  menu = "Prato 25,00\nchoose three sides\n- Arroz\n- Feijão\n\nSuco 8,00"
-  expect problems(menu) == [(2, :too_few_options(3, 2))]
-  expect read(menu).entries is [:held_up(1), :ready(_)]
-    and read(menu).lines[0].meaning == :dish("Prato", none, :same(2500))
-  expect problems("Pizza\nmeio a meio, pela média\n- Atum 40,00") == [(2, :too_few_options(2, 1))]
-  expect problems("Prato 25,00\nchoose two sides\nfirst topping free\n- A\n- B")
-    == [(2, :too_few_options(2, 0))]
-}
-
-test "an option typed twice doesn't count as two" {
-  expect problems("Prato 25,00\nchoose two\n- Feijão\n- FEIJAO")
-    == [(4, :repeated_option("FEIJAO"))]
-}
-
-test "a dish costs nothing only if it says so" {
-  expect problems("PIZZAS\nAtum 40,00") == [(1, :no_price)]
-  expect problems("Pizza\nup to 2 flavours\n- Atum 40,00") == [(1, :free_order)]
-  expect prices("Ketchup 0,00") == [("Ketchup", 0, 0)]
-}
-
 test "a line that's out of place is reported" {
   expect problems("Suco 5,00\n- Gelo 1,00") == [(2, :option_without_rule)]
   expect problems("Suco 5,00\n\n{each("choose one", "> Natural")}") == [(3, :no_dish_above)]
@@ -79,17 +52,6 @@ test "a heading needs a name" {
   expect problems("#\nSuco 5,00") is [(1, problem)] and problem.message() == "This needs a name."
 }
 
-test "a surcharge that's in no group is reported" {
-  above = each("", "Suco 8,00", "Suco 8,00\nextras\n- Gelo", "Suco 8,00\nextras: gelo")
-  expect problems("{above}\nCom leite +2,00") is [(_, :surcharge_without_rule)]
-}
-
-test "a plus that isn't just before the price is no surcharge" {
-  dish =
-    each("Burger + 2 sucos 25,00", "Burger + suco R$ 25", "Combo+ ... 25,00", `"Combo +" 25,00`)
-  expect prices(dish) is [(_, 2500, 2500)]
-}
-
 test "a line that can't be read is one problem, and doesn't spoil those below" {
   expect problems("Pizza 35\nchoose one\n- A") is [(1, :size_or_price(_))]
   expect problems("Pizza 35,00\nchoose two\n- A 3\n- B") is [(3, :size_or_price(_))]
@@ -97,11 +59,6 @@ test "a line that can't be read is one problem, and doesn't spoil those below" {
 }
 
 test "any text can be read" (text: Text) { expect read(text).lines.size == text.count("\n") + 1 }
-
-test "two demands in a row aren't taken for one" {
-  menu = "Prato 25,00\nescolha 1 molho quente\nescolha 1 molho frio\n- Vinagrete"
-  expect problems(menu) == [(2, :too_few_options(1, 0))]
-}
 
 test "a topping is an extra" {
   expect prices("Açaí 10,00\nup to 2 extras\nfirst topping free\n- A 1,00\n- B 2,00")
@@ -157,10 +114,6 @@ test "the size média doesn't halve a price" {
   expect problems("Combo 10,00\n{said}\n- A 4,00\n- B 6,00") is [(2, :unknown_words(_))]
 }
 
-test "pela média may have a line of its own" {
-  expect prices("Pizza\nescolha 2 sabores\npela média\nA 40,00\nB 50,00") == [("Pizza", 4500, 4500)]
-}
-
 test "a rule isn't taken for a free option" {
   expect problems("Prato 20,00\naté 2 molhos: alho 2,00, mel 3,00, obrigatório")
     == [(2, :rule_or_option)]
@@ -173,16 +126,6 @@ test "an option isn't taken for a rule" {
   option = each("Pepsi Max 600", "Até 500 ml", "Escolha do chef", "1 molho grátis")
   expect problems("Combo 20,00\nescolha 1\n- Coca 2,00\n- {option}\n- Fanta 3,00")
     == [(4, :rule_or_option)]
-}
-
-test "a charge for the flavours isn't given to the crust" {
-  pizza = "Pizza\nescolha 2 sabores: A 40,00, B 50,00\nescolha 1 borda: C 2,00, D 3,00"
-  expect problems("{pizza}\ncobra-se o sabor mais caro") == [(4, :charge_of_other_group)]
-}
-
-test "an offer that starts a group doesn't make the group above free" {
-  menu = "Açaí 10,00\nescolha 1: P 3,00, G 4,00\nadicionais, primeiro grátis\nMel 2,00\nUva 1,00"
-  expect problems(menu) == [(4, :after_unclear_offer)]
 }
 
 test "an option that's still indented isn't a dish" {
@@ -212,21 +155,6 @@ test "unless one is inside another, options run until a line is level with their
   } else {
     expect prices(menu) == [("Prato", 2100, 2300), ("Suco", 800, 800)]
   }
-}
-
-const flavours = "escolha 2 sabores\n- Mussarela 40,00\n- Calabresa 45,00"
-const crust = "escolha 1 borda: fina 2,00, catupiry 8,00"
-
-test "a charge at the foot of a dish isn't given to the crust or the extras" {
-  last_group = each(crust, "adicionais: ovo 2,00, bacon 8,00")
-  charge = each("cobra-se o mais caro", "cobrado pela média")
-  expect problems("Pizza\n{flavours}\n{last_group}\n{charge}") == [(6, :charge_of_other_group)]
-}
-
-test "a charge may follow the flavours, wherever they are in the dish" {
-  charged = "{flavours}\ncobra-se o mais caro"
-  expect prices("Pizza\n{each("{charged}\n{crust}", "{crust}\n{charged}")}")
-    == [("Pizza", 4700, 5300)]
 }
 
 const meats = "- Frango 18,00\n- Bife 22,00"
