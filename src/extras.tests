@@ -1,7 +1,53 @@
 // Types an extra wherever a dish could start. It mustn't be sold alone. The words for extras
 // are read alike in both languages.
-import ./helpers { read }
+import ./helpers { prices, problems, read }
 import ./wording
+
+test "a topping is an extra" {
+  expect prices("Açaí 10,00\nup to 2 extras\nfirst topping free\n- A 1,00\n- B 2,00")
+    == [("Açaí", 1000, 1200)]
+}
+
+test "an extra isn't sold as a dish" {
+  line = each(
+    "Borda recheada (opcional) 8,00",
+    "Adicional: bacon 3,00",
+    "Adicionais - 3,00 cada",
+    "Pizza com borda opcional 45,00",
+  )
+  expect problems("Pizza 40,00\n{line}") == [(2, :dish_or_extra)]
+}
+
+test "a dish may be named after an extra, and an optional crust is still a group" {
+  dish =
+    each(`"Pizza com borda opcional" 3,00`, "Adicional de bacon 3,00", "Bebida: coca, suco 3,00")
+  expect prices("Pizza 40,00\n{dish}") is [(_, 4000, 4000), (_, 300, 300)]
+  expect prices("Pizza 40,00\nBorda recheada (opcional): catupiry 8,00") == [("Pizza", 4000, 4800)]
+}
+
+const toppings = "- Granola 2,00\n- Paçoca 3,00"
+
+test "coberturas and complementos may be left out, as toppings may" {
+  (group, lowest, highest) = each(
+    ("até 2 coberturas, cobra-se a mais cara\n{toppings}", 1500, 1800),
+    ("Complementos: granola 2,00, paçoca 3,00", 1500, 2000),
+    ("coberturas\n{toppings}", 1500, 2000),
+    ("escolha 2 coberturas: granola 2,00, paçoca 3,00", 2000, 2000),
+  )
+  expect prices("Açaí 15,00\n{group}") == [("Açaí", lowest, highest)]
+}
+
+test "a dish may have coberturas in its name" {
+  expect prices("Bolo com coberturas 15,00") == [("Bolo com coberturas", 1500, 1500)]
+}
+
+test "one cobertura or complemento isn't an extra" {
+  word = each("cobertura", "complemento")
+  expect prices("Açaí 15,00\naté 1 {word}, pela média\n{toppings}") == [("Açaí", 1700, 1800)]
+  expect prices("{word}{each("", ": mel")} 3,00") is [(_, 300, 300)]
+  expect prices("Açaí 15,00\nadicionais: mel 1,00\nprimeiro {word} grátis\n{toppings}")
+    == [("Açaí", 1500, 1900)]
+}
 
 const places: List<Str> = [
   "",
@@ -12,13 +58,15 @@ const places: List<Str> = [
   "Pizza 40,00\nescolha 1: fina, grossa\n",
 ]
 
-const prices: List<Str> = [" 3,00", " - 3,00 cada", " R$ 3", " ... 3 reais", " (R$ 3,00)", ": 3,00"]
+const typed_prices: List<Str> = [
+  " 3,00", " - 3,00 cada", " R$ 3", " ... 3 reais", " (R$ 3,00)", ": 3,00",
+]
 
 // Tries the name in each place and with each price. It's a dish in all of them, or is refused in
 // all.
 fn expect_sold_alone(name: Str, is_sold: Bool) {
   for above in places {
-    for price in prices {
+    for price in typed_prices {
       text = "{above}{name}{price}"
       found = read(text)
       if is_sold {

@@ -133,3 +133,8 @@ test "any list that ends as a sentence does is refused, and exports whole once i
   expect read(run_together).problem_rows() == [listed.count("\n")]
   expect option_prices("{listed}, {ending}").size == options.size + 1
 }
+
+test "a list may start with a number, straight after its colon" {
+  first = each("10 unidades", "12. Frango", "70% cacau")
+  expect prices("Coxinha\nescolha 1:{first} 9,00, 20 unidades 16,00") == [("Coxinha", 900, 1600)]
+}

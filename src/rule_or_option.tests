@@ -1,7 +1,21 @@
 // Types a line among a group's options, where it could be taken for the wrong thing.
 import ./drawn_rules { draw_rule }
 import ./group { Group }
-import ./helpers { groups_of, read }
+import ./helpers { groups_of, problems, read }
+
+test "a rule isn't taken for a free option" {
+  expect problems("Prato 20,00\naté 2 molhos: alho 2,00, mel 3,00, obrigatório")
+    == [(2, :rule_or_option)]
+  note = each("* you pay for the dearer half", "- Borda (obrigatório)", "- Adicionais:")
+  expect problems("Pizza\nescolha 2 sabores\n- A 40,00\n- B 50,00\n{note}")
+    == [(5, :rule_or_option)]
+}
+
+test "an option isn't taken for a rule" {
+  option = each("Pepsi Max 600", "Até 500 ml", "Escolha do chef", "1 molho grátis")
+  expect problems("Combo 20,00\nescolha 1\n- Coca 2,00\n- {option}\n- Fanta 3,00")
+    == [(4, :rule_or_option)]
+}
 
 const margins: List<Str> = ["- ", "* ", "  • ", "  ", "\t"]
 

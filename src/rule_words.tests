@@ -1,6 +1,31 @@
 // Adds to a rule the things that a menu might say about it. Each has to be followed or refused.
 import ./group { Charge, Terms }
-import ./helpers { accepted }
+import ./helpers { accepted, prices, problems }
+
+test "words about paying aren't taken for the name of a group" {
+  said = each(
+    "escolha 2 sabores de pizza. Vale o maior valor.",
+    "choose 2 toppings pay the dearer",
+    "escolha 2, vale o menor valor",
+  )
+  expect problems("Pizza\n{said}\n- Atum 40,00\n- Palmito 50,00") is [(2, :unknown_words(_))]
+}
+
+test "words about how many aren't taken for the name of a group" {
+  said = each("choose one or none", "escolha 2 ou menos", "choose twelve", "choose 2+ sides")
+  expect problems("Prato 10,00\n{said}\n- A 3,00\n- B 4,00") is [(2, :unknown_words(_))]
+}
+
+test "obrigatório and opcional may be plural" {
+  expect prices("Prato 10,00\naté 2 molhos obrigatórios: A 3,00, B 4,00") == [("Prato", 1300, 1700)]
+  expect prices("Prato 10,00\nescolha 2 molhos opcionais: A 3,00, B 4,00")
+    == [("Prato", 1000, 1700)]
+}
+
+test "the size média doesn't halve a price" {
+  said = each("escolha 2 batatas (média)", "escolha 2 sabores da média")
+  expect problems("Combo 10,00\n{said}\n- A 4,00\n- B 6,00") is [(2, :unknown_words(_))]
+}
 
 // Returns none if the menu is refused.
 fn terms_of(rule: Str) -> Terms? {

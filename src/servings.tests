@@ -143,11 +143,6 @@ test "an option with a dash or a price, or in a list, may serve up to so many pe
   expect prices("Moqueca 90,00\nescolha 1 tamanho{options}") == [("Moqueca", 9000, 16000)]
 }
 
-test "a list may start with a number, straight after its colon" {
-  first = each("10 unidades", "12. Frango", "70% cacau")
-  expect prices("Coxinha\nescolha 1:{first} 9,00, 20 unidades 16,00") == [("Coxinha", 900, 1600)]
-}
-
 test "a name and a rule don't know all the same units" {
   expect prices("Pizza 35 cm 40,00") == [("Pizza 35 cm", 4000, 4000)]
   expect problems("Chope 30 cl 9,00") is [(1, :size_or_price(query))] and query.number == "30"

@@ -1,6 +1,35 @@
 // Types a title and a rule on one line, straight below a dish. The title may be the next dish's
 // name.
-import ./helpers { read }
+import ./helpers { prices, problems, read }
+
+const meats = "- Frango 18,00\n- Bife 22,00"
+
+test "a dish with its rule on the same line isn't a group of the dish above" {
+  line = each(
+    "Marmita (escolha 1 carne)",
+    "Pizza grande: escolha 1 sabor",
+    "Pizza grande - até 2 sabores, cobra-se o mais caro",
+    "Pizza grande (meio a meio, pela média)",
+  )
+  expect problems("Suco 8,00\n{line}\n{meats}") == [(2, :dish_or_group)]
+  expect problems("{line}\n{meats}").first() == (1, :dish_or_group)
+}
+
+test "a dish's rule goes on the line below it" {
+  expect prices("Suco 8,00\nMarmita\nescolha 1 carne\n{meats}")
+    == [("Suco", 800, 800), ("Marmita", 1800, 2200)]
+}
+
+test "a title is a group's if nothing else is counted, or if it's a rule by itself" {
+  (group, lowest, highest) = each(
+    ("Molhos (até 2): alho 1,00, bbq 2,00", 2000, 2300),
+    ("Molhos (escolha 1 molho): alho 1,00, bbq 2,00", 2100, 2200),
+    ("Acompanhamentos (escolha 2 opções): arroz, feijão, ovo 2,00", 2000, 2200),
+    ("Adicionais: escolha 1 queijo: prato, cheddar 2,00", 2000, 2200),
+    ("Marmita (escolha 1)\n{meats}", 3800, 4200),
+  )
+  expect prices("Prato 20,00\n{group}") == [("Prato", lowest, highest)]
+}
 
 // <T> stands for the title, and <R> for the rule.
 const layouts: List<Str> = ["<T> (<R>)", "<T>: <R>", "<T> - <R>", "<T>, <R>", "<T> [<R>]:"]

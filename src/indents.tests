@@ -1,5 +1,46 @@
-// Indents a line below an option. "→" stands for four spaces.
+// Types indents and dashes, which say where a group's options end, and whether a line is inside
+// one. "→" stands for four spaces.
 import ./helpers { prices, problems }
+
+test "options end at a blank line, or where their dashes or indent do" {
+  options = each(
+    "A 1,00\nB 2,00\n\n",
+    "A 1,00\nB 2,00\n---\n",
+    "  A 1,00\n  B 2,00\n",
+    "* A 1,00\n* B 2,00\n",
+  )
+  expect prices("Suco 5,00\nchoose one\n{options}#1 Combo 9,00")
+    == [("Suco", 600, 700), ("#1 Combo", 900, 900)]
+}
+
+test "an option that's still indented isn't a dish" {
+  burger = "Burger 20,00\nescolha 1 molho"
+  options = each("\tAlho 2,00\n  Mel 1,00", "   Alho 2,00\n  Mel 1,00")
+  expect prices("{burger}\n{options}") == [("Burger", 2100, 2200)]
+  expect problems("{burger}\n  Alho 2,00\n\tMel 1,00") == [(4, :inside_option)]
+}
+
+test "unless one is inside another, options run until a line is level with their rule" {
+  level = each("", "  ", "\u{a0}\u{a0}")
+  deeper: List<(Str, Int)> = [
+    ("   ", 3),
+    ("    ", 4),
+    ("\t", 8),
+    (" \t", 8),
+    ("\t\t", 16),
+    ("\u{a0}\u{a0}\u{a0}\u{a0}", 4),
+  ]
+  (a, b, c) = (each(deeper), each(deeper), each(deeper))
+  options = "{a.0}A 3,00\n{b.0}B 2,00\n{c.0}C 1,00"
+  menu = "{level}Prato 20,00\n{level}escolha 1\n{options}\n{level}Suco 8,00"
+  if b.1 >= a.1 + 2 {
+    expect problems(menu) == [(4, :inside_option)]
+  } else if c.1 >= b.1 + 2 {
+    expect problems(menu) == [(5, :inside_option)]
+  } else {
+    expect prices(menu) == [("Prato", 2100, 2300), ("Suco", 800, 800)]
+  }
+}
 
 fn indented(menu: Str) -> Text { menu.replace("→", "    ") }
 
