@@ -93,9 +93,18 @@ test "the reading and the trial order show a shared price and a required flavour
   expect screen.contains("Total R$ 40,00   lowest R$ 40,00   highest R$ 40,00")
 }
 
-test "a screen of any size can be drawn" (columns: u8, rows: u8) {
+test "a dish with options can be drawn on a screen of any size" (columns: u8, rows: u8) {
   var state = App.new(each(lunch, pizza_table)), session = ui.Session.new((Int(columns), Int(rows)))
   session.send_keys("{down.repeat(each(1, 2))}{end}")
+  _ = render(edit session, edit state)
+}
+
+// With fewer rows this panics, which README.md lists as a known limit.
+test "a dish with no options can be drawn on a screen of eight rows or more" (
+  columns: u8,
+  more_rows: u8,
+) {
+  var state = App.new("Aa 1,00"), session = ui.Session.new((Int(columns), 8 + Int(more_rows)))
   _ = render(edit session, edit state)
 }
 
