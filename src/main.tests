@@ -99,6 +99,24 @@ test "Ctrl-E exports what has just been typed" {
   expect main() == 0 and io.read("menu.json").contains(`"starting_cents": 800`)
 }
 
+test "the first menu in README.md is shown and exported as it says" {
+  run_as_written()
+  Stdin.after(1s, "Prato feito 25,00\rescolha 1 carne\r- Frango 2,00\r- Bife 5,00")
+  Stdin.after(2s, export + quit)
+  expect main() == 0 and Stdout.out.contains("R$ 27,00 to R$ 30,00")
+
+  // README.md shows it on fewer lines.
+  written = io.read_text("menu.json").lines().map(line => line.trim()).join("")
+  expect written
+    == [
+      `{"currency": "BRL","sections": [{"dishes": [{"name": "Prato feito",`,
+      `"base_cents": 2500,"starting_cents": 2700,"highest_cents": 3000,`,
+      `"starting_order": [["Frango"]],`,
+      `"groups": [{"name": "Carne","min": 1,"max": 1,"charge": "sum","free": 0,`,
+      `"options": [{"name": "Frango","cents": 200},{"name": "Bife","cents": 500}]}]}]}]}`,
+    ].join("")
+}
+
 test "a blocked export leaves the last one as it was" {
   run_as_written()
   io.save("menu.json", "earlier")
