@@ -277,11 +277,10 @@ pub fn says_optional_or_required(token: Token) -> Bool {
 
 // "Sugar-free" counts, since it can't be told from "borda-grátis".
 pub fn says_free(line: [Token]) -> Bool {
-  line.any(
-    token => token.kind is :word and token.key.split('-')
-      .any(word => { word_term(word) is :free or free_only_in_options.has(word) })
-  )
+  line.any(token => token.kind is :word and token.key.split('-').any(word => means_free(word)))
 }
+
+fn means_free(word: Str) -> Bool { word_term(word) is :free or free_only_in_options.has(word) }
 
 pub fn mentions_flavours(line: [Token]) -> Bool { line.any(token => token.is_word(flavour_words)) }
 
